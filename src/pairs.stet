@@ -1,0 +1,106 @@
+// The photographer's paired samples, and the CSV file that holds them.
+import csv
+import ./color { Color, FullScale, Level }
+
+// One patch of the scene, as the camera to correct saw it and as the reference camera saw it.
+pub data Pair {
+  from: Color,
+  to: Color,
+  is_skin: Bool = false,
+  is_important: Bool = false,
+  name: Text = "",
+  line: Size = 0,
+}
+
+// How many ordinary pairs this one counts as.
+pub fn Pair.weight(self) -> Int {
+  (if @is_skin { 4 } else { 1 }) * (if @is_important { 4 } else { 1 })
+}
+
+pub type Problem =
+  | bad_csv(csv.ParseError)
+  | missing_column(Text)
+  | unknown_column(Text)
+  | bad_value(line: Size, column: Text, full_scale: FullScale)
+  | bad_mark(line: Size, column: Text)
+  | no_pairs
+
+pub fn Problem.message(self) -> Text {
+  match self {
+    :bad_csv(error) => "{error}"
+    :missing_column(column) => "the header has no column {column}"
+    :unknown_column(column) => "the header has an unknown column, \"{column}\""
+    :bad_value(line, column, full_scale) =>
+      "line {line}: {column} must be a whole number from 0 to {full_scale}"
+    :bad_mark(line, column) => "line {line}: {column} must be yes, no or empty"
+    :no_pairs => "there are no pairs"
+  }
+}
+
+const required_columns: List<Text> = ["from_r", "from_g", "from_b", "to_r", "to_g", "to_b"]
+const optional_columns: List<Text> = ["name", "skin", "important"]
+
+pub fn parse(text: Str, full_scale: FullScale) -> List<Pair> {
+  pairs = read_rows(text, full_scale) catch csv.ParseError(error) { fail Problem.bad_csv(error) }
+  if pairs.is_empty() { fail Problem.no_pairs }
+  pairs
+}
+
+fn read_rows(text: Str, full_scale: FullScale) -> List<Pair> {
+  var reader = csv.named_reader(text, csv.guess_separator(text))
+  reader.rename_columns(name => name.trim().lower_ascii())
+  check_header(reader.names)
+
+  var pairs = List<Pair>()
+  while reader.next() {
+    pairs.push(Pair {
+      from: read_color(reader, "from", full_scale),
+      to: read_color(reader, "to", full_scale),
+      is_skin: read_mark(reader, "skin"),
+      is_important: read_mark(reader, "important"),
+      name: (reader.get("name") else "").trim(),
+      line: reader.line,
+    })
+  }
+
+  pairs
+}
+
+// An unknown column is refused, since a misspelled "skin" would turn off the check on skin.
+fn check_header(names: [Text]) {
+  for column in required_columns {
+    if not names.has(column) { fail Problem.missing_column(column) }
+  }
+
+  for name in names {
+    if not required_columns.has(name) and not optional_columns.has(name) {
+      fail Problem.unknown_column(name)
+    }
+  }
+}
+
+fn read_color(reader: csv.Reader, camera: Str, full_scale: FullScale) -> Color {
+  [
+    read_level(reader, "{camera}_r", full_scale),
+    read_level(reader, "{camera}_g", full_scale),
+    read_level(reader, "{camera}_b", full_scale),
+  ]
+}
+
+fn read_level(reader: csv.Reader, column: Str, full_scale: FullScale) -> Level {
+  cell = reader.get(column) else panic("the header was checked")
+  if cell.trim().to_int() is some(value) and 0 <= value <= full_scale {
+    return color.level_of(value, full_scale)
+  }
+
+  fail Problem.bad_value(reader.line, column, full_scale)
+}
+
+fn read_mark(reader: csv.Reader, column: Str) -> Bool {
+  cell = reader.get(column) else return false
+  match cell.trim().lower_ascii() {
+    "yes" | "y" | "x" | "true" | "1" => true
+    "no" | "n" | "" | "false" | "0" => false
+    else => fail Problem.bad_mark(reader.line, column)
+  }
+}

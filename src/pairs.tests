@@ -1,0 +1,55 @@
+const header = "from_r,from_g,from_b,to_r,to_g,to_b"
+
+fn refusal(text: Str) -> Text {
+  _ = parse(text, 255) catch problem { return problem.message() }
+  "accepted"
+}
+
+test "columns are found by name, and each pair knows its line" {
+  text = "important,to_r,to_g,to_b,name,from_r,from_g,from_b,skin\n"
+    + "yes,4,5,6,dress,1,2,3,\n\n,0,0,255,\"cheek, left\",255,0,0,yes\n"
+  expect parse(text, 255) == [
+    Pair {
+      from: [256, 512, 768],
+      to: [1024, 1280, 1536],
+      is_important: true,
+      name: "dress",
+      line: 2,
+    },
+    Pair { from: [65_280, 0, 0], to: [0, 0, 65_280], is_skin: true, name: "cheek, left", line: 4 },
+  ]
+}
+
+test "a spreadsheet's export is read" {
+  text = "\u{feff}From_R; From_G;From_B;To_R;To_G;To_B;Skin\r\n0; 1023;0;0;0;0; TRUE\r\n"
+  expect parse(text, 1023) == [Pair { from: [0, 65_280, 0], to: [0; 3], is_skin: true, line: 2 }]
+}
+
+test "skin and importance each count four times" {
+  plain = Pair { from: [0; 3], to: [0; 3] }
+  expect plain.weight() == 1
+  expect Pair { ..plain, is_skin: true }.weight() == 4
+  expect Pair { ..plain, is_important: true }.weight() == 4
+  expect Pair { ..plain, is_skin: true, is_important: true }.weight() == 16
+}
+
+test "a value has to be a whole number in range" {
+  cell = each("256", "-1", "1.5", "", "red", "99999999999999999999")
+  expect refusal("{header}\n1,2,3,4,5,6\n1,2,3,4,{cell},6\n")
+    == "line 3: to_g must be a whole number from 0 to 255"
+}
+
+test "other mistakes say what's wrong" {
+  expect refusal("") == "the header has no column from_r"
+  expect refusal("{header}\n") == "there are no pairs"
+  expect refusal("{header},skn\n1,2,3,4,5,6,yes\n") == "the header has an unknown column, \"skn\""
+  expect refusal("{header},skin\n1,2,3,4,5,6,maybe\n") == "line 2: skin must be yes, no or empty"
+  expect parse("{header}\n1,2,3\n", 255) fails :bad_csv(_)
+}
+
+test "a damaged file is read or refused, without a panic" (position: u8, new_byte: u8?) {
+  var bytes = copy "name,{header},skin\n\"a b\",1,2,3,4,5,255,yes\n".bytes
+  at = Int(position) % bytes.size
+  if new_byte is some(byte) { bytes[at] = byte } else { bytes.truncate(at) }
+  expect refusal(bytes.utf8_lossy()) != ""
+}
