@@ -1,0 +1,96 @@
+// The 3D lookup table: a corrected color for each node of a grid over the color cube.
+import ./color { Color, Level, white }
+
+pub const cells = 32  // along each edge of the cube
+pub const side = cells + 1
+pub const node_count = side * side * side
+pub const spacing = white / cells
+
+// Nodes are in a .cube file's order, in which red changes fastest.
+const red_stride = 1
+const green_stride = side
+const blue_stride = side * side
+const gray_stride = red_stride + green_stride + blue_stride
+
+pub type Node = Int where 0 <= it < node_count
+
+pub type Table { pub readonly entries: List<Color> } where entries.size == node_count
+
+// Returns the color that a node stands for.
+pub fn node_color(node: Node) -> Color {
+  [
+    Level(node % side * spacing),
+    Level(node / green_stride % side * spacing),
+    Level(node / blue_stride * spacing),
+  ]
+}
+
+pub fn Table.identity() -> Table {
+  Table { entries: List.filled_by(node_count, node => node_color(node)) }
+}
+
+pub fn Table.of(take entries: List<Color>) -> Table {
+  require entries.size == node_count
+
+  Table { entries }
+}
+
+// Corrects a color by tetrahedral interpolation. That blends four nodes on a path from the darkest
+// corner of the color's cell to the brightest, which follows the largest offset first.
+pub inline fn Table.look_up(self, input: Color) -> Color {
+  (red_cell, red) = cell_and_offset(input[0])
+  (green_cell, green) = cell_and_offset(input[1])
+  (blue_cell, blue) = cell_and_offset(input[2])
+  largest = max(red, max(green, blue))
+  smallest = min(red, min(green, blue))
+  middle = red + green + blue - largest - smallest
+  first_step = if red == largest {
+    red_stride
+  } else if green == largest {
+    green_stride
+  } else {
+    blue_stride
+  }
+
+  last_step = if blue == smallest {
+    blue_stride
+  } else if green == smallest {
+    green_stride
+  } else {
+    red_stride
+  }
+
+  darkest = red_cell * red_stride + green_cell * green_stride + blue_cell * blue_stride
+  brightest = darkest + gray_stride
+  var output: Color = [0; 3]
+  for channel in 0..3 {
+    sum = (spacing - largest) * Int(@entries[darkest][channel])
+      + (largest - middle) * Int(@entries[darkest + first_step][channel])
+      + (middle - smallest) * Int(@entries[brightest - last_step][channel])
+      + smallest * Int(@entries[brightest][channel])
+    output[channel] = Level((sum + spacing / 2) / spacing)
+  }
+
+  output
+}
+
+// White belongs to the last cell, at its far end.
+inline fn cell_and_offset(level: Level) -> (Int, Int) {
+  cell = min(Int(level) / spacing, cells - 1)
+  (cell, Int(level) - cell * spacing)
+}
+
+// Returns the table as a .cube file. Six places tell every level apart, and are exact for a node.
+pub fn Table.cube_text(self) -> Text {
+  var text = "TITLE \"Two camera color match\"\nLUT_3D_SIZE {side}\n"
+  for entry in @entries {
+    text.add("{fraction(entry[0])} {fraction(entry[1])} {fraction(entry[2])}\n")
+  }
+
+  text
+}
+
+fn fraction(level: Level) -> Text {
+  millionths = (Int(level) * 1_000_000 + white / 2) / white
+  "{millionths / 1_000_000}.{(millionths % 1_000_000).zero_pad(6)}"
+}
