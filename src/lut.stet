@@ -1,4 +1,6 @@
 // The 3D lookup table: a corrected color for each node of a grid over the color cube.
+part gray
+
 import ./color { Color, Level, white }
 
 pub const cells = 32  // along each edge of the cube
@@ -29,9 +31,12 @@ pub fn Table.identity() -> Table {
   Table { entries: List.filled_by(node_count, node => node_color(node)) }
 }
 
+// Makes a table from fitted entries, which are mended where their gray ramp would get darker.
 pub fn Table.of(take entries: List<Color>) -> Table {
   require entries.size == node_count
 
+  ease_gray_ramp(edit entries)
+  force_gray_to_rise(edit entries)
   Table { entries }
 }
 

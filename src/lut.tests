@@ -65,3 +65,51 @@ test "every level is written as a fraction from 0 to 1 that reads back" {
     expect 0.0 <= written <= 1.0 and (written * 65_280.0).round() == F64(level)
   }
 }
+
+// The grays at which a ramp is tried, which include every node and many points in each cell.
+fn gray_ramp() -> List<Color> { List.filled_by(32 * 17 + 1, step => [Level(step * 120); 3]) }
+
+// Blends all eight corners of a gray's cell, as some editors do. The result isn't divided down.
+fn trilinear(entries: [Color], gray: Int, channel: Int) -> Int {
+  cell = min(gray / 2040, 31)
+  weights = [2040 - (gray - cell * 2040), gray - cell * 2040]
+  var total = 0
+  for corner in 0..8 {
+    (red, green, blue) = (corner % 2, corner / 2 % 2, corner / 4)
+    entry = entries[cell + red + 33 * (cell + green) + 1089 * (cell + blue)]
+    total += weights[red] * weights[green] * weights[blue] * Int(entry[channel])
+  }
+
+  total
+}
+
+test "no channel of a gray ramp falls, by either interpolation, whatever was fitted" (seed: Int) {
+  lookup = random_table(seed)
+  for channel in 0..3 {
+    expect gray_ramp().map(gray => lookup.look_up(gray)[channel]).is_sorted()
+    expect gray_ramp().map(gray => trilinear(lookup.entries, gray[0], channel)).is_sorted()
+  }
+}
+
+test "a table whose grays already rise is kept as it is" {
+  warmer = Table.identity().entries.map(entry => color.shifted(entry, [0.1, 0.0, -0.1]))
+  expect Table.of(warmer).entries == warmer
+  expect Table.of(Table.identity().entries).entries == Table.identity().entries
+}
+
+test "a dip in the grays is mended without a crease, and strong colors are left alone" {
+  // Colors of middle brightness are darkened by two cells.
+  dipped = List.filled_by(node_count, node => {
+    input = node_color(node)
+    is_middle = 47 <= input.sum(level => Int(level)) / spacing <= 49
+    color.shifted(input, [if is_middle { -0.0625 } else { 0.0 }; 3])
+  })
+
+  mended = Table.of(dipped).entries
+  gray = 16 * gray_stride
+  tinted = gray + red_stride - blue_stride
+  expect mended[gray][1] - dipped[gray][1] == 1020
+  expect 700 < mended[tinted][1] - dipped[tinted][1] < 1020
+  orange = gray + 8 * red_stride - 8 * blue_stride
+  expect mended[orange] == dipped[orange]
+}

@@ -1,0 +1,89 @@
+// Keeps a table's gray ramp from getting darker as it goes up. No channel may fall, so the ramp
+// can't reverse under any measure of brightness.
+part of lut
+
+// How many cells away from gray a mend fades out.
+const fade_cells = 8
+
+// Levels out each dip in the ramp, and moves nearby colors with it, so that there's no crease
+// between gray and a faint tint.
+fn ease_gray_ramp(edit entries: [Color]) {
+  require entries.size == node_count
+
+  shifts = leveling_shifts(entries)
+  for node, edit entry in entries {
+    steps = node_color(node).map(level => Int(level) / spacing)
+    tint = max(steps[0], max(steps[1], steps[2])) - min(steps[0], min(steps[1], steps[2]))
+    if tint >= fade_cells { continue }
+    share = (1.0 - (F64(tint) / F64(fade_cells)).powi(2)).powi(2)
+
+    // The node's brightness is a whole number of thirds of the way from one gray to the next.
+    thirds = steps.sum()
+    var shift = [0.0; 3]
+    for channel in 0..3 {
+      for third in 0..3 {
+        shift[channel] += share * shifts[(thirds + third) / 3][channel] / 3.0
+      }
+    }
+
+    entry = color.shifted(entry, shift)
+  }
+}
+
+// Returns, as fractions of white, what moves each gray to halfway between the highest value up to
+// it and the lowest from it on. That's the rising ramp whose largest change is smallest.
+fn leveling_shifts(entries: [Color]) -> [[F64; 3]; side] {
+  var shifts = [[0.0; 3]; side]
+  for channel in 0..3 {
+    ramp = List.filled_by(side, step => Int(entries[step * gray_stride][channel]))
+    for step, level in ramp {
+      highest = ramp[..step + 1].max() else panic("it includes this step")
+      lowest = ramp[step..].min() else panic("it includes this step")
+      shifts[step][channel] = F64((highest + lowest) / 2 - level) / F64(white)
+    }
+  }
+
+  shifts
+}
+
+// Tetrahedral interpolation of a gray only uses the two gray corners of its cell. Trilinear
+// interpolation gives a cubic Bezier curve, whose inner control points are the means of the three
+// corners next to each gray one. So both rise if those four points are in order.
+fn force_gray_to_rise(edit entries: [Color]) {
+  require entries.size == node_count
+
+  for cell in 0..cells {
+    for channel in 0..3 {
+      force_cell_to_rise(edit entries, cell * gray_stride, channel)
+    }
+  }
+}
+
+fn force_cell_to_rise(edit entries: [Color], dark: Node, channel: Int) {
+  light = dark + gray_stride
+  entries[light][channel] = max(entries[light][channel], entries[dark][channel])
+  lowest = 3 * Int(entries[dark][channel])
+  highest = 3 * Int(entries[light][channel])
+  near_dark = [dark + red_stride, dark + green_stride, dark + blue_stride]
+  near_light = [light - red_stride, light - green_stride, light - blue_stride]
+  middle = clamp_sum(edit entries, near_dark, channel, lowest, highest)
+  _ = clamp_sum(edit entries, near_light, channel, middle, highest)
+}
+
+// Brings the sum of three nodes' channel into a range, and returns it.
+fn clamp_sum(edit entries: [Color], nodes: [Int; 3], channel: Int, low: Int, high: Int) -> Int {
+  first = Int(entries[nodes[0]][channel])
+  second = Int(entries[nodes[1]][channel])
+  third = Int(entries[nodes[2]][channel])
+  sum = (first + second + third).clamp(low, high)
+
+  // The nodes share the change evenly, which keeps their tints, as far as black and white allow.
+  new_first =
+    (first + (sum - first - second - third) / 3).clamp(max(sum - 2 * white, 0), min(sum, white))
+  rest = sum - new_first
+  new_second = (second + (rest - second - third) / 2).clamp(max(rest - white, 0), min(rest, white))
+  entries[nodes[0]][channel] = Level(new_first)
+  entries[nodes[1]][channel] = Level(new_second)
+  entries[nodes[2]][channel] = Level(rest - new_second)
+  sum
+}
