@@ -1,0 +1,160 @@
+// Solves a dense symmetric positive definite system, with vectors and on all cores.
+//
+// The lower triangle is kept as strips of eight rows. A strip lists its columns up to the end of
+// its diagonal tile, so that each column is one vector and every inner loop reads memory in order.
+
+pub const lanes = 8
+
+pub type Column = [F64; lanes]
+pub type Strip = List<Column>
+
+// One row of four right-hand sides, or of their solutions.
+pub type Row = [F64; 4]
+
+// How many finished strips are applied to a later one while that one is in the cache.
+const strips_per_block = 8
+
+// Replaces `rows` with the solutions. Strip `s` has `(s + 1) * lanes` columns, and the matrix has
+// to be positive definite.
+pub fn solve(take strips: List<Strip>, edit rows: [Row]) {
+  require rows.size == strips.size * lanes
+
+  factor(edit strips)
+  for strip in strips { substitute_forward(strip, edit rows[..strip.size]) }
+  for strip in reverse strips { substitute_back(strip, edit rows[..strip.size]) }
+}
+
+// Replaces the matrix with L, where L times its transpose is the matrix.
+fn factor(edit strips: [Strip]) {
+  for start in 0..strips.size by strips_per_block {
+    end = min(start + strips_per_block, strips.size)
+    for at in start..end {
+      eliminate_all(strips[start..at], edit strips[at..][0])
+      factor_diagonal(edit strips[at])
+    }
+
+    eliminate_below(strips[start..end], edit strips[end..])
+  }
+}
+
+fn eliminate_below(finished: [Strip], edit below: [Strip]) {
+  below.parallel_each((_, edit strip) => eliminate_all(finished, edit strip))
+}
+
+fn eliminate_all(finished: [Strip], edit strip: [Column]) {
+  for pivot in finished { eliminate(pivot, edit strip[..pivot.size]) }
+}
+
+// Finishes the last tile of `strip`, which lies under the diagonal tile of `pivot`.
+simd fn eliminate(pivot: [Column], edit strip: [Column]) {
+  require strip.size == pivot.size, pivot.size >= lanes
+
+  start = pivot.size - lanes
+  var tile = remainder(strip, pivot)
+  for column in 0..lanes {
+    factors = pivot[start + column]
+    scale = 1.0 / factors[column]
+    for k in 0..lanes { tile[column][k] *= scale }
+    strip[start + column] = tile[column]
+    for later in column + 1..lanes {
+      for k in 0..lanes { tile[later][k] -= tile[column][k] * factors[later] }
+    }
+  }
+}
+
+// Finishes a strip's diagonal tile, and clears what's above the diagonal.
+simd fn factor_diagonal(edit strip: [Column]) {
+  require strip.size >= lanes
+
+  start = strip.size - lanes
+  var tile = remainder(strip, strip)
+  for column in 0..lanes {
+    if not (tile[column][column] > 0.0) { panic("the matrix isn't positive definite") }
+    root = tile[column][column].sqrt()
+    var factors = tile[column]
+    for k in 0..lanes {
+      factors[k] = if k < column { 0.0 } else { factors[k] / root }
+    }
+
+    strip[start + column] = factors
+    for later in column + 1..lanes {
+      for k in 0..lanes { tile[later][k] -= factors[k] * factors[later] }
+    }
+  }
+}
+
+// Returns the last tile of `strip`, less the product of the two strips' earlier columns. Nearly all
+// of the time goes here. It works on half of the tile at once, which fits in AVX2's registers.
+inline fn remainder(strip: [Column], pivot: [Column]) -> [Column; lanes] {
+  require strip.size == pivot.size, pivot.size >= lanes
+
+  start = pivot.size - lanes
+  var tile = [[0.0; lanes]; lanes]
+  for half in 0..2 {
+    var sums = [[0.0; lanes]; 4]
+    for at in 0..start {
+      values = strip[at]
+      for column in 0..4 {
+        scale = pivot[at][4 * half + column]
+        for k in 0..lanes { sums[column][k] = values[k].mul_add(scale, sums[column][k]) }
+      }
+    }
+
+    for column in 0..4 {
+      at = 4 * half + column
+      for k in 0..lanes { tile[at][k] = strip[start + at][k] - sums[column][k] }
+    }
+  }
+
+  tile
+}
+
+// Solves the strip's own rows of L y = b, given the earlier ones.
+simd fn substitute_forward(strip: [Column], edit rows: [Row]) {
+  require rows.size == strip.size, strip.size >= lanes
+
+  start = strip.size - lanes
+  var sums = [[0.0; 4]; lanes]
+  for at in 0..start {
+    known = rows[at]
+    for row in 0..lanes {
+      for k in 0..4 {
+        sums[row][k] = known[k].mul_add(strip[at][row], sums[row][k])
+      }
+    }
+  }
+
+  for row in 0..lanes {
+    at = start + row
+    for k in 0..4 { rows[at][k] = (rows[at][k] - sums[row][k]) / strip[at][row] }
+    for later in row + 1..lanes {
+      for k in 0..4 { sums[later][k] += rows[at][k] * strip[at][later] }
+    }
+  }
+}
+
+// Solves the strip's own rows of the transposed system, and takes them out of the earlier rows.
+simd fn substitute_back(strip: [Column], edit rows: [Row]) {
+  require rows.size == strip.size, strip.size >= lanes
+
+  start = strip.size - lanes
+  var solved = [[0.0; 4]; lanes]
+  for row in reverse 0..lanes {
+    at = start + row
+    for later in row + 1..lanes {
+      for k in 0..4 { rows[at][k] -= solved[later][k] * strip[at][later] }
+    }
+
+    for k in 0..4 { solved[row][k] = rows[at][k] / strip[at][row] }
+    rows[at] = solved[row]
+  }
+
+  for at in 0..start {
+    var rest = rows[at]
+    for row in 0..lanes {
+      for k in 0..4 { rest[k] -= solved[row][k] * strip[at][row] }
+    }
+
+    rows[at] = rest
+  }
+}
