@@ -1,0 +1,45 @@
+// A made-up pair of cameras, whose true relation the tests know.
+import random
+import ./color { Color }
+import ./pairs { Pair }
+
+pub fn rgb(red: u8, green: u8, blue: u8) -> Color {
+  [color.level_of(red, 255), color.level_of(green, 255), color.level_of(blue, 255)]
+}
+
+// The reference camera is warmer, mixes its channels a little, and has more contrast.
+pub fn reference(seen: Color) -> Color {
+  [red, green, blue] = color.position(seen)
+  color.shifted([0; 3], [
+    contrast(0.92 * red + 0.08 * green).pow(0.92),
+    contrast(0.03 * red + 0.92 * green + 0.05 * blue),
+    0.96 * contrast(0.06 * green + 0.94 * blue),
+  ])
+}
+
+fn contrast(value: F64) -> F64 { 0.75 * value + 0.25 * value * value * (3.0 - 2.0 * value) }
+
+pub fn any_color(edit rng: random.Rng) -> Color {
+  color.shifted([0; 3], [rng.float(), rng.float(), rng.float()])
+}
+
+pub fn skin_color(edit rng: random.Rng) -> Color {
+  red = 0.35 + 0.6 * rng.float()
+  color.shifted([0; 3], [red, red * (0.7 + 0.1 * rng.float()), red * (0.55 + 0.15 * rng.float())])
+}
+
+// `noise` is a standard deviation, in 8-bit steps.
+pub fn with_noise(seen: Color, noise: F64, edit rng: random.Rng) -> Color {
+  scale = noise / 255.0
+  color.shifted(seen, [scale * rng.normal(), scale * rng.normal(), scale * rng.normal()])
+}
+
+// Every fourth pair is skin, and the rest are from all over the cube.
+pub fn shoot(count: Size, noise: F64, seed: Int = 1) -> List<Pair> {
+  var rng = random.new(seed)
+  List.filled_by(count, at => {
+    is_skin = at % 4 == 0
+    from = if is_skin { skin_color(edit rng) } else { any_color(edit rng) }
+    Pair { from, to: with_noise(reference(from), noise, edit rng), is_skin, line: at + 2 }
+  })
+}

@@ -1,0 +1,99 @@
+import random
+import ./cameras { rgb }
+
+fn plain_influence(a: Color, b: Color) -> F64 {
+  var squared = 0.0, product = 0.0
+  for axis in 0..3 {
+    (x, y) = (F64(a[axis]) / 65_280.0 - 0.5, F64(b[axis]) / 65_280.0 - 0.5)
+    squared += (x - y) * (x - y)
+    product += x * y
+  }
+
+  1.0 / (1.0 + squared / (reach * reach)) + affine_freedom * (1.0 + product)
+}
+
+// The same fit for one channel, by Gauss-Jordan elimination, with no vectors, strips or padding.
+fn plain_pulls(samples: [Pair], smoothing: F64, channel: Int) -> List<F64> {
+  var rows = samples.map(a => samples.map(b => plain_influence(a.from, b.from)))
+  for at, pair in samples {
+    rows[at][at] += smoothing / F64(pair.weight())
+    rows[at].push(F64(pair.to[channel]) - F64(pair.from[channel]))
+  }
+
+  for at in 0..rows.size {
+    pivot = rows[at].map(value => value / rows[at][at])
+    for other, edit row in rows {
+      factor = row[at]
+      for k, edit value in row {
+        value = if other == at { pivot[k] } else { value - factor * pivot[k] }
+      }
+    }
+  }
+
+  rows.map(row => row[samples.size])
+}
+
+fn matches_plain_fit(samples: [Pair], smoothing: Smoothing, inputs: [Color]) {
+  outputs = fit(samples, smoothing).apply(inputs)
+  for channel in 0..3 {
+    pulls = plain_pulls(samples, smoothing, channel)
+    for at, input in inputs {
+      var expected = F64(input[channel])
+      for k, pair in samples { expected += pulls[k] * plain_influence(input, pair.from) }
+      expect (F64(outputs[at][channel]) - expected.clamp(0.0, 65_280.0)).abs() < 0.51
+    }
+  }
+}
+
+test "the vector fit matches a plain one, on any pairs" (samples: List<Pair>, inputs: List<Color>) {
+  matches_plain_fit(samples, 0.001, inputs)
+}
+
+test "the vector fit matches a plain one, on each side of a strip's and a block's end" {
+  inputs = cameras.shoot(259, 0.0, seed: 2).map(pair => pair.from)
+  matches_plain_fit(cameras.shoot(each(1, 7, 8, 9, 64, 65, 83), 1.0), each(1e-5, 1.0), inputs)
+}
+
+test "the table predicts colors that weren't sampled" {
+  lookup = fit(cameras.shoot(120, 0.0), 1e-5).bake()
+  var rng = random.new(3), before = 0, after = 0
+  for _ in 0..200 {
+    input = cameras.any_color(edit rng)
+    before += color.difference(input, cameras.reference(input))
+    after += color.difference(lookup.look_up(input), cameras.reference(input))
+  }
+
+  expect before / 200 > 5000 and after / 200 < 250
+}
+
+test "pairs that agree give exactly the identity" {
+  agreeing = cameras.shoot(21, 0.0).map(pair => Pair { ..pair, to: pair.from })
+  expect fit(agreeing, each(1e-7, 1e3)).bake().entries == Table.identity().entries
+}
+
+test "every pair has a say in a color at the far side of the cube" {
+  samples = cameras.shoot(20, 0.0)
+  corner = points_of([[0.5, -0.5, 0.5]])
+  usual = fit(samples, 0.001)
+  for at in 0..samples.size {
+    var changed = copy samples
+    changed[at].to = samples[at].from
+    other = fit(changed, 0.001)
+    expect shifts_at(corner, other.centers, other.pulls)
+      != shifts_at(corner, usual.centers, usual.pulls)
+  }
+}
+
+test "an important pair counts four times against one that contradicts it" {
+  gray = rgb(100, 100, 100)
+  samples = [
+    Pair { from: gray, to: rgb(110, 100, 100), is_important: true },
+    Pair { from: gray, to: rgb(90, 100, 100) },
+  ]
+  expect fit(samples, 1e-5).apply([gray]) == [rgb(106, 100, 100)]
+}
+
+test "many copies of a heavy pair can be solved with the least smoothing" {
+  pair = Pair { from: rgb(255, 0, 0), to: rgb(250, 3, 1), is_skin: true, is_important: true }
+  expect fit(List.filled(300, pair), 1e-7).apply([pair.from]) == [pair.to]
+}
