@@ -1,0 +1,52 @@
+import random
+import ./cameras
+
+test "skin is spread evenly over the folds, and so is the rest" {
+  samples = cameras.shoot(40, 0.0)
+  folds = deal(samples)
+  for fold in 0..5 {
+    members = List.filled_by(40, at => at).filter(at => folds[at] == fold)
+    expect members.size == 8 and members.count(at => samples[at].is_skin) == 2
+  }
+}
+
+test "the folds don't depend on the order of the rows" (samples: List<Pair>) {
+  expect deal(samples.reversed()) == deal(samples).reversed()
+}
+
+test "a pair's prediction doesn't depend on its own answer, or on a copy's" {
+  var samples = cameras.shoot(12, 1.0)
+  at = each(0, 5, 11)
+  samples.push(Pair { ..samples[at], is_skin: not samples[at].is_skin })
+  honest = table_predictions(samples, 1e-3)
+
+  samples[at].to = [0; 3]
+  samples[12].to = [0; 3]
+  misled = table_predictions(samples, 1e-3)
+  expect misled[at] == honest[at] and misled[12] == honest[12]
+  expect misled != honest
+}
+
+test "noisier samples get more smoothing" {
+  clean = best_smoothing(cameras.shoot(100, 0.0))
+  noisy = best_smoothing(cameras.shoot(100, 2.0))
+  very_noisy = best_smoothing(cameras.shoot(100, 12.0))
+  expect clean < noisy < very_noisy
+}
+
+fn true_error(samples: [Pair], smoothing: Smoothing) -> Int {
+  var rng = random.new(9)
+  inputs = List.filled_by(300, _ => cameras.any_color(edit rng))
+  var total = 0
+  for at, output in warp.fit(samples, smoothing).apply(inputs) {
+    total += color.difference(output, cameras.reference(inputs[at]))
+  }
+
+  total
+}
+
+test "the chosen smoothing is closer to the truth than either extreme" {
+  samples = cameras.shoot(100, 2.0)
+  chosen = true_error(samples, best_smoothing(samples))
+  expect chosen * 2 < true_error(samples, 1e-6) and chosen * 3 < true_error(samples, 10.0) * 2
+}
