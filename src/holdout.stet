@@ -1,5 +1,5 @@
 // Cross-validation: each pair is held out once, and predicted by a fit to the other folds.
-import ./color { Color }
+import ./color { Color, Level, white }
 import ./pairs { Pair }
 import ./warp { Smoothing, Warp }
 
@@ -7,8 +7,14 @@ const max_folds = 5
 
 // Smoothest first, so that a tie goes to the smoother fit.
 const candidates: List<Smoothing> = [
-  10.0, 1.0, 0.3, 0.1, 0.03, 0.01, 3e-3, 1e-3, 3e-4, 1e-4, 3e-5, 1e-5, 1e-6,
+  100.0, 10.0, 3.0, 1.0, 0.3, 0.1, 0.03, 0.01, 3e-3, 1e-3, 3e-4, 1e-4, 1e-5,
 ]
+
+// Smoothing is scored a short way off each held-out pair, in four directions. Samples of a dress or
+// a face differ in tint mostly by noise, so the fit that's best at the pairs themselves is one that
+// flattens every tint, which would drain the color from the rest of the photograph.
+const probe_distance = 6 * 256
+const probe_directions: List<[Int; 3]> = [[1, 1, 1], [1, -1, -1], [-1, 1, -1], [-1, -1, 1]]
 
 type Fold = Int where 0 <= it < max_folds
 
@@ -37,40 +43,51 @@ pub fn best_smoothing(samples: [Pair]) -> Smoothing {
 
 // This skips the tables, which would cost more than the fits and hardly change the ranking.
 fn held_out_error(samples: [Pair], smoothing: Smoothing) -> Int {
-  predictions = predict(samples, smoothing, (fitted, inputs) => fitted.apply(inputs))
   var total = 0
-  for at, pair in samples {
-    total += pair.weight() * color.difference(predictions[at], pair.to)
-  }
+  each_fold(samples, smoothing, (fitted, held_out) => {
+    probes =
+      held_out.flat_map(at => probe_directions.map(direction => nudged(samples[at], direction)))
+    for k, output in fitted.apply(probes.map(probe => probe.from)) {
+      total += probes[k].weight() * color.difference(output, probes[k].to)
+    }
+  })
 
   total
 }
 
-// Returns each pair's source color as it's corrected by a finished table that was made without it.
-pub fn table_predictions(samples: [Pair], smoothing: Smoothing) -> List<Color> {
-  predict(samples, smoothing, (fitted, inputs) => {
-    lookup = fitted.bake()
-    inputs.map(input => lookup.look_up(input))
-  })
+// Moves both of a pair's colors by the same amount, as far as both can go.
+fn nudged(pair: Pair, direction: [Int; 3]) -> Pair {
+  var moved = copy pair
+  for channel in 0..3 {
+    (from, to) = (Int(pair.from[channel]), Int(pair.to[channel]))
+    step = (direction[channel] * probe_distance).clamp(-min(from, to), white - max(from, to))
+    moved.from[channel] = Level(from + step)
+    moved.to[channel] = Level(to + step)
+  }
+
+  moved
 }
 
-fn predict(
-  samples: [Pair],
-  smoothing: Smoothing,
-  correct: fn(Warp, [Color]) -> List<Color>,
-) -> List<Color> {
-  folds = deal(samples)
+// Returns each pair's source color as it's corrected by a finished table that was made without it.
+pub fn table_predictions(samples: [Pair], smoothing: Smoothing) -> List<Color> {
   var predictions: List<Color> = List.filled(samples.size, [0; 3])
+  each_fold(samples, smoothing, (fitted, held_out) => {
+    lookup = fitted.bake()
+    for at in held_out { predictions[at] = lookup.look_up(samples[at].from) }
+  })
+
+  predictions
+}
+
+// Calls `judge` with the positions of each fold's pairs, and a fit to all the other pairs.
+fn each_fold(samples: [Pair], smoothing: Smoothing, judge: fn(Warp, [Int])) {
+  folds = deal(samples)
   for fold in 0..max_folds {
     var held_out = List<Int>(), training = List<Pair>()
     for at, pair in samples {
       if folds[at] == fold { held_out.push(at) } else { training.push(pair) }
     }
 
-    if held_out.is_empty() { continue }
-    outputs = correct(warp.fit(training, smoothing), held_out.map(at => samples[at].from))
-    for k, at in held_out { predictions[at] = outputs[k] }
+    if not held_out.is_empty() { judge(warp.fit(training, smoothing), held_out) }
   }
-
-  predictions
 }

@@ -50,3 +50,17 @@ test "the chosen smoothing is closer to the truth than either extreme" {
   chosen = true_error(samples, best_smoothing(samples))
   expect chosen * 2 < true_error(samples, 1e-6) and chosen * 3 < true_error(samples, 10.0) * 2
 }
+
+test "noisy samples of only a dress and a suit don't drain the other colors" {
+  var rng = random.new(each(1, 2, 3))
+  samples = List.filled_by(100, _ => {
+    gray = color.shifted([0; 3], [rng.float(); 3])
+    Pair {
+      from: cameras.with_noise(gray, 1.0, edit rng),
+      to: cameras.with_noise(cameras.reference(gray), 1.0, edit rng),
+    }
+  })
+
+  // With no pairs, the fit leaves every color alone.
+  expect true_error(samples, best_smoothing(samples)) < true_error([], 1.0)
+}
