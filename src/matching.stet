@@ -1,0 +1,52 @@
+// Makes a table from the pairs, and decides whether it may be used.
+import ./color { Color }
+import ./holdout
+import ./lut { Table }
+import ./pairs { Pair }
+import ./warp { Smoothing }
+
+// A pair, and what a table made of its source color.
+pub data Trial { pair: Pair, corrected: Color }
+
+pub fn Trial.error_before(self) -> color.Difference { color.difference(@pair.from, @pair.to) }
+pub fn Trial.error_after(self) -> color.Difference { color.difference(@corrected, @pair.to) }
+
+pub type Verdict = accepted(Table) | worsens_held_out_skin | worsens_fitted_skin
+
+pub data Outcome {
+  smoothing: Smoothing?,  // This is none if the cameras already agree.
+  held_out: List<Trial>,
+  verdict: Verdict,
+}
+
+// With only one source color, holding it out would leave nothing to fit.
+pub data TooFewColors {}
+
+pub fn match_cameras(samples: [Pair]) -> Outcome {
+  if samples.all(pair => pair.from == pair.to) {
+    held_out = samples.map(pair => Trial { pair, corrected: pair.from })
+    return Outcome { smoothing: none, held_out, verdict: :accepted(Table.identity()) }
+  }
+
+  if samples.all(pair => pair.from == samples[0].from) { fail TooFewColors {} }
+  smoothing = holdout.best_smoothing(samples)
+  predictions = holdout.table_predictions(samples, smoothing)
+  held_out =
+    List.filled_by(samples.size, at => Trial { pair: samples[at], corrected: predictions[at] })
+  verdict = judge(held_out, warp.fit(samples, smoothing).bake())
+  Outcome { smoothing, held_out, verdict }
+}
+
+// The held-out pairs were corrected by their folds' tables. The one that's written is fitted to
+// every pair, so it's tried on the skin too.
+fn judge(held_out: [Trial], take lookup: Table) -> Verdict {
+  if worsens_skin(held_out) { return :worsens_held_out_skin }
+  fitted = held_out.map(trial => Trial { ..trial, corrected: lookup.look_up(trial.pair.from) })
+  if worsens_skin(fitted) { return :worsens_fitted_skin }
+  :accepted(lookup)
+}
+
+fn worsens_skin(trials: [Trial]) -> Bool {
+  skin = trials.filter(trial => trial.pair.is_skin)
+  skin.sum(trial => trial.error_after()) > skin.sum(trial => trial.error_before())
+}

@@ -1,0 +1,61 @@
+import random
+import ./cameras { rgb }
+
+// A gray patch that was 10 steps too bright, and is now off by `miss`.
+fn trial(miss: u8, is_skin: Bool, is_important: Bool = false) -> Trial {
+  Trial {
+    pair: Pair { from: rgb(110, 110, 110), to: rgb(100, 100, 100), is_skin, is_important },
+    corrected: rgb(100 + miss, 100 + miss, 100 + miss),
+  }
+}
+
+test "skin is judged overall, a tie isn't worse, and other pairs can't make up for it" {
+  expect worsens_skin([trial(11, true)])
+  expect not worsens_skin([trial(10, true)])
+  expect not worsens_skin([trial(15, true), trial(0, true)])
+  expect worsens_skin([trial(25, true), trial(0, true, is_important: true)])
+  expect worsens_skin([trial(11, true), trial(0, false), trial(0, false)])
+  expect not worsens_skin([trial(90, false)])
+}
+
+test "a finished table that hurts skin is refused, even if its folds' tables helped" {
+  brighter = Table.of(Table.identity().entries.map(entry => color.shifted(entry, [0.1; 3])))
+  expect judge([trial(0, true)], brighter) is :worsens_fitted_skin
+}
+
+test "an ordinary shoot is accepted, and its skin gets much closer" {
+  outcome = match_cameras(cameras.shoot(40, 0.5))
+  :accepted(lookup) = outcome.verdict else panic("it was rejected")
+  var rng = random.new(5)
+  for _ in 0..50 {
+    face = cameras.skin_color(edit rng)
+    wanted = cameras.reference(face)
+    expect color.difference(lookup.look_up(face), wanted) * 3 < color.difference(face, wanted)
+  }
+}
+
+test "a correction that helps the rest at the cost of skin is rejected" {
+  samples = cameras.shoot(40, 0.0)
+    .map(pair => if pair.is_skin { Pair { ..pair, to: pair.from } } else { pair })
+  expect match_cameras(samples).verdict is :worsens_held_out_skin
+}
+
+test "pairs that agree give the identity, however few they are" (first: Pair, others: List<Pair>) {
+  samples = ([first] + others).map(pair => Pair { ..pair, to: pair.from })
+  expect match_cameras(samples).verdict == :accepted(Table.identity())
+}
+
+test "one source color isn't enough, and two are" {
+  dress = Pair { from: rgb(240, 240, 240), to: rgb(244, 240, 232) }
+  suit = Pair { from: rgb(30, 30, 30), to: rgb(34, 30, 22) }
+  expect match_cameras([dress, dress]) fails TooFewColors {}
+  expect match_cameras([dress, suit]).verdict is :accepted(_)
+}
+
+test "any pairs give a verdict, and an accepted table's grays rise" (samples: List<Pair>) {
+  outcome = match_cameras(samples.first_items(10)) catch TooFewColors {} { return }
+  if outcome.verdict is :accepted(lookup) {
+    ramp = List.filled_by(256, step => lookup.look_up(rgb(u8(step), u8(step), u8(step))))
+    for channel in 0..3 { expect ramp.map(gray => gray[channel]).is_sorted() }
+  }
+}
