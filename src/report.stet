@@ -1,0 +1,29 @@
+// What the photographer is told about a match.
+import ./matching { Outcome, Trial }
+
+pub fn summary(outcome: Outcome) -> Text {
+  skin = outcome.held_out.filter(trial => trial.pair.is_skin)
+  var text = "{outcome.held_out.size.with_noun("pair", "pairs")}, {skin.size} of skin. "
+  smoothing = outcome.smoothing else return text + "The cameras already agree.\n"
+
+  text.add("Smoothing {smoothing.without_exponent()}.\n")
+  text.add("Mean color difference (delta E) of held-out pairs, before and after:\n")
+  text.add(error_line("all ", outcome.held_out))
+  if skin.is_empty() {
+    text.add("Warning: no pair is marked as skin, so skin tones weren't checked.\n")
+  } else {
+    text.add(error_line("skin", skin))
+  }
+
+  text
+}
+
+fn error_line(label: Str, trials: [Trial]) -> Text {
+  require trials.size > 0
+
+  before = delta_e(trials.sum(trial => trial.error_before()) / trials.size)
+  after = delta_e(trials.sum(trial => trial.error_after()) / trials.size)
+  "  {label} {before.pad_start(6)} -> {after}\n"
+}
+
+fn delta_e(thousandths: Int) -> Text { (F64(thousandths) / 1000.0).to_fixed(2) }
