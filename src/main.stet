@@ -4,10 +4,12 @@
 import cli
 import io
 import system
+import ./color { FullScale }
 import ./lut { Table }
 import ./matching
 import ./pairs { Pair }
 import ./report
+import ./suspects
 
 type Bits = Int where 8 <= it <= 16
 
@@ -21,21 +23,26 @@ data Options {
 Options is cli.Cli { pairs as "PAIRS", out as "OUT" }
 
 const table_name = "match.cube"
+const suspects_name = "suspects.csv"
 
 type Failure = rejected(Text) | bad_input(Text) | write_failed(Text)
 
-fn read_pairs(file: cli.File, bits: Bits) -> List<Pair> {
+fn read_pairs(file: cli.File, full_scale: FullScale) -> List<Pair> {
   text = io.read_text(file.path()) catch e { fail Failure.bad_input("{e}") }
-  pairs.parse(text, (1 << bits) - 1) catch problem {
+  pairs.parse(text, full_scale) catch problem {
     fail Failure.bad_input("{file.text()}: {problem.message()}")
   }
 }
 
-fn refuse_to_overwrite(input: cli.File, folder: Path) {
-  output: Path = "{folder}/{table_name}"
-  is_same = io.is_same_file(input.path(), output) catch e { fail Failure.write_failed("{e}") }
-  if is_same {
-    fail Failure.bad_input("{input.text()} is an input, and would be overwritten")
+fn refuse_to_overwrite(input: cli.File, folder: Path, names: [Text]) {
+  for name in names {
+    is_same = io.is_same_file(input.path(), "{folder}/{name}") catch e {
+      fail Failure.write_failed("{e}")
+    }
+
+    if is_same {
+      fail Failure.bad_input("{input.text()} is an input, and would be overwritten")
+    }
   }
 }
 
@@ -56,14 +63,18 @@ fn print(text: Str) {
 
 fn run(options: Options) {
   folder = options.out.path()
-  samples = read_pairs(options.pairs, options.bits)
-  refuse_to_overwrite(options.pairs, folder)
+  full_scale = FullScale((1 << options.bits) - 1)
+  samples = read_pairs(options.pairs, full_scale)
+  refuse_to_overwrite(options.pairs, folder, [table_name, suspects_name])
   outcome = matching.match_cameras(samples) catch matching.TooFewColors {} {
     fail Failure.bad_input("the pairs need two different colors, so that one can be held out")
   }
 
+  // The list is written even for a rejected correction, since a bad pair is often the cause.
+  doubted = suspects.find(outcome)
+  save(folder, suspects_name, suspects.csv_text(doubted, full_scale))
   if outcome.verdict is :accepted(lookup) { save_table(folder, lookup) }
-  print(report.summary(outcome))
+  print(report.summary(outcome) + report.suspects_line(doubted.size, suspects_name))
   match outcome.verdict {
     :worsens_held_out_skin => fail Failure.rejected("the held-out skin samples")
     :worsens_fitted_skin => fail Failure.rejected("the skin samples that it was fitted to")

@@ -25,8 +25,10 @@ fn refusal(exit_code: Int, message: Str) -> CommandResult {
 
 test "cameras that agree get the identity table" with scenarios {
   with_pairs(agreeing, () => {
-    expect run_command("pairs.csv out")
-      == CommandResult { stdout: "1 pair, 0 of skin. The cameras already agree.\n" }
+    expect run_command("pairs.csv out") == CommandResult {
+      stdout: "1 pair, 0 of skin. The cameras already agree.\nNo suspect pairs.\n",
+    }
+
     expect read_file("out/match.cube") == Table.identity().cube_text()
   })
 }
@@ -40,10 +42,18 @@ test "a warmer camera gets a table that warms middle gray" with scenarios {
       "Mean color difference (delta E) of held-out pairs, before and after:",
       "  all    5.40 -> 0.12",
       "  skin   5.60 -> 0.12",
+      "No suspect pairs.",
     ]
     text = read_file("out/match.cube") else panic("there's no table")
     gray = text.lines()[2 + 16 * (1 + 33 + 1089)].words().filter_map(word => word.to_float())
     expect gray.map(value => ((value - 0.5) * 255.0).round()) == [6.0, 0.0, -8.0]
+  })
+}
+
+test "a mistyped pair is listed with its line" with scenarios {
+  with_pairs(warmer + "veil,200,200,205,206,20,197,\n", () => {
+    expect run_command("pairs.csv out").stdout.ends_with("1 suspect pair: see suspects.csv.\n")
+    expect (read_file("out/suspects.csv") else "").lines()[1].starts_with("9,veil,")
   })
 }
 
@@ -62,6 +72,7 @@ test "a rejected correction leaves the last table alone" with scenarios {
     expect result.stderr
       == "colormatch: rejected: the correction worsens the held-out skin samples, so no table was written\n"
     expect read_file("out/match.cube") == "last week's"
+    expect read_file("out/suspects.csv") is not none
   })
 }
 
@@ -79,10 +90,10 @@ test "bad input is refused, and nothing is written" with scenarios {
 
 test "an input is never overwritten" with scenarios {
   with_pairs(agreeing, () => {
-    write_file("out/match.cube", agreeing)
-    expect run_command("out/match.cube out")
-      == refusal(2, "out/match.cube is an input, and would be overwritten")
-    expect read_file("out/match.cube") == agreeing
+    path = each("out/match.cube", "out/suspects.csv")
+    write_file(path, agreeing)
+    expect run_command("{path} out") == refusal(2, "{path} is an input, and would be overwritten")
+    expect read_file(path) == agreeing
   })
 }
 

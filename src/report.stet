@@ -26,4 +26,9 @@ fn error_line(label: Str, trials: [Trial]) -> Text {
   "  {label} {before.pad_start(6)} -> {after}\n"
 }
 
-fn delta_e(thousandths: Int) -> Text { (F64(thousandths) / 1000.0).to_fixed(2) }
+pub fn delta_e(thousandths: Int) -> Text { (F64(thousandths) / 1000.0).to_fixed(2) }
+
+pub fn suspects_line(count: Size, file_name: Str) -> Text {
+  if count == 0 { return "No suspect pairs.\n" }
+  "{count.with_noun("suspect pair", "suspect pairs")}: see {file_name}.\n"
+}

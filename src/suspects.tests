@@ -1,0 +1,40 @@
+import ./cameras { rgb }
+
+fn suspect_lines(samples: [Pair]) -> List<Int> {
+  find(matching.match_cameras(samples)).map(suspect => Int(suspect.pair.line))
+}
+
+test "a clean shoot has no suspects" {
+  expect suspect_lines(cameras.shoot(60, 1.0, seed: each(1, 2))) == []
+}
+
+test "swapped rows and a typo are listed, worst first" {
+  var samples = cameras.shoot(60, 1.0)
+  (samples[9].to, samples[10].to) = (samples[10].to, samples[9].to)
+  samples[20].to = color.shifted(samples[20].to, [0.0, 0.15, 0.0])
+  suspects = find(matching.match_cameras(samples))
+  expect suspects.map(suspect => Int(suspect.pair.line)).sorted() == [11, 12, 22]
+  expect suspects.map(suspect => -suspect.error_after()).is_sorted()
+}
+
+test "a good pair isn't blamed for a bad neighbor" {
+  var samples = cameras.shoot(40, 0.5)
+  (bad, good) = (rgb(10, 240, 240), rgb(12, 238, 236))
+  samples.push(Pair { from: bad, to: rgb(150, 200, 200), line: 100 })
+  samples.push(Pair { from: good, to: cameras.reference(good), line: 101 })
+  outcome = matching.match_cameras(samples)
+  expect outcome.held_out[41].error_after()
+    > miss_limit(outcome.held_out.map(trial => trial.error_after()))
+  expect find(outcome).map(suspect => Int(suspect.pair.line)) == [100]
+}
+
+test "the limit is four times the median, and at least 3" {
+  expect miss_limit([0, 0, 90_000]) == 3000
+  expect miss_limit([90_000, 10, 1000]) == 4000
+}
+
+test "the list is at the input's depth, and a name can't run as a formula" {
+  pair = Pair { from: [0; 3], to: rgb(255, 255, 255), name: "=veil", line: 7 }
+  expect csv.rows(csv_text([Trial { pair, corrected: [0; 3] }], 1023), ',')[1]
+    == ["7", "'=veil", "100.00", "1023", "1023", "1023", "0", "0", "0"]
+}
