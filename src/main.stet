@@ -8,8 +8,10 @@ import ./color { FullScale }
 import ./lut { Table }
 import ./matching
 import ./pairs { Pair }
+import ./png
 import ./report
 import ./suspects
+import ./swatches
 
 type Bits = Int where 8 <= it <= 16
 
@@ -24,6 +26,7 @@ Options is cli.Cli { pairs as "PAIRS", out as "OUT" }
 
 const table_name = "match.cube"
 const suspects_name = "suspects.csv"
+const swatches_name = "swatches.png"
 
 type Failure = rejected(Text) | bad_input(Text) | write_failed(Text)
 
@@ -65,7 +68,7 @@ fn run(options: Options) {
   folder = options.out.path()
   full_scale = FullScale((1 << options.bits) - 1)
   samples = read_pairs(options.pairs, full_scale)
-  refuse_to_overwrite(options.pairs, folder, [table_name, suspects_name])
+  refuse_to_overwrite(options.pairs, folder, [table_name, suspects_name, swatches_name])
   outcome = matching.match_cameras(samples) catch matching.TooFewColors {} {
     fail Failure.bad_input("the pairs need two different colors, so that one can be held out")
   }
@@ -73,7 +76,11 @@ fn run(options: Options) {
   // The list is written even for a rejected correction, since a bad pair is often the cause.
   doubted = suspects.find(outcome)
   save(folder, suspects_name, suspects.csv_text(doubted, full_scale))
-  if outcome.verdict is :accepted(lookup) { save_table(folder, lookup) }
+  if outcome.verdict is :accepted(lookup) {
+    save(folder, swatches_name, png.encode(swatches.draw(samples, lookup)))
+    save_table(folder, lookup)  // This is last, so that a run that fails keeps the old table.
+  }
+
   print(report.summary(outcome) + report.suspects_line(doubted.size, suspects_name))
   match outcome.verdict {
     :worsens_held_out_skin => fail Failure.rejected("the held-out skin samples")

@@ -1,5 +1,5 @@
 // These tests run the real main on a simulated machine.
-import server/scenarios { CommandResult, read_file, run_command, write_file }
+import server/scenarios { CommandResult, read_file, read_file_bytes, run_command, write_file }
 
 const header = "name,from_r,from_g,from_b,to_r,to_g,to_b,skin\n"
 const agreeing = header + "dress,240,240,238,240,240,238,\n"
@@ -47,6 +47,7 @@ test "a warmer camera gets a table that warms middle gray" with scenarios {
     text = read_file("out/match.cube") else panic("there's no table")
     gray = text.lines()[2 + 16 * (1 + 33 + 1089)].words().filter_map(word => word.to_float())
     expect gray.map(value => ((value - 0.5) * 255.0).round()) == [6.0, 0.0, -8.0]
+    expect read_file_bytes("out/swatches.png") is some([_, 'P', 'N', 'G', ..])
   })
 }
 
@@ -73,6 +74,7 @@ test "a rejected correction leaves the last table alone" with scenarios {
       == "colormatch: rejected: the correction worsens the held-out skin samples, so no table was written\n"
     expect read_file("out/match.cube") == "last week's"
     expect read_file("out/suspects.csv") is not none
+    expect read_file_bytes("out/swatches.png") is none
   })
 }
 
@@ -90,7 +92,7 @@ test "bad input is refused, and nothing is written" with scenarios {
 
 test "an input is never overwritten" with scenarios {
   with_pairs(agreeing, () => {
-    path = each("out/match.cube", "out/suspects.csv")
+    path = each("out/match.cube", "out/suspects.csv", "out/swatches.png")
     write_file(path, agreeing)
     expect run_command("{path} out") == refusal(2, "{path} is an input, and would be overwritten")
     expect read_file(path) == agreeing
