@@ -8,6 +8,7 @@ import ./color { FullScale }
 import ./lut { Table }
 import ./matching
 import ./pairs { Pair }
+import ./photo { Photo }
 import ./png
 import ./report
 import ./suspects
@@ -18,15 +19,20 @@ type Bits = Int where 8 <= it <= 16
 // Fits a color correction between two cameras, and writes it as a lookup table.
 data Options {
   pairs: cli.File,  // a CSV file of from_r, from_g, from_b, to_r, to_g, to_b, name, skin, important
-  out: cli.File,    // the folder to write to
-  bits: Bits = 8,   // the depth of the values in PAIRS
+  out: cli.File,  // the folder to write to
+  bits: Bits = 8,  // the depth of the values in PAIRS
+  previews: List<cli.File>,  // a PPM photo from the camera to correct
 }
 
-Options is cli.Cli { pairs as "PAIRS", out as "OUT" }
+Options is cli.Cli {
+  pairs as "PAIRS", out as "OUT", previews as "--preview PHOTO"
+}
 
 const table_name = "match.cube"
 const suspects_name = "suspects.csv"
 const swatches_name = "swatches.png"
+
+fn preview_name(index: Size) -> Text { "preview-{index + 1}.png" }
 
 type Failure = rejected(Text) | bad_input(Text) | write_failed(Text)
 
@@ -35,6 +41,11 @@ fn read_pairs(file: cli.File, full_scale: FullScale) -> List<Pair> {
   pairs.parse(text, full_scale) catch problem {
     fail Failure.bad_input("{file.text()}: {problem.message()}")
   }
+}
+
+fn read_photo(file: cli.File) -> Photo {
+  bytes = io.read(file.path()) catch e { fail Failure.bad_input("{e}") }
+  photo.parse(bytes) catch problem { fail Failure.bad_input("{file.text()}: {problem.message}") }
 }
 
 fn refuse_to_overwrite(input: cli.File, folder: Path, names: [Text]) {
@@ -58,6 +69,13 @@ fn save(folder: Path, name: Str, contents: [u8]) {
   }
 }
 
+fn save_previews(folder: Path, samples: [Pair], photos: [Photo], lookup: Table) {
+  save(folder, swatches_name, png.encode(swatches.draw(samples, lookup)))
+  for index, original in photos {
+    save(folder, preview_name(index), png.encode(original.corrected(lookup)))
+  }
+}
+
 fn save_table(folder: Path, lookup: Table) { save(folder, table_name, lookup.cube_text()) }
 
 fn print(text: Str) {
@@ -68,7 +86,12 @@ fn run(options: Options) {
   folder = options.out.path()
   full_scale = FullScale((1 << options.bits) - 1)
   samples = read_pairs(options.pairs, full_scale)
-  refuse_to_overwrite(options.pairs, folder, [table_name, suspects_name, swatches_name])
+  photos = options.previews.map(file => read_photo(file))
+  var outputs: List<Text> = [table_name, suspects_name, swatches_name]
+  for index in 0..photos.size { outputs.push(preview_name(index)) }
+  refuse_to_overwrite(options.pairs, folder, outputs)
+  for file in options.previews { refuse_to_overwrite(file, folder, outputs) }
+
   outcome = matching.match_cameras(samples) catch matching.TooFewColors {} {
     fail Failure.bad_input("the pairs need two different colors, so that one can be held out")
   }
@@ -77,7 +100,7 @@ fn run(options: Options) {
   doubted = suspects.find(outcome)
   save(folder, suspects_name, suspects.csv_text(doubted, full_scale))
   if outcome.verdict is :accepted(lookup) {
-    save(folder, swatches_name, png.encode(swatches.draw(samples, lookup)))
+    save_previews(folder, samples, photos, lookup)
     save_table(folder, lookup)  // This is last, so that a run that fails keeps the old table.
   }
 

@@ -105,3 +105,28 @@ test "a folder that can't be written is reported" with scenarios {
     expect run_command("pairs.csv out").exit_code == 3
   })
 }
+
+fn one_pixel_png(take pixel: List<u8>) -> List<u8> {
+  png.encode(png.Picture { width: 1, height: 1, bytes: pixel })
+}
+
+test "each photo gets a corrected preview, in order" with scenarios {
+  with_pairs(warmer, () => {
+    write_file("a.ppm", "P6 1 1 255\nddd")
+    write_file("b.ppm", "P6 1 1 255\nxdP")
+    expect run_command("pairs.csv out --preview a.ppm --preview b.ppm").exit_code == 0
+    expect read_file_bytes("out/preview-1.png") == one_pixel_png([106, 100, 92])
+    expect read_file_bytes("out/preview-2.png") == one_pixel_png([126, 100, 72])
+  })
+}
+
+test "a bad photo, or one in a preview's place, stops the run before it writes" with scenarios {
+  with_pairs(agreeing, () => {
+    expect run_command("pairs.csv out --preview pairs.csv")
+      == refusal(2, "pairs.csv: it isn't a binary PPM (P6) picture")
+    write_file("out/preview-1.png", "P6 1 1 255\nddd")
+    expect run_command("pairs.csv out --preview out/preview-1.png")
+      == refusal(2, "out/preview-1.png is an input, and would be overwritten")
+    expect read_file("out/suspects.csv") is none
+  })
+}

@@ -1,0 +1,36 @@
+fn ppm(header: Str, raster: [u8]) -> List<u8> { concat([header, raster]) }
+
+test "the identity table gives back an 8-bit photo exactly" {
+  raster = List.filled_by(3 * 200 * 100, at => u8(at * 7 % 256))
+  expect parse(ppm("P6\n200 100\n255\n", raster)).corrected(Table.identity())
+    == Picture { width: 200, height: 100, bytes: raster }
+}
+
+test "a 16-bit photo is corrected, and rounded to 8 bits" {
+  redder = Table.of(Table.identity().entries.map(entry => color.shifted(entry, [0.2, 0.0, 0.0])))
+  photo = parse(ppm("P6 1 1 65535\n", [0x10, 0x10, 0x01, 0x90, 0xff, 0xff]))
+  expect photo.corrected(redder).bytes == [16 + 51, 2, 255]
+}
+
+test "comments are skipped, and pixels may look like spaces" {
+  expect parse(ppm("P6\n# by hand\n1 # wide\n1\n255\n", "\n #")).raster == "\n #".bytes
+}
+
+test "a bad photo is refused" {
+  expect parse(ppm("P3 1 1 255\n", "0 0 0")) fails :not_ppm
+  header =
+    each("P6", "P6 0 1 255\n", "P6 1 1 65536\n", "P6 1 1 255x", "P6 1 99999999999999999999 9\n")
+  expect parse(ppm(header, [1, 2, 3])) fails :bad_header
+  expect parse(ppm("P6 1 1 255\n", [1, 2])) fails :wrong_size
+  expect parse(ppm("P6 1 1 255\n", [1, 2, 3, 4])) fails :wrong_size
+  expect parse(ppm("P6 2147483647 2147483647 65535\n", [])) fails :wrong_size
+  expect parse(ppm("P6 1 1 100\n", [1, 101, 3])) fails :too_bright
+}
+
+test "a damaged photo is corrected or refused, without a panic" (position: u8, new_byte: u8?) {
+  var file = ppm("P6 #c\n2 1 300\n", [0, 1, 0, 2, 1, 3, 0, 4, 0, 5, 1, 44])
+  at = Int(position) % file.size
+  if new_byte is some(byte) { file[at] = byte } else { file.truncate(at) }
+  photo = parse(file) catch _ { return }
+  expect photo.corrected(Table.identity()).bytes.size == 6
+}
