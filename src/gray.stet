@@ -5,6 +5,84 @@ part of lut
 // How many cells away from gray a mend fades out.
 const fade_cells = 8
 
+// Tetrahedral interpolation of a gray only uses the two gray corners of its cell. Trilinear
+// interpolation gives a cubic Bezier curve, whose inner control points are the means of the three
+// corners next to each gray one. So both rise if those four points are in order.
+spec fn cell_rises(entries: [Color], cell: Int, channel: Int) -> Bool {
+  dark = cell * gray_stride
+  light = dark + gray_stride
+  near_dark = entries[dark + red_stride][channel]
+    + entries[dark + green_stride][channel]
+    + entries[dark + blue_stride][channel]
+  near_light = entries[light - red_stride][channel]
+    + entries[light - green_stride][channel]
+    + entries[light - blue_stride][channel]
+  3 * entries[dark][channel] <= near_dark <= near_light <= 3 * entries[light][channel]
+}
+
+pub proof fn gray_never_darkens(lookup: Table, darker: Level, lighter: Level, channel: Int) {
+  require darker <= lighter, 0 <= channel < 3
+
+  claim lookup.look_up([darker; 3])[channel] <= lookup.look_up([lighter; 3])[channel]
+
+  (low_cell, low_offset) = cell_and_offset(darker)
+  (high_cell, high_offset) = cell_and_offset(lighter)
+  gray_is_blended(lookup, darker, channel)
+  gray_is_blended(lookup, lighter, channel)
+  grays_rise(lookup, low_cell, low_cell + 1, channel)
+  grays_rise(lookup, high_cell, high_cell + 1, channel)
+  low_start = gray_entry(lookup, low_cell, channel)
+  low_end = gray_entry(lookup, low_cell + 1, channel)
+  if low_cell == high_cell {
+    mix_rises(low_start, low_end, low_offset, high_offset)
+  } else {
+    grays_rise(lookup, low_cell + 1, high_cell, channel)
+    mix_rises(low_start, low_end, low_offset, spacing)
+    mix_rises(
+      gray_entry(lookup, high_cell, channel),
+      gray_entry(lookup, high_cell + 1, channel),
+      0,
+      high_offset,
+    )
+  }
+}
+
+spec fn gray_entry(lookup: Table, step: Int, channel: Int) -> Int {
+  lookup.entries[step * gray_stride][channel]
+}
+
+spec fn mix(start: Int, end: Int, offset: Int) -> Int {
+  ((spacing - offset) * start + offset * end + spacing / 2) / spacing
+}
+
+proof fn mix_rises(start: Int, end: Int, near: Int, far: Int) {
+  require 0 <= start <= end, 0 <= near <= far <= spacing
+
+  claim start <= mix(start, end, near) <= mix(start, end, far) <= end
+
+  prove (far - near) * (end - start) >= 0
+}
+
+proof fn gray_is_blended(lookup: Table, gray: Level, channel: Int) {
+  require 0 <= channel < 3
+
+  cell = min(gray / spacing, cells - 1)
+  offset = gray - cell * spacing
+  claim lookup.look_up([gray; 3])[channel]
+    == mix(gray_entry(lookup, cell, channel), gray_entry(lookup, cell + 1, channel), offset)
+}
+
+proof fn grays_rise(lookup: Table, low: Int, high: Int, channel: Int) {
+  require 0 <= low <= high <= cells, 0 <= channel < 3
+
+  claim gray_entry(lookup, low, channel) <= gray_entry(lookup, high, channel)
+
+  if low < high {
+    grays_rise(lookup, low, high - 1, channel)
+    prove cell_rises(lookup.entries, high - 1, channel)
+  }
+}
+
 // Levels out each dip in the ramp, and moves nearby colors with it, so that there's no crease
 // between gray and a faint tint.
 fn ease_gray_ramp(edit entries: [Color]) {
@@ -46,13 +124,18 @@ fn leveling_shifts(entries: [Color]) -> [[F64; 3]; side] {
   shifts
 }
 
-// Tetrahedral interpolation of a gray only uses the two gray corners of its cell. Trilinear
-// interpolation gives a cubic Bezier curve, whose inner control points are the means of the three
-// corners next to each gray one. So both rise if those four points are in order.
 fn force_gray_to_rise(edit entries: [Color]) {
   require entries.size == node_count
 
+  claim every cell in 0..cells {
+    every channel in 0..3 { cell_rises(entries, cell, channel) }
+  }
+
   for cell in 0..cells {
+    invariant every done in 0..cell {
+      every channel in 0..3 { cell_rises(entries, done, channel) }
+    }
+
     for channel in 0..3 {
       force_cell_to_rise(edit entries, cell * gray_stride, channel)
     }

@@ -17,6 +17,18 @@ const gray_stride = red_stride + green_stride + blue_stride
 pub type Node = Int where 0 <= it < node_count
 
 pub type Table { pub readonly entries: List<Color> } where entries.size == node_count
+  claim every cell in 0..cells {
+    every channel in 0..3 { cell_rises(@entries, cell, channel) }
+  }
+
+// The table holds the grid's own colors.
+pub spec fn is_identity(lookup: Table) -> Bool {
+  every node, entry in lookup.entries {
+    entry[0] == node % 33 * 2040
+      and entry[1] == node / 33 % 33 * 2040
+      and entry[2] == node / 1089 * 2040
+  }
+}
 
 // Returns the color that a node stands for.
 pub fn node_color(node: Node) -> Color {
@@ -28,6 +40,8 @@ pub fn node_color(node: Node) -> Color {
 }
 
 pub fn Table.identity() -> Table {
+  claim is_identity(result)
+
   Table { entries: List.filled_by(node_count, node => node_color(node)) }
 }
 
@@ -43,6 +57,8 @@ pub fn Table.of(take entries: List<Color>) -> Table {
 // Corrects a color by tetrahedral interpolation. That blends four nodes on a path from the darkest
 // corner of the color's cell to the brightest, which follows the largest offset first.
 pub inline fn Table.look_up(self, input: Color) -> Color {
+  claim never panics
+
   (red_cell, red) = cell_and_offset(input[0])
   (green_cell, green) = cell_and_offset(input[1])
   (blue_cell, blue) = cell_and_offset(input[2])
@@ -67,16 +83,56 @@ pub inline fn Table.look_up(self, input: Color) -> Color {
 
   darkest = red_cell * red_stride + green_cell * green_stride + blue_cell * blue_stride
   brightest = darkest + gray_stride
-  var output: Color = [0; 3]
-  for channel in 0..3 {
-    sum = (spacing - largest) * Int(@entries[darkest][channel])
-      + (largest - middle) * Int(@entries[darkest + first_step][channel])
-      + (middle - smallest) * Int(@entries[brightest - last_step][channel])
-      + smallest * Int(@entries[brightest][channel])
-    output[channel] = Level((sum + spacing / 2) / spacing)
-  }
+  path = [
+    @entries[darkest],
+    @entries[darkest + first_step],
+    @entries[brightest - last_step],
+    @entries[brightest],
+  ]
+  weights = [spacing - largest, largest - middle, middle - smallest, smallest]
+  [blend(path, weights, 0), blend(path, weights, 1), blend(path, weights, 2)]
+}
 
-  output
+inline fn blend(path: [Color; 4], weights: [Int; 4], channel: Int) -> Level {
+  proved require weights[0] >= 0, weights[1] >= 0, weights[2] >= 0, weights[3] >= 0
+  proved require weights[0] + weights[1] + weights[2] + weights[3] == spacing, 0 <= channel < 3
+
+  claim never panics
+
+  sum = weights[0] * path[0][channel]
+    + weights[1] * path[1][channel]
+    + weights[2] * path[2][channel]
+    + weights[3] * path[3][channel]
+  prove every k in 0..4 { 0 <= weights[k] * path[k][channel] <= weights[k] * white }
+  Level((sum + spacing / 2) / spacing)
+}
+
+pub proof fn identity_changes_nothing(lookup: Table, input: Color) {
+  require is_identity(lookup)
+
+  claim lookup.look_up(input) == input
+
+  (red, _) = cell_and_offset(input[0])
+  (green, _) = cell_and_offset(input[1])
+  (blue, _) = cell_and_offset(input[2])
+  identity_entry(lookup, red, green, blue)
+  identity_entry(lookup, red + 1, green, blue)
+  identity_entry(lookup, red, green + 1, blue)
+  identity_entry(lookup, red + 1, green + 1, blue)
+  identity_entry(lookup, red, green, blue + 1)
+  identity_entry(lookup, red + 1, green, blue + 1)
+  identity_entry(lookup, red, green + 1, blue + 1)
+  identity_entry(lookup, red + 1, green + 1, blue + 1)
+  prove lookup.look_up(input)[0] == input[0]
+  prove lookup.look_up(input)[1] == input[1]
+  prove lookup.look_up(input)[2] == input[2]
+}
+
+proof fn identity_entry(lookup: Table, red: Int, green: Int, blue: Int) {
+  require is_identity(lookup), 0 <= red < side, 0 <= green < side, 0 <= blue < side
+
+  entry = lookup.entries[red * red_stride + green * green_stride + blue * blue_stride]
+  claim entry[0] == red * spacing and entry[1] == green * spacing and entry[2] == blue * spacing
 }
 
 // White belongs to the last cell, at its far end.

@@ -14,6 +14,11 @@ import ./report
 import ./suspects
 import ./swatches
 
+// The table that's saved is one that the match accepted.
+claim before save_table(_, lookup) {
+  any matching.match_cameras(_) returned outcome { outcome.verdict == :accepted(lookup) }
+}
+
 type Bits = Int where 8 <= it <= 16
 
 // Fits a color correction between two cameras, and writes it as a lookup table.

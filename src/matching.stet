@@ -22,7 +22,38 @@ pub data Outcome {
 // With only one source color, holding it out would leave nothing to fit.
 pub data TooFewColors {}
 
+spec fn skin_error_before(trials: [Trial]) -> Int {
+  trials.sum(trial => if trial.pair.is_skin {
+    color.difference(trial.pair.from, trial.pair.to)
+  } else {
+    0
+  })
+}
+
+spec fn skin_error_after(trials: [Trial]) -> Int {
+  trials.sum(trial => if trial.pair.is_skin {
+    color.difference(trial.corrected, trial.pair.to)
+  } else {
+    0
+  })
+}
+
 pub fn match_cameras(samples: [Pair]) -> Outcome {
+  claim if every pair in samples { pair.from == pair.to } {
+    succeeds and result.verdict is :accepted(lookup) and lut.is_identity(lookup)
+  }
+
+  // No pair is left out of the check on skin.
+  claim if succeeds {
+    result.held_out.size == samples.size
+      and every at, trial in result.held_out { trial.pair == samples[at] }
+  }
+
+  claim if succeeds {
+    (result.verdict is :worsens_held_out_skin)
+      == (skin_error_after(result.held_out) > skin_error_before(result.held_out))
+  }
+
   if samples.all(pair => pair.from == pair.to) {
     held_out = samples.map(pair => Trial { pair, corrected: pair.from })
     return Outcome { smoothing: none, held_out, verdict: :accepted(Table.identity()) }
@@ -47,6 +78,8 @@ fn judge(held_out: [Trial], take lookup: Table) -> Verdict {
 }
 
 fn worsens_skin(trials: [Trial]) -> Bool {
+  claim result == (skin_error_after(trials) > skin_error_before(trials))
+
   skin = trials.filter(trial => trial.pair.is_skin)
   skin.sum(trial => trial.error_after()) > skin.sum(trial => trial.error_before())
 }
