@@ -28,16 +28,16 @@ pub proof fn gray_never_darkens(lookup: Table, darker: Level, lighter: Level, ch
   (low_cell, low_offset) = cell_and_offset(darker)
   (high_cell, high_offset) = cell_and_offset(lighter)
   gray_is_blended(lookup, darker, channel)
-  gray_is_blended(lookup, lighter, channel)
+  gray_is_blended(lookup, lighter, channel)  // So each gray is a mix of its cell's two ends.
   grays_rise(lookup, low_cell, low_cell + 1, channel)
-  grays_rise(lookup, high_cell, high_cell + 1, channel)
   low_start = gray_entry(lookup, low_cell, channel)
   low_end = gray_entry(lookup, low_cell + 1, channel)
   if low_cell == high_cell {
     mix_rises(low_start, low_end, low_offset, high_offset)
   } else {
-    grays_rise(lookup, low_cell + 1, high_cell, channel)
+    // The darker gray is at most its cell's end, and the lighter is at least its cell's start.
     mix_rises(low_start, low_end, low_offset, spacing)
+    grays_rise(lookup, low_cell + 1, high_cell, channel)
     mix_rises(
       gray_entry(lookup, high_cell, channel),
       gray_entry(lookup, high_cell + 1, channel),
@@ -59,8 +59,6 @@ proof fn mix_rises(start: Int, end: Int, near: Int, far: Int) {
   require 0 <= start <= end, 0 <= near <= far <= spacing
 
   claim start <= mix(start, end, near) <= mix(start, end, far) <= end
-
-  prove (far - near) * (end - start) >= 0
 }
 
 proof fn gray_is_blended(lookup: Table, gray: Level, channel: Int) {
@@ -77,10 +75,7 @@ proof fn grays_rise(lookup: Table, low: Int, high: Int, channel: Int) {
 
   claim gray_entry(lookup, low, channel) <= gray_entry(lookup, high, channel)
 
-  if low < high {
-    grays_rise(lookup, low, high - 1, channel)
-    prove cell_rises(lookup.entries, high - 1, channel)
-  }
+  if low < high { grays_rise(lookup, low, high - 1, channel) }
 }
 
 // Levels out each dip in the ramp, and moves nearby colors with it, so that there's no crease
@@ -132,10 +127,6 @@ fn force_gray_to_rise(edit entries: [Color]) {
   }
 
   for cell in 0..cells {
-    invariant every done in 0..cell {
-      every channel in 0..3 { cell_rises(entries, done, channel) }
-    }
-
     for channel in 0..3 {
       force_cell_to_rise(edit entries, cell * gray_stride, channel)
     }

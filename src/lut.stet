@@ -124,7 +124,7 @@ pub proof fn identity_changes_nothing(lookup: Table, input: Color) {
   identity_entry(lookup, red, green + 1, blue + 1)
   identity_entry(lookup, red + 1, green + 1, blue + 1)
   prove lookup.look_up(input)[0] == input[0]
-  prove lookup.look_up(input)[1] == input[1]
+  prove lookup.look_up(input)[1] == input[1]  // The channels are proved one at a time.
   prove lookup.look_up(input)[2] == input[2]
 }
 
