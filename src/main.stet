@@ -65,14 +65,7 @@ fn refuse_to_overwrite(input: cli.File, folder: Path, names: [Text]) {
   }
 }
 
-fn save(folder: Path, name: Str, contents: [u8]) {
-  {
-    io.make_folders(folder)
-    io.save("{folder}/{name}", contents)
-  } catch e {
-    fail Failure.write_failed("{e}")
-  }
-}
+fn save(folder: Path, name: Str, contents: [u8]) { io.save("{folder}/{name}", contents) }
 
 fn save_previews(folder: Path, samples: [Pair], photos: [Photo], lookup: Table) {
   save(folder, swatches_name, png.encode(swatches.draw(samples, lookup)))
@@ -101,12 +94,20 @@ fn run(options: Options) {
     fail Failure.bad_input("the pairs need two different colors, so that one can be held out")
   }
 
-  // The list is written even for a rejected correction, since a bad pair is often the cause.
   doubted = suspects.find(outcome)
-  save(folder, suspects_name, suspects.csv_text(doubted, full_scale))
-  if outcome.verdict is :accepted(lookup) {
-    save_previews(folder, samples, photos, lookup)
-    save_table(folder, lookup)  // This is last, so that a run that fails keeps the old table.
+  {
+    // Runs take turns, so that the previews in a folder belong to its table.
+    io.make_folders(folder)
+    _lock = io.lock("{folder}/")
+
+    // The list is written even for a rejected correction, since a bad pair is often the cause.
+    save(folder, suspects_name, suspects.csv_text(doubted, full_scale))
+    if outcome.verdict is :accepted(lookup) {
+      save_previews(folder, samples, photos, lookup)
+      save_table(folder, lookup)  // This is last, so that a run that fails keeps the old table.
+    }
+  } catch e {
+    fail Failure.write_failed("{e}")
   }
 
   print(report.summary(outcome) + report.suspects_line(doubted.size, suspects_name))

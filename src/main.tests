@@ -1,5 +1,7 @@
 // These tests run the real main on a simulated machine.
-import server/scenarios { CommandResult, read_file, read_file_bytes, run_command, write_file }
+import server/scenarios {
+  CommandResult, check_concurrent, read_file, read_file_bytes, run_command, write_file,
+}
 
 const header = "name,from_r,from_g,from_b,to_r,to_g,to_b,skin\n"
 const agreeing = header + "dress,240,240,238,240,240,238,\n"
@@ -128,5 +130,15 @@ test "a bad photo, or one in a preview's place, stops the run before it writes" 
     expect run_command("pairs.csv out --preview out/preview-1.png")
       == refusal(2, "out/preview-1.png is an input, and would be overwritten")
     expect read_file("out/suspects.csv") is none
+  })
+}
+
+test "two runs that share a folder don't mix their files" with scenarios {
+  set_time_limit(120s)
+  with_pairs(agreeing, () => {
+    write_file("other.csv", header + "suit,30,32,40,30,32,40,\n")
+    write_file("a.ppm", "P6 1 1 255\nddd")
+    write_file("b.ppm", "P6 1 1 255\nxdP")
+    check_concurrent("pairs.csv out --preview a.ppm", "other.csv out --preview b.ppm")
   })
 }
