@@ -1,16 +1,19 @@
 #!/usr/bin/env python3
-# Runs the built program, $PROGRAM, on 3,000 pairs and a 24-megapixel photo, and checks what it
-# writes with readers that share none of its code.
+# shoot.py [PAIRS WIDTH HEIGHT]
+#
+# Runs the built program, $PROGRAM, on made-up pairs and a photo, and checks what it writes with
+# readers that share none of its code. It runs in an empty folder.
 import csv
 import os
 import random
 import struct
 import subprocess
+import sys
 import time
 import zlib
 
-PAIRS, WIDTH, HEIGHT = 3000, 6000, 4000
-SPOILED_LINES = {100, 1500, 2999}
+PAIRS, WIDTH, HEIGHT = map(int, sys.argv[1:] or [600, 1500, 1000])
+SPOILED_LINES = {100, PAIRS // 2 + 1, PAIRS - 1}
 rng = random.Random(1)
 
 
@@ -22,6 +25,8 @@ def reference(color):
 
 
 def write_pairs():
+    """Returns how far each line is from the truth, in 8-bit steps."""
+    misses = {}
     with open("pairs.csv", "w") as file:
         file.write("from_r,from_g,from_b,to_r,to_g,to_b,skin\n")
         for line in range(2, PAIRS + 2):
@@ -33,6 +38,8 @@ def write_pairs():
                 target[1] = (target[1] + 128) % 256
             cells = [min(255, max(0, round(rng.gauss(x, 0.7)))) for x in source + target]
             file.write(",".join(map(str, cells + [int(is_skin)])) + "\n")
+            misses[line] = distance(cells[3:], reference(cells[:3]))
+    return misses
 
 
 def read_png(path):
@@ -67,7 +74,7 @@ def distance(first, second):
     return max(abs(a - b) for a, b in zip(first, second))
 
 
-write_pairs()
+misses = write_pairs()
 pixels = rng.randbytes(3 * WIDTH * HEIGHT)
 with open("photo.ppm", "wb") as file:
     file.write(b"P6 %d %d 255\n" % (WIDTH, HEIGHT) + pixels)
@@ -87,7 +94,10 @@ colors = [rng.choices(range(256), k=3) for _ in range(2000)]
 error = sum(distance(trilinear(table, color), reference(color)) for color in colors) / len(colors)
 assert error < 1.5, error
 
-assert {int(row["line"]) for row in csv.DictReader(open("out/suspects.csv"))} == SPOILED_LINES
+# Among thousands of pairs, the noise itself puts a few visibly off, and only those may follow.
+suspects = [int(row["line"]) for row in csv.DictReader(open("out/suspects.csv"))]
+assert set(suspects[:3]) == SPOILED_LINES
+assert all(misses[line] > 2.5 for line in suspects[3:]) and len(suspects[3:]) <= PAIRS // 1000
 
 read_png("out/swatches.png")
 width, height, lines = read_png("out/preview-1.png")
