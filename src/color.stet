@@ -1,5 +1,4 @@
 // Colors as whole numbers, and how different two of them look.
-import arrays
 
 // White is 255 × 256, so that every 8-bit value and every point of the table's grid is a whole
 // level.
@@ -29,7 +28,9 @@ pub fn value_of(level: Level, full_scale: FullScale) -> Int {
 }
 
 // Returns where a color is in the cube from 0 to 1.
-pub fn position(color: Color) -> [F64; 3] { arrays.map(color, level => F64(level) / F64(white)) }
+pub fn position(color: Color) -> [F64; 3] {
+  [F64(color[0]) / F64(white), F64(color[1]) / F64(white), F64(color[2]) / F64(white)]
+}
 
 // Moves a color by fractions of white. What would leave the cube is clipped, as a camera clips it.
 pub fn shifted(color: Color, shift: [F64; 3]) -> Color {
@@ -56,7 +57,9 @@ pub fn difference(first: Color, second: Color) -> Difference {
 
 // Converts from sRGB to CIELAB, with a D65 white.
 fn lab(color: Color) -> [F64; 3] {
-  [red, green, blue] = arrays.map(position(color), encoded => linear_light(encoded))
+  encoded = position(color)
+  (red, green, blue) =
+    (linear_light(encoded[0]), linear_light(encoded[1]), linear_light(encoded[2]))
   x = lab_curve((0.4124564 * red + 0.3575761 * green + 0.1804375 * blue) / 0.95047)
   y = lab_curve(0.2126729 * red + 0.7151522 * green + 0.0721750 * blue)
   z = lab_curve((0.0193339 * red + 0.1191920 * green + 0.9503041 * blue) / 1.08883)
