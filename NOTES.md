@@ -5,6 +5,7 @@
 - **Are skin samples and important samples the same thing?** They're taken to be two marks, since the dress is important and isn't skin.
 - **What if no sample is marked as skin?** The table is written, with a warning that skin wasn't checked.
 - **What does "overall" mean for skin?** The plain mean of the color differences, whatever the samples' importance. A tie isn't worse.
+- **Which picture formats should previews read?** Only binary PPM is read, which raw converters can write. JPEG, PNG and TIFF photos have to be converted first.
 
 ## Rules that must always hold
 1. If my two cameras already agree on every pair, the table changes nothing at all.
@@ -13,3 +14,17 @@
 4. I never get a table that makes the held-out skin samples worse overall.
 5. A held-out sample is judged by a fit that never saw it.
 6. A run that's refused leaves my last table alone, and no run overwrites my input.
+
+## Other rules that a user would notice
+- Color differences are CIE 1976 delta E, with values read as sRGB. The table works in whatever encoding the samples have.
+- A mark is `yes`, `y`, `x`, `true` or `1`, and its absence is `no`, `n`, `false`, `0` or an empty cell, in any case.
+- Cells may be separated by commas, semicolons, tabs or bars. An unknown column is refused, so that a misspelled `skin` can't turn off the check.
+- Unless every pair agrees, there have to be two different source colors. Pairs with the same source color are held out together.
+- A correction is also rejected if the final table worsens the skin samples that it was fitted to.
+- If the cameras already agree on skin and differ elsewhere, almost any correction worsens skin, and is rejected.
+- Smoothing is scored six 8-bit steps away from each held-out pair, so that noisy samples of only a dress and faces don't drain other colors. Colors far from every sample are still a guess.
+- Where the fit's gray ramp would dip, it's leveled out, and nearby tints move with it.
+- Black and white aren't pinned, so pure white takes on the reference camera's tint.
+- A pair is a suspect if it misses by more than 3 and by more than four times the median, both when it's held out and under a fit without any such pairs.
+- Previews are full size, 8-bit and uncompressed. Files from an earlier run stay until a run replaces them, so a rejected run leaves the last table and its previews.
+- Runs that share a folder take turns to write. Each file is replaced whole, and the table is written last.
