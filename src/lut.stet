@@ -1,5 +1,5 @@
 // The 3D lookup table: a corrected color for each node of a grid over the color cube.
-part gray
+part gray, pixels
 
 import ./color { Color, Level, white }
 

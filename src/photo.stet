@@ -1,6 +1,6 @@
 // Reads a photograph from a binary PPM file, and corrects it for a preview.
-import ./color { FullScale }
-import ./lut { Table }
+import ./color { FullScale, Level }
+import ./lut { Batch, Edges, Paths, Table, batch_size }
 import ./png { Extent, Picture }
 
 pub type Photo {
@@ -67,20 +67,49 @@ fn largest_value(raster: [u8], full_scale: FullScale) -> Int {
 }
 
 pub fn Photo.corrected(self, lookup: Table) -> Picture {
-  levels = List.filled_by(@full_scale + 1, value => color.level_of(value, @full_scale))
+  edges = lookup.edges()
   var bytes = List.filled(3 * @width * @height, u8(0))
-  bytes.parallel_chunks(3 * 16_384, (start, edit chunk) => {
-    for at in 0..chunk.size by 3 {
-      output = lookup.look_up([
-        levels[value_at(@raster, start + at, @full_scale)],
-        levels[value_at(@raster, start + at + 1, @full_scale)],
-        levels[value_at(@raster, start + at + 2, @full_scale)],
-      ])
-      for channel in 0..3 {
-        chunk[at + channel] = u8(color.value_of(output[channel], 255))
-      }
-    }
+  size = value_size(@full_scale)
+  bytes.parallel_chunks(3 * 65_536, (start, edit chunk) => {
+    correct(@raster[size * start..][..size * chunk.size], @full_scale, edges, edit chunk)
   })
 
   Picture { width: @width, height: @height, bytes }
+}
+
+// Turns whole pixels of a raster into corrected 8-bit ones.
+pub fn correct(raster: [u8], full_scale: FullScale, edges: Edges, edit output: [u8]) {
+  require raster.size == output.size * value_size(full_scale), output.size % 3 == 0
+
+  size = value_size(full_scale)
+  var levels: Batch = [0; 3 * batch_size], paths = Paths()
+  for start in 0..output.size by levels.size {
+    count = min(levels.size, output.size - start)
+    read_levels(raster[size * start..][..size * count], full_scale, edit levels[..count])
+    if count == levels.size {
+      edges.correct(levels, edit paths, edit output[start..][..count])
+    } else {
+      var padded = [u8(0); 3 * batch_size]
+      edges.correct(levels, edit paths, edit padded)
+      output[start..].copy_from(padded[..count])
+    }
+  }
+}
+
+// Each is `color.level_of` a value, in a form that vectors can do.
+simd fn read_levels(raster: [u8], full_scale: FullScale, edit levels: [Level]) {
+  require raster.size == levels.size * value_size(full_scale)
+
+  if full_scale == 255 {
+    for at in 0..levels.size { levels[at] = u16(raster[at]) * 256 }
+  } else if full_scale == 65_535 {
+    for at in 0..levels.size {
+      value = raster.load_be16(2 * at)
+      levels[at] = value - value.saturating_add(128) / 257
+    }
+  } else {
+    for at in 0..levels.size {
+      levels[at] = color.level_of(value_at(raster, at, full_scale), full_scale)
+    }
+  }
 }

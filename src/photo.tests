@@ -1,3 +1,5 @@
+import random
+
 fn ppm(header: Str, raster: [u8]) -> List<u8> { concat([header, raster]) }
 
 test "the identity table gives back an 8-bit photo exactly" {
@@ -33,4 +35,57 @@ test "a damaged photo is corrected or refused, without a panic" (position: u8, n
   if new_byte is some(byte) { file[at] = byte } else { file.truncate(at) }
   photo = parse(file) catch _ { return }
   expect photo.corrected(Table.identity()).bytes.size == 6
+}
+
+// The plain version, which looks up one pixel at a time.
+fn plain_correct(values: [Int], full_scale: FullScale, lookup: Table) -> List<u8> {
+  var output = List<u8>()
+  for pixel in values.chunks(3) {
+    levels = pixel.map(value => color.level_of(value, full_scale))
+    for level in lookup.look_up([levels[0], levels[1], levels[2]]) {
+      output.push(u8(color.value_of(level, 255)))
+    }
+  }
+
+  output
+}
+
+fn raster_of(values: [Int], full_scale: FullScale) -> List<u8> {
+  var raster = List<u8>()
+  for value in values {
+    if full_scale > 255 { raster.put_be16(u16(value)) } else { raster.push(u8(value)) }
+  }
+
+  raster
+}
+
+// Half of the numbers are at an end of their range, which also makes many ties.
+fn often_extreme(limit: Int, edit rng: random.Rng) -> Int {
+  if rng.below(2) == 0 { limit * rng.below(2) } else { rng.below(limit + 1) }
+}
+
+test "vectors correct pixels exactly as a plain lookup does" (seed: Int, any_scale: FullScale) {
+  var rng = random.new(seed)
+  lookup = Table.of(List.filled_by(lut.node_count, _ => [
+    Level(often_extreme(color.white, edit rng)),
+    Level(often_extreme(color.white, edit rng)),
+    Level(often_extreme(color.white, edit rng)),
+  ]))
+  edges = lookup.edges()
+  for full_scale in [255, 65_535, any_scale] {
+    for count in [1, batch_size, 4 * batch_size + rng.below(batch_size)] {
+      values = List.filled_by(3 * count, _ => often_extreme(full_scale, edit rng))
+      var output = List.filled(values.size, u8(0))
+      correct(raster_of(values, full_scale), full_scale, edges, edit output)
+      expect output == plain_correct(values, full_scale, lookup)
+    }
+  }
+}
+
+test "every value is read as its nearest level" {
+  full_scale = each(1, 254, 255, 256, 4095, 65_534, 65_535)
+  values = List.filled_by(full_scale + 1, value => value)
+  var levels: List<Level> = List.filled(values.size, 0)
+  read_levels(raster_of(values, full_scale), full_scale, edit levels)
+  expect levels == values.map(value => color.level_of(value, full_scale))
 }
