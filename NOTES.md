@@ -27,4 +27,5 @@
 - Black and white aren't pinned, so pure white takes on the reference camera's tint.
 - A pair is a suspect if it misses by more than 3 and by more than four times the median, both when it's held out and under a fit without any such pairs.
 - Previews are full size, 8-bit and uncompressed. Files from an earlier run stay until a run replaces them, so a rejected run leaves the last table and its previews.
+- A photo is checked before anything is written, and read again for its preview. If it changes in between, the run ends with code 2 and keeps the last table. A photo from a pipe is held in memory.
 - Runs that share a folder take turns to write. Each file is replaced whole, and the table is written last.

@@ -1,14 +1,15 @@
 // colormatch PAIRS OUT
 //
-// This is the only module that uses files. It reads and checks every input before it writes.
+// This is the only module that uses files. It checks every input before it writes.
 import cli
+import file_changes
 import io
 import system
 import ./color { FullScale }
-import ./lut { Table }
+import ./lut { Edges, Table }
 import ./matching
 import ./pairs { Pair }
-import ./photo { Photo }
+import ./photo { Header }
 import ./png
 import ./report
 import ./suspects
@@ -41,23 +42,82 @@ fn preview_name(index: Size) -> Text { "preview-{index + 1}.png" }
 
 type Failure = rejected(Text) | bad_input(Text) | write_failed(Text)
 
+fn unreadable(error: io.Error) -> Failure { :bad_input("{error}") }
+fn unwritable(error: io.Error) -> Failure { :write_failed("{error}") }
+
+fn bad_photo(file: cli.File, problem: photo.Problem) -> Failure {
+  :bad_input("{file.text()}: {problem.message}")
+}
+
 fn read_pairs(file: cli.File, full_scale: FullScale) -> List<Pair> {
-  text = io.read_text(file.path()) catch e { fail Failure.bad_input("{e}") }
+  text = io.read_text(file.path()) catch e { fail unreadable(e) }
   pairs.parse(text, full_scale) catch problem {
     fail Failure.bad_input("{file.text()}: {problem.message()}")
   }
 }
 
-fn read_photo(file: cli.File) -> Photo {
-  bytes = io.read(file.path()) catch e { fail Failure.bad_input("{e}") }
-  photo.parse(bytes) catch problem { fail Failure.bad_input("{file.text()}: {problem.message}") }
+// A photo that has been checked.
+type Photo { file: cli.File, header: Header, source: Source }
+
+// A pipe can only be read once, so its bytes are held. A large file is read again for its preview,
+// and has to be as it was.
+type Source = held(List<u8>) | on_disk(io.Stat)
+
+fn Source.size(self) -> Int {
+  match self {
+    :held(bytes) => bytes.size
+    :on_disk(stat) => stat.size
+  }
+}
+
+// This much of a file is enough for any ordinary header.
+const head_size = 4096
+
+fn check_photo(file: cli.File) -> Photo {
+  {
+    found = (find_on_disk(file) else hold(file)) catch io.Error(e) { fail unreadable(e) }
+    with_reader(found, read => photo.check(found.header, found.source.size(), read))
+    found
+  } catch photo.Problem(problem) {
+    fail bad_photo(file, problem)
+  }
+}
+
+// Returns none unless it's a regular file that begins with a whole header, and goes on past its
+// head.
+fn find_on_disk(file: cli.File) -> Photo? {
+  stat = try io.stat(file.path())
+  if stat.kind is not :file or stat.size <= head_size { return none }
+  head = try io.open(file.path()).read_exact(0, head_size)
+  header = photo.parse_header(head) catch photo.Problem(_) { return none }
+  Photo { file, header, source: :on_disk(stat) }
+}
+
+fn hold(file: cli.File) -> Photo {
+  bytes = io.read(file.path())
+  Photo { file, header: photo.parse_header(bytes), source: :held(bytes) }
+}
+
+// Gives `use` a function that reads the photo's bytes from an offset on.
+fn with_reader<E>(original: Photo, use: fn(fn(Int, edit [u8]) fails Failure) fails E | Failure) {
+  match original.source {
+    :held(bytes) => use((at, edit band) => band.copy_from(bytes[at..][..band.size]))
+    :on_disk(stat) => {
+      opened = io.open(original.file.path()) catch e { fail unreadable(e) }
+      changed = unreadable(opened.error(:changed))
+      use((at, edit band) => {
+        count = opened.read_at(at, edit band) catch e { fail unreadable(e) }
+        if count < band.size { fail changed }
+      })
+
+      if (opened.stat() catch e { fail unreadable(e) }) != stat { fail changed }
+    }
+  }
 }
 
 fn refuse_to_overwrite(input: cli.File, folder: Path, names: [Text]) {
   for name in names {
-    is_same = io.is_same_file(input.path(), "{folder}/{name}") catch e {
-      fail Failure.write_failed("{e}")
-    }
+    is_same = io.is_same_file(input.path(), "{folder}/{name}") catch e { fail unwritable(e) }
 
     if is_same {
       fail Failure.bad_input("{input.text()} is an input, and would be overwritten")
@@ -69,22 +129,34 @@ fn save(folder: Path, name: Str, contents: [u8]) { io.save("{folder}/{name}", co
 
 fn save_previews(folder: Path, samples: [Pair], photos: [Photo], lookup: Table) {
   save(folder, swatches_name, png.encode(swatches.draw(samples, lookup)))
+  if photos.is_empty() { return }
+  edges = lookup.edges()
   for index, original in photos {
-    save(folder, preview_name(index), png.encode(original.corrected(lookup)))
+    save_preview("{folder}/{preview_name(index)}", original, edges)
+  }
+}
+
+fn save_preview(path: Path, original: Photo, edges: Edges) {
+  file_changes.save_by_writer(path, out => {
+    with_reader(original, read => photo.write_preview(original.header, edges, read, piece => {
+      out.add(piece) catch e { fail unwritable(e) }
+    }))
+  }) catch photo.Problem(problem) {
+    fail bad_photo(original.file, problem)
   }
 }
 
 fn save_table(folder: Path, lookup: Table) { save(folder, table_name, lookup.cube_text()) }
 
 fn print(text: Str) {
-  io.write_stdout(text) catch e { fail Failure.write_failed("{e}") }
+  io.write_stdout(text) catch e { fail unwritable(e) }
 }
 
 fn run(options: Options) {
   folder = options.out.path()
   full_scale = FullScale((1 << options.bits) - 1)
   samples = read_pairs(options.pairs, full_scale)
-  photos = options.previews.map(file => read_photo(file))
+  photos = options.previews.map(file => check_photo(file))
   var outputs: List<Text> = [table_name, suspects_name, swatches_name]
   for index in 0..photos.size { outputs.push(preview_name(index)) }
   refuse_to_overwrite(options.pairs, folder, outputs)
@@ -106,8 +178,8 @@ fn run(options: Options) {
       save_previews(folder, samples, photos, lookup)
       save_table(folder, lookup)  // This is last, so that a run that fails keeps the old table.
     }
-  } catch e {
-    fail Failure.write_failed("{e}")
+  } catch io.Error(e) {
+    fail unwritable(e)
   }
 
   print(report.summary(outcome) + report.suspects_line(doubted.size, suspects_name))

@@ -122,6 +122,32 @@ test "each photo gets a corrected preview, in order" with scenarios {
   })
 }
 
+// A photo that's too large to be held, so that it's read again for its preview.
+fn large_photo(comment: Str, value: u8) -> List<u8> {
+  concat(["P6 #{comment}\n50 40 200\n", List.filled(6000, value)])
+}
+
+test "a large photo is previewed, however long its header is" with scenarios {
+  with_pairs(agreeing, () => {
+    write_file("a.ppm", large_photo("x".repeat(each(0, head_size)), 40))
+    expect run_command("pairs.csv out --preview a.ppm").exit_code == 0
+    expect read_file_bytes("out/preview-1.png")
+      == png.encode(png.Picture { width: 50, height: 40, bytes: List.filled(6000, u8(51)) })
+  })
+}
+
+test "a large photo is checked to its end before anything is written" with scenarios {
+  with_pairs(agreeing, () => {
+    write_file("bright.ppm", concat([large_photo("", 40)[..6000], List.filled(15, u8(201))]))
+    write_file("short.ppm", large_photo("", 40)[..6000])
+    expect run_command("pairs.csv out --preview bright.ppm")
+      == refusal(2, "bright.ppm: it has a value above its header's maximum")
+    expect run_command("pairs.csv out --preview short.ppm")
+      == refusal(2, "short.ppm: its size doesn't match its header")
+    expect read_file("out/suspects.csv") is none
+  })
+}
+
 test "a bad photo, or one in a preview's place, stops the run before it writes" with scenarios {
   with_pairs(agreeing, () => {
     expect run_command("pairs.csv out --preview pairs.csv")

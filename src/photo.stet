@@ -1,14 +1,20 @@
 // Reads a photograph from a binary PPM file, and corrects it for a preview.
+//
+// Only a band of a photo is in memory at once. It comes from a function `read`, which fills a
+// buffer with the file's bytes from an offset on.
 import ./color { FullScale, Level }
-import ./lut { Batch, Edges, Paths, Table, batch_size }
-import ./png { Extent, Picture }
+import ./lut { Batch, Edges, Paths, batch_size }
+import ./png { Extent }
 
-pub type Photo {
+pub type Header {
   width: Extent,
   height: Extent,
-  full_scale: FullScale,
-  raster: List<u8>,  // If full_scale is over 255, each value is two bytes, big-endian.
+  full_scale: FullScale,  // If this is over 255, each value is two bytes, big-endian.
+  size: Size,
 }
+
+// A band stays in a core's cache while it's read, corrected and encoded.
+const values_per_band = 3 * 16_384
 
 pub table Problem | message: Str {
   not_ppm         | "it isn't a binary PPM (P6) picture"
@@ -17,22 +23,15 @@ pub table Problem | message: Str {
   too_bright      | "it has a value above its header's maximum"
 }
 
-pub fn parse(take file: List<u8>) -> Photo {
-  if not file.starts_with("P6") { fail Problem.not_ppm }
+// `head` is the file, or its start. If it ends within the header, that's a `bad_header`.
+pub fn parse_header(head: [u8]) -> Header {
+  if not head.starts_with("P6") { fail Problem.not_ppm }
   var at = 2
-  width = Extent.of(header_number(file, edit at)) else fail Problem.bad_header
-  height = Extent.of(header_number(file, edit at)) else fail Problem.bad_header
-  full_scale = FullScale.of(header_number(file, edit at)) else fail Problem.bad_header
-  if at == file.size or not file[at].is_space() { fail Problem.bad_header }
-  file.remove_range(0, at + 1)
-
-  pixel_size = 3 * value_size(full_scale)
-  if file.size % pixel_size != 0 or file.size / pixel_size != width * height {
-    fail Problem.wrong_size
-  }
-
-  if largest_value(file, full_scale) > full_scale { fail Problem.too_bright }
-  Photo { width, height, full_scale, raster: file }
+  width = Extent.of(header_number(head, edit at)) else fail Problem.bad_header
+  height = Extent.of(header_number(head, edit at)) else fail Problem.bad_header
+  full_scale = FullScale.of(header_number(head, edit at)) else fail Problem.bad_header
+  if at == head.size or not head[at].is_space() { fail Problem.bad_header }
+  Header { width, height, full_scale, size: at + 1 }
 }
 
 const digits = ascii_set("0123456789")
@@ -57,28 +56,64 @@ inline fn value_at(raster: [u8], index: Int, full_scale: FullScale) -> Int {
   Int(raster[2 * index]) * 256 + raster[2 * index + 1]
 }
 
-fn largest_value(raster: [u8], full_scale: FullScale) -> Int {
-  var largest = 0
+// Fails unless the rest of the file is the raster that the header describes.
+pub fn check<E>(header: Header, file_size: Int, read: fn(Int, edit [u8]) fails E) {
+  raster_size = file_size - header.size
+  pixel_size = 3 * value_size(header.full_scale)
+  if raster_size % pixel_size != 0 or raster_size / pixel_size != header.width * header.height {
+    fail Problem.wrong_size
+  }
+
+  if can_be_too_bright(header.full_scale) {
+    each_band(header, read, _ => {})
+  }
+}
+
+// Passes the corrected photo to `write`, as a PNG file.
+pub fn write_preview<E>(
+  header: Header,
+  edges: Edges,
+  read: fn(Int, edit [u8]) fails E,
+  write: fn([u8]) fails E,
+) {
+  var encoder = png.Encoder(header.width, header.height), pixels = List<u8>()
+  each_band(header, read, band => {
+    count = band.size / value_size(header.full_scale)
+    pixels.grow_to(count, 0)
+    correct(band, header.full_scale, edges, edit pixels[..count])
+    encoder.add(pixels[..count], write)
+  })
+}
+
+// Reads the raster in order, and fails at a band that has a value above the maximum.
+fn each_band<E>(header: Header, read: fn(Int, edit [u8]) fails E, handle: fn([u8]) fails E) {
+  full_scale = header.full_scale
+  raster_size = 3 * header.width * header.height * value_size(full_scale)
+  var buffer = List.filled(min(raster_size, values_per_band * value_size(full_scale)), u8(0))
+  for start in 0..raster_size by buffer.size {
+    edit band = buffer.first_items(raster_size - start)
+    read(header.size + start, edit band)
+    if can_be_too_bright(full_scale) and largest_value(band, full_scale) > full_scale {
+      fail Problem.too_bright
+    }
+
+    handle(band)
+  }
+}
+
+fn can_be_too_bright(full_scale: FullScale) -> Bool { full_scale != 255 and full_scale != 65_535 }
+
+simd fn largest_value(raster: [u8], full_scale: FullScale) -> Int {
+  var largest: u16 = 0
   for index in 0..raster.size / value_size(full_scale) {
-    largest = max(largest, value_at(raster, index, full_scale))
+    largest = max(largest, u16(value_at(raster, index, full_scale)))
   }
 
   largest
 }
 
-pub fn Photo.corrected(self, lookup: Table) -> Picture {
-  edges = lookup.edges()
-  var bytes = List.filled(3 * @width * @height, u8(0))
-  size = value_size(@full_scale)
-  bytes.parallel_chunks(3 * 65_536, (start, edit chunk) => {
-    correct(@raster[size * start..][..size * chunk.size], @full_scale, edges, edit chunk)
-  })
-
-  Picture { width: @width, height: @height, bytes }
-}
-
 // Turns whole pixels of a raster into corrected 8-bit ones.
-pub fn correct(raster: [u8], full_scale: FullScale, edges: Edges, edit output: [u8]) {
+fn correct(raster: [u8], full_scale: FullScale, edges: Edges, edit output: [u8]) {
   require raster.size == output.size * value_size(full_scale), output.size % 3 == 0
 
   size = value_size(full_scale)

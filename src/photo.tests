@@ -1,21 +1,41 @@
 import random
+import ./lut { Table }
+import ./png { Picture }
 
 fn ppm(header: Str, raster: [u8]) -> List<u8> { concat([header, raster]) }
 
+fn parse(file: [u8]) -> Header {
+  header = parse_header(file)
+  check(header, file.size, (at, edit band) => band.copy_from(file[at..][..band.size]))
+  header
+}
+
+fn preview(file: [u8], lookup: Table) -> List<u8> {
+  var output = List<u8>()
+  write_preview(
+    parse(file),
+    lookup.edges(),
+    (at, edit band) => band.copy_from(file[at..][..band.size]),
+    piece => output.extend(piece),
+  )
+  output
+}
+
 test "the identity table gives back an 8-bit photo exactly" {
   raster = List.filled_by(3 * 200 * 100, at => u8(at * 7 % 256))
-  expect parse(ppm("P6\n200 100\n255\n", raster)).corrected(Table.identity())
-    == Picture { width: 200, height: 100, bytes: raster }
+  expect preview(ppm("P6\n200 100\n255\n", raster), Table.identity())
+    == png.encode(Picture { width: 200, height: 100, bytes: raster })
 }
 
 test "a 16-bit photo is corrected, and rounded to 8 bits" {
   redder = Table.of(Table.identity().entries.map(entry => color.shifted(entry, [0.2, 0.0, 0.0])))
-  photo = parse(ppm("P6 1 1 65535\n", [0x10, 0x10, 0x01, 0x90, 0xff, 0xff]))
-  expect photo.corrected(redder).bytes == [16 + 51, 2, 255]
+  expect preview(ppm("P6 1 1 65535\n", [0x10, 0x10, 0x01, 0x90, 0xff, 0xff]), redder)
+    == png.encode(Picture { width: 1, height: 1, bytes: [16 + 51, 2, 255] })
 }
 
 test "comments are skipped, and pixels may look like spaces" {
-  expect parse(ppm("P6\n# by hand\n1 # wide\n1\n255\n", "\n #")).raster == "\n #".bytes
+  file = ppm("P6\n# by hand\n1 # wide\n1\n255\n", "\n #")
+  expect file[parse(file).size..] == "\n #".bytes
 }
 
 test "a bad photo is refused" {
@@ -33,8 +53,21 @@ test "a damaged photo is corrected or refused, without a panic" (position: u8, n
   var file = ppm("P6 #c\n2 1 300\n", [0, 1, 0, 2, 1, 3, 0, 4, 0, 5, 1, 44])
   at = Int(position) % file.size
   if new_byte is some(byte) { file[at] = byte } else { file.truncate(at) }
-  photo = parse(file) catch _ { return }
-  expect photo.corrected(Table.identity()).bytes.size == 6
+  _ = parse(file) catch _ { return }
+  expect preview(file, Table.identity()).size
+    == png.encode(Picture { width: 2, height: 1, bytes: [0, 0, 0, 0, 0, 0] }).size
+}
+
+test "a value that's too bright is found in the last band" {
+  var raster = List.filled(2 * 3 * 200 * 100, u8(1))
+  expect parse(ppm("P6 200 100 257\n", raster)).full_scale == 257
+  raster[raster.size - 1] = 2
+  expect parse(ppm("P6 200 100 257\n", raster)) fails :too_bright
+}
+
+test "part of a header is never taken for the whole" {
+  header = "P6 #c\n20 10 65535\n"
+  expect parse_header(header.bytes[..each(2..header.size)]) fails :bad_header
 }
 
 // The plain version, which looks up one pixel at a time.

@@ -31,6 +31,20 @@ ln same.csv match.cube
 expect_exit 2 "$PROGRAM" same.csv .
 expect_text err 'would be overwritten'
 
+# A photo may come through a pipe.
+{ printf 'P6 100 100 255\n'; head -c 30000 identity; } > photo.ppm
+cat photo.ppm | expect_exit 0 "$PROGRAM" same.csv piped --preview photo.ppm --preview /dev/stdin
+cmp piped/preview-1.png piped/preview-2.png
+
+# A photo that changes after its check is refused. The pipe is opened just after that check.
+mkfifo pipe
+cp photo.ppm changing.ppm
+{ echo more >> changing.ppm; cat photo.ppm; } > pipe &
+expect_exit 2 "$PROGRAM" same.csv changed --preview changing.ppm --preview pipe
+wait
+expect_text err 'changing.ppm'
+[ ! -e changed/match.cube ] && [ ! -e changed/preview-1.png ] || exit 1
+
 expect_exit 2 "$PROGRAM" missing.csv folder
 expect_text err 'no such file or folder'
 
