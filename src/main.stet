@@ -2,6 +2,7 @@
 //
 // This is the only module that uses files. It checks every input before it writes.
 import cli
+import cores
 import file_changes
 import io
 import system
@@ -131,15 +132,33 @@ fn save_previews(folder: Path, samples: [Pair], photos: [Photo], lookup: Table) 
   save(folder, swatches_name, png.encode(swatches.draw(samples, lookup)))
   if photos.is_empty() { return }
   edges = lookup.edges()
-  for index, original in photos {
-    save_preview("{folder}/{preview_name(index)}", original, edges)
-  }
+
+  // There are more threads than cores, since each spends part of its time waiting for the disk.
+  threads = min(photos.size, min(2 * cores.count(), cores.most_threads))
+  cores.each(
+    threads,
+    first => for index in first..photos.size by threads {
+      save_preview("{folder}/{preview_name(index)}", photos[index], edges)
+    },
+  )
 }
 
+// The disk starts on a file only when it's synced, so that's done as the work goes on.
+const bytes_between_syncs = 32 << 20
+
 fn save_preview(path: Path, original: Photo, edges: Edges) {
+  var next_sync = bytes_between_syncs
   file_changes.save_by_writer(path, out => {
     with_reader(original, read => photo.write_preview(original.header, edges, read, piece => {
-      out.add(piece) catch e { fail unwritable(e) }
+      {
+        out.add(piece)
+        if out.position() >= next_sync {
+          out.sync()
+          next_sync += bytes_between_syncs
+        }
+      } catch e {
+        fail unwritable(e)
+      }
     }))
   }) catch photo.Problem(problem) {
     fail bad_photo(original.file, problem)

@@ -122,6 +122,32 @@ test "each photo gets a corrected preview, in order" with scenarios {
   })
 }
 
+test "more photos than threads each get their own preview" with scenarios {
+  with_pairs(agreeing, () => {
+    var command = "pairs.csv out"
+    for number in 1..=20 {
+      write_file("{number}.ppm", concat(["P6 1 1 255\n", [u8(number); 3]]))
+      command.add(" --preview {number}.ppm")
+    }
+
+    expect run_command(command).exit_code == 0
+    for number in 1..=20 {
+      expect read_file_bytes("out/preview-{number}.png")
+        == one_pixel_png(List.filled(3, u8(number)))
+    }
+  })
+}
+
+test "a preview that can't be written leaves the last table alone" with scenarios {
+  with_pairs(agreeing, () => {
+    write_file("a.ppm", "P6 1 1 255\nddd")
+    write_file("out/match.cube", "last week's")
+    write_file("out/preview-{each(1, 2)}.png/inside", "")
+    expect run_command("pairs.csv out --preview a.ppm --preview a.ppm").exit_code == 3
+    expect read_file("out/match.cube") == "last week's"
+  })
+}
+
 // A photo that's too large to be held, so that it's read again for its preview.
 fn large_photo(comment: Str, value: u8) -> List<u8> {
   concat(["P6 #{comment}\n50 40 200\n", List.filled(6000, value)])
