@@ -84,8 +84,9 @@ fn ease_gray_ramp(edit entries: [Color]) {
   require entries.size == node_count
 
   shifts = leveling_shifts(entries)
+  if shifts.all(shift => shift == [0.0; 3]) { return }
   for node, edit entry in entries {
-    steps = node_color(node).map(level => Int(level) / spacing)
+    steps = [node % side, node / green_stride % side, node / blue_stride]
     tint = max(steps[0], max(steps[1], steps[2])) - min(steps[0], min(steps[1], steps[2]))
     if tint >= fade_cells { continue }
     share = (1.0 - (F64(tint) / F64(fade_cells)).powi(2)).powi(2)

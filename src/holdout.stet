@@ -72,8 +72,9 @@ fn nudged(pair: Pair, direction: [Int; 3]) -> Pair {
 pub fn table_predictions(samples: [Pair], smoothing: Smoothing) -> List<Color> {
   var predictions: List<Color> = List.filled(samples.size, [0; 3])
   each_fold(samples, smoothing, (fitted, held_out) => {
-    lookup = fitted.bake()
-    for at in held_out { predictions[at] = lookup.look_up(samples[at].from) }
+    for k, output in fitted.look_up_baked(held_out.map(at => samples[at].from)) {
+      predictions[held_out[k]] = output
+    }
   })
 
   predictions

@@ -54,11 +54,18 @@ pub fn Table.of(take entries: List<Color>) -> Table {
   Table { entries }
 }
 
-// Corrects a color by tetrahedral interpolation. That blends four nodes on a path from the darkest
-// corner of the color's cell to the brightest, which follows the largest offset first.
+// Corrects a color by tetrahedral interpolation.
 pub inline fn Table.look_up(self, input: Color) -> Color {
   claim never panics
 
+  (nodes, weights) = path_to(input)
+  path = [@entries[nodes[0]], @entries[nodes[1]], @entries[nodes[2]], @entries[nodes[3]]]
+  [blend(path, weights, 0), blend(path, weights, 1), blend(path, weights, 2)]
+}
+
+// Returns the four nodes that a color blends, and their weights. They're on a path from the darkest
+// corner of the color's cell to the brightest, which follows the largest offset first.
+inline fn path_to(input: Color) -> ([Int; 4], [Int; 4]) {
   (red_cell, red) = cell_and_offset(input[0])
   (green_cell, green) = cell_and_offset(input[1])
   (blue_cell, blue) = cell_and_offset(input[2])
@@ -83,14 +90,34 @@ pub inline fn Table.look_up(self, input: Color) -> Color {
 
   darkest = red_cell * red_stride + green_cell * green_stride + blue_cell * blue_stride
   brightest = darkest + gray_stride
-  path = [
-    @entries[darkest],
-    @entries[darkest + first_step],
-    @entries[brightest - last_step],
-    @entries[brightest],
-  ]
-  weights = [spacing - largest, largest - middle, middle - smallest, smallest]
-  [blend(path, weights, 0), blend(path, weights, 1), blend(path, weights, 2)]
+  (
+    [darkest, darkest + first_step, brightest - last_step, brightest],
+    [spacing - largest, largest - middle, middle - smallest, smallest],
+  )
+}
+
+// Returns the nodes whose fitted entries decide what `Table.of` makes of these colors. Those are
+// the ones that they blend, and the ones that the mend of the gray ramp reads.
+pub fn nodes_that_affect(colors: [Color]) -> List<Node> {
+  var is_needed = List.filled(node_count, false)
+  for input in colors {
+    for node in path_to(input).0 { is_needed[node] = true }
+  }
+
+  for cell in 0..cells {
+    (dark, light) = (cell * gray_stride, (cell + 1) * gray_stride)
+    for stride in [0, red_stride, green_stride, blue_stride] {
+      is_needed[dark + stride] = true
+      is_needed[light - stride] = true
+    }
+  }
+
+  var nodes = List<Node>()
+  for node in 0..node_count {
+    if is_needed[node] { nodes.push(node) }
+  }
+
+  nodes
 }
 
 inline fn blend(path: [Color; 4], weights: [Int; 4], channel: Int) -> Level {

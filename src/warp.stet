@@ -23,10 +23,39 @@ type Point = [F64; 3]
 // Eight points, with a vector for each axis.
 type Points = [Column; 3]
 
+// One pair's local influence. Its divisor at a point is `level + slope · point + |point|²`.
+type Bend { slope: Point, level: F64, pull: Row }
+
+// Division is slow, so this many bends share one.
+const bends_per_division = 4
+
 pub type Warp {
-  centers: List<Point>,
-  pulls: List<Row>,  // Each center's coefficient for red, green and blue.
-} where centers.size == pulls.size
+  bends: List<[Bend; bends_per_division]>,
+
+  // The affine influences of all the pairs, added up: a row for each axis, and then the offset.
+  affine: [Row; 4],
+}
+
+// `pulls` has each center's coefficient for red, green and blue.
+fn Warp.of(centers: [Point], pulls: [Row]) -> Warp {
+  require centers.size == pulls.size
+
+  idle = Bend { slope: [0.0; 3], level: 1.0, pull: [0.0; 4] }
+  var bends = List.filled(centers.size.ceil_div(bends_per_division), [idle; bends_per_division])
+  var affine = [[0.0; 4]; 4]
+  for at, center in centers {
+    [red, green, blue] = center
+    edit bend = bends[at / bends_per_division][at % bends_per_division]
+    bend.slope = [-2.0 * red, -2.0 * green, -2.0 * blue]
+    bend.level = reach * reach + red * red + green * green + blue * blue
+    for k in 0..4 { bend.pull[k] = reach * reach * pulls[at][k] }
+    for row, factor in [red, green, blue, 1.0] {
+      for k in 0..4 { affine[row][k] += affine_freedom * factor * pulls[at][k] }
+    }
+  }
+
+  Warp { bends, affine }
+}
 
 // Solves (K + smoothing / weight) pulls = movements, where K has the influence between every two
 // pairs.
@@ -39,8 +68,7 @@ pub fn fit(samples: [Pair], smoothing: Smoothing) -> Warp {
   var pulls = samples.map(pair => movement(pair))
   pulls.grow_to(strips.size * lanes, [0.0; 4])
   cholesky.solve(strips, edit pulls)
-  pulls.truncate(samples.size)
-  Warp { centers, pulls }
+  Warp.of(centers, pulls[..samples.size])
 }
 
 pub fn Warp.apply(self, colors: [Color]) -> List<Color> {
@@ -48,7 +76,12 @@ pub fn Warp.apply(self, colors: [Color]) -> List<Color> {
   corrected.parallel_chunks(32 * lanes, (_, edit chunk) => {
     for start in 0..chunk.size by lanes {
       edit batch = chunk[start..min(start + lanes, chunk.size)]
-      shifts = shifts_at(points_of(batch.map(input => point_of(input))), @centers, @pulls)
+      var points = [[0.0; lanes]; 3]
+      for k, input in batch {
+        for axis, position in point_of(input) { points[axis][k] = position }
+      }
+
+      shifts = @shifts_at(points)
       for k, edit input in batch {
         input = color.shifted(input, [shifts[0][k], shifts[1][k], shifts[2][k]])
       }
@@ -60,6 +93,15 @@ pub fn Warp.apply(self, colors: [Color]) -> List<Color> {
 
 // Evaluates the warp across the color cube.
 pub fn Warp.bake(self) -> Table { Table.of(@apply(Table.identity().entries)) }
+
+// Returns what the baked table would make of these colors, without baking the rest of it.
+pub fn Warp.look_up_baked(self, colors: [Color]) -> List<Color> {
+  nodes = lut.nodes_that_affect(colors)
+  var entries = copy Table.identity().entries
+  for at, fitted in @apply(nodes.map(node => entries[node])) { entries[nodes[at]] = fitted }
+  partial = Table.of(entries)
+  colors.map(input => partial.look_up(input))
+}
 
 fn point_of(input: Color) -> Point {
   [red, green, blue] = color.position(input)
@@ -123,19 +165,62 @@ simd fn system_strip(centers: [Point], slack: [F64], start: Size) -> Strip {
   strip
 }
 
-simd fn shifts_at(points: Points, centers: [Point], pulls: [Row]) -> [Column; 3] {
-  require centers.size == pulls.size
+// Adds up every pair's `influence` times its pull.
+simd fn Warp.shifts_at(self, points: Points) -> [Column; 3] {
+  [reds, greens, blues] = points
+  var squares = [0.0; lanes], sums = [[0.0; lanes]; 3]
+  for k in 0..lanes {
+    squares[k] = reds[k] * reds[k] + greens[k] * greens[k] + blues[k] * blues[k]
+  }
 
-  var shifts = [[0.0; lanes]; 3]
-  for at, center in centers {
-    values = influence(points, center)
-    for channel in 0..3 {
-      pull = pulls[at][channel]
+  for group in @bends {
+    var divisors = [[0.0; lanes]; bends_per_division]
+    for at in 0..bends_per_division {
+      [red, green, blue] = group[at].slope
+      level = group[at].level
       for k in 0..lanes {
-        shifts[channel][k] = values[k].mul_add(pull, shifts[channel][k])
+        divisors[at][k] =
+          reds[k].mul_add(red, greens[k].mul_add(green, blues[k].mul_add(blue, squares[k] + level)))
+      }
+    }
+
+    values = reciprocals(divisors)
+    for at in 0..bends_per_division {
+      for channel in 0..3 {
+        pull = group[at].pull[channel]
+        for k in 0..lanes {
+          sums[channel][k] = values[at][k].mul_add(pull, sums[channel][k])
+        }
       }
     }
   }
 
+  var shifts = [[0.0; lanes]; 3]
+  for channel in 0..3 {
+    for k in 0..lanes {
+      shifts[channel][k] = sums[channel][k]
+        + @affine[3][channel]
+        + reds[k] * @affine[0][channel]
+        + greens[k] * @affine[1][channel]
+        + blues[k] * @affine[2][channel]
+    }
+  }
+
   shifts
+}
+
+// Divides once, by the product of all four, and multiplies the other three back in.
+inline fn reciprocals(divisors: [Column; 4]) -> [Column; 4] {
+  var values = [[0.0; lanes]; 4]
+  for k in 0..lanes {
+    (first_two, last_two) = (divisors[0][k] * divisors[1][k], divisors[2][k] * divisors[3][k])
+    over_all = 1.0 / (first_two * last_two)
+    (over_first_two, over_last_two) = (over_all * last_two, over_all * first_two)
+    values[0][k] = over_first_two * divisors[1][k]
+    values[1][k] = over_first_two * divisors[0][k]
+    values[2][k] = over_last_two * divisors[3][k]
+    values[3][k] = over_last_two * divisors[2][k]
+  }
+
+  values
 }

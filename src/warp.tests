@@ -79,8 +79,7 @@ test "every pair has a say in a color at the far side of the cube" {
     var changed = copy samples
     changed[at].to = samples[at].from
     other = fit(changed, 0.001)
-    expect shifts_at(corner, other.centers, other.pulls)
-      != shifts_at(corner, usual.centers, usual.pulls)
+    expect other.shifts_at(corner) != usual.shifts_at(corner)
   }
 }
 
@@ -96,4 +95,22 @@ test "an important pair counts four times against one that contradicts it" {
 test "many copies of a heavy pair can be solved with the least smoothing" {
   pair = Pair { from: rgb(255, 0, 0), to: rgb(250, 3, 1), is_skin: true, is_important: true }
   expect fit(List.filled(300, pair), 1e-7).apply([pair.from]) == [pair.to]
+}
+
+test "colors are looked up as in the whole table, even where its grays are mended" (seed: Int) {
+  // Random targets make a wild fit, whose gray ramp has dips.
+  var rng = random.new(seed)
+  samples = List.filled_by(30, _ => Pair {
+    from: cameras.any_color(edit rng),
+    to: cameras.any_color(edit rng),
+  })
+
+  fitted = fit(samples, 0.001)
+  lookup = fitted.bake()
+  near_gray = List.filled_by(
+    50,
+    _ => cameras.with_noise(color.shifted([0; 3], [rng.float(); 3]), 8.0, edit rng),
+  )
+  inputs = near_gray + samples.map(pair => pair.from)
+  expect fitted.look_up_baked(inputs) == inputs.map(input => lookup.look_up(input))
 }
