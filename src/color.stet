@@ -49,27 +49,77 @@ fn shifted_level(level: Level, shift: F64) -> Level {
 
 // Reads both colors as sRGB.
 pub fn difference(first: Color, second: Color) -> Difference {
-  a = lab(first)
-  b = lab(second)
-  squared = (a[0] - b[0]).powi(2) + (a[1] - b[1]).powi(2) + (a[2] - b[2]).powi(2)
+  squared = squared_distance(lab(first), lab(second))
   (squared.sqrt() * 1000.0).round().to_int(0, 1_000_000) else panic("no two colors are 1,000 apart")
+}
+
+// Returns the `difference` of each two colors, with vectors.
+pub simd fn differences(firsts: [Color], seconds: [Color]) -> List<Difference> {
+  require firsts.size == seconds.size
+
+  var found = List<Difference>()
+  for start in 0..firsts.size by lanes {
+    count = min(lanes, firsts.size - start)
+    var lights = [[0.0; lanes]; 6], distances = [0.0; lanes]
+    for k in 0..count {
+      for channel in 0..3 {
+        lights[channel][k] = linear_lights[firsts[start + k][channel]]
+        lights[3 + channel][k] = linear_lights[seconds[start + k][channel]]
+      }
+    }
+
+    for k in 0..lanes {
+      first = lab_of_light(lights[0][k], lights[1][k], lights[2][k])
+      second = lab_of_light(lights[3][k], lights[4][k], lights[5][k])
+      distances[k] = (squared_distance(first, second).sqrt() * 1000.0).round()
+    }
+
+    for k in 0..count {
+      found.push(distances[k].to_int(0, 1_000_000) else panic("no two colors are 1,000 apart"))
+    }
+  }
+
+  found
+}
+
+const lanes = 8
+
+inline fn squared_distance(first: [F64; 3], second: [F64; 3]) -> F64 {
+  (lightness, a, b) = (first[0] - second[0], first[1] - second[1], first[2] - second[2])
+  lightness * lightness + a * a + b * b
 }
 
 // Converts from sRGB to CIELAB, with a D65 white.
 fn lab(color: Color) -> [F64; 3] {
-  encoded = position(color)
-  (red, green, blue) =
-    (linear_light(encoded[0]), linear_light(encoded[1]), linear_light(encoded[2]))
-  x = lab_curve((0.4124564 * red + 0.3575761 * green + 0.1804375 * blue) / 0.95047)
+  lab_of_light(linear_lights[color[0]], linear_lights[color[1]], linear_lights[color[2]])
+}
+
+inline fn lab_of_light(red: F64, green: F64, blue: F64) -> [F64; 3] {
+  x = lab_curve((0.4124564 * red + 0.3575761 * green + 0.1804375 * blue) * (1.0 / 0.95047))
   y = lab_curve(0.2126729 * red + 0.7151522 * green + 0.0721750 * blue)
-  z = lab_curve((0.0193339 * red + 0.1191920 * green + 0.9503041 * blue) / 1.08883)
+  z = lab_curve((0.0193339 * red + 0.1191920 * green + 0.9503041 * blue) * (1.0 / 1.08883))
   [116.0 * y - 16.0, 500.0 * (x - y), 200.0 * (y - z)]
 }
+
+const linear_lights = List.filled_by(white + 1, level => linear_light(F64(level) / F64(white)))
 
 fn linear_light(encoded: F64) -> F64 {
   if encoded <= 0.04045 { encoded / 12.92 } else { ((encoded + 0.055) / 1.055).pow(2.4) }
 }
 
-fn lab_curve(ratio: F64) -> F64 {
-  if ratio > 216.0 / 24_389.0 { ratio.cbrt() } else { (24_389.0 / 27.0 * ratio + 16.0) / 116.0 }
+inline fn lab_curve(ratio: F64) -> F64 {
+  root = cube_root(ratio)
+  if ratio > 216.0 / 24_389.0 { root } else { 24_389.0 / 27.0 / 116.0 * ratio + 16.0 / 116.0 }
+}
+
+// This has no branch or division, so that vectors can do it. A third of the exponent guesses the
+// root's reciprocal to within 4%, and each of Newton's steps doubles the digits that are right.
+inline fn cube_root(value: F64) -> F64 {
+  third = value * (1.0 / 3.0)
+  var inverse = F64(F32.from_bits(0x54a2_1d2a -% F32(value).bits() / 3))
+  for _ in 0..4 {
+    inverse *= (inverse * inverse).mul_add(-third * inverse, 4.0 / 3.0)
+  }
+
+  value * inverse * inverse
 }

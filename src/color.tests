@@ -1,3 +1,5 @@
+import random
+
 test "an 8-bit value is a whole level, and comes back" (value: u8) {
   expect level_of(value, 255) == Int(value) * 256
   expect value_of(level_of(value, 255), 255) == value
@@ -30,4 +32,35 @@ test "CIELAB matches the published values" {
 test "a difference is the same both ways, and zero from a color to itself" (a: Color, b: Color) {
   expect difference(a, b) == difference(b, a)
   expect difference(a, a) == 0
+}
+
+// The plain version, with no table and the library's cube root.
+fn plain_lab(color: Color) -> [F64; 3] {
+  [red, green, blue] = position(color).map(plain_light) else panic("there are three")
+  x = plain_curve((0.4124564 * red + 0.3575761 * green + 0.1804375 * blue) / 0.95047)
+  y = plain_curve(0.2126729 * red + 0.7151522 * green + 0.0721750 * blue)
+  z = plain_curve((0.0193339 * red + 0.1191920 * green + 0.9503041 * blue) / 1.08883)
+  [116.0 * y - 16.0, 500.0 * (x - y), 200.0 * (y - z)]
+}
+
+fn plain_light(encoded: F64) -> F64 {
+  if encoded <= 0.04045 { encoded / 12.92 } else { ((encoded + 0.055) / 1.055).pow(2.4) }
+}
+
+fn plain_curve(ratio: F64) -> F64 {
+  if ratio > 216.0 / 24_389.0 { ratio.cbrt() } else { (24_389.0 / 27.0 * ratio + 16.0) / 116.0 }
+}
+
+test "CIELAB matches the plain version, at every level" {
+  var rng = random.new(1)
+  for level in 0..=white {
+    input: Color = [Level(rng.below(level + 1)), Level(level), Level(rng.below(white + 1))]
+    (found, expected) = (lab(input), plain_lab(input))
+    for axis in 0..3 { expect (found[axis] - expected[axis]).abs() < 1e-12 }
+  }
+}
+
+test "vectors find the same differences" (pairs: List<(Color, Color)>) {
+  expect differences(pairs.map(pair => pair.0), pairs.map(pair => pair.1))
+    == pairs.map(pair => difference(pair.0, pair.1))
 }

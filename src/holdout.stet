@@ -47,8 +47,9 @@ fn held_out_error(samples: [Pair], smoothing: Smoothing) -> Int {
   each_fold(samples, smoothing, (fitted, held_out) => {
     probes =
       held_out.flat_map(at => probe_directions.map(direction => nudged(samples[at], direction)))
-    for k, output in fitted.apply(probes.map(probe => probe.from)) {
-      total += probes[k].weight() * color.difference(output, probes[k].to)
+    outputs = fitted.apply(probes.map(probe => probe.from))
+    for k, miss in color.differences(outputs, probes.map(probe => probe.to)) {
+      total += probes[k].weight() * miss
     }
   })
 
