@@ -7,6 +7,7 @@ pub const lanes = 8
 
 pub type Column = [F64; lanes]
 pub type Strip = List<Column>
+pub type Tile = [Column; lanes]
 
 // One row of four right-hand sides, or of their solutions.
 pub type Row = [F64; 4]
@@ -20,12 +21,19 @@ pub fn solve(take strips: List<Strip>, edit rows: [Row]) {
   require rows.size == strips.size * lanes
 
   factor(edit strips)
+  substitute(strips, edit rows)
+}
+
+// Like `solve`, for a matrix that `factor` has been called on.
+pub fn substitute(strips: [Strip], edit rows: [Row]) {
+  require rows.size == strips.size * lanes
+
   for strip in strips { substitute_forward(strip, edit rows[..strip.size]) }
   for strip in reverse strips { substitute_back(strip, edit rows[..strip.size]) }
 }
 
 // Replaces the matrix with L, where L times its transpose is the matrix.
-fn factor(edit strips: [Strip]) {
+pub fn factor(edit strips: [Strip]) {
   for start in 0..strips.size by strips_per_block {
     end = min(start + strips_per_block, strips.size)
     for at in start..end {
@@ -83,27 +91,48 @@ simd fn factor_diagonal(edit strip: [Column]) {
   }
 }
 
-// Returns the last tile of `strip`, less the product of the two strips' earlier columns. Nearly all
-// of the time goes here. It works on half of the tile at once, which fits in AVX2's registers.
-inline fn remainder(strip: [Column], pivot: [Column]) -> [Column; lanes] {
+// Returns the last tile of `strip`, less the product of the two strips' earlier columns.
+inline fn remainder(strip: [Column], pivot: [Column]) -> Tile {
   require strip.size == pivot.size, pivot.size >= lanes
 
   start = pivot.size - lanes
+  var tile = product(strip[..start], pivot[..start])
+  for column in 0..lanes {
+    for k in 0..lanes { tile[column][k] = strip[start + column][k] - tile[column][k] }
+  }
+
+  tile
+}
+
+// Adds the last strip of a matrix times that matrix's transpose to `sums`.
+pub simd fn add_products(matrix: [Strip], edit sums: [Column]) {
+  require matrix.size > 0, sums.size == matrix.size * lanes
+
+  for at, other in matrix {
+    tile = product(matrix[matrix.size - 1], other)
+    for column in 0..lanes {
+      for k in 0..lanes { sums[at * lanes + column][k] += tile[column][k] }
+    }
+  }
+}
+
+// Returns one strip times the other's transpose. Most of the time goes here. It works on half of
+// the tile at once, which fits in AVX2's registers.
+inline fn product(left: [Column], right: [Column]) -> Tile {
+  require left.size == right.size
+
   var tile = [[0.0; lanes]; lanes]
   for half in 0..2 {
     var sums = [[0.0; lanes]; 4]
-    for at in 0..start {
-      values = strip[at]
+    for at in 0..left.size {
+      values = left[at]
       for column in 0..4 {
-        scale = pivot[at][4 * half + column]
+        scale = right[at][4 * half + column]
         for k in 0..lanes { sums[column][k] = values[k].mul_add(scale, sums[column][k]) }
       }
     }
 
-    for column in 0..4 {
-      at = 4 * half + column
-      for k in 0..lanes { tile[at][k] = strip[start + at][k] - sums[column][k] }
-    }
+    for column in 0..4 { tile[4 * half + column] = sums[column] }
   }
 
   tile

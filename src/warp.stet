@@ -2,8 +2,11 @@
 //
 // It fits how far each color moves, and not where it ends up. So pairs that agree give exactly no
 // movement, and more smoothing leads toward leaving colors alone.
+part draft, landmarks
+
+import math { pi }
 import parallel
-import ./cholesky { Column, Row, Strip, lanes }
+import ./cholesky { Column, Row, Strip, Tile, lanes }
 import ./color { Color }
 import ./lut { Table }
 import ./pairs { Pair }
@@ -73,22 +76,28 @@ pub fn fit(samples: [Pair], smoothing: Smoothing) -> Warp {
 
 pub fn Warp.apply(self, colors: [Color]) -> List<Color> {
   var corrected = copy colors
-  corrected.parallel_chunks(32 * lanes, (_, edit chunk) => {
-    for start in 0..chunk.size by lanes {
-      edit batch = chunk[start..min(start + lanes, chunk.size)]
-      var points = [[0.0; lanes]; 3]
-      for k, input in batch {
-        for axis, position in point_of(input) { points[axis][k] = position }
-      }
-
-      shifts = @shifts_at(points)
-      for k, edit input in batch {
-        input = color.shifted(input, [shifts[0][k], shifts[1][k], shifts[2][k]])
-      }
+  corrected.parallel_chunks(points_per_task, (_, edit chunk) => {
+    for at, shift in @shifts(chunk.map(input => point_of(input))) {
+      chunk[at] = color.shifted(chunk[at], [shift[0], shift[1], shift[2]])
     }
   })
 
   corrected
+}
+
+const points_per_task = 16 * lanes
+
+fn Warp.shifts(self, points: [Point]) -> List<Row> {
+  var rows = List.filled(points.size, [0.0; 4])
+  rows.parallel_chunks(points_per_task, (first, edit chunk) => {
+    for start in 0..chunk.size by lanes {
+      count = min(lanes, chunk.size - start)
+      shifts = @shifts_at(points_of(points[first + start..][..count]))
+      for k in 0..count { chunk[start + k] = row_at(shifts, k) }
+    }
+  })
+
+  rows
 }
 
 // Evaluates the warp across the color cube.

@@ -114,3 +114,56 @@ test "colors are looked up as in the whole table, even where its grays are mende
   inputs = near_gray + samples.map(pair => pair.from)
   expect fitted.look_up_baked(inputs) == inputs.map(input => lookup.look_up(input))
 }
+
+// This is a Cholesky factorization with pivoting. It has less regard for the cube's faces, where
+// the grid is finer.
+test "each landmark is at the node that those before it explain worst" {
+  points = List.filled_by(grid_side * grid_side * grid_side, node => grid_point(node))
+  images = points.map(point => points_of(mirror_images(point)))
+  regard = points.map(point => {
+    var volume = 1.0
+    for position in point { volume *= (1.0 - 4.0 * position * position).sqrt() }
+    volume.sqrt()
+  })
+
+  var left = List.filled_by(points.size, node => by_symmetry(influence(images[node], points[node])))
+  var features = points.map(_ => List<Column>())
+  for best in landmark_nodes {
+    // Nodes that differ by a swap of axes tie, so any within rounding of the best will do.
+    scores = List.filled_by(points.size, node => left[node].sum() * regard[node])
+    expect scores.all(score => score <= scores[best] * 1.000001)
+    (pivot, pivot_features) = (left[best], copy features[best])
+    for node, edit own in features {
+      var feature = by_symmetry(influence(images[best], points[node]))
+      for k in 0..lanes {
+        for at, earlier in own { feature[k] -= earlier[k] * pivot_features[at][k] }
+        feature[k] /= pivot[k].sqrt()
+        left[node][k] -= feature[k] * feature[k]
+      }
+
+      own.push(feature)
+    }
+  }
+}
+
+test "the dot product of two colors' features is very nearly their influence" (a: Color, b: Color) {
+  var total = 0.0
+  for strip in feature_strips([point_of(a), point_of(b)], [1.0, 1.0]) {
+    for k in 0..lanes { total += strip[0][k] * strip[1][k] }
+  }
+
+  expect (total - plain_influence(a, b)).abs() < 1e-6
+}
+
+test "a draft with every landmark is within a level of the true fit" {
+  samples = cameras.shoot(pairs_per_pass + 40, 1.0)
+  digests = [samples[..9], samples[9..]].map(group => Frozen.of(Digest.of(group)))
+  inputs = cameras.shoot(100, 0.0, seed: 2).map(pair => pair.from)
+  smoothing = each(Smoothing(0.003), 10.0)
+  expected = fit(samples, smoothing).apply(inputs)
+  for at, output in draft(digests, smoothing, 0.0).warp.apply(inputs) {
+    for channel in 0..3 {
+      expect (Int(output[channel]) - expected[at][channel]).abs() <= 1
+    }
+  }
+}
