@@ -43,3 +43,47 @@ pub fn shoot(count: Size, noise: F64, seed: Int = 1) -> List<Pair> {
     Pair { from, to: with_noise(reference(from), noise, edit rng), is_skin, line: at + 2 }
   })
 }
+
+pub type Spread = everywhere | grays | near_grays | faces | corners | one_edge | few_colors
+pub type Relation = noisy | exact | clipped | wavy | tinted | unrelated
+
+// Pairs that are unlike a usual shoot, in where they lie and in how the cameras differ.
+pub fn odd_shoot(count: Size, spread: Spread, relation: Relation, seed: Int) -> List<Pair> {
+  var rng = random.new(seed)
+  List.filled_by(count, at => {
+    from = source_color(spread, edit rng)
+    to = target_color(relation, from, edit rng)
+    Pair { from, to, is_skin: at % 4 == 0, is_important: rng.below(10) == 0, line: at + 2 }
+  })
+}
+
+fn source_color(spread: Spread, edit rng: random.Rng) -> Color {
+  match spread {
+    :everywhere => any_color(edit rng)
+    :grays => color.shifted([0; 3], [rng.float(); 3])
+    :near_grays => with_noise(color.shifted([0; 3], [rng.float(); 3]), 1.0, edit rng)
+    :faces => skin_color(edit rng)
+    :corners => with_noise(grid_color(1, edit rng), 10.0, edit rng)
+    :one_edge => rgb(255, u8(rng.below(256)), 0)
+    :few_colors => grid_color(2, edit rng)
+  }
+}
+
+fn grid_color(steps: Int, edit rng: random.Rng) -> Color {
+  var position = [0.0; 3]
+  for edit value in position { value = F64(rng.below(steps + 1)) / F64(steps) }
+  color.shifted([0; 3], position)
+}
+
+fn target_color(relation: Relation, from: Color, edit rng: random.Rng) -> Color {
+  [red, green, blue] = color.position(from)
+  match relation {
+    :noisy => with_noise(reference(from), 1.0, edit rng)
+    :exact => reference(from)
+    :clipped => color.shifted(from, [0.3 * red, 0.0, -0.1])
+    :wavy =>
+      color.shifted(from, [0.05 * (20.0 * red).sin(), 0.05 * (12.0 * (green + blue)).sin(), 0.0])
+    :tinted => color.shifted(from, [0.02, 0.01, -0.01])
+    :unrelated => any_color(edit rng)
+  }
+}

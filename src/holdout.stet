@@ -1,7 +1,8 @@
 // Cross-validation: each pair is held out once, and predicted by a fit to the other folds.
+import parallel
 import ./color { Color, Level, white }
 import ./pairs { Pair }
-import ./warp { Smoothing, Warp }
+import ./warp { Digest, Smoothing, Warp }
 
 const max_folds = 5
 
@@ -35,61 +36,174 @@ fn brightness_key(source: Color) -> (Int, Int, Int) {
   (source.sum(level => Int(level)), Int(source[0]), Int(source[1]))
 }
 
-// Returns the smoothing whose held-out predictions have the least weighted error.
-pub fn best_smoothing(samples: [Pair]) -> Smoothing {
-  errors = candidates.map(smoothing => held_out_error(samples, smoothing))
-  candidates[errors.find_min_by(error => error) else panic("there are candidates")]
+// With fewer pairs than this, the true fits are as quick as their drafts.
+const min_pairs_to_draft = 300
+
+// The pairs, dealt into folds. None of the folds is empty.
+pub type Folds {
+  samples: [Pair],
+  held_out: List<HeldOut>,
+  digests: List<Frozen<Digest>>,  // One for each fold, or none at all if the pairs are few.
 }
 
-// This skips the tables, which would cost more than the fits and hardly change the ranking.
-fn held_out_error(samples: [Pair], smoothing: Smoothing) -> Int {
-  var total = 0
-  each_fold(samples, smoothing, (fitted, held_out) => {
-    probes =
-      held_out.flat_map(at => probe_directions.map(direction => nudged(samples[at], direction)))
-    outputs = fitted.apply(probes.map(probe => probe.from))
-    for k, miss in color.differences(outputs, probes.map(probe => probe.to)) {
-      total += probes[k].weight() * miss
-    }
-  })
+type HeldOut { positions: List<Int>, probes: Probes }
+type Probes { from: List<Color> = [], to: List<Color> = [], weights: List<Int> = [] }
 
-  total
+pub fn Folds.new(samples: [Pair], min_to_draft: Size = min_pairs_to_draft) -> Folds {
+  var members = List.filled(max_folds, List<Int>())
+  for at, fold in deal(samples) { members[fold].push(at) }
+  members.retain(positions => not positions.is_empty())
+  digests = if samples.size < min_to_draft {
+    List<Frozen<Digest>>()
+  } else {
+    parallel
+      .map(members, positions => Digest.of(positions.map(at => samples[at])))
+      .map(digest => Frozen.of(digest))
+  }
+
+  held_out = members.map(positions => HeldOut { positions, probes: probes_of(samples, positions) })
+  Folds { samples, held_out, digests }
+}
+
+fn probes_of(samples: [Pair], positions: [Int]) -> Probes {
+  var probes = Probes {}
+  for at in positions {
+    for direction in probe_directions {
+      (from, to) = nudged(samples[at], direction)
+      probes.from.push(from)
+      probes.to.push(to)
+      probes.weights.push(samples[at].weight())
+    }
+  }
+
+  probes
 }
 
 // Moves both of a pair's colors by the same amount, as far as both can go.
-fn nudged(pair: Pair, direction: [Int; 3]) -> Pair {
-  var moved = copy pair
+fn nudged(pair: Pair, direction: [Int; 3]) -> (Color, Color) {
+  var moved = (pair.from, pair.to)
   for channel in 0..3 {
     (from, to) = (Int(pair.from[channel]), Int(pair.to[channel]))
     step = (direction[channel] * probe_distance).clamp(-min(from, to), white - max(from, to))
-    moved.from[channel] = Level(from + step)
-    moved.to[channel] = Level(to + step)
+    moved.0[channel] = Level(from + step)
+    moved.1[channel] = Level(to + step)
   }
 
   moved
 }
 
-// Returns each pair's source color as it's corrected by a finished table that was made without it.
-pub fn table_predictions(samples: [Pair], smoothing: Smoothing) -> List<Color> {
-  var predictions: List<Color> = List.filled(samples.size, [0; 3])
-  each_fold(samples, smoothing, (fitted, held_out) => {
-    for k, output in fitted.look_up_baked(held_out.map(at => samples[at].from)) {
-      predictions[held_out[k]] = output
-    }
+// Each round of drafts is closer than the last, and costs more for each candidate that's left.
+const draft_doubts = [0.02, 0.002, 0.00005]
+
+// Returns the smoothing whose held-out predictions have the least weighted error. Drafts rule out
+// the candidates that clearly lose, and true fits decide among any that are too close to call.
+pub fn Folds.best_smoothing(self) -> Smoothing {
+  var left = copy candidates
+  for doubt in draft_doubts {
+    if @digests.is_empty() or left.size == 1 { break }
+    left = @contenders(left, doubt)
+  }
+
+  if left.size == 1 { return left[0] }
+  errors = @each_fold(left, (fold, smoothing) => @error(fold, @fit_without(fold, smoothing)))
+  left[errors.find_min_by(by_fold => by_fold.sum()) else panic("there are candidates")]
+}
+
+// Where a true fit's held-out error lies, by its draft's.
+data Bounds { least: F64, most: F64 }
+
+fn Folds.contenders(self, smoothings: [Smoothing], doubt: F64) -> List<Smoothing> {
+  bounds = @error_bounds(smoothings, doubt)
+  to_beat = bounds.map(found => found.most).min_by(most => most) else panic("there are candidates")
+  var left = List<Smoothing>()
+  for at, found in bounds {
+    if found.least <= to_beat { left.push(smoothings[at]) }
+  }
+
+  left
+}
+
+fn Folds.error_bounds(self, smoothings: [Smoothing], doubt: F64) -> List<Bounds> {
+  rounding = @rounding_allowance()
+  drafted = @each_fold(smoothings, (fold, smoothing) => {
+    draft = warp.draft(@digests_without(fold), smoothing, doubt)
+    (F64(@error(fold, draft.warp)), draft.doubt)
   })
+
+  drafted.map(by_fold => {
+    var bounds = Bounds { least: -rounding, most: rounding }
+    for (error, share) in by_fold {
+      bounds.least += error * (1.0 - share)
+      bounds.most += error * (1.0 + share)
+    }
+
+    bounds
+  })
+}
+
+// However close a draft is, a probe may round to the next level, which moves its error by a
+// thousandth or two. Different colors do so independently, and this is several standard deviations.
+fn Folds.rounding_allowance(self) -> F64 {
+  var weights = Map<Color, Int>(), squares = 0.0
+  for pair in @samples { weights.get_or_insert(pair.from, 0) += pair.weight() }
+  for _, weight in weights { squares += F64(weight).powi(2) }
+  10.0 * squares.sqrt()
+}
+
+// Returns a result for each fold of each smoothing. The least smoothing is slowest, and goes first.
+fn Folds.each_fold<R: Copy + Owned>(
+  self,
+  smoothings: [Smoothing],
+  judge: pure fn(Int, Smoothing) -> R,
+) -> List<List<R>> {
+  count = @held_out.size
+  results = parallel.filled_by(smoothings.size * count, job => {
+    judge(job % count, smoothings[smoothings.size - 1 - job / count])
+  })
+
+  List.filled_by(smoothings.size, at => copy results.chunk(smoothings.size - 1 - at, count))
+}
+
+// This skips the tables, which would cost more than the fits and hardly change the ranking.
+fn Folds.error(self, fold: Int, fitted: Warp) -> Int {
+  probes = @held_out[fold].probes
+  var total = 0
+  for k, miss in color.differences(fitted.apply(probes.from), probes.to) {
+    total += probes.weights[k] * miss
+  }
+
+  total
+}
+
+// Returns each pair's source color as it's corrected by a finished table that was made without it.
+pub fn Folds.table_predictions(self, smoothing: Smoothing) -> List<Color> {
+  outputs = parallel.filled_by(@held_out.size, fold => {
+    inputs = @held_out[fold].positions.map(at => @samples[at].from)
+    @fit_without(fold, smoothing).look_up_baked(inputs)
+  })
+
+  var predictions: List<Color> = List.filled(@samples.size, [0; 3])
+  for fold, held_out in @held_out {
+    for k, at in held_out.positions { predictions[at] = outputs[fold][k] }
+  }
 
   predictions
 }
 
-// Calls `judge` with the positions of each fold's pairs, and a fit to all the other pairs.
-fn each_fold(samples: [Pair], smoothing: Smoothing, judge: fn(Warp, [Int])) {
-  folds = deal(samples)
-  for fold in 0..max_folds {
-    var held_out = List<Int>(), training = List<Pair>()
-    for at, pair in samples {
-      if folds[at] == fold { held_out.push(at) } else { training.push(pair) }
-    }
+pub fn Folds.fit_all(self, smoothing: Smoothing) -> Warp { warp.fit(@samples, smoothing) }
 
-    if not held_out.is_empty() { judge(warp.fit(training, smoothing), held_out) }
+fn Folds.fit_without(self, fold: Int, smoothing: Smoothing) -> Warp {
+  var is_held_out = List.filled(@samples.size, false), training = List<Pair>()
+  for at in @held_out[fold].positions { is_held_out[at] = true }
+  for at, pair in @samples {
+    if not is_held_out[at] { training.push(pair) }
   }
+
+  warp.fit(training, smoothing)
+}
+
+fn Folds.digests_without(self, fold: Int) -> List<Frozen<Digest>> {
+  var others = copy @digests
+  if not others.is_empty() { others.remove(fold) }
+  others
 }

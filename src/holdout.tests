@@ -1,6 +1,8 @@
 import random
 import ./cameras
 
+fn best_smoothing(samples: [Pair]) -> Smoothing { Folds(samples).best_smoothing() }
+
 test "skin is spread evenly over the folds, and so is the rest" {
   samples = cameras.shoot(40, 0.0)
   folds = deal(samples)
@@ -17,12 +19,13 @@ test "the folds don't depend on the order of the rows" (samples: List<Pair>) {
 test "a pair's prediction doesn't depend on its own answer, or on a copy's" {
   var samples = cameras.shoot(12, 1.0)
   at = each(0, 5, 11)
+  min_to_draft = each(0, min_pairs_to_draft)
   samples.push(Pair { ..samples[at], is_skin: not samples[at].is_skin })
-  honest = table_predictions(samples, 1e-3)
+  honest = Folds(samples, min_to_draft).table_predictions(1e-3)
 
   samples[at].to = [0; 3]
   samples[12].to = [0; 3]
-  misled = table_predictions(samples, 1e-3)
+  misled = Folds(samples, min_to_draft).table_predictions(1e-3)
   expect misled[at] == honest[at] and misled[12] == honest[12]
   expect misled != honest
 }
@@ -63,4 +66,55 @@ test "noisy samples of only a dress and a suit don't drain the other colors" {
 
   // With no pairs, the fit leaves every color alone.
   expect true_error(samples, best_smoothing(samples)) < true_error([], 1.0)
+}
+
+// The plain version, which solves the whole system for every fold.
+fn plain_error(samples: [Pair], smoothing: Smoothing) -> Int {
+  folds = deal(samples)
+  positions = List.filled_by(samples.size, at => at)
+  var total = 0
+  for fold in 0..max_folds {
+    fitted = warp.fit(positions.filter(at => folds[at] != fold).map(at => samples[at]), smoothing)
+    for at in positions.filter(at => folds[at] == fold) {
+      probes = probe_directions.map(direction => nudged(samples[at], direction))
+      for k, output in fitted.apply(probes.map(probe => probe.0)) {
+        total += samples[at].weight() * color.difference(output, probes[k].1)
+      }
+    }
+  }
+
+  total
+}
+
+test "drafts bound the true errors" (
+  spread: cameras.Spread,
+  relation: cameras.Relation,
+  seed: Int,
+) {
+  set_time_limit(120s)
+  samples = cameras.odd_shoot(60, spread, relation, seed)
+  folds = Folds(samples, min_to_draft: 0)
+  for at, smoothing in candidates {
+    doubt = draft_doubts[(at + seed.floor_mod(3)) % 3]
+    bounds = folds.error_bounds([smoothing], doubt)[0]
+    expect bounds.least <= F64(plain_error(samples, smoothing)) <= bounds.most
+  }
+}
+
+test "the smoothing is the plain version's, with drafts or without" (
+  spread: cameras.Spread,
+  relation: cameras.Relation,
+  seed: Int,
+) {
+  set_time_limit(120s)
+  samples = cameras.odd_shoot(30, spread, relation, seed)
+  expected = candidates.min_by(smoothing => plain_error(samples, smoothing))
+  expect expected == Folds(samples, min_to_draft: 0).best_smoothing()
+  expect expected == best_smoothing(samples)
+}
+
+test "on an ordinary shoot, drafts alone decide" {
+  set_time_limit(120s)
+  folds = Folds(cameras.shoot(min_pairs_to_draft, 1.0))
+  expect folds.contenders(folds.contenders(candidates, draft_doubts[0]), draft_doubts[2]).size == 1
 }

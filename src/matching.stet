@@ -60,11 +60,12 @@ pub fn match_cameras(samples: [Pair]) -> Outcome {
   }
 
   if samples.all(pair => pair.from == samples[0].from) { fail TooFewColors {} }
-  smoothing = holdout.best_smoothing(samples)
-  predictions = holdout.table_predictions(samples, smoothing)
+  folds = holdout.Folds(samples)
+  smoothing = folds.best_smoothing()
+  predictions = folds.table_predictions(smoothing)
   held_out =
     List.filled_by(samples.size, at => Trial { pair: samples[at], corrected: predictions[at] })
-  verdict = judge(held_out, warp.fit(samples, smoothing).bake())
+  verdict = judge(held_out, folds.fit_all(smoothing).bake())
   Outcome { smoothing, held_out, verdict }
 }
 

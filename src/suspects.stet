@@ -5,7 +5,6 @@ import ./holdout
 import ./matching { Outcome, Trial }
 import ./pairs { Pair }
 import ./report
-import ./warp
 
 // A suspect's miss is both plain to see and far above the usual one.
 const visible_miss = 3000
@@ -23,8 +22,8 @@ pub fn find(outcome: Outcome) -> List<Trial> {
 
   // A bad pair also spoils the predictions of its good neighbors. A fit without either clears them.
   // It needs its own smoothing, since bad pairs push that up.
-  smoothing = holdout.best_smoothing(trusted)
-  expected = warp.fit(trusted, smoothing).apply(doubted.map(pair => pair.from))
+  folds = holdout.Folds(trusted)
+  expected = folds.fit_all(folds.best_smoothing()).apply(doubted.map(pair => pair.from))
   List
     .filled_by(doubted.size, at => Trial { pair: doubted[at], corrected: expected[at] })
     .filter(trial => trial.error_after() > limit)
