@@ -47,15 +47,19 @@ fn scaled(row: Row, scale: F64) -> Row { [row[0] * scale, row[1] * scale, row[2]
 // `doubt` is the fraction by which the draft's held-out error may differ from the true fit's.
 pub data Draft { warp: Warp, doubt: F64 }
 
-// Drafts a fit to all of the digests' pairs, with the fewest landmarks that keep its doubt under
-// `wanted`, or else with all of them.
+// Drafts a fit to all of the digests' pairs, with no more doubt than `wanted` if it can.
 pub fn draft(digests: [Frozen<Digest>], smoothing: Smoothing, wanted: F64) -> Draft {
-  var sets = 1
-  while sets < set_count and doubt(digests, smoothing, sets) > wanted { sets += 1 }
+  sets = sets_for(digests, smoothing, wanted)
   Draft {
     warp: solve_draft(factor_draft(digests, smoothing, sets), total_movements(digests, sets)),
     doubt: doubt(digests, smoothing, sets),
   }
+}
+
+fn sets_for(digests: [Frozen<Digest>], smoothing: Smoothing, wanted: F64) -> Size {
+  var sets = 1
+  while sets < set_count and doubt(digests, smoothing, sets) > wanted { sets += 1 }
+  sets
 }
 
 // The influence that's left out, over the smoothing, bounds how many degrees of freedom a draft

@@ -2,7 +2,7 @@
 import parallel
 import ./color { Color, Level, white }
 import ./pairs { Pair }
-import ./warp { Digest, Smoothing, Warp }
+import ./warp { Digest, Precision, Smoothing, Warp }
 
 const max_folds = 5
 
@@ -190,7 +190,9 @@ pub fn Folds.table_predictions(self, smoothing: Smoothing) -> List<Color> {
   predictions
 }
 
-pub fn Folds.fit_all(self, smoothing: Smoothing) -> Warp { warp.fit(@samples, smoothing) }
+pub fn Folds.fit_all(self, smoothing: Smoothing, precision: Precision) -> Warp {
+  warp.fit_with(@samples, smoothing, @digests, precision)
+}
 
 fn Folds.fit_without(self, fold: Int, smoothing: Smoothing) -> Warp {
   var is_held_out = List.filled(@samples.size, false), training = List<Pair>()
@@ -199,7 +201,7 @@ fn Folds.fit_without(self, fold: Int, smoothing: Smoothing) -> Warp {
     if not is_held_out[at] { training.push(pair) }
   }
 
-  warp.fit(training, smoothing)
+  warp.fit_with(training, smoothing, @digests_without(fold), :for_scores)
 }
 
 fn Folds.digests_without(self, fold: Int) -> List<Frozen<Digest>> {

@@ -65,7 +65,7 @@ pub fn match_cameras(samples: [Pair]) -> Outcome {
   predictions = folds.table_predictions(smoothing)
   held_out =
     List.filled_by(samples.size, at => Trial { pair: samples[at], corrected: predictions[at] })
-  verdict = judge(held_out, folds.fit_all(smoothing).bake())
+  verdict = judge(held_out, folds.fit_all(smoothing, :for_table).bake())
   Outcome { smoothing, held_out, verdict }
 }
 

@@ -23,7 +23,8 @@ pub fn find(outcome: Outcome) -> List<Trial> {
   // A bad pair also spoils the predictions of its good neighbors. A fit without either clears them.
   // It needs its own smoothing, since bad pairs push that up.
   folds = holdout.Folds(trusted)
-  expected = folds.fit_all(folds.best_smoothing()).apply(doubted.map(pair => pair.from))
+  expected =
+    folds.fit_all(folds.best_smoothing(), :for_scores).apply(doubted.map(pair => pair.from))
   List
     .filled_by(doubted.size, at => Trial { pair: doubted[at], corrected: expected[at] })
     .filter(trial => trial.error_after() > limit)

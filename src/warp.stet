@@ -2,7 +2,7 @@
 //
 // It fits how far each color moves, and not where it ends up. So pairs that agree give exactly no
 // movement, and more smoothing leads toward leaving colors alone.
-part draft, landmarks
+part draft, landmarks, refine
 
 import math { pi }
 import parallel

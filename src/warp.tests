@@ -167,3 +167,37 @@ test "a draft with every landmark is within a level of the true fit" {
     }
   }
 }
+
+// A lower bound on how far apart two warps' shifts get, as a fraction of white.
+fn largest_gap(first: Warp, second: Warp) -> F64 {
+  var gap = 0.0
+  points = landmarks[..10 * lanes]
+  others = second.shifts(points)
+  for at, shift in first.shifts(points) {
+    for k in 0..3 { gap = max(gap, (shift[k] - others[at][k]).abs()) }
+  }
+
+  gap
+}
+
+test "refinement finds the direct fit, wherever the pairs lie" (
+  spread: cameras.Spread,
+  relation: cameras.Relation,
+  seed: Int,
+) {
+  samples = cameras.odd_shoot(100, spread, relation, seed)
+  digests = [Frozen.of(Digest.of(samples))]
+  for smoothing in [Smoothing(100.0), 0.1, 1e-5] {
+    refined = refine(samples, smoothing, digests, :for_table) else panic("it gave up")
+
+    // Less smoothing magnifies rounding, in both fits.
+    expect largest_gap(refined, fit(samples, smoothing)) < 1e-11 + 1e-11 / smoothing
+  }
+}
+
+test "drafts that are no help give way to the direct fit" {
+  samples = cameras.shoot(40, 1.0)
+  wrong = [Frozen.of(Digest.of(samples[..3]))]
+  expect refine(samples, 0.1, wrong, :for_table) is none
+  expect largest_gap(fit_with(samples, 0.1, wrong, :for_table), fit(samples, 0.1)) == 0.0
+}
