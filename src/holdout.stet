@@ -44,6 +44,7 @@ pub type Folds {
   samples: [Pair],
   held_out: List<HeldOut>,
   digests: List<Frozen<Digest>>,  // One for each fold, or none at all if the pairs are few.
+  rounding: F64,
 }
 
 type HeldOut { positions: List<Int>, probes: Probes }
@@ -62,7 +63,7 @@ pub fn Folds.new(samples: [Pair], min_to_draft: Size = min_pairs_to_draft) -> Fo
   }
 
   held_out = members.map(positions => HeldOut { positions, probes: probes_of(samples, positions) })
-  Folds { samples, held_out, digests }
+  Folds { samples, held_out, digests, rounding: rounding_allowance(samples) }
 }
 
 fn probes_of(samples: [Pair], positions: [Int]) -> Probes {
@@ -92,76 +93,98 @@ fn nudged(pair: Pair, direction: [Int; 3]) -> (Color, Color) {
   moved
 }
 
-// Each round of drafts is closer than the last, and costs more for each candidate that's left.
-const draft_doubts = [0.02, 0.002, 0.00005]
+// A draft costs more the less doubt it has, so the first ones are rough.
+const first_doubt = 0.025
+const least_doubt = 0.00002
+const redraft_rounds = 2
 
 // Returns the smoothing whose held-out predictions have the least weighted error. Drafts rule out
 // the candidates that clearly lose, and true fits decide among any that are too close to call.
 pub fn Folds.best_smoothing(self) -> Smoothing {
-  var left = copy candidates
-  for doubt in draft_doubts {
-    if @digests.is_empty() or left.size == 1 { break }
-    left = @contenders(left, doubt)
-  }
-
+  left = if @digests.is_empty() { copy candidates } else { @shortlist() }
   if left.size == 1 { return left[0] }
   errors = @each_fold(left, (fold, smoothing) => @error(fold, @fit_without(fold, smoothing)))
   left[errors.find_min_by(by_fold => by_fold.sum()) else panic("there are candidates")]
 }
 
-// Where a true fit's held-out error lies, by its draft's.
-data Bounds { least: F64, most: F64 }
+// The true fits' held-out error is within `margin` of their drafts'.
+data Estimate { smoothing: Smoothing, error: F64, margin: F64 }
 
-fn Folds.contenders(self, smoothings: [Smoothing], doubt: F64) -> List<Smoothing> {
-  bounds = @error_bounds(smoothings, doubt)
-  to_beat = bounds.map(found => found.most).min_by(most => most) else panic("there are candidates")
-  var left = List<Smoothing>()
-  for at, found in bounds {
-    if found.least <= to_beat { left.push(smoothings[at]) }
+fn Folds.shortlist(self) -> List<Smoothing> {
+  var left = contenders(@estimate(candidates.map(smoothing => (smoothing, first_doubt))))
+  for _ in 0..redraft_rounds {
+    if left.size == 1 { break }
+    for closer in @estimate(closer_drafts(left)) {
+      for edit earlier in left {
+        if earlier.smoothing == closer.smoothing { earlier = closer }
+      }
+    }
+
+    left = contenders(left)
   }
 
-  left
+  left.map(found => found.smoothing)
 }
 
-fn Folds.error_bounds(self, smoothings: [Smoothing], doubt: F64) -> List<Bounds> {
-  rounding = @rounding_allowance()
-  drafted = @each_fold(smoothings, (fold, smoothing) => {
+// Drops each candidate that another surely beats.
+fn contenders(estimates: [Estimate]) -> List<Estimate> {
+  estimates.filter(found => {
+    not estimates.any(other => other.error + other.margin < found.error - found.margin)
+  })
+}
+
+// Returns the candidates whose margins are too wide to tell them from the leader, each with a doubt
+// that would. The leader takes a fifth of its lead, and each of the others most of its own lag.
+fn closer_drafts(estimates: [Estimate]) -> List<(Smoothing, F64)> {
+  require estimates.size >= 2
+
+  errors = estimates.map(found => found.error).sorted_by(error => error)
+  estimates.filter_map(found => {
+    wanted = if found.error == errors[0] {
+      0.2 * (errors[1] - errors[0])
+    } else {
+      0.7 * (found.error - errors[0])
+    }
+
+    if found.margin <= wanted { return none }
+    (found.smoothing, max(wanted / max(found.error, 1.0), least_doubt))
+  })
+}
+
+// Drafts each smoothing with the doubt that's beside it.
+fn Folds.estimate(self, wanted: [(Smoothing, F64)]) -> List<Estimate> {
+  drafted = @each_fold(wanted, (fold, (smoothing, doubt)) => {
     draft = warp.draft(@digests_without(fold), smoothing, doubt)
     (F64(@error(fold, draft.warp)), draft.doubt)
   })
 
-  drafted.map(by_fold => {
-    var bounds = Bounds { least: -rounding, most: rounding }
-    for (error, share) in by_fold {
-      bounds.least += error * (1.0 - share)
-      bounds.most += error * (1.0 + share)
-    }
-
-    bounds
+  List.filled_by(wanted.size, at => Estimate {
+    smoothing: wanted[at].0,
+    error: drafted[at].map(((error, _)) => error).sum(),
+    margin: drafted[at].map(((error, doubt)) => error * doubt).sum() + @rounding,
   })
 }
 
 // However close a draft is, a probe may round to the next level, which moves its error by a
 // thousandth or two. Different colors do so independently, and this is several standard deviations.
-fn Folds.rounding_allowance(self) -> F64 {
+fn rounding_allowance(samples: [Pair]) -> F64 {
   var weights = Map<Color, Int>(), squares = 0.0
-  for pair in @samples { weights.get_or_insert(pair.from, 0) += pair.weight() }
+  for pair in samples { weights.get_or_insert(pair.from, 0) += pair.weight() }
   for _, weight in weights { squares += F64(weight).powi(2) }
   10.0 * squares.sqrt()
 }
 
-// Returns a result for each fold of each smoothing. The least smoothing is slowest, and goes first.
-fn Folds.each_fold<R: Copy + Owned>(
+// Returns each item's result for each fold. Less smoothing takes longer, so the last goes first.
+fn Folds.each_fold<T: Any, R: Copy + Owned>(
   self,
-  smoothings: [Smoothing],
-  judge: pure fn(Int, Smoothing) -> R,
+  items: [T],
+  judge: pure fn(Int, T) -> R,
 ) -> List<List<R>> {
   count = @held_out.size
-  results = parallel.filled_by(smoothings.size * count, job => {
-    judge(job % count, smoothings[smoothings.size - 1 - job / count])
-  })
-
-  List.filled_by(smoothings.size, at => copy results.chunk(smoothings.size - 1 - at, count))
+  last = items.size - 1
+  results =
+    parallel.filled_by(items.size * count, job => judge(job % count, items[last - job / count]))
+  List.filled_by(items.size, at => copy results.chunk(last - at, count))
 }
 
 // This skips the tables, which would cost more than the fits and hardly change the ranking.

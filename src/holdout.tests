@@ -95,9 +95,9 @@ test "drafts bound the true errors" (
   samples = cameras.odd_shoot(60, spread, relation, seed)
   folds = Folds(samples, min_to_draft: 0)
   for at, smoothing in candidates {
-    doubt = draft_doubts[(at + seed.floor_mod(3)) % 3]
-    bounds = folds.error_bounds([smoothing], doubt)[0]
-    expect bounds.least <= F64(plain_error(samples, smoothing)) <= bounds.most
+    doubt = [first_doubt, 0.001, least_doubt][(at + seed.floor_mod(3)) % 3]
+    found = folds.estimate([(smoothing, doubt)])[0]
+    expect (F64(plain_error(samples, smoothing)) - found.error).abs() <= found.margin
   }
 }
 
@@ -115,6 +115,11 @@ test "the smoothing is the plain version's, with drafts or without" (
 
 test "on an ordinary shoot, drafts alone decide" {
   set_time_limit(120s)
-  folds = Folds(cameras.shoot(min_pairs_to_draft, 1.0))
-  expect folds.contenders(folds.contenders(candidates, draft_doubts[0]), draft_doubts[2]).size == 1
+  expect Folds(cameras.shoot(min_pairs_to_draft, 1.0)).shortlist().size == 1
+}
+
+test "a tie goes to the smoothest fit" {
+  set_time_limit(120s)
+  agreeing = cameras.shoot(10, 0.0).map(pair => Pair { ..pair, to: pair.from })
+  expect Folds(agreeing, each(0, min_pairs_to_draft)).best_smoothing() == 100.0
 }
