@@ -116,26 +116,59 @@ pub simd fn add_products(matrix: [Strip], edit sums: [Column]) {
   }
 }
 
-// Returns one strip times the other's transpose. Most of the time goes here. It works on half of
-// the tile at once, which fits in AVX2's registers.
+type HalfTile = [Column; 4]
+
+// Returns one strip times the other's transpose. Most of the time goes here.
 inline fn product(left: [Column], right: [Column]) -> Tile {
   require left.size == right.size
 
-  var tile = [[0.0; lanes]; lanes]
-  for half in 0..2 {
-    var sums = [[0.0; lanes]; 4]
-    for at in 0..left.size {
-      values = left[at]
-      for column in 0..4 {
-        scale = right[at][4 * half + column]
-        for k in 0..lanes { sums[column][k] = values[k].mul_add(scale, sums[column][k]) }
-      }
-    }
+  claim same as whole_product
 
-    for column in 0..4 { tile[4 * half + column] = sums[column] }
+  if has_avx512() { return whole_product(left, right) }
+
+  // Only half of a tile fits in AVX2's registers.
+  var first = [[0.0; lanes]; 4], second = [[0.0; lanes]; 4]
+  for at in 0..left.size {
+    invariant identical(first, whole_product.after(at).first)
+
+    first = accumulate(first, left[at], right[at], 0)
   }
 
-  tile
+  for at in 0..left.size {
+    invariant identical(second, whole_product.after(at).second)
+
+    second = accumulate(second, left[at], right[at], 4)
+  }
+
+  joined(first, second)
+}
+
+inline fn whole_product(left: [Column], right: [Column]) -> Tile {
+  require left.size == right.size
+
+  var first = [[0.0; lanes]; 4], second = [[0.0; lanes]; 4]
+  for at in 0..left.size {
+    first = accumulate(first, left[at], right[at], 0)
+    second = accumulate(second, left[at], right[at], 4)
+  }
+
+  joined(first, second)
+}
+
+// Adds the values times each of the four scales from `start` on.
+inline fn accumulate(take sums: HalfTile, values: Column, scales: Column, start: Size) -> HalfTile {
+  require start <= 4
+
+  for column in 0..4 {
+    scale = scales[start + column]
+    for k in 0..lanes { sums[column][k] = values[k].mul_add(scale, sums[column][k]) }
+  }
+
+  sums
+}
+
+inline fn joined(first: HalfTile, second: HalfTile) -> Tile {
+  [first[0], first[1], first[2], first[3], second[0], second[1], second[2], second[3]]
 }
 
 // Solves the strip's own rows of L y = b, given the earlier ones.
