@@ -85,15 +85,24 @@ pub fn Warp.apply(self, colors: [Color]) -> List<Color> {
   corrected
 }
 
-const points_per_task = 16 * lanes
+const points_per_task = 128
+
+// Two vectors of points share the loads of each bend.
+const points_at_once = 16
+type Wide = [F64; points_at_once]
 
 fn Warp.shifts(self, points: [Point]) -> List<Row> {
   var rows = List.filled(points.size, [0.0; 4])
   rows.parallel_chunks(points_per_task, (first, edit chunk) => {
-    for start in 0..chunk.size by lanes {
-      count = min(lanes, chunk.size - start)
-      shifts = @shifts_at(points_of(points[first + start..][..count]))
-      for k in 0..count { chunk[start + k] = row_at(shifts, k) }
+    for start in 0..chunk.size by points_at_once {
+      count = min(points_at_once, chunk.size - start)
+      var axes = [[0.0; points_at_once]; 3]
+      for k in 0..count {
+        for axis in 0..3 { axes[axis][k] = points[first + start + k][axis] }
+      }
+
+      [red, green, blue] = @shifts_at(axes)
+      for k in 0..count { chunk[start + k] = [red[k], green[k], blue[k], 0.0] }
     }
   })
 
@@ -175,19 +184,19 @@ simd fn system_strip(centers: [Point], slack: [F64], start: Size) -> Strip {
 }
 
 // Adds up every pair's `influence` times its pull.
-simd fn Warp.shifts_at(self, points: Points) -> [Column; 3] {
+simd fn Warp.shifts_at(self, points: [Wide; 3]) -> [Wide; 3] {
   [reds, greens, blues] = points
-  var squares = [0.0; lanes], sums = [[0.0; lanes]; 3]
-  for k in 0..lanes {
+  var squares = [0.0; points_at_once], sums = [[0.0; points_at_once]; 3]
+  for k in 0..points_at_once {
     squares[k] = reds[k] * reds[k] + greens[k] * greens[k] + blues[k] * blues[k]
   }
 
   for group in @bends {
-    var divisors = [[0.0; lanes]; bends_per_division]
+    var divisors = [[0.0; points_at_once]; bends_per_division]
     for at in 0..bends_per_division {
       [red, green, blue] = group[at].slope
       level = group[at].level
-      for k in 0..lanes {
+      for k in 0..points_at_once {
         divisors[at][k] =
           reds[k].mul_add(red, greens[k].mul_add(green, blues[k].mul_add(blue, squares[k] + level)))
       }
@@ -197,16 +206,16 @@ simd fn Warp.shifts_at(self, points: Points) -> [Column; 3] {
     for at in 0..bends_per_division {
       for channel in 0..3 {
         pull = group[at].pull[channel]
-        for k in 0..lanes {
+        for k in 0..points_at_once {
           sums[channel][k] = values[at][k].mul_add(pull, sums[channel][k])
         }
       }
     }
   }
 
-  var shifts = [[0.0; lanes]; 3]
+  var shifts = [[0.0; points_at_once]; 3]
   for channel in 0..3 {
-    for k in 0..lanes {
+    for k in 0..points_at_once {
       shifts[channel][k] = sums[channel][k]
         + @affine[3][channel]
         + reds[k] * @affine[0][channel]
@@ -219,9 +228,9 @@ simd fn Warp.shifts_at(self, points: Points) -> [Column; 3] {
 }
 
 // Divides once, by the product of all four, and multiplies the other three back in.
-inline fn reciprocals(divisors: [Column; 4]) -> [Column; 4] {
-  var values = [[0.0; lanes]; 4]
-  for k in 0..lanes {
+inline fn reciprocals(divisors: [Wide; 4]) -> [Wide; 4] {
+  var values = [[0.0; points_at_once]; 4]
+  for k in 0..points_at_once {
     (first_two, last_two) = (divisors[0][k] * divisors[1][k], divisors[2][k] * divisors[3][k])
     over_all = 1.0 / (first_two * last_two)
     (over_first_two, over_last_two) = (over_all * last_two, over_all * first_two)

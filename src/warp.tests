@@ -73,13 +73,13 @@ test "pairs that agree give exactly the identity" {
 
 test "every pair has a say in a color at the far side of the cube" {
   samples = cameras.shoot(20, 0.0)
-  corner = points_of([[0.5, -0.5, 0.5]])
+  corner: [Point; 1] = [[0.5, -0.5, 0.5]]
   usual = fit(samples, 0.001)
   for at in 0..samples.size {
     var changed = copy samples
     changed[at].to = samples[at].from
     other = fit(changed, 0.001)
-    expect other.shifts_at(corner) != usual.shifts_at(corner)
+    expect other.shifts(corner) != usual.shifts(corner)
   }
 }
 
