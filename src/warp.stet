@@ -2,7 +2,7 @@
 //
 // It fits how far each color moves, and not where it ends up. So pairs that agree give exactly no
 // movement, and more smoothing leads toward leaving colors alone.
-part draft, landmarks, refine
+part bake, draft, landmarks, refine
 
 import math { pi }
 import parallel
@@ -78,7 +78,7 @@ pub fn Warp.apply(self, colors: [Color]) -> List<Color> {
   var corrected = copy colors
   corrected.parallel_chunks(points_per_task, (_, edit chunk) => {
     for at, shift in @shifts(chunk.map(input => point_of(input))) {
-      chunk[at] = color.shifted(chunk[at], [shift[0], shift[1], shift[2]])
+      chunk[at] = shifted(chunk[at], shift)
     }
   })
 
@@ -109,9 +109,6 @@ fn Warp.shifts(self, points: [Point]) -> List<Row> {
   rows
 }
 
-// Evaluates the warp across the color cube.
-pub fn Warp.bake(self) -> Table { Table.of(@apply(Table.identity().entries)) }
-
 // Returns what the baked table would make of these colors, without baking the rest of it.
 pub fn Warp.look_up_baked(self, colors: [Color]) -> List<Color> {
   nodes = lut.nodes_that_affect(colors)
@@ -119,6 +116,10 @@ pub fn Warp.look_up_baked(self, colors: [Color]) -> List<Color> {
   for at, fitted in @apply(nodes.map(node => entries[node])) { entries[nodes[at]] = fitted }
   partial = Table.of(entries)
   colors.map(input => partial.look_up(input))
+}
+
+fn shifted(input: Color, shift: Row) -> Color {
+  color.shifted(input, [shift[0], shift[1], shift[2]])
 }
 
 fn point_of(input: Color) -> Point {

@@ -201,3 +201,14 @@ test "drafts that are no help give way to the direct fit" {
   expect refine(samples, 0.1, wrong, :for_table) is none
   expect largest_gap(fit_with(samples, 0.1, wrong, :for_table), fit(samples, 0.1)) == 0.0
 }
+
+test "a table's nodes get the warp's own shifts, however wild the fit is" (seed: Int) {
+  nodes = Table.identity().entries.map(entry => point_of(entry))
+  for (smoothing, limit) in [(Smoothing(0.1), 1e-12), (1e-5, 1e-9)] {
+    fitted = fit(cameras.odd_shoot(40, :everywhere, :unrelated, seed), smoothing)
+    expected = fitted.shifts(nodes)
+    for node, shift in fitted.node_shifts() {
+      for k in 0..3 { expect (shift[k] - expected[node][k]).abs() < limit }
+    }
+  }
+}

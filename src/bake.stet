@@ -1,0 +1,64 @@
+// Evaluates a warp across the color cube.
+//
+// Along any line the warp is a sum of fractions whose poles are a cube's edge or more away. So the
+// polynomial through its values at Chebyshev's points gains a factor of 4.2 with each point, and
+// with 22 it's as exact as rounding allows. That's under a third of the table's nodes, in all.
+part of warp
+
+const knots_per_side = 22
+
+const knots =
+  List.filled_by(knots_per_side, at => -0.5 * (pi * (F64(at) + 0.5) / F64(knots_per_side)).cos())
+
+// For each node along an edge of the table, the share of each knot's value.
+const knot_shares =
+  List.filled_by(lut.side, node => lagrange_shares(F64(node) / F64(lut.cells) - 0.5))
+
+fn lagrange_shares(position: F64) -> [F64; knots_per_side] {
+  var shares = [1.0; knots_per_side]
+  for at, knot in knots {
+    for other in knots {
+      if other != knot { shares[at] *= (position - other) / (knot - other) }
+    }
+  }
+
+  shares
+}
+
+pub fn Warp.bake(self) -> Table {
+  shifts = @node_shifts()
+  Table.of(List.filled_by(lut.node_count, node => shifted(lut.node_color(node), shifts[node])))
+}
+
+fn Warp.node_shifts(self) -> List<Row> {
+  at_knots = @shifts(List.filled_by(knots_per_side * knots_per_side * knots_per_side, at => [
+    knots[at % knots_per_side],
+    knots[at / knots_per_side % knots_per_side],
+    knots[at / knots_per_side / knots_per_side],
+  ]))
+  along_red = knots_to_nodes(at_knots, 1)
+  along_green = knots_to_nodes(along_red, lut.side)
+  knots_to_nodes(along_green, lut.side * lut.side)
+}
+
+// Interpolates along the axis whose neighbors are `stride` apart.
+fn knots_to_nodes(values: [Row], stride: Size) -> List<Row> {
+  var nodes = List.filled(values.size / knots_per_side * lut.side, [0.0; 4])
+  nodes.parallel_chunks(stride, (start, edit sums) => {
+    (line, node) = (start / stride / lut.side, start / stride % lut.side)
+    add_shares(values.chunk(line, knots_per_side * stride), knot_shares[node], edit sums)
+  })
+
+  nodes
+}
+
+simd fn add_shares(values: [Row], shares: [F64; knots_per_side], edit sums: [Row]) {
+  require values.size == knots_per_side * sums.size
+
+  for knot, share in shares {
+    part = values.chunk(knot, sums.size)
+    for at in 0..sums.size {
+      for k in 0..4 { sums[at][k] = part[at][k].mul_add(share, sums[at][k]) }
+    }
+  }
+}
