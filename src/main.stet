@@ -1,14 +1,18 @@
 // colormatch PAIRS OUT
 //
 // This is the only module that uses files. It checks every input before it writes.
+part previews
+
 import cli
 import cores
 import file_changes
 import io
-import system
+import queue
+import system { Disk }
+import tasks
 import ./color { FullScale }
 import ./lut { Edges, Table }
-import ./matching
+import ./matching { Outcome }
 import ./pairs { Pair }
 import ./photo { Header }
 import ./png
@@ -46,73 +50,10 @@ type Failure = rejected(Text) | bad_input(Text) | write_failed(Text)
 fn unreadable(error: io.Error) -> Failure { :bad_input("{error}") }
 fn unwritable(error: io.Error) -> Failure { :write_failed("{error}") }
 
-fn bad_photo(file: cli.File, problem: photo.Problem) -> Failure {
-  :bad_input("{file.text()}: {problem.message}")
-}
-
 fn read_pairs(file: cli.File, full_scale: FullScale) -> List<Pair> {
   text = io.read_text(file.path()) catch e { fail unreadable(e) }
   pairs.parse(text, full_scale) catch problem {
     fail Failure.bad_input("{file.text()}: {problem.message()}")
-  }
-}
-
-// A photo that has been checked.
-type Photo { file: cli.File, header: Header, source: Source }
-
-// A pipe can only be read once, so its bytes are held. A large file is read again for its preview,
-// and has to be as it was.
-type Source = held(List<u8>) | on_disk(io.Stat)
-
-fn Source.size(self) -> Int {
-  match self {
-    :held(bytes) => bytes.size
-    :on_disk(stat) => stat.size
-  }
-}
-
-// This much of a file is enough for any ordinary header.
-const head_size = 4096
-
-fn check_photo(file: cli.File) -> Photo {
-  {
-    found = (find_on_disk(file) else hold(file)) catch io.Error(e) { fail unreadable(e) }
-    with_reader(found, read => photo.check(found.header, found.source.size(), read))
-    found
-  } catch photo.Problem(problem) {
-    fail bad_photo(file, problem)
-  }
-}
-
-// Returns none unless it's a regular file that begins with a whole header, and goes on past its
-// head.
-fn find_on_disk(file: cli.File) -> Photo? {
-  stat = try io.stat(file.path())
-  if stat.kind is not :file or stat.size <= head_size { return none }
-  head = try io.open(file.path()).read_exact(0, head_size)
-  header = photo.parse_header(head) catch photo.Problem(_) { return none }
-  Photo { file, header, source: :on_disk(stat) }
-}
-
-fn hold(file: cli.File) -> Photo {
-  bytes = io.read(file.path())
-  Photo { file, header: photo.parse_header(bytes), source: :held(bytes) }
-}
-
-// Gives `use` a function that reads the photo's bytes from an offset on.
-fn with_reader<E>(original: Photo, use: fn(fn(Int, edit [u8]) fails Failure) fails E | Failure) {
-  match original.source {
-    :held(bytes) => use((at, edit band) => band.copy_from(bytes[at..][..band.size]))
-    :on_disk(stat) => {
-      opened = io.open(original.file.path()) catch e { fail unreadable(e) }
-      changed = unreadable(opened.error(:changed))
-      use((at, edit band) => {
-        count = opened.read_at(at, edit band) catch e { fail unreadable(e) }
-        if count < band.size { fail changed }
-      })
-
-      if (opened.stat() catch e { fail unreadable(e) }) != stat { fail changed }
-    }
   }
 }
 
@@ -128,41 +69,34 @@ fn refuse_to_overwrite(input: cli.File, folder: Path, names: [Text]) {
 
 fn save(folder: Path, name: Str, contents: [u8]) { io.save("{folder}/{name}", contents) }
 
-fn save_previews(folder: Path, samples: [Pair], photos: [Photo], lookup: Table) {
-  save(folder, swatches_name, png.encode(swatches.draw(samples, lookup)))
-  if photos.is_empty() { return }
-  edges = lookup.edges()
-
-  // There are more threads than cores, since each spends part of its time waiting for the disk.
-  threads = min(photos.size, min(2 * cores.count(), cores.most_threads))
-  cores.each(
-    threads,
-    first => for index in first..photos.size by threads {
-      save_preview("{folder}/{preview_name(index)}", photos[index], edges)
+// Saves everything but the table, and returns the number of suspects. The previews spend much of
+// their time waiting for the disk, so the suspects are found meanwhile.
+fn save_reports(
+  folder: Path,
+  samples: [Pair],
+  outcome: Outcome,
+  photos: [Photo],
+  full_scale: FullScale,
+) -> Size {
+  // The list is written even for a rejected correction, since a bad pair is often the cause.
+  :accepted(lookup) = outcome.verdict else return save_suspects(folder, outcome, full_scale)
+  (_, suspect_count) = tasks.all(
+    () => save_previews(folder, photos, lookup),
+    () => {
+      _ = tasks.sleep(0s)  // This task starts first, so it lets the other start its threads.
+      count = save_suspects(folder, outcome, full_scale)
+      save(folder, swatches_name, png.encode(swatches.draw(samples, lookup)))
+      count
     },
   )
+
+  suspect_count
 }
 
-// The disk starts on a file only when it's synced, so that's done as the work goes on.
-const bytes_between_syncs = 32 << 20
-
-fn save_preview(path: Path, original: Photo, edges: Edges) {
-  var next_sync = bytes_between_syncs
-  file_changes.save_by_writer(path, out => {
-    with_reader(original, read => photo.write_preview(original.header, edges, read, piece => {
-      {
-        out.add(piece)
-        if out.position() >= next_sync {
-          out.sync()
-          next_sync += bytes_between_syncs
-        }
-      } catch e {
-        fail unwritable(e)
-      }
-    }))
-  }) catch photo.Problem(problem) {
-    fail bad_photo(original.file, problem)
-  }
+fn save_suspects(folder: Path, outcome: Outcome, full_scale: FullScale) -> Size {
+  doubted = suspects.find(outcome)
+  save(folder, suspects_name, suspects.csv_text(doubted, full_scale))
+  doubted.size
 }
 
 fn save_table(folder: Path, lookup: Table) { save(folder, table_name, lookup.cube_text()) }
@@ -185,23 +119,20 @@ fn run(options: Options) {
     fail Failure.bad_input("the pairs need two different colors, so that one can be held out")
   }
 
-  doubted = suspects.find(outcome)
-  {
+  suspect_count = {
     // Runs take turns, so that the previews in a folder belong to its table.
     io.make_folders(folder)
     _lock = io.lock("{folder}/")
+    count = save_reports(folder, samples, outcome, photos, full_scale)
 
-    // The list is written even for a rejected correction, since a bad pair is often the cause.
-    save(folder, suspects_name, suspects.csv_text(doubted, full_scale))
-    if outcome.verdict is :accepted(lookup) {
-      save_previews(folder, samples, photos, lookup)
-      save_table(folder, lookup)  // This is last, so that a run that fails keeps the old table.
-    }
+    // This is last, so that a run that fails keeps the old table.
+    if outcome.verdict is :accepted(lookup) { save_table(folder, lookup) }
+    count
   } catch io.Error(e) {
     fail unwritable(e)
   }
 
-  print(report.summary(outcome) + report.suspects_line(doubted.size, suspects_name))
+  print(report.summary(outcome) + report.suspects_line(suspect_count, suspects_name))
   match outcome.verdict {
     :worsens_held_out_skin => fail Failure.rejected("the held-out skin samples")
     :worsens_fitted_skin => fail Failure.rejected("the skin samples that it was fitted to")

@@ -12,7 +12,7 @@ import sys
 import time
 import zlib
 
-PAIRS, WIDTH, HEIGHT = map(int, sys.argv[1:] or [600, 1500, 1000])
+PAIRS, WIDTH, HEIGHT = map(int, sys.argv[1:] or [600, 2400, 1600])
 SPOILED_LINES = {100, PAIRS // 2 + 1, PAIRS - 1}
 rng = random.Random(1)
 

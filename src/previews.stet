@@ -1,0 +1,132 @@
+// Checks the photos' files, and writes their previews.
+part of main
+
+fn bad_photo(file: cli.File, problem: photo.Problem) -> Failure {
+  :bad_input("{file.text()}: {problem.message}")
+}
+
+// A photo that has been checked.
+type Photo { file: cli.File, header: Header, source: Source }
+
+// A pipe can only be read once, so its bytes are held. A large file is read again for its preview,
+// and has to be as it was.
+type Source = held(List<u8>) | on_disk(io.Stat)
+
+fn Source.size(self) -> Int {
+  match self {
+    :held(bytes) => bytes.size
+    :on_disk(stat) => stat.size
+  }
+}
+
+// This much of a file is enough for any ordinary header.
+const head_size = 4096
+
+fn check_photo(file: cli.File) -> Photo {
+  {
+    found = (find_on_disk(file) else hold(file)) catch io.Error(e) { fail unreadable(e) }
+    with_reader(found, read => photo.check(found.header, found.source.size(), read))
+    found
+  } catch photo.Problem(problem) {
+    fail bad_photo(file, problem)
+  }
+}
+
+// Returns none unless it's a regular file that begins with a whole header, and goes on past its
+// head.
+fn find_on_disk(file: cli.File) -> Photo? {
+  stat = try io.stat(file.path())
+  if stat.kind is not :file or stat.size <= head_size { return none }
+  head = try io.open(file.path()).read_exact(0, head_size)
+  header = photo.parse_header(head) catch photo.Problem(_) { return none }
+  Photo { file, header, source: :on_disk(stat) }
+}
+
+fn hold(file: cli.File) -> Photo {
+  bytes = io.read(file.path())
+  Photo { file, header: photo.parse_header(bytes), source: :held(bytes) }
+}
+
+// Gives `use` a function that reads the photo's bytes from an offset on.
+fn with_reader<E>(original: Photo, use: fn(fn(Int, edit [u8]) fails Failure) fails E | Failure) {
+  match original.source {
+    :held(bytes) => use((at, edit band) => band.copy_from(bytes[at..][..band.size]))
+    :on_disk(stat) => {
+      opened = io.open(original.file.path()) catch e { fail unreadable(e) }
+      changed = unreadable(opened.error(:changed))
+      use((at, edit band) => {
+        count = opened.read_at(at, edit band) catch e { fail unreadable(e) }
+        if count < band.size { fail changed }
+      })
+
+      if (opened.stat() catch e { fail unreadable(e) }) != stat { fail changed }
+    }
+  }
+}
+
+fn save_previews(folder: Path, photos: [Photo], lookup: Table) {
+  if photos.is_empty() { return }
+  edges = lookup.edges()
+
+  // With more threads than cores, the system shares a few photos out evenly. Thread 0 is the
+  // caller's, and is left for its other tasks.
+  threads = min(photos.size, min(2 * cores.count(), cores.most_threads))
+  cores.each(1 + threads, thread => {
+    if thread == 0 { return }
+    for index in thread - 1..photos.size by threads {
+      save_preview(folder, preview_name(index), photos[index], edges)
+    }
+  })
+}
+
+fn save_preview(folder: Path, name: Str, original: Photo, edges: Edges) {
+  save_while_syncing(io.Folder.open_to_edit(folder), name, 8 << 20, write => {
+    with_reader(
+      original,
+      read => photo.write_preview(original.header, edges, read, write),
+    ) catch photo.Problem(problem) {
+      fail bad_photo(original.file, problem)
+    }
+  })
+}
+
+// Saves a file as `io.save_with` does. The disk only starts on a file when it's synced, so a second
+// task keeps syncing this one while it's being filled.
+fn save_while_syncing(
+  folder: io.Folder,
+  name: Str,
+  bytes_between_syncs: Size,
+  fill: fn(fn([u8]) fails Failure) fails Failure,
+) {
+  options = file_changes.SaveOptions { mode: 0o666 }
+  file_changes.with_uncommitted_file_in(folder, name, options, pending => {
+    var size = 0, next_sync = bytes_between_syncs
+    queue.Queue<Int>.new(1).with_handle(
+      syncs => tasks.all(
+        () => {
+          fill(piece => {
+            if Disk.write_at(pending.file, size, piece) is :failed(reason) {
+              fail unwritable(folder.error(name, reason))
+            }
+
+            size += piece.size
+            if size < next_sync { return }
+            next_sync += bytes_between_syncs
+            _ = queue.try_put(syncs, size)  // If it's full, the sync that's waiting will do.
+            if tasks.sleep(0s) is not :woke { fail unwritable(folder.error(name, :canceled)) }
+          })
+
+          queue.close(syncs)
+        },
+        () => while queue.pop(syncs) is :ok(_) {
+          match Disk.sync_yielding(pending.file, false) {
+            :done => {}
+            :failed(reason) => fail unwritable(folder.error(name, reason))
+            else => fail unwritable(folder.error(name, :canceled))
+          }
+        },
+      )
+    )
+    pending.commit()
+  })
+}
