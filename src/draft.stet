@@ -16,7 +16,7 @@ pub type Digest {
 // The features of this many pairs fit in a core's cache.
 const pairs_per_pass = 128
 
-pub fn Digest.of(samples: [Pair]) -> Digest {
+fn Digest.of(samples: [Pair]) -> Digest {
   centers = samples.map(pair => point_of(pair.from))
   weights = samples.map(pair => F64(pair.weight()))
   var products = List.filled_by(set_count, set => List.filled((set + 1) * lanes, [0.0; lanes]))
@@ -42,23 +42,51 @@ pub fn Digest.of(samples: [Pair]) -> Digest {
   Digest { products, movements: feature_sums(centers, pulls, set_count), unexplained }
 }
 
+pub data Digests { all: Digest, without: List<Digest> }
+
+// Returns a digest of all the groups' pairs, and one without each group.
+pub fn Digests.of(groups: [List<Pair>]) -> Digests {
+  require groups.size > 0
+
+  var digests = parallel.map(groups, group => Digest.of(group))
+  var all = copy digests[0]
+  for other in digests[1..] { all.set_to(1.0, plus: other) }
+  digests.parallel_each((_, edit digest) => digest.set_to(-1.0, plus: all))
+  Digests { all, without: digests }
+}
+
+// Multiplies each sum by `sign`, and adds the other digest's.
+fn Digest.set_to(edit self, sign: F64, plus: Digest) {
+  @products.parallel_each((set, edit strip) => combine(edit strip, sign, plus.products[set]))
+  combine(edit @movements, sign, plus.movements)
+  for set, edit left in @unexplained { left = max(sign * left + plus.unexplained[set], 0.0) }
+}
+
+simd fn combine<n>(edit rows: [[F64; n]], sign: F64, others: [[F64; n]]) {
+  require rows.size == others.size
+
+  for at in 0..rows.size {
+    for k in 0..n { rows[at][k] = rows[at][k].mul_add(sign, others[at][k]) }
+  }
+}
+
 fn scaled(row: Row, scale: F64) -> Row { [row[0] * scale, row[1] * scale, row[2] * scale, 0.0] }
 
 // `doubt` is the fraction by which the draft's held-out error may differ from the true fit's.
 pub data Draft { warp: Warp, doubt: F64 }
 
-// Drafts a fit to all of the digests' pairs, with no more doubt than `wanted` if it can.
-pub fn draft(digests: [Frozen<Digest>], smoothing: Smoothing, wanted: F64) -> Draft {
-  sets = sets_for(digests, smoothing, wanted)
+// Drafts a fit to the digest's pairs, with no more doubt than `wanted` if it can.
+pub fn draft(digest: Digest, smoothing: Smoothing, wanted: F64) -> Draft {
+  sets = sets_for(digest, smoothing, wanted)
   Draft {
-    warp: solve_draft(factor_draft(digests, smoothing, sets), total_movements(digests, sets)),
-    doubt: doubt(digests, smoothing, sets),
+    warp: solve_draft(factor_draft(digest, smoothing, sets), copy digest.movements[..sets * lanes]),
+    doubt: doubt(digest, smoothing, sets),
   }
 }
 
-fn sets_for(digests: [Frozen<Digest>], smoothing: Smoothing, wanted: F64) -> Size {
+fn sets_for(digest: Digest, smoothing: Smoothing, wanted: F64) -> Size {
   var sets = 1
-  while sets < set_count and doubt(digests, smoothing, sets) > wanted { sets += 1 }
+  while sets < set_count and doubt(digest, smoothing, sets) > wanted { sets += 1 }
   sets
 }
 
@@ -66,39 +94,18 @@ fn sets_for(digests: [Frozen<Digest>], smoothing: Smoothing, wanted: F64) -> Siz
 // lacks. Each matters less when there are many others. That part is measured and not derived: on
 // pairs all over the cube, in clusters, on planes and on lines, no draft was off by much more than
 // half of this, and on a usual shoot most are off by a hundredth of it.
-fn doubt(digests: [Frozen<Digest>], smoothing: Smoothing, sets: Size) -> F64 {
-  unexplained = digests.map(digest => digest.unexplained[sets - 1]).sum()
-  unexplained / smoothing * (-F64(sets) / 14.0).exp2()
+fn doubt(digest: Digest, smoothing: Smoothing, sets: Size) -> F64 {
+  digest.unexplained[sets - 1] / smoothing * (-F64(sets) / 14.0).exp2()
 }
 
-fn total_movements(digests: [Frozen<Digest>], sets: Size) -> List<Row> {
-  var total = List.filled(sets * lanes, [0.0; 4])
-  for digest in digests {
-    for at, edit row in total {
-      for k in 0..4 { row[k] += digest.movements[at][k] }
-    }
+fn factor_draft(digest: Digest, smoothing: Smoothing, sets: Size) -> List<Strip> {
+  var strips = copy digest.products[..sets]
+  for set, edit strip in strips {
+    for k in 0..lanes { strip[set * lanes + k][k] += smoothing }
   }
 
-  total
-}
-
-fn factor_draft(digests: [Frozen<Digest>], smoothing: Smoothing, sets: Size) -> List<Strip> {
-  var strips = List.filled_by(sets, set => draft_strip(digests, set, smoothing))
   cholesky.factor(edit strips)
   strips
-}
-
-simd fn draft_strip(digests: [Frozen<Digest>], set: Size, smoothing: Smoothing) -> Strip {
-  var strip = List.filled((set + 1) * lanes, [0.0; lanes])
-  for digest in digests {
-    products = digest.products[set][..strip.size]
-    for at in 0..strip.size {
-      for k in 0..lanes { strip[at][k] += products[at][k] }
-    }
-  }
-
-  for k in 0..lanes { strip[set * lanes + k][k] += smoothing }
-  strip
 }
 
 fn solve_draft(factored: [Strip], take sums: List<Row>) -> Warp {

@@ -2,7 +2,7 @@
 import parallel
 import ./color { Color, Level, white }
 import ./pairs { Pair }
-import ./warp { Digest, Precision, Smoothing, Warp }
+import ./warp { Digests, Precision, Smoothing, Warp }
 
 const max_folds = 5
 
@@ -43,7 +43,7 @@ const min_pairs_to_draft = 300
 pub type Folds {
   samples: [Pair],
   held_out: List<HeldOut>,
-  digests: List<Frozen<Digest>>,  // One for each fold, or none at all if the pairs are few.
+  digests: Digests?,  // This is none if the pairs are few.
   rounding: F64,
 }
 
@@ -54,12 +54,10 @@ pub fn Folds.new(samples: [Pair], min_to_draft: Size = min_pairs_to_draft) -> Fo
   var members = List.filled(max_folds, List<Int>())
   for at, fold in deal(samples) { members[fold].push(at) }
   members.retain(positions => not positions.is_empty())
-  digests = if samples.size < min_to_draft {
-    List<Frozen<Digest>>()
+  digests = if samples.size >= min_to_draft {
+    some(Digests.of(members.map(positions => positions.map(at => samples[at]))))
   } else {
-    parallel
-      .map(members, positions => Digest.of(positions.map(at => samples[at])))
-      .map(digest => Frozen.of(digest))
+    none
   }
 
   held_out = members.map(positions => HeldOut { positions, probes: probes_of(samples, positions) })
@@ -101,7 +99,7 @@ const redraft_rounds = 2
 // Returns the smoothing whose held-out predictions have the least weighted error. Drafts rule out
 // the candidates that clearly lose, and true fits decide among any that are too close to call.
 pub fn Folds.best_smoothing(self) -> Smoothing {
-  left = if @digests.is_empty() { copy candidates } else { @shortlist() }
+  left = if @digests is some(digests) { @shortlist(digests) } else { copy candidates }
   if left.size == 1 { return left[0] }
   errors = @each_fold(left, (fold, smoothing) => @error(fold, @fit_without(fold, smoothing)))
   left[errors.find_min_by(by_fold => by_fold.sum()) else panic("there are candidates")]
@@ -110,11 +108,11 @@ pub fn Folds.best_smoothing(self) -> Smoothing {
 // The true fits' held-out error is within `margin` of their drafts'.
 data Estimate { smoothing: Smoothing, error: F64, margin: F64 }
 
-fn Folds.shortlist(self) -> List<Smoothing> {
-  var left = contenders(@estimate(candidates.map(smoothing => (smoothing, first_doubt))))
+fn Folds.shortlist(self, digests: Digests) -> List<Smoothing> {
+  var left = contenders(@estimate(digests, candidates.map(smoothing => (smoothing, first_doubt))))
   for _ in 0..redraft_rounds {
     if left.size == 1 { break }
-    for closer in @estimate(closer_drafts(left)) {
+    for closer in @estimate(digests, closer_drafts(left)) {
       for edit earlier in left {
         if earlier.smoothing == closer.smoothing { earlier = closer }
       }
@@ -152,9 +150,9 @@ fn closer_drafts(estimates: [Estimate]) -> List<(Smoothing, F64)> {
 }
 
 // Drafts each smoothing with the doubt that's beside it.
-fn Folds.estimate(self, wanted: [(Smoothing, F64)]) -> List<Estimate> {
+fn Folds.estimate(self, digests: Digests, wanted: [(Smoothing, F64)]) -> List<Estimate> {
   drafted = @each_fold(wanted, (fold, (smoothing, doubt)) => {
-    draft = warp.draft(@digests_without(fold), smoothing, doubt)
+    draft = warp.draft(digests.without[fold], smoothing, doubt)
     (F64(@error(fold, draft.warp)), draft.doubt)
   })
 
@@ -214,7 +212,8 @@ pub fn Folds.table_predictions(self, smoothing: Smoothing) -> List<Color> {
 }
 
 pub fn Folds.fit_all(self, smoothing: Smoothing, precision: Precision) -> Warp {
-  warp.fit_with(@samples, smoothing, @digests, precision)
+  digests = @digests else return warp.fit(@samples, smoothing)
+  warp.fit_with(@samples, smoothing, digests.all, precision)
 }
 
 fn Folds.fit_without(self, fold: Int, smoothing: Smoothing) -> Warp {
@@ -224,11 +223,6 @@ fn Folds.fit_without(self, fold: Int, smoothing: Smoothing) -> Warp {
     if not is_held_out[at] { training.push(pair) }
   }
 
-  warp.fit_with(training, smoothing, @digests_without(fold), :for_scores)
-}
-
-fn Folds.digests_without(self, fold: Int) -> List<Frozen<Digest>> {
-  var others = copy @digests
-  if not others.is_empty() { others.remove(fold) }
-  others
+  digests = @digests else return warp.fit(training, smoothing)
+  warp.fit_with(training, smoothing, digests.without[fold], :for_scores)
 }

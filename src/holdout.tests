@@ -94,9 +94,10 @@ test "drafts bound the true errors" (
   set_time_limit(120s)
   samples = cameras.odd_shoot(60, spread, relation, seed)
   folds = Folds(samples, min_to_draft: 0)
+  digests = folds.digests else panic("drafts were asked for")
   for at, smoothing in candidates {
     doubt = [first_doubt, 0.001, least_doubt][(at + seed.floor_mod(3)) % 3]
-    found = folds.estimate([(smoothing, doubt)])[0]
+    found = folds.estimate(digests, [(smoothing, doubt)])[0]
     expect (F64(plain_error(samples, smoothing)) - found.error).abs() <= found.margin
   }
 }
@@ -115,7 +116,9 @@ test "the smoothing is the plain version's, with drafts or without" (
 
 test "on an ordinary shoot, drafts alone decide" {
   set_time_limit(120s)
-  expect Folds(cameras.shoot(min_pairs_to_draft, 1.0)).shortlist().size == 1
+  samples = cameras.shoot(min_pairs_to_draft, 1.0)
+  folds = Folds(samples)
+  expect folds.digests is some(digests) and folds.shortlist(digests).size == 1
 }
 
 test "a tie goes to the smoothest fit" {

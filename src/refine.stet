@@ -14,26 +14,20 @@ pub table Precision | miss: F64 {
   for_table         | 1e-12
 }
 
-// Returns the warp that `fit` would. The digests are of these pairs, if there are any.
+// Returns the warp that `fit` would. The digest is of these pairs.
 pub fn fit_with(
   samples: [Pair],
   smoothing: Smoothing,
-  digests: [Frozen<Digest>],
+  digest: Digest,
   precision: Precision,
 ) -> Warp {
-  if digests.is_empty() { return fit(samples, smoothing) }
-  refine(samples, smoothing, digests, precision) else fit(samples, smoothing)
+  refine(samples, smoothing, digest, precision) else fit(samples, smoothing)
 }
 
 // Returns none if the misses stop shrinking too soon.
-fn refine(
-  samples: [Pair],
-  smoothing: Smoothing,
-  digests: [Frozen<Digest>],
-  precision: Precision,
-) -> Warp? {
-  sets = sets_for(digests, smoothing, refining_doubt)
-  factored = factor_draft(digests, smoothing, sets)
+fn refine(samples: [Pair], smoothing: Smoothing, digest: Digest, precision: Precision) -> Warp? {
+  sets = sets_for(digest, smoothing, refining_doubt)
+  factored = factor_draft(digest, smoothing, sets)
   centers = samples.map(pair => point_of(pair.from))
   weights = samples.map(pair => F64(pair.weight()))
   movements = samples.map(pair => movement(pair))

@@ -157,11 +157,12 @@ test "the dot product of two colors' features is very nearly their influence" (a
 
 test "a draft with every landmark is within a level of the true fit" {
   samples = cameras.shoot(pairs_per_pass + 40, 1.0)
-  digests = [samples[..9], samples[9..]].map(group => Frozen.of(Digest.of(group)))
+  strays = cameras.odd_shoot(9, :everywhere, :unrelated, 1)
+  digest = Digests.of([samples[..9], strays, samples[9..]].map(group => copy group)).without[1]
   inputs = cameras.shoot(100, 0.0, seed: 2).map(pair => pair.from)
   smoothing = each(Smoothing(0.003), 10.0)
   expected = fit(samples, smoothing).apply(inputs)
-  for at, output in draft(digests, smoothing, 0.0).warp.apply(inputs) {
+  for at, output in draft(digest, smoothing, 0.0).warp.apply(inputs) {
     for channel in 0..3 {
       expect (Int(output[channel]) - expected[at][channel]).abs() <= 1
     }
@@ -186,9 +187,9 @@ test "refinement finds the direct fit, wherever the pairs lie" (
   seed: Int,
 ) {
   samples = cameras.odd_shoot(100, spread, relation, seed)
-  digests = [Frozen.of(Digest.of(samples))]
+  digest = Digest.of(samples)
   for smoothing in [Smoothing(100.0), 0.1, 1e-5] {
-    refined = refine(samples, smoothing, digests, :for_table) else panic("it gave up")
+    refined = refine(samples, smoothing, digest, :for_table) else panic("it gave up")
 
     // Less smoothing magnifies rounding, in both fits.
     expect largest_gap(refined, fit(samples, smoothing)) < 1e-11 + 1e-11 / smoothing
@@ -197,7 +198,7 @@ test "refinement finds the direct fit, wherever the pairs lie" (
 
 test "drafts that are no help give way to the direct fit" {
   samples = cameras.shoot(40, 1.0)
-  wrong = [Frozen.of(Digest.of(samples[..3]))]
+  wrong = Digest.of(samples[..3])
   expect refine(samples, 0.1, wrong, :for_table) is none
   expect largest_gap(fit_with(samples, 0.1, wrong, :for_table), fit(samples, 0.1)) == 0.0
 }
