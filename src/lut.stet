@@ -170,15 +170,25 @@ inline fn cell_and_offset(level: Level) -> (Int, Int) {
 
 // Returns the table as a .cube file. Six places tell every level apart, and are exact for a node.
 pub fn Table.cube_text(self) -> Text {
-  var text = "TITLE \"Two camera color match\"\nLUT_3D_SIZE {side}\n"
+  var text = copy "TITLE \"Two camera color match\"\nLUT_3D_SIZE {side}\n".bytes
+  text.reserve_exact(node_count * 3 * (fraction_size + 1))
   for entry in @entries {
-    text.add("{fraction(entry[0])} {fraction(entry[1])} {fraction(entry[2])}\n")
+    for channel, level in entry {
+      text.extend(fraction(level))
+      text.push(if channel < 2 { ' ' } else { '\n' })
+    }
   }
 
-  text
+  text.into_text() else panic("it's all ASCII")
 }
 
-fn fraction(level: Level) -> Text {
+const fraction_size = 8
+
+inline fn fraction(level: Level) -> [u8; fraction_size] {
   millionths = (Int(level) * 1_000_000 + white / 2) / white
-  "{millionths / 1_000_000}.{(millionths % 1_000_000).zero_pad(6)}"
+  (high, low) = (three_digits[millionths / 1000 % 1000], three_digits[millionths % 1000])
+  ['0' + u8(millionths / 1_000_000), '.', high[0], high[1], high[2], low[0], low[1], low[2]]
 }
+
+const three_digits: List<[u8; 3]> =
+  List.filled_by(1000, n => ['0' + u8(n / 100), '0' + u8(n / 10 % 10), '0' + u8(n % 10)])

@@ -54,8 +54,8 @@ fn read_rows(text: Str, full_scale: FullScale) -> List<Pair> {
   var pairs = List<Pair>()
   while reader.next() {
     pairs.push(Pair {
-      from: read_color(reader, "from", full_scale),
-      to: read_color(reader, "to", full_scale),
+      from: read_color(reader, required_columns[..3], full_scale),
+      to: read_color(reader, required_columns[3..], full_scale),
       is_skin: read_mark(reader, "skin"),
       is_important: read_mark(reader, "important"),
       name: (reader.get("name") else "").trim(),
@@ -79,11 +79,11 @@ fn check_header(names: [Text]) {
   }
 }
 
-fn read_color(reader: csv.Reader, camera: Str, full_scale: FullScale) -> Color {
+fn read_color(reader: csv.Reader, columns: [Text], full_scale: FullScale) -> Color {
   [
-    read_level(reader, "{camera}_r", full_scale),
-    read_level(reader, "{camera}_g", full_scale),
-    read_level(reader, "{camera}_b", full_scale),
+    read_level(reader, columns[0], full_scale),
+    read_level(reader, columns[1], full_scale),
+    read_level(reader, columns[2], full_scale),
   ]
 }
 

@@ -41,11 +41,13 @@ pub fn draw(samples: [Pair], lookup: Table) -> Picture {
 }
 
 fn fill(edit chart: Picture, left: Int, top: Int, width: Int, height: Int, shade: Color) {
-  pixel = shade.map(level => u8(color.value_of(level, 255)))
-  for y in top..top + height {
-    for x in left..left + width {
-      at = 3 * (y * chart.width + x)
-      chart.bytes[at..at + 3].copy_from(pixel)
-    }
+  start = 3 * (top * chart.width + left)
+  for channel, level in shade {
+    value = u8(color.value_of(level, 255))
+    for x in 0..width { chart.bytes[start + 3 * x + channel] = value }
+  }
+
+  for y in 1..height {
+    chart.bytes.copy_items(start, start + 3 * y * chart.width, 3 * width)
   }
 }
