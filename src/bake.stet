@@ -44,21 +44,24 @@ fn Warp.node_shifts(self) -> List<Row> {
 // Interpolates along the axis whose neighbors are `stride` apart.
 fn knots_to_nodes(values: [Row], stride: Size) -> List<Row> {
   var nodes = List.filled(values.size / knots_per_side * lut.side, [0.0; 4])
-  nodes.parallel_chunks(stride, (start, edit sums) => {
+  nodes.parallel_chunks(stride, (start, edit run) => {
     (line, node) = (start / stride / lut.side, start / stride % lut.side)
-    add_shares(values.chunk(line, knots_per_side * stride), knot_shares[node], edit sums)
+    interpolate(values.chunk(line, knots_per_side * stride), knot_shares[node], edit run)
   })
 
   nodes
 }
 
-simd fn add_shares(values: [Row], shares: [F64; knots_per_side], edit sums: [Row]) {
-  require values.size == knots_per_side * sums.size
+simd fn interpolate(values: [Row], shares: [F64; knots_per_side], edit run: [Row]) {
+  require values.size == knots_per_side * run.size
 
-  for knot, share in shares {
-    part = values.chunk(knot, sums.size)
-    for at in 0..sums.size {
-      for k in 0..4 { sums[at][k] = part[at][k].mul_add(share, sums[at][k]) }
+  for at in 0..run.size {
+    var sum = [0.0; 4]
+    for knot, share in shares {
+      value = values[knot * run.size + at]
+      for k in 0..4 { sum[k] = value[k].mul_add(share, sum[k]) }
     }
+
+    run[at] = sum
   }
 }
