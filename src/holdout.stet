@@ -37,7 +37,7 @@ fn brightness_key(source: Color) -> (Int, Int, Int) {
 }
 
 // With fewer pairs than this, the true fits are as quick as their drafts.
-const min_pairs_to_draft = 300
+const min_pairs_to_draft = 450
 
 // The pairs, dealt into folds. None of the folds is empty.
 pub type Folds {

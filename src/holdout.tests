@@ -126,3 +126,14 @@ test "a tie goes to the smoothest fit" {
   agreeing = cameras.shoot(10, 0.0).map(pair => Pair { ..pair, to: pair.from })
   expect Folds(agreeing, each(0, min_pairs_to_draft)).best_smoothing() == 100.0
 }
+
+test "refined fits predict what direct ones do, and never see the pair that they predict" {
+  set_time_limit(120s)
+  var samples = cameras.shoot(min_pairs_to_draft, 1.0)
+  honest = Folds(samples).table_predictions(10.0)
+  expect honest == Folds(samples, min_to_draft: samples.size + 1).table_predictions(10.0)
+
+  samples[7].to = [0; 3]
+  misled = Folds(samples).table_predictions(10.0)
+  expect misled[7] == honest[7] and misled != honest
+}

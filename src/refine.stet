@@ -21,6 +21,11 @@ pub fn fit_with(
   digest: Digest,
   precision: Precision,
 ) -> Warp {
+  // A few pairs are quicker to solve than their draft is.
+  if samples.size <= lanes * sets_for(digest, smoothing, refining_doubt) {
+    return fit(samples, smoothing)
+  }
+
   refine(samples, smoothing, digest, precision) else fit(samples, smoothing)
 }
 

@@ -197,10 +197,11 @@ test "refinement finds the direct fit, wherever the pairs lie" (
 }
 
 test "drafts that are no help give way to the direct fit" {
-  samples = cameras.shoot(40, 1.0)
+  samples = cameras.shoot(200, 1.0)
   wrong = Digest.of(samples[..3])
-  expect refine(samples, 0.1, wrong, :for_table) is none
-  expect largest_gap(fit_with(samples, 0.1, wrong, :for_table), fit(samples, 0.1)) == 0.0
+  expect lanes * sets_for(wrong, 100.0, refining_doubt) < samples.size
+  expect refine(samples, 100.0, wrong, :for_table) is none
+  expect largest_gap(fit_with(samples, 100.0, wrong, :for_table), fit(samples, 100.0)) == 0.0
 }
 
 test "a table's nodes get the warp's own shifts, however wild the fit is" (seed: Int) {
