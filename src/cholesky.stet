@@ -107,6 +107,7 @@ inline fn remainder(strip: [Column], pivot: [Column]) -> Tile {
 // Adds the last strip of a matrix times that matrix's transpose to `sums`.
 pub simd fn add_products(matrix: [Strip], edit sums: [Column]) {
   require matrix.size > 0, sums.size == matrix.size * lanes
+  require every strip in matrix { strip.size == matrix[0].size }
 
   for at, other in matrix {
     tile = product(matrix[matrix.size - 1], other)

@@ -50,13 +50,13 @@ pub fn Digests.of(groups: [List<Pair>]) -> Digests {
 
   var digests = parallel.map(groups, group => Digest.of(group))
   var all = copy digests[0]
-  for other in digests[1..] { all.set_to(1.0, plus: other) }
-  digests.parallel_each((_, edit digest) => digest.set_to(-1.0, plus: all))
+  for other in digests[1..] { all.scale_and_add(1.0, plus: other) }
+  digests.parallel_each((_, edit digest) => digest.scale_and_add(-1.0, plus: all))
   Digests { all, without: digests }
 }
 
 // Multiplies each sum by `sign`, and adds the other digest's.
-fn Digest.set_to(edit self, sign: F64, plus: Digest) {
+fn Digest.scale_and_add(edit self, sign: F64, plus: Digest) {
   @products.parallel_each((set, edit strip) => combine(edit strip, sign, plus.products[set]))
   combine(edit @movements, sign, plus.movements)
   for set, edit left in @unexplained { left = max(sign * left + plus.unexplained[set], 0.0) }
