@@ -78,10 +78,9 @@ pub data Draft { warp: Warp, doubt: F64 }
 // Drafts a fit to the digest's pairs, with no more doubt than `wanted` if it can.
 pub fn draft(digest: Digest, smoothing: Smoothing, wanted: F64) -> Draft {
   sets = sets_for(digest, smoothing, wanted)
-  Draft {
-    warp: solve_draft(factor_draft(digest, smoothing, sets), copy digest.movements[..sets * lanes]),
-    doubt: doubt(digest, smoothing, sets),
-  }
+  var amounts = copy digest.movements[..sets * lanes]
+  cholesky.substitute(factor_draft(digest, smoothing, sets), edit amounts)
+  Draft { warp: Warp.of_features(amounts), doubt: doubt(digest, smoothing, sets) }
 }
 
 fn sets_for(digest: Digest, smoothing: Smoothing, wanted: F64) -> Size {
@@ -106,9 +105,4 @@ fn factor_draft(digest: Digest, smoothing: Smoothing, sets: Size) -> List<Strip>
 
   cholesky.factor(edit strips)
   strips
-}
-
-fn solve_draft(factored: [Strip], take sums: List<Row>) -> Warp {
-  cholesky.substitute(factored, edit sums)
-  Warp.of_features(sums)
 }

@@ -40,12 +40,8 @@ fn refine(samples: [Pair], smoothing: Smoothing, digest: Digest, precision: Prec
   var last_worst = F64.infinity()
   loop {
     // In any fit, a pair's pull is what's left of its movement, over its slack.
-    weighted = List.filled_by(samples.size, at => scaled(misses[at], weights[at]))
-    drafted = solve_draft(factored, feature_sums(centers, weighted, sets)).shifts(centers)
-    for at, edit pull in pulls {
-      for k in 0..3 {
-        pull[k] += (misses[at][k] - drafted[at][k]) * weights[at] / smoothing
-      }
+    for at, rest in left_by_draft(copy misses, centers, weights, smoothing, factored) {
+      for k in 0..3 { pulls[at][k] += rest[k] * weights[at] / smoothing }
     }
 
     fitted = Warp.of(centers, pulls)
@@ -57,9 +53,42 @@ fn refine(samples: [Pair], smoothing: Smoothing, digest: Digest, precision: Prec
       }
     }
 
-    if worst <= precision.miss + rounding_error(pulls) { return fitted }
-    if not (worst < last_worst * 0.8) { return none }
+    // Thousands of copies of one color all round the same way, so their misses stall sooner.
+    has_stalled = not (worst < last_worst * 0.8)
+    rounding = rounding_error(pulls) * if has_stalled { 100.0 } else { 1.0 }
+    if worst <= precision.miss + rounding { return fitted }
+    if has_stalled { return none }
     last_worst = worst
+  }
+}
+
+// Drafts a fit to the movements, and returns what's left of them.
+//
+// The draft's rounding ends up in what's left, and the caller divides that by the smoothing. If
+// that's small, the rounds would stop gaining, so two more passes each fit the last one's rounding.
+fn left_by_draft(
+  take movements: List<Row>,
+  centers: [Point],
+  weights: [F64],
+  smoothing: Smoothing,
+  factored: [Strip],
+) -> List<Row> {
+  var amounts = List.filled(factored.size * lanes, [0.0; 4])
+  for _ in 0..if smoothing <= 0.01 { 3 } else { 1 } {
+    weighted = List.filled_by(centers.size, at => scaled(movements[at], weights[at]))
+    var more = feature_sums(centers, weighted, factored.size)
+    add_scaled(edit more, amounts, -smoothing)
+    cholesky.substitute(factored, edit more)
+    add_scaled(edit amounts, more, 1.0)
+    add_scaled(edit movements, Warp.of_features(more).shifts(centers), -1.0)
+  }
+
+  movements
+}
+
+fn add_scaled(edit rows: [Row], others: [Row], scale: F64) {
+  for at, edit row in rows {
+    for k in 0..3 { row[k] += scale * others[at][k] }
   }
 }
 

@@ -196,6 +196,12 @@ test "refinement finds the direct fit, wherever the pairs lie" (
   }
 }
 
+test "many heavy pairs with the least smoothing are refined, in spite of rounding" {
+  set_time_limit(120s)
+  samples = cameras.shoot(800, 1.0).map(pair => Pair { ..pair, is_skin: true, is_important: true })
+  expect refine(samples, 1e-5, Digest.of(samples), :for_table) is not none
+}
+
 test "drafts that are no help give way to the direct fit" {
   samples = cameras.shoot(200, 1.0)
   wrong = Digest.of(samples[..3])
