@@ -5,6 +5,7 @@
 - **Are skin samples and important samples the same thing?** They're taken to be two marks, since the dress is important and isn't skin.
 - **What if no sample is marked as skin?** The table is written, with a warning that skin wasn't checked.
 - **What does "overall" mean for skin?** The plain mean of the color differences, whatever the samples' importance. A tie isn't worse.
+- **Does "build and solve the pairwise system" mean factoring it?** It's taken to mean that every fit behind a table or a verdict solves that system, to within rounding. With many pairs that's done by iteration, and approximate fits rule out the smoothings that clearly lose.
 - **Which picture formats should previews read?** Only binary PPM is read, which raw converters can write. JPEG, PNG and TIFF photos have to be converted first.
 
 ## Rules that must always hold
@@ -28,4 +29,4 @@
 - A pair is a suspect if it misses by more than 3 and by more than four times the median, both when it's held out and under a fit without any such pairs.
 - Previews are full size, 8-bit and uncompressed. Files from an earlier run stay until a run replaces them, so a rejected run leaves the last table and its previews.
 - A photo is checked before anything is written, and read again for its preview. If it changes in between, the run ends with code 2 and keeps the last table. A photo from a pipe is held in memory.
-- Runs that share a folder take turns to write. Each file is replaced whole, and the table is written last.
+- Runs that share a folder take turns to write. Each file is replaced whole. The table is written last, and the others in no fixed order.
