@@ -86,29 +86,30 @@ fn plain_error(samples: [Pair], smoothing: Smoothing) -> Int {
   total
 }
 
-test "drafts bound the true errors" (
+type Candidate = Int where 0 <= it < 13
+type DoubtChoice = Int where 0 <= it < 3
+
+test "drafts bound the true error" (
   spread: cameras.Spread,
   relation: cameras.Relation,
+  candidate: Candidate,
+  choice: DoubtChoice,
   seed: Int,
 ) {
   set_time_limit(120s)
   samples = cameras.odd_shoot(60, spread, relation, seed)
   folds = Folds(samples, min_to_draft: 0)
   digests = folds.digests else panic("drafts were asked for")
-  for at, smoothing in candidates {
-    doubt = [first_doubt, 0.001, least_doubt][(at + seed.floor_mod(3)) % 3]
-    found = folds.estimate(digests, [(smoothing, doubt)])[0]
-    expect (F64(plain_error(samples, smoothing)) - found.error).abs() <= found.margin
-  }
+  smoothing = candidates[candidate]
+  found = folds.estimate(digests, [(smoothing, [first_doubt, 0.001, least_doubt][choice])])[0]
+  expect (F64(plain_error(samples, smoothing)) - found.error).abs() <= found.margin
 }
 
-test "the smoothing is the plain version's, with drafts or without" (
-  spread: cameras.Spread,
-  relation: cameras.Relation,
-  seed: Int,
-) {
+test "the smoothing is the plain version's, with drafts or without" {
   set_time_limit(120s)
-  samples = cameras.odd_shoot(30, spread, relation, seed)
+  at = each(0..cameras.Spread.all.size)
+  relation = cameras.Relation.all[at % cameras.Relation.all.size]
+  samples = cameras.odd_shoot(30, cameras.Spread.all[at], relation, at)
   expected = candidates.min_by(smoothing => plain_error(samples, smoothing))
   expect expected == Folds(samples, min_to_draft: 0).best_smoothing()
   expect expected == best_smoothing(samples)
