@@ -2,10 +2,10 @@
 //
 // Along any line the warp is a sum of fractions whose poles are a cube's edge or more away. So the
 // polynomial through its values at Chebyshev's points gains a factor of 4.2 with each point, and
-// with 22 it's as exact as rounding allows. That's under a third of the table's nodes, in all.
+// with 24 it's about as exact as rounding allows. In all, that's under two fifths as many as nodes.
 part of warp
 
-const knots_per_side = 22
+const knots_per_side = 24
 
 const knots =
   List.filled_by(knots_per_side, at => -0.5 * (pi * (F64(at) + 0.5) / F64(knots_per_side)).cos())
