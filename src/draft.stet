@@ -4,8 +4,12 @@
 // for each feature and not each pair, and the same sums serve every smoothing.
 part of warp
 
-// What a draft needs to know of a group of pairs. Each sum counts a pair by its weight.
-pub type Digest {
+// What a draft needs to know of some pairs. Each group of them keeps its own sums, which are only
+// ever added, so a digest has no trace of a group that was left out.
+pub type Digest { groups: List<Frozen<Sums>> } where groups.size > 0
+
+// Each sum counts a pair by its weight.
+type Sums {
   products: List<Strip>,  // of every two features, as a lower triangle
   movements: List<Row>,   // of each feature and the pair's movement
 
@@ -16,7 +20,7 @@ pub type Digest {
 // The features of this many pairs fit in a core's cache.
 const pairs_per_pass = 128
 
-fn Digest.of(samples: [Pair]) -> Digest {
+pub fn Digest.of(samples: [Pair]) -> Digest {
   centers = samples.map(pair => point_of(pair.from))
   weights = samples.map(pair => F64(pair.weight()))
   var products = List.filled_by(set_count, set => List.filled((set + 1) * lanes, [0.0; lanes]))
@@ -39,34 +43,21 @@ fn Digest.of(samples: [Pair]) -> Digest {
   })
 
   pulls = List.filled_by(samples.size, at => scaled(movement(samples[at]), weights[at]))
-  Digest { products, movements: feature_sums(centers, pulls, set_count), unexplained }
+  sums = Sums { products, movements: feature_sums(centers, pulls, set_count), unexplained }
+  Digest { groups: [Frozen.of(sums)] }
 }
 
-pub data Digests { all: Digest, without: List<Digest> }
-
-// Returns a digest of all the groups' pairs, and one without each group.
-pub fn Digests.of(groups: [List<Pair>]) -> Digests {
-  require groups.size > 0
-
-  var digests = parallel.map(groups, group => Digest.of(group))
-  var all = copy digests[0]
-  for other in digests[1..] { all.scale_and_add(1.0, plus: other) }
-  digests.parallel_each((_, edit digest) => digest.scale_and_add(-1.0, plus: all))
-  Digests { all, without: digests }
+// Returns none if there are no digests.
+pub fn Digest.join(digests: [Digest]) -> Digest? {
+  if digests.is_empty() { return none }
+  Digest { groups: digests.flat_map(digest => copy digest.groups) }
 }
 
-// Multiplies each sum by `sign`, and adds the other digest's.
-fn Digest.scale_and_add(edit self, sign: F64, plus: Digest) {
-  @products.parallel_each((set, edit strip) => combine(edit strip, sign, plus.products[set]))
-  combine(edit @movements, sign, plus.movements)
-  for set, edit left in @unexplained { left = max(sign * left + plus.unexplained[set], 0.0) }
-}
-
-simd fn combine<n>(edit rows: [[F64; n]], sign: F64, others: [[F64; n]]) {
+simd fn add_rows<n>(edit rows: [[F64; n]], others: [[F64; n]]) {
   require rows.size == others.size
 
   for at in 0..rows.size {
-    for k in 0..n { rows[at][k] = rows[at][k].mul_add(sign, others[at][k]) }
+    for k in 0..n { rows[at][k] += others[at][k] }
   }
 }
 
@@ -78,7 +69,8 @@ pub data Draft { warp: Warp, doubt: F64 }
 // Drafts a fit to the digest's pairs, with no more doubt than `wanted` if it can.
 pub fn draft(digest: Digest, smoothing: Smoothing, wanted: F64) -> Draft {
   sets = sets_for(digest, smoothing, wanted)
-  var amounts = copy digest.movements[..sets * lanes]
+  var amounts = List.filled(sets * lanes, [0.0; 4])
+  for group in digest.groups { add_rows(edit amounts, group.movements[..sets * lanes]) }
   cholesky.substitute(factor_draft(digest, smoothing, sets), edit amounts)
   Draft { warp: Warp.of_features(amounts), doubt: doubt(digest, smoothing, sets) }
 }
@@ -94,14 +86,18 @@ fn sets_for(digest: Digest, smoothing: Smoothing, wanted: F64) -> Size {
 // pairs all over the cube, in clusters, on planes and on lines, no draft was off by much more than
 // half of this, and on a usual shoot most are off by a hundredth of it.
 fn doubt(digest: Digest, smoothing: Smoothing, sets: Size) -> F64 {
-  digest.unexplained[sets - 1] / smoothing * (-F64(sets) / 14.0).exp2()
+  var unexplained = 0.0
+  for group in digest.groups { unexplained += group.unexplained[sets - 1] }
+  unexplained / smoothing * (-F64(sets) / 14.0).exp2()
 }
 
 fn factor_draft(digest: Digest, smoothing: Smoothing, sets: Size) -> List<Strip> {
-  var strips = copy digest.products[..sets]
-  for set, edit strip in strips {
+  var strips = List.filled_by(sets, set => {
+    var strip = copy digest.groups[0].products[set]
+    for group in digest.groups[1..] { add_rows(edit strip, group.products[set]) }
     for k in 0..lanes { strip[set * lanes + k][k] += smoothing }
-  }
+    strip
+  })
 
   cholesky.factor(edit strips)
   strips

@@ -2,7 +2,7 @@
 import parallel
 import ./color { Color, Level, white }
 import ./pairs { Pair }
-import ./warp { Digests, Precision, Smoothing, Warp }
+import ./warp { Digest, Draft, Precision, Smoothing, Warp }
 
 const max_folds = 5
 
@@ -17,13 +17,14 @@ const candidates: List<Smoothing> = [
 const probe_distance = 6 * 256
 const probe_directions: List<[Int; 3]> = [[1, 1, 1], [1, -1, -1], [-1, 1, -1], [-1, -1, 1]]
 
-type Fold = Int where 0 <= it < max_folds
+// The number of a fold.
+type Place = Int where 0 <= it < max_folds
 
 // Deals the pairs into folds, skin first and in order of brightness, so that every fit sees a fair
 // share of each. Pairs with the same source color stay together, or one would give the other away.
-fn deal(samples: [Pair]) -> List<Fold> {
+fn deal(samples: [Pair]) -> List<Place> {
   in_order = samples.sorted_by(pair => (not pair.is_skin, brightness_key(pair.from)))
-  var folds = Map<Color, Fold>()
+  var folds = Map<Color, Place>()
   for pair in in_order {
     if not folds.has(pair.from) { folds.put(pair.from, folds.size % max_folds) }
   }
@@ -42,36 +43,48 @@ const min_pairs_to_draft = 450
 // The pairs, dealt into folds. None of the folds is empty.
 pub type Folds {
   samples: [Pair],
-  held_out: List<HeldOut>,
-  digests: Digests?,  // This is none if the pairs are few.
+  places: List<Place>,
+  folds: List<Frozen<Fold>>,
+  is_drafted: Bool,
   rounding: F64,
 }
 
-type HeldOut { positions: List<Int>, probes: Probes }
+// All of this is made from the fold's own pairs. It has no digest if the shoot is small.
+type Fold { pairs: List<Pair>, probes: Probes, digest: Digest? }
 type Probes { from: List<Color> = [], to: List<Color> = [], weights: List<Int> = [] }
 
 pub fn Folds.new(samples: [Pair], min_to_draft: Size = min_pairs_to_draft) -> Folds {
-  var members = List.filled(max_folds, List<Int>())
-  for at, fold in deal(samples) { members[fold].push(at) }
-  members.retain(positions => not positions.is_empty())
-  digests = if samples.size >= min_to_draft {
-    some(Digests.of(members.map(positions => positions.map(at => samples[at]))))
-  } else {
-    none
-  }
-
-  held_out = members.map(positions => HeldOut { positions, probes: probes_of(samples, positions) })
-  Folds { samples, held_out, digests, rounding: rounding_allowance(samples) }
+  places = deal(samples)
+  is_drafted = samples.size >= min_to_draft
+  folds = parallel.filled_by(
+    (places.max() else -1) + 1,
+    place => Frozen.of(Fold.of(pairs_in(place, samples, places), is_drafted)),
+  )
+  Folds { samples, places, folds, is_drafted, rounding: rounding_allowance(samples) }
 }
 
-fn probes_of(samples: [Pair], positions: [Int]) -> Probes {
+fn pairs_in(place: Int, samples: [Pair], places: [Place]) -> List<Pair> {
+  var members = List<Pair>()
+  for at, pair in samples {
+    if places[at] == place { members.push(pair) }
+  }
+
+  members
+}
+
+fn Fold.of(take pairs: List<Pair>, is_drafted: Bool) -> Fold {
+  digest = if is_drafted { some(Digest.of(pairs)) } else { none }
+  Fold { probes: probes_of(pairs), digest, pairs }
+}
+
+fn probes_of(samples: [Pair]) -> Probes {
   var probes = Probes {}
-  for at in positions {
+  for pair in samples {
     for direction in probe_directions {
-      (from, to) = nudged(samples[at], direction)
+      (from, to) = nudged(pair, direction)
       probes.from.push(from)
       probes.to.push(to)
-      probes.weights.push(samples[at].weight())
+      probes.weights.push(pair.weight())
     }
   }
 
@@ -99,20 +112,23 @@ const redraft_rounds = 2
 // Returns the smoothing whose held-out predictions have the least weighted error. Drafts rule out
 // the candidates that clearly lose, and true fits decide among any that are too close to call.
 pub fn Folds.best_smoothing(self) -> Smoothing {
-  left = if @digests is some(digests) { @shortlist(digests) } else { copy candidates }
+  left = if @is_drafted { @shortlist() } else { copy candidates }
   if left.size == 1 { return left[0] }
-  errors = @each_fold(left, (fold, smoothing) => @error(fold, @fit_without(fold, smoothing)))
+  errors = each_fold(@folds.size, left, (place, smoothing) => {
+    @folds[place].error(fit(without(@folds, place), smoothing))
+  })
+
   left[errors.find_min_by(by_fold => by_fold.sum()) else panic("there are candidates")]
 }
 
 // The true fits' held-out error is within `margin` of their drafts'.
 data Estimate { smoothing: Smoothing, error: F64, margin: F64 }
 
-fn Folds.shortlist(self, digests: Digests) -> List<Smoothing> {
-  var left = contenders(@estimate(digests, candidates.map(smoothing => (smoothing, first_doubt))))
+fn Folds.shortlist(self) -> List<Smoothing> {
+  var left = contenders(@estimate(candidates.map(smoothing => (smoothing, first_doubt))))
   for _ in 0..redraft_rounds {
     if left.size == 1 { break }
-    for closer in @estimate(digests, closer_drafts(left)) {
+    for closer in @estimate(closer_drafts(left)) {
       for edit earlier in left {
         if earlier.smoothing == closer.smoothing { earlier = closer }
       }
@@ -150,10 +166,10 @@ fn closer_drafts(estimates: [Estimate]) -> List<(Smoothing, F64)> {
 }
 
 // Drafts each smoothing with the doubt that's beside it.
-fn Folds.estimate(self, digests: Digests, wanted: [(Smoothing, F64)]) -> List<Estimate> {
-  drafted = @each_fold(wanted, (fold, (smoothing, doubt)) => {
-    draft = warp.draft(digests.without[fold], smoothing, doubt)
-    (F64(@error(fold, draft.warp)), draft.doubt)
+fn Folds.estimate(self, wanted: [(Smoothing, F64)]) -> List<Estimate> {
+  drafted = each_fold(@folds.size, wanted, (place, (smoothing, doubt)) => {
+    found = draft(without(@folds, place), smoothing, doubt)
+    (F64(@folds[place].error(found.warp)), found.doubt)
   })
 
   List.filled_by(wanted.size, at => Estimate {
@@ -173,12 +189,11 @@ fn rounding_allowance(samples: [Pair]) -> F64 {
 }
 
 // Returns each item's result for each fold. Less smoothing takes longer, so the last goes first.
-fn Folds.each_fold<T: Any, R: Copy + Owned>(
-  self,
+fn each_fold<T: Any, R: Copy + Owned>(
+  count: Size,
   items: [T],
   judge: pure fn(Int, T) -> R,
 ) -> List<List<R>> {
-  count = @held_out.size
   last = items.size - 1
   results =
     parallel.filled_by(items.size * count, job => judge(job % count, items[last - job / count]))
@@ -186,11 +201,10 @@ fn Folds.each_fold<T: Any, R: Copy + Owned>(
 }
 
 // This skips the tables, which would cost more than the fits and hardly change the ranking.
-fn Folds.error(self, fold: Int, fitted: Warp) -> Int {
-  probes = @held_out[fold].probes
+fn Fold.error(self, fitted: Warp) -> Int {
   var total = 0
-  for k, miss in color.differences(fitted.apply(probes.from), probes.to) {
-    total += probes.weights[k] * miss
+  for k, miss in color.differences(fitted.apply(@probes.from), @probes.to) {
+    total += @probes.weights[k] * miss
   }
 
   total
@@ -198,31 +212,34 @@ fn Folds.error(self, fold: Int, fitted: Warp) -> Int {
 
 // Returns each pair's source color as it's corrected by a finished table that was made without it.
 pub fn Folds.table_predictions(self, smoothing: Smoothing) -> List<Color> {
-  outputs = parallel.filled_by(@held_out.size, fold => {
-    inputs = @held_out[fold].positions.map(at => @samples[at].from)
-    @fit_without(fold, smoothing).look_up_baked(inputs)
+  tables = parallel.filled_by(@folds.size, place => {
+    fit(without(@folds, place), smoothing).bake_for(@folds[place].pairs.map(pair => pair.from))
   })
 
-  var predictions: List<Color> = List.filled(@samples.size, [0; 3])
-  for fold, held_out in @held_out {
-    for k, at in held_out.positions { predictions[at] = outputs[fold][k] }
-  }
-
-  predictions
+  List.filled_by(@samples.size, at => tables[@places[at]].look_up(@samples[at].from))
 }
 
 pub fn Folds.fit_all(self, smoothing: Smoothing, precision: Precision) -> Warp {
-  digests = @digests else return warp.fit(@samples, smoothing)
-  warp.fit_with(@samples, smoothing, digests.all, precision)
+  digest = digest_of(@folds) else return warp.fit(@samples, smoothing)
+  warp.fit_with(@samples, smoothing, digest, precision)
 }
 
-fn Folds.fit_without(self, fold: Int, smoothing: Smoothing) -> Warp {
-  var is_held_out = List.filled(@samples.size, false), training = List<Pair>()
-  for at in @held_out[fold].positions { is_held_out[at] = true }
-  for at, pair in @samples {
-    if not is_held_out[at] { training.push(pair) }
-  }
+fn without(folds: [Frozen<Fold>], place: Int) -> List<Frozen<Fold>> {
+  folds[..place] + folds[place + 1..]
+}
 
-  digests = @digests else return warp.fit(training, smoothing)
-  warp.fit_with(training, smoothing, digests.without[fold], :for_scores)
+fn fit(folds: [Frozen<Fold>], smoothing: Smoothing) -> Warp {
+  training = folds.flat_map(fold => copy fold.pairs)
+  digest = digest_of(folds) else return warp.fit(training, smoothing)
+  warp.fit_with(training, smoothing, digest, :for_scores)
+}
+
+// Without a digest, this is the true fit.
+fn draft(folds: [Frozen<Fold>], smoothing: Smoothing, doubt: F64) -> Draft {
+  digest = digest_of(folds) else return Draft { warp: fit(folds, smoothing), doubt: 0.0 }
+  warp.draft(digest, smoothing, doubt)
+}
+
+fn digest_of(folds: [Frozen<Fold>]) -> Digest? {
+  Digest.join(folds.filter_map(fold => fold.digest))
 }

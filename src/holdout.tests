@@ -99,9 +99,8 @@ test "drafts bound the true error" (
   set_time_limit(120s)
   samples = cameras.odd_shoot(60, spread, relation, seed)
   folds = Folds(samples, min_to_draft: 0)
-  digests = folds.digests else panic("drafts were asked for")
   smoothing = candidates[candidate]
-  found = folds.estimate(digests, [(smoothing, [first_doubt, 0.001, least_doubt][choice])])[0]
+  found = folds.estimate([(smoothing, [first_doubt, 0.001, least_doubt][choice])])[0]
   expect (F64(plain_error(samples, smoothing)) - found.error).abs() <= found.margin
 }
 
@@ -119,7 +118,7 @@ test "on an ordinary shoot, drafts alone decide" {
   set_time_limit(120s)
   samples = cameras.shoot(min_pairs_to_draft, 1.0)
   folds = Folds(samples)
-  expect folds.digests is some(digests) and folds.shortlist(digests).size == 1
+  expect folds.is_drafted and folds.shortlist().size == 1
 }
 
 test "a tie goes to the smoothest fit" {

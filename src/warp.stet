@@ -109,13 +109,12 @@ fn Warp.shifts(self, points: [Point]) -> List<Row> {
   rows
 }
 
-// Returns what the baked table would make of these colors, without baking the rest of it.
-pub fn Warp.look_up_baked(self, colors: [Color]) -> List<Color> {
+// Returns a table that corrects these colors as the baked one would, and is no use for others.
+pub fn Warp.bake_for(self, colors: [Color]) -> Table {
   nodes = lut.nodes_that_affect(colors)
   var entries = copy Table.identity().entries
   for at, fitted in @apply(nodes.map(node => entries[node])) { entries[nodes[at]] = fitted }
-  partial = Table.of(entries)
-  colors.map(input => partial.look_up(input))
+  Table.of(entries)
 }
 
 fn shifted(input: Color, shift: Row) -> Color {

@@ -112,7 +112,8 @@ test "colors are looked up as in the whole table, even where its grays are mende
     _ => cameras.with_noise(color.shifted([0; 3], [rng.float(); 3]), 8.0, edit rng),
   )
   inputs = near_gray + samples.map(pair => pair.from)
-  expect fitted.look_up_baked(inputs) == inputs.map(input => lookup.look_up(input))
+  partial = fitted.bake_for(inputs)
+  expect inputs.map(input => partial.look_up(input)) == inputs.map(input => lookup.look_up(input))
 }
 
 // This is a Cholesky factorization with pivoting. It has less regard for the cube's faces, where
@@ -157,8 +158,8 @@ test "the dot product of two colors' features is very nearly their influence" (a
 
 test "a draft with every landmark is within a level of the true fit" {
   samples = cameras.shoot(pairs_per_pass + 40, 1.0)
-  strays = cameras.odd_shoot(9, :everywhere, :unrelated, 1)
-  digest = Digests.of([samples[..9], strays, samples[9..]].map(group => copy group)).without[1]
+  digest =
+    Digest.join([Digest.of(samples[..9]), Digest.of(samples[9..])]) else panic("there are two")
   inputs = cameras.shoot(100, 0.0, seed: 2).map(pair => pair.from)
   smoothing = each(Smoothing(0.003), 10.0)
   expected = fit(samples, smoothing).apply(inputs)
