@@ -21,6 +21,7 @@
 - A mark is `yes`, `y`, `x`, `true` or `1`, and its absence is `no`, `n`, `false`, `0` or an empty cell, in any case.
 - Cells may be separated by commas, semicolons, tabs or bars. An unknown column is refused, so that a misspelled `skin` can't turn off the check.
 - Unless every pair agrees, there have to be two different source colors. Pairs with the same source color are held out together.
+- The table that judges a held-out pair has its own smoothing, chosen without that pair's fold, so it may not be the one that's printed. With a dozen pairs or fewer that choice is rough, and a correction that's hardly larger than the samples' noise is often rejected.
 - A correction is also rejected if the final table worsens the skin samples that it was fitted to.
 - If the cameras already agree on skin and differ elsewhere, almost any correction worsens skin, and is rejected.
 - Smoothing is scored six 8-bit steps away from each held-out pair, so that noisy samples of only a dress and faces don't drain other colors. Colors far from every sample are still a guess.

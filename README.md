@@ -7,8 +7,8 @@ Makes one camera's colors match another's. From paired samples it fits a smooth 
 ```text
 30 pairs, 8 of skin. Smoothing 0.1.
 Mean color difference (delta E) of held-out pairs, before and after:
-  all    5.85 -> 1.95
-  skin   5.67 -> 0.81
+  all    5.85 -> 1.85
+  skin   5.67 -> 0.84
 1 suspect pair: see suspects.csv.
 ```
 A difference of about 2 is just noticeable. The example is made up, and its suspect is a ring that caught some glare.
@@ -34,7 +34,7 @@ Values are whole numbers from 0 to 255, or up to 16 bits with `--bits`. `name`, 
 The exit code is 0 if a table was written, 1 if the correction was rejected for worsening skin, 2 for bad input, and 3 if output couldn't be written. A rejected run writes only `suspects.csv`.
 
 ## How it works
-Each pair is the center of a radial basis function that reaches across the whole color cube. Vector code solves the dense system of all the pairs, and evaluates the result across the cube. The smoothing is chosen by five-fold cross-validation, so every pair is held out once. Skin is judged by each fold's finished table, and the table that's written is then fitted to all the pairs.
+Each pair is the center of a radial basis function that reaches across the whole color cube. Vector code solves the dense system of all the pairs, and evaluates the result across the cube. The smoothing is chosen by five-fold cross-validation, so every pair is held out once. Skin is judged by each fold's finished table, whose smoothing is chosen again without that fold, and the table that's written is then fitted to all the pairs.
 
 Under 450 pairs, every system is solved by Cholesky factorization. With more, quick *drafts* of each fit, made from 704 fixed landmarks, rule out the smoothings that clearly lose. A fit that's used starts from a draft, and is refined until it solves the true system to within rounding. That's checked on every call, and if it isn't reached, the system is factored after all.
 

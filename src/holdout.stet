@@ -1,6 +1,7 @@
 // Cross-validation: each pair is held out once, and predicted by a fit to the other folds.
 import parallel
 import ./color { Color, Level, white }
+import ./lut { Table }
 import ./pairs { Pair }
 import ./warp { Digest, Draft, Precision, Smoothing, Warp }
 
@@ -211,12 +212,37 @@ fn Fold.error(self, fitted: Warp) -> Int {
 }
 
 // Returns each pair's source color as it's corrected by a finished table that was made without it.
-pub fn Folds.table_predictions(self, smoothing: Smoothing) -> List<Color> {
+pub fn Folds.table_predictions(self) -> List<Color> {
   tables = parallel.filled_by(@folds.size, place => {
-    fit(without(@folds, place), smoothing).bake_for(@folds[place].pairs.map(pair => pair.from))
+    table_for(@folds[place].pairs.map(pair => pair.from), without(@folds, place))
   })
 
   List.filled_by(@samples.size, at => tables[@places[at]].look_up(@samples[at].from))
+}
+
+// This chooses its own smoothing, since the held-out pairs had a say in `best_smoothing`.
+fn table_for(colors: [Color], training: [Frozen<Fold>]) -> Table {
+  fit(training, quick_smoothing(training)).bake_for(colors)
+}
+
+// These are enough to find a smoothing that's about as good as the best.
+const enough_to_score = 60  // held-out pairs
+const quick_doubt = 0.25
+
+// Chooses a smoothing for a fraction of what `best_smoothing` costs. It holds out only as many of
+// the folds as it needs, and takes rough drafts at their word.
+fn quick_smoothing(folds: [Frozen<Fold>]) -> Smoothing {
+  var count = 0, scored = 0
+  while count < folds.size and scored < enough_to_score {
+    scored += folds[count].pairs.size
+    count += 1
+  }
+
+  errors = each_fold(count, candidates, (place, smoothing) => {
+    folds[place].error(draft(without(folds, place), smoothing, quick_doubt).warp)
+  })
+
+  candidates[errors.find_min_by(by_fold => by_fold.sum()) else panic("there are candidates")]
 }
 
 pub fn Folds.fit_all(self, smoothing: Smoothing, precision: Precision) -> Warp {

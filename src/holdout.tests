@@ -21,11 +21,11 @@ test "a pair's prediction doesn't depend on its own answer, or on a copy's" {
   at = each(0, 5, 11)
   min_to_draft = each(0, min_pairs_to_draft)
   samples.push(Pair { ..samples[at], is_skin: not samples[at].is_skin })
-  honest = Folds(samples, min_to_draft).table_predictions(1e-3)
+  honest = Folds(samples, min_to_draft).table_predictions()
 
   samples[at].to = [0; 3]
   samples[12].to = [0; 3]
-  misled = Folds(samples, min_to_draft).table_predictions(1e-3)
+  misled = Folds(samples, min_to_draft).table_predictions()
   expect misled[at] == honest[at] and misled[12] == honest[12]
   expect misled != honest
 }
@@ -69,21 +69,49 @@ test "noisy samples of only a dress and a suit don't drain the other colors" {
 }
 
 // The plain version, which solves the whole system for every fold.
-fn plain_error(samples: [Pair], smoothing: Smoothing) -> Int {
-  folds = deal(samples)
-  positions = List.filled_by(samples.size, at => at)
+fn plain_error(folds: [List<Pair>], smoothing: Smoothing) -> Int {
   var total = 0
-  for fold in 0..max_folds {
-    fitted = warp.fit(positions.filter(at => folds[at] != fold).map(at => samples[at]), smoothing)
-    for at in positions.filter(at => folds[at] == fold) {
-      probes = probe_directions.map(direction => nudged(samples[at], direction))
+  for place, held_out in folds {
+    fitted = warp.fit(plain_without(folds, place).join([]), smoothing)
+    for pair in held_out {
+      probes = probe_directions.map(direction => nudged(pair, direction))
       for k, output in fitted.apply(probes.map(probe => probe.0)) {
-        total += samples[at].weight() * color.difference(output, probes[k].1)
+        total += pair.weight() * color.difference(output, probes[k].1)
       }
     }
   }
 
   total
+}
+
+fn plain_folds(samples: [Pair]) -> List<List<Pair>> {
+  var folds = List.filled(max_folds, List<Pair>())
+  for at, place in deal(samples) { folds[place].push(samples[at]) }
+  folds
+}
+
+fn plain_without(folds: [List<Pair>], place: Int) -> List<List<Pair>> {
+  var others = copy folds
+  _ = others.remove(place)
+  others
+}
+
+fn plain_smoothing(folds: [List<Pair>]) -> Smoothing {
+  candidates.min_by(smoothing => plain_error(folds, smoothing)) else panic("there are candidates")
+}
+
+test "a prediction comes from the whole table that the other folds would have made" {
+  samples = cameras.shoot(15, 1.0)
+  folds = plain_folds(samples)
+  tables = List.filled_by(max_folds, place => {
+    others = plain_without(folds, place)
+    warp.fit(others.join([]), plain_smoothing(others)).bake()
+  })
+
+  predictions = Folds(samples).table_predictions()
+  for at, place in deal(samples) {
+    expect predictions[at] == tables[place].look_up(samples[at].from)
+  }
 }
 
 type Candidate = Int where 0 <= it < 13
@@ -101,7 +129,7 @@ test "drafts bound the true error" (
   folds = Folds(samples, min_to_draft: 0)
   smoothing = candidates[candidate]
   found = folds.estimate([(smoothing, [first_doubt, 0.001, least_doubt][choice])])[0]
-  expect (F64(plain_error(samples, smoothing)) - found.error).abs() <= found.margin
+  expect (F64(plain_error(plain_folds(samples), smoothing)) - found.error).abs() <= found.margin
 }
 
 test "the smoothing is the plain version's, with drafts or without" {
@@ -109,7 +137,7 @@ test "the smoothing is the plain version's, with drafts or without" {
   at = each(0..cameras.Spread.all.size)
   relation = cameras.Relation.all[at % cameras.Relation.all.size]
   samples = cameras.odd_shoot(30, cameras.Spread.all[at], relation, at)
-  expected = candidates.min_by(smoothing => plain_error(samples, smoothing))
+  expected = plain_smoothing(plain_folds(samples))
   expect expected == Folds(samples, min_to_draft: 0).best_smoothing()
   expect expected == best_smoothing(samples)
 }
@@ -127,13 +155,27 @@ test "a tie goes to the smoothest fit" {
   expect Folds(agreeing, each(0, min_pairs_to_draft)).best_smoothing() == 100.0
 }
 
-test "refined fits predict what direct ones do, and never see the pair that they predict" {
+test "refined fits predict what direct ones do" {
+  set_time_limit(120s)
+  samples = cameras.shoot(min_pairs_to_draft, 1.0)
+  training = without(Folds(samples).folds, each(0..max_folds))
+  inputs = samples.map(pair => pair.from)
+  expect fit(training, 10.0).apply(inputs)
+    == warp.fit(training.flat_map(fold => copy fold.pairs), 10.0).apply(inputs)
+}
+
+test "in a shoot that's large enough to draft, no fit sees the pair that it predicts" {
   set_time_limit(120s)
   var samples = cameras.shoot(min_pairs_to_draft, 1.0)
-  honest = Folds(samples).table_predictions(10.0)
-  expect honest == Folds(samples, min_to_draft: samples.size + 1).table_predictions(10.0)
-
+  honest = Folds(samples).table_predictions()
   samples[7].to = [0; 3]
-  misled = Folds(samples).table_predictions(10.0)
+  misled = Folds(samples).table_predictions()
   expect misled[7] == honest[7] and misled != honest
+}
+
+test "a quick choice of smoothing is nearly as close to the truth as the best" {
+  set_time_limit(120s)
+  samples = cameras.shoot(150, each(0.5, 4.0))
+  quick = quick_smoothing(Folds(samples, each(0, min_pairs_to_draft)).folds)
+  expect true_error(samples, quick) * 4 < true_error(samples, best_smoothing(samples)) * 5
 }

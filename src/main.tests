@@ -44,7 +44,7 @@ test "a warmer camera gets a table that warms middle gray" with scenarios {
     expect result.stdout.lines() == [
       "7 pairs, 2 of skin. Smoothing 0.0001.",
       "Mean color difference (delta E) of held-out pairs, before and after:",
-      "  all    5.40 -> 0.12",
+      "  all    5.40 -> 0.14",
       "  skin   5.60 -> 0.12",
       "No suspect pairs.",
     ]

@@ -62,7 +62,7 @@ pub fn match_cameras(samples: [Pair]) -> Outcome {
   if samples.all(pair => pair.from == samples[0].from) { fail TooFewColors {} }
   folds = holdout.Folds(samples)
   smoothing = folds.best_smoothing()
-  predictions = folds.table_predictions(smoothing)
+  predictions = folds.table_predictions()
   held_out =
     List.filled_by(samples.size, at => Trial { pair: samples[at], corrected: predictions[at] })
   verdict = judge(held_out, folds.fit_all(smoothing, :for_table).bake())

@@ -59,3 +59,18 @@ test "any pairs give a verdict, and an accepted table's grays rise" (samples: Li
     for channel in 0..3 { expect ramp.map(gray => gray[channel]).is_sorted() }
   }
 }
+
+test "a pair's own answer has no say in its prediction, even through the smoothing" {
+  var samples = cameras.shoot(12, 0.5)
+  at = each(0, 5, 11)
+  samples.push(Pair { ..samples[at], is_skin: not samples[at].is_skin })
+  honest = match_cameras(samples)
+
+  samples[at].to = [0; 3]
+  samples[12].to = [0; 3]
+  misled = match_cameras(samples)
+  expect misled.smoothing != honest.smoothing
+  for held in [at, 12] {
+    expect misled.held_out[held].corrected == honest.held_out[held].corrected
+  }
+}
