@@ -1,4 +1,6 @@
 // Cross-validation: each pair is held out once, and predicted by a fit to the other folds.
+part blind
+
 import parallel
 import ./color { Color, Level, white }
 import ./lut { Table }
@@ -21,16 +23,30 @@ const probe_directions: List<[Int; 3]> = [[1, 1, 1], [1, -1, -1], [-1, 1, -1], [
 // The number of a fold.
 type Place = Int where 0 <= it < max_folds
 
+// All that the deal knows of a pair, which leaves out its answer.
+data Card { from: Color, is_skin: Bool }
+
+fn cards_of(samples: [Pair]) -> List<Card> {
+  samples.map(pair => Card { from: pair.from, is_skin: pair.is_skin })
+}
+
 // Deals the pairs into folds, skin first and in order of brightness, so that every fit sees a fair
 // share of each. Pairs with the same source color stay together, or one would give the other away.
-fn deal(samples: [Pair]) -> List<Place> {
-  in_order = samples.sorted_by(pair => (not pair.is_skin, brightness_key(pair.from)))
-  var folds = Map<Color, Place>()
-  for pair in in_order {
-    if not folds.has(pair.from) { folds.put(pair.from, folds.size % max_folds) }
+fn deal(cards: [Card]) -> List<Place> {
+  claim result.size == cards.size
+  claim every at, card in cards {
+    every other, twin in cards {
+      if twin.from == card.from { result[other] == result[at] }
+    }
   }
 
-  samples.map(pair => folds.get(pair.from) else panic("every color was dealt"))
+  in_order = cards.sorted_by(card => (not card.is_skin, brightness_key(card.from)))
+  var places = Map<Color, Place>()
+  for card in in_order {
+    if not places.has(card.from) { places.put(card.from, places.size % max_folds) }
+  }
+
+  cards.map(card => places.get(card.from) else panic("every color was dealt"))
 }
 
 // Breaks ties too, so that the folds don't depend on the order of the file's rows.
@@ -55,7 +71,7 @@ type Fold { pairs: List<Pair>, probes: Probes, digest: Digest? }
 type Probes { from: List<Color> = [], to: List<Color> = [], weights: List<Int> = [] }
 
 pub fn Folds.new(samples: [Pair], min_to_draft: Size = min_pairs_to_draft) -> Folds {
-  places = deal(samples)
+  places = deal(cards_of(samples))
   is_drafted = samples.size >= min_to_draft
   folds = parallel.filled_by(
     (places.max() else -1) + 1,
@@ -65,8 +81,14 @@ pub fn Folds.new(samples: [Pair], min_to_draft: Size = min_pairs_to_draft) -> Fo
 }
 
 fn pairs_in(place: Int, samples: [Pair], places: [Place]) -> List<Pair> {
+  require places.size == samples.size
+
+  claim result == members_of(place, samples, places)
+
   var members = List<Pair>()
   for at, pair in samples {
+    invariant members == members_of(place, samples[..at], places)
+
     if places[at] == place { members.push(pair) }
   }
 

@@ -1,11 +1,12 @@
 import random
 import ./cameras
 
+fn places_of(samples: [Pair]) -> List<Place> { deal(cards_of(samples)) }
 fn best_smoothing(samples: [Pair]) -> Smoothing { Folds(samples).best_smoothing() }
 
 test "skin is spread evenly over the folds, and so is the rest" {
   samples = cameras.shoot(40, 0.0)
-  folds = deal(samples)
+  folds = places_of(samples)
   for fold in 0..5 {
     members = List.filled_by(40, at => at).filter(at => folds[at] == fold)
     expect members.size == 8 and members.count(at => samples[at].is_skin) == 2
@@ -13,7 +14,7 @@ test "skin is spread evenly over the folds, and so is the rest" {
 }
 
 test "the folds don't depend on the order of the rows" (samples: List<Pair>) {
-  expect deal(samples.reversed()) == deal(samples).reversed()
+  expect places_of(samples.reversed()) == places_of(samples).reversed()
 }
 
 test "a pair's prediction doesn't depend on its own answer, or on a copy's" {
@@ -86,7 +87,7 @@ fn plain_error(folds: [List<Pair>], smoothing: Smoothing) -> Int {
 
 fn plain_folds(samples: [Pair]) -> List<List<Pair>> {
   var folds = List.filled(max_folds, List<Pair>())
-  for at, place in deal(samples) { folds[place].push(samples[at]) }
+  for at, place in places_of(samples) { folds[place].push(samples[at]) }
   folds
 }
 
@@ -109,7 +110,7 @@ test "a prediction comes from the whole table that the other folds would have ma
   })
 
   predictions = Folds(samples).table_predictions()
-  for at, place in deal(samples) {
+  for at, place in places_of(samples) {
     expect predictions[at] == tables[place].look_up(samples[at].from)
   }
 }

@@ -54,6 +54,13 @@ pub fn match_cameras(samples: [Pair]) -> Outcome {
       == (skin_error_after(result.held_out) > skin_error_before(result.held_out))
   }
 
+  // Each pair is judged by its own fold's table.
+  claim if succeeds and result.smoothing is not none {
+    if holdout.Folds(samples) returns folds and folds.table_predictions() returns predictions {
+      every at, trial in result.held_out { trial.corrected == predictions[at] }
+    }
+  }
+
   if samples.all(pair => pair.from == pair.to) {
     held_out = samples.map(pair => Trial { pair, corrected: pair.from })
     return Outcome { smoothing: none, held_out, verdict: :accepted(Table.identity()) }
@@ -67,6 +74,20 @@ pub fn match_cameras(samples: [Pair]) -> Outcome {
     List.filled_by(samples.size, at => Trial { pair: samples[at], corrected: predictions[at] })
   verdict = judge(held_out, folds.fit_all(smoothing, :for_table).bake())
   Outcome { smoothing, held_out, verdict }
+}
+
+// What a pair is judged by doesn't depend on its own answer, or on that of a pair with the same
+// source color. Where every pair agrees there's no fit, and no smoothing.
+pub proof fn own_answer_has_no_say(samples: [Pair], changed: [Pair], at: Size) {
+  require at < samples.size, holdout.differ_only_in_answers(samples, changed, samples[at].from)
+
+  claim if match_cameras(samples) returns honest and match_cameras(changed) returns misled {
+    if honest.smoothing is not none and misled.smoothing is not none {
+      honest.held_out[at].corrected == misled.held_out[at].corrected
+    }
+  }
+
+  holdout.prediction_is_blind(samples, changed, at)
 }
 
 // The held-out pairs were corrected by their folds' tables. The one that's written is fitted to
