@@ -267,6 +267,10 @@ fn quick_smoothing(folds: [Frozen<Fold>]) -> Smoothing {
   candidates[errors.find_min_by(by_fold => by_fold.sum()) else panic("there are candidates")]
 }
 
+pub fn Folds.whole_table(self, smoothing: Smoothing) -> Table {
+  @fit_all(smoothing, :for_table).bake()
+}
+
 pub fn Folds.fit_all(self, smoothing: Smoothing, precision: Precision) -> Warp {
   digest = digest_of(@folds) else return warp.fit(@samples, smoothing)
   warp.fit_with(@samples, smoothing, digest, precision)

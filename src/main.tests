@@ -82,6 +82,31 @@ test "a rejected correction leaves the last table alone" with scenarios {
   })
 }
 
+// The folds' tables happen to help these two faces, and the table of all the pairs doesn't.
+const scattered = header + """
+  a,120,120,120,121,120,122,yes
+  b,100,100,100,101,102,99,yes
+  c,110,110,110,120,90,120,
+  d,120,120,120,140,140,110,
+  e,130,130,130,140,130,140,
+  f,120,120,120,100,140,140,
+  g,120,120,120,130,140,100,
+  h,110,110,110,100,130,130,
+  i,110,110,110,90,130,110,
+
+  """
+
+test "a table that hurts the skin that it was fitted to is rejected too" with scenarios {
+  with_pairs(scattered, () => {
+    write_file("out/match.cube", "last week's")
+    result = run_command("pairs.csv out")
+    expect result.exit_code == 1
+    expect result.stderr
+      == "colormatch: rejected: the correction worsens the skin samples that it was fitted to, so no table was written\n"
+    expect read_file("out/match.cube") == "last week's"
+  })
+}
+
 test "bad input is refused, and nothing is written" with scenarios {
   with_pairs(header + "dress,1000,0,0,1,2,3,\n", () => {
     expect run_command("pairs.csv out")

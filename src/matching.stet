@@ -1,6 +1,6 @@
 // Makes a table from the pairs, and decides whether it may be used.
 import ./color { Color }
-import ./holdout
+import ./holdout { Folds }
 import ./lut { Table }
 import ./pairs { Pair }
 import ./warp { Smoothing }
@@ -38,8 +38,24 @@ spec fn skin_error_after(trials: [Trial]) -> Int {
   })
 }
 
+spec fn raises_skin_error(trials: [Trial]) -> Bool {
+  skin_error_after(trials) > skin_error_before(trials)
+}
+
+// The table leaves the skin samples further from their answers, in all, than they began.
+pub spec fn hurts_skin(lookup: Table, samples: [Pair]) -> Bool {
+  samples.sum(pair => if pair.is_skin {
+    color.difference(lookup.look_up(pair.from), pair.to)
+  } else {
+    0
+  }) > samples.sum(pair => if pair.is_skin { color.difference(pair.from, pair.to) } else { 0 })
+}
+
 pub fn match_cameras(samples: [Pair]) -> Outcome {
-  claim if every pair in samples { pair.from == pair.to } {
+  spec all_agree = every pair in samples { pair.from == pair.to }
+  claim fails == (not all_agree and every pair in samples { pair.from == samples[0].from })
+  claim if succeeds { (result.smoothing is none) == all_agree }
+  claim if all_agree {
     succeeds and result.verdict is :accepted(lookup) and lut.is_identity(lookup)
   }
 
@@ -50,30 +66,48 @@ pub fn match_cameras(samples: [Pair]) -> Outcome {
   }
 
   claim if succeeds {
-    (result.verdict is :worsens_held_out_skin)
-      == (skin_error_after(result.held_out) > skin_error_before(result.held_out))
+    (result.verdict is :worsens_held_out_skin) == raises_skin_error(result.held_out)
   }
 
   // Each pair is judged by its own fold's table.
-  claim if succeeds and result.smoothing is not none {
-    if holdout.Folds(samples) returns folds and folds.table_predictions() returns predictions {
+  claim if succeeds and not all_agree {
+    if Folds(samples) returns folds and folds.table_predictions() returns predictions {
       every at, trial in result.held_out { trial.corrected == predictions[at] }
     }
   }
 
+  // A correction that passes that check is rejected if it hurts the skin that it was fitted to, and
+  // is otherwise accepted.
+  claim if succeeds
+      and result.smoothing is some(smoothing)
+      and not raises_skin_error(result.held_out) {
+    if Folds(samples) returns folds and folds.whole_table(smoothing) returns fitted {
+      result.verdict
+        == if hurts_skin(fitted, samples) { :worsens_fitted_skin } else { :accepted(fitted) }
+    }
+  }
+
+  // However it was made, a table that's accepted doesn't hurt the skin samples.
+  claim if succeeds and result.verdict is :accepted(lookup) { not hurts_skin(lookup, samples) }
+
   if samples.all(pair => pair.from == pair.to) {
     held_out = samples.map(pair => Trial { pair, corrected: pair.from })
-    return Outcome { smoothing: none, held_out, verdict: :accepted(Table.identity()) }
+    identity = Table.identity()
+    prove every pair in samples { identity.look_up(pair.from) == pair.from } by {
+      lut.identity_changes_nothing(identity, pair.from)
+    }
+
+    return Outcome { smoothing: none, held_out, verdict: :accepted(identity) }
   }
 
   if samples.all(pair => pair.from == samples[0].from) { fail TooFewColors {} }
-  folds = holdout.Folds(samples)
+  folds = Folds(samples)
   smoothing = folds.best_smoothing()
   predictions = folds.table_predictions()
   held_out =
     List.filled_by(samples.size, at => Trial { pair: samples[at], corrected: predictions[at] })
-  verdict = judge(held_out, folds.fit_all(smoothing, :for_table).bake())
-  Outcome { smoothing, held_out, verdict }
+  prove held_out.map(trial => trial.pair) == samples
+  Outcome { smoothing, verdict: judge(held_out, folds.whole_table(smoothing)), held_out }
 }
 
 // What a pair is judged by doesn't depend on its own answer, or on that of a pair with the same
@@ -93,6 +127,15 @@ pub proof fn own_answer_has_no_say(samples: [Pair], changed: [Pair], at: Size) {
 // The held-out pairs were corrected by their folds' tables. The one that's written is fitted to
 // every pair, so it's tried on the skin too.
 fn judge(held_out: [Trial], take lookup: Table) -> Verdict {
+  claim result
+    == if raises_skin_error(held_out) {
+      :worsens_held_out_skin
+    } else if hurts_skin(old lookup, held_out.map(trial => trial.pair)) {
+      :worsens_fitted_skin
+    } else {
+      :accepted(old lookup)
+    }
+
   if worsens_skin(held_out) { return :worsens_held_out_skin }
   fitted = held_out.map(trial => Trial { ..trial, corrected: lookup.look_up(trial.pair.from) })
   if worsens_skin(fitted) { return :worsens_fitted_skin }
@@ -100,8 +143,17 @@ fn judge(held_out: [Trial], take lookup: Table) -> Verdict {
 }
 
 fn worsens_skin(trials: [Trial]) -> Bool {
-  claim result == (skin_error_after(trials) > skin_error_before(trials))
+  claim result == raises_skin_error(trials)
 
-  skin = trials.filter(trial => trial.pair.is_skin)
-  skin.sum(trial => trial.error_after()) > skin.sum(trial => trial.error_before())
+  var before = 0, after = 0
+  for at, trial in trials {
+    invariant before == skin_error_before(trials[..at]) and after == skin_error_after(trials[..at])
+
+    if trial.pair.is_skin {
+      before += trial.error_before()
+      after += trial.error_after()
+    }
+  }
+
+  after > before
 }
