@@ -101,10 +101,6 @@ fn save_suspects(folder: Path, outcome: Outcome, full_scale: FullScale) -> Size 
 
 fn save_table(folder: Path, lookup: Table) { save(folder, table_name, lookup.cube_text()) }
 
-fn print(text: Str) {
-  io.write_stdout(text) catch e { fail unwritable(e) }
-}
-
 fn run(options: Options) {
   folder = options.out.path()
   full_scale = FullScale((1 << options.bits) - 1)
@@ -119,24 +115,21 @@ fn run(options: Options) {
     fail Failure.bad_input("the pairs need two different colors, so that one can be held out")
   }
 
-  suspect_count = {
+  {
     // Runs take turns, so that the previews in a folder belong to its table.
     io.make_folders(folder)
     _lock = io.lock("{folder}/")
-    count = save_reports(folder, samples, outcome, photos, full_scale)
+    suspect_count = save_reports(folder, samples, outcome, photos, full_scale)
+    io.write_stdout(report.summary(outcome) + report.suspects_line(suspect_count, suspects_name))
 
     // This is last, so that a run that fails keeps the old table.
-    if outcome.verdict is :accepted(lookup) { save_table(folder, lookup) }
-    count
+    match outcome.verdict {
+      :worsens_held_out_skin => fail Failure.rejected("the held-out skin samples")
+      :worsens_fitted_skin => fail Failure.rejected("the skin samples that it was fitted to")
+      :accepted(lookup) => save_table(folder, lookup)
+    }
   } catch io.Error(e) {
     fail unwritable(e)
-  }
-
-  print(report.summary(outcome) + report.suspects_line(suspect_count, suspects_name))
-  match outcome.verdict {
-    :worsens_held_out_skin => fail Failure.rejected("the held-out skin samples")
-    :worsens_fitted_skin => fail Failure.rejected("the skin samples that it was fitted to")
-    :accepted(_) => {}
   }
 }
 

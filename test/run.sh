@@ -45,6 +45,12 @@ wait
 expect_text err 'changing.ppm'
 [ ! -e changed/match.cube ] && [ ! -e changed/preview-1.png ] || exit 1
 
+# A run that can't print its summary fails, so it has to keep the last table.
+mkdir unheard
+echo old > unheard/match.cube
+expect_exit 3 sh -c '"$PROGRAM" same.csv unheard >&-'
+expect_text unheard/match.cube old
+
 expect_exit 2 "$PROGRAM" missing.csv folder
 expect_text err 'no such file or folder'
 
