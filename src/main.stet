@@ -12,7 +12,7 @@ import system { Disk }
 import tasks
 import ./color { FullScale }
 import ./lut { Edges, Table }
-import ./matching { Outcome }
+import ./matching { Outcome, Verdict }
 import ./pairs { Pair }
 import ./photo { Header }
 import ./png
@@ -24,6 +24,14 @@ import ./swatches
 claim before save_table(_, lookup) {
   any matching.match_cameras(_) returned outcome { outcome.verdict == :accepted(lookup) }
 }
+
+// Files are only written in these ways, and only by `run`, whose claims cover them.
+claim never uses files except [files.read, io.make_folders, io.lock, io.save, save_preview]
+claim never uses io.save except [save]
+claim never uses save except [save_reports, save_table]
+claim never uses save_preview except [save_reports]
+claim never uses save_reports except [run]
+claim never uses save_table except [run]
 
 type Bits = Int where 8 <= it <= 16
 
@@ -43,9 +51,15 @@ const table_name = "match.cube"
 const suspects_name = "suspects.csv"
 const swatches_name = "swatches.png"
 
-fn preview_name(index: Size) -> Text { "preview-{index + 1}.png" }
+fn preview_name(index: Size) -> Text {
+  claim result != table_name
 
-type Failure = rejected(Text) | bad_input(Text) | write_failed(Text)
+  "preview-{index + 1}.png"
+}
+
+fn path_in(folder: Path, name: Str) -> Path { "{folder}/{name}" }
+
+type Failure = bad_input(Text) | write_failed(Text)
 
 fn unreadable(error: io.Error) -> Failure { :bad_input("{error}") }
 fn unwritable(error: io.Error) -> Failure { :write_failed("{error}") }
@@ -57,17 +71,46 @@ fn read_pairs(file: cli.File, full_scale: FullScale) -> List<Pair> {
   }
 }
 
-fn refuse_to_overwrite(input: cli.File, folder: Path, names: [Text]) {
-  for name in names {
-    is_same = io.is_same_file(input.path(), "{folder}/{name}") catch e { fail unwritable(e) }
+// The system has said that the path leads to neither the pairs nor any photo.
+spec fn is_no_input(options: Options, path: Path) -> Bool {
+  io.is_same_file(options.pairs.path(), path) returned false
+    and every file in options.previews { io.is_same_file(file.path(), path) returned false }
+}
 
-    if is_same {
-      fail Failure.bad_input("{input.text()} is an input, and would be overwritten")
-    }
+// Fails if any file that this run may write is one of its inputs.
+fn check_outputs(options: Options, folder: Path) {
+  claim if succeeds {
+    is_no_input(options, path_in(folder, table_name))
+      and is_no_input(options, path_in(folder, suspects_name))
+      and is_no_input(options, path_in(folder, swatches_name))
+      and every index in 0..options.previews.size {
+        is_no_input(options, path_in(folder, preview_name(index)))
+      }
+  }
+
+  check_output(options, path_in(folder, table_name))
+  check_output(options, path_in(folder, suspects_name))
+  check_output(options, path_in(folder, swatches_name))
+  for index in 0..options.previews.size {
+    check_output(options, path_in(folder, preview_name(index)))
   }
 }
 
-fn save(folder: Path, name: Str, contents: [u8]) { io.save("{folder}/{name}", contents) }
+fn check_output(options: Options, output: Path) {
+  claim if succeeds { is_no_input(options, output) }
+
+  refuse_to_overwrite(options.pairs, output)
+  for file in options.previews { refuse_to_overwrite(file, output) }
+}
+
+fn refuse_to_overwrite(input: cli.File, output: Path) {
+  is_same = io.is_same_file(input.path(), output) catch e { fail unwritable(e) }
+  if is_same {
+    fail Failure.bad_input("{input.text()} is an input, and would be overwritten")
+  }
+}
+
+fn save(folder: Path, name: Str, contents: [u8]) { io.save(path_in(folder, name), contents) }
 
 // Saves everything but the table, and returns the number of suspects. The previews spend much of
 // their time waiting for the disk, so the suspects are found meanwhile.
@@ -78,6 +121,13 @@ fn save_reports(
   photos: [Photo],
   full_scale: FullScale,
 ) -> Size {
+  claim before save(_, name, _) { name != table_name }
+  claim before io.save(path, _, _) {
+    path == path_in(folder, suspects_name) or path == path_in(folder, swatches_name)
+  }
+
+  claim before save_preview(into, index, _, _) { into == folder and index < photos.size }
+
   // The list is written even for a rejected correction, since a bad pair is often the cause.
   :accepted(lookup) = outcome.verdict else return save_suspects(folder, outcome, full_scale)
   (_, suspect_count) = tasks.all(
@@ -99,17 +149,41 @@ fn save_suspects(folder: Path, outcome: Outcome, full_scale: FullScale) -> Size 
   doubted.size
 }
 
-fn save_table(folder: Path, lookup: Table) { save(folder, table_name, lookup.cube_text()) }
+fn save_table(folder: Path, lookup: Table) {
+  claim before io.save(path, contents, _) {
+    path == path_in(folder, table_name) and contents == lookup.cube_text().bytes
+  }
 
-fn run(options: Options) {
+  claim if succeeds { io.save returned _ }
+
+  save(folder, table_name, lookup.cube_text())
+}
+
+fn run(options: Options) -> Verdict {
+  // No input is overwritten.
+  claim before io.save(path, _, _) { is_no_input(options, path) }
+  claim before save_preview(folder, index, _, _) {
+    is_no_input(options, path_in(folder, preview_name(index)))
+  }
+
+  // The verdict is on all the file's pairs.
+  claim before matching.match_cameras(samples) { read_pairs(options.pairs) returned samples }
+  claim if succeeds {
+    any matching.match_cameras(_) returned outcome { outcome.verdict == result }
+  }
+
+  // A run that's rejected or fails leaves the last table alone, unless the table's own save failed.
+  claim if succeeds and result is :accepted(_) {
+    save_table returned _
+  } else {
+    save_table never returned _ and (save_table never called or fails :write_failed(_))
+  }
+
   folder = options.out.path()
   full_scale = FullScale((1 << options.bits) - 1)
   samples = read_pairs(options.pairs, full_scale)
   photos = options.previews.map(file => check_photo(file))
-  var outputs: List<Text> = [table_name, suspects_name, swatches_name]
-  for index in 0..photos.size { outputs.push(preview_name(index)) }
-  refuse_to_overwrite(options.pairs, folder, outputs)
-  for file in options.previews { refuse_to_overwrite(file, folder, outputs) }
+  check_outputs(options, folder)
 
   outcome = matching.match_cameras(samples) catch matching.TooFewColors {} {
     fail Failure.bad_input("the pairs need two different colors, so that one can be held out")
@@ -123,14 +197,12 @@ fn run(options: Options) {
     io.write_stdout(report.summary(outcome) + report.suspects_line(suspect_count, suspects_name))
 
     // This is last, so that a run that fails keeps the old table.
-    match outcome.verdict {
-      :worsens_held_out_skin => fail Failure.rejected("the held-out skin samples")
-      :worsens_fitted_skin => fail Failure.rejected("the skin samples that it was fitted to")
-      :accepted(lookup) => save_table(folder, lookup)
-    }
+    if outcome.verdict is :accepted(lookup) { save_table(folder, lookup) }
   } catch io.Error(e) {
     fail unwritable(e)
   }
+
+  outcome.verdict
 }
 
 // Prints the message on standard error, with any control characters escaped, and returns the code.
@@ -138,16 +210,25 @@ fn report_error(exit_code: u8, message: Str) -> u8 {
   io.report(exit_code, "colormatch: {system.unquoted_line(message)}")
 }
 
+fn report_rejection(samples: Str) -> u8 {
+  report_error(1, "rejected: the correction worsens {samples}, so no table was written")
+}
+
 fn main() -> u8 {
+  claim run.calls.size <= 1
+  claim if run called { (result == 0) == (run returned :accepted(_)) }
+
   options = cli.read<Options>("colormatch") catch e { return cli.report(e) }
-  run(options) catch failure {
+  verdict = run(options) catch failure {
     return match failure {
-      :rejected(samples) =>
-        report_error(1, "rejected: the correction worsens {samples}, so no table was written")
       :bad_input(message) => report_error(2, message)
       :write_failed(message) => report_error(3, message)
     }
   }
 
-  0
+  match verdict {
+    :accepted(_) => 0
+    :worsens_held_out_skin => report_rejection("the held-out skin samples")
+    :worsens_fitted_skin => report_rejection("the skin samples that it was fitted to")
+  }
 }

@@ -74,13 +74,25 @@ fn save_previews(folder: Path, photos: [Photo], lookup: Table) {
   cores.each(1 + threads, thread => {
     if thread == 0 { return }
     for index in thread - 1..photos.size by threads {
-      save_preview(folder, preview_name(index), photos[index], edges)
+      save_preview(folder, index, photos[index], edges)
     }
   })
 }
 
-fn save_preview(folder: Path, name: Str, original: Photo, edges: Edges) {
-  save_while_syncing(io.Folder.open_to_edit(folder), name, 8 << 20, write => {
+fn save_preview(folder: Path, index: Size, original: Photo, edges: Edges) {
+  claim never uses files except [
+    files.read,
+    io.Folder.open_to_edit,
+    file_changes.with_uncommitted_file_in,
+    file_changes.PendingFile.commit,
+    Disk.write_at,
+    Disk.sync_yielding,
+  ]
+  claim before file_changes.with_uncommitted_file_in(into, name, _, _) {
+    name == preview_name(index) and io.Folder.open_to_edit(folder) returned into
+  }
+
+  save_while_syncing(io.Folder.open_to_edit(folder), preview_name(index), 8 << 20, write => {
     with_reader(
       original,
       read => photo.write_preview(original.header, edges, read, write),
