@@ -222,6 +222,85 @@ test "two runs that share a folder don't mix their files" with scenarios {
   })
 }
 
+// It's read a band at a time, so a change could come between the two.
+fn two_band_photo(value: u8) -> List<u8> { concat(["P6 50 400 200\n", List.filled(60_000, value)]) }
+
+fn flat_preview(value: u8) -> List<u8> {
+  png.encode(png.Picture { width: 50, height: 400, bytes: List.filled(60_000, value) })
+}
+
+const with_two_photos = "pairs.csv out --preview a.ppm --preview b.ppm"
+
+fn write_photos_and_last_table() {
+  write_file("a.ppm", two_band_photo(40))
+  write_file("b.ppm", two_band_photo(80))
+  write_file("out/match.cube", "last week's")
+}
+
+const identity_text = Table.identity().cube_text()
+
+test "whatever fails, a new table is whole and has its previews, and no input changes"
+    with scenarios {
+  set_time_limit(120s)
+  with_pairs(agreeing, () => {
+    write_photos_and_last_table()
+    result = simulate(() => run_command(with_two_photos))
+    if result.exit_code == 0 or read_file("out/match.cube") != "last week's" {
+      expect read_file("out/match.cube") == identity_text
+      expect read_file_bytes("out/preview-1.png") == flat_preview(51)
+      expect read_file_bytes("out/preview-2.png") == flat_preview(102)
+      expect result.exit_code is not 1 | 2
+    }
+
+    expect read_file("pairs.csv") == agreeing
+    expect read_file_bytes("a.ppm") == two_band_photo(40)
+    expect read_file_bytes("b.ppm") == two_band_photo(80)
+  })
+}
+
+const more_operations_than_a_run = 150
+
+test "a photo that changes at any moment is previewed whole, or the last table stays"
+    with scenarios {
+  set_time_limit(120s)
+  with_pairs(agreeing, () => {
+    write_photos_and_last_table()
+    is_cut_short = each(false, true)
+    operation = each(1..=more_operations_than_a_run)
+    edited = two_band_photo(120)
+    (result, change) = sim.pause_at_file_operation(
+      operation,
+      1m,
+      () => run_command(with_two_photos),
+      _ => write_file("b.ppm", edited.first_items(if is_cut_short { 55_000 } else { edited.size })),
+    )
+
+    if operation == more_operations_than_a_run { expect change is none }
+    if result.exit_code == 0 {
+      preview = read_file_bytes("out/preview-2.png")
+      expect preview == flat_preview(102) or (preview == flat_preview(153) and not is_cut_short)
+      expect read_file("out/match.cube") == identity_text
+    } else {
+      expect result.exit_code == 2 and result.stderr.contains("b.ppm")
+      expect read_file("out/match.cube") == "last week's"
+      expect read_file_bytes("out/preview-2.png") is none
+    }
+  })
+}
+
+test "no output takes the place of a photo, whichever photo it is" with scenarios {
+  with_pairs(agreeing, () => {
+    path =
+      "out/" + each("match.cube", "suspects.csv", "swatches.png", "preview-1.png", "preview-2.png")
+    write_file("a.ppm", "P6 1 1 255\nddd")
+    write_file(path, "P6 1 1 255\nxdP")
+    photos = each("--preview a.ppm --preview {path}", "--preview {path} --preview a.ppm")
+    expect run_command("pairs.csv out {photos}")
+      == refusal(2, "{path} is an input, and would be overwritten")
+    expect read_file(path) == "P6 1 1 255\nxdP"
+  })
+}
+
 fn save_in_pieces() {
   save_while_syncing(io.Folder.open_to_edit("out"), "a.png", 2, write => {
     for piece in ["ab", "cd", "e"] { write(piece) }

@@ -31,6 +31,11 @@ ln same.csv match.cube
 expect_exit 2 "$PROGRAM" same.csv .
 expect_text err 'would be overwritten'
 
+cp same.csv new/folder/suspects.csv
+ln -s new/folder linked
+expect_exit 2 "$PROGRAM" /dev/stdin linked < new/folder/suspects.csv
+cmp same.csv new/folder/suspects.csv
+
 # A photo may come through a pipe.
 { printf 'P6 100 100 255\n'; head -c 30000 identity; } > photo.ppm
 cat photo.ppm | expect_exit 0 "$PROGRAM" same.csv piped --preview photo.ppm --preview /dev/stdin
@@ -44,6 +49,15 @@ expect_exit 2 "$PROGRAM" same.csv changed --preview changing.ppm --preview pipe
 wait
 expect_text err 'changing.ppm'
 [ ! -e changed/match.cube ] && [ ! -e changed/preview-1.png ] || exit 1
+
+# No other output reaches the last table through a link.
+for name in suspects.csv swatches.png preview-1.png; do
+  mkdir "with-$name"
+  echo old > "with-$name/match.cube"
+  ln -s match.cube "with-$name/$name"
+  expect_exit 3 "$PROGRAM" same.csv "with-$name" --preview photo.ppm
+  expect_text "with-$name/match.cube" old
+done
 
 # A run that can't print its summary fails, so it has to keep the last table.
 mkdir unheard
