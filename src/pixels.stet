@@ -15,12 +15,20 @@ const edge_size = 8
 const bias = 32_768
 
 // Every node has three edges, which lead toward more red, more green and more blue.
-pub type Edges { levels: List<i16> } where levels.size == 3 * node_count * edge_size
+pub type Edges { levels: List<i16>, pub readonly table: ProofOnly<Table> }
+  where levels.size == 3 * node_count * edge_size
+  claim every edge in 0..3 * node_count { holds_edge(@levels, @table.entries, edge) }
 
 pub fn Table.edges(self) -> Edges {
+  claim result.table == self
+
   var levels = List.filled(3 * node_count * edge_size, i16(0))
   for node, start in @entries {
+    invariant every edge in 0..3 * node { holds_edge(levels, @entries, edge) }
+
     for axis, stride in [red_stride, green_stride, blue_stride] {
+      invariant every edge in 0..3 * node + axis { holds_edge(levels, @entries, edge) }
+
       end = @entries.get(node + stride) else continue  // No path leaves the cube.
       edit edge = levels.chunk(3 * node + axis, edge_size)
       for channel in 0..3 {
@@ -30,7 +38,7 @@ pub fn Table.edges(self) -> Edges {
     }
   }
 
-  Edges { levels }
+  Edges { levels, table: proof_only(self) }
 }
 
 type EdgeStart = i32 where 0 <= it <= (3 * node_count - 1) * edge_size
@@ -50,8 +58,21 @@ pub fn Paths.new() -> Paths { Paths {} }
 pub fn Edges.correct(self, input: Batch, edit paths: Paths, edit output: [u8]) {
   require output.size == 3 * batch_size
 
+  claim every pixel in 0..batch_size {
+    every channel in 0..3 {
+      output[3 * pixel + channel] == previewed(@table, color_at(input, pixel), channel)
+    }
+  }
+
   find_paths(input, edit paths)
   blend_paths(self, paths, edit output)
+  prove every pixel in 0..batch_size {
+    every channel in 0..3 {
+      blended(self, paths, pixel, channel) == previewed(@table, color_at(input, pixel), channel)
+    }
+  } by {
+    blend_is_lookup(self, paths, pixel, color_at(input, pixel))
+  }
 }
 
 // An edge's number is too large for 16 bits. So it's worked out in two parts: the plane of blue
@@ -61,58 +82,114 @@ type EdgeFromPlane = i16 where 0 <= it < 6 * blue_stride
 
 // This is `path_to`, for 32 pixels at once.
 simd fn find_paths(input: Batch, edit paths: Paths) {
+  claim every pixel in 0..batch_size { has_path(paths, pixel, color_at(input, pixel)) }
+
   for group in 0..batch_size / 32 {
-    var rows: [[Level; 32]; 3] = [[0; 32]; 3]
-    for row in 0..3 {
-      for k in 0..32 { rows[row][k] = input[96 * group + 32 * row + k] }
-    }
+    invariant every pixel in 0..32 * group { has_path(paths, pixel, color_at(input, pixel)) }
 
-    (reds, greens, blues) = (channel_of(rows, 0), channel_of(rows, 1), channel_of(rows, 2))
-    var weights: [[Weight; 32]; 4] = [[0; 32]; 4], planes: [Plane; 32] = [0; 32]
-    var firsts: [EdgeFromPlane; 32] = [0; 32], lasts: [EdgeFromPlane; 32] = [0; 32]
-    for k in 0..32 {
-      (red_cell, red) = narrow_cell_and_offset(reds[k])
-      (green_cell, green) = narrow_cell_and_offset(greens[k])
-      (blue_cell, blue) = narrow_cell_and_offset(blues[k])
-      largest = max(max(red, green), blue)
-      smallest = min(min(red, green), blue)
-      middle = max(min(red, green), min(max(red, green), blue))
-      weights[0][k] = spacing - largest
-      weights[1][k] = largest - middle
-      weights[2][k] = middle - smallest
-      weights[3][k] = smallest
-
-      darkest = 3 * red_stride * red_cell + 3 * green_stride * green_cell
-      first: i16 = if red == largest { 0 } else if green == largest { 1 } else { 2 }
-      last: i16 = if blue == smallest {
-        3 * (red_stride + green_stride) + 2
-      } else if green == smallest {
-        3 * (red_stride + blue_stride) + 1
-      } else {
-        3 * (green_stride + blue_stride)
-      }
-
-      planes[k] = blue_cell
-      firsts[k] = darkest + first
-      lasts[k] = darkest + last
-    }
-
+    lanes = lanes_of(input, group)
     for half in 0..2 {
-      start = 32 * group + 16 * half
-      for k in 0..32 {
-        paths.first_weights[2 * start + k] = weights[k % 2][lane_of(16 * half + k / 2)]
+      invariant every pixel in 0..32 * group + 16 * half {
+        has_path(paths, pixel, color_at(input, pixel))
       }
 
-      for k in 0..32 {
-        paths.last_weights[2 * start + k] = weights[2 + k % 2][lane_of(16 * half + k / 2)]
+      store_paths(lanes, half, 32 * group + 16 * half, edit paths)
+      prove every pixel in 32 * group + 16 * half..32 * group + 16 * half + 16 {
+        has_path(paths, pixel, color_at(input, pixel))
+      } by {
+        prove pixel_in(lane_of(pixel - 32 * group)) == pixel - 32 * group
+        prove lane_has_path(lanes, lane_of(pixel - 32 * group), color_at(input, pixel))
       }
-
-      first_edges = edge_starts(firsts, planes, half)
-      last_edges = edge_starts(lasts, planes, half)
-      for k in 0..16 { paths.first_edges[start + k] = first_edges[k] }
-      for k in 0..16 { paths.last_edges[start + k] = last_edges[k] }
     }
   }
+}
+
+// The paths of 32 pixels, with each pixel in its own lane.
+type Lanes {
+  weights: [[Weight; 32]; 4],
+  planes: [Plane; 32],
+  firsts: [EdgeFromPlane; 32],
+  lasts: [EdgeFromPlane; 32],
+}
+
+inline fn lanes_of(input: Batch, group: Size) -> Lanes {
+  require group < batch_size / 32
+
+  claim every lane in 0..32 {
+    lane_has_path(result, lane, color_at(input, 32 * group + pixel_in(lane)))
+  }
+
+  var rows: [[Level; 32]; 3] = [[0; 32]; 3]
+  for row in 0..3 {
+    for k in 0..32 { rows[row][k] = input[96 * group + 32 * row + k] }
+  }
+
+  prove every at in 0..96 { rows[at / 32][at % 32] == input[96 * group + at] }
+  paths_to(channel_of(rows, 0), channel_of(rows, 1), channel_of(rows, 2))
+}
+
+inline fn paths_to(reds: [Level; 32], greens: [Level; 32], blues: [Level; 32]) -> Lanes {
+  claim every lane in 0..32 {
+    lane_has_path(result, lane, [reds[lane], greens[lane], blues[lane]])
+  }
+
+  var lanes = Lanes { weights: [[0; 32]; 4], planes: [0; 32], firsts: [0; 32], lasts: [0; 32] }
+  for k in 0..32 {
+    invariant every lane in 0..k {
+      lane_has_path(lanes, lane, [reds[lane], greens[lane], blues[lane]])
+    }
+
+    (red_cell, red) = narrow_cell_and_offset(reds[k])
+    (green_cell, green) = narrow_cell_and_offset(greens[k])
+    (blue_cell, blue) = narrow_cell_and_offset(blues[k])
+    largest = max(max(red, green), blue)
+    smallest = min(min(red, green), blue)
+    middle = max(min(red, green), min(max(red, green), blue))
+    lanes.weights[0][k] = spacing - largest
+    lanes.weights[1][k] = largest - middle
+    lanes.weights[2][k] = middle - smallest
+    lanes.weights[3][k] = smallest
+
+    darkest = 3 * red_stride * red_cell + 3 * green_stride * green_cell
+    first: i16 = if red == largest { 0 } else if green == largest { 1 } else { 2 }
+    last: i16 = if blue == smallest {
+      3 * (red_stride + green_stride) + 2
+    } else if green == smallest {
+      3 * (red_stride + blue_stride) + 1
+    } else {
+      3 * (green_stride + blue_stride)
+    }
+
+    lanes.planes[k] = blue_cell
+    lanes.firsts[k] = darkest + first
+    lanes.lasts[k] = darkest + last
+    prove lane_has_path(lanes, k, [reds[k], greens[k], blues[k]])
+  }
+
+  lanes
+}
+
+// Stores the first 16 pixels' paths or the last 16, from `start` on.
+inline fn store_paths(lanes: Lanes, half: Int, start: Size, edit paths: Paths) {
+  require 0 <= half < 2, start + 16 <= batch_size
+
+  claim every pixel in 0..start { stored_path(paths, pixel) == stored_path(old paths, pixel) }
+  claim every pixel in start..start + 16 {
+    stored_path(paths, pixel) == lane_path(lanes, lane_of(16 * half + pixel - start))
+  }
+
+  for k in 0..32 {
+    paths.first_weights[2 * start + k] = lanes.weights[k % 2][lane_of(16 * half + k / 2)]
+  }
+
+  for k in 0..32 {
+    paths.last_weights[2 * start + k] = lanes.weights[2 + k % 2][lane_of(16 * half + k / 2)]
+  }
+
+  first_edges = edge_starts(lanes.firsts, lanes.planes, half)
+  last_edges = edge_starts(lanes.lasts, lanes.planes, half)
+  for k in 0..16 { paths.first_edges[start + k] = first_edges[k] }
+  for k in 0..16 { paths.last_edges[start + k] = last_edges[k] }
 }
 
 inline fn narrow_cell_and_offset(level: Level) -> (Plane, Weight) {
@@ -128,6 +205,11 @@ inline fn pixel_in(lane: Int) -> Int { lane / 4 % 2 * 16 + lane / 8 * 4 + lane %
 // Returns one channel of 32 pixels. No two of its levels are in the same lane of the three rows.
 inline fn channel_of(rows: [[Level; 32]; 3], channel: Int) -> [Level; 32] {
   require 0 <= channel < 3
+
+  claim every lane in 0..32 {
+    at = 3 * pixel_in(lane) + channel
+    result[lane] == rows[at / 32][at % 32]
+  }
 
   var mixed: [Level; 32] = [0; 32], levels: [Level; 32] = [0; 32]
   for k in 0..32 {
@@ -151,6 +233,11 @@ inline fn edge_starts(
 ) -> [EdgeStart; 16] {
   require 0 <= half < 2
 
+  claim every k in 0..16 {
+    lane = lane_of(16 * half + k)
+    result[k] == edge_size * (edges[lane] + 3 * blue_stride * planes[lane])
+  }
+
   var starts: [EdgeStart; 16] = [0; 16]
   for k in 0..16 {
     lane = lane_of(16 * half + k)
@@ -164,40 +251,72 @@ inline fn edge_starts(
 // `spacing * 256`, which is 2,048 × 255, does both, and takes the bias back out.
 const rounding = spacing / 2 + 128 * spacing + bias * spacing
 
-// A vector is narrowed by instructions that clamp, and that take turns between two rows in each 16
-// bytes. The clamps here only ask for those, and never change a value.
 simd fn blend_paths(edges: Edges, paths: Paths, edit output: [u8]) {
   require output.size == 3 * batch_size
 
+  claim every at in 0..3 * batch_size { output[at] == blended(edges, paths, at / 3, at % 3) }
+
   for group in 0..batch_size / 16 {
-    var sums = [[i32(0); 16]; 4]
-    for quarter in 0..4 {
-      at = 16 * group + 4 * quarter
-      first = weigh(edges, paths.first_edges, paths.first_weights, at)
-      last = weigh(edges, paths.last_edges, paths.last_weights, at)
-      for k in 0..16 { sums[quarter][k] = (rounding + first[k] + last[k]) >> 11 }
-    }
+    invariant every at in 0..48 * group { output[at] == blended(edges, paths, at / 3, at % 3) }
 
-    var halves = [[i16(0); 32]; 2]
-    for half in 0..2 {
-      var narrow = [u16(0); 32]
-      for k in 0..32 {
-        narrow[k] = u16(sums[2 * half + k / 4 % 2][k / 8 * 4 + k % 4].clamp(0, 65_535))
-      }
-
-      for k in 0..32 { halves[half][k] = i16(narrow[k] / 255) }
-    }
-
-    var bytes = [u8(0); 64]
-    for k in 0..64 {
-      bytes[k] = u8(halves[k / 8 % 2][k / 16 * 8 + k % 8].clamp(0, 255))
-    }
+    bytes = to_bytes(sums_of(edges, paths, group))
 
     // This puts the pixels back in order, and drops each one's fourth lane.
     for k in 0..48 {
+      invariant every at in 0..48 * group + k {
+        output[at] == blended(edges, paths, at / 3, at % 3)
+      }
+
       output[48 * group + k] = bytes[k / 3 % 4 * 16 + k / 12 * 4 + k % 3]
+      prove output[48 * group + k] == blended(edges, paths, 16 * group + k / 3, k % 3) by {
+        cases k
+      }
     }
   }
+}
+
+// Returns four lanes for each of 16 pixels, with 255 times as many steps as a byte has.
+inline fn sums_of(edges: Edges, paths: Paths, group: Size) -> [[i32; 16]; 4] {
+  require group < batch_size / 16
+
+  claim every row in 0..4 {
+    every k in 0..16 {
+      result[row][k] == blend_sum(edges, paths, 16 * group + 4 * row + k / 4, k % 4)
+    }
+  }
+
+  var sums = [[i32(0); 16]; 4]
+  for quarter in 0..4 {
+    at = 16 * group + 4 * quarter
+    first = weigh(edges, paths.first_edges, paths.first_weights, at)
+    last = weigh(edges, paths.last_edges, paths.last_weights, at)
+    for k in 0..16 { sums[quarter][k] = (rounding + first[k] + last[k]) >> 11 }
+  }
+
+  sums
+}
+
+// A vector is narrowed by instructions that clamp, and that take turns between two rows in each 16
+// bytes. The clamps here only ask for those, and never change a value.
+inline fn to_bytes(sums: [[i32; 16]; 4]) -> [u8; 64] {
+  claim every k in 0..64 { result[k] == byte_of(sums[k / 4 % 4][k / 16 * 4 + k % 4]) }
+
+  var halves = [[i16(0); 32]; 2]
+  for half in 0..2 {
+    var narrow = [u16(0); 32]
+    for k in 0..32 {
+      narrow[k] = u16(sums[2 * half + k / 4 % 2][k / 8 * 4 + k % 4].clamp(0, 65_535))
+    }
+
+    for k in 0..32 { halves[half][k] = i16(narrow[k] / 255) }
+  }
+
+  var bytes = [u8(0); 64]
+  for k in 0..64 {
+    bytes[k] = u8(halves[k / 8 % 2][k / 16 * 8 + k % 8].clamp(0, 255))
+  }
+
+  bytes
 }
 
 type Share = i32 where -2 * bias * spacing <= it <= 2 * bias * spacing
@@ -210,6 +329,11 @@ inline fn weigh(
   at: Size,
 ) -> [Share; 16] {
   require at + 4 <= batch_size
+
+  claim every k in 0..16 {
+    pixel = at + k / 4
+    result[k] == share(edges, starts[pixel], weights[2 * pixel], weights[2 * pixel + 1], k % 4)
+  }
 
   var ends = [i16(0); 32], spread: [Weight; 32] = [0; 32], shares: [Share; 16] = [0; 16]
   for pixel in 0..4 {
