@@ -126,7 +126,9 @@ fn save_reports(
     path == path_in(folder, suspects_name) or path == path_in(folder, swatches_name)
   }
 
-  claim before save_preview(into, index, _, _) { into == folder and index < photos.size }
+  claim before save_preview(into, index, _, edges) {
+    into == folder and index < photos.size and outcome.verdict == :accepted(edges.table)
+  }
 
   // The list is written even for a rejected correction, since a bad pair is often the cause.
   :accepted(lookup) = outcome.verdict else return save_suspects(folder, outcome, full_scale)
@@ -164,6 +166,11 @@ fn run(options: Options) -> Verdict {
   claim before io.save(path, _, _) { is_no_input(options, path) }
   claim before save_preview(folder, index, _, _) {
     is_no_input(options, path_in(folder, preview_name(index)))
+  }
+
+  // A preview is corrected by the table that was accepted.
+  claim before save_preview(_, _, _, edges) {
+    any matching.match_cameras(_) returned outcome { outcome.verdict == :accepted(edges.table) }
   }
 
   // The verdict is on all the file's pairs.

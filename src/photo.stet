@@ -2,8 +2,10 @@
 //
 // Only a band of a photo is in memory at once. It comes from a function `read`, which fills a
 // buffer with the file's bytes from an offset on.
-import ./color { FullScale, Level }
-import ./lut { Batch, Edges, Paths, batch_size }
+part photo_proofs
+
+import ./color { Color, FullScale, Level }
+import ./lut { Batch, Edges, Paths, Table, batch_size, previewed }
 import ./png { Extent }
 
 pub type Header {
@@ -116,11 +118,21 @@ simd fn largest_value(raster: [u8], full_scale: FullScale) -> Int {
 fn correct(raster: [u8], full_scale: FullScale, edges: Edges, edit output: [u8]) {
   require raster.size == output.size * value_size(full_scale), output.size % 3 == 0
 
+  claim every at in 0..output.size {
+    output[at] == plain_byte(raster, at, full_scale, edges.table)
+  }
+
   size = value_size(full_scale)
   var levels: Batch = [0; 3 * batch_size], paths = Paths()
   for start in 0..output.size by levels.size {
+    invariant every at in 0..start {
+      output[at] == plain_byte(raster, at, full_scale, edges.table)
+    }
+
     count = min(levels.size, output.size - start)
     read_levels(raster[size * start..][..size * count], full_scale, edit levels[..count])
+    prove every at in 0..count { levels[at] == stored_level(raster, start + at, full_scale) }
+    prove start % 3 == 0 and count % 3 == 0
     if count == levels.size {
       edges.correct(levels, edit paths, edit output[start..][..count])
     } else {
@@ -128,12 +140,22 @@ fn correct(raster: [u8], full_scale: FullScale, edges: Edges, edit output: [u8])
       edges.correct(levels, edit paths, edit padded)
       output[start..].copy_from(padded[..count])
     }
+
+    prove every at in start..start + count {
+      output[at] == plain_byte(raster, at, full_scale, edges.table)
+    } by {
+      prove output[at]
+        == previewed(edges.table, lut.color_at(levels, (at - start) / 3), (at - start) % 3)
+      batch_has_pixel(raster, full_scale, levels[..count], start, at)
+    }
   }
 }
 
 // Each is `color.level_of` a value, in a form that vectors can do.
 simd fn read_levels(raster: [u8], full_scale: FullScale, edit levels: [Level]) {
   require raster.size == levels.size * value_size(full_scale)
+
+  claim every at in 0..levels.size { levels[at] == stored_level(raster, at, full_scale) }
 
   if full_scale == 255 {
     for at in 0..levels.size { levels[at] = u16(raster[at]) * 256 }

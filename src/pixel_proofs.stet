@@ -93,17 +93,7 @@ spec fn blended(edges: Edges, paths: Paths, pixel: Int, channel: Int) -> Int {
   byte_of(blend_sum(edges, paths, pixel, channel))
 }
 
-proof fn blend_is_lookup(edges: Edges, paths: Paths, pixel: Int, input: Color) {
-  require 0 <= pixel < batch_size, has_path(paths, pixel, input)
-
-  claim every channel in 0..3 {
-    blended(edges, paths, pixel, channel) == previewed(edges.table, input, channel)
-  } by {
-    channel_is_lookup(edges, paths, pixel, input, channel)
-  }
-}
-
-proof fn channel_is_lookup(edges: Edges, paths: Paths, pixel: Int, input: Color, channel: Int) {
+proof fn blend_is_lookup(edges: Edges, paths: Paths, pixel: Int, input: Color, channel: Int) {
   require 0 <= pixel < batch_size, has_path(paths, pixel, input), 0 <= channel < 3
 
   claim blended(edges, paths, pixel, channel) == previewed(edges.table, input, channel)

@@ -58,20 +58,16 @@ pub fn Paths.new() -> Paths { Paths {} }
 pub fn Edges.correct(self, input: Batch, edit paths: Paths, edit output: [u8]) {
   require output.size == 3 * batch_size
 
-  claim every pixel in 0..batch_size {
-    every channel in 0..3 {
-      output[3 * pixel + channel] == previewed(@table, color_at(input, pixel), channel)
-    }
+  claim every at in 0..3 * batch_size {
+    output[at] == previewed(@table, color_at(input, at / 3), at % 3)
   }
 
   find_paths(input, edit paths)
   blend_paths(self, paths, edit output)
-  prove every pixel in 0..batch_size {
-    every channel in 0..3 {
-      blended(self, paths, pixel, channel) == previewed(@table, color_at(input, pixel), channel)
-    }
+  prove every at in 0..3 * batch_size {
+    output[at] == previewed(@table, color_at(input, at / 3), at % 3)
   } by {
-    blend_is_lookup(self, paths, pixel, color_at(input, pixel))
+    blend_is_lookup(self, paths, at / 3, color_at(input, at / 3), at % 3)
   }
 }
 
