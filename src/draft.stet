@@ -82,9 +82,9 @@ fn sets_for(digest: Digest, smoothing: Smoothing, wanted: F64) -> Size {
 }
 
 // The influence that's left out, over the smoothing, bounds how many degrees of freedom a draft
-// lacks. Each matters less when there are many others. That part is measured and not derived: on
-// pairs all over the cube, in clusters, on planes and on lines, no draft was off by much more than
-// half of this, and on a usual shoot most are off by a hundredth of it.
+// lacks. Each matters less when there are many others. That part is measured and not derived, by
+// slow/drafts.stet. It's for pairs all over the cube, where most drafts are off by a hundredth of
+// it. Bunched pairs need more, which `holdout.caution_for` adds.
 fn doubt(digest: Digest, smoothing: Smoothing, sets: Size) -> F64 {
   var unexplained = 0.0
   for group in digest.groups { unexplained += group.unexplained[sets - 1] }

@@ -10,7 +10,7 @@ import ./warp { Digest, Draft, Precision, Smoothing, Warp }
 const max_folds = 5
 
 // Smoothest first, so that a tie goes to the smoother fit.
-const candidates: List<Smoothing> = [
+pub const candidates: List<Smoothing> = [
   100.0, 10.0, 3.0, 1.0, 0.3, 0.1, 0.03, 0.01, 3e-3, 1e-3, 3e-4, 1e-4, 1e-5,
 ]
 
@@ -55,7 +55,7 @@ fn brightness_key(source: Color) -> (Int, Int, Int) {
 }
 
 // With fewer pairs than this, the true fits are as quick as their drafts.
-const min_pairs_to_draft = 450
+pub const min_pairs_to_draft = 450
 
 // The pairs, dealt into folds. None of the folds is empty.
 pub type Folds {
@@ -64,6 +64,7 @@ pub type Folds {
   folds: List<Frozen<Fold>>,
   is_drafted: Bool,
   rounding: F64,
+  caution: F64,
 }
 
 // All of this is made from the fold's own pairs. It has no digest if the shoot is small.
@@ -77,7 +78,14 @@ pub fn Folds.new(samples: [Pair], min_to_draft: Size = min_pairs_to_draft) -> Fo
     (places.max() else -1) + 1,
     place => Frozen.of(Fold.of(pairs_in(place, samples, places), is_drafted)),
   )
-  Folds { samples, places, folds, is_drafted, rounding: rounding_allowance(samples) }
+  Folds {
+    samples,
+    places,
+    folds,
+    is_drafted,
+    rounding: rounding_allowance(samples),
+    caution: caution_for(samples),
+  }
 }
 
 fn pairs_in(place: Int, samples: [Pair], places: [Place]) -> List<Pair> {
@@ -128,8 +136,8 @@ fn nudged(pair: Pair, direction: [Int; 3]) -> (Color, Color) {
 }
 
 // A draft costs more the less doubt it has, so the first ones are rough.
-const first_doubt = 0.025
-const least_doubt = 0.00002
+pub const first_doubt = 0.025
+pub const least_doubt = 0.00002
 const redraft_rounds = 2
 
 // Returns the smoothing whose held-out predictions have the least weighted error. Drafts rule out
@@ -137,15 +145,20 @@ const redraft_rounds = 2
 pub fn Folds.best_smoothing(self) -> Smoothing {
   left = if @is_drafted { @shortlist() } else { copy candidates }
   if left.size == 1 { return left[0] }
-  errors = each_fold(@folds.size, left, (place, smoothing) => {
+  left[@true_errors(left).find_min_by(error => error) else panic("there are candidates")]
+}
+
+// Returns each smoothing's weighted error on the held-out pairs.
+pub fn Folds.true_errors(self, smoothings: [Smoothing]) -> List<Int> {
+  errors = each_fold(@folds.size, smoothings, (place, smoothing) => {
     @folds[place].error(fit(without(@folds, place), smoothing))
   })
 
-  left[errors.find_min_by(by_fold => by_fold.sum()) else panic("there are candidates")]
+  errors.map(by_fold => by_fold.sum())
 }
 
 // The true fits' held-out error is within `margin` of their drafts'.
-data Estimate { smoothing: Smoothing, error: F64, margin: F64 }
+pub data Estimate { smoothing: Smoothing, error: F64, margin: F64 }
 
 fn Folds.shortlist(self) -> List<Smoothing> {
   var left = contenders(@estimate(candidates.map(smoothing => (smoothing, first_doubt))))
@@ -189,10 +202,10 @@ fn closer_drafts(estimates: [Estimate]) -> List<(Smoothing, F64)> {
 }
 
 // Drafts each smoothing with the doubt that's beside it.
-fn Folds.estimate(self, wanted: [(Smoothing, F64)]) -> List<Estimate> {
+pub fn Folds.estimate(self, wanted: [(Smoothing, F64)]) -> List<Estimate> {
   drafted = each_fold(@folds.size, wanted, (place, (smoothing, doubt)) => {
-    found = draft(without(@folds, place), smoothing, doubt)
-    (F64(@folds[place].error(found.warp)), found.doubt)
+    found = draft(without(@folds, place), smoothing, doubt / @caution)
+    (F64(@folds[place].error(found.warp)), found.doubt * @caution)
   })
 
   List.filled_by(wanted.size, at => Estimate {
@@ -200,6 +213,21 @@ fn Folds.estimate(self, wanted: [(Smoothing, F64)]) -> List<Estimate> {
     error: drafted[at].map(((error, _)) => error).sum(),
     margin: drafted[at].map(((error, doubt)) => error * doubt).sum() + @rounding,
   })
+}
+
+// Returns what a draft's doubt is multiplied by. Where pairs bunch along a line, as those of a
+// dress or a face do, each feature that's left out matters more, and drafts have been off by one
+// and a half times their doubt. That hasn't been seen where pairs fill at least half the cube.
+fn caution_for(samples: [Pair]) -> F64 {
+  var blocks = [0; 64]  // The cube is cut in four along each edge.
+  for pair in samples {
+    [red, green, blue] = pair.from
+    blocks[red / 16_384 + green / 16_384 * 4 + blue / 16_384 * 16] += pair.weight()
+  }
+
+  fair_share = blocks.sum() / blocks.size
+  filled = blocks.count(weight => 4 * weight > fair_share)
+  if 2 * filled >= blocks.size { 1.0 } else { 3.0 }
 }
 
 // However close a draft is, a probe may round to the next level, which moves its error by a

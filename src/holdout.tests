@@ -1,5 +1,5 @@
 import random
-import ./cameras
+import /test/cameras
 
 fn places_of(samples: [Pair]) -> List<Place> { deal(cards_of(samples)) }
 fn best_smoothing(samples: [Pair]) -> Smoothing { Folds(samples).best_smoothing() }

@@ -1,5 +1,5 @@
 import random
-import ./cameras { rgb }
+import /test/cameras { rgb }
 
 // A gray patch that was 10 steps too bright, and is now off by `miss`.
 fn trial(miss: u8, is_skin: Bool, is_important: Bool = false) -> Trial {

@@ -1,4 +1,4 @@
-import ./cameras { rgb }
+import /test/cameras { rgb }
 
 fn suspect_lines(samples: [Pair]) -> List<Int> {
   find(matching.match_cameras(samples)).map(suspect => Int(suspect.pair.line))

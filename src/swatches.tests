@@ -1,4 +1,4 @@
-import ./cameras { rgb }
+import /test/cameras { rgb }
 
 fn pixel_at(chart: Picture, x: Int, y: Int) -> List<u8> {
   at = 3 * (y * chart.width + x)

@@ -1,5 +1,5 @@
 import random
-import ./cameras { rgb }
+import /test/cameras { rgb }
 
 fn plain_influence(a: Color, b: Color) -> F64 {
   var squared = 0.0, product = 0.0

@@ -1,7 +1,7 @@
 // A made-up pair of cameras, whose true relation the tests know.
 import random
-import ./color { Color }
-import ./pairs { Pair }
+import /src/color { Color }
+import /src/pairs { Pair }
 
 pub fn rgb(red: u8, green: u8, blue: u8) -> Color {
   [color.level_of(red, 255), color.level_of(green, 255), color.level_of(blue, 255)]
@@ -44,7 +44,18 @@ pub fn shoot(count: Size, noise: F64, seed: Int = 1) -> List<Pair> {
   })
 }
 
-pub type Spread = everywhere | grays | near_grays | faces | corners | one_edge | few_colors
+pub type Spread =
+  | everywhere
+  | grays
+  | near_grays
+  | faces
+  | corners
+  | one_edge
+  | few_colors
+  | plane
+  | grays_and_faces
+  | mostly_grays
+
 pub type Relation = noisy | exact | clipped | wavy | tinted | unrelated
 
 // Pairs that are unlike a usual shoot, in where they lie and in how the cameras differ.
@@ -66,6 +77,9 @@ fn source_color(spread: Spread, edit rng: random.Rng) -> Color {
     :corners => with_noise(grid_color(1, edit rng), 10.0, edit rng)
     :one_edge => rgb(255, u8(rng.below(256)), 0)
     :few_colors => grid_color(2, edit rng)
+    :plane => color.shifted([0; 3], [rng.float(), rng.float(), 0.4])
+    :grays_and_faces => source_color(if rng.below(2) == 0 { :near_grays } else { :faces }, edit rng)
+    :mostly_grays => source_color(if rng.below(10) < 7 { :grays } else { :everywhere }, edit rng)
   }
 }
 
