@@ -1,5 +1,5 @@
 // The 3D lookup table: a corrected color for each node of a grid over the color cube.
-part gray, pixels, pixel_proofs
+part gray, trilinear, pixels, pixel_proofs
 
 import ./color { Color, Level, white }
 

@@ -59,6 +59,14 @@ test "the identity's file has the grid's exact fractions, with red changing fast
   }
 }
 
+test "any table's file reads back as its entries, in their order" {
+  lookup = random_table(2)
+  text = lookup.cube_text()
+  written = text.lines()[2..].map(line => line.words().filter_map(word => word.to_float()))
+  expect written.map(row => row.map(value => (value * 65_280.0).round()))
+    == lookup.entries.map(entry => entry.map(level => F64(level)))
+}
+
 test "every level is written as a fraction from 0 to 1 that reads back" {
   for level in 0..=white {
     written = fraction(Level(level)).to_float() else panic("it's a number")
