@@ -18,11 +18,10 @@ pub proof fn prediction_is_blind(samples: [Pair], changed: [Pair], at: Size) {
     honest[at] == misled[at]
   }
 
-  prove cards_of(samples) == cards_of(changed)
+  prove cards_of(samples) == cards_of(changed)  // So both shoots are dealt alike.
 
   if Folds(samples) returns first and Folds(changed) returns second {
     places = first.places
-    prove second.places == places
     own = places[at]
     prove every place in 0..max_folds {
       if place != own {
@@ -38,6 +37,7 @@ pub proof fn prediction_is_blind(samples: [Pair], changed: [Pair], at: Size) {
       if place != own { identical(first.folds[place], second.folds[place]) }
     }
 
+    // So the pair's table is made from the same folds, and is asked about the same colors.
     prove identical(without(first.folds, own), without(second.folds, own))
     prove first.folds[own].pairs.map(pair => pair.from)
       == second.folds[own].pairs.map(pair => pair.from)

@@ -95,8 +95,6 @@ fn pairs_in(place: Int, samples: [Pair], places: [Place]) -> List<Pair> {
 
   var members = List<Pair>()
   for at, pair in samples {
-    invariant members == members_of(place, samples[..at], places)
-
     if places[at] == place { members.push(pair) }
   }
 

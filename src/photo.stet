@@ -125,10 +125,6 @@ fn correct(raster: [u8], full_scale: FullScale, edges: Edges, edit output: [u8])
   size = value_size(full_scale)
   var levels: Batch = [0; 3 * batch_size], paths = Paths()
   for start in 0..output.size by levels.size {
-    invariant every at in 0..start {
-      output[at] == plain_byte(raster, at, full_scale, edges.table)
-    }
-
     count = min(levels.size, output.size - start)
     read_levels(raster[size * start..][..size * count], full_scale, edit levels[..count])
     prove every at in 0..count { levels[at] == stored_level(raster, start + at, full_scale) }

@@ -37,12 +37,6 @@ proof fn batch_has_pixel(
 
   claim lut.color_at(levels, (at - start) / 3) == stored_color(raster, at / 3, full_scale)
   claim (at - start) % 3 == at % 3
-
-  first = 3 * ((at - start) / 3)
-  prove start + first == 3 * (at / 3)
-  prove levels[first] == stored_level(raster, 3 * (at / 3), full_scale)
-  prove levels[first + 1] == stored_level(raster, 3 * (at / 3) + 1, full_scale)
-  prove levels[first + 2] == stored_level(raster, 3 * (at / 3) + 2, full_scale)
 }
 
 // The identity table gives back an 8-bit photo's pixels exactly.

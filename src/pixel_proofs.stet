@@ -98,10 +98,8 @@ proof fn blend_is_lookup(edges: Edges, paths: Paths, pixel: Int, input: Color, c
 
   claim blended(edges, paths, pixel, channel) == previewed(edges.table, input, channel)
 
-  unfold plain_path(input)
   (nodes, weights) = path_to(input)
   entries = edges.table.entries
-  path_has_edges(input)
   share_of_edge(edges, nodes[0], nodes[1], weights[0], weights[1], channel)
   share_of_edge(edges, nodes[2], nodes[3], weights[2], weights[3], channel)
   sum = weights[0] * entries[nodes[0]][channel]
@@ -109,23 +107,13 @@ proof fn blend_is_lookup(edges: Edges, paths: Paths, pixel: Int, input: Color, c
     + weights[2] * entries[nodes[2]][channel]
     + weights[3] * entries[nodes[3]][channel]
   level = edges.table.look_up(input)[channel]
-  prove level == (sum + spacing / 2) / spacing by { cases channel }
-  prove sum >= 0
-  prove blend_sum(edges, paths, pixel, channel) == (rounding + sum - bias * spacing) >> 11
-  rounds_once(sum, level)
+  prove level == (sum + spacing / 2) / spacing
 }
 
 spec fn is_edge(start: Int, end: Int) -> Bool {
   0 <= start
     and end < node_count
     and (end - start == red_stride or end - start == green_stride or end - start == blue_stride)
-}
-
-proof fn path_has_edges(input: Color) {
-  (nodes, weights) = (path_to(input).0, path_to(input).1)
-  claim is_edge(nodes[0], nodes[1]) and is_edge(nodes[2], nodes[3])
-  claim weights[0] >= 0 and weights[1] >= 0 and weights[2] >= 0 and weights[3] >= 0
-  claim weights[0] + weights[1] + weights[2] + weights[3] == spacing
 }
 
 proof fn share_of_edge(edges: Edges, start: Int, end: Int, near: Int, far: Int, channel: Int) {
@@ -136,12 +124,4 @@ proof fn share_of_edge(edges: Edges, start: Int, end: Int, near: Int, far: Int, 
     == near * entries[start][channel] + far * entries[end][channel] - bias * (near + far)
 
   prove holds_edge(edges.levels, entries, edge_between(start, end))
-  prove edge_between(start, end) / 3 == start and edge_end(edge_between(start, end)) == end
-}
-
-// Rounding a sum straight to a byte is the same as rounding it to a level first.
-proof fn rounds_once(sum: Int, level: Level) {
-  require sum >= 0, level == (sum + spacing / 2) / spacing
-
-  claim byte_of((rounding + sum - bias * spacing) >> 11) == color.value_of(level, 255)
 }

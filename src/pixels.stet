@@ -24,8 +24,6 @@ pub fn Table.edges(self) -> Edges {
 
   var levels = List.filled(3 * node_count * edge_size, i16(0))
   for node, start in @entries {
-    invariant every edge in 0..3 * node { holds_edge(levels, @entries, edge) }
-
     for axis, stride in [red_stride, green_stride, blue_stride] {
       invariant every edge in 0..3 * node + axis { holds_edge(levels, @entries, edge) }
 
@@ -81,8 +79,6 @@ simd fn find_paths(input: Batch, edit paths: Paths) {
   claim every pixel in 0..batch_size { has_path(paths, pixel, color_at(input, pixel)) }
 
   for group in 0..batch_size / 32 {
-    invariant every pixel in 0..32 * group { has_path(paths, pixel, color_at(input, pixel)) }
-
     lanes = lanes_of(input, group)
     for half in 0..2 {
       invariant every pixel in 0..32 * group + 16 * half {
@@ -90,12 +86,6 @@ simd fn find_paths(input: Batch, edit paths: Paths) {
       }
 
       store_paths(lanes, half, 32 * group + 16 * half, edit paths)
-      prove every pixel in 32 * group + 16 * half..32 * group + 16 * half + 16 {
-        has_path(paths, pixel, color_at(input, pixel))
-      } by {
-        prove pixel_in(lane_of(pixel - 32 * group)) == pixel - 32 * group
-        prove lane_has_path(lanes, lane_of(pixel - 32 * group), color_at(input, pixel))
-      }
     }
   }
 }
@@ -159,7 +149,6 @@ inline fn paths_to(reds: [Level; 32], greens: [Level; 32], blues: [Level; 32]) -
     lanes.planes[k] = blue_cell
     lanes.firsts[k] = darkest + first
     lanes.lasts[k] = darkest + last
-    prove lane_has_path(lanes, k, [reds[k], greens[k], blues[k]])
   }
 
   lanes
@@ -259,14 +248,8 @@ simd fn blend_paths(edges: Edges, paths: Paths, edit output: [u8]) {
 
     // This puts the pixels back in order, and drops each one's fourth lane.
     for k in 0..48 {
-      invariant every at in 0..48 * group + k {
-        output[at] == blended(edges, paths, at / 3, at % 3)
-      }
-
       output[48 * group + k] = bytes[k / 3 % 4 * 16 + k / 12 * 4 + k % 3]
-      prove output[48 * group + k] == blended(edges, paths, 16 * group + k / 3, k % 3) by {
-        cases k
-      }
+      prove output[48 * group + k] == blended(edges, paths, 16 * group + k / 3, k % 3)
     }
   }
 }

@@ -64,11 +64,6 @@ proof fn step_rises(lookup: Table, cell: Int, offset: Int, channel: Int) {
     + corner(lookup, cell, 1, 0, 1, channel)
     + corner(lookup, cell, 1, 1, 0, channel)
   light = corner(lookup, cell, 1, 1, 1, channel)
-  prove cell_rises(lookup.entries, cell, channel)
-  prove blend_corners(lookup, cell, offset, channel)
-    == bezier(dark, near_dark, near_light, light, offset)
-  prove blend_corners(lookup, cell, offset + 1, channel)
-    == bezier(dark, near_dark, near_light, light, offset + 1)
   bezier_rises(dark, near_dark, near_light, light, offset)
 }
 
@@ -91,11 +86,7 @@ proof fn bezier_rises(first: Int, second: Int, third: Int, last: Int, offset: In
   early = 3 * near * near + 3 * near + 1
   middle = 6 * near * far + 3 * near + 3 * far + 1
   late = 3 * far * far + 3 * far + 1
-  prove early >= 0 and middle >= 0 and late >= 0
   prove 3 * (
     bezier(first, second, third, last, offset + 1) - bezier(first, second, third, last, offset)
   ) == early * (second - 3 * first) + middle * (third - second) + late * (3 * last - third)
-  prove early * (second - 3 * first) >= 0
-    and middle * (third - second) >= 0
-    and late * (3 * last - third) >= 0
 }
