@@ -222,8 +222,10 @@ fn report_rejection(samples: Str) -> u8 {
 }
 
 fn main() -> u8 {
-  claim run.calls.size <= 1
-  claim if run called { (result == 0) == (run returned :accepted(_)) }
+  // Once the command line is understood, the exit code is 0 just when a table was written.
+  claim if cli.read<Options> returned _ {
+    run.calls.size == 1 and (result == 0) == (run returned :accepted(_))
+  }
 
   options = cli.read<Options>("colormatch") catch e { return cli.report(e) }
   verdict = run(options) catch failure {
