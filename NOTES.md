@@ -6,6 +6,7 @@
 - **What if no sample is marked as skin?** The table is written, with a warning that skin wasn't checked.
 - **What does "overall" mean for skin?** The plain mean of the color differences, whatever the samples' importance. A tie isn't worse.
 - **Does "build and solve the pairwise system" mean factoring it?** It's taken to mean that every fit behind a table or a verdict solves that system, to within rounding. With many pairs that's done by iteration, and approximate fits rule out the smoothings that clearly lose.
+- **What counts as a fit having "seen" a held-out sample?** Any say that its answer has, even in the choice of smoothing. So each fold's table chooses its own, and the check on skin is of the method, and not of the one smoothing that's printed.
 - **Which picture formats should previews read?** Only binary PPM is read, which raw converters can write. JPEG, PNG and TIFF photos have to be converted first.
 
 ## Rules that must always hold
@@ -21,7 +22,7 @@
 - A mark is `yes`, `y`, `x`, `true` or `1`, and its absence is `no`, `n`, `false`, `0` or an empty cell, in any case.
 - Cells may be separated by commas, semicolons, tabs or bars. An unknown column is refused, so that a misspelled `skin` can't turn off the check.
 - Unless every pair agrees, there have to be two different source colors. Pairs with the same source color are held out together.
-- The table that judges a held-out pair has its own smoothing, chosen without that pair's fold, so it may not be the one that's printed. With a dozen pairs or fewer that choice is rough, and a correction that's hardly larger than the samples' noise is often rejected.
+- With a dozen pairs or fewer, each fold's choice of smoothing is rough, so a correction that's hardly larger than the samples' noise is often rejected.
 - A correction is also rejected if the final table worsens the skin samples that it was fitted to.
 - If the cameras already agree on skin and differ elsewhere, almost any correction worsens skin, and is rejected.
 - Smoothing is scored six 8-bit steps away from each held-out pair, so that noisy samples of only a dress and faces don't drain other colors. Colors far from every sample are still a guess.

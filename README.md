@@ -43,24 +43,46 @@ Photos are read, corrected and written a band at a time, each on its own thread.
 | On four cores | Time | Memory |
 |-|-|-|
 | 100 pairs | 0.01 s | 13 MB |
-| 1,000 pairs | 0.06 s | 29 MB |
-| 3,000 pairs | 0.1 s | 30 MB |
-| 8,000 pairs | 0.8 s | 41 MB |
+| 1,000 pairs | 0.07 s | 27 MB |
+| 3,000 pairs | 0.12 s | 29 MB |
+| 8,000 pairs | 0.5 to 0.8 s | 39 MB |
 | 3,000 pairs and six 24-megapixel photos | 0.2 to 0.3 s | 34 MB |
 
 `slow/wedding.py FOLDER` makes up the last of those. It was timed with the photos in the system's cache, and a disk that writes 3 GB a second. The previews come to 432 MB, so a slower disk sets the pace.
 
 ## What's proved
+These hold for every input, on runs that don't panic.
+
+**The table**
 - If every pair agrees, the match is accepted and its table is exactly the identity. Looking up any color in that table returns the same color.
-- Every entry of a table is a whole number between black and white. Its type says so, and is checked at run time wherever the compiler can't prove it.
-- In every table, no channel gets darker along a gray ramp, under tetrahedral interpolation. That the previews' vector code does the same interpolation is only tested.
-- A correction is rejected if it raises the total color difference of the held-out skin samples, and no pair is left out of that check. The command's step that saves the table only gets one that was accepted.
-- The solver's innermost product gives the same bits with AVX-512 and without.
+- In every table, no channel gets darker along a gray ramp, under tetrahedral or trilinear interpolation.
+- These are about the table's whole numbers. Writing them as decimals is only tested, and moves each by up to half a millionth.
+
+**Skin**
+- Every pair is held out, and changing its answer doesn't change the prediction that it's judged by. Nor does changing the answers of pairs with the same source color. That covers the choice of smoothing, the drafts and rounding. It leaves out a shoot where every pair agrees, which has no fit. A pair's source color and its mark of skin do help to decide the folds.
+- A correction is rejected if it raises the total color difference of the held-out skin samples, or if the final table raises that of the skin samples that it was fitted to. Otherwise it's accepted, unless there's only one source color.
+- The formula for color difference is only tested, and so is the fit: that a prediction or a table is any good, and that a fold's table is the one that its training pairs should give.
+
+**Previews**
+- The vector code gives every pixel exactly what a plain lookup in the accepted table gives, rounded to 8 bits, for photos of any depth. So the identity leaves an 8-bit photo's pixels as they are, and gray pixels keep their order.
+- That's about one band of pixels. Cutting a photo into bands, and making a PNG of them, are only tested.
+
+**Files**
+- The only table that's saved is one that was accepted, and the exit code is 0 just when it was saved (or for `--help`). A run that's rejected or fails doesn't save to `match.cube`, unless it's that save itself that failed. In that case the code is 3, and the table may be the old one or the new.
+- No file is written, on any thread, until the system has said that it isn't the pairs' file or any of the photos. That's asked once, before the fit, so it doesn't cover an input that's moved or linked into OUT during the run.
+- These are about the calls that the program makes. That names lead to the right files, that a link in OUT isn't followed, and that a save is all or nothing, are only tested.
+
+**The solver**
+- Its innermost product gives the same bits with AVX-512 and without.
+
+## What's checked at run time
+- Every entry of a table is a whole number between black and white. Its type says so, and is checked wherever the compiler can't prove it.
+- A refined fit solves the true system, as above.
+- A photo's size, time and identity are the same after its preview as when it was checked.
 
 ## What's only tested
-- That drafts never rule out the best smoothing. Their margin of error was measured on made-up shoots of many shapes, and isn't derived.
+- That drafts never rule out the best smoothing. Their margin of error is measured, and isn't derived. The gate compares drafts with direct fits on 62 made-up shoots of 450 to 600 pairs, and `slow/drafts.stet` has done so on 1,680 of up to 3,000. Every choice was right, and no draft used more than three quarters of its margin. A wrong choice would break none of the rules above.
 - The fit itself: the solver and the vector code against a plain version, and their accuracy on made-up cameras. No real camera's samples have been tried.
-- That a held-out pair's prediction comes from a table that never saw it, and the formula for color difference. The proof about skin relies on both.
-- That gray also rises under trilinear interpolation, which some editors use.
-- Reading and writing the files, including the table's conversion to decimals. No photo editor has been tried on the `.cube` file.
-- Finding suspects, drawing previews, keeping the old table after a refusal, and never overwriting an input.
+- Reading the pairs and the photos, and the layout of the `.cube` file. No photo editor has been tried on it.
+- Finding suspects, and drawing the swatches.
+- Whole runs under a kill, a power loss or a failing disk, with a photo that changes at any step, and beside a second run.
