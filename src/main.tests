@@ -107,6 +107,35 @@ test "a table that hurts the skin that it was fitted to is rejected too" with sc
   })
 }
 
+// The wrong answer in row f pushes the smoothing up to 10. At that, the held-out faces go from 4.87
+// to 6.20, though the folds' own smoothings take them to 4.76.
+const oversmoothed = header + """
+  a,160,117,106,167,116,100,yes
+  b,222,155,207,225,164,200,
+  c,172,32,233,170,40,218,
+  d,127,12,162,124,19,149,
+  e,180,132,107,187,134,103,yes
+  f,148,229,22,72,185,133,
+  g,128,232,111,145,228,113,
+  h,112,10,93,108,13,78,
+  i,137,97,92,143,94,85,yes
+  j,75,104,5,80,95,7,
+  k,71,107,50,76,101,46,
+  l,43,117,224,49,118,215,
+
+  """
+
+test "a smoothing that worsens held-out skin is rejected, whatever the folds chose" with scenarios {
+  with_pairs(oversmoothed, () => {
+    write_file("out/match.cube", "last week's")
+    result = run_command("pairs.csv out")
+    expect result.exit_code == 1
+    expect result.stderr
+      == "colormatch: rejected: the correction worsens the held-out skin samples at the chosen smoothing, so no table was written\n"
+    expect read_file("out/match.cube") == "last week's"
+  })
+}
+
 test "bad input is refused, and nothing is written" with scenarios {
   with_pairs(header + "dress,1000,0,0,1,2,3,\n", () => {
     expect run_command("pairs.csv out")
