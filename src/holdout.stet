@@ -265,6 +265,20 @@ pub fn Folds.table_predictions(self) -> List<Color> {
     table_for(@folds[place].pairs.map(pair => pair.from), without(@folds, place))
   })
 
+  @look_up_in(tables)
+}
+
+// Like `table_predictions`, but every fold's table has this smoothing.
+pub fn Folds.predictions_with(self, smoothing: Smoothing) -> List<Color> {
+  tables = parallel.filled_by(@folds.size, place => {
+    fit(without(@folds, place), smoothing).bake_for(@folds[place].pairs.map(pair => pair.from))
+  })
+
+  @look_up_in(tables)
+}
+
+// Looks up each pair's source color in its own fold's table.
+fn Folds.look_up_in(self, tables: [Table]) -> List<Color> {
   List.filled_by(@samples.size, at => tables[@places[at]].look_up(@samples[at].from))
 }
 

@@ -115,6 +115,21 @@ test "a prediction comes from the whole table that the other folds would have ma
   }
 }
 
+test "with a given smoothing, a prediction comes from the other folds' whole table" {
+  samples = cameras.shoot(15, 1.0)
+  smoothing = each(Smoothing(10.0), 0.001)
+  folds = plain_folds(samples)
+  tables = List.filled_by(
+    max_folds,
+    place => warp.fit(plain_without(folds, place).join([]), smoothing).bake(),
+  )
+
+  predictions = Folds(samples).predictions_with(smoothing)
+  for at, place in places_of(samples) {
+    expect predictions[at] == tables[place].look_up(samples[at].from)
+  }
+}
+
 type Candidate = Int where 0 <= it < 13
 type DoubtChoice = Int where 0 <= it < 3
 

@@ -90,6 +90,13 @@ pub fn match_cameras(samples: [Pair]) -> Outcome {
   // However it was made, a table that's accepted doesn't hurt the skin samples.
   claim if succeeds and result.verdict is :accepted(lookup) { not hurts_skin(lookup, samples) }
 
+  // Nor does its smoothing hurt them when they're held out.
+  claim if succeeds and result.verdict is :accepted(_) and result.smoothing is some(smoothing) {
+    if Folds(samples) returns folds and folds.predictions_with(smoothing) returns predictions {
+      not raises_skin_error(trials_of(samples, predictions))
+    }
+  }
+
   if samples.all(pair => pair.from == pair.to) {
     held_out = samples.map(pair => Trial { pair, corrected: pair.from })
     identity = Table.identity()
@@ -103,11 +110,13 @@ pub fn match_cameras(samples: [Pair]) -> Outcome {
   if samples.all(pair => pair.from == samples[0].from) { fail TooFewColors {} }
   folds = Folds(samples)
   smoothing = folds.best_smoothing()
-  predictions = folds.table_predictions()
-  held_out =
-    List.filled_by(samples.size, at => Trial { pair: samples[at], corrected: predictions[at] })
+  held_out = trials_of(samples, folds.table_predictions())
   prove held_out.map(trial => trial.pair) == samples
   Outcome { smoothing, verdict: judge(held_out, folds.whole_table(smoothing)), held_out }
+}
+
+fn trials_of(samples: [Pair], predictions: [Color]) -> List<Trial> {
+  List.filled_by(samples.size, at => Trial { pair: samples[at], corrected: predictions[at] })
 }
 
 // What a pair is judged by doesn't depend on its own answer, or on that of a pair with the same
