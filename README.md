@@ -34,7 +34,7 @@ Values are whole numbers from 0 to 255, or up to 16 bits with `--bits`. `name`, 
 The exit code is 0 if a table was written, 1 if the correction was rejected for worsening skin, 2 for bad input, and 3 if output couldn't be written. A rejected run writes only `suspects.csv`.
 
 ## How it works
-Each pair is the center of a radial basis function that reaches across the whole color cube. Vector code solves the dense system of all the pairs, and evaluates the result across the cube. The smoothing is chosen by five-fold cross-validation, so every pair is held out once. Skin is judged by each fold's finished table, whose smoothing is chosen again without that fold, and the table that's written is then fitted to all the pairs.
+Each pair is the center of a radial basis function that reaches across the whole color cube. Vector code solves the dense system of all the pairs, and evaluates the result across the cube. The smoothing is chosen by five-fold cross-validation, so every pair is held out once. Skin is judged by each fold's finished table, whose smoothing is chosen again without that fold, and again by tables with the smoothing that was chosen. The table that's written is fitted to all the pairs.
 
 Under 450 pairs, every system is solved by Cholesky factorization. With more, quick *drafts* of each fit, made from 704 fixed landmarks, rule out the smoothings that clearly lose. A fit that's used starts from a draft, and is refined until it solves the true system to within rounding. That's checked on every call, and if it isn't reached, the system is factored after all.
 
@@ -59,8 +59,8 @@ These hold for every input, on runs that don't panic.
 - These are about the table's whole numbers. Writing them as decimals is only tested, and moves each by up to half a millionth.
 
 **Skin**
-- Every pair is held out, and changing its answer doesn't change the prediction that it's judged by. Nor does changing the answers of pairs with the same source color. That covers the choice of smoothing, the drafts and rounding. It leaves out a shoot where every pair agrees, which has no fit. A pair's source color and its mark of skin do help to decide the folds.
-- A correction is rejected if it raises the total color difference of the held-out skin samples, or if the final table raises that of the skin samples that it was fitted to. Otherwise it's accepted, unless there's only one source color.
+- Every pair is held out, and changing its answer doesn't change the prediction that it's judged by. Nor does changing the answers of pairs with the same source color. That covers the choice of smoothing, the drafts and rounding. It leaves out a shoot where every pair agrees, which has no fit, and the second check below, with the final table's smoothing, which every answer helps to choose. A pair's source color and its mark of skin do help to decide the folds.
+- A correction is rejected if it raises the total color difference of the held-out skin samples, either with each fold's own smoothing or with the final table's, or if the final table raises that of the skin samples that it was fitted to. Otherwise it's accepted, unless there's only one source color.
 - The formula for color difference is only tested, and so is the fit: that a prediction or a table is any good, and that a fold's table is the one that its training pairs should give.
 
 **Previews**

@@ -239,5 +239,6 @@ fn main() -> u8 {
     :accepted(_) => 0
     :worsens_held_out_skin => report_rejection("the held-out skin samples")
     :worsens_fitted_skin => report_rejection("the skin samples that it was fitted to")
+    :smoothing_worsens_skin => report_rejection("the held-out skin samples at the chosen smoothing")
   }
 }

@@ -11,7 +11,11 @@ pub data Trial { pair: Pair, corrected: Color }
 pub fn Trial.error_before(self) -> color.Difference { color.difference(@pair.from, @pair.to) }
 pub fn Trial.error_after(self) -> color.Difference { color.difference(@corrected, @pair.to) }
 
-pub type Verdict = accepted(Table) | worsens_held_out_skin | worsens_fitted_skin
+pub type Verdict =
+  | accepted(Table)
+  | worsens_held_out_skin
+  | worsens_fitted_skin
+  | smoothing_worsens_skin
 
 pub data Outcome {
   smoothing: Smoothing?,  // This is none if the cameras already agree.
@@ -76,14 +80,22 @@ pub fn match_cameras(samples: [Pair]) -> Outcome {
     }
   }
 
-  // A correction that passes that check is rejected if it hurts the skin that it was fitted to, and
-  // is otherwise accepted.
+  // A correction that passes that check is rejected if it hurts the skin that it was fitted to, or
+  // if its smoothing hurts held-out skin. Otherwise it's accepted.
   claim if succeeds
       and result.smoothing is some(smoothing)
       and not raises_skin_error(result.held_out) {
-    if Folds(samples) returns folds and folds.whole_table(smoothing) returns fitted {
+    if Folds(samples) returns folds
+        and folds.whole_table(smoothing) returns fitted
+        and folds.predictions_with(smoothing) returns predictions {
       result.verdict
-        == if hurts_skin(fitted, samples) { :worsens_fitted_skin } else { :accepted(fitted) }
+        == if hurts_skin(fitted, samples) {
+          :worsens_fitted_skin
+        } else if raises_skin_error(trials_of(samples, predictions)) {
+          :smoothing_worsens_skin
+        } else {
+          :accepted(fitted)
+        }
     }
   }
 
@@ -112,7 +124,9 @@ pub fn match_cameras(samples: [Pair]) -> Outcome {
   smoothing = folds.best_smoothing()
   held_out = trials_of(samples, folds.table_predictions())
   prove held_out.map(trial => trial.pair) == samples
-  Outcome { smoothing, verdict: judge(held_out, folds.whole_table(smoothing)), held_out }
+  as_smoothed = trials_of(samples, folds.predictions_with(smoothing))
+  verdict = judge(held_out, as_smoothed, folds.whole_table(smoothing))
+  Outcome { smoothing, held_out, verdict }
 }
 
 fn trials_of(samples: [Pair], predictions: [Color]) -> List<Trial> {
@@ -134,13 +148,16 @@ pub proof fn own_answer_has_no_say(samples: [Pair], changed: [Pair], at: Size) {
 }
 
 // The held-out pairs were corrected by their folds' tables. The one that's written is fitted to
-// every pair, so it's tried on the skin too.
-fn judge(held_out: [Trial], take lookup: Table) -> Verdict {
+// every pair, so it's tried on the skin too. It also has its own smoothing, with which the pairs in
+// `as_smoothed` were held out again.
+fn judge(held_out: [Trial], as_smoothed: [Trial], take lookup: Table) -> Verdict {
   claim result
     == if raises_skin_error(held_out) {
       :worsens_held_out_skin
     } else if hurts_skin(old lookup, held_out.map(trial => trial.pair)) {
       :worsens_fitted_skin
+    } else if raises_skin_error(as_smoothed) {
+      :smoothing_worsens_skin
     } else {
       :accepted(old lookup)
     }
@@ -148,6 +165,7 @@ fn judge(held_out: [Trial], take lookup: Table) -> Verdict {
   if worsens_skin(held_out) { return :worsens_held_out_skin }
   fitted = held_out.map(trial => Trial { ..trial, corrected: lookup.look_up(trial.pair.from) })
   if worsens_skin(fitted) { return :worsens_fitted_skin }
+  if worsens_skin(as_smoothed) { return :smoothing_worsens_skin }
   :accepted(lookup)
 }
 

@@ -20,7 +20,7 @@ test "skin is judged overall, a tie isn't worse, and other pairs can't make up f
 
 test "a finished table that hurts skin is refused, even if its folds' tables helped" {
   brighter = Table.of(Table.identity().entries.map(entry => color.shifted(entry, [0.1; 3])))
-  expect judge([trial(0, true)], brighter) is :worsens_fitted_skin
+  expect judge([trial(0, true)], [trial(0, true)], brighter) is :worsens_fitted_skin
 }
 
 test "an ordinary shoot is accepted, and its skin gets much closer" {
