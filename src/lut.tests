@@ -78,14 +78,14 @@ test "every level is written as a fraction from 0 to 1 that reads back" {
 fn gray_ramp() -> List<Color> { List.filled_by(32 * 17 + 1, step => [Level(step * 120); 3]) }
 
 // Blends all eight corners of a gray's cell, as some editors do. The result isn't divided down.
-fn trilinear(entries: [Color], gray: Int, channel: Int) -> Int {
+fn trilinear(entries: [List<Int>], gray: Int, channel: Int) -> Int {
   cell = min(gray / 2040, 31)
   weights = [2040 - (gray - cell * 2040), gray - cell * 2040]
   var total = 0
   for corner in 0..8 {
     (red, green, blue) = (corner % 2, corner / 2 % 2, corner / 4)
     entry = entries[cell + red + 33 * (cell + green) + 1089 * (cell + blue)]
-    total += weights[red] * weights[green] * weights[blue] * Int(entry[channel])
+    total += weights[red] * weights[green] * weights[blue] * entry[channel]
   }
 
   total
@@ -93,9 +93,10 @@ fn trilinear(entries: [Color], gray: Int, channel: Int) -> Int {
 
 test "no channel of a gray ramp falls, by either interpolation, whatever was fitted" (seed: Int) {
   lookup = random_table(seed)
+  levels = lookup.entries.map(entry => entry.map(level => Int(level)))
   for channel in 0..3 {
     expect gray_ramp().map(gray => lookup.look_up(gray)[channel]).is_sorted()
-    expect gray_ramp().map(gray => trilinear(lookup.entries, gray[0], channel)).is_sorted()
+    expect gray_ramp().map(gray => trilinear(levels, gray[0], channel)).is_sorted()
   }
 }
 
@@ -120,4 +121,23 @@ test "a dip in the grays is mended without a crease, and strong colors are left 
   expect 700 < mended[tinted][1] - dipped[tinted][1] < 1020
   orange = gray + 8 * red_stride - 8 * blue_stride
   expect mended[orange] == dipped[orange]
+}
+
+// Returns the file's numbers, in millionths.
+fn written_entries(lookup: Table) -> List<List<Int>> {
+  text = lookup.cube_text()
+  text.lines()[2..].map(line => line.words().filter_map(word => word.replace(".", "").to_int()))
+}
+
+test "a level stretch of gray stays level in the file" {
+  // Every gray comes out as 107.5 of 255, so the least dip shows as a whole 8-bit step.
+  lookup = Table.of(List.filled_by(node_count, node => {
+    [red, green, blue] = node_color(node)
+    [Level(27_520 + 100 * (Int(red) + green - 2 * Int(blue)) / spacing); 3]
+  }))
+
+  written = written_entries(lookup)
+  for gray in gray_ramp() {
+    expect trilinear(written, gray[0], 0) == written[0][0] * 2040 * 2040 * 2040
+  }
 }
