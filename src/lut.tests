@@ -141,3 +141,12 @@ test "a level stretch of gray stays level in the file" {
     expect trilinear(written, gray[0], 0) == written[0][0] * 2040 * 2040 * 2040
   }
 }
+
+test "no channel of a gray ramp falls in the file either, whatever was fitted" (seed: Int) {
+  written = written_entries(random_table(seed))
+  for channel in 0..3 {
+    // A tetrahedral lookup of a gray only blends gray nodes.
+    expect List.filled_by(side, step => written[step * gray_stride][channel]).is_sorted()
+    expect gray_ramp().map(gray => trilinear(written, gray[0], channel)).is_sorted()
+  }
+}
