@@ -56,7 +56,7 @@ These hold for every input, on runs that don't panic.
 **The table**
 - If every pair agrees, the match is accepted and its table is exactly the identity. Looking up any color in that table returns the same color.
 - In every table, no channel gets darker along a gray ramp, under tetrahedral or trilinear interpolation.
-- These are about the table's whole numbers. Writing them as decimals is only tested, and moves each by up to half a millionth.
+- These are about the table's whole numbers. Writing them as decimals moves each by a few millionths at most. That's only tested, and so is that the file's gray ramp still never gets darker.
 
 **Skin**
 - Every pair is held out, and changing its answer doesn't change the prediction that it's judged by. Nor does changing the answers of pairs with the same source color. That covers the choice of smoothing, the drafts and rounding. It leaves out a shoot where every pair agrees, which has no fit, and the second check below, with the final table's smoothing, which every answer helps to choose. A pair's source color and its mark of skin do help to decide the folds.

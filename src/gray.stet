@@ -139,10 +139,18 @@ fn force_cell_to_rise(edit entries: [Color], dark: Node, channel: Int) {
   entries[light][channel] = max(entries[light][channel], entries[dark][channel])
   lowest = 3 * Int(entries[dark][channel])
   highest = 3 * Int(entries[light][channel])
-  near_dark = [dark + red_stride, dark + green_stride, dark + blue_stride]
-  near_light = [light - red_stride, light - green_stride, light - blue_stride]
+  [near_dark, near_light] = inner_corners(dark)
   middle = clamp_sum(edit entries, near_dark, channel, lowest, highest)
   _ = clamp_sum(edit entries, near_light, channel, middle, highest)
+}
+
+// Returns the three corners next to a cell's dark gray, and the three next to its light one.
+fn inner_corners(dark: Int) -> [[Int; 3]; 2] {
+  light = dark + gray_stride
+  [
+    [dark + red_stride, dark + green_stride, dark + blue_stride],
+    [light - red_stride, light - green_stride, light - blue_stride],
+  ]
 }
 
 // Brings the sum of three nodes' channel into a range, and returns it.
@@ -151,14 +159,39 @@ fn clamp_sum(edit entries: [Color], nodes: [Int; 3], channel: Int, low: Int, hig
   second = Int(entries[nodes[1]][channel])
   third = Int(entries[nodes[2]][channel])
   sum = (first + second + third).clamp(low, high)
-
-  // The nodes share the change evenly, which keeps their tints, as far as black and white allow.
-  new_first =
-    (first + (sum - first - second - third) / 3).clamp(max(sum - 2 * white, 0), min(sum, white))
-  rest = sum - new_first
-  new_second = (second + (rest - second - third) / 2).clamp(max(rest - white, 0), min(rest, white))
-  entries[nodes[0]][channel] = Level(new_first)
-  entries[nodes[1]][channel] = Level(new_second)
-  entries[nodes[2]][channel] = Level(rest - new_second)
+  moved = with_sum([first, second, third], sum, white)
+  entries[nodes[0]][channel] = Level(moved[0])
+  entries[nodes[1]][channel] = Level(moved[1])
+  entries[nodes[2]][channel] = Level(moved[2])
   sum
+}
+
+// The values share the change evenly, which keeps their tints, as far as 0 and `top` allow.
+fn with_sum(values: [Int; 3], sum: Int, top: Int) -> [Int; 3] {
+  [first, second, third] = values
+  new_first =
+    (first + (sum - first - second - third) / 3).clamp(max(sum - 2 * top, 0), min(sum, top))
+  rest = sum - new_first
+  new_second = (second + (rest - second - third) / 2).clamp(max(rest - top, 0), min(rest, top))
+  [new_first, new_second, rest - new_second]
+}
+
+// Rounding a table's entries keeps its grays in order, but not the sums of the corners between
+// them. So where the ramp is level, this moves those corners by a millionth or so.
+fn keep_rounded_gray_rising(edit entries: [[Millionths; 3]]) {
+  require entries.size == node_count
+
+  for cell in 0..cells {
+    dark = cell * gray_stride
+    for channel in 0..3 {
+      var sum = 3 * Int(entries[dark][channel])
+      for nodes in inner_corners(dark) {
+        values = arrays.map(nodes, node => Int(entries[node][channel]))
+        sum = values.sum().clamp(sum, 3 * entries[dark + gray_stride][channel])
+        for k, value in with_sum(values, sum, million) {
+          entries[nodes[k]][channel] = Millionths(value)
+        }
+      }
+    }
+  }
 }

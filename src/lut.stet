@@ -1,6 +1,7 @@
 // The 3D lookup table: a corrected color for each node of a grid over the color cube.
 part gray, trilinear, pixels, pixel_proofs
 
+import arrays
 import ./color { Color, Level, white }
 
 pub const cells = 32  // along each edge of the cube
@@ -168,13 +169,24 @@ inline fn cell_and_offset(level: Level) -> (Int, Int) {
   (cell, Int(level) - cell * spacing)
 }
 
-// Returns the table as a .cube file. Six places tell every level apart, and are exact for a node.
+// Six decimal places tell every level apart, and are exact for a node.
+const million = 1_000_000
+type Millionths = i32 where 0 <= it <= million
+
+inline fn millionths_of(level: Level) -> Millionths {
+  Millionths((Int(level) * million + white / 2) / white)
+}
+
+// Returns the table as a .cube file.
 pub fn Table.cube_text(self) -> Text {
+  var written = @entries.map(entry => arrays.map(entry, level => millionths_of(level)))
+  keep_rounded_gray_rising(edit written)
+
   var text = copy "TITLE \"Two camera color match\"\nLUT_3D_SIZE {side}\n".bytes
   text.reserve_exact(node_count * 3 * (fraction_size + 1))
-  for entry in @entries {
-    for channel, level in entry {
-      text.extend(fraction(level))
+  for entry in written {
+    for channel, millionths in entry {
+      text.extend(fraction(millionths))
       text.push(if channel < 2 { ' ' } else { '\n' })
     }
   }
@@ -184,10 +196,9 @@ pub fn Table.cube_text(self) -> Text {
 
 const fraction_size = 8
 
-inline fn fraction(level: Level) -> [u8; fraction_size] {
-  millionths = (Int(level) * 1_000_000 + white / 2) / white
+inline fn fraction(millionths: Millionths) -> [u8; fraction_size] {
   (high, low) = (three_digits[millionths / 1000 % 1000], three_digits[millionths % 1000])
-  ['0' + u8(millionths / 1_000_000), '.', high[0], high[1], high[2], low[0], low[1], low[2]]
+  ['0' + u8(millionths / million), '.', high[0], high[1], high[2], low[0], low[1], low[2]]
 }
 
 const three_digits: List<[u8; 3]> =

@@ -69,7 +69,7 @@ test "any table's file reads back as its entries, in their order" {
 
 test "every level is written as a fraction from 0 to 1 that reads back" {
   for level in 0..=white {
-    written = fraction(Level(level)).to_float() else panic("it's a number")
+    written = fraction(millionths_of(Level(level))).to_float() else panic("it's a number")
     expect 0.0 <= written <= 1.0 and (written * 65_280.0).round() == F64(level)
   }
 }
