@@ -178,15 +178,30 @@ test "each photo gets a corrected preview, in order" with scenarios {
   })
 }
 
+// Writes photos whose one pixel is their number, and returns the command that previews them.
+fn write_numbered_photos(count: u8) -> Text {
+  var command = "pairs.csv out"
+  for number in 1..=Int(count) {
+    write_file("{number}.ppm", concat(["P6 1 1 255\n", [u8(number); 3]]))
+    command.add(" --preview {number}.ppm")
+  }
+
+  command
+}
+
+test "a run's file operations grow no faster than its photos" (count: u8) with scenarios {
+  set_time_limit(120s)
+  with_pairs(agreeing, () => {
+    command = write_numbered_photos(count)
+    (result, overrun) =
+      sim.pause_at_file_operation(100 + 50 * Int(count), 1m, () => run_command(command), _ => {})
+    expect result.exit_code == 0 and overrun is none
+  })
+}
+
 test "more photos than threads each get their own preview" with scenarios {
   with_pairs(agreeing, () => {
-    var command = "pairs.csv out"
-    for number in 1..=20 {
-      write_file("{number}.ppm", concat(["P6 1 1 255\n", [u8(number); 3]]))
-      command.add(" --preview {number}.ppm")
-    }
-
-    expect run_command(command).exit_code == 0
+    expect run_command(write_numbered_photos(20)).exit_code == 0
     for number in 1..=20 {
       expect read_file_bytes("out/preview-{number}.png")
         == one_pixel_png(List.filled(3, u8(number)))
