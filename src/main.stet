@@ -1,7 +1,7 @@
 // colormatch PAIRS OUT
 //
 // This is the only module that uses files. It checks every input before it writes.
-part previews
+part inputs, previews
 
 import cli
 import cores
@@ -71,45 +71,6 @@ fn read_pairs(file: cli.File, full_scale: FullScale) -> List<Pair> {
   }
 }
 
-// The system has said that the path leads to neither the pairs nor any photo.
-spec fn is_no_input(options: Options, path: Path) -> Bool {
-  io.is_same_file(options.pairs.path(), path) returned false
-    and every file in options.previews { io.is_same_file(file.path(), path) returned false }
-}
-
-// Fails if any file that this run may write is one of its inputs.
-fn check_outputs(options: Options, folder: Path) {
-  claim if succeeds {
-    is_no_input(options, path_in(folder, table_name))
-      and is_no_input(options, path_in(folder, suspects_name))
-      and is_no_input(options, path_in(folder, swatches_name))
-      and every index in 0..options.previews.size {
-        is_no_input(options, path_in(folder, preview_name(index)))
-      }
-  }
-
-  check_output(options, path_in(folder, table_name))
-  check_output(options, path_in(folder, suspects_name))
-  check_output(options, path_in(folder, swatches_name))
-  for index in 0..options.previews.size {
-    check_output(options, path_in(folder, preview_name(index)))
-  }
-}
-
-fn check_output(options: Options, output: Path) {
-  claim if succeeds { is_no_input(options, output) }
-
-  refuse_to_overwrite(options.pairs, output)
-  for file in options.previews { refuse_to_overwrite(file, output) }
-}
-
-fn refuse_to_overwrite(input: cli.File, output: Path) {
-  is_same = io.is_same_file(input.path(), output) catch e { fail unwritable(e) }
-  if is_same {
-    fail Failure.bad_input("{input.text()} is an input, and would be overwritten")
-  }
-}
-
 fn save(folder: Path, name: Str, contents: [u8]) { io.save(path_in(folder, name), contents) }
 
 // Saves everything but the table, and returns the number of suspects. The previews spend much of
@@ -163,9 +124,14 @@ fn save_table(folder: Path, lookup: Table) {
 
 fn run(options: Options) -> Verdict {
   // No input is overwritten.
-  claim before io.save(path, _, _) { is_no_input(options, path) }
+  claim before io.save(path, _, _) {
+    any Inputs.of(given) returned inputs { given == options and is_no_input(inputs, path) }
+  }
+
   claim before save_preview(folder, index, _, _) {
-    is_no_input(options, path_in(folder, preview_name(index)))
+    any Inputs.of(given) returned inputs {
+      given == options and is_no_input(inputs, path_in(folder, preview_name(index)))
+    }
   }
 
   // A preview is corrected by the table that was accepted.
@@ -188,9 +154,10 @@ fn run(options: Options) -> Verdict {
 
   folder = options.out.path()
   full_scale = FullScale((1 << options.bits) - 1)
+  inputs = Inputs.of(options)
   samples = read_pairs(options.pairs, full_scale)
   photos = options.previews.map(file => check_photo(file))
-  check_outputs(options, folder)
+  check_outputs(inputs, folder, photos.size)
 
   outcome = matching.match_cameras(samples) catch matching.TooFewColors {} {
     fail Failure.bad_input("the pairs need two different colors, so that one can be held out")

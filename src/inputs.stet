@@ -1,0 +1,64 @@
+// Keeps a run from overwriting the files that it reads.
+part of main
+
+// Each file is listed by its device and inode, which are the same whatever it's called.
+type Inputs { files: Map<(Int, Int), cli.File> }
+
+fn identity_of(stat: io.Stat) -> (Int, Int) { (stat.device, stat.inode) }
+
+fn Inputs.of(options: Options) -> Inputs {
+  claim if succeeds {
+    is_listed(result.files, options.pairs)
+      and every file in options.previews { is_listed(result.files, file) }
+  }
+
+  var files = Map<(Int, Int), cli.File>()
+  files.put(identify(options.pairs), options.pairs)
+  for file in options.previews { files.put(identify(file), file) }
+  Inputs { files }
+}
+
+fn identify(input: cli.File) -> (Int, Int) {
+  found = io.stat(input.path()) catch e { fail unreadable(e) }
+  identity_of(found else fail unreadable(io.error(input.path(), :missing)))
+}
+
+// The system has said which file the input is, and that file is listed.
+spec fn is_listed(files: Map<(Int, Int), cli.File>, input: cli.File) -> Bool {
+  any io.stat(asked) returned some(stat) {
+    asked == input.path() and files.has((stat.device, stat.inode))
+  }
+}
+
+// The system has said that the path leads to none of the listed files.
+spec fn is_no_input(inputs: Inputs, path: Path) -> Bool {
+  any io.stat(asked) returned found {
+    asked == path and not (found is some(stat) and inputs.files.has((stat.device, stat.inode)))
+  }
+}
+
+// Fails if any file that this run may write is one of its inputs.
+fn check_outputs(inputs: Inputs, folder: Path, photo_count: Size) {
+  claim if succeeds {
+    is_no_input(inputs, path_in(folder, table_name))
+      and is_no_input(inputs, path_in(folder, suspects_name))
+      and is_no_input(inputs, path_in(folder, swatches_name))
+      and every index in 0..photo_count {
+        is_no_input(inputs, path_in(folder, preview_name(index)))
+      }
+  }
+
+  check_output(inputs, path_in(folder, table_name))
+  check_output(inputs, path_in(folder, suspects_name))
+  check_output(inputs, path_in(folder, swatches_name))
+  for index in 0..photo_count { check_output(inputs, path_in(folder, preview_name(index))) }
+}
+
+fn check_output(inputs: Inputs, output: Path) {
+  claim if succeeds { is_no_input(inputs, output) }
+
+  found = io.stat(output) catch e { fail unwritable(e) }
+  if found is some(stat) and inputs.files.get(identity_of(stat)) is some(input) {
+    fail Failure.bad_input("{input.text()} is an input, and would be overwritten")
+  }
+}
