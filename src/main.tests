@@ -345,6 +345,32 @@ test "no output takes the place of a photo, whichever photo it is" with scenario
   })
 }
 
+test "an input that's moved into the folder while the run waits its turn isn't overwritten"
+    with scenarios {
+  with_pairs(agreeing, () => {
+    input = each("pairs.csv", "a.ppm")
+    name = each("match.cube", "suspects.csv", "swatches.png", "preview-1.png")
+    write_file("a.ppm", "P6 1 1 255\nddd")
+    contents = read_file(input)
+    io.make_folders("out")
+    (_, result) = tasks.all(
+      () => {
+        _lock = io.lock("out/")
+        _ = tasks.sleep(10s)
+        io.rename("./{input}", "out/{name}")
+      },
+      () => {
+        _ = tasks.sleep(5s)
+        run_command("pairs.csv out --preview a.ppm")
+      },
+    )
+
+    expect read_file("out/{name}") == contents
+    expect result.exit_code == 2
+    expect result.stderr == "colormatch: {input} is an input, and would be overwritten\n"
+  })
+}
+
 fn save_in_pieces() {
   save_while_syncing(io.Folder.open_to_edit("out"), "a.png", 2, write => {
     for piece in ["ab", "cd", "e"] { write(piece) }
