@@ -71,7 +71,12 @@ fn read_pairs(file: cli.File, full_scale: FullScale) -> List<Pair> {
   }
 }
 
-fn save(folder: Path, name: Str, contents: [u8]) { io.save(path_in(folder, name), contents) }
+fn save(folder: Path, name: Str, contents: [u8]) {
+  // An earlier check won't do, since an input may have been moved here since.
+  claim before io.save(path, _, _) { check_output(output: path) returned _ }
+
+  io.save(path_in(folder, name), contents)
+}
 
 // Saves everything but the table, and returns the number of suspects. The previews spend much of
 // their time waiting for the disk, so the suspects are found meanwhile.

@@ -92,6 +92,10 @@ fn save_preview(folder: Path, index: Size, original: Photo, edges: Edges) {
     name == preview_name(index) and io.Folder.open_to_edit(folder) returned into
   }
 
+  claim before file_changes.PendingFile.commit(_) {
+    check_output(output: path_in(folder, preview_name(index))) returned _
+  }
+
   save_while_syncing(io.Folder.open_to_edit(folder), preview_name(index), 8 << 20, write => {
     with_reader(
       original,
