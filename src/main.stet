@@ -71,17 +71,22 @@ fn read_pairs(file: cli.File, full_scale: FullScale) -> List<Pair> {
   }
 }
 
-fn save(folder: Path, name: Str, contents: [u8]) {
+// The folder to write to, and the files that mustn't be replaced there.
+type Destination { folder: Path, inputs: Inputs }
+
+fn save(out: Destination, name: Str, contents: [u8]) {
   // An earlier check won't do, since an input may have been moved here since.
   claim before io.save(path, _, _) { check_output(output: path) returned _ }
 
-  io.save(path_in(folder, name), contents)
+  output = path_in(out.folder, name)
+  check_output(out.inputs, output)
+  io.save(output, contents)
 }
 
 // Saves everything but the table, and returns the number of suspects. The previews spend much of
 // their time waiting for the disk, so the suspects are found meanwhile.
 fn save_reports(
-  folder: Path,
+  out: Destination,
   samples: [Pair],
   outcome: Outcome,
   photos: [Photo],
@@ -89,21 +94,23 @@ fn save_reports(
 ) -> Size {
   claim before save(_, name, _) { name != table_name }
   claim before io.save(path, _, _) {
-    path == path_in(folder, suspects_name) or path == path_in(folder, swatches_name)
+    path == path_in(out.folder, suspects_name) or path == path_in(out.folder, swatches_name)
   }
 
   claim before save_preview(into, index, _, edges) {
-    into == folder and index < photos.size and outcome.verdict == :accepted(edges.table)
+    into.folder == out.folder and index < photos.size and outcome.verdict == :accepted(edges.table)
   }
 
+  claim before check_output(inputs, _) { inputs == out.inputs }
+
   // The list is written even for a rejected correction, since a bad pair is often the cause.
-  :accepted(lookup) = outcome.verdict else return save_suspects(folder, outcome, full_scale)
+  :accepted(lookup) = outcome.verdict else return save_suspects(out, outcome, full_scale)
   (_, suspect_count) = tasks.all(
-    () => save_previews(folder, photos, lookup),
+    () => save_previews(out, photos, lookup),
     () => {
       _ = tasks.sleep(0s)  // This task starts first, so it lets the other start its threads.
-      count = save_suspects(folder, outcome, full_scale)
-      save(folder, swatches_name, png.encode(swatches.draw(samples, lookup)))
+      count = save_suspects(out, outcome, full_scale)
+      save(out, swatches_name, png.encode(swatches.draw(samples, lookup)))
       count
     },
   )
@@ -111,20 +118,21 @@ fn save_reports(
   suspect_count
 }
 
-fn save_suspects(folder: Path, outcome: Outcome, full_scale: FullScale) -> Size {
+fn save_suspects(out: Destination, outcome: Outcome, full_scale: FullScale) -> Size {
   doubted = suspects.find(outcome)
-  save(folder, suspects_name, suspects.csv_text(doubted, full_scale))
+  save(out, suspects_name, suspects.csv_text(doubted, full_scale))
   doubted.size
 }
 
-fn save_table(folder: Path, lookup: Table) {
+fn save_table(out: Destination, lookup: Table) {
   claim before io.save(path, contents, _) {
-    path == path_in(folder, table_name) and contents == lookup.cube_text().bytes
+    path == path_in(out.folder, table_name) and contents == lookup.cube_text().bytes
   }
 
   claim if succeeds { io.save returned _ }
+  claim if fails Failure(_) { io.save never called }
 
-  save(folder, table_name, lookup.cube_text())
+  save(out, table_name, lookup.cube_text())
 }
 
 fn run(options: Options) -> Verdict {
@@ -133,11 +141,13 @@ fn run(options: Options) -> Verdict {
     any Inputs.of(given) returned inputs { given == options and is_no_input(inputs, path) }
   }
 
-  claim before save_preview(folder, index, _, _) {
+  claim before save_preview(out, index, _, _) {
     any Inputs.of(given) returned inputs {
-      given == options and is_no_input(inputs, path_in(folder, preview_name(index)))
+      given == options and is_no_input(inputs, path_in(out.folder, preview_name(index)))
     }
   }
+
+  claim before check_output(inputs, _) { Inputs.of(options) returned inputs }
 
   // A preview is corrected by the table that was accepted.
   claim before save_preview(_, _, _, edges) {
@@ -154,7 +164,8 @@ fn run(options: Options) -> Verdict {
   claim if succeeds and result is :accepted(_) {
     save_table returned _
   } else {
-    save_table never returned _ and (save_table never called or fails :write_failed(_))
+    save_table never returned _
+      and (save_table never called or save_table failed Failure(_) or fails :write_failed(_))
   }
 
   folder = options.out.path()
@@ -169,14 +180,15 @@ fn run(options: Options) -> Verdict {
   }
 
   {
-    // Runs take turns, so that the previews in a folder belong to its table.
+    // Runs take turns, so that two of them don't mix their files.
     io.make_folders(folder)
     _lock = io.lock("{folder}/")
-    suspect_count = save_reports(folder, samples, outcome, photos, full_scale)
+    out = Destination { folder, inputs }
+    suspect_count = save_reports(out, samples, outcome, photos, full_scale)
     io.write_stdout(report.summary(outcome) + report.suspects_line(suspect_count, suspects_name))
 
     // This is last, so that a run that fails keeps the old table.
-    if outcome.verdict is :accepted(lookup) { save_table(folder, lookup) }
+    if outcome.verdict is :accepted(lookup) { save_table(out, lookup) }
   } catch io.Error(e) {
     fail unwritable(e)
   }

@@ -64,7 +64,7 @@ fn with_reader<E>(original: Photo, use: fn(fn(Int, edit [u8]) fails Failure) fai
   }
 }
 
-fn save_previews(folder: Path, photos: [Photo], lookup: Table) {
+fn save_previews(out: Destination, photos: [Photo], lookup: Table) {
   if photos.is_empty() { return }
   edges = lookup.edges()
 
@@ -74,12 +74,12 @@ fn save_previews(folder: Path, photos: [Photo], lookup: Table) {
   cores.each(1 + threads, thread => {
     if thread == 0 { return }
     for index in thread - 1..photos.size by threads {
-      save_preview(folder, index, photos[index], edges)
+      save_preview(out, index, photos[index], edges)
     }
   })
 }
 
-fn save_preview(folder: Path, index: Size, original: Photo, edges: Edges) {
+fn save_preview(out: Destination, index: Size, original: Photo, edges: Edges) {
   claim never uses files except [
     files.read,
     io.Folder.open_to_edit,
@@ -89,20 +89,23 @@ fn save_preview(folder: Path, index: Size, original: Photo, edges: Edges) {
     Disk.sync_yielding,
   ]
   claim before file_changes.with_uncommitted_file_in(into, name, _, _) {
-    name == preview_name(index) and io.Folder.open_to_edit(folder) returned into
+    name == preview_name(index) and io.Folder.open_to_edit(out.folder) returned into
   }
 
   claim before file_changes.PendingFile.commit(_) {
-    check_output(output: path_in(folder, preview_name(index))) returned _
+    check_output(output: path_in(out.folder, preview_name(index))) returned _
   }
 
-  save_while_syncing(io.Folder.open_to_edit(folder), preview_name(index), 8 << 20, write => {
+  save_while_syncing(io.Folder.open_to_edit(out.folder), preview_name(index), 8 << 20, write => {
     with_reader(
       original,
       read => photo.write_preview(original.header, edges, read, write),
     ) catch photo.Problem(problem) {
       fail bad_photo(original.file, problem)
     }
+
+    // A preview takes a while, so this comes just before it takes its name.
+    check_output(out.inputs, path_in(out.folder, preview_name(index)))
   })
 }
 
