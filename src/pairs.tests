@@ -53,3 +53,9 @@ test "a damaged file is read or refused, without a panic" (position: u8, new_byt
   if new_byte is some(byte) { bytes[at] = byte } else { bytes.truncate(at) }
   expect refusal(bytes.utf8_lossy()) != ""
 }
+
+test "two stray quotes don't turn the rows between them into a name" {
+  text = "name,{header},skin\n"
+    + "dress,9,9,9,8,8,8,\n\"veil,7,7,7,6,6,6,\ncheek,5,4,3,6,4,2,yes\nsash 2\",1,1,1,2,2,2,\n"
+  expect refusal(text) == "line 3: the name runs on through other rows, so check its quotes"
+}
