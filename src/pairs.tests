@@ -59,3 +59,30 @@ test "two stray quotes don't turn the rows between them into a name" {
     + "dress,9,9,9,8,8,8,\n\"veil,7,7,7,6,6,6,\ncheek,5,4,3,6,4,2,yes\nsash 2\",1,1,1,2,2,2,\n"
   expect refusal(text) == "line 3: the name runs on through other rows, so check its quotes"
 }
+
+// A name that's typed by hand, and isn't escaped.
+table Typed   | text: Str {
+  plain       | "veil"
+  quoted      | "\"cheek, left\""
+  two_lines   | "\"cheek,\nleft\""
+  opens_quote | "\"veil"
+  ends_quote  | "sash 2\""
+  ditto       | "\""
+}
+
+test "every row becomes a pair, or the file is refused" (names: List<Typed>, is_name_last: Bool) {
+  separator = each(",", ";", "\t", "|")
+  rows = [("name", header)] + names.map(name => (name.text, "1,2,3,4,5,6"))
+  var text = ""
+  for (name, values) in rows {
+    cells = values.replace(",", separator)
+    text.add(if is_name_last { "{cells}{separator}{name}\n" } else { "{name}{separator}{cells}\n" })
+  }
+
+  read = parse(text, 255) catch _ {
+    expect names.is_empty() or names.any(name => name is :opens_quote | :ends_quote | :ditto)
+    return
+  }
+
+  expect read.size == names.size
+}
