@@ -21,6 +21,7 @@
 - Color differences are CIE 1976 delta E, with values read as sRGB. The table works in whatever encoding the samples have.
 - A mark is `yes`, `y`, `x`, `true` or `1`, and its absence is `no`, `n`, `false`, `0` or an empty cell, in any case.
 - Cells may be separated by commas, semicolons, tabs or bars. An unknown column is refused, so that a misspelled `skin` can't turn off the check.
+- A quoted name may span lines, but not if it also holds a whole row's separators. That's taken for two stray quotes, which would hide the pairs between them.
 - Unless every pair agrees, there have to be two different source colors. Pairs with the same source color are held out together.
 - With a dozen pairs or fewer, each fold's choice of smoothing is rough, so a correction that's hardly larger than the samples' noise is often rejected.
 - A correction is also rejected if the final table worsens the skin samples that it was fitted to, or if its smoothing worsens the held-out ones. The printed figures may then show a gain, and the message says which check failed.

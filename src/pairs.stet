@@ -23,6 +23,7 @@ pub type Problem =
   | unknown_column(Text)
   | bad_value(line: Size, column: Text, full_scale: FullScale)
   | bad_mark(line: Size, column: Text)
+  | runaway_name(line: Size)
   | no_pairs
 
 pub fn Problem.message(self) -> Text {
@@ -33,6 +34,7 @@ pub fn Problem.message(self) -> Text {
     :bad_value(line, column, full_scale) =>
       "line {line}: {column} must be a whole number from 0 to {full_scale}"
     :bad_mark(line, column) => "line {line}: {column} must be yes, no or empty"
+    :runaway_name(line) => "line {line}: the name runs on through other rows, so check its quotes"
     :no_pairs => "there are no pairs"
   }
 }
@@ -47,7 +49,8 @@ pub fn parse(text: Str, full_scale: FullScale) -> List<Pair> {
 }
 
 fn read_rows(text: Str, full_scale: FullScale) -> List<Pair> {
-  var reader = csv.named_reader(text, csv.guess_separator(text))
+  separator = csv.guess_separator(text)
+  var reader = csv.named_reader(text, separator)
   reader.rename_columns(name => name.trim().lower_ascii())
   check_header(reader.names)
 
@@ -58,7 +61,7 @@ fn read_rows(text: Str, full_scale: FullScale) -> List<Pair> {
       to: read_color(reader, required_columns[3..], full_scale),
       is_skin: read_mark(reader, "skin"),
       is_important: read_mark(reader, "important"),
-      name: (reader.get("name") else "").trim(),
+      name: read_name(reader, separator),
       line: reader.line,
     })
   }
@@ -94,6 +97,17 @@ fn read_level(reader: csv.Reader, column: Str, full_scale: FullScale) -> Level {
   }
 
   fail Problem.bad_value(reader.line, column, full_scale)
+}
+
+// A stray quote in each of two names makes one cell of all that's between them, which then has a
+// line break and at least a row's worth of separators.
+fn read_name(reader: csv.Reader, separator: csv.Separator) -> Str {
+  name = reader.get("name") else return ""
+  if name.has('\n') and name.bytes.count(byte => byte == separator) >= reader.names.size - 1 {
+    fail Problem.runaway_name(reader.line)
+  }
+
+  name.trim()
 }
 
 fn read_mark(reader: csv.Reader, column: Str) -> Bool {
