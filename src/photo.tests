@@ -38,6 +38,11 @@ test "comments are skipped, and pixels may look like spaces" {
   expect file[parse(file).size..] == "\n #".bytes
 }
 
+test "a comment may end with a carriage return" {
+  file = ppm("P6\r# by hand\r1 1\r255\r", "abc")
+  expect file[parse(file).size..] == "abc".bytes
+}
+
 test "a bad photo is refused" {
   expect parse(ppm("P3 1 1 255\n", "0 0 0")) fails :not_ppm
   header =
