@@ -43,6 +43,33 @@ test "a comment may end with a carriage return" {
   expect file[parse(file).size..] == "abc".bytes
 }
 
+// What the format allows between the parts of a header.
+table Gap    | text: Str {
+  space      | " "
+  tab        | "\t"
+  lf         | "\n"
+  cr         | "\r"
+  comment_lf | "# 7 8\n"
+  comment_cr | "#9\r"
+}
+
+test "a header means the same however it's spaced" (
+  gaps: [(Gap, List<Gap>); 3],
+  width: Extent,
+  height: Extent,
+  full_scale: FullScale,
+  raster: List<u8>,
+) {
+  var text = "P6"
+  for at, number in [Int(width), height, full_scale] {
+    for gap in [gaps[at].0] + gaps[at].1 { text.add(gap.text) }
+    text.add_int(number)
+  }
+
+  text.add(each(" ", "\t", "\n", "\r"))
+  expect parse_header(ppm(text, raster)) == Header { width, height, full_scale, size: text.size }
+}
+
 test "a bad photo is refused" {
   expect parse(ppm("P3 1 1 255\n", "0 0 0")) fails :not_ppm
   header =
