@@ -37,11 +37,12 @@ pub fn parse_header(head: [u8]) -> Header {
 }
 
 const digits = ascii_set("0123456789")
+const line_ends = ascii_set("\n\r")
 
 // Skips spaces and comments, and reads the number after them.
 fn header_number(file: [u8], edit at: Int) -> Int {
   while file.get(at) is some(byte) and (byte.is_space() or byte == '#') {
-    at += if byte == '#' { file[at..].find_or_end('\n') } else { 1 }
+    at += if byte == '#' { file[at..].find_in(line_ends) else file.size - at } else { 1 }
   }
 
   start = at
