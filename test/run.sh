@@ -50,6 +50,12 @@ wait
 expect_text err 'changing.ppm'
 [ ! -e changed/match.cube ] && [ ! -e changed/preview-1.png ] || exit 1
 
+# A video that's given by mistake is refused without being read. This one takes no space.
+dd if=/dev/null of=clip.mov bs=1048576 seek=8192 2> /dev/null
+expect_exit 2 sh -c 'ulimit -t 1; exec "$PROGRAM" same.csv video --preview clip.mov'
+expect_text err "isn't a binary PPM"
+rm clip.mov
+
 # No other output reaches the last table through a link.
 for name in suspects.csv swatches.png preview-1.png; do
   mkdir "with-$name"
