@@ -23,6 +23,9 @@ fn Source.size(self) -> Int {
 const head_size = 4096
 
 fn check_photo(file: cli.File) -> Photo {
+  // A file that's been seen not to be a photo isn't read whole, since it could be any size.
+  claim before io.read(_, _) { photo.parse_header never failed :not_ppm }
+
   {
     found = (find_on_disk(file) else hold(file)) catch io.Error(e) { fail unreadable(e) }
     with_reader(found, read => photo.check(found.header, found.source.size(), read))
