@@ -36,12 +36,12 @@ fn check_photo(file: cli.File) -> Photo {
 }
 
 // Returns none unless it's a regular file that begins with a whole header, and goes on past its
-// head.
+// head. Fails if the head shows that it's no PPM.
 fn find_on_disk(file: cli.File) -> Photo? {
   stat = try io.stat(file.path())
   if stat.kind is not :file or stat.size <= head_size { return none }
   head = try io.open(file.path()).read_exact(0, head_size)
-  header = photo.parse_header(head) catch photo.Problem(_) { return none }
+  header = photo.parse_header(head) catch :bad_header { return none }
   Photo { file, header, source: :on_disk(stat) }
 }
 
