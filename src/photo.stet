@@ -79,6 +79,8 @@ pub fn write_preview<E>(
   read: fn(Int, edit [u8]) fails E,
   write: fn([u8]) fails E,
 ) {
+  claim before correct(_, _, used, _) { used.table == edges.table }
+
   var encoder = png.Encoder(header.width, header.height), pixels = List<u8>()
   each_band(header, read, band => {
     count = band.size / value_size(header.full_scale)

@@ -95,6 +95,7 @@ fn save_preview(out: Destination, index: Size, original: Photo, edges: Edges) {
     name == preview_name(index) and io.Folder.open_to_edit(out.folder) returned into
   }
 
+  claim before photo.correct(_, _, used, _) { used.table == edges.table }
   claim before file_changes.PendingFile.commit(_) {
     check_output(output: path_in(out.folder, preview_name(index))) returned _
   }
