@@ -48,7 +48,7 @@ Photos are read, corrected and written a band at a time, each on its own thread.
 | 8,000 pairs | 0.5 to 0.8 s | 39 MB |
 | 3,000 pairs and six 24-megapixel photos | 0.2 to 0.3 s | 34 MB |
 
-`slow/wedding.py FOLDER` makes up the last of those. It was timed with the photos in the system's cache, and a disk that writes 3 GB a second. The previews come to 432 MB, so a slower disk sets the pace.
+`slow/wedding.py FOLDER` makes up the last of those. It was timed with the photos in the system's cache, and a disk that writes 3 GB a second. The previews come to 432 MB, so a slower disk sets the pace. A system that has to be factored after all costs much more: with 8,000 pairs that all have both marks, that has taken up to 12 s and 1 GB.
 
 ## What's proved
 These hold for every input, on runs that don't panic.
@@ -83,6 +83,7 @@ These hold for every input, on runs that don't panic.
 ## What's only tested
 - That drafts never rule out the best smoothing. Their margin of error is measured, and isn't derived. The gate compares drafts with direct fits on 62 made-up shoots of 450 to 600 pairs, and `slow/drafts.stet` has done so on 1,680 of up to 3,000. Every choice was right, and no draft used more than three quarters of its margin. A wrong choice would break none of the rules above.
 - The fit itself: the solver and the vector code against a plain version, and their accuracy on made-up cameras. No real camera's samples have been tried.
+- That the work on files grows no faster than the number of photos, up to a shoot of 5,000.
 - Reading the pairs and the photos, and the layout of the `.cube` file. No photo editor has been tried on it.
 - Finding suspects, and drawing the swatches.
 - Whole runs under a kill, a power loss or a failing disk, with a photo that changes at any step, and beside a second run.
