@@ -186,7 +186,8 @@ fn keep_rounded_gray_rising(edit entries: [[Millionths; 3]]) {
     for channel in 0..3 {
       var sum = 3 * Int(entries[dark][channel])
       for nodes in inner_corners(dark) {
-        values = arrays.map(nodes, node => Int(entries[node][channel]))
+        var values = [0; 3]
+        for k, node in nodes { values[k] = entries[node][channel] }
         sum = values.sum().clamp(sum, 3 * entries[dark + gray_stride][channel])
         for k, value in with_sum(values, sum, million) {
           entries[nodes[k]][channel] = Millionths(value)

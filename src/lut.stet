@@ -1,7 +1,6 @@
 // The 3D lookup table: a corrected color for each node of a grid over the color cube.
 part gray, trilinear, pixels, pixel_proofs
 
-import arrays
 import ./color { Color, Level, white }
 
 pub const cells = 32  // along each edge of the cube
@@ -179,7 +178,11 @@ inline fn millionths_of(level: Level) -> Millionths {
 
 // Returns the table as a .cube file.
 pub fn Table.cube_text(self) -> Text {
-  var written = @entries.map(entry => arrays.map(entry, level => millionths_of(level)))
+  var written: List<[Millionths; 3]> = @entries.map(([red, green, blue]) => [
+    millionths_of(red),
+    millionths_of(green),
+    millionths_of(blue),
+  ])
   keep_rounded_gray_rising(edit written)
 
   var text = copy "TITLE \"Two camera color match\"\nLUT_3D_SIZE {side}\n".bytes
