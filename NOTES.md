@@ -36,5 +36,5 @@
 - 16-bit values are rounded to the table's 65,281 levels, so about one in 256 is taken for its neighbor, and is shown as that in `suspects.csv`.
 - Previews are full size, 8-bit and uncompressed. Files from an earlier run stay until a run replaces them, so a rejected run leaves the last table and its previews.
 - A photo is checked before anything is written, and read again for its preview. If it changes in between, the run ends with code 2 and keeps the last table. A photo from a pipe is held in memory.
-- An input is known by the file that it was when the run began. If it's moved to an output's name during the run, the run stops there with code 2, and keeps it.
+- An input is known by the file that it was when the run began. If it's moved to an output's name on the same disk during the run, the run stops there with code 2, and keeps it.
 - Runs that share a folder take turns to write. Each file is replaced whole. The table is written last, after the summary is printed, and the others in no fixed order. So a run that can't print ends with code 3 and keeps the last table.

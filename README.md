@@ -69,7 +69,7 @@ These hold for every input, on runs that don't panic.
 
 **Files**
 - The only table that's saved is one that was accepted, and the exit code is 0 just when it was saved (or for `--help`). A run that's rejected or fails doesn't save to `match.cube`, unless it's that save itself that failed. In that case the code is 3, and the table may be the old one or the new.
-- No file is written, on any thread, until the system has said that it isn't the pairs' file or any of the photos. Each save asks again, so an input that's moved into OUT during the run is kept too, unless it arrives in the moment between that question and the end of that save.
+- No file is written, on any thread, until the system has said that it isn't the pairs' file or any of the photos. Each save asks again, so an input that's moved into OUT during the run is kept too, unless it arrives in the moment between that question and the end of that save. A move from another disk makes a new file, which isn't recognized.
 - These are about the calls that the program makes. That names lead to the right files, that a link in OUT isn't followed, and that a save is all or nothing, are only tested.
 
 **The solver**
