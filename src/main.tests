@@ -136,6 +136,179 @@ test "a smoothing that worsens held-out skin is rejected, whatever the folds cho
   })
 }
 
+const full_header = "name,from_r,from_g,from_b,to_r,to_g,to_b,skin,important\n"
+const worse_as_a_whole = "colormatch: rejected: the correction worsens the held-out samples as a whole, so no table was written\n"
+
+// The first two pairs have each other's answers.
+const swapped = full_header + """
+  p0,70,0,77,86,179,83,,
+  p1,85,169,96,63,0,68,,yes
+  p2,69,65,66,64,58,56,,
+  p3,233,186,132,241,190,127,yes,
+  p4,153,110,87,158,105,75,yes,
+  p5,179,132,99,186,131,91,yes,
+  p6,77,103,95,76,100,88,,
+  p7,215,172,128,225,176,120,yes,
+  p8,255,187,237,255,194,236,,
+  p9,76,98,56,68,93,45,,
+  p10,194,153,108,203,152,100,yes,yes
+  p11,206,214,201,219,222,202,,
+
+  """
+
+test "a table that helps skin and wrecks the rest is rejected" with scenarios {
+  with_pairs(swapped, () => {
+    write_file("out/match.cube", "last week's")
+    write_file("out/preview-1.png", "old")
+    expect run_command("pairs.csv out") == CommandResult {
+      exit_code: 1,
+      stderr: worse_as_a_whole,
+      stdout: """
+        12 pairs, 5 of skin. Smoothing 0.1.
+        Mean color difference (delta E) of held-out pairs, before and after:
+          all   23.56 -> 32.31
+          skin   6.30 -> 3.69
+        No suspect pairs.
+
+        """,
+    }
+
+    expect io.list_names("out") == ["match.cube", "preview-1.png", "suspects.csv"]
+    expect read_file("out/match.cube") == "last week's"
+    expect read_file("out/preview-1.png") == "old"
+  })
+}
+
+const just_over = full_header + """
+  p0,181,133,117,194,140,100,yes,
+  p1,244,180,82,227,248,155,,
+  p2,218,236,169,254,195,1,,
+  p3,145,107,94,156,108,80,yes,
+  p4,160,193,175,169,206,173,,
+  p5,44,69,84,37,64,76,,yes
+  p6,91,90,94,90,88,85,,
+  p7,216,161,136,228,173,121,yes,
+  p8,174,189,190,186,203,191,,
+  p9,196,197,196,205,211,197,,
+  p10,10,10,14,7,8,9,,
+  p11,1,14,61,1,13,53,,
+
+  """
+
+test "a rise of just over 1 is rejected" with scenarios {
+  with_pairs(just_over, () => {
+    expect run_command("pairs.csv out") == CommandResult {
+      exit_code: 1,
+      stderr: worse_as_a_whole,
+      stdout: """
+        12 pairs, 3 of skin. Smoothing 10.
+        Mean color difference (delta E) of held-out pairs, before and after:
+          all   15.02 -> 16.07
+          skin  12.90 -> 8.48
+        2 suspect pairs: see suspects.csv.
+
+        """,
+    }
+  })
+}
+
+const just_under = full_header + """
+  p0,119,96,68,79,11,82,,
+  p1,74,1,74,114,100,74,,
+  p2,162,151,71,152,152,69,,
+  p3,151,158,156,148,156,149,,
+  p4,224,236,154,214,236,149,,
+  p5,154,106,97,146,111,101,yes,yes
+  p6,199,226,211,190,225,204,,
+  p7,180,186,181,172,183,177,,
+  p8,200,205,205,191,204,198,,
+  p9,126,133,99,123,135,98,,
+  p10,31,24,32,35,28,40,,
+  p11,148,216,241,145,212,237,,
+
+  """
+
+test "a rise of less than 1 is accepted" with scenarios {
+  with_pairs(just_under, () => {
+    expect run_command("pairs.csv out") == CommandResult {
+      stdout: """
+        12 pairs, 1 of skin. Smoothing 100.
+        Mean color difference (delta E) of held-out pairs, before and after:
+          all   13.54 -> 14.38
+          skin   5.97 -> 5.41
+        2 suspect pairs: see suspects.csv.
+
+        """,
+    }
+  })
+}
+
+const skinless = full_header + """
+  p0,248,214,248,255,210,252,,
+  p1,177,179,211,180,176,212,,
+  p2,174,162,159,178,158,161,,
+  p3,137,134,140,141,130,143,,
+  p4,125,184,157,123,176,157,,
+  p5,90,89,105,89,82,105,,
+  p6,107,65,70,112,65,72,,
+  p7,57,30,1,61,33,8,,
+  p8,193,154,181,202,153,184,,
+  p9,110,115,116,112,110,115,,
+  p10,131,124,143,136,122,143,,
+  p11,31,0,45,29,5,143,,
+
+  """
+
+test "the pairs as a whole are judged even if none is skin" with scenarios {
+  with_pairs(skinless, () => {
+    expect run_command("pairs.csv out") == CommandResult {
+      exit_code: 1,
+      stderr: worse_as_a_whole,
+      stdout: """
+        12 pairs, 0 of skin. Smoothing 100.
+        Mean color difference (delta E) of held-out pairs, before and after:
+          all    8.26 -> 10.54
+        Warning: no pair is marked as skin, so skin tones weren't checked.
+        1 suspect pair: see suspects.csv.
+
+        """,
+    }
+  })
+}
+
+const all_worse = full_header + """
+  p0,86,177,85,116,0,39,,
+  p1,233,161,133,233,163,133,yes,
+  p2,125,2,50,71,179,59,,yes
+  p3,114,83,73,109,69,60,yes,
+  p4,173,115,113,175,111,108,yes,
+  p5,76,64,48,62,49,35,yes,
+  p6,217,228,174,217,232,174,,
+  p7,73,90,58,58,76,44,,
+  p8,255,194,138,246,195,131,,
+  p9,86,88,88,72,77,76,,
+  p10,88,80,86,73,70,77,,
+  p11,87,89,81,73,78,69,,
+
+  """
+
+test "if skin gets worse too, that's the reason given" with scenarios {
+  with_pairs(all_worse, () => {
+    expect run_command("pairs.csv out") == CommandResult {
+      exit_code: 1,
+      stderr: "colormatch: rejected: the correction worsens the held-out skin samples, so no table was written\n",
+      stdout: """
+        12 pairs, 4 of skin. Smoothing 100.
+        Mean color difference (delta E) of held-out pairs, before and after:
+          all   22.45 -> 27.40
+          skin   4.46 -> 13.18
+        2 suspect pairs: see suspects.csv.
+
+        """,
+    }
+  })
+}
+
 test "bad input is refused, and nothing is written" with scenarios {
   with_pairs(header + "dress,1000,0,0,1,2,3,\n", () => {
     expect run_command("pairs.csv out")
