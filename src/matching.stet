@@ -46,6 +46,19 @@ spec fn raises_skin_error(trials: [Trial]) -> Bool {
   skin_error_after(trials) > skin_error_before(trials)
 }
 
+spec fn total_error_before(trials: [Trial]) -> Int {
+  trials.sum(trial => color.difference(trial.pair.from, trial.pair.to))
+}
+
+spec fn total_error_after(trials: [Trial]) -> Int {
+  trials.sum(trial => color.difference(trial.corrected, trial.pair.to))
+}
+
+// The mean color difference of all the trials rises by more than 1 delta E.
+spec fn raises_mean_error(trials: [Trial]) -> Bool {
+  total_error_after(trials) - total_error_before(trials) > 1000 * trials.size
+}
+
 // The table leaves the skin samples further from their answers, in all, than they began.
 pub spec fn hurts_skin(lookup: Table, samples: [Pair]) -> Bool {
   samples.sum(pair => if pair.is_skin {
@@ -108,6 +121,9 @@ pub fn match_cameras(samples: [Pair]) -> Outcome {
       not raises_skin_error(trials_of(samples, predictions))
     }
   }
+
+  // Nor does it leave the held-out pairs as a whole worse by more than 1 delta E.
+  claim if succeeds and result.verdict is :accepted(_) { not raises_mean_error(result.held_out) }
 
   if samples.all(pair => pair.from == pair.to) {
     held_out = samples.map(pair => Trial { pair, corrected: pair.from })
