@@ -7,7 +7,6 @@
 - **What does "overall" mean for skin?** The plain mean of the color differences, whatever the samples' importance. A tie isn't worse.
 - **Does "build and solve the pairwise system" mean factoring it?** It's taken to mean that every fit behind a table or a verdict solves that system, to within rounding. With many pairs that's done by iteration, and approximate fits rule out the smoothings that clearly lose.
 - **What counts as a fit having "seen" a held-out sample?** Any say that its answer has, even in the choice of smoothing. So each fold's table chooses its own, and the figures that are printed come from those. The final table's smoothing has to pass the check on held-out skin as well, though the samples had a say in it.
-- **Should a correction that worsens the other colors be rejected too?** Only skin decides. So with a bad pair in a small shoot, a table may be written though the summary shows that the held-out pairs as a whole got worse.
 - **Should OUT only hold previews of its own table?** Nothing is ever removed. So a run with fewer photos leaves the last run's later previews, and one that fails partway leaves some new previews beside the old table.
 - **Which picture formats should previews read?** Only binary PPM is read, which raw converters can write. JPEG, PNG and TIFF photos have to be converted first.
 
@@ -15,7 +14,7 @@
 1. If my two cameras already agree on every pair, the table changes nothing at all.
 2. No entry of the table is below black or above white.
 3. A gray ramp never gets darker as it goes up.
-4. I never get a table that makes the held-out skin samples worse overall.
+4. I never get a table that makes the held-out pairs as a whole worse by more than 1 delta E, or the held-out skin worse at all.
 5. A held-out sample is judged by a fit that never saw it. A fit that did may reject a table, but can't get one accepted.
 6. A run that's refused leaves my last table alone, and no run overwrites my input.
 
@@ -27,6 +26,7 @@
 - Unless every pair agrees, there have to be two different source colors. Pairs with the same source color are held out together.
 - With a dozen pairs or fewer, each fold's choice of smoothing is rough, so a correction that's hardly larger than the samples' noise is often rejected.
 - A correction is also rejected if the final table worsens the skin samples that it was fitted to, or if its smoothing worsens the held-out ones. The printed figures may then show a gain, and the message says which check failed.
+- The pairs as a whole are judged by the plain means on the `all` line, before they're rounded, whether or not any skin is marked. If a check on skin fails too, its message is the one that's given.
 - If the cameras already agree on skin and differ elsewhere, almost any correction worsens skin, and is rejected.
 - Smoothing is scored six 8-bit steps away from each held-out pair, so that noisy samples of only a dress and faces don't drain other colors. Colors far from every sample are still a guess.
 - Where the fit's gray ramp would dip, it's leveled out, and nearby tints move with it.

@@ -31,7 +31,9 @@ Values are whole numbers from 0 to 255, or up to 16 bits with `--bits`. `name`, 
 | `swatches.png` | Each pair as three bars (source, corrected, reference), and a gray ramp before and after |
 | `preview-1.png`, … | Each photo, corrected, in the order given |
 
-The exit code is 0 if a table was written, 1 if the correction was rejected for worsening skin, 2 for bad input, and 3 if output couldn't be written. A rejected run writes only `suspects.csv`.
+The exit code is 0 if a table was written, 1 if the correction was rejected, 2 for bad input, and 3 if output couldn't be written. A rejected run writes only `suspects.csv`.
+
+A correction is rejected if it worsens skin at all, or if the figure on the `all` line rises by more than 1. That won't catch every table that a bad pair spoils, so look at the suspects and the swatches too.
 
 ## How it works
 Each pair is the center of a radial basis function that reaches across the whole color cube. Vector code solves the dense system of all the pairs, and evaluates the result across the cube. The smoothing is chosen by five-fold cross-validation, so every pair is held out once. Skin is judged by each fold's finished table, whose smoothing is chosen again without that fold, and again by tables with the smoothing that was chosen. The table that's written is fitted to all the pairs.
@@ -58,9 +60,10 @@ These hold for every input, on runs that don't panic.
 - In every table, no channel gets darker along a gray ramp, under tetrahedral or trilinear interpolation.
 - These are about the table's whole numbers. Writing them as decimals moves each by a few millionths at most. That's only tested, and so is that the file's gray ramp still never gets darker.
 
-**Skin**
+**Accepting and rejecting**
 - Every pair is held out, and changing its answer doesn't change the prediction that it's judged by. Nor does changing the answers of pairs with the same source color. That covers the choice of smoothing, the drafts and rounding. It leaves out a shoot where every pair agrees, which has no fit, and the second check below, with the final table's smoothing, which every answer helps to choose. A pair's source color and its mark of skin do help to decide the folds.
-- A correction is rejected if it raises the total color difference of the held-out skin samples, either with each fold's own smoothing or with the final table's, or if the final table raises that of the skin samples that it was fitted to. Otherwise it's accepted, unless there's only one source color.
+- A correction is rejected if it raises the total color difference of the held-out skin samples, either with each fold's own smoothing or with the final table's, or if the final table raises that of the skin samples that it was fitted to.
+- It's also rejected if it raises the mean color difference of all the held-out pairs by more than 1, with each fold's own smoothing. Otherwise it's accepted, unless there's only one source color. That the summary prints those same means is only tested.
 - The formula for color difference is only tested, and so is the fit: that a prediction or a table is any good, and that a fold's table is the one that its training pairs should give.
 
 **Previews**

@@ -224,5 +224,6 @@ fn main() -> u8 {
     :worsens_held_out_skin => report_rejection("the held-out skin samples")
     :worsens_fitted_skin => report_rejection("the skin samples that it was fitted to")
     :smoothing_worsens_skin => report_rejection("the held-out skin samples at the chosen smoothing")
+    :worsens_whole => report_rejection("the held-out samples as a whole")
   }
 }

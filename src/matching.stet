@@ -16,6 +16,7 @@ pub type Verdict =
   | worsens_held_out_skin
   | worsens_fitted_skin
   | smoothing_worsens_skin
+  | worsens_whole
 
 pub data Outcome {
   smoothing: Smoothing?,  // This is none if the cameras already agree.
@@ -93,8 +94,9 @@ pub fn match_cameras(samples: [Pair]) -> Outcome {
     }
   }
 
-  // A correction that passes that check is rejected if it hurts the skin that it was fitted to, or
-  // if its smoothing hurts held-out skin. Otherwise it's accepted.
+  // A correction that passes that check is rejected if it hurts the skin that it was fitted to, if
+  // its smoothing hurts held-out skin, or if it worsens the held-out pairs as a whole. Otherwise
+  // it's accepted.
   claim if succeeds
       and result.smoothing is some(smoothing)
       and not raises_skin_error(result.held_out) {
@@ -106,6 +108,8 @@ pub fn match_cameras(samples: [Pair]) -> Outcome {
           :worsens_fitted_skin
         } else if raises_skin_error(trials_of(samples, predictions)) {
           :smoothing_worsens_skin
+        } else if raises_mean_error(result.held_out) {
+          :worsens_whole
         } else {
           :accepted(fitted)
         }
@@ -174,6 +178,8 @@ fn judge(held_out: [Trial], as_smoothed: [Trial], take lookup: Table) -> Verdict
       :worsens_fitted_skin
     } else if raises_skin_error(as_smoothed) {
       :smoothing_worsens_skin
+    } else if raises_mean_error(held_out) {
+      :worsens_whole
     } else {
       :accepted(old lookup)
     }
@@ -182,6 +188,7 @@ fn judge(held_out: [Trial], as_smoothed: [Trial], take lookup: Table) -> Verdict
   fitted = held_out.map(trial => Trial { ..trial, corrected: lookup.look_up(trial.pair.from) })
   if worsens_skin(fitted) { return :worsens_fitted_skin }
   if worsens_skin(as_smoothed) { return :smoothing_worsens_skin }
+  if worsens_whole(held_out) { return :worsens_whole }
   :accepted(lookup)
 }
 
@@ -199,4 +206,14 @@ fn worsens_skin(trials: [Trial]) -> Bool {
   }
 
   after > before
+}
+
+// Small clean shoots show this much of a rise in the mean by chance.
+const chance_rise: color.Difference = 1000
+
+fn worsens_whole(trials: [Trial]) -> Bool {
+  claim result == raises_mean_error(trials)
+
+  rise = trials.sum(trial => trial.error_after()) - trials.sum(trial => trial.error_before())
+  rise > chance_rise * trials.size
 }

@@ -23,6 +23,35 @@ test "a finished table that hurts skin is refused, even if its folds' tables hel
   expect judge([trial(0, true)], [trial(0, true)], brighter) is :worsens_fitted_skin
 }
 
+// A pair that agreed on black, and is now this color.
+fn spoiled_black(corrected: Color) -> Trial {
+  Trial { pair: Pair { from: [0; 3], to: [0; 3] }, corrected }
+}
+
+test "a mean rise of exactly 1 is allowed, and the least bit more isn't" {
+  var trials = List.filled(100, spoiled_black([0; 3]))
+  trials[0] = spoiled_black(rgb(255, 255, 255))
+  expect trials[0].error_after() == 100_000
+  expect not worsens_whole(trials)
+
+  trials[1] = spoiled_black([1; 3])
+  expect trials[1].error_after() == 1
+  expect worsens_whole(trials)
+}
+
+test "every pair counts once in the whole, whatever its marks" {
+  expect worsens_whole([trial(25, false), trial(5, true, is_important: true)])
+  expect not worsens_whole([trial(20, true, is_important: true), trial(0, false)])
+}
+
+test "each check on skin comes before the one on the whole" {
+  brighter = Table.of(Table.identity().entries.map(entry => color.shifted(entry, [0.1; 3])))
+  wrecked = [trial(0, true), trial(90, false)]
+  expect judge(wrecked, wrecked, brighter) is :worsens_fitted_skin
+  expect judge(wrecked, [trial(11, true)], Table.identity()) is :smoothing_worsens_skin
+  expect judge(wrecked, wrecked, Table.identity()) is :worsens_whole
+}
+
 test "an ordinary shoot is accepted, and its skin gets much closer" {
   outcome = match_cameras(cameras.shoot(40, 0.5))
   :accepted(lookup) = outcome.verdict else panic("it was rejected")
