@@ -382,6 +382,58 @@ test "more photos than threads each get their own preview" with scenarios {
   })
 }
 
+const slightly_off = full_header + """
+  p0,254,255,174,254,249,173,,
+  p1,77,63,46,79,62,48,yes,
+  p2,41,26,47,41,27,48,,
+  p3,28,12,19,29,12,21,,
+  p4,148,161,160,145,159,163,,
+  p5,120,83,72,123,79,74,yes,
+  p6,141,110,98,145,105,102,,
+  p7,111,145,93,108,144,94,,
+  p8,184,182,179,179,179,188,,
+  p9,234,251,237,229,249,244,,
+  p10,119,95,74,119,92,75,yes,
+  p11,105,122,195,97,127,207,,
+
+  """
+
+test "previews that this run didn't make are counted, and kept" with scenarios {
+  with_pairs(slightly_off, () => {
+    write_file("a.ppm", "P6 1 1 255\nabc")
+    kept = ["2.png", "10.png", "0.png", "03.png", "4.jpg", "best.png"]
+    for ending in kept[..] + ["1.png"] { write_file("out/preview-{ending}", "old") }
+    expect run_command("pairs.csv out --preview a.ppm") == CommandResult {
+      stdout: """
+        12 pairs, 3 of skin. Smoothing 0.1.
+        Mean color difference (delta E) of held-out pairs, before and after:
+          all    3.48 -> 1.98
+          skin   3.15 -> 1.43
+        No suspect pairs.
+        Warning: 2 previews in the folder weren't made by this run.
+
+        """,
+    }
+
+    for ending in kept { expect read_file("out/preview-{ending}") == "old" }
+  })
+}
+
+test "an old preview is reported with no photos, and when the cameras agree" with scenarios {
+  text = "from_r,from_g,from_b,to_r,to_g,to_b\n10,20,30,10,20,30\n200,150,120,200,150,120\n"
+  with_pairs(text, () => {
+    write_file("out/preview-1.png", "old")
+    expect run_command("pairs.csv out") == CommandResult {
+      stdout: """
+        2 pairs, 0 of skin. The cameras already agree.
+        No suspect pairs.
+        Warning: 1 preview in the folder wasn't made by this run.
+
+        """,
+    }
+  })
+}
+
 test "a preview that can't be written leaves the last table alone" with scenarios {
   with_pairs(agreeing, () => {
     write_file("a.ppm", "P6 1 1 255\nddd")
