@@ -434,6 +434,69 @@ test "an old preview is reported with no photos, and when the cameras agree" wit
   })
 }
 
+// Returns what a run on `agreeing` should print, if it leaves this many previews that aren't its
+// own.
+fn agreeing_summary(old_count: Int) -> Text {
+  "1 pair, 0 of skin. The cameras already agree.\nNo suspect pairs.\n" + match old_count {
+    0 => ""
+    1 => "Warning: 1 preview in the folder wasn't made by this run.\n"
+    else => "Warning: {old_count} previews in the folder weren't made by this run.\n"
+  }
+}
+
+type PhotoCount = Int where 0 <= it <= 12
+type History = List<PhotoCount> where it.size <= 4
+
+// Each run has its own photo, so a preview's pixel shows which run made it.
+test "after any runs, each preview is the last run's or is counted" (history: History)
+    with scenarios {
+  set_time_limit(120s)
+  with_pairs(agreeing, () => {
+    for turn, photo_count in history {
+      pixel = List.filled(3, u8(turn))
+      write_file("a.ppm", concat(["P6 1 1 255\n", pixel]))
+      result = run_command("pairs.csv out" + " --preview a.ppm".repeat(photo_count))
+
+      previews = io.list_names("out").filter(name => name.starts_with("preview"))
+      old_count = previews.count(name => read_file_bytes("out/{name}") != one_pixel_png(pixel))
+      expect result == CommandResult { stdout: agreeing_summary(old_count) }
+      expect previews.size == history[..turn + 1].max()
+    }
+  })
+}
+
+test "an entry counts as a preview by its name alone, however large its number" with scenarios {
+  with_pairs(agreeing, () => {
+    (path, old_count) = each(
+      ("preview-7.png/inside", 1),
+      ("preview-{"9".repeat(40)}.png", 1),
+      ("preview-{"9".repeat(40)}x.png", 0),
+      ("preview-.png", 0),
+      ("preview-+7.png", 0),
+      ("preview--7.png", 0),
+      ("preview- 7.png", 0),
+      ("preview-7.5.png", 0),
+      ("preview-7.png.png", 0),
+      ("preview-7.PNG", 0),
+      ("my-preview-7.png", 0),
+      ("kept/preview-7.png", 0),
+    )
+
+    write_file("out/{path}", "old")
+    expect run_command("pairs.csv out") == CommandResult { stdout: agreeing_summary(old_count) }
+    expect read_file("out/{path}") == "old"
+  })
+}
+
+test "a run counts the previews of one that took its turn first" with scenarios {
+  set_time_limit(120s)
+  with_pairs(agreeing, () => {
+    write_file("other.csv", header + "suit,30,32,40,30,32,40,\n")
+    write_file("a.ppm", "P6 1 1 255\nddd")
+    check_concurrent("pairs.csv out", "other.csv out --preview a.ppm")
+  })
+}
+
 test "a preview that can't be written leaves the last table alone" with scenarios {
   with_pairs(agreeing, () => {
     write_file("a.ppm", "P6 1 1 255\nddd")

@@ -65,6 +65,13 @@ for name in suspects.csv swatches.png preview-1.png; do
   expect_text "with-$name/match.cube" old
 done
 
+# An old preview counts even if it's a broken link, and a name that isn't UTF-8 does no harm.
+mkdir used
+ln -s nowhere used/preview-2.png
+touch used/preview-3.png "used/$(printf 'preview-4\377.png')"
+expect_exit 0 "$PROGRAM" same.csv used --preview photo.ppm
+expect_text out "Warning: 2 previews in the folder weren't made by this run."
+
 # A run that can't print its summary fails, so it has to keep the last table.
 mkdir unheard
 echo old > unheard/match.cube
