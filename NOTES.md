@@ -7,7 +7,6 @@
 - **What does "overall" mean for skin?** The plain mean of the color differences, whatever the samples' importance. A tie isn't worse.
 - **Does "build and solve the pairwise system" mean factoring it?** It's taken to mean that every fit behind a table or a verdict solves that system, to within rounding. With many pairs that's done by iteration, and approximate fits rule out the smoothings that clearly lose.
 - **What counts as a fit having "seen" a held-out sample?** Any say that its answer has, even in the choice of smoothing. So each fold's table chooses its own, and the figures that are printed come from those. The final table's smoothing has to pass the check on held-out skin as well, though the samples had a say in it.
-- **Should OUT only hold previews of its own table?** Nothing is ever removed. So a run with fewer photos leaves the last run's later previews, and one that fails partway leaves some new previews beside the old table.
 - **Which picture formats should previews read?** Only binary PPM is read, which raw converters can write. JPEG, PNG and TIFF photos have to be converted first.
 
 ## Rules that must always hold
@@ -17,6 +16,7 @@
 4. I never get a table that makes the held-out pairs as a whole worse by more than 1 delta E, or the held-out skin worse at all.
 5. A held-out sample is judged by a fit that never saw it. A fit that did may reject a table, but can't get one accepted.
 6. A run that's refused leaves my last table alone, and no run overwrites my input.
+7. A run that writes a table tells me of any previews in the folder that it didn't make, and removes nothing.
 
 ## Other rules that a user would notice
 - Color differences are CIE 1976 delta E, with values read as sRGB. The table works in whatever encoding the samples have.
@@ -34,7 +34,8 @@
 - A pair is a suspect if it misses by more than 3 and by more than four times the median, both when it's held out and under a fit without any such pairs.
 - With a dozen pairs or fewer, a bad pair is often missed, and may be in an accepted table.
 - 16-bit values are rounded to the table's 65,281 levels, so about one in 256 is taken for its neighbor, and is shown as that in `suspects.csv`.
-- Previews are full size, 8-bit and uncompressed. Files from an earlier run stay until a run replaces them, so a rejected run leaves the last table and its previews.
+- Previews are full size, 8-bit and uncompressed. Files from an earlier run stay until a run replaces them, so a rejected run leaves the last table and its previews, with no warning. A run that fails partway may leave new previews beside the old table.
+- An old preview is any entry of OUT, even a folder or a link, named `preview-N.png`, where N has no leading zero and is above the run's number of photos. If OUT can't be listed, the run ends with code 3 and keeps the last table.
 - A photo is checked before anything is written, and read again for its preview. If it changes in between, the run ends with code 2 and keeps the last table. A photo from a pipe is held in memory.
 - An input is known by the file that it was when the run began. If it's moved to an output's name on the same disk during the run, the run stops there with code 2, and keeps it.
 - Runs that share a folder take turns to write. Each file is replaced whole. The table is written last, after the summary is printed, and the others in no fixed order. So a run that can't print ends with code 3 and keeps the last table.

@@ -35,6 +35,8 @@ The exit code is 0 if a table was written, 1 if the correction was rejected, 2 f
 
 A correction is rejected if it worsens skin at all, or if the figure on the `all` line rises by more than 1. That won't catch every table that a bad pair spoils, so look at the suspects and the swatches too.
 
+Nothing in OUT is ever removed. If a run writes a table, and the folder has previews numbered past its last photo, the summary ends with a warning that counts them.
+
 ## How it works
 Each pair is the center of a radial basis function that reaches across the whole color cube. Vector code solves the dense system of all the pairs, and evaluates the result across the cube. The smoothing is chosen by five-fold cross-validation, so every pair is held out once. Skin is judged by each fold's finished table, whose smoothing is chosen again without that fold, and again by tables with the smoothing that was chosen. The table that's written is fitted to all the pairs.
 
@@ -73,6 +75,7 @@ These hold for every input, on runs that don't panic.
 **Files**
 - The only table that's saved is one that was accepted, and the exit code is 0 just when it was saved (or for `--help`). A run that's rejected or fails doesn't save to `match.cube`, unless it's that save itself that failed. In that case the code is 3, and the table may be the old one or the new.
 - No file is written, on any thread, until the system has said that it isn't the pairs' file or any of the photos. Each save asks again, so an input that's moved into OUT during the run is kept too, unless it arrives in the moment between that question and the end of that save. A move from another disk makes a new file, which isn't recognized.
+- No table is saved until OUT has been listed, and the summary has been printed with any warning of old previews at its end. It counts just the entries named `preview-N.png` whose N, of any length, is above the number of photos. The warning's wording is only tested, and so is that the listing is made during the run's turn in the folder.
 - These are about the calls that the program makes. That names lead to the right files, that a link in OUT isn't followed, and that a save is all or nothing, are only tested.
 
 **The solver**

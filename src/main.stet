@@ -154,6 +154,17 @@ fn run(options: Options) -> Verdict {
     any matching.match_cameras(_) returned outcome { outcome.verdict == :accepted(edges.table) }
   }
 
+  // No table is saved until the summary has ended with any warning of the folder's old previews.
+  claim before save_table(_, _) {
+    any io.list_names(listed) returned names {
+      listed == options.out.path() and any io.write_stdout(printed) returned _ {
+        printed.ends_with(
+          report.old_previews_line(count_old_previews(names, options.previews.size))
+        )
+      }
+    }
+  }
+
   // The verdict is on all the file's pairs.
   claim before matching.match_cameras(samples) { read_pairs(options.pairs) returned samples }
   claim if succeeds {
@@ -185,7 +196,12 @@ fn run(options: Options) -> Verdict {
     _lock = io.lock("{folder}/")
     out = Destination { folder, inputs }
     suspect_count = save_reports(out, samples, outcome, photos, full_scale)
-    io.write_stdout(report.summary(outcome) + report.suspects_line(suspect_count, suspects_name))
+    var summary = report.summary(outcome) + report.suspects_line(suspect_count, suspects_name)
+    if outcome.verdict is :accepted(_) {
+      summary.add(report.old_previews_line(count_old_previews(io.list_names(folder), photos.size)))
+    }
+
+    io.write_stdout(summary)
 
     // This is last, so that a run that fails keeps the old table.
     if outcome.verdict is :accepted(lookup) { save_table(out, lookup) }

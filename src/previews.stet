@@ -67,6 +67,39 @@ fn with_reader<E>(original: Photo, use: fn(fn(Int, edit [u8]) fails Failure) fai
   }
 }
 
+fn count_old_previews(names: [Text], photo_count: Size) -> Size {
+  claim result == names.count(name => is_numbered_past(name, photo_count))
+
+  names.count(name => is_old_preview(name, photo_count))
+}
+
+// A spec's Int has no limit, and nor has the number in a name.
+spec data Whole { value: Int }
+
+spec fn is_numbered_past(name: [u8], count: Int) -> Bool {
+  any number: Whole {
+    number.value > count and name == "preview-".bytes + decimal(number.value) + ".png".bytes
+  }
+}
+
+// Says whether the name is that of a preview which a run with this many photos doesn't replace.
+fn is_old_preview(name: Str, photo_count: Size) -> Bool {
+  require photo_count < Size.largest()
+
+  claim result == is_numbered_past(name, photo_count)
+
+  digits = name.strip_prefix("preview-")?.strip_suffix(".png") else return false
+
+  // A number that's too large for a Size is still above the count.
+  number = digits.parse_size_clamped() else return false
+  if digits.starts_with("0") { return false }
+  proof one_decimal(digits)
+  prove name.bytes == "preview-".bytes + digits.bytes + ".png".bytes
+  spec written = Whole { value: value_of_digits(digits, 10) }
+  prove name.bytes == "preview-".bytes + decimal(written.value) + ".png".bytes
+  number > photo_count
+}
+
 fn save_previews(out: Destination, photos: [Photo], lookup: Table) {
   if photos.is_empty() { return }
   edges = lookup.edges()

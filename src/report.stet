@@ -32,3 +32,9 @@ pub fn suspects_line(count: Size, file_name: Str) -> Text {
   if count == 0 { return "No suspect pairs.\n" }
   "{count.with_noun("suspect pair", "suspect pairs")}: see {file_name}.\n"
 }
+
+pub fn old_previews_line(count: Size) -> Text {
+  if count == 0 { return "" }
+  verb = if count == 1 { "wasn't" } else { "weren't" }
+  "Warning: {count.with_noun("preview")} in the folder {verb} made by this run.\n"
+}
