@@ -309,6 +309,49 @@ test "if skin gets worse too, that's the reason given" with scenarios {
   })
 }
 
+const sixteen_bit = full_header + """
+  p0,41798,32075,23404,40973,33620,20408,yes,
+  p1,12138,9415,11579,61037,10589,11627,,
+  p2,58975,41077,38205,58591,43838,35427,yes,
+  p3,24154,33534,31916,25582,34169,32000,,
+  p4,20262,31286,1548,20639,30730,0,,
+  p5,33383,10873,32947,33243,17537,31312,,
+  p6,22965,22917,22158,22475,23858,21816,,
+  p7,30286,25053,24306,30323,26621,22395,,
+  p8,38120,40378,31510,38296,40007,29932,,
+  p9,39384,20573,18543,39411,23270,14464,,
+  p10,1673,29032,33224,9524,28939,32675,,
+  p11,7740,44995,31383,14784,43757,30994,,
+  p12,15440,24822,28391,16694,25487,27173,,
+  p13,30527,32792,39009,31319,33759,37805,,
+  p14,28004,5785,10064,28130,10332,6265,,
+  p15,21931,15106,13067,21830,15987,11686,yes,
+  p16,56311,37463,33874,55806,39982,29795,yes,
+  p17,42272,30028,25258,41496,31882,22885,yes,
+  p18,42677,37951,34841,42790,39259,32524,,
+  p19,50371,24855,24467,49215,28615,19775,,
+
+  """
+
+test "a suspect's 16-bit reference color is the one in the file" with scenarios {
+  with_pairs(sixteen_bit, () => {
+    expect run_command("pairs.csv out --bits 16") == CommandResult {
+      stdout: """
+        20 pairs, 5 of skin. Smoothing 1.
+        Mean color difference (delta E) of held-out pairs, before and after:
+          all   12.55 -> 9.47
+          skin  10.09 -> 3.38
+        1 suspect pair: see suspects.csv.
+
+        """,
+    }
+
+    row = (read_file("out/suspects.csv") else "").lines()[1].split(',').map(cell => copy cell)
+    expect row[..2] == ["3", "p1"]
+    expect row[3..6] == ["61037", "10589", "11627"]
+  })
+}
+
 test "bad input is refused, and nothing is written" with scenarios {
   with_pairs(header + "dress,1000,0,0,1,2,3,\n", () => {
     expect run_command("pairs.csv out")
