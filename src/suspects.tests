@@ -38,3 +38,17 @@ test "the list is at the input's depth, and a name can't run as a formula" {
   expect csv.rows(csv_text([Trial { pair, corrected: [0; 3] }], 1023), ',')[1]
     == ["7", "'=veil", "100.00", "1023", "1023", "1023", "0", "0", "0"]
 }
+
+test "every value of every depth is listed as it was given, in each channel" {
+  set_time_limit(120s)
+  full_scale = FullScale((1 << each(8..=16)) - 1)
+  given = List.filled_by(full_scale + 1, value => {
+    "{value},{full_scale - value},{(value + 100) % (full_scale + 1)}"
+  })
+
+  file = "to_r,to_g,to_b,from_r,from_g,from_b\n" + given.map(cells => "{cells},1,2,3\n").join("")
+  trials = pairs.parse(file, full_scale).map(pair => Trial { pair, corrected: pair.from })
+  rows = csv.rows(csv_text(trials, full_scale), ',')[1..]
+  expect rows.size == given.size
+  for at, row in rows { expect row[3..6].join(",") == given[at] }
+}
