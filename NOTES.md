@@ -17,6 +17,7 @@
 5. A held-out sample is judged by a fit that never saw it. A fit that did may reject a table, but can't get one accepted.
 6. A run that's refused leaves my last table alone, and no run overwrites my input.
 7. A run that writes a table tells me of any previews in the folder that it didn't make, and removes nothing.
+8. A suspect's reference color is shown exactly as I gave it.
 
 ## Other rules that a user would notice
 - Color differences are CIE 1976 delta E, with values read as sRGB. The table works in whatever encoding the samples have.
@@ -33,7 +34,7 @@
 - Black and white aren't pinned, so pure white takes on the reference camera's tint.
 - A pair is a suspect if it misses by more than 3 and by more than four times the median, both when it's held out and under a fit without any such pairs.
 - With a dozen pairs or fewer, a bad pair is often missed, and may be in an accepted table.
-- 16-bit values are rounded to the table's 65,281 levels, so about one in 256 is taken for its neighbor, and is shown as that in `suspects.csv`.
+- 16-bit values are rounded to the table's 65,281 levels, so the fit takes about one in 256 for its neighbor.
 - Previews are full size, 8-bit and uncompressed. Files from an earlier run stay until a run replaces them, so a rejected run leaves the last table and its previews, with no warning. A run that fails partway may leave new previews beside the old table.
 - An old preview is any entry of OUT, even a folder or a link, named `preview-N.png`, where N has no leading zero and is above the run's number of photos. If OUT can't be listed, the run ends with code 3 and keeps the last table.
 - A photo is checked before anything is written, and read again for its preview. If it changes in between, the run ends with code 2 and keeps the last table. A photo from a pipe is held in memory.

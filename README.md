@@ -27,7 +27,7 @@ Values are whole numbers from 0 to 255, or up to 16 bits with `--bits`. `name`, 
 | In the folder OUT | |
 |-|-|
 | `match.cube` | The table, with 33 points along each edge |
-| `suspects.csv` | Pairs that the others disagree with, worst first, with the color that was expected. They're still in the fit, so mend or delete them and run again |
+| `suspects.csv` | Pairs that the others disagree with, worst first, with the reference color as it was given and the one that was expected. They're still in the fit, so mend or delete them and run again |
 | `swatches.png` | Each pair as three bars (source, corrected, reference), and a gray ramp before and after |
 | `preview-1.png`, … | Each photo, corrected, in the order given |
 
@@ -92,4 +92,5 @@ These hold for every input, on runs that don't panic.
 - That the work on files grows no faster than the number of photos, up to a shoot of 5,000.
 - Reading the pairs and the photos, and the layout of the `.cube` file. No photo editor has been tried on it.
 - Finding suspects, and drawing the swatches.
+- That a suspect's reference color is listed as it was given. The test tries every value of every depth.
 - Whole runs under a kill, a power loss or a failing disk, with a photo that changes at any step, and beside a second run.

@@ -4,7 +4,12 @@ part of holdout
 // The two shoots are the same, but for the answers of the pairs with this source color.
 pub spec fn differ_only_in_answers(samples: [Pair], changed: [Pair], source: Color) -> Bool {
   changed.size == samples.size and every at, pair in samples {
-    changed[at] == if pair.from == source { Pair { ..pair, to: changed[at].to } } else { pair }
+    changed[at]
+      == if pair.from == source {
+        Pair { ..pair, to: changed[at].to, to_as_given: changed[at].to_as_given }
+      } else {
+        pair
+      }
   }
 }
 

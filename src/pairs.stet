@@ -1,6 +1,9 @@
 // The photographer's paired samples, and the CSV file that holds them.
 import csv
-import ./color { Color, FullScale, Level }
+import ./color { Color, FullScale }
+
+// Red, green and blue as the file has them. A Color has too few levels to tell 16-bit values apart.
+pub type Values = [u16; 3]
 
 // One patch of the scene, as the camera to correct saw it and as the reference camera saw it.
 pub data Pair {
@@ -10,6 +13,7 @@ pub data Pair {
   is_important: Bool = false,
   name: Text = "",
   line: Size = 0,
+  to_as_given: Values = [0; 3],
 }
 
 // How many ordinary pairs this one counts as.
@@ -56,13 +60,16 @@ fn read_rows(text: Str, full_scale: FullScale) -> List<Pair> {
 
   var pairs = List<Pair>()
   while reader.next() {
+    from = read_values(reader, required_columns[..3], full_scale)
+    to = read_values(reader, required_columns[3..], full_scale)
     pairs.push(Pair {
-      from: read_color(reader, required_columns[..3], full_scale),
-      to: read_color(reader, required_columns[3..], full_scale),
+      from: color_of(from, full_scale),
+      to: color_of(to, full_scale),
       is_skin: read_mark(reader, "skin"),
       is_important: read_mark(reader, "important"),
       name: read_name(reader, separator),
       line: reader.line,
+      to_as_given: to,
     })
   }
 
@@ -82,20 +89,25 @@ fn check_header(names: [Text]) {
   }
 }
 
-fn read_color(reader: csv.Reader, columns: [Text], full_scale: FullScale) -> Color {
+fn color_of(values: Values, full_scale: FullScale) -> Color {
   [
-    read_level(reader, columns[0], full_scale),
-    read_level(reader, columns[1], full_scale),
-    read_level(reader, columns[2], full_scale),
+    color.level_of(values[0], full_scale),
+    color.level_of(values[1], full_scale),
+    color.level_of(values[2], full_scale),
   ]
 }
 
-fn read_level(reader: csv.Reader, column: Str, full_scale: FullScale) -> Level {
-  cell = reader.get(column) else panic("the header was checked")
-  if cell.trim().to_int() is some(value) and 0 <= value <= full_scale {
-    return color.level_of(value, full_scale)
-  }
+fn read_values(reader: csv.Reader, columns: [Text], full_scale: FullScale) -> Values {
+  [
+    read_value(reader, columns[0], full_scale),
+    read_value(reader, columns[1], full_scale),
+    read_value(reader, columns[2], full_scale),
+  ]
+}
 
+fn read_value(reader: csv.Reader, column: Str, full_scale: FullScale) -> u16 {
+  cell = reader.get(column) else panic("the header was checked")
+  if cell.trim().to_int() is some(value) and 0 <= value <= full_scale { return u16(value) }
   fail Problem.bad_value(reader.line, column, full_scale)
 }
 

@@ -15,8 +15,16 @@ test "columns are found by name, and each pair knows its line" {
       is_important: true,
       name: "dress",
       line: 2,
+      to_as_given: [4, 5, 6],
     },
-    Pair { from: [65_280, 0, 0], to: [0, 0, 65_280], is_skin: true, name: "cheek, left", line: 4 },
+    Pair {
+      from: [65_280, 0, 0],
+      to: [0, 0, 65_280],
+      is_skin: true,
+      name: "cheek, left",
+      line: 4,
+      to_as_given: [0, 0, 255],
+    },
   ]
 }
 

@@ -47,10 +47,8 @@ pub fn csv_text(suspects: [Trial], full_scale: FullScale) -> Text {
     writer.write_cell("{suspect.pair.line}")
     writer.write_cell(suspect.pair.name)
     writer.write_cell(report.delta_e(suspect.error_after()))
-    for shown in [suspect.pair.to, suspect.corrected] {
-      for level in shown { writer.write_cell("{color.value_of(level, full_scale)}") }
-    }
-
+    for value in suspect.pair.to_as_given { writer.write_cell("{value}") }
+    for level in suspect.corrected { writer.write_cell("{color.value_of(level, full_scale)}") }
     writer.end_row()
   }
 

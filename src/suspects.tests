@@ -34,7 +34,14 @@ test "the limit is four times the median, and at least 3" {
 }
 
 test "the list is at the input's depth, and a name can't run as a formula" {
-  pair = Pair { from: [0; 3], to: rgb(255, 255, 255), name: "=veil", line: 7 }
+  pair = Pair {
+    from: [0; 3],
+    to: rgb(255, 255, 255),
+    name: "=veil",
+    line: 7,
+    to_as_given: [1023; 3],
+  }
+
   expect csv.rows(csv_text([Trial { pair, corrected: [0; 3] }], 1023), ',')[1]
     == ["7", "'=veil", "100.00", "1023", "1023", "1023", "0", "0", "0"]
 }
