@@ -46,13 +46,13 @@ Photos are read, corrected and written a band at a time, each on its own thread.
 
 | On four cores | Time | Memory |
 |-|-|-|
-| 100 pairs | 0.01 s | 13 MB |
-| 1,000 pairs | 0.07 s | 27 MB |
-| 3,000 pairs | 0.12 s | 29 MB |
-| 8,000 pairs | 0.5 to 0.8 s | 39 MB |
-| 3,000 pairs and six 24-megapixel photos | 0.2 to 0.3 s | 34 MB |
+| 100 pairs | 0.04 s | 15 MB |
+| 1,000 pairs | 0.13 s | 28 MB |
+| 3,000 pairs | 0.22 s | 30 MB |
+| 8,000 pairs | 0.8 to 0.9 s | 41 MB |
+| 3,000 pairs and six 24-megapixel photos | 0.4 s | 34 MB |
 
-`slow/wedding.py FOLDER` makes up the last of those. It was timed with the photos in the system's cache, and a disk that writes 3 GB a second. The previews come to 432 MB, so a slower disk sets the pace. A system that has to be factored after all costs much more: with 8,000 pairs that all have both marks, that has taken up to 12 s and 1 GB.
+These are medians of 11 runs, on a Xeon with AVX-512. `slow/wedding.py FOLDER` makes up the last of them, which was timed with the photos in the system's cache. The previews come to 432 MB, so a disk that writes under 1 GB a second sets the pace. A system that has to be factored after all costs much more: 8,000 pairs that all have both marks took 3 to 4 s and 200 to 530 MB, and the worst such shoot so far has taken 12 s and 1 GB.
 
 ## What's proved
 These hold for every input, on runs that don't panic.
