@@ -1,13 +1,7 @@
 # Notes
 
 ## Open questions about the spec
-- **What is "the integer color range"?** Editors load `.cube` files, which hold fractions. So each entry is a whole number from 0 to 65,280 (255 × 256), and is written as that fraction of 1. Every 8-bit value and every point of the grid is a whole number on that scale, which makes the identity exact.
-- **Are skin samples and important samples the same thing?** They're taken to be two marks, since the dress is important and isn't skin.
-- **What if no sample is marked as skin?** The table is written, with a warning that skin wasn't checked.
-- **What does "overall" mean for skin?** The plain mean of the color differences, whatever the samples' importance. A tie isn't worse.
-- **Does "build and solve the pairwise system" mean factoring it?** It's taken to mean that every fit behind a table or a verdict solves that system, to within rounding. With many pairs that's done by iteration, and approximate fits rule out the smoothings that clearly lose.
-- **What counts as a fit having "seen" a held-out sample?** Any say that its answer has, even in the choice of smoothing. So each fold's table chooses its own, and the figures that are printed come from those. The final table's smoothing has to pass the check on held-out skin as well, though the samples had a say in it.
-- **Which picture formats should previews read?** Only binary PPM is read, which raw converters can write. JPEG, PNG and TIFF photos have to be converted first.
+- **Should the pairs as a whole also be judged at the final table's smoothing, as skin is?** Only the `all` line decides, and its figures come from each fold's own smoothing. That second check would have rejected none of 1,265 accepted made-up shoots with bad pairs.
 
 ## Rules that must always hold
 1. If my two cameras already agree on every pair, the table changes nothing at all.
@@ -20,6 +14,11 @@
 8. A suspect's reference color is shown exactly as I gave it.
 
 ## Other rules that a user would notice
+- Each entry of the table is a whole number from 0 to 65,280 (255 × 256), and is written as that fraction of 1. Every 8-bit value and every point of the grid is a whole number on that scale, which makes the identity exact.
+- Skin and importance are two separate marks, since the dress is important and isn't skin.
+- If no sample is marked as skin, the summary warns that skin wasn't checked, and a table may still be written.
+- Skin is judged by the plain mean of its color differences, whatever the samples' importance. A tie isn't worse.
+- A fit has "seen" a sample if its answer had any say, even in the choice of smoothing. The figures that are printed come from tables that haven't.
 - Color differences are CIE 1976 delta E, with values read as sRGB. The table works in whatever encoding the samples have.
 - A mark is `yes`, `y`, `x`, `true` or `1`, and its absence is `no`, `n`, `false`, `0` or an empty cell, in any case.
 - Cells may be separated by commas, semicolons, tabs or bars. An unknown column is refused, so that a misspelled `skin` can't turn off the check.
@@ -35,6 +34,7 @@
 - A pair is a suspect if it misses by more than 3 and by more than four times the median, both when it's held out and under a fit without any such pairs.
 - With a dozen pairs or fewer, a bad pair is often missed, and may be in an accepted table.
 - 16-bit values are rounded to the table's 65,281 levels, so the fit takes about one in 256 for its neighbor.
+- JPEG, PNG and TIFF photos have to be converted to PPM first.
 - Previews are full size, 8-bit and uncompressed. Files from an earlier run stay until a run replaces them, so a rejected run leaves the last table and its previews, with no warning. A run that fails partway may leave new previews beside the old table.
 - An old preview is any entry of OUT, even a folder or a link, named `preview-N.png`, where N has no leading zero and is above the run's number of photos. If OUT can't be listed, the run ends with code 3 and keeps the last table.
 - A photo is checked before anything is written, and read again for its preview. If it changes in between, the run ends with code 2 and keeps the last table. A photo from a pipe is held in memory.
