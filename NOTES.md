@@ -1,7 +1,8 @@
 # Notes
 
 ## Open questions about the spec
-- **Should the pairs as a whole also be judged at the final table's smoothing, as skin is?** Only the `all` line decides, and its figures come from each fold's own smoothing. That second check would have rejected none of 1,265 accepted made-up shoots with bad pairs.
+- **May a pair's two patches share pixels with each other?** The ticket only refuses two different pairs, so they may, as when one photo is named for both cameras.
+- **Should measured.csv guard a name such as `=1+1` or `+1 EV` from a spreadsheet, as suspects.csv does?** It doesn't, since it's read again as PAIRS, and the added `'` would change the name.
 
 ## Rules that must always hold
 1. If my two cameras already agree on every pair, the table changes nothing at all.
@@ -9,9 +10,12 @@
 3. A gray ramp never gets darker as it goes up.
 4. I never get a table that makes the held-out pairs as a whole worse by more than 1 delta E, or the held-out skin worse at all.
 5. A held-out sample is judged by a fit that never saw it. A fit that did may reject a table, but can't get one accepted.
-6. A run that's refused leaves my last table alone, and no run overwrites my input.
+6. A run that's refused leaves my last table alone, and no run overwrites my input, which includes the photos that it samples.
 7. A run that writes a table tells me of any previews in the folder that it didn't make, and removes nothing.
-8. A suspect's reference color is shown exactly as I gave it.
+8. A suspect's reference color is shown exactly as I gave it, or as it was measured.
+9. A measured color depends only on its own patch, and specks on a quarter of its pixels or fewer never pull it outside the range of the others.
+10. Running on measured.csv, with the same `--bits`, gives the same table and verdict.
+11. No two pairs are measured from the same pixel of a photo, whatever names it has.
 
 ## Other rules that a user would notice
 - Each entry of the table is a whole number from 0 to 65,280 (255 × 256), and is written as that fraction of 1. Every 8-bit value and every point of the grid is a whole number on that scale, which makes the identity exact.
@@ -26,7 +30,7 @@
 - Unless every pair agrees, there have to be two different source colors. Pairs with the same source color are held out together.
 - With a dozen pairs or fewer, each fold's choice of smoothing is rough, so a correction that's hardly larger than the samples' noise is often rejected.
 - A correction is also rejected if the final table worsens the skin samples that it was fitted to, or if its smoothing worsens the held-out ones. The printed figures may then show a gain, and the message says which check failed.
-- The pairs as a whole are judged by the plain means on the `all` line, before they're rounded, whether or not any skin is marked. If a check on skin fails too, its message is the one that's given.
+- The pairs as a whole are judged by the plain means on the `all` line, before they're rounded, whether or not any skin is marked. Unlike skin, they aren't judged again at the final table's smoothing. If a check on skin fails too, its message is the one that's given.
 - If the cameras already agree on skin and differ elsewhere, almost any correction worsens skin, and is rejected.
 - Smoothing is scored six 8-bit steps away from each held-out pair, so that noisy samples of only a dress and faces don't drain other colors. Colors far from every sample are still a guess.
 - Where the fit's gray ramp would dip, it's leveled out, and nearby tints move with it.
@@ -37,6 +41,12 @@
 - JPEG, PNG and TIFF photos have to be converted to PPM first.
 - Previews are full size, 8-bit and uncompressed. Files from an earlier run stay until a run replaces them, so a rejected run leaves the last table and its previews, with no warning. A run that fails partway may leave new previews beside the old table.
 - An old preview is any entry of OUT, even a folder or a link, named `preview-N.png`, where N has no leading zero and is above the run's number of photos. If OUT can't be listed, the run ends with code 3 and keeps the last table.
-- A photo is checked before anything is written, and read again for its preview. If it changes in between, the run ends with code 2 and keeps the last table. A photo from a pipe is held in memory.
+- A photo is checked before anything is written, and read again for its patches and its preview. If it changes in between, the run ends with code 2 and keeps the last table. A photo from a pipe is held in memory.
 - An input is known by the file that it was when the run began. If it's moved to an output's name on the same disk during the run, the run stops there with code 2, and keeps it.
 - Runs that share a folder take turns to write. Each file is replaced whole. The table is written last, after the summary is printed, and the others in no fixed order. So a run that can't print ends with code 3 and keeps the last table.
+- A sampled photo's name may lead anywhere: up with `..`, through a link, or from the root. The folder of PAIRS is the one in the command line, even if PAIRS is a link.
+- Two names are one photo if they lead to the same file, by any kind of link. A copy is another photo.
+- With `--sample`, every cell is checked first, then every photo, then that each patch is inside its photo, and then that no pairs share a pixel. The first line that fails a check is the one that's given.
+- A chart's rows are lettered and its columns numbered. A list of patches has spaces between them, and it and `6x4` may be in any case.
+- The lines for pairs that are left out go to standard output. A control character in a name, such as a line break, is shown there as U+FFFD. If no pair remains, that's bad input.
+- In measured.csv, a name that would be taken for two stray quotes has spaces for its line breaks, so that the file can be read again.
