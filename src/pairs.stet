@@ -13,6 +13,7 @@ pub data Pair {
   is_important: Bool = false,
   name: Text = "",
   line: Size = 0,
+  from_as_given: Values = [0; 3],
   to_as_given: Values = [0; 3],
 }
 
@@ -69,6 +70,7 @@ fn read_rows(text: Str, full_scale: FullScale) -> List<Pair> {
       is_important: read_mark(reader, "important"),
       name: read_name(reader, separator),
       line: reader.line,
+      from_as_given: from,
       to_as_given: to,
     })
   }
@@ -111,15 +113,16 @@ fn read_value(reader: csv.Reader, column: Str, full_scale: FullScale) -> u16 {
   fail Problem.bad_value(reader.line, column, full_scale)
 }
 
-// A stray quote in each of two names makes one cell of all that's between them, which then has a
-// line break and at least a row's worth of separators.
 fn read_name(reader: csv.Reader, separator: csv.Separator) -> Str {
   name = reader.get("name") else return ""
-  if name.has('\n') and name.bytes.count(byte => byte == separator) >= reader.names.size - 1 {
-    fail Problem.runaway_name(reader.line)
-  }
-
+  if is_runaway(name, separator, reader.names.size) { fail Problem.runaway_name(reader.line) }
   name.trim()
+}
+
+// A stray quote in each of two names makes one cell of all that's between them, which then has a
+// line break and at least a row's worth of separators.
+fn is_runaway(name: Str, separator: csv.Separator, column_count: Size) -> Bool {
+  name.has('\n') and name.bytes.count(byte => byte == separator) >= column_count - 1
 }
 
 fn read_mark(reader: csv.Reader, column: Str) -> Bool {
@@ -129,4 +132,27 @@ fn read_mark(reader: csv.Reader, column: Str) -> Bool {
     "no" | "n" | "" | "false" | "0" => false
     else => fail Problem.bad_mark(reader.line, column)
   }
+}
+
+// Returns a file that `parse` reads as the same colors and marks, in the same order.
+pub fn csv_text(samples: [Pair]) -> Text {
+  columns: List<Text> = [
+    "name", "from_r", "from_g", "from_b", "to_r", "to_g", "to_b", "skin", "important",
+  ]
+  var writer = csv.Writer.for_programs(',', line_ending: :lf)
+  writer.write_row(columns)
+  for pair in samples {
+    // A name that's full of commas was harmless in a file with another separator.
+    is_unreadable = is_runaway(pair.name, ',', columns.size)
+    writer.write_cell(if is_unreadable { pair.name.replace("\n", " ") } else { pair.name })
+    for value in pair.from_as_given { writer.write_cell("{value}") }
+    for value in pair.to_as_given { writer.write_cell("{value}") }
+    for mark in [pair.is_skin, pair.is_important] {
+      writer.write_cell(if mark { "yes" } else { "" })
+    }
+
+    writer.end_row()
+  }
+
+  writer.take_text()
 }

@@ -15,6 +15,7 @@ test "columns are found by name, and each pair knows its line" {
       is_important: true,
       name: "dress",
       line: 2,
+      from_as_given: [1, 2, 3],
       to_as_given: [4, 5, 6],
     },
     Pair {
@@ -23,6 +24,7 @@ test "columns are found by name, and each pair knows its line" {
       is_skin: true,
       name: "cheek, left",
       line: 4,
+      from_as_given: [255, 0, 0],
       to_as_given: [0, 0, 255],
     },
   ]
@@ -30,7 +32,9 @@ test "columns are found by name, and each pair knows its line" {
 
 test "a spreadsheet's export is read" {
   text = "\u{feff}From_R; From_G;From_B;To_R;To_G;To_B;Skin\r\n0; 1023;0;0;0;0; TRUE\r\n"
-  expect parse(text, 1023) == [Pair { from: [0, 65_280, 0], to: [0; 3], is_skin: true, line: 2 }]
+  expect parse(text, 1023) == [
+    Pair { from: [0, 65_280, 0], to: [0; 3], is_skin: true, line: 2, from_as_given: [0, 1023, 0] },
+  ]
 }
 
 test "skin and importance each count four times" {
@@ -93,4 +97,45 @@ test "every row becomes a pair, or the file is refused" (names: List<Typed>, is_
   }
 
   expect read.size == names.size
+}
+
+test "pairs are written as they'd be typed" {
+  text = "name,{header},skin,important\n"
+    + "+1 EV,1,2,3,4,5,65535,,yes\n\"cheek,\nleft\",65534,0,0,0,0,9,yes,\n,0,0,0,0,0,0,,\n"
+  expect csv_text(parse(text, 65_535)) == text
+}
+
+// Parts of a name that could confuse a reader, or its guess of the separator.
+table Piece  | text: Str {
+  word       | "veil"
+  quote      | "\""
+  comma      | ","
+  commas     | ",,,,,,,,"
+  semicolons | ";;;;;;;;;;"
+  tab        | "\t"
+  bar        | "|"
+  lf         | "\n"
+  cr         | "\r"
+  rows       | "a;b\n".repeat(30)
+}
+
+data Entry { name: List<Piece>, from: Values, to: Values, is_skin: Bool, is_important: Bool }
+
+test "written pairs are read back, whatever their names" (first: Entry, rest: List<Entry>) {
+  samples = ([first] + rest).map(entry => Pair {
+    from: color_of(entry.from, 65_535),
+    to: color_of(entry.to, 65_535),
+    is_skin: entry.is_skin,
+    is_important: entry.is_important,
+    name: entry.name.map(piece => piece.text).join("").trim(),
+    from_as_given: entry.from,
+    to_as_given: entry.to,
+  })
+
+  read = parse(csv_text(samples), 65_535)
+  expect read.size == samples.size
+  for at, pair in samples {
+    name = if pair.name.count(",") < 8 { pair.name } else { pair.name.replace("\n", " ") }
+    expect read[at] == Pair { ..pair, name, line: read[at].line }
+  }
 }
