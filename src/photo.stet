@@ -1,4 +1,4 @@
-// Reads a photograph from a binary PPM file, and corrects it for a preview.
+// Reads a photograph from a binary PPM file, to correct it for a preview or to measure a patch.
 //
 // Only a band of a photo is in memory at once. It comes from a function `read`, which fills a
 // buffer with the file's bytes from an offset on.
@@ -9,9 +9,9 @@ import ./lut { Batch, Edges, Paths, Table, batch_size, previewed }
 import ./png { Extent }
 
 pub type Header {
-  width: Extent,
-  height: Extent,
-  full_scale: FullScale,  // If this is over 255, each value is two bytes, big-endian.
+  pub readonly width: Extent,
+  pub readonly height: Extent,
+  pub readonly full_scale: FullScale,  // If this is over 255, each value is two bytes, big-endian.
   size: Size,
 }
 
@@ -88,6 +88,27 @@ pub fn write_preview<E>(
     correct(band, header.full_scale, edges, edit pixels[..count])
     encoder.add(pixels[..count], write)
   })
+}
+
+// Returns the values of `count` pixels in row `y`, from column `left` on.
+pub fn read_row<E>(
+  header: Header,
+  left: Size,
+  y: Size,
+  count: Size,
+  read: fn(Int, edit [u8]) fails E,
+) -> List<u16> {
+  require left + count <= header.width, y < header.height
+
+  full_scale = header.full_scale
+  pixel_size = 3 * value_size(full_scale)
+  var raster = List.filled(count * pixel_size, u8(0))
+  read(header.size + (y * header.width + left) * pixel_size, edit raster)
+  values = List.filled_by(3 * count, at => u16(value_at(raster, at, full_scale)))
+
+  // The file may have changed since it was checked.
+  if values.any(value => value > full_scale) { fail Problem.too_bright }
+  values
 }
 
 // Reads the raster in order, and fails at a band that has a value above the maximum.

@@ -1,0 +1,53 @@
+// Measures the color of a square of a photo's pixels.
+import ./color { FullScale }
+import ./pairs { Values }
+import ./photo { Header }
+import ./tally { Middle, Tally }
+
+// No photo is larger than this.
+pub type Pixels = Int where 0 <= it < 1 << 31
+
+// The pixels that are at most `radius` across and down from a center.
+pub data Square { x: Pixels, y: Pixels, radius: Pixels }
+
+pub fn Square.is_inside(self, header: Header) -> Bool {
+  @radius <= @x < header.width - @radius and @radius <= @y < header.height - @radius
+}
+
+pub type Flaw = clipped | uneven
+pub type Reading = good(Values) | bad(Flaw)
+
+// `read` fills a buffer with the photo's bytes from an offset on. The color is scaled so that white
+// is `full_scale`.
+pub fn measure<E>(
+  square: Square,
+  header: Header,
+  full_scale: FullScale,
+  read: fn(Int, edit [u8]) fails E,
+) -> Reading {
+  require square.is_inside(header)
+
+  maximum = header.full_scale
+  var red = Tally(maximum), green = Tally(maximum), blue = Tally(maximum)
+  (left, top, side) = (square.x - square.radius, square.y - square.radius, 2 * square.radius + 1)
+  for y in top..top + side {
+    row = photo.read_row(header, left, y, side, read)
+    for x in 0..side {
+      red.add(row[3 * x])
+      green.add(row[3 * x + 1])
+      blue.add(row[3 * x + 2])
+    }
+  }
+
+  reading_of([red.middle(), green.middle(), blue.middle()], maximum, full_scale)
+}
+
+fn reading_of(channels: [Middle; 3], maximum: FullScale, full_scale: FullScale) -> Reading {
+  if channels.any(kept => kept.highest == maximum) { return :bad(:clipped) }
+  if channels.any(kept => 8 * (kept.highest - kept.lowest) > maximum) { return :bad(:uneven) }
+  :good([
+    channels[0].scaled_mean(maximum, full_scale),
+    channels[1].scaled_mean(maximum, full_scale),
+    channels[2].scaled_mean(maximum, full_scale),
+  ])
+}
