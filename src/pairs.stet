@@ -27,7 +27,7 @@ pub type Problem =
   | missing_column(Text)
   | unknown_column(Text)
   | bad_value(line: Size, column: Text, full_scale: FullScale)
-  | bad_mark(line: Size, column: Text)
+  | bad_cell(line: Size, column: Text, expected: Text)
   | runaway_name(line: Size)
   | no_pairs
 
@@ -38,7 +38,7 @@ pub fn Problem.message(self) -> Text {
     :unknown_column(column) => "the header has an unknown column, \"{column}\""
     :bad_value(line, column, full_scale) =>
       "line {line}: {column} must be a whole number from 0 to {full_scale}"
-    :bad_mark(line, column) => "line {line}: {column} must be yes, no or empty"
+    :bad_cell(line, column, expected) => "line {line}: {column} must be {expected}"
     :runaway_name(line) => "line {line}: the name runs on through other rows, so check its quotes"
     :no_pairs => "there are no pairs"
   }
@@ -48,19 +48,8 @@ const required_columns: List<Text> = ["from_r", "from_g", "from_b", "to_r", "to_
 const optional_columns: List<Text> = ["name", "skin", "important"]
 
 pub fn parse(text: Str, full_scale: FullScale) -> List<Pair> {
-  pairs = read_rows(text, full_scale) catch csv.ParseError(error) { fail Problem.bad_csv(error) }
-  if pairs.is_empty() { fail Problem.no_pairs }
-  pairs
-}
-
-fn read_rows(text: Str, full_scale: FullScale) -> List<Pair> {
-  separator = csv.guess_separator(text)
-  var reader = csv.named_reader(text, separator)
-  reader.rename_columns(name => name.trim().lower_ascii())
-  check_header(reader.names)
-
   var pairs = List<Pair>()
-  while reader.next() {
+  each_row(text, required_columns, optional_columns, (reader, separator) => {
     from = read_values(reader, required_columns[..3], full_scale)
     to = read_values(reader, required_columns[3..], full_scale)
     pairs.push(Pair {
@@ -68,26 +57,43 @@ fn read_rows(text: Str, full_scale: FullScale) -> List<Pair> {
       to: color_of(to, full_scale),
       is_skin: read_mark(reader, "skin"),
       is_important: read_mark(reader, "important"),
-      name: read_name(reader, separator),
+      name: read_name(reader, "name", separator),
       line: reader.line,
       from_as_given: from,
       to_as_given: to,
     })
-  }
+  })
 
+  if pairs.is_empty() { fail Problem.no_pairs }
   pairs
 }
 
+// Checks the header, and then calls `handle` with the reader at each row.
+pub fn each_row(
+  text: Str,
+  required: [Text],
+  optional: [Text],
+  handle: fn(csv.Reader, csv.Separator) fails Problem,
+) {
+  {
+    separator = csv.guess_separator(text)
+    var reader = csv.named_reader(text, separator)
+    reader.rename_columns(name => name.trim().lower_ascii())
+    check_header(reader.names, required, optional)
+    while reader.next() { handle(reader, separator) }
+  } catch csv.ParseError(error) {
+    fail Problem.bad_csv(error)
+  }
+}
+
 // An unknown column is refused, since a misspelled "skin" would turn off the check on skin.
-fn check_header(names: [Text]) {
-  for column in required_columns {
+fn check_header(names: [Text], required: [Text], optional: [Text]) {
+  for column in required {
     if not names.has(column) { fail Problem.missing_column(column) }
   }
 
   for name in names {
-    if not required_columns.has(name) and not optional_columns.has(name) {
-      fail Problem.unknown_column(name)
-    }
+    if not required.has(name) and not optional.has(name) { fail Problem.unknown_column(name) }
   }
 }
 
@@ -113,8 +119,8 @@ fn read_value(reader: csv.Reader, column: Str, full_scale: FullScale) -> u16 {
   fail Problem.bad_value(reader.line, column, full_scale)
 }
 
-fn read_name(reader: csv.Reader, separator: csv.Separator) -> Str {
-  name = reader.get("name") else return ""
+pub fn read_name(reader: csv.Reader, column: Str, separator: csv.Separator) -> Str {
+  name = reader.get(column) else return ""
   if is_runaway(name, separator, reader.names.size) { fail Problem.runaway_name(reader.line) }
   name.trim()
 }
@@ -125,12 +131,12 @@ fn is_runaway(name: Str, separator: csv.Separator, column_count: Size) -> Bool {
   name.has('\n') and name.bytes.count(byte => byte == separator) >= column_count - 1
 }
 
-fn read_mark(reader: csv.Reader, column: Str) -> Bool {
+pub fn read_mark(reader: csv.Reader, column: Str) -> Bool {
   cell = reader.get(column) else return false
   match cell.trim().lower_ascii() {
     "yes" | "y" | "x" | "true" | "1" => true
     "no" | "n" | "" | "false" | "0" => false
-    else => fail Problem.bad_mark(reader.line, column)
+    else => fail Problem.bad_cell(reader.line, column, "yes, no or empty")
   }
 }
 

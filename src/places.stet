@@ -1,0 +1,79 @@
+// Where in the photos each pair is to be measured, and the CSV file that says so.
+import csv
+import ./pairs { Problem }
+import ./patch { Pixels, Square }
+
+// The photo's name is as the photographer wrote it.
+pub data Patch { photo: Text, square: Square }
+
+// A pair that hasn't been measured yet.
+pub data Place {
+  from: Patch,
+  to: Patch,
+  is_skin: Bool = false,
+  is_important: Bool = false,
+  name: Text = "",
+  line: Size = 0,
+}
+
+const required_columns: List<Text> = ["from_photo", "from_at", "to_photo", "to_at"]
+const optional_columns: List<Text> = ["name", "size", "skin", "important"]
+const default_size = 11
+
+pub fn parse(text: Str) -> List<Place> {
+  var places = List<Place>()
+  pairs.each_row(text, required_columns, optional_columns, (reader, separator) => {
+    places.push(read_spot(reader, separator))
+  })
+
+  places
+}
+
+fn read_spot(reader: csv.Reader, separator: csv.Separator) -> Place {
+  radius = read_radius(reader)
+  from = read_centers(reader, "from_at", 1)[0]
+  to = read_centers(reader, "to_at", 1)[0]
+  Place {
+    from: patch_at(read_photo(reader, "from_photo", separator), from, radius),
+    to: patch_at(read_photo(reader, "to_photo", separator), to, radius),
+    is_skin: pairs.read_mark(reader, "skin"),
+    is_important: pairs.read_mark(reader, "important"),
+    name: pairs.read_name(reader, "name", separator),
+    line: reader.line,
+  }
+}
+
+data Point { x: Pixels, y: Pixels }
+
+fn patch_at(photo: Str, center: Point, radius: Pixels) -> Patch {
+  Patch { photo, square: Square { x: center.x, y: center.y, radius } }
+}
+
+// A column that's left out is read as empty.
+fn read_cell(reader: csv.Reader, column: Str) -> Str { reader.get(column)?.trim() else "" }
+
+fn read_photo(reader: csv.Reader, column: Str, separator: csv.Separator) -> Str {
+  name = pairs.read_name(reader, column, separator)
+  if name.is_empty() or name.has(0) { fail Problem.bad_cell(reader.line, column, "a file's name") }
+  name
+}
+
+fn pixels_of(word: Str) -> Pixels? { Pixels.of(try word.to_int()) }
+
+fn read_radius(reader: csv.Reader) -> Pixels {
+  cell = read_cell(reader, "size")
+  if cell.is_empty() { return default_size / 2 }
+  if pixels_of(cell) is some(size) and size % 2 == 1 { return size / 2 }
+  fail Problem.bad_cell(reader.line, "size", "an odd number of pixels that fits in the photos")
+}
+
+fn read_centers(reader: csv.Reader, column: Str, count: Size) -> List<Point> {
+  words = read_cell(reader, column).words().list()
+  numbers = words.filter_map(word => pixels_of(word))
+  if words.size != 2 * count or numbers.size != words.size {
+    expected = "{2 * count} whole numbers, for {count.with_noun("center")} (x y) in the photo"
+    fail Problem.bad_cell(reader.line, column, expected)
+  }
+
+  List.filled_by(count, at => Point { x: numbers[2 * at], y: numbers[2 * at + 1] })
+}

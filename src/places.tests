@@ -1,0 +1,65 @@
+const header = "from_photo,from_at,to_photo,to_at"
+
+fn refusal(text: Str) -> Text {
+  _ = parse(text) catch problem { return problem.message() }
+  "accepted"
+}
+
+fn patch_in(photo: Str, x: Pixels, y: Pixels, radius: Pixels) -> Patch {
+  Patch { photo, square: Square { x, y, radius } }
+}
+
+test "a spot has a center in each photo, and one size" {
+  text = "name,{header},size,skin,important\n\ncheek,a1.ppm,2210 1480,b1.ppm,1975 1302,31,yes,yes\n"
+  expect parse(text) == [
+    Place {
+      from: patch_in("a1.ppm", 2210, 1480, 15),
+      to: patch_in("b1.ppm", 1975, 1302, 15),
+      is_skin: true,
+      is_important: true,
+      name: "cheek",
+      line: 3,
+    },
+  ]
+}
+
+test "a patch's side is 11 unless it's given, in a spreadsheet's export too" {
+  text = each(
+    "{header}\na b.ppm,5 6,c.ppm,7 8\n",
+    "\u{feff}Size;To_At; From_Photo;from_at;to_photo\r\n ;7  8; a b.ppm ; 5 6 ;c.ppm\r\n",
+  )
+
+  expect parse(text)
+    == [Place { from: patch_in("a b.ppm", 5, 6, 5), to: patch_in("c.ppm", 7, 8, 5), line: 2 }]
+}
+
+test "a center has to be two whole numbers that a photo could hold" {
+  cell =
+    each("", "5", "5 5 5", "5 5 x", "5 x", "5 -1", "5 1.5", "5 2147483648", "5 {"9".repeat(30)}")
+  expect refusal("{header}\na,5 5,b,5 5\na,5 5,b,{cell}\n")
+    == "line 3: to_at must be 2 whole numbers, for 1 center (x y) in the photo"
+}
+
+test "a size has to be odd" {
+  cell = each("0", "10", "-3", "3.0", "3 3", "big", "9223372036854775807")
+  expect refusal("{header},size\na,5 5,b,5 5,{cell}\n")
+    == "line 2: size must be an odd number of pixels that fits in the photos"
+}
+
+test "other mistakes in the places say what's wrong" {
+  expect refusal("from_r,from_g,from_b,to_r,to_g,to_b\n") == "the header has no column from_photo"
+  expect refusal("{header},skn\n") == "the header has an unknown column, \"skn\""
+  expect refusal("{header}\na,5 5,{each(" ", "b\u{0}")},5 5\n")
+    == "line 2: to_photo must be a file's name"
+  expect refusal("{header},skin\na,5 5,b,5 5,A1\n") == "line 2: skin must be yes, no or empty"
+  expect refusal("{header}\na,5 5,b\n").contains("line 2")
+}
+
+test "two stray quotes don't turn the rows between them into a name, or a photo's" {
+  text = each(
+    "name,{header}\n\"veil,a,5 5,b,5 5\nsash 2\",a,25 5,b,25 5\n",
+    "{header}\n\"a,5 5,b,5 5\na\",25 5,b,25 5\n",
+  )
+
+  expect refusal(text) == "line 2: the name runs on through other rows, so check its quotes"
+}
