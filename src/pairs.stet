@@ -133,10 +133,14 @@ fn is_runaway(name: Str, separator: csv.Separator, column_count: Size) -> Bool {
 
 pub fn read_mark(reader: csv.Reader, column: Str) -> Bool {
   cell = reader.get(column) else return false
+  mark_of(cell) else fail Problem.bad_cell(reader.line, column, "yes, no or empty")
+}
+
+pub fn mark_of(cell: Str) -> Bool? {
   match cell.trim().lower_ascii() {
     "yes" | "y" | "x" | "true" | "1" => true
     "no" | "n" | "" | "false" | "0" => false
-    else => fail Problem.bad_cell(reader.line, column, "yes, no or empty")
+    else => none
   }
 }
 

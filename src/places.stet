@@ -1,5 +1,6 @@
 // Where in the photos each pair is to be measured, and the CSV file that says so.
 import csv
+import ./chart { Chart, Point }
 import ./pairs { Problem }
 import ./patch { Pixels, Square }
 
@@ -17,13 +18,17 @@ pub data Place {
 }
 
 const required_columns: List<Text> = ["from_photo", "from_at", "to_photo", "to_at"]
-const optional_columns: List<Text> = ["name", "size", "skin", "important"]
+const optional_columns: List<Text> = ["name", "size", "chart", "skin", "important"]
 const default_size = 11
 
 pub fn parse(text: Str) -> List<Place> {
   var places = List<Place>()
   pairs.each_row(text, required_columns, optional_columns, (reader, separator) => {
-    places.push(read_spot(reader, separator))
+    if read_chart(reader) is some(grid) {
+      places.append(read_patches(reader, separator, grid))
+    } else {
+      places.push(read_spot(reader, separator))
+    }
   })
 
   places
@@ -43,7 +48,25 @@ fn read_spot(reader: csv.Reader, separator: csv.Separator) -> Place {
   }
 }
 
-data Point { x: Pixels, y: Pixels }
+fn read_patches(reader: csv.Reader, separator: csv.Separator, grid: Chart) -> List<Place> {
+  radius = read_radius(reader)
+  from = grid.centers(read_centers(reader, "from_at", 4))
+  to = grid.centers(read_centers(reader, "to_at", 4))
+  from_photo = read_photo(reader, "from_photo", separator)
+  to_photo = read_photo(reader, "to_photo", separator)
+  labels = grid.labels()
+  skin = read_marks(reader, "skin", labels)
+  important = read_marks(reader, "important", labels)
+  name = pairs.read_name(reader, "name", separator)
+  List.filled_by(labels.size, at => Place {
+    from: patch_at(from_photo, from[at], radius),
+    to: patch_at(to_photo, to[at], radius),
+    is_skin: skin[at],
+    is_important: important[at],
+    name: if name.is_empty() { labels[at] } else { "{name} {labels[at]}" },
+    line: reader.line,
+  })
+}
 
 fn patch_at(photo: Str, center: Point, radius: Pixels) -> Patch {
   Patch { photo, square: Square { x: center.x, y: center.y, radius } }
@@ -76,4 +99,28 @@ fn read_centers(reader: csv.Reader, column: Str, count: Size) -> List<Point> {
   }
 
   List.filled_by(count, at => Point { x: numbers[2 * at], y: numbers[2 * at + 1] })
+}
+
+fn read_chart(reader: csv.Reader) -> Chart? {
+  cell = read_cell(reader, "chart")
+  if cell.is_empty() { return none }
+  expected = "empty, or columns and rows such as 6x4, each from 2 to 26"
+  chart.parse(cell) else fail Problem.bad_cell(reader.line, "chart", expected)
+}
+
+// The cell is either a mark for every patch, or a list of the patches that are marked.
+fn read_marks(reader: csv.Reader, column: Str, labels: [Text]) -> List<Bool> {
+  cell = read_cell(reader, column)
+  if pairs.mark_of(cell) is some(mark) { return List.filled(labels.size, mark) }
+  var marks = List.filled(labels.size, false)
+  for word in cell.words() {
+    at = labels.find(word.upper_ascii()) else {
+      expected = "a mark, or a list of patches from A1 to {labels[labels.size - 1]}"
+      fail Problem.bad_cell(reader.line, column, "{expected}, and \"{word}\" isn't one")
+    }
+
+    marks[at] = true
+  }
+
+  marks
 }

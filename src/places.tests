@@ -63,3 +63,50 @@ test "two stray quotes don't turn the rows between them into a name, or a photo'
 
   expect refusal(text) == "line 2: the name runs on through other rows, so check its quotes"
 }
+
+const chart_header = "name,{header},size,chart,skin,important"
+
+fn with_chart(name: Str, grid: Str, skin: Str, important: Str = "") -> Text {
+  "{chart_header}\n{name},a,1 1 7 1 7 4 1 4,b,9 8 3 8 3 2 9 2,3,{grid},{skin},{important}\n"
+}
+
+test "a chart's pairs come row by row, and all have its line" {
+  places = parse(with_chart("card", "3x2", "A1 b3", "A2"))
+  expect places.map(place => place.name)
+    == ["card A1", "card A2", "card A3", "card B1", "card B2", "card B3"]
+  expect places.map(place => place.is_skin) == [true, false, false, false, false, true]
+  expect places[1] == Place {
+    from: patch_in("a", 4, 1, 1),
+    to: patch_in("b", 6, 8, 1),
+    is_important: true,
+    name: "card A2",
+    line: 2,
+  }
+
+  expect parse(with_chart(" ", "3x2", ""))[3].name == "B1"
+}
+
+test "a chart's mark is for every patch, though X1 is a patch" {
+  (cell, count) = each(("yes", 52), ("X", 52), ("1", 52), ("no", 0), ("", 0), ("X1", 1))
+  expect parse(with_chart("", "2x26", cell)).count(place => place.is_skin) == count
+}
+
+test "a listed patch has to be in the chart" {
+  word = each("C1", "A4", "A0", "A01", "A", "1A", "yes")
+  expect refusal(with_chart("card", "3x2", "", "B3 {word}"))
+    == "line 2: important must be a mark, or a list of patches from A1 to B3, and \"{word}\" isn't one"
+}
+
+test "a chart has four centers, and a spot has one" {
+  expect refusal("{header},chart\na,1 1,b,1 1,2x2\n")
+    == "line 2: from_at must be 8 whole numbers, for 4 centers (x y) in the photo"
+  expect refusal(with_chart("card", "", "")).starts_with("line 2: from_at must be 2 whole numbers")
+  expect refusal(with_chart("card", "27x2", "")).starts_with("line 2: chart must be")
+}
+
+test "a damaged file of places is read or refused, without a panic" (position: u8, new_byte: u8?) {
+  var bytes = (with_chart("card", "3x2", "A1 B3") + "cheek,a,9 9,b,9 9,,,yes,\n").into_bytes()
+  at = Int(position) % bytes.size
+  if new_byte is some(byte) { bytes[at] = byte } else { bytes.truncate(at) }
+  expect refusal(bytes.utf8_lossy()) != ""
+}
