@@ -1,33 +1,36 @@
 // Keeps a run from overwriting the files that it reads.
 part of main
 
+// A file that the run reads, and what it's called in a message.
+type Input { path: Path, name: Text }
+
+fn Input.of(file: cli.File) -> Input { Input { path: file.path(), name: file.text() } }
+
 // Each file is listed by its device and inode, which are the same whatever it's called.
-type Inputs { files: Map<(Int, Int), cli.File> }
+type Inputs { files: Map<(Int, Int), Input> }
 
 fn identity_of(stat: io.Stat) -> (Int, Int) { (stat.device, stat.inode) }
 
 fn Inputs.of(options: Options) -> Inputs {
   claim if succeeds {
-    is_listed(result.files, options.pairs)
-      and every file in options.previews { is_listed(result.files, file) }
+    is_listed(result.files, options.pairs.path())
+      and every file in options.previews { is_listed(result.files, file.path()) }
   }
 
-  var files = Map<(Int, Int), cli.File>()
-  files.put(identify(options.pairs), options.pairs)
-  for file in options.previews { files.put(identify(file), file) }
+  var files = Map<(Int, Int), Input>()
+  files.put(identify(options.pairs.path()), Input.of(options.pairs))
+  for file in options.previews { files.put(identify(file.path()), Input.of(file)) }
   Inputs { files }
 }
 
-fn identify(input: cli.File) -> (Int, Int) {
-  found = io.stat(input.path()) catch e { fail unreadable(e) }
-  identity_of(found else fail unreadable(io.error(input.path(), :missing)))
+fn identify(input: Path) -> (Int, Int) {
+  found = io.stat(input) catch e { fail unreadable(e) }
+  identity_of(found else fail unreadable(io.error(input, :missing)))
 }
 
 // The system has said which file the input is, and that file is listed.
-spec fn is_listed(files: Map<(Int, Int), cli.File>, input: cli.File) -> Bool {
-  any io.stat(asked) returned some(stat) {
-    asked == input.path() and files.has((stat.device, stat.inode))
-  }
+spec fn is_listed(files: Map<(Int, Int), Input>, input: Path) -> Bool {
+  any io.stat(asked) returned some(stat) { asked == input and files.has((stat.device, stat.inode)) }
 }
 
 // The system has said that the path leads to none of the listed files.
@@ -59,6 +62,6 @@ fn check_output(inputs: Inputs, output: Path) {
 
   found = io.stat(output) catch e { fail unwritable(e) }
   if found is some(stat) and inputs.files.get(identity_of(stat)) is some(input) {
-    fail Failure.bad_input("{input.text()} is an input, and would be overwritten")
+    fail Failure.bad_input("{input.name} is an input, and would be overwritten")
   }
 }

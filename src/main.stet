@@ -183,7 +183,7 @@ fn run(options: Options) -> Verdict {
   full_scale = FullScale((1 << options.bits) - 1)
   inputs = Inputs.of(options)
   samples = read_pairs(options.pairs, full_scale)
-  photos = options.previews.map(file => check_photo(file))
+  photos = options.previews.map(file => check_photo(Input.of(file)))
   check_outputs(inputs, folder, photos.size)
 
   outcome = matching.match_cameras(samples) catch matching.TooFewColors {} {

@@ -1,12 +1,12 @@
 // Checks the photos' files, and writes their previews.
 part of main
 
-fn bad_photo(file: cli.File, problem: photo.Problem) -> Failure {
-  :bad_input("{file.text()}: {problem.message}")
+fn bad_photo(file: Input, problem: photo.Problem) -> Failure {
+  :bad_input("{file.name}: {problem.message}")
 }
 
 // A photo that has been checked.
-type Photo { file: cli.File, header: Header, source: Source }
+type Photo { file: Input, header: Header, source: Source }
 
 // A pipe can only be read once, so its bytes are held. A large file is read again for its preview,
 // and has to be as it was.
@@ -22,7 +22,7 @@ fn Source.size(self) -> Int {
 // This much of a file is enough for any ordinary header.
 const head_size = 4096
 
-fn check_photo(file: cli.File) -> Photo {
+fn check_photo(file: Input) -> Photo {
   // A file that's been seen not to be a photo isn't read whole, since it could be any size.
   claim before io.read(_, _) { photo.parse_header never failed :not_ppm }
 
@@ -37,16 +37,16 @@ fn check_photo(file: cli.File) -> Photo {
 
 // Returns none unless it's a regular file that begins with a whole header, and goes on past its
 // head. Fails if the head shows that it's no PPM.
-fn find_on_disk(file: cli.File) -> Photo? {
-  stat = try io.stat(file.path())
+fn find_on_disk(file: Input) -> Photo? {
+  stat = try io.stat(file.path)
   if stat.kind is not :file or stat.size <= head_size { return none }
-  head = try io.open(file.path()).read_exact(0, head_size)
+  head = try io.open(file.path).read_exact(0, head_size)
   header = photo.parse_header(head) catch :bad_header { return none }
   Photo { file, header, source: :on_disk(stat) }
 }
 
-fn hold(file: cli.File) -> Photo {
-  bytes = io.read(file.path())
+fn hold(file: Input) -> Photo {
+  bytes = io.read(file.path)
   Photo { file, header: photo.parse_header(bytes), source: :held(bytes) }
 }
 
@@ -55,7 +55,7 @@ fn with_reader<E>(original: Photo, use: fn(fn(Int, edit [u8]) fails Failure) fai
   match original.source {
     :held(bytes) => use((at, edit band) => band.copy_from(bytes[at..][..band.size]))
     :on_disk(stat) => {
-      opened = io.open(original.file.path()) catch e { fail unreadable(e) }
+      opened = io.open(original.file.path) catch e { fail unreadable(e) }
       changed = unreadable(opened.error(:changed))
       use((at, edit band) => {
         count = opened.read_at(at, edit band) catch e { fail unreadable(e) }
