@@ -6,30 +6,44 @@ type Input { path: Path, name: Text }
 
 fn Input.of(file: cli.File) -> Input { Input { path: file.path(), name: file.text() } }
 
-// Each file is listed by its device and inode, which are the same whatever it's called.
-type Inputs { files: Map<(Int, Int), Input> }
+// A file's device and inode, which are the same whatever it's called.
+type Identity = (Int, Int)
 
-fn identity_of(stat: io.Stat) -> (Int, Int) { (stat.device, stat.inode) }
+type Inputs {
+  files: Map<Identity, Input>,
+  sampled: Map<Text, Identity>,  // The file that each photo's name in PAIRS leads to.
+}
 
-fn Inputs.of(options: Options) -> Inputs {
+fn identity_of(stat: io.Stat) -> Identity { (stat.device, stat.inode) }
+
+fn Inputs.of(options: Options, sites: [Place]) -> Inputs {
   claim if succeeds {
     is_listed(result.files, options.pairs.path())
       and every file in options.previews { is_listed(result.files, file.path()) }
   }
 
-  var files = Map<(Int, Int), Input>()
+  var files = Map<Identity, Input>()
   files.put(identify(options.pairs.path()), Input.of(options.pairs))
   for file in options.previews { files.put(identify(file.path()), Input.of(file)) }
-  Inputs { files }
+
+  var sampled = Map<Text, Identity>()
+  for name in places.photo_names(sites) {
+    input = sampled_photo(options.pairs, name)
+    identity = identify(input.path)
+    files.put(identity, input)
+    sampled.put(name, identity)
+  }
+
+  Inputs { files, sampled }
 }
 
-fn identify(input: Path) -> (Int, Int) {
+fn identify(input: Path) -> Identity {
   found = io.stat(input) catch e { fail unreadable(e) }
   identity_of(found else fail unreadable(io.error(input, :missing)))
 }
 
 // The system has said which file the input is, and that file is listed.
-spec fn is_listed(files: Map<(Int, Int), Input>, input: Path) -> Bool {
+spec fn is_listed(files: Map<Identity, Input>, input: Path) -> Bool {
   any io.stat(asked) returned some(stat) { asked == input and files.has((stat.device, stat.inode)) }
 }
 

@@ -1,7 +1,7 @@
 // colormatch PAIRS OUT
 //
 // This is the only module that uses files. It checks every input before it writes.
-part inputs, previews
+part inputs, previews, sampling
 
 import cli
 import cores
@@ -11,12 +11,16 @@ import queue
 import system { Disk }
 import tasks
 import ./color { FullScale }
+import ./layout
 import ./lut { Edges, Table }
 import ./matching { Outcome, Verdict }
 import ./pairs { Pair }
+import ./patch { Reading, Square }
 import ./photo { Header }
+import ./places { Place }
 import ./png
 import ./report
+import ./survey { Survey }
 import ./suspects
 import ./swatches
 
@@ -39,7 +43,8 @@ type Bits = Int where 8 <= it <= 16
 data Options {
   pairs: cli.File,  // a CSV file of from_r, from_g, from_b, to_r, to_g, to_b, name, skin, important
   out: cli.File,  // the folder to write to
-  bits: Bits = 8,  // the depth of the values in PAIRS
+  bits: Bits = 8,  // the depth of the values in PAIRS, or of those that are measured
+  sample: Bool,  // measure the pairs: PAIRS has from_photo, from_at, to_photo, to_at, size, chart
   previews: List<cli.File>,  // a PPM photo from the camera to correct
 }
 
@@ -63,12 +68,11 @@ type Failure = bad_input(Text) | write_failed(Text)
 
 fn unreadable(error: io.Error) -> Failure { :bad_input("{error}") }
 fn unwritable(error: io.Error) -> Failure { :write_failed("{error}") }
+fn bad_pairs(file: cli.File, message: Str) -> Failure { :bad_input("{file.text()}: {message}") }
 
 fn read_pairs(file: cli.File, full_scale: FullScale) -> List<Pair> {
   text = io.read_text(file.path()) catch e { fail unreadable(e) }
-  pairs.parse(text, full_scale) catch problem {
-    fail Failure.bad_input("{file.text()}: {problem.message()}")
-  }
+  pairs.parse(text, full_scale) catch problem { fail bad_pairs(file, problem.message()) }
 }
 
 // The folder to write to, and the files that mustn't be replaced there.
@@ -138,16 +142,16 @@ fn save_table(out: Destination, lookup: Table) {
 fn run(options: Options) -> Verdict {
   // No input is overwritten.
   claim before io.save(path, _, _) {
-    any Inputs.of(given) returned inputs { given == options and is_no_input(inputs, path) }
+    any Inputs.of(given, _) returned inputs { given == options and is_no_input(inputs, path) }
   }
 
   claim before save_preview(out, index, _, _) {
-    any Inputs.of(given) returned inputs {
+    any Inputs.of(given, _) returned inputs {
       given == options and is_no_input(inputs, path_in(out.folder, preview_name(index)))
     }
   }
 
-  claim before check_output(inputs, _) { Inputs.of(options) returned inputs }
+  claim before check_output(inputs, _) { Inputs.of(options: options) returned inputs }
 
   // A preview is corrected by the table that was accepted.
   claim before save_preview(_, _, _, edges) {
@@ -165,8 +169,15 @@ fn run(options: Options) -> Verdict {
     }
   }
 
-  // The verdict is on all the file's pairs.
-  claim before matching.match_cameras(samples) { read_pairs(options.pairs) returned samples }
+  // The verdict is on all the file's pairs, or with --sample, on all that weren't left out.
+  claim before matching.match_cameras(samples) {
+    if options.sample {
+      any measure_pairs(_) returned found { found.pairs == samples and samples.size > 0 }
+    } else {
+      read_pairs(options.pairs) returned samples
+    }
+  }
+
   claim if succeeds {
     any matching.match_cameras(_) returned outcome { outcome.verdict == result }
   }
@@ -181,10 +192,25 @@ fn run(options: Options) -> Verdict {
 
   folder = options.out.path()
   full_scale = FullScale((1 << options.bits) - 1)
-  inputs = Inputs.of(options)
-  samples = read_pairs(options.pairs, full_scale)
+  sites: List<Place> = if options.sample { read_places(options.pairs) } else { [] }
+  inputs = Inputs.of(options, sites)
+  album = Album.check(options.pairs, inputs.sampled)
+  Survey { pairs: samples, left_out } = if options.sample {
+    measure_pairs(options.pairs, sites, album, full_scale)
+  } else {
+    Survey { pairs: read_pairs(options.pairs, full_scale) }
+  }
+
   photos = options.previews.map(file => check_photo(Input.of(file)))
   check_outputs(inputs, folder, photos.size)
+
+  for pair in left_out {
+    io.write_stdout(report.left_out_line(pair)) catch e { fail unwritable(e) }
+  }
+
+  if samples.is_empty() {
+    fail bad_pairs(options.pairs, pairs.Problem.no_pairs.message())
+  }
 
   outcome = matching.match_cameras(samples) catch matching.TooFewColors {} {
     fail Failure.bad_input("the pairs need two different colors, so that one can be held out")

@@ -97,7 +97,7 @@ fn check_header(names: [Text], required: [Text], optional: [Text]) {
   }
 }
 
-fn color_of(values: Values, full_scale: FullScale) -> Color {
+pub fn color_of(values: Values, full_scale: FullScale) -> Color {
   [
     color.level_of(values[0], full_scale),
     color.level_of(values[1], full_scale),

@@ -34,6 +34,16 @@ pub fn parse(text: Str) -> List<Place> {
   places
 }
 
+pub fn photo_names(places: [Place]) -> Set<Text> {
+  var names = Set<Text>()
+  for place in places {
+    names.add(place.from.photo)
+    names.add(place.to.photo)
+  }
+
+  names
+}
+
 fn read_spot(reader: csv.Reader, separator: csv.Separator) -> Place {
   radius = read_radius(reader)
   from = read_centers(reader, "from_at", 1)[0]

@@ -51,18 +51,22 @@ fn hold(file: Input) -> Photo {
 }
 
 // Gives `use` a function that reads the photo's bytes from an offset on.
-fn with_reader<E>(original: Photo, use: fn(fn(Int, edit [u8]) fails Failure) fails E | Failure) {
+fn with_reader<T: Owned, E>(
+  original: Photo,
+  use: fn(fn(Int, edit [u8]) fails Failure) -> T fails E | Failure,
+) -> T {
   match original.source {
     :held(bytes) => use((at, edit band) => band.copy_from(bytes[at..][..band.size]))
     :on_disk(stat) => {
       opened = io.open(original.file.path) catch e { fail unreadable(e) }
       changed = unreadable(opened.error(:changed))
-      use((at, edit band) => {
+      made = use((at, edit band) => {
         count = opened.read_at(at, edit band) catch e { fail unreadable(e) }
         if count < band.size { fail changed }
       })
 
       if (opened.stat() catch e { fail unreadable(e) }) != stat { fail changed }
+      made
     }
   }
 }

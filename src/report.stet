@@ -1,5 +1,12 @@
 // What the photographer is told about a match.
+import printf
 import ./matching { Outcome, Trial }
+import ./survey { LeftOut }
+
+pub fn left_out_line(pair: LeftOut) -> Text {
+  line = "Left out line {pair.line} \"{pair.name}\": {pair.flaw.name} in {pair.photo}."
+  printf.replace_control_chars(line) + "\n"
+}
 
 pub fn summary(outcome: Outcome) -> Text {
   skin = outcome.held_out.filter(trial => trial.pair.is_skin)

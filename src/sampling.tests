@@ -1,0 +1,213 @@
+// These tests run the real main with --sample, on a simulated machine.
+import server/scenarios { CommandResult, read_file, run_command, write_file }
+
+const card_a = "P6 12 9 126\n"
+  + "WB5YB5~~~fSAgSEhOFWL?ZMAWKCGeZFe[HfZVD6~~~VA9hSDePBiQCXL?WMBVJ@Hf^Gf[Hg]TA7YA3WA5gRDgP@gRE"
+  + "WMAYK@WNAGg]He]Fe]FLaEKdGMd+3N*3L*3I+1)'2+)2'8>M:<J6>JFObFKdFKd*4L+4K,7M*1*)0))2)8<K8>L9@L"
+  + "HLcHMdFLc*3K,5K)5K)0))1(*2(7>M9?K7>L+)1+)3))1KVZKW]JW[X^KY^LY[M*JP+IP*GS++0'+2**0HV]KW]KV["
+  + "Y^MU^LX[N*GQ)IR*GR+*3))2,+.LW]JV]KW[W]JY^KZ]M)GS)JP)GR"
+
+const card_b = "P6 12 9 126\n"
+  + ".HO.IQ/HQZ^HY^FX_GNVXKWXLZX+-0,,1++1/HO2IR1JOY_HZ]IY_HNXYKYXMYZ+,1++0*,0,KO0HO.GP]_FX]IZ^H"
+  + "MXXNZYLYY+)/)+0++0;AK9BJ;@K,3**2(*3).9L.7K08IGQaISaHPb:AJ;AI<@I+4'+2(+2*~~~-8J.7IJP_HO_IOa"
+  + "9AJ:@I9AK-2'-4')3*+8J-:L/7KHOaIQ_JP_MhZKh[LfZVP=WP;XM<fT>dT<fX>VF1UE0TD3JfYJdXKfZVP=UM?YM@"
+  + "gV>eU:dT>TE/UH2WE1IfZJf]JfYWM=XP?WM<gW?eV@fW=UE0UE1UF0"
+
+const faces_a = "P6 6 3 126\nVE5VC3WD5vtuswtvvsVD4VC6UD6wtstwuwtsTC6WE5WE7wsrwvuvwv"
+const faces_b = "P6 6 3 126\nzz|zz|zzySG/TH1TG2yzyy|x~~~~~~UF0UH/~~~||x~~~~~~VH2RG2"
+
+const shoot_places = """
+  name,from_photo,from_at,to_photo,to_at,size,chart,skin,important
+  card,a1.ppm,1 1 10 1 10 7 1 7,b1.ppm,10 7 1 7 1 1 10 1,3,4x3,A1 A2,C4
+  dress,a2.ppm,4 1,b2.ppm,1 1,3,,,yes
+  cheek,a2.ppm,1 1,b2.ppm,4 1,3,,yes,yes
+
+  """
+
+const shoot_summary = """
+  13 pairs, 3 of skin. Smoothing 0.1.
+  Mean color difference (delta E) of held-out pairs, before and after:
+    all    6.38 -> 1.27
+    skin   9.99 -> 1.26
+  No suspect pairs.
+
+  """
+
+fn with_shoot(scene: fn()) {
+  scenarios.run(
+    main,
+    autostart: false,
+    files: [
+      ("shoot/places.csv", shoot_places),
+      ("shoot/a1.ppm", card_a),
+      ("shoot/b1.ppm", card_b),
+      ("shoot/a2.ppm", faces_a),
+      ("shoot/b2.ppm", faces_b),
+    ],
+    scene,
+  )
+}
+
+test "a chart and two spots are measured in the photos beside PAIRS" with scenarios {
+  with_shoot(() => {
+    expect run_command("shoot/places.csv out --sample")
+      == CommandResult { stdout: "Left out line 3 \"dress\": clipped in b2.ppm.\n" + shoot_summary }
+  })
+}
+
+fn with_places(text: Str, a: Str, b: Str, scene: fn()) {
+  scenarios.run(
+    main,
+    autostart: false,
+    files: [("places.csv", text), ("a.ppm", a), ("b.ppm", b)],
+    scene,
+  )
+}
+
+const tilted_a = "P6 8 6 126\n"
+  + "...............QD*......_Ln......dL<......fTS......RVq...Q<2........................c]l..."
+  + "OXj......DF=...............B_0......QjJ......?Zk......"
+
+const tilted_b = "P6 3 4 126\n]LkbL>OF-QVnO=5dTRCH<%q%MYgQlH@[gCb1"
+
+const tilted_places = """
+  name,from_photo,from_at,to_photo,to_at,size,chart,skin,important
+  card,a.ppm,0 1 5 0 7 4 2 5,b.ppm,0 0 2 0 2 3 0 3,1,3x4,A2 B2,
+
+  """
+
+test "a tilted chart is measured to 16 bits, and its suspect has the chart's line" with scenarios {
+  with_places(tilted_places, tilted_a, tilted_b, () => {
+    result = run_command("places.csv out --sample --bits 16")
+    expect result.exit_code == 1 and result.stderr.contains("rejected")
+    expect result.stdout == """
+      12 pairs, 2 of skin. Smoothing 100.
+      Mean color difference (delta E) of held-out pairs, before and after:
+        all   12.55 -> 10.76
+        skin   3.44 -> 3.41
+      1 suspect pair: see suspects.csv.
+
+      """
+
+    row = (read_file("out/suspects.csv") else "").lines()[1].split(',').map(cell => copy cell)
+    expect row[..2] == ["2", "card C2"]
+    expect row[3..6] == ["19244", "58773", "19244"]
+  })
+}
+
+const grain =
+  "cbebhhhgdbhaggahedbfaaaagdgadhhdfddheagbcebfgdeehgahdggcffbhbcgfhahaegccdaddgffheagcdgahfd"
+    + "ghfgfafhadccbeabbahaedebcfebcceceehfhhbaegfgdebedgadagcachgdhdagfgaecdaebbeecgecaadhcagdfb"
+    + "dgdhbgehafgeacdfcfgdebgfhdbabcccdefefffbedhcbfagbgccfbgbdbefebhebaeaabgbaddgcbhcdcbggeehfb"
+    + "dfaaaefhgfgbbfhbedhfecdeddfbebhbfdgeafcfedfbbddadgbebbaaefhhcbfbccccfebecdcafdcegcadebhgeh"
+    + "hag"
+
+const agreement = "1 pair, 0 of skin. The cameras already agree.\nNo suspect pairs.\n"
+
+test "one picture measures the same at 8 bits and at 16" with scenarios {
+  deep = "P6 11 11 65535\n" + grain.chars.map(digit => "{digit}{digit}").join("")
+  text = "from_photo,from_at,to_photo,to_at\na.ppm,5 5,b.ppm,5 5\n"
+  with_places(text, "P6 11 11 255\n" + grain, deep, () => {
+    expect run_command("places.csv out --sample --bits 16") == CommandResult { stdout: agreement }
+  })
+}
+
+const flawed_a = "P6 15 3 120\n"
+  + "F0FF0FFAFF0FF0FFAFFAFFAFFAFFAFFAFFAFFAFFAFFAFFAFFAFFAFFAFFAFFAFFAFFAFFAFFAFFAFFAFFAFFZFFZF"
+  + "FPFFxFFxFFQFFxFFxFFxFFxFFxFFAFFAFFAFFZFFZFFZF"
+
+const flawed_b = "P6 15 3 120\n"
+  + "F0FF0FFAFFAFFAFFAFFAFFAFFAFFAFFAFFAFFxFFxFFxFFAFFAFFAFFAFFAFFAFFAFFAFFAFFAFFZFFZFFxFFxFFxF"
+  + "FPFFxFFxFFAFFAFFAFFAFFAFFAFFZFFZFFZFFxFFxFFxF"
+
+const flawed_places = """
+  name,from_photo,from_at,to_photo,to_at,size,skin
+  wall,a.ppm,1 1,b.ppm,1 1,3,
+  lace,a.ppm,4 1,b.ppm,4 1,3,
+  veil,a.ppm,7 1,b.ppm,7 1,3,
+  cheek,a.ppm,10 1,b.ppm,10 1,3,yes
+  ,a.ppm,13 1,b.ppm,13 1,3,
+
+  """
+
+test "each pair with a bad patch is left out, and has a line that says why" with scenarios {
+  with_places(flawed_places, flawed_a, flawed_b, () => {
+    expect run_command("places.csv out --sample") == CommandResult {
+      stdout: """
+        Left out line 3 "lace": uneven in a.ppm.
+        Left out line 4 "veil": clipped in a.ppm.
+        Left out line 5 "cheek": uneven in b.ppm.
+        Left out line 6 "": uneven in a.ppm.
+
+        """
+        + agreement,
+    }
+  })
+}
+
+const spot_header = "from_photo,from_at,to_photo,to_at,size\n"
+const flat = "P6 6 5 255\n" + "a".repeat(90)
+
+fn expect_refusal(message: Str, stdout: Str = "") {
+  expect run_command("places.csv out --sample")
+    == CommandResult { exit_code: 2, stdout, stderr: "colormatch: {message}\n" }
+  expect not io.exists("out")
+}
+
+test "what was left out is printed, a line each, even if too few pairs remain" with scenarios {
+  clipped = "name," + spot_header + "\"two\nlines\",./a.ppm,0 0,b.ppm,0 0,1\n"
+  left_out = "Left out line 2 \"two\u{fffd}lines\": clipped in ./a.ppm.\n"
+  with_places(clipped, "P6 2 1 122\nzzzbbb", flat, () => {
+    expect_refusal("places.csv: there are no pairs", left_out)
+    write_file("places.csv", clipped + ",a.ppm,1 0,b.ppm,1 0,1\n")
+    expect_refusal("the pairs need two different colors, so that one can be held out", left_out)
+    write_file("places.csv", spot_header)
+    expect_refusal("places.csv: there are no pairs")
+  })
+}
+
+test "a row that can't be measured is refused by its line, and nothing is written" with scenarios {
+  (row, problem) = each(
+    ("a.ppm,4 1,./b.ppm,3 3,3", "\"\" shares pixels with an earlier pair, \"\" (row 2)"),
+    (
+      "a.ppm,4 3,b.ppm,5 3,3",
+      "the patch of \"\" isn't wholly inside b.ppm, which is 6 by 5 pixels",
+    ),
+    ("a.ppm,4 3,b.ppm,4 3,2", "size must be an odd number of pixels that fits in the photos"),
+  )
+
+  with_places(spot_header + "a.ppm,1 1,b.ppm,1 1,3\n{row}\n", flat, flat, () => {
+    expect_refusal("places.csv: line 3: {problem}")
+  })
+}
+
+test "a pair that would be left out can't share pixels either" with scenarios {
+  white = "P6 6 5 97\n" + "a".repeat(90)
+  with_places(spot_header + "a.ppm,1 1,b.ppm,1 1,3\na.ppm,3 3,a.ppm,3 3,3\n", white, flat, () => {
+    expect_refusal("places.csv: line 3: \"\" shares pixels with an earlier pair, \"\" (row 2)")
+  })
+}
+
+test "a sampled photo is refused as a preview's is, even for a fault outside its patch"
+    with scenarios {
+  with_places(spot_header + "a.ppm,0 0,c.ppm,0 0,1\n", flat, flat, () => {
+    expect_refusal("\"./c.ppm\": no such file or folder")
+    write_file("c.ppm", "P6 50 40 98\n" + "a".repeat(5999) + "c")
+    expect_refusal("c.ppm: it has a value above its header's maximum")
+    write_file("c.ppm", flat + "a")
+    expect_refusal("c.ppm: its size doesn't match its header")
+  })
+}
+
+test "no output takes the place of a sampled photo" with scenarios {
+  path = "out/" + each("match.cube", "suspects.csv", "swatches.png", "preview-1.png")
+  with_places(spot_header + "a.ppm,0 0,{path},0 0,1\n", flat, flat, () => {
+    write_file(path, flat)
+    expect run_command("places.csv out --sample --preview b.ppm") == CommandResult {
+      exit_code: 2,
+      stderr: "colormatch: {path} is an input, and would be overwritten\n",
+    }
+
+    expect read_file(path) == flat
+  })
+}

@@ -1,0 +1,31 @@
+// The pairs that were measured, and those that were left out.
+import ./color { FullScale }
+import ./pairs { Pair }
+import ./patch { Flaw, Reading }
+import ./places { Place }
+
+pub data LeftOut { line: Size, name: Text, flaw: Flaw, photo: Text }
+
+pub data Survey { pairs: List<Pair> = [], left_out: List<LeftOut> = [] }
+
+// Adds a pair as if it had been typed, unless one of its patches is bad.
+pub fn Survey.add(edit self, place: Place, from: Reading, to: Reading, full_scale: FullScale) {
+  match (from, to) {
+    (:bad(flaw), _) => @leave_out(place, flaw, place.from.photo)
+    (:good(_), :bad(flaw)) => @leave_out(place, flaw, place.to.photo)
+    (:good(source), :good(reference)) => @pairs.push(Pair {
+      from: pairs.color_of(source, full_scale),
+      to: pairs.color_of(reference, full_scale),
+      is_skin: place.is_skin,
+      is_important: place.is_important,
+      name: place.name,
+      line: place.line,
+      from_as_given: source,
+      to_as_given: reference,
+    })
+  }
+}
+
+fn Survey.leave_out(edit self, place: Place, flaw: Flaw, photo: Str) {
+  @left_out.push(LeftOut { line: place.line, name: place.name, flaw, photo })
+}
