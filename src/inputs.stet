@@ -55,11 +55,12 @@ spec fn is_no_input(inputs: Inputs, path: Path) -> Bool {
 }
 
 // Fails if any file that this run may write is one of its inputs.
-fn check_outputs(inputs: Inputs, folder: Path, photo_count: Size) {
+fn check_outputs(inputs: Inputs, folder: Path, photo_count: Size, is_sampling: Bool) {
   claim if succeeds {
     is_no_input(inputs, path_in(folder, table_name))
       and is_no_input(inputs, path_in(folder, suspects_name))
       and is_no_input(inputs, path_in(folder, swatches_name))
+      and (not is_sampling or is_no_input(inputs, path_in(folder, measured_name)))
       and every index in 0..photo_count {
         is_no_input(inputs, path_in(folder, preview_name(index)))
       }
@@ -68,6 +69,7 @@ fn check_outputs(inputs: Inputs, folder: Path, photo_count: Size) {
   check_output(inputs, path_in(folder, table_name))
   check_output(inputs, path_in(folder, suspects_name))
   check_output(inputs, path_in(folder, swatches_name))
+  if is_sampling { check_output(inputs, path_in(folder, measured_name)) }
   for index in 0..photo_count { check_output(inputs, path_in(folder, preview_name(index))) }
 }
 

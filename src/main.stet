@@ -32,8 +32,9 @@ claim before save_table(_, lookup) {
 // Files are only written in these ways, and only by `run`, whose claims cover them.
 claim never uses files except [files.read, io.make_folders, io.lock, io.save, save_preview]
 claim never uses io.save except [save]
-claim never uses save except [save_reports, save_table]
+claim never uses save except [save_measured, save_reports, save_table]
 claim never uses save_preview except [save_reports]
+claim never uses save_measured except [run]
 claim never uses save_reports except [run]
 claim never uses save_table except [run]
 
@@ -55,6 +56,7 @@ Options is cli.Cli {
 const table_name = "match.cube"
 const suspects_name = "suspects.csv"
 const swatches_name = "swatches.png"
+const measured_name = "measured.csv"
 
 fn preview_name(index: Size) -> Text {
   claim result != table_name
@@ -87,7 +89,15 @@ fn save(out: Destination, name: Str, contents: [u8]) {
   io.save(output, contents)
 }
 
-// Saves everything but the table, and returns the number of suspects. The previews spend much of
+fn save_measured(out: Destination, samples: [Pair]) {
+  claim before io.save(path, contents, _) {
+    path == path_in(out.folder, measured_name) and contents == pairs.csv_text(samples).bytes
+  }
+
+  save(out, measured_name, pairs.csv_text(samples))
+}
+
+// Saves the reports on the match, and returns the number of suspects. The previews spend much of
 // their time waiting for the disk, so the suspects are found meanwhile.
 fn save_reports(
   out: Destination,
@@ -182,6 +192,13 @@ fn run(options: Options) -> Verdict {
     any matching.match_cameras(_) returned outcome { outcome.verdict == result }
   }
 
+  // With --sample, the pairs that were judged are saved, whatever the verdict. Otherwise none are.
+  claim before save_measured(_, samples) {
+    options.sample and matching.match_cameras(samples) returned _
+  }
+
+  claim if succeeds and options.sample { save_measured returned _ }
+
   // A run that's rejected or fails leaves the last table alone, unless the table's own save failed.
   claim if succeeds and result is :accepted(_) {
     save_table returned _
@@ -202,7 +219,7 @@ fn run(options: Options) -> Verdict {
   }
 
   photos = options.previews.map(file => check_photo(Input.of(file)))
-  check_outputs(inputs, folder, photos.size)
+  check_outputs(inputs, folder, photos.size, options.sample)
 
   for pair in left_out {
     io.write_stdout(report.left_out_line(pair)) catch e { fail unwritable(e) }
@@ -221,6 +238,7 @@ fn run(options: Options) -> Verdict {
     io.make_folders(folder)
     _lock = io.lock("{folder}/")
     out = Destination { folder, inputs }
+    if options.sample { save_measured(out, samples) }
     suspect_count = save_reports(out, samples, outcome, photos, full_scale)
     var summary = report.summary(outcome) + report.suspects_line(suspect_count, suspects_name)
     if outcome.verdict is :accepted(_) {

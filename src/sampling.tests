@@ -1,5 +1,6 @@
 // These tests run the real main with --sample, on a simulated machine.
-import server/scenarios { CommandResult, read_file, run_command, write_file }
+import sim
+import server/scenarios { CommandResult, check_concurrent, read_file, run_command, write_file }
 
 const card_a = "P6 12 9 126\n"
   + "WB5YB5~~~fSAgSEhOFWL?ZMAWKCGeZFe[HfZVD6~~~VA9hSDePBiQCXL?WMBVJ@Hf^Gf[Hg]TA7YA3WA5gRDgP@gRE"
@@ -52,6 +53,24 @@ test "a chart and two spots are measured in the photos beside PAIRS" with scenar
   with_shoot(() => {
     expect run_command("shoot/places.csv out --sample")
       == CommandResult { stdout: "Left out line 3 \"dress\": clipped in b2.ppm.\n" + shoot_summary }
+    expect measured_rows().size == 13
+    expect measured_rows()[0] == "card A1,177,134,110,172,140,98,yes,"
+  })
+}
+
+fn measured_rows() -> List<Text> {
+  text = read_file("out/measured.csv") else panic("nothing was measured")
+  expect text.starts_with("name,from_r,from_g,from_b,to_r,to_g,to_b,skin,important\n")
+  text.lines()[1..].map(row => copy row)
+}
+
+test "a run on measured.csv gives the same table, and leaves that file alone" with scenarios {
+  with_shoot(() => {
+    expect run_command("shoot/places.csv out --sample").exit_code == 0
+    (lookup, measured) = (read_file("out/match.cube"), read_file("out/measured.csv"))
+    io.remove("out/match.cube")
+    expect run_command("out/measured.csv out") == CommandResult { stdout: shoot_summary }
+    expect read_file("out/match.cube") == lookup and read_file("out/measured.csv") == measured
   })
 }
 
@@ -92,6 +111,9 @@ test "a tilted chart is measured to 16 bits, and its suspect has the chart's lin
     row = (read_file("out/suspects.csv") else "").lines()[1].split(',').map(cell => copy cell)
     expect row[..2] == ["2", "card C2"]
     expect row[3..6] == ["19244", "58773", "19244"]
+    expect measured_rows().has("card D2,32768,46811,55653,33288,47331,53572,,")
+    expect io.list_names("out") == ["measured.csv", "suspects.csv"]
+    expect run_command("out/measured.csv out --bits 16") == result
   })
 }
 
@@ -142,6 +164,8 @@ test "each pair with a bad patch is left out, and has a line that says why" with
         """
         + agreement,
     }
+
+    expect measured_rows() == ["wall,149,145,149,149,145,149,,"]
   })
 }
 
@@ -200,7 +224,8 @@ test "a sampled photo is refused as a preview's is, even for a fault outside its
 }
 
 test "no output takes the place of a sampled photo" with scenarios {
-  path = "out/" + each("match.cube", "suspects.csv", "swatches.png", "preview-1.png")
+  path =
+    "out/" + each("measured.csv", "match.cube", "suspects.csv", "swatches.png", "preview-1.png")
   with_places(spot_header + "a.ppm,0 0,{path},0 0,1\n", flat, flat, () => {
     write_file(path, flat)
     expect run_command("places.csv out --sample --preview b.ppm") == CommandResult {
@@ -209,5 +234,73 @@ test "no output takes the place of a sampled photo" with scenarios {
     }
 
     expect read_file(path) == flat
+  })
+}
+
+test "PAIRS itself isn't replaced by what's measured" with scenarios {
+  text = spot_header + "../a.ppm,0 0,../b.ppm,0 0,1\n"
+  with_places(text, flat, flat, () => {
+    write_file("out/measured.csv", text)
+    expect run_command("out/measured.csv out --sample") == CommandResult {
+      exit_code: 2,
+      stderr: "colormatch: out/measured.csv is an input, and would be overwritten\n",
+    }
+
+    expect run_command("out/measured.csv elsewhere --sample") == CommandResult { stdout: agreement }
+  })
+}
+
+const one_spot = spot_header + "a.ppm,1 1,b.ppm,1 1,3\n"
+
+// It's too large to be held, so its patch is read from the disk, a row at a time.
+fn large_flat(value: Str) -> Text { "P6 50 40 120\n" + value.repeat(6000) }
+
+test "two sampling runs that share a folder don't mix their files" with scenarios {
+  set_time_limit(120s)
+  with_places(one_spot, flat, flat, () => {
+    write_file("other.csv", spot_header + "c.ppm,1 1,c.ppm,4 1,3\n")
+    write_file("c.ppm", large_flat("d"))
+    check_concurrent("places.csv out --sample", "other.csv out --sample")
+  })
+}
+
+test "whatever fails, a new table comes with its measured.csv, and no photo changes"
+    with scenarios {
+  set_time_limit(120s)
+  with_places(one_spot, large_flat("0"), large_flat("0"), () => {
+    write_file("out/match.cube", "last week's")
+    result = simulate(() => run_command("places.csv out --sample"))
+    if result.exit_code == 0 or read_file("out/match.cube") != "last week's" {
+      expect measured_rows() == [",102,102,102,102,102,102,,"]
+    }
+
+    expect read_file("a.ppm") == large_flat("0") and read_file("b.ppm") == large_flat("0")
+  })
+}
+
+const more_operations_than_a_run = 100
+
+test "a photo that changes at any moment is measured whole, or nothing is written" with scenarios {
+  set_time_limit(120s)
+  with_places(one_spot, large_flat("0"), large_flat("0"), () => {
+    operation = each(1..=more_operations_than_a_run)
+
+    // One of these is clipped, and the other is above the photo's maximum.
+    edited = large_flat(each("x", "z"))
+    (result, change) = sim.pause_at_file_operation(
+      operation,
+      1m,
+      () => run_command("places.csv out --sample"),
+      _ => write_file("b.ppm", edited),
+    )
+
+    if operation == more_operations_than_a_run { expect change is none }
+    if result.exit_code == 0 {
+      expect measured_rows() == [",102,102,102,102,102,102,,"]
+    } else {
+      expect result.exit_code == 2 and not io.exists("out")
+      expect result.stderr.contains("b.ppm")
+        or result.stdout == "Left out line 2 \"\": clipped in b.ppm.\n"
+    }
   })
 }
