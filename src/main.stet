@@ -218,7 +218,7 @@ fn run(options: Options) -> Verdict {
     Survey { pairs: read_pairs(options.pairs, full_scale) }
   }
 
-  photos = options.previews.map(file => check_photo(Input.of(file)))
+  photos = options.previews.map(file => album.find(Input.of(file)) else check_photo(Input.of(file)))
   check_outputs(inputs, folder, photos.size, options.sample)
 
   for pair in left_out {

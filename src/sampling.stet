@@ -32,6 +32,12 @@ fn Album.named(self, name: Str) -> read Photo {
   @photos.get(identity) else panic("every photo has been checked")
 }
 
+// A photo that's sampled and previewed too is also checked only once.
+fn Album.find(self, file: Input) -> Photo? {
+  if @photos.is_empty() { return none }
+  Photo { ..try @photos.get(identify(file.path)), file }
+}
+
 fn measure_pairs(
   pairs_file: cli.File,
   sites: [Place],

@@ -72,6 +72,35 @@ touch used/preview-3.png "used/$(printf 'preview-4\377.png')"
 expect_exit 0 "$PROGRAM" same.csv used --preview photo.ppm
 expect_text out "Warning: 2 previews in the folder weren't made by this run."
 
+# write_places FIRST SECOND AT: pairs a pixel of each photo with itself. The first's is at 0 0.
+write_places() {
+  printf 'from_photo,from_at,to_photo,to_at,size\n%s,0 0,%s,0 0,1\n%s,%s,%s,%s,1\n' \
+    "$1" "$1" "$2" "$3" "$2" "$3" > "$shoot/places.csv"
+}
+
+# A sampled photo may be anywhere, and is one photo under all its names.
+shoot=$(printf 'shoot\377')
+mkdir "$shoot"
+cp photo.ppm "$shoot/copy.ppm"
+ln photo.ppm "$shoot/hard.ppm"
+ln -s ../photo.ppm "$shoot/soft.ppm"
+for name in hard.ppm soft.ppm "$PWD/photo.ppm"; do
+  write_places ../photo.ppm "$name" '1 0'
+  expect_exit 0 "$PROGRAM" "$shoot/places.csv" sampled --sample
+  write_places ../photo.ppm "$name" '0 0'
+  expect_exit 2 "$PROGRAM" "$shoot/places.csv" sampled --sample
+  expect_text err 'line 3'
+done
+
+write_places ../photo.ppm copy.ppm '0 0'
+expect_exit 0 "$PROGRAM" "$shoot/places.csv" copied --sample
+
+# A pipe is read once, though it's sampled under two names and previewed too.
+write_places /dev/stdin /dev/fd/0 '1 0'
+cat photo.ppm | expect_exit 0 "$PROGRAM" "$shoot/places.csv" once --sample --preview /dev/stdin
+cmp once/measured.csv sampled/measured.csv
+cmp once/preview-1.png piped/preview-1.png
+
 # A run that can't print its summary fails, so it has to keep the last table.
 mkdir unheard
 echo old > unheard/match.cube
