@@ -2,7 +2,7 @@
 import ./color { FullScale }
 import ./pairs { Values }
 import ./photo { Header }
-import ./tally { Middle, Tally }
+import ./tally { Tally }
 
 // No photo is larger than this.
 pub type Pixels = Int where 0 <= it < 1 << 31
@@ -27,6 +27,13 @@ pub fn measure<E>(
 ) -> Reading {
   require square.is_inside(header)
 
+  // No row is asked for but the square's own, and no more of it than the square's columns.
+  claim before photo.read_row(_, left, y, count, _) {
+    left == square.x - square.radius
+      and left + count - 1 == square.x + square.radius
+      and square.y - square.radius <= y <= square.y + square.radius
+  }
+
   maximum = header.full_scale
   var red = Tally(maximum), green = Tally(maximum), blue = Tally(maximum)
   (left, top, side) = (square.x - square.radius, square.y - square.radius, 2 * square.radius + 1)
@@ -39,10 +46,17 @@ pub fn measure<E>(
     }
   }
 
-  reading_of([red.middle(), green.middle(), blue.middle()], maximum, full_scale)
+  reading_of(red, green, blue, maximum, full_scale)
 }
 
-fn reading_of(channels: [Middle; 3], maximum: FullScale, full_scale: FullScale) -> Reading {
+fn reading_of(
+  red: Tally,
+  green: Tally,
+  blue: Tally,
+  maximum: FullScale,
+  full_scale: FullScale,
+) -> Reading {
+  channels = [red.middle(), green.middle(), blue.middle()]
   if channels.any(kept => kept.highest == maximum) { return :bad(:clipped) }
   if channels.any(kept => 8 * (kept.highest - kept.lowest) > maximum) { return :bad(:uneven) }
   :good([
@@ -50,4 +64,27 @@ fn reading_of(channels: [Middle; 3], maximum: FullScale, full_scale: FullScale) 
     channels[1].scaled_mean(maximum, full_scale),
     channels[2].scaled_mean(maximum, full_scale),
   ])
+}
+
+// In no channel do specks pull a color outside the range of the other values.
+pub proof fn specks_have_no_pull(
+  channels: [Tally; 3],
+  maximum: FullScale,
+  full_scale: FullScale,
+  channel: Size,
+  low: Size,
+  high: Size,
+) {
+  require channel < 3, channels.all(each => each.values.size > 0)
+  require tally.has_few_specks(channels[channel].values, low, high)
+
+  claim if reading_of(channels[0], channels[1], channels[2], maximum, full_scale) returns :good(
+    found
+  ) {
+    tally.scaled(low, maximum, full_scale)
+      <= found[channel]
+      <= tally.scaled(high, maximum, full_scale)
+  }
+
+  tally.specks_have_no_pull(channels[channel], low, high, maximum, full_scale)
 }
