@@ -19,8 +19,44 @@ pub fn Problem.message(self) -> Text {
   }
 }
 
+spec fn is_in_photo(patch: Patch, files: Map<Text, File>) -> Bool {
+  Square { x, y, radius } = patch.square
+  files.get(patch.photo) is some(file)
+    and 0 <= x - radius
+    and x + radius < file.header.width
+    and 0 <= y - radius
+    and y + radius < file.header.height
+}
+
+// The two squares' columns meet, and so do their rows.
+spec fn squares_meet(a: Square, b: Square) -> Bool {
+  max(a.x - a.radius, b.x - b.radius) <= min(a.x + a.radius, b.x + b.radius)
+    and max(a.y - a.radius, b.y - b.radius) <= min(a.y + a.radius, b.y + b.radius)
+}
+
+spec fn share_a_pixel(a: Patch, b: Patch, files: Map<Text, File>) -> Bool {
+  files.get(a.photo)?.identity == files.get(b.photo)?.identity and squares_meet(a.square, b.square)
+}
+
+spec fn pairs_overlap(a: Place, b: Place, files: Map<Text, File>) -> Bool {
+  share_a_pixel(a.from, b.from, files)
+    or share_a_pixel(a.from, b.to, files)
+    or share_a_pixel(a.to, b.from, files)
+    or share_a_pixel(a.to, b.to, files)
+}
+
 // `files` has every photo that's named.
 pub fn check(pairs: [Place], files: Map<Text, File>) {
+  claim succeeds
+    == (every place in pairs {
+      is_in_photo(place.from, files) and is_in_photo(place.to, files)
+    }
+      and every later in 0..pairs.size {
+        every earlier in 0..later { not pairs_overlap(pairs[earlier], pairs[later], files) }
+      })
+
+  claim if fails Problem.overlap(earlier, later) { pairs_overlap(earlier, later, files) }
+
   for place in pairs {
     check_inside(place, place.from, files)
     check_inside(place, place.to, files)
@@ -56,6 +92,14 @@ fn Footprint.overlaps(self, other: Footprint) -> Bool {
 
 // Returns the positions of two pairs that share a pixel, with the later one as early as it can be.
 fn find_overlap(pairs: [Place], files: Map<Text, File>) -> (Size, Size)? {
+  claim if result is some((earlier, later)) {
+    earlier < later < pairs.size and pairs_overlap(pairs[earlier], pairs[later], files)
+  }
+
+  claim every later in 0..(result?.1 else pairs.size) {
+    every earlier in 0..later { not pairs_overlap(pairs[earlier], pairs[later], files) }
+  }
+
   sources = pairs.map(place => footprint_of(place.from, files))
   references = pairs.map(place => footprint_of(place.to, files))
   for later in 0..pairs.size {
