@@ -22,12 +22,21 @@ fn Inputs.of(options: Options, sites: [Place]) -> Inputs {
       and every file in options.previews { is_listed(result.files, file.path()) }
   }
 
+  claim if succeeds {
+    every place in sites {
+      is_sampled(result.files, place.from.photo) and is_sampled(result.files, place.to.photo)
+    }
+  }
+
   var files = Map<Identity, Input>()
   files.put(identify(options.pairs.path()), Input.of(options.pairs))
   for file in options.previews { files.put(identify(file.path()), Input.of(file)) }
 
   var sampled = Map<Text, Identity>()
-  for name in places.photo_names(sites) {
+  names = places.photo_names(sites).keys()
+  for at, name in names {
+    invariant every done in names[..at] { is_sampled(files, done) }
+
     input = sampled_photo(options.pairs, name)
     identity = identify(input.path)
     files.put(identity, input)
@@ -45,6 +54,11 @@ fn identify(input: Path) -> Identity {
 // The system has said which file the input is, and that file is listed.
 spec fn is_listed(files: Map<Identity, Input>, input: Path) -> Bool {
   any io.stat(asked) returned some(stat) { asked == input and files.has((stat.device, stat.inode)) }
+}
+
+// The file that a name in PAIRS was taken for is listed.
+spec fn is_sampled(files: Map<Identity, Input>, name: Str) -> Bool {
+  any sampled_photo(_, written) returned input { written == name and is_listed(files, input.path) }
 }
 
 // The system has said that the path leads to none of the listed files.

@@ -59,7 +59,7 @@ const swatches_name = "swatches.png"
 const measured_name = "measured.csv"
 
 fn preview_name(index: Size) -> Text {
-  claim result != table_name
+  claim result != table_name and result != measured_name
 
   "preview-{index + 1}.png"
 }
@@ -163,6 +163,10 @@ fn run(options: Options) -> Verdict {
 
   claim before check_output(inputs, _) { Inputs.of(options: options) returned inputs }
 
+  claim before Inputs.of(_, sites) {
+    if options.sample { read_places(options.pairs) returned sites } else { sites.is_empty() }
+  }
+
   // A preview is corrected by the table that was accepted.
   claim before save_preview(_, _, _, edges) {
     any matching.match_cameras(_) returned outcome { outcome.verdict == :accepted(edges.table) }
@@ -197,6 +201,7 @@ fn run(options: Options) -> Verdict {
     options.sample and matching.match_cameras(samples) returned _
   }
 
+  claim before save(_, name, _) { options.sample or name != measured_name }
   claim if succeeds and options.sample { save_measured returned _ }
 
   // A run that's rejected or fails leaves the last table alone, unless the table's own save failed.

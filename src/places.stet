@@ -35,6 +35,8 @@ pub fn parse(text: Str) -> List<Place> {
 }
 
 pub fn photo_names(places: [Place]) -> Set<Text> {
+  claim every place in places { result.has(place.from.photo) and result.has(place.to.photo) }
+
   var names = Set<Text>()
   for place in places {
     names.add(place.from.photo)

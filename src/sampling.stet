@@ -44,6 +44,10 @@ fn measure_pairs(
   album: Album,
   full_scale: FullScale,
 ) -> Survey {
+  // Nothing is measured until all the places have been checked, and none of them is lost.
+  claim before measure(_, _, _) { layout.check(pairs: sites) returned _ }
+  claim if succeeds { result.pairs.size + result.left_out.size == sites.size }
+
   var files = Map<Text, layout.File>()
   for name, identity in album.identities {
     files.put(name, layout.File { identity, header: album.named(name).header })

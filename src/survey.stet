@@ -10,6 +10,15 @@ pub data Survey { pairs: List<Pair> = [], left_out: List<LeftOut> = [] }
 
 // Adds a pair as if it had been typed, unless one of its patches is bad.
 pub fn Survey.add(edit self, place: Place, from: Reading, to: Reading, full_scale: FullScale) {
+  claim if from is :good(source) and to is :good(reference) {
+    @left_out == old @left_out
+      and @pairs.size == (old @pairs).size + 1
+      and @pairs[@pairs.size - 1].from_as_given == source
+      and @pairs[@pairs.size - 1].to_as_given == reference
+  } else {
+    @pairs == old @pairs and @left_out.size == (old @left_out).size + 1
+  }
+
   match (from, to) {
     (:bad(flaw), _) => @leave_out(place, flaw, place.from.photo)
     (:good(_), :bad(flaw)) => @leave_out(place, flaw, place.to.photo)
