@@ -114,6 +114,8 @@ pub proof fn specks_have_no_pull(
 
   if tally.middle() returns middle and middle.scaled_mean(from, to) returns mean {
     specks_are_at_the_ends(tally.values, low, high, middle.lowest, middle.highest)
+
+    // No speck is kept, so the mean is in range, and scaling and rounding keep it there.
     prove low <= middle.lowest and middle.highest <= high
     prove low * middle.count <= middle.total <= high * middle.count
     prove 2 * low * to * middle.count <= 2 * middle.total * to <= 2 * high * to * middle.count
