@@ -14,7 +14,7 @@ Mean color difference (delta E) of held-out pairs, before and after:
 A difference of about 2 is just noticeable. The example is made up, and its suspect is a ring that caught some glare.
 
 ## Input
-    colormatch PAIRS OUT [--bits N] [--preview PHOTO]...
+    colormatch PAIRS OUT [--bits N] [--sample] [--preview PHOTO]...
 
 PAIRS is a CSV file with a row for each patch that both cameras photographed. `from` is the camera to correct, and `to` is the one to match.
 ```text
@@ -23,15 +23,30 @@ bride cheek,222,178,160,227,183,156,yes,yes
 ```
 Values are whole numbers from 0 to 255, or up to 16 bits with `--bits`. `name`, `skin` and `important` may be left out. Each mark makes a pair count four times as much. Each `--preview` is a photo from the camera to correct, as a binary PPM of up to 16 bits.
 
+### Measuring the pairs
+With `--sample`, PAIRS gives places in the two cameras' photos, and the colors are measured there, to the depth of `--bits`.
+```text
+name,from_photo,from_at,to_photo,to_at,size,chart,skin,important
+cheek,a1.ppm,2210 1480,b1.ppm,1975 1302,31,,yes,yes
+card,a2.ppm,90 80 590 80 590 380 90 380,b2.ppm,70 60 570 90 550 390 50 360,,6x4,A1 A2,
+```
+Only the photo and `_at` columns are required. The photos are binary PPMs too, named from the folder of PAIRS.
+- **A spot** is a square around `x y`, counting pixels from `0 0` at the top left. Its side is `size`, which is odd, or 11 if none is given.
+- **A chart** of `6x4` has six columns and four rows, each from 2 to 26. Give the centers of A1, the end of row A, the end of the last row, and its start, so it may be tilted or upside down. Its pairs are named `card A1`, `card A2` and so on. Its `skin` or `important` is a mark for every patch, or a list of patches.
+- **A patch's color** is the mean of each channel, without its lowest and highest quarter.
+- **A pair is left out,** with a line that says so, if a patch is `clipped` (a value that's kept is the photo's maximum) or `uneven` (a channel's kept values span more than an eighth of that).
+- **The run is refused** if a patch isn't wholly inside its photo, or if two pairs share a pixel, since a fit would then see the sample that judges it.
+
 ## Output
 | In the folder OUT | |
 |-|-|
 | `match.cube` | The table, with 33 points along each edge |
-| `suspects.csv` | Pairs that the others disagree with, worst first, with the reference color as it was given and the one that was expected. They're still in the fit, so mend or delete them and run again |
+| `suspects.csv` | Pairs that the others disagree with, worst first, with the reference color as it was given or measured, and the one that was expected. They're still in the fit, so mend or delete them and run again |
+| `measured.csv` | Only with `--sample`: the pairs that weren't left out, as they'd be typed. Give it as PAIRS, with the same `--bits`, to get the same table |
 | `swatches.png` | Each pair as three bars (source, corrected, reference), and a gray ramp before and after |
 | `preview-1.png`, … | Each photo, corrected, in the order given |
 
-The exit code is 0 if a table was written, 1 if the correction was rejected, 2 for bad input, and 3 if output couldn't be written. A rejected run writes only `suspects.csv`.
+The exit code is 0 if a table was written, 1 if the correction was rejected, 2 for bad input, and 3 if output couldn't be written. A rejected run writes only `suspects.csv`, and with `--sample`, `measured.csv`.
 
 A correction is rejected if it worsens skin at all, or if the figure on the `all` line rises by more than 1. That won't catch every table that a bad pair spoils, so look at the suspects and the swatches too.
 
@@ -42,7 +57,7 @@ Each pair is the center of a radial basis function that reaches across the whole
 
 Under 450 pairs, every system is solved by Cholesky factorization. With more, quick *drafts* of each fit, made from 704 fixed landmarks, rule out the smoothings that clearly lose. A fit that's used starts from a draft, and is refined until it solves the true system to within rounding. That's checked on every call, and if it isn't reached, the system is factored after all.
 
-Photos are read, corrected and written a band at a time, each on its own thread.
+Photos are read, corrected and written a band at a time, each on its own thread. A patch is read a row at a time, and its values are counted, so its size doesn't affect memory.
 
 | On four cores | Time | Memory |
 |-|-|-|
@@ -53,6 +68,8 @@ Photos are read, corrected and written a band at a time, each on its own thread.
 | 3,000 pairs and six 24-megapixel photos | 0.4 s | 34 MB |
 
 These are medians of 11 runs, on a Xeon with AVX-512. `slow/wedding.py FOLDER` makes up the last of them, which was timed with the photos in the system's cache. The previews come to 432 MB, so a disk that writes under 1 GB a second sets the pace. A system that has to be factored after all costs much more: 8,000 pairs that all have both marks took 3 to 4 s and 200 to 530 MB, and the worst such shoot so far has taken 12 s and 1 GB.
+
+Measuring adds little to a usual shoot: a 6x4 chart in two 24-megapixel photos of 16 bits took 0.01 s and 14 MB in all. `test/sampled.py` has 8,000 patches in each and one of 9 megapixels, and took 1.3 s and 42 MB, where its measured.csv took 0.5 s. Every two pairs are compared for shared pixels, which takes 6 s for 67,600 pairs.
 
 ## What's proved
 These hold for every input, on runs that don't panic.
@@ -68,13 +85,19 @@ These hold for every input, on runs that don't panic.
 - It's also rejected if it raises the mean color difference of all the held-out pairs by more than 1, with each fold's own smoothing. Otherwise it's accepted, unless there's only one source color. That the summary prints those same means is only tested.
 - The formula for color difference is only tested, and so is the fit: that a prediction or a table is any good, and that a fold's table is the one that its training pairs should give.
 
+**Measuring**
+- If a quarter of a channel's values or fewer are specks, the measured value is within the range of the others, scaled to `--bits`. The lowest and highest values that are kept are those that sorting would give. That the mean is exactly theirs is only tested.
+- To measure a patch, only its own rows and columns are asked for. That these lead to the right bytes, and that each pixel is counted once, in the right channels, is only tested.
+- Nothing is measured until the places have been checked. They pass just when every patch is inside its photo, and no two pairs share a pixel of one file. Telling which names are one file is only tested.
+- A pair with a bad patch is left out, and the rest are what's judged. With `--sample`, a run that's accepted or rejected has saved those to `measured.csv`. Without it, nothing is saved under that name. Which patches are bad is only tested.
+
 **Previews**
 - The vector code gives every pixel exactly what a plain lookup in the accepted table gives, rounded to 8 bits, for photos of any depth. So the identity leaves an 8-bit photo's pixels as they are, and gray pixels keep their order.
 - That's about one band of pixels. Cutting a photo into bands, and making a PNG of them, are only tested.
 
 **Files**
 - The only table that's saved is one that was accepted, and the exit code is 0 just when it was saved (or for `--help`). A run that's rejected or fails doesn't save to `match.cube`, unless it's that save itself that failed. In that case the code is 3, and the table may be the old one or the new.
-- No file is written, on any thread, until the system has said that it isn't the pairs' file or any of the photos. Each save asks again, so an input that's moved into OUT during the run is kept too, unless it arrives in the moment between that question and the end of that save. A move from another disk makes a new file, which isn't recognized.
+- No file is written, on any thread, until the system has said that it isn't the pairs' file or any of the photos, previewed or sampled. Each save asks again, so an input that's moved into OUT during the run is kept too, unless it arrives in the moment between that question and the end of that save. A move from another disk makes a new file, which isn't recognized.
 - No table is saved until OUT has been listed, and the summary has been printed with any warning of old previews at its end. It counts just the entries named `preview-N.png` whose N, of any length, is above the number of photos. The warning's wording is only tested, and so is that the listing is made during the run's turn in the folder.
 - These are about the calls that the program makes. That names lead to the right files, that a link in OUT isn't followed, and that a save is all or nothing, are only tested.
 
@@ -91,6 +114,8 @@ These hold for every input, on runs that don't panic.
 - The fit itself: the solver and the vector code against a plain version, and their accuracy on made-up cameras. No real camera's samples have been tried.
 - That the work on files grows no faster than the number of photos, up to a shoot of 5,000.
 - Reading the pairs and the photos, and the layout of the `.cube` file. No photo editor has been tried on it.
+- Reading the places, and finding a chart's centers. Measured colors are compared with a plain version that sorts, on small made-up photos and on 8,000 pairs.
+- That a run on `measured.csv` gives the same table and verdict. Generated pairs with awkward names are written and read back, and three whole shoots are run again.
 - Finding suspects, and drawing the swatches.
 - That a suspect's reference color is listed as it was given. The test tries every value of every depth.
 - Whole runs under a kill, a power loss or a failing disk, with a photo that changes at any step, and beside a second run.
