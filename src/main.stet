@@ -94,6 +94,8 @@ fn save_measured(out: Destination, samples: [Pair]) {
     path == path_in(out.folder, measured_name) and contents == pairs.csv_text(samples).bytes
   }
 
+  claim if succeeds { io.save returned _ }
+
   save(out, measured_name, pairs.csv_text(samples))
 }
 

@@ -13,6 +13,7 @@ pub fn Survey.add(edit self, place: Place, from: Reading, to: Reading, full_scal
   claim if from is :good(source) and to is :good(reference) {
     @left_out == old @left_out
       and @pairs.size == (old @pairs).size + 1
+      and @pairs[..@pairs.size - 1] == old @pairs
       and @pairs[@pairs.size - 1].from_as_given == source
       and @pairs[@pairs.size - 1].to_as_given == reference
   } else {
