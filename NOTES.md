@@ -1,8 +1,7 @@
 # Notes
 
 ## Open questions about the spec
-- **May a pair's two patches share pixels with each other?** The ticket only refuses two different pairs, so they may, as when one photo is named for both cameras.
-- **Should measured.csv guard a name such as `=1+1` or `+1 EV` from a spreadsheet, as suspects.csv does?** It doesn't, since it's read again as PAIRS, and the added `'` would change the name.
+- **May `--drop-suspects` turn a rejected run into an accepted one?** The ticket asks for the verdict that deleting the suspects would give, but that can break rules 4 and 5, which it doesn't name. Faces that a correction hurts become suspects, and without them it passes. And every answer has a say in what's dropped, so the second fit has seen the pairs that judge it. For now the rules win: the suspects still count in the checks, as described below. That also refuses some good tables, where a typo spoiled the first fit. Deleting the rows by hand, from PAIRS or from a copy of measured.csv, still gets those.
 
 ## Rules that must always hold
 1. If my two cameras already agree on every pair, the table changes nothing at all.
@@ -14,8 +13,10 @@
 7. A run that writes a table tells me of any previews in the folder that it didn't make, and removes nothing.
 8. A suspect's reference color is shown exactly as I gave it, or as it was measured.
 9. A measured color depends only on its own patch, and specks on a quarter of its pixels or fewer never pull it outside the range of the others.
-10. Running on measured.csv, with the same `--bits`, gives the same table and verdict.
+10. Running on measured.csv, with the same `--bits` and `--drop-suspects`, gives the same table and verdict.
 11. No two pairs are measured from the same pixel of a photo, whatever names it has.
+12. With no suspects, `--drop-suspects` changes nothing.
+13. A table that `--drop-suspects` writes is, byte for byte, the one that I'd get by deleting the suspects and running again.
 
 ## Other rules that a user would notice
 - Each entry of the table is a whole number from 0 to 65,280 (255 × 256), and is written as that fraction of 1. Every 8-bit value and every point of the grid is a whole number on that scale, which makes the identity exact.
@@ -37,6 +38,8 @@
 - Black and white aren't pinned, so pure white takes on the reference camera's tint.
 - A pair is a suspect if it misses by more than 3 and by more than four times the median, both when it's held out and under a fit without any such pairs.
 - With a dozen pairs or fewer, a bad pair is often missed, and may be in an accepted table.
+- With `--drop-suspects`, the rest are judged first, and if they're rejected, theirs is the message that's given. If they pass, the checks on held-out skin and on the pairs as a whole are made twice more, counting the suspects: on the summary's figures, and on the second fit's, where each suspect is corrected by the table itself. If the rest already agree, the identity is always written, since it has no fit and worsens nothing.
+- If every skin pair is dropped, there's no warning that skin wasn't checked, since the table is still tried on them.
 - 16-bit values are rounded to the table's 65,281 levels, so the fit takes about one in 256 for its neighbor.
 - JPEG, PNG and TIFF photos have to be converted to PPM first.
 - Previews are full size, 8-bit and uncompressed. Files from an earlier run stay until a run replaces them, so a rejected run leaves the last table and its previews, with no warning. A run that fails partway may leave new previews beside the old table.
@@ -46,7 +49,9 @@
 - Runs that share a folder take turns to write. Each file is replaced whole. The table is written last, after the summary is printed, and the others in no fixed order. So a run that can't print ends with code 3 and keeps the last table.
 - A sampled photo's name may lead anywhere: up with `..`, through a link, or from the root. The folder of PAIRS is the one in the command line, even if PAIRS is a link.
 - Two names are one photo if they lead to the same file, by any kind of link. A copy is another photo.
+- A pair's own two patches may share pixels, as when one photo is named for both cameras.
 - With `--sample`, every cell is checked first, then every photo, then that each patch is inside its photo, and then that no pairs share a pixel. The first line that fails a check is the one that's given.
 - A chart's rows are lettered and its columns numbered. A list of patches has spaces between them, and it and `6x4` may be in any case.
 - The lines for pairs that are left out go to standard output. A control character in a name, such as a line break, is shown there as U+FFFD. If no pair remains, that's bad input.
+- measured.csv keeps a name such as `=1+1` as it was written, where suspects.csv guards it from a spreadsheet.
 - In measured.csv, a name that would be taken for two stray quotes has spaces for its line breaks, so that the file can be read again.
