@@ -31,6 +31,13 @@ pub fn find(outcome: Outcome) -> List<Trial> {
     .sorted_by(trial => -trial.error_after())
 }
 
+// Returns the other pairs, in order. A line won't do to tell them apart, since a chart's patches
+// share one.
+pub fn drop(samples: [Pair], suspects: [Trial]) -> List<Pair> {
+  dropped = Set.of(suspects.map(suspect => suspect.pair))
+  samples.filter(pair => not dropped.has(pair))
+}
+
 fn miss_limit(misses: [Difference]) -> Int {
   require misses.size > 0
 

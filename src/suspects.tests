@@ -28,6 +28,14 @@ test "a good pair isn't blamed for a bad neighbor" {
   expect find(outcome).map(suspect => Int(suspect.pair.line)) == [100]
 }
 
+test "only a suspect is dropped, though others share its line, name or source color" {
+  var samples = cameras.shoot(40, 0.5).map(pair => Pair { ..pair, line: 2, name: "card" })
+  clean = copy samples
+  samples.insert(7, Pair { ..samples[21], to: color.shifted(samples[21].to, [0.2; 3]) })
+  expect drop(samples, find(matching.match_cameras(samples))) == clean
+  expect drop(samples, []) == samples
+}
+
 test "the limit is four times the median, and at least 3" {
   expect miss_limit([0, 0, 90_000]) == 3000
   expect miss_limit([90_000, 10, 1000]) == 4000
