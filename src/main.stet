@@ -292,5 +292,9 @@ fn main() -> u8 {
     :worsens_fitted_skin => report_rejection("the skin samples that it was fitted to")
     :smoothing_worsens_skin => report_rejection("the held-out skin samples at the chosen smoothing")
     :worsens_whole => report_rejection("the held-out samples as a whole")
+    :worsens_skin_with_suspects =>
+      report_rejection("the held-out skin samples when the suspects are counted")
+    :worsens_whole_with_suspects =>
+      report_rejection("the held-out samples as a whole when the suspects are counted")
   }
 }

@@ -17,6 +17,8 @@ pub type Verdict =
   | worsens_fitted_skin
   | smoothing_worsens_skin
   | worsens_whole
+  | worsens_skin_with_suspects
+  | worsens_whole_with_suspects
 
 pub data Outcome {
   smoothing: Smoothing?,  // This is none if the cameras already agree.
@@ -185,11 +187,31 @@ fn judge(held_out: [Trial], as_smoothed: [Trial], take lookup: Table) -> Verdict
     }
 
   if worsens_skin(held_out) { return :worsens_held_out_skin }
-  fitted = held_out.map(trial => Trial { ..trial, corrected: lookup.look_up(trial.pair.from) })
-  if worsens_skin(fitted) { return :worsens_fitted_skin }
+  if worsens_skin(retried(held_out, lookup)) { return :worsens_fitted_skin }
   if worsens_skin(as_smoothed) { return :smoothing_worsens_skin }
   if worsens_whole(held_out) { return :worsens_whole }
   :accepted(lookup)
+}
+
+// Judges `refit`, which was made without the pairs that were dropped after the first match. Its own
+// checks can't be the last word. They leave out the pairs that it's likeliest to hurt, and every
+// answer had a say in which those were. Only `first_held_out` comes from fits that saw none of
+// that.
+pub fn judge_refit(refit: Outcome, first_held_out: [Trial], dropped: [Trial]) -> Verdict {
+  :accepted(lookup) = refit.verdict else return refit.verdict
+  if refit.smoothing is none { return refit.verdict }  // The identity worsens nothing.
+  held_out = refit.held_out + retried(dropped, lookup)
+  if worsens_skin(first_held_out) or worsens_skin(held_out) { return :worsens_skin_with_suspects }
+  if worsens_whole(first_held_out) or worsens_whole(held_out) {
+    return :worsens_whole_with_suspects
+  }
+
+  refit.verdict
+}
+
+// Returns the same pairs, as this table corrects them.
+fn retried(trials: [Trial], lookup: Table) -> List<Trial> {
+  trials.map(trial => Trial { ..trial, corrected: lookup.look_up(trial.pair.from) })
 }
 
 fn worsens_skin(trials: [Trial]) -> Bool {

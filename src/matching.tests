@@ -52,6 +52,36 @@ test "each check on skin comes before the one on the whole" {
   expect judge(wrecked, wrecked, Table.identity()) is :worsens_whole
 }
 
+// Its table adds 25 steps to every channel.
+fn brightening(take held_out: List<Trial>) -> Outcome {
+  brighter = Table.of(Table.identity().entries.map(entry => color.shifted(entry, [0.1; 3])))
+  Outcome { smoothing: 1.0, held_out, verdict: :accepted(brighter) }
+}
+
+test "a refit is rejected if the first match worsened the held-out pairs, skin first" {
+  refit = brightening([trial(0, true)])
+  expect judge_refit(refit, [trial(10, true)], []) == refit.verdict
+  expect judge_refit(refit, [trial(11, true)], []) is :worsens_skin_with_suspects
+  expect judge_refit(refit, [trial(90, false)], []) is :worsens_whole_with_suspects
+  expect judge_refit(refit, [trial(90, true)], []) is :worsens_skin_with_suspects
+}
+
+test "a dropped pair is tried by the refit's own table, and the rest can make up for it" {
+  helped = trial(0, true)
+  few = brightening([helped])
+  expect judge_refit(few, [helped], [helped]) is :worsens_skin_with_suspects
+  expect judge_refit(few, [helped], [trial(0, false)]) is :worsens_whole_with_suspects
+  expect judge_refit(brightening(List.filled(3, helped)), [helped], [helped]) is :accepted(_)
+}
+
+test "a refit's own rejection stands, and so does the identity" {
+  wrecked = [trial(90, true)]
+  rejected = Outcome { ..brightening([]), verdict: :worsens_whole }
+  expect judge_refit(rejected, wrecked, wrecked) is :worsens_whole
+  agreeing = match_cameras([Pair { from: [0; 3], to: [0; 3] }])
+  expect judge_refit(agreeing, wrecked, wrecked) == :accepted(Table.identity())
+}
+
 test "an ordinary shoot is accepted, and its skin gets much closer" {
   outcome = match_cameras(cameras.shoot(40, 0.5))
   :accepted(lookup) = outcome.verdict else panic("it was rejected")
