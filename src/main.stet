@@ -11,9 +11,10 @@ import queue
 import system { Disk }
 import tasks
 import ./color { FullScale }
+import ./decision { Decision }
 import ./layout
 import ./lut { Edges, Table }
-import ./matching { Outcome, Verdict }
+import ./matching { Verdict }
 import ./pairs { Pair }
 import ./patch { Reading, Square }
 import ./photo { Header }
@@ -24,9 +25,9 @@ import ./survey { Survey }
 import ./suspects
 import ./swatches
 
-// The table that's saved is one that the match accepted.
+// The table that's saved is one that was accepted.
 claim before save_table(_, lookup) {
-  any matching.match_cameras(_) returned outcome { outcome.verdict == :accepted(lookup) }
+  any decision.decide(_, _) returned decided { decided.verdict == :accepted(lookup) }
 }
 
 // Files are only written in these ways, and only by `run`, whose claims cover them.
@@ -46,6 +47,7 @@ data Options {
   out: cli.File,  // the folder to write to
   bits: Bits = 8,  // the depth of the values in PAIRS, or of those that are measured
   sample: Bool,  // measure the pairs: PAIRS has from_photo, from_at, to_photo, to_at, size, chart
+  drop_suspects: Bool,  // fit the table again, without the pairs in suspects.csv
   previews: List<cli.File>,  // a PPM photo from the camera to correct
 }
 
@@ -104,7 +106,7 @@ fn save_measured(out: Destination, samples: [Pair]) {
 fn save_reports(
   out: Destination,
   samples: [Pair],
-  outcome: Outcome,
+  decided: Decision,
   photos: [Photo],
   full_scale: FullScale,
 ) -> Size {
@@ -114,18 +116,18 @@ fn save_reports(
   }
 
   claim before save_preview(into, index, _, edges) {
-    into.folder == out.folder and index < photos.size and outcome.verdict == :accepted(edges.table)
+    into.folder == out.folder and index < photos.size and decided.verdict == :accepted(edges.table)
   }
 
   claim before check_output(inputs, _) { inputs == out.inputs }
 
   // The list is written even for a rejected correction, since a bad pair is often the cause.
-  :accepted(lookup) = outcome.verdict else return save_suspects(out, outcome, full_scale)
+  :accepted(lookup) = decided.verdict else return save_suspects(out, decided, full_scale)
   (_, suspect_count) = tasks.all(
     () => save_previews(out, photos, lookup),
     () => {
       _ = tasks.sleep(0s)  // This task starts first, so it lets the other start its threads.
-      count = save_suspects(out, outcome, full_scale)
+      count = save_suspects(out, decided, full_scale)
       save(out, swatches_name, png.encode(swatches.draw(samples, lookup)))
       count
     },
@@ -134,8 +136,8 @@ fn save_reports(
   suspect_count
 }
 
-fn save_suspects(out: Destination, outcome: Outcome, full_scale: FullScale) -> Size {
-  doubted = suspects.find(outcome)
+fn save_suspects(out: Destination, decided: Decision, full_scale: FullScale) -> Size {
+  doubted = decided.suspects()
   save(out, suspects_name, suspects.csv_text(doubted, full_scale))
   doubted.size
 }
@@ -171,7 +173,7 @@ fn run(options: Options) -> Verdict {
 
   // A preview is corrected by the table that was accepted.
   claim before save_preview(_, _, _, edges) {
-    any matching.match_cameras(_) returned outcome { outcome.verdict == :accepted(edges.table) }
+    any decision.decide(_, _) returned decided { decided.verdict == :accepted(edges.table) }
   }
 
   // No table is saved until the summary has ended with any warning of the folder's old previews.
@@ -186,7 +188,7 @@ fn run(options: Options) -> Verdict {
   }
 
   // The verdict is on all the file's pairs, or with --sample, on all that weren't left out.
-  claim before matching.match_cameras(samples) {
+  claim before decision.decide(samples, _) {
     if options.sample {
       any measure_pairs(_) returned found { found.pairs == samples and samples.size > 0 }
     } else {
@@ -194,14 +196,15 @@ fn run(options: Options) -> Verdict {
     }
   }
 
+  // Suspects are dropped just when that's asked for.
+  claim before decision.decide(_, drops_suspects) { drops_suspects == options.drop_suspects }
+
   claim if succeeds {
-    any matching.match_cameras(_) returned outcome { outcome.verdict == result }
+    any decision.decide(_, _) returned decided { decided.verdict == result }
   }
 
   // With --sample, the pairs that were judged are saved, whatever the verdict. Otherwise none are.
-  claim before save_measured(_, samples) {
-    options.sample and matching.match_cameras(samples) returned _
-  }
+  claim before save_measured(_, samples) { options.sample and decision.decide(samples) returned _ }
 
   claim before save(_, name, _) { options.sample or name != measured_name }
   claim if succeeds and options.sample { save_measured returned _ }
@@ -236,7 +239,7 @@ fn run(options: Options) -> Verdict {
     fail bad_pairs(options.pairs, pairs.Problem.no_pairs.message())
   }
 
-  outcome = matching.match_cameras(samples) catch matching.TooFewColors {} {
+  decided = decision.decide(samples, options.drop_suspects) catch matching.TooFewColors {} {
     fail Failure.bad_input("the pairs need two different colors, so that one can be held out")
   }
 
@@ -246,21 +249,23 @@ fn run(options: Options) -> Verdict {
     _lock = io.lock("{folder}/")
     out = Destination { folder, inputs }
     if options.sample { save_measured(out, samples) }
-    suspect_count = save_reports(out, samples, outcome, photos, full_scale)
-    var summary = report.summary(outcome) + report.suspects_line(suspect_count, suspects_name)
-    if outcome.verdict is :accepted(_) {
+    suspect_count = save_reports(out, samples, decided, photos, full_scale)
+    var summary = report.summary(decided.outcome)
+    summary.add(report.suspects_line(suspect_count, suspects_name))
+    if decided.refit is some(refit) { summary.add(report.refit_line(refit)) }
+    if decided.verdict is :accepted(_) {
       summary.add(report.old_previews_line(count_old_previews(io.list_names(folder), photos.size)))
     }
 
     io.write_stdout(summary)
 
     // This is last, so that a run that fails keeps the old table.
-    if outcome.verdict is :accepted(lookup) { save_table(out, lookup) }
+    if decided.verdict is :accepted(lookup) { save_table(out, lookup) }
   } catch io.Error(e) {
     fail unwritable(e)
   }
 
-  outcome.verdict
+  decided.verdict
 }
 
 // Prints the message on standard error, with any control characters escaped, and returns the code.

@@ -195,8 +195,7 @@ fn judge(held_out: [Trial], as_smoothed: [Trial], take lookup: Table) -> Verdict
 
 // Judges `refit`, which was made without the pairs that were dropped after the first match. Its own
 // checks can't be the last word. They leave out the pairs that it's likeliest to hurt, and every
-// answer had a say in which those were. Only `first_held_out` comes from fits that saw none of
-// that.
+// answer had a say in which those were. So the first match's held-out pairs have to pass too.
 pub fn judge_refit(refit: Outcome, first_held_out: [Trial], dropped: [Trial]) -> Verdict {
   :accepted(lookup) = refit.verdict else return refit.verdict
   if refit.smoothing is none { return refit.verdict }  // The identity worsens nothing.

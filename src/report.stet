@@ -10,10 +10,9 @@ pub fn left_out_line(pair: LeftOut) -> Text {
 
 pub fn summary(outcome: Outcome) -> Text {
   skin = outcome.held_out.filter(trial => trial.pair.is_skin)
-  var text = "{outcome.held_out.size.with_noun("pair", "pairs")}, {skin.size} of skin. "
-  smoothing = outcome.smoothing else return text + "The cameras already agree.\n"
+  var text = first_line(outcome)
+  if outcome.smoothing is none { return text }
 
-  text.add("Smoothing {smoothing.without_exponent()}.\n")
   text.add("Mean color difference (delta E) of held-out pairs, before and after:\n")
   text.add(error_line("all ", outcome.held_out))
   if skin.is_empty() {
@@ -23,6 +22,13 @@ pub fn summary(outcome: Outcome) -> Text {
   }
 
   text
+}
+
+fn first_line(outcome: Outcome) -> Text {
+  skin_count = outcome.held_out.count(trial => trial.pair.is_skin)
+  counts = "{outcome.held_out.size.with_noun("pair", "pairs")}, {skin_count} of skin."
+  smoothing = outcome.smoothing else return "{counts} The cameras already agree.\n"
+  "{counts} Smoothing {smoothing.without_exponent()}.\n"
 }
 
 fn error_line(label: Str, trials: [Trial]) -> Text {
@@ -39,6 +45,8 @@ pub fn suspects_line(count: Size, file_name: Str) -> Text {
   if count == 0 { return "No suspect pairs.\n" }
   "{count.with_noun("suspect pair", "suspect pairs")}: see {file_name}.\n"
 }
+
+pub fn refit_line(refit: Outcome) -> Text { "Fitted again without suspects: {first_line(refit)}" }
 
 pub fn old_previews_line(count: Size) -> Text {
   if count == 0 { return "" }

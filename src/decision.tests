@@ -1,0 +1,301 @@
+// These tests run the real main with --drop-suspects, on a simulated machine.
+import io
+import server/scenarios { CommandResult, read_file, read_file_bytes, run_command, write_file }
+import ./lut { Table }
+import ./main
+import ./png
+import ./swatches
+
+const header = "name,from_r,from_g,from_b,to_r,to_g,to_b,skin,important\n"
+const dropping = "pairs.csv out --drop-suspects --preview a.ppm"
+
+fn with_pairs(text: Str, scene: fn()) {
+  photo = "P6 2 1 255\nxdP0Az"
+  scenarios.run(main.main, autostart: false, files: [("pairs.csv", text), ("a.ppm", photo)], scene)
+}
+
+fn expect_same_files(first: Str, second: Str, names: [Str]) {
+  for name in names {
+    contents = read_file_bytes("{first}/{name}") else panic("there's no {name}")
+    expect read_file_bytes("{second}/{name}") == contents
+  }
+}
+
+// Deletes the rows with these names, runs without the option into by_hand, and returns the result.
+fn delete_and_run(text: Str, names: [Str]) -> CommandResult {
+  rows = text.lines().filter(row => not names.has(row.cut(',').0))
+  write_file("rest.csv", rows.join("\n"))
+  run_command("rest.csv by_hand --preview a.ppm")
+}
+
+const two_glares = header + """
+  p0,219,157,127,212,157,134,yes,
+  p1,131,87,75,129,96,86,yes,
+  p2,171,132,96,163,132,109,yes,
+  p3,33,33,32,42,41,42,,
+  p4,138,38,113,136,56,119,,
+  p5,187,157,113,179,153,122,yes,
+  p6,1,9,0,0,12,0,,
+  p7,59,0,0,71,13,9,,
+  p8,178,180,209,177,169,204,,
+  p9,130,43,33,169,105,93,,
+  p10,61,80,65,72,86,75,,
+  p11,164,164,166,163,155,163,,
+  p12,34,33,33,42,38,43,,yes
+  p13,237,96,106,230,113,120,,
+  p14,133,91,75,131,100,89,yes,
+  p15,86,101,80,135,145,130,,
+  p16,123,104,122,125,107,123,,
+  p17,202,150,126,191,148,135,yes,
+  p18,30,24,26,38,32,35,,
+  p19,90,81,104,98,89,110,,
+
+  """
+
+test "the table and previews are the rest's, and the reports cover every pair" with scenarios {
+  with_pairs(two_glares, () => {
+    expect run_command(dropping) == CommandResult {
+      stdout: """
+        20 pairs, 6 of skin. Smoothing 0.3.
+        Mean color difference (delta E) of held-out pairs, before and after:
+          all    7.38 -> 4.46
+          skin   7.04 -> 2.31
+        2 suspect pairs: see suspects.csv.
+        Fitted again without suspects: 18 pairs, 6 of skin. Smoothing 0.001.
+
+        """,
+    }
+
+    expect delete_and_run(two_glares, ["p9", "p15"]).exit_code == 0
+    expect_same_files("out", "by_hand", ["match.cube", "preview-1.png"])
+    expect run_command("pairs.csv plain").exit_code == 0
+    expect_same_files("out", "plain", ["suspects.csv"])
+
+    samples = pairs.parse(two_glares, 255)
+    rest = samples.filter(pair => pair.name != "p9" and pair.name != "p15")
+    :accepted(lookup) = matching.match_cameras(rest).verdict else panic("it was rejected")
+    expect read_file_bytes("out/swatches.png") == png.encode(swatches.draw(samples, lookup))
+  })
+}
+
+const clean = header + """
+  p0,149,115,85,138,115,83,yes,
+  p1,142,96,82,134,92,81,yes,
+  p2,210,162,130,201,165,135,yes,
+  p3,100,113,129,93,117,129,,
+  p4,163,129,100,156,130,102,yes,
+  p5,83,65,55,73,63,49,yes,
+  p6,124,77,61,113,71,56,,
+  p7,194,176,216,192,185,221,,
+  p8,173,215,182,174,230,185,,yes
+  p9,28,33,27,23,28,22,,
+  p10,157,139,158,151,146,161,,
+  p11,173,139,95,164,143,95,yes,
+  p12,231,187,139,223,195,148,yes,yes
+  p13,234,238,232,229,250,236,,yes
+
+  """
+
+test "with no suspects, the option changes nothing" with scenarios {
+  with_pairs(clean, () => {
+    result = run_command(dropping)
+    expect result == CommandResult {
+      stdout: """
+        14 pairs, 7 of skin. Smoothing 0.03.
+        Mean color difference (delta E) of held-out pairs, before and after:
+          all    5.30 -> 2.79
+          skin   5.09 -> 2.32
+        No suspect pairs.
+
+        """,
+    }
+
+    expect run_command("pairs.csv plain --preview a.ppm") == result
+    expect io.list_names("out") == io.list_names("plain")
+    expect_same_files("out", "plain", [
+      "match.cube", "preview-1.png", "suspects.csv", "swatches.png",
+    ])
+  })
+}
+
+const hidden_suspects = header + """
+  p0,121,187,133,132,184,136,,yes
+  p1,215,58,71,218,75,70,,
+  p2,75,125,152,81,121,153,,
+  p3,60,76,57,58,69,51,,
+  p4,184,167,169,193,170,170,,
+  p5,206,42,180,215,78,178,,yes
+  p6,159,166,166,170,168,166,,
+  p7,22,51,0,21,43,3,,
+  p8,246,140,120,251,145,121,,
+  p9,147,107,92,151,105,88,yes,
+  p10,202,147,118,213,149,120,yes,
+  p11,160,154,154,168,154,155,,
+  p12,169,116,99,175,113,98,yes,
+  p13,183,187,187,193,187,188,,
+  p14,131,143,126,161,164,149,,
+  p15,0,0,1,2,0,1,,
+  p16,192,123,101,199,122,100,,
+  p17,138,113,87,143,110,85,yes,
+  p18,149,147,145,156,146,145,,
+  p19,170,133,103,174,133,102,yes,
+  p20,0,32,31,2,28,30,,
+  p21,189,166,156,225,189,182,,
+
+  """
+
+test "the rest aren't searched for new suspects" with scenarios {
+  with_pairs(hidden_suspects, () => {
+    expect run_command(dropping) == CommandResult {
+      stdout: """
+        22 pairs, 5 of skin. Smoothing 0.03.
+        Mean color difference (delta E) of held-out pairs, before and after:
+          all    4.97 -> 3.58
+          skin   3.45 -> 1.57
+        1 suspect pair: see suspects.csv.
+        Fitted again without suspects: 21 pairs, 5 of skin. Smoothing 1.
+
+        """,
+    }
+
+    expect delete_and_run(hidden_suspects, ["p5"]).stdout.ends_with("see suspects.csv.\n")
+    expect_same_files("out", "by_hand", ["match.cube", "preview-1.png"])
+  })
+}
+
+const chart_places = """
+  name,from_photo,from_at,to_photo,to_at,size,chart,skin
+  card,a.ppm,0 0 4 0 4 3 0 3,b.ppm,0 0 4 0 4 3 0 3,1,5x4,A1 A2 A3 A4
+
+  """
+
+const chart_summary = """
+  19 pairs, 4 of skin. Smoothing 0.1.
+  Mean color difference (delta E) of held-out pairs, before and after:
+    all    4.98 -> 2.44
+    skin   2.37 -> 0.78
+  1 suspect pair: see suspects.csv.
+  Fitted again without suspects: 18 pairs, 4 of skin. Smoothing 0.03.
+
+  """
+
+test "only a chart's suspect patch is dropped, and measured.csv still has it" with scenarios {
+  with_pairs(chart_places, () => {
+    write_file("a.ppm", "P6 5 4 126\neVJmaSlXRl]P&;&kCgQSSdec_`_VxxZwxZTT?:6ggf776xnnB=CT^bawrT\\R")
+    write_file("b.ppm", "P6 5 4 126\ncWJkbRjXQj]O)>'hBePTQbfa]a\\V}uY|uXTRQNIehd8:7wolB?BS__`|o~]P")
+    write_file("out/preview-2.png", "old")
+    expect run_command("{dropping} --sample") == CommandResult {
+      stdout: "Left out line 2 \"card D5\": clipped in b.ppm.\n"
+        + chart_summary
+        + "Warning: 1 preview in the folder wasn't made by this run.\n",
+    }
+
+    measured = read_file("out/measured.csv") else ""
+    expect measured.lines().size == 1 + 19
+    expect (read_file("out/suspects.csv") else "").lines()[1..]
+      == ["2,card C3,14.05,164,158,148,128,122,110"]
+    expect run_command("pairs.csv plain --sample").exit_code == 0
+    expect_same_files("out", "plain", ["measured.csv", "suspects.csv"])
+    expect delete_and_run(measured, ["card C3"]).exit_code == 0
+    expect_same_files("out", "by_hand", ["match.cube", "preview-1.png"])
+
+    expect run_command("out/measured.csv again --drop-suspects")
+      == CommandResult { stdout: chart_summary }
+    expect_same_files("out", "again", ["match.cube"])
+  })
+}
+
+const one_disagrees = header + """
+  p0,217,159,181,217,159,181,,
+  p1,109,84,104,109,84,104,,
+  p2,80,0,60,80,0,60,,
+  p3,161,251,255,161,251,255,,
+  p4,90,85,85,104,99,99,,
+  p5,255,224,223,255,224,223,,
+  p6,120,188,172,120,188,172,,
+  p7,203,204,197,203,204,197,,
+  p8,39,45,35,39,45,35,,
+  p9,114,106,106,114,106,106,,
+
+  """
+
+test "if the rest agree, the table is the identity" with scenarios {
+  with_pairs(one_disagrees, () => {
+    expect run_command(dropping) == CommandResult {
+      stdout: """
+        10 pairs, 0 of skin. Smoothing 100.
+        Mean color difference (delta E) of held-out pairs, before and after:
+          all    0.58 -> 0.74
+        Warning: no pair is marked as skin, so skin tones weren't checked.
+        1 suspect pair: see suspects.csv.
+        Fitted again without suspects: 9 pairs, 0 of skin. The cameras already agree.
+
+        """,
+    }
+
+    expect read_file("out/match.cube") == Table.identity().cube_text()
+  })
+}
+
+fn rejection(samples: Str) -> Text {
+  "colormatch: rejected: the correction worsens {samples}, so no table was written\n"
+}
+
+const rest_worsens_skin = header + """
+  p0,76,0,0,78,0,8,,
+  p1,102,78,63,102,80,71,yes,
+  p2,112,112,114,113,110,122,,
+  p3,146,161,140,143,154,141,,
+  p4,182,181,220,174,171,225,,
+  p5,173,174,176,166,165,177,,
+  p6,133,26,52,130,2,67,,
+  p7,59,60,60,95,92,101,,
+  p8,106,182,254,107,175,255,,
+  p9,219,232,214,212,219,215,,
+  p10,1,36,4,5,40,1,,
+  p11,127,128,204,124,124,209,,
+
+  """
+
+test "if the rest are rejected, the last table stays, with no new previews" with scenarios {
+  with_pairs(rest_worsens_skin, () => {
+    write_file("out/match.cube", "last week's")
+    write_file("out/preview-2.png", "old")
+    expect run_command(dropping) == CommandResult {
+      exit_code: 1,
+      stderr: rejection("the held-out skin samples"),
+      stdout: """
+        12 pairs, 1 of skin. Smoothing 10.
+        Mean color difference (delta E) of held-out pairs, before and after:
+          all    7.26 -> 4.32
+          skin   4.02 -> 3.52
+        1 suspect pair: see suspects.csv.
+        Fitted again without suspects: 11 pairs, 1 of skin. Smoothing 1.
+
+        """,
+    }
+
+    expect io.list_names("out") == ["match.cube", "preview-2.png", "suspects.csv"]
+    expect read_file("out/match.cube") == "last week's"
+  })
+}
+
+const rest_has_one_color = header + """
+  p0,120,120,120,121,120,119,,
+  p1,120,120,120,122,120,119,,
+  p2,120,120,120,121,120,119,,
+  p3,120,120,120,122,120,119,,
+  p4,40,60,160,70,60,120,,
+
+  """
+
+test "if the rest have too few colors, nothing is printed or written" with scenarios {
+  with_pairs(rest_has_one_color, () => {
+    expect run_command(dropping) == CommandResult {
+      exit_code: 2,
+      stderr: "colormatch: the pairs need two different colors, so that one can be held out\n",
+    }
+
+    expect not io.exists("out")
+  })
+}
