@@ -5,6 +5,7 @@ import ./lut { Table }
 import ./main
 import ./png
 import ./swatches
+import /test/cameras
 
 const header = "name,from_r,from_g,from_b,to_r,to_g,to_b,skin,important\n"
 const dropping = "pairs.csv out --drop-suspects --preview a.ppm"
@@ -298,4 +299,151 @@ test "if the rest have too few colors, nothing is printed or written" with scena
 
     expect not io.exists("out")
   })
+}
+
+// The last two pairs have typos.
+const typos = header + """
+  p0,201,156,126,210,146,125,yes,
+  p1,175,138,98,181,130,97,yes,
+  p2,165,85,165,171,77,164,,
+  p3,56,142,217,58,134,216,,
+  p4,106,85,23,110,76,23,,
+  p5,155,51,125,161,47,123,,
+  p6,68,49,99,70,42,99,,
+  p7,85,68,36,87,62,36,,
+  p8,85,149,190,87,140,190,,
+  p9,47,48,214,46,42,215,,
+  p10,181,211,47,76,201,45,,
+  p11,120,25,118,37,18,116,,
+
+  """
+
+// The cameras differ on this face in the opposite way from the rest.
+const odd_face = header + """
+  p0,142,106,86,128,114,80,yes,
+  p1,87,86,176,85,72,190,,
+  p2,125,119,192,122,106,205,,
+  p3,194,34,226,188,25,240,,
+  p4,152,189,201,150,172,216,,
+  p5,105,36,176,104,27,188,,
+  p6,70,137,128,69,123,140,,
+  p7,122,207,188,121,190,199,,
+  p8,51,165,104,50,150,115,,
+  p9,117,33,75,114,24,83,,
+  p10,127,128,122,126,115,133,,
+  p11,175,166,151,172,152,164,,
+
+  """
+
+// While they're both in the fit, these faces help each other. Without them, they go from 11 to 15.
+const odd_faces = header + """
+  p0,155,116,93,136,112,103,yes,
+  p1,136,106,93,117,102,103,yes,
+  p2,225,65,136,239,61,135,,
+  p3,122,234,50,133,235,52,,
+  p4,24,100,31,33,97,36,,
+  p5,207,71,140,219,70,139,,
+  p6,77,189,61,86,188,63,,
+  p7,217,89,91,230,87,92,,
+  p8,22,182,95,30,181,95,,
+  p9,36,232,216,44,233,212,,
+  p10,107,177,226,116,176,223,,
+  p11,44,66,201,54,61,198,,
+  p12,194,31,219,208,28,216,,
+  p13,36,38,157,44,35,157,,
+
+  """
+
+test "deleting the suspects would pass these, but they worsen the held-out pairs" with scenarios {
+  (text, names, figures, worsened) = each(
+    (odd_face, "p0", "skin  12.17 -> 23.62", "skin samples"),
+    (odd_faces, "p0 p1", "skin  11.31 -> 10.84", "skin samples"),
+    (typos, "p10 p11", "all   10.25 -> 12.10", "samples as a whole"),
+  )
+
+  with_pairs(text, () => {
+    write_file("out/match.cube", "last week's")
+    result = run_command(dropping)
+    expect result.exit_code == 1 and result.stdout.contains(figures)
+    expect result.stderr == rejection("the held-out {worsened} when the suspects are counted")
+    expect io.list_names("out") == ["match.cube", "suspects.csv"]
+    expect read_file("out/match.cube") == "last week's"
+    expect delete_and_run(text, names.words().list()).exit_code == 0
+  })
+}
+
+const glaring_face = header + """
+  p0,219,162,141,247,205,167,yes,
+  p1,189,134,113,185,145,105,yes,
+  p2,131,103,85,129,111,76,yes,
+  p3,224,169,135,216,178,125,yes,
+  p4,219,109,217,212,118,207,,
+  p5,180,213,229,173,221,221,,
+  p6,216,61,81,210,68,74,,
+  p7,123,180,107,119,190,98,,
+  p8,187,179,39,181,188,32,,
+  p9,178,121,86,174,130,77,,
+  p10,159,56,69,155,63,62,,
+  p11,94,202,96,91,214,87,,
+  p12,177,102,204,174,110,195,,
+  p13,64,224,123,63,235,116,,
+  p14,109,195,109,107,205,101,,
+  p15,193,157,138,186,166,131,,
+
+  """
+
+// Its last pair spoils the table of all the pairs, though the held-out ones gain.
+const spoiled_table = header + """
+  p0,175,125,110,188,125,112,yes,
+  p1,175,136,114,187,135,115,yes,
+  p2,136,96,93,146,97,94,yes,
+  p3,70,83,21,80,87,22,,
+  p4,139,220,38,150,220,38,,
+  p5,43,43,83,51,47,84,,
+  p6,66,219,31,74,219,30,,
+  p7,165,92,87,178,96,89,,
+  p8,49,172,22,56,172,22,,
+  p9,232,185,110,246,184,113,,
+  p10,20,206,230,24,203,236,,
+  p11,149,144,29,161,145,30,,
+  p12,151,199,103,164,198,94,,
+  p13,226,124,144,39,126,147,,
+
+  """
+
+test "a face with glare is dropped, and so is a pair that got the first table rejected"
+    with scenarios {
+  (text, name, plain_code) = each((glaring_face, "p0", 0), (spoiled_table, "p13", 1))
+  with_pairs(text, () => {
+    expect run_command("pairs.csv plain").exit_code == plain_code
+    expect run_command(dropping).exit_code == 0
+    expect delete_and_run(text, [name]).exit_code == 0
+    expect_same_files("out", "by_hand", ["match.cube", "preview-1.png"])
+  })
+}
+
+test "if the rest agree, the identity is written though the first match worsened skin"
+    with scenarios {
+  with_pairs(one_disagrees + "face,120,90,80,120,90,80,yes,\n", () => {
+    expect run_command("pairs.csv plain").stderr == rejection("the held-out skin samples")
+    expect run_command(dropping).exit_code == 0
+    expect read_file("out/match.cube") == Table.identity().cube_text()
+  })
+}
+
+test "any pairs give a decision, whose table is the one for the rest" (
+  extra: List<Pair>,
+  seed: u8,
+) {
+  set_time_limit(120s)
+  samples = cameras.shoot(8, 1.0, seed) + extra.first_items(3)
+  doubted = suspects.find(matching.match_cameras(samples))
+  var rest = samples.filter(pair => not doubted.any(suspect => suspect.pair == pair))
+  for at, edit pair in rest { pair.line = at + 2 }
+
+  decided = decide(samples, true)
+  expect decided.suspects() == doubted
+  if decided.verdict is not :worsens_skin_with_suspects | :worsens_whole_with_suspects {
+    expect decided.verdict == matching.match_cameras(rest).verdict
+  }
 }
