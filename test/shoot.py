@@ -4,6 +4,7 @@
 # Runs the built program, $PROGRAM, on made-up pairs and a photo, and checks what it writes with
 # readers that share none of its code. It runs in an empty folder.
 import csv
+import filecmp
 import os
 import random
 import struct
@@ -105,3 +106,11 @@ assert (width, height) == (WIDTH, HEIGHT)
 for pixel in rng.choices(range(WIDTH * HEIGHT), k=2000) + [0, WIDTH * HEIGHT - 1]:
     at = 3 * pixel + pixel // WIDTH + 1
     assert distance(lines[at:at + 3], trilinear(table, pixels[3 * pixel:3 * pixel + 3])) < 1
+
+# --drop-suspects gives what deleting their rows does.
+with open("rest.csv", "w") as file:
+    file.writelines(row for line, row in enumerate(open("pairs.csv"), 1) if line not in suspects)
+for args in [["pairs.csv", "dropped", "--drop-suspects"], ["rest.csv", "deleted"]]:
+    subprocess.run([os.environ["PROGRAM"], *args, "--preview", "photo.ppm"], check=True)
+for name, other in [("match.cube", "deleted"), ("preview-1.png", "deleted"), ("suspects.csv", "out")]:
+    assert filecmp.cmp(f"dropped/{name}", f"{other}/{name}", shallow=False), name
