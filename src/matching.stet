@@ -45,7 +45,7 @@ spec fn skin_error_after(trials: [Trial]) -> Int {
   })
 }
 
-spec fn raises_skin_error(trials: [Trial]) -> Bool {
+pub spec fn raises_skin_error(trials: [Trial]) -> Bool {
   skin_error_after(trials) > skin_error_before(trials)
 }
 
@@ -58,7 +58,7 @@ spec fn total_error_after(trials: [Trial]) -> Int {
 }
 
 // The mean color difference of all the trials rises by more than 1 delta E.
-spec fn raises_mean_error(trials: [Trial]) -> Bool {
+pub spec fn raises_mean_error(trials: [Trial]) -> Bool {
   total_error_after(trials) - total_error_before(trials) > 1000 * trials.size
 }
 
@@ -193,10 +193,30 @@ fn judge(held_out: [Trial], as_smoothed: [Trial], take lookup: Table) -> Verdict
   :accepted(lookup)
 }
 
+// The table never saw the pairs that were dropped, so they're held out too.
+pub spec fn with_dropped(held_out: [Trial], dropped: [Trial], lookup: Table) -> [Trial] {
+  held_out
+    + dropped.map(trial => Trial { pair: trial.pair, corrected: lookup.look_up(trial.pair.from) })
+}
+
 // Judges `refit`, which was made without the pairs that were dropped after the first match. Its own
 // checks can't be the last word. They leave out the pairs that it's likeliest to hurt, and every
 // answer had a say in which those were. So the first match's held-out pairs have to pass too.
 pub fn judge_refit(refit: Outcome, first_held_out: [Trial], dropped: [Trial]) -> Verdict {
+  claim result
+    == if refit.verdict is :accepted(lookup) and refit.smoothing is not none {
+      held_out = with_dropped(refit.held_out, dropped, lookup)
+      if raises_skin_error(first_held_out) or raises_skin_error(held_out) {
+        :worsens_skin_with_suspects
+      } else if raises_mean_error(first_held_out) or raises_mean_error(held_out) {
+        :worsens_whole_with_suspects
+      } else {
+        refit.verdict
+      }
+    } else {
+      refit.verdict
+    }
+
   :accepted(lookup) = refit.verdict else return refit.verdict
   if refit.smoothing is none { return refit.verdict }  // The identity worsens nothing.
   held_out = refit.held_out + retried(dropped, lookup)

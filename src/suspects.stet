@@ -34,6 +34,8 @@ pub fn find(outcome: Outcome) -> List<Trial> {
 // Returns the other pairs, in order. A line won't do to tell them apart, since a chart's patches
 // share one.
 pub fn drop(samples: [Pair], suspects: [Trial]) -> List<Pair> {
+  claim result == samples.filter(pair => not suspects.any(suspect => suspect.pair == pair))
+
   dropped = Set.of(suspects.map(suspect => suspect.pair))
   samples.filter(pair => not dropped.has(pair))
 }
