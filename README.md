@@ -14,7 +14,7 @@ Mean color difference (delta E) of held-out pairs, before and after:
 A difference of about 2 is just noticeable. The example is made up, and its suspect is a ring that caught some glare.
 
 ## Input
-    colormatch PAIRS OUT [--bits N] [--sample] [--preview PHOTO]...
+    colormatch PAIRS OUT [--bits N] [--sample] [--drop-suspects] [--preview PHOTO]...
 
 PAIRS is a CSV file with a row for each patch that both cameras photographed. `from` is the camera to correct, and `to` is the one to match.
 ```text
@@ -41,8 +41,8 @@ Only the photo and `_at` columns are required. The photos are binary PPMs too, n
 | In the folder OUT | |
 |-|-|
 | `match.cube` | The table, with 33 points along each edge |
-| `suspects.csv` | Pairs that the others disagree with, worst first, with the reference color as it was given or measured, and the one that was expected. They're still in the fit, so mend or delete them and run again |
-| `measured.csv` | Only with `--sample`: the pairs that weren't left out, as they'd be typed. Give it as PAIRS, with the same `--bits`, to get the same table |
+| `suspects.csv` | Pairs that the others disagree with, worst first, with the reference color as it was given or measured, and the one that was expected. They're still in the fit unless you pass `--drop-suspects` |
+| `measured.csv` | Only with `--sample`: the pairs that weren't left out, as they'd be typed. Give it as PAIRS, with the same `--bits` and `--drop-suspects`, to get the same table |
 | `swatches.png` | Each pair as three bars (source, corrected, reference), and a gray ramp before and after |
 | `preview-1.png`, … | Each photo, corrected, in the order given |
 
@@ -51,6 +51,14 @@ The exit code is 0 if a table was written, 1 if the correction was rejected, 2 f
 A correction is rejected if it worsens skin at all, or if the figure on the `all` line rises by more than 1. That won't catch every table that a bad pair spoils, so look at the suspects and the swatches too.
 
 Nothing in OUT is ever removed. If a run writes a table, and the folder has previews numbered past its last photo, the summary ends with a warning that counts them.
+
+### Dropping the suspects
+With `--drop-suspects`, the suspects are dropped, just once, and the table is fitted to the rest. From a chart, only the suspect patch goes. The table and previews are those that you'd get by deleting the suspects and running again. The summary, `suspects.csv`, `measured.csv` and the swatches still cover every pair, and the summary gains a line:
+```text
+1 suspect pair: see suspects.csv.
+Fitted again without suspects: 29 pairs, 8 of skin. Smoothing 0.03.
+```
+If the rest are rejected, so is the run, and if they have too few colors, that's bad input. **It's also rejected if the correction worsens the held-out pairs "when the suspects are counted",** either in the summary's figures, or with the new table tried on the suspects. Otherwise a face that the correction hurts could be dropped for that very reason, and the table would pass. If you've looked at the suspects and they really are mistakes, delete their rows (for a chart, in a copy of `measured.csv`) and run again.
 
 ## How it works
 Each pair is the center of a radial basis function that reaches across the whole color cube. Vector code solves the dense system of all the pairs, and evaluates the result across the cube. The smoothing is chosen by five-fold cross-validation, so every pair is held out once. Skin is judged by each fold's finished table, whose smoothing is chosen again without that fold, and again by tables with the smoothing that was chosen. The table that's written is fitted to all the pairs.
@@ -69,6 +77,8 @@ Photos are read, corrected and written a band at a time, each on its own thread.
 
 These are medians of 11 runs, on a Xeon with AVX-512. `slow/wedding.py FOLDER` makes up the last of them, which was timed with the photos in the system's cache. The previews come to 432 MB, so a disk that writes under 1 GB a second sets the pace. A system that has to be factored after all costs much more: 8,000 pairs that all have both marks took 3 to 4 s and 200 to 530 MB, and the worst such shoot so far has taken 12 s and 1 GB.
 
+`--drop-suspects` fits twice if there are suspects, which took 8,000 pairs from 1.0 s to 1.6 s, in 45 MB.
+
 Measuring adds little to a usual shoot: a 6x4 chart in two 24-megapixel photos of 16 bits took 0.01 s and 14 MB in all. `test/sampled.py` has 8,000 patches in each and one of 9 megapixels, and took 1.3 s and 42 MB, where its measured.csv took 0.5 s. Every two pairs are compared for shared pixels, which takes 6 s for 67,600 pairs.
 
 ## What's proved
@@ -79,11 +89,17 @@ These hold for every input, on runs that don't panic.
 - In every table, no channel gets darker along a gray ramp, under tetrahedral or trilinear interpolation.
 - These are about the table's whole numbers. Writing them as decimals moves each by a few millionths at most. That's only tested, and so is that the file's gray ramp still never gets darker.
 
-**Accepting and rejecting**
+**Accepting and rejecting,** in each match. `--drop-suspects` may make two.
 - Every pair is held out, and changing its answer doesn't change the prediction that it's judged by. Nor does changing the answers of pairs with the same source color. That covers the choice of smoothing, the drafts and rounding. It leaves out a shoot where every pair agrees, which has no fit, and the second check below, with the final table's smoothing, which every answer helps to choose. A pair's source color and its mark of skin do help to decide the folds.
 - A correction is rejected if it raises the total color difference of the held-out skin samples, either with each fold's own smoothing or with the final table's, or if the final table raises that of the skin samples that it was fitted to.
 - It's also rejected if it raises the mean color difference of all the held-out pairs by more than 1, with each fold's own smoothing. Otherwise it's accepted, unless there's only one source color. That the summary prints those same means is only tested.
 - The formula for color difference is only tested, and so is the fit: that a prediction or a table is any good, and that a fold's table is the one that its training pairs should give.
+
+**Dropping the suspects**
+- Without the option, or with no suspects, there's no second fit, and the verdict and table are those of all the pairs. The suspects that are listed are found from all the pairs either way.
+- Otherwise just the suspects are dropped, and the rest are matched in their order. A table that's written is the one that's accepted for the rest. That the files are the same, byte for byte, as after deleting those rows is only tested, on up to 8,000 pairs.
+- Unless it's the identity, no table is written if the first match raises the total color difference of the held-out skin, or the mean of all the held-out pairs by more than 1. Nor is one if the second match does, with each suspect counted as the table corrects it. In every other case the verdict is that of the rest.
+- The second match's held-out pairs aren't blind, since every answer has a say in what's dropped. That's why the first match's have to pass too.
 
 **Measuring**
 - If a quarter of a channel's values or fewer are specks, the measured value is within the range of the others, scaled to `--bits`. The lowest and highest values that are kept are those that sorting would give. That the mean is exactly theirs is only tested.
@@ -116,6 +132,6 @@ These hold for every input, on runs that don't panic.
 - Reading the pairs and the photos, and the layout of the `.cube` file. No photo editor has been tried on it.
 - Reading the places, and finding a chart's centers. Measured colors are compared with a plain version that sorts, on small made-up photos and on 8,000 pairs.
 - That a run on `measured.csv` gives the same table and verdict. Generated pairs with awkward names are written and read back, and three whole shoots are run again.
-- Finding suspects, and drawing the swatches.
+- Finding suspects, drawing the swatches, and the summary's line about a second fit.
 - That a suspect's reference color is listed as it was given. The test tries every value of every depth.
 - Whole runs under a kill, a power loss or a failing disk, with a photo that changes at any step, and beside a second run.
