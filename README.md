@@ -82,30 +82,39 @@ These are medians of 11 runs, on a Xeon with AVX-512. `slow/wedding.py FOLDER` m
 Measuring adds little to a usual shoot: a 6x4 chart in two 24-megapixel photos of 16 bits took 0.01 s and 14 MB in all. `test/sampled.py` has 8,000 patches in each and one of 9 megapixels, and took 1.3 s and 42 MB, where its measured.csv took 0.5 s. Every two pairs are compared for shared pixels, which takes 6 s for 67,600 pairs.
 
 ## What's proved
-These hold for every input, on runs that don't panic.
+These hold for every input, on runs that don't panic. They're about the pairs once they've been read or measured. That each pair gets the colors and marks that PAIRS calls for is only tested.
+
+A *match* fits some pairs and gives a verdict on them. A run makes one, or two if it drops suspects. To judge a match, the pairs are dealt into up to five groups, or *folds*, and each fold is *held out* in turn and corrected by a table that's fitted to the others.
 
 **The table**
 - If every pair agrees, the match is accepted and its table is exactly the identity. Looking up any color in that table returns the same color.
 - In every table, no channel gets darker along a gray ramp, under tetrahedral or trilinear interpolation.
 - These are about the table's whole numbers. Writing them as decimals moves each by a few millionths at most. That's only tested, and so is that the file's gray ramp still never gets darker.
 
-**Accepting and rejecting,** in each match. `--drop-suspects` may make two.
-- Every pair is held out, and changing its answer doesn't change the prediction that it's judged by. Nor does changing the answers of pairs with the same source color. That covers the choice of smoothing, the drafts and rounding. It leaves out a shoot where every pair agrees, which has no fit, and the second check below, with the final table's smoothing, which every answer helps to choose. A pair's source color and its mark of skin do help to decide the folds.
-- A correction is rejected if it raises the total color difference of the held-out skin samples, either with each fold's own smoothing or with the final table's, or if the final table raises that of the skin samples that it was fitted to.
-- It's also rejected if it raises the mean color difference of all the held-out pairs by more than 1, with each fold's own smoothing. Otherwise it's accepted, unless there's only one source color. That the summary prints those same means is only tested.
-- The formula for color difference is only tested, and so is the fit: that a prediction or a table is any good, and that a fold's table is the one that its training pairs should give.
+**Accepting and rejecting a match**
+- Every pair is held out, and its reference color has no say in how it's then corrected, even through the choice of smoothing. Nor has that of a pair with exactly the same source color. If every pair agrees, there's no fit to hold them out from.
+- **That doesn't cover a second reading of the same thing.** If its source color is even one step away, it may be in the fit that judges the first. The figures then look too good, and a bad table can pass: see REVIEWS.md.
+- If the cameras differ, and there are at least two source colors, a match is accepted unless it raises one of these:
+  - the total color difference of the held-out skin
+  - the same, when every fold uses the final table's smoothing, which all the pairs helped to choose
+  - the total for the skin samples, under the final table itself
+  - the mean for all the held-out pairs, by more than 1.
+- If it does raise one, it's rejected. That the summary prints the figures that were judged is only tested.
+- The formula for color difference is only tested, and so is the fit: that a table is any good, and that a fold's table is the one that the other folds should give.
 
 **Dropping the suspects**
-- Without the option, or with no suspects, there's no second fit, and the verdict and table are those of all the pairs. The suspects that are listed are found from all the pairs either way.
-- Otherwise just the suspects are dropped, and the rest are matched in their order. A table that's written is the one that's accepted for the rest. That the files are the same, byte for byte, as after deleting those rows is only tested, on up to 8,000 pairs.
-- Unless it's the identity, no table is written if the first match raises the total color difference of the held-out skin, or the mean of all the held-out pairs by more than 1. Nor is one if the second match does, with each suspect counted as the table corrects it. In every other case the verdict is that of the rest.
-- The second match's held-out pairs aren't blind, since every answer has a say in what's dropped. That's why the first match's have to pass too.
+- Without the option, or with no suspects, there's no second match, and the verdict and table are those of all the pairs.
+- Otherwise just the suspects are dropped, and a table that's written is the one that's accepted for the rest.
+- If the rest are rejected, so is the run. If they all agree, the identity is accepted.
+- Any other table is accepted just when it passes two more checks: the held-out skin gets no worse, and the mean of all the held-out pairs rises by no more than 1. Both are made on the second match, with the suspects added as the new table corrects them. Both are made on the first match too, since every reference color had a say in what was dropped.
+- It's only tested that suspects.csv lists the pairs that were dropped, and that deleting those rows gives the same files, byte for byte (on up to 8,000 pairs).
 
 **Measuring**
 - If a quarter of a channel's values or fewer are specks, the measured value is within the range of the others, scaled to `--bits`. The lowest and highest values that are kept are those that sorting would give. That the mean is exactly theirs is only tested.
-- To measure a patch, only its own rows and columns are asked for. That these lead to the right bytes, and that each pixel is counted once, in the right channels, is only tested.
+- To measure a patch, only its own rows and columns are asked for. That they're read from the right photo and bytes, and that each pixel is counted once, in the right channels, is only tested.
 - Nothing is measured until the places have been checked. They pass just when every patch is inside its photo, and no two pairs share a pixel of one file. Telling which names are one file is only tested.
-- A pair with a bad patch is left out, and the rest are what's judged. With `--sample`, a run that's accepted or rejected has saved those to `measured.csv`. Without it, nothing is saved under that name. Which patches are bad is only tested.
+- A pair with a bad patch is left out, and the rest are what's judged. Which patches are bad is only tested.
+- With `--sample`, a run that's accepted or rejected has saved `measured.csv`. Without it, nothing is saved under that name. The file's text is made from the pairs that were judged, and that it's right is only tested.
 
 **Previews**
 - The vector code gives every pixel exactly what a plain lookup in the accepted table gives, rounded to 8 bits, for photos of any depth. So the identity leaves an 8-bit photo's pixels as they are, and gray pixels keep their order.
@@ -114,7 +123,7 @@ These hold for every input, on runs that don't panic.
 **Files**
 - The only table that's saved is one that was accepted, and the exit code is 0 just when it was saved (or for `--help`). A run that's rejected or fails doesn't save to `match.cube`, unless it's that save itself that failed. In that case the code is 3, and the table may be the old one or the new.
 - No file is written, on any thread, until the system has said that it isn't the pairs' file or any of the photos, previewed or sampled. Each save asks again, so an input that's moved into OUT during the run is kept too, unless it arrives in the moment between that question and the end of that save. A move from another disk makes a new file, which isn't recognized.
-- No table is saved until OUT has been listed, and the summary has been printed with any warning of old previews at its end. It counts just the entries named `preview-N.png` whose N, of any length, is above the number of photos. The warning's wording is only tested, and so is that the listing is made during the run's turn in the folder.
+- No table is saved until the old previews in OUT have been counted, and the line about them has been printed, if there is one. They're just the entries named `preview-N.png` whose N is above the number of photos. Turning that count into a warning is only tested. So is the rest of the summary, and that no other run adds a preview after the count.
 - These are about the calls that the program makes. That names lead to the right files, that a link in OUT isn't followed, and that a save is all or nothing, are only tested.
 
 **The solver**
