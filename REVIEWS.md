@@ -40,3 +40,32 @@ The gold lies between two samples, the ring and the sunflower, so this isn't jus
 - About 50 odd CSV files: line endings, stray quotes, repeated columns, rows cut short, a file pasted twice, and thousands of copies of one color.
 - Photos that are cut short, doubled, piped or one pixel wide. Links and folders at each output's name, inputs inside OUT, names that aren't UTF-8, a full standard output, four runs at once, and kills partway.
 - 200 shoots of a dozen of the example's pairs, with two answers swapped. None of the 118 accepted tables made the example's colors worse by more than 1 on average.
+
+## 2027-01-09, second review, at f7c84ec
+This looked where the first didn't. No new bug was found, and the one above still stands. Four more gaps are listed, worst first. Each follows the rules as README.md and NOTES.md give them, but could hurt a user. The program wasn't changed.
+
+### Known gaps, for the owner to decide
+1. **A chart that's matched the wrong way up gets a ruinous table, with exit code 0 and no suspects.** Say that a 24-patch ColorChecker is upside down in one camera's photo, and its corners are given from the top left in both, with `A1 A2` as skin.
+   - It prints `all 52.95 -> 45.35`, `skin 30.07 -> 27.45` and "No suspect pairs." The table turns a face of 222 178 160 into 116 128 138, and black into 111 49 0. With the corners mirrored, black and white both become the same gray.
+   - Both mistakes were accepted with all 200 made-up cameras. Adding a correct dress and two faces got them rejected, with the one camera that I tried.
+   - Reversing the order of the example's `to` colors is accepted too, and so are 20 of the 29 ways to slide them down the rows.
+   - Should a match that's still off by 40 delta E be rejected, or at least get a warning? Only the figures and the pictures show it, so a script would apply the table.
+2. **A typo on an important face can get a good pair blamed, and dropped.** NOTES.md warns of missed pairs only for a dozen or fewer, and this has 30:
+
+       sed 's/^groom cheek,142,98/groom cheek,142,68/' example/wedding.csv > typo.csv
+       tmp/main typo.csv out --drop-suspects
+
+   - The cheek is 21 delta E from what it should be, but the only suspect is `roses`, which is right.
+   - The run exits with 0, and the table turns the red roses rust: 177 89 47, where the reference is 175 36 47. That's off by 26, where no correction is off by 6. With 128 for the 68, it says "No suspect pairs", and writes a table too.
+   - It's rare. Of 1,764 single typos of 20 to 100 steps in the example, 24 weren't listed, and 13 of those were on the two cheeks that have both marks. With a chart, a dress and two such faces, an error of 30 steps on one face went unlisted in 44 of 200 made-up shoots.
+3. **Patches that are clipped at 0 stay in the fit, and can get a faultless chart rejected.** Only the photo's maximum counts as `clipped`, as its ticket asked. Take a ColorChecker with no noise and `A1 A2` as skin, and a reference camera with 10% more saturation in linear light, which takes a channel of four patches to 0. That's rejected, with `skin 2.14 -> 3.32` and no suspect to say why. Without those four it's accepted, with `skin 2.14 -> 1.55`. The verdicts are the same at 8%, 12% and 15%.
+4. **A very large shoot can use up the machine's memory, even with no marks.** This adds to gap 5 above. With pairs all over the cube, 50,000 took 54 s and 118 MB. But 67,600, a size that README.md mentions, passed 8 GB in 18 s, when I stopped it. At 100,000 the system killed it, at 23 GB. No limit is stated or enforced. A wedding is unlikely to have so many.
+
+### Tried, with nothing wrong
+- 12,000 made-up shoots of 13 to 60 pairs, with one reading of each thing and no bad pair. None failed or panicked. Of the 9,978 that were accepted, 20 made test colors worse by more than 1 on average, and 2 by more than 3. Those two had 13 noisy pairs.
+- 171 tables, four of them from 500 pairs, against a separate solver at the printed smoothing. The sampled entries away from gray matched to within rounding. In 300 tables for wildly curved cameras, the file's entries were in range and its gray ramp never fell.
+- 300 shoots without `--drop-suspects`, against the build from before that ticket. The messages, exit codes and files were the same, and so was the time for 8,000 pairs. The example's files are the same on one to three cores.
+- Cameras that differ by up to two stops, or in gamma, range or saturation, and shoots of only grays, only faces, or two to six pairs.
+- Charts drawn in true perspective. They're measured exactly when turned 45 degrees at half a meter. At 0.4 m, eight patches were wrong, and the run was rejected with eight suspects.
+- 96 previews whose sizes fall on the edges of the PNG's blocks and the photo's bands, with maximums from 1 to 65,535, read by a separate decoder. The last pixels of a 7 GB photo were measured correctly.
+- Options in odd places, OUT named through a link and `..`, file modes, and CSV files in other encodings or with blank rows. Ctrl-C leaves a hidden, half-written preview in OUT, which the next save of that preview clears.
