@@ -352,6 +352,62 @@ test "a suspect's 16-bit reference color is the one in the file" with scenarios 
   })
 }
 
+const example: Str = embed "../example/wedding.csv"
+
+// Follows each row with two more readings, whose red or green is one higher in both cameras.
+fn read_thrice(text: Str) -> Text {
+  var file: Text = full_header
+  for row in text.lines()[1..] {
+    file.add("{row}\n")
+    for column in [1, 2] {
+      var cells = row.split(',').map(cell => copy cell)
+      for at in [column, column + 3] {
+        cells[at] = "{(cells[at].to_int() else panic("it's a value")) + 1}"
+      }
+
+      file.add(cells.join(",") + "\n")
+    }
+  }
+
+  file
+}
+
+test "three readings of each thing get the figures of one, and yellow stays yellow" with scenarios {
+  with_pairs(read_thrice(example), () => {
+    expect run_command("pairs.csv out") == CommandResult {
+      stdout: """
+        90 pairs, 24 of skin. Smoothing 0.3.
+        Mean color difference (delta E) of held-out pairs, before and after:
+          all    5.85 -> 1.84
+          skin   5.67 -> 0.85
+        3 suspect pairs: see suspects.csv.
+
+        """,
+    }
+
+    text = read_file("out/match.cube") else panic("there's no table")
+    yellow = text.lines()[2 + 32 * (1 + 33)].words().filter_map(word => word.to_float())
+    expect yellow[0] > 0.95 and yellow[1] > 0.95 and yellow[2] < 0.1
+  })
+}
+
+test "a mistyped cheek is rejected, though it's read three times" with scenarios {
+  with_pairs(read_thrice(example.replace("222,178,160,227", "222,178,160,127")), () => {
+    expect run_command("pairs.csv out") == CommandResult {
+      exit_code: 1,
+      stderr: "colormatch: rejected: the correction worsens the held-out skin samples, so no table was written\n",
+      stdout: """
+        90 pairs, 24 of skin. Smoothing 1.
+        Mean color difference (delta E) of held-out pairs, before and after:
+          all    6.97 -> 8.96
+          skin   9.87 -> 16.81
+        6 suspect pairs: see suspects.csv.
+
+        """,
+    }
+  })
+}
+
 test "bad input is refused, and nothing is written" with scenarios {
   with_pairs(header + "dress,1000,0,0,1,2,3,\n", () => {
     expect run_command("pairs.csv out")
