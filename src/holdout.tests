@@ -1,3 +1,4 @@
+import arrays
 import random
 import /test/cameras
 
@@ -29,6 +30,58 @@ test "a pair's prediction doesn't depend on its own answer, or on a copy's" {
   misled = Folds(samples, min_to_draft).table_predictions()
   expect misled[at] == honest[at] and misled[12] == honest[12]
   expect misled != honest
+}
+
+// Reads each pair's thing again and again, with source colors that wander by up to `steps`.
+fn reread(things: [Pair], steps: Int, seed: Int) -> List<Pair> {
+  var rng = random.new(seed)
+  things.flat_map(thing => List.filled_by(1 + rng.below(4), _ => {
+    shift = arrays.map([0; 3], _ => F64(rng.below(steps + 1)) / 255.0)
+    Pair { ..thing, from: color.shifted(thing.from, shift), is_skin: rng.below(4) == 0 }
+  }))
+}
+
+// The plain version of the rule. Returns each pair's group, numbered in the order that they began.
+fn plain_groups(samples: [Pair]) -> List<Int> {
+  in_order = samples.sorted_by(pair => (not pair.is_skin, brightness_key(pair.from)))
+  var firsts = List<Color>(), groups = Map<Color, Int>()
+  for pair in in_order {
+    joined = firsts.find_where(first => {
+      [0, 1, 2].all(channel => (Int(first[channel]) - pair.from[channel]).abs() <= 10 * 256)
+    })
+
+    groups.put(pair.from, joined else firsts.size)
+    if joined is none { firsts.push(pair.from) }
+  }
+
+  samples.map(pair => groups.get(pair.from) else panic("every color has a group"))
+}
+
+type Wander = Int where 0 <= it <= 25
+
+test "groups are dealt whole, in the order in which they began" (
+  spread: cameras.Spread,
+  steps: Wander,
+  seed: Int,
+) {
+  samples = reread(cameras.odd_shoot(40, spread, :exact, seed), steps, seed)
+  expect places_of(samples) == plain_groups(samples).map(group => group % 5)
+}
+
+test "no answer in a group has a say in any of its predictions" (steps: Wander, seed: Int) {
+  set_time_limit(120s)
+  var samples = reread(cameras.shoot(4, 1.0, seed), steps, seed)
+  honest = Folds(samples)
+  (predicted, as_smoothed) = (honest.table_predictions(), honest.predictions_with(0.01))
+
+  groups = plain_groups(samples)
+  members = List.filled_by(samples.size, at => at).filter(at => groups[at] == groups[0])
+  for at in members { samples[at].to = [0; 3] }
+  misled = Folds(samples)
+  (predicted_again, smoothed_again) = (misled.table_predictions(), misled.predictions_with(0.01))
+  for at in members {
+    expect predicted_again[at] == predicted[at] and smoothed_again[at] == as_smoothed[at]
+  }
 }
 
 test "noisier samples get more smoothing" {
