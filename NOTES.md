@@ -8,7 +8,7 @@
 2. No entry of the table is below black or above white.
 3. A gray ramp never gets darker as it goes up.
 4. I never get a table that makes the held-out pairs as a whole worse by more than 1 delta E, or the held-out skin worse at all.
-5. A held-out sample is judged by a fit that never saw it. A fit that did may reject a table, but can't get one accepted.
+5. A held-out pair is judged by a fit that saw no pair of its group. A fit that did may reject a table, but can't get one accepted.
 6. A run that's refused leaves my last table alone, and no run overwrites my input, which includes the photos that it samples.
 7. A run that writes a table tells me of any previews in the folder that it didn't make, and removes nothing.
 8. A suspect's reference color is shown exactly as I gave it, or as it was measured.
@@ -28,8 +28,9 @@
 - A mark is `yes`, `y`, `x`, `true` or `1`, and its absence is `no`, `n`, `false`, `0` or an empty cell, in any case.
 - Cells may be separated by commas, semicolons, tabs or bars. An unknown column is refused, so that a misspelled `skin` can't turn off the check.
 - A quoted name may span lines, but not if it also holds a whole row's separators. That's taken for two stray quotes, which would hide the pairs between them.
-- Unless every pair agrees, there have to be two different source colors. Pairs with the same source color are held out together.
-- With a dozen pairs or fewer, each fold's choice of smoothing is rough, so a correction that's hardly larger than the samples' noise is often rejected.
+- Brightness, for the order of groups, is the sum of a source color's channels, and ties go by red and then green. So the order of the rows doesn't matter.
+- With `--drop-suspects`, the rest are grouped afresh, as they would be if the suspects were deleted.
+- With a dozen groups or fewer, each fold's choice of smoothing is rough, so a correction that's hardly larger than the samples' noise is often rejected.
 - A correction is also rejected if the final table worsens the skin samples that it was fitted to, or if its smoothing worsens the held-out ones. The printed figures may then show a gain, and the message says which check failed.
 - The pairs as a whole are judged by the plain means on the `all` line, before they're rounded, whether or not any skin is marked. Unlike skin, they aren't judged again at the final table's smoothing. If a check on skin fails too, its message is the one that's given.
 - If the cameras already agree on skin and differ elsewhere, almost any correction worsens skin, and is rejected.

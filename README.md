@@ -23,6 +23,11 @@ bride cheek,222,178,160,227,183,156,yes,yes
 ```
 Values are whole numbers from 0 to 255, or up to 16 bits with `--bits`. `name`, `skin` and `important` may be left out. Each mark makes a pair count four times as much. Each `--preview` is a photo from the camera to correct, as a binary PPM of up to 16 bits.
 
+### Repeated readings
+No file can say which rows are readings of one thing, so pairs with close source colors form a *group*, which is always held out whole. The colors are taken skin first, and then darkest first. Each joins the earliest group whose first color is within ten 8-bit steps of it in every channel, or else begins a new one. Every pair is still fitted, counted and listed by itself. Unless every pair agrees, a single group is bad input.
+
+**That rule has a limit.** Readings of one thing can be split if they're more than ten steps apart, and even if they're a step apart, when just one of them is close enough to an earlier group's first color. One may then be in the fit that judges the other, so the figures look too good, and a bad table can pass. Different things of nearly the same color are held out together, which makes the figures look worse.
+
 ### Measuring the pairs
 With `--sample`, PAIRS gives places in the two cameras' photos, and the colors are measured there, to the depth of `--bits`.
 ```text
@@ -84,7 +89,7 @@ Measuring adds little to a usual shoot: a 6x4 chart in two 24-megapixel photos o
 ## What's proved
 These hold for every input, on runs that don't panic. They're about the pairs once they've been read or measured. That each pair gets the colors and marks that PAIRS calls for is only tested.
 
-A *match* fits some pairs and gives a verdict on them. A run makes one, or two if it drops suspects. To judge a match, the pairs are dealt into up to five groups, or *folds*, and each fold is *held out* in turn and corrected by a table that's fitted to the others.
+A *match* fits some pairs and gives a verdict on them. A run makes one, or two if it drops suspects. To judge a match, the groups are dealt into up to five *folds*, and each fold is *held out* in turn and corrected by a table that's fitted to the others.
 
 **The table**
 - If every pair agrees, the match is accepted and its table is exactly the identity. Looking up any color in that table returns the same color.
@@ -92,9 +97,9 @@ A *match* fits some pairs and gives a verdict on them. A run makes one, or two i
 - These are about the table's whole numbers. Writing them as decimals moves each by a few millionths at most. That's only tested, and so is that the file's gray ramp still never gets darker.
 
 **Accepting and rejecting a match**
-- Every pair is held out, and its reference color has no say in how it's then corrected, even through the choice of smoothing. Nor has that of a pair with exactly the same source color. If every pair agrees, there's no fit to hold them out from.
-- **That doesn't cover a second reading of the same thing.** If its source color is even one step away, it may be in the fit that judges the first. The figures then look too good, and a bad table can pass: see REVIEWS.md.
-- If the cameras differ, and there are at least two source colors, a match is accepted unless it raises one of these:
+- Every pair is held out, and its reference color has no say in how it's then corrected, even through the choice of smoothing. Nor has that of any pair in its group. If every pair agrees, there's no fit to hold them out from.
+- A color's group is the earliest whose first color is within ten steps of it, and no two first colors are that close. Pairs with the same source color share a group, and pairs that are over twenty steps apart never do. The order in which groups begin and are dealt is only tested, against a plain version.
+- If the cameras differ, and there are at least two groups, a match is accepted unless it raises one of these:
   - the total color difference of the held-out skin
   - the same, when every fold uses the final table's smoothing, which all the pairs helped to choose
   - the total for the skin samples, under the final table itself
@@ -106,7 +111,7 @@ A *match* fits some pairs and gives a verdict on them. A run makes one, or two i
 - Without the option, or with no suspects, there's no second match, and the verdict and table are those of all the pairs.
 - Otherwise just the suspects are dropped, and a table that's written is the one that's accepted for the rest.
 - If the rest are rejected, so is the run. If they all agree, the identity is accepted.
-- Any other table is accepted just when it passes two more checks: the held-out skin gets no worse, and the mean of all the held-out pairs rises by no more than 1. Both are made on the second match, with the suspects added as the new table corrects them. Both are made on the first match too, since every reference color had a say in what was dropped.
+- Any other table is accepted just when it passes two more checks: the held-out skin gets no worse, and the mean of all the held-out pairs rises by no more than 1. Both are made on the second match, with the suspects added as the new table corrects them, though it may have seen others of their groups. Both are made on the first match too, since every reference color had a say in what was dropped.
 - It's only tested that suspects.csv lists the pairs that were dropped, and that deleting those rows gives the same files, byte for byte (on up to 8,000 pairs).
 
 **Measuring**

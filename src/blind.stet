@@ -1,11 +1,12 @@
-// Proves that a held-out pair's answer has no say in its prediction.
+// Proves that no answer in a held-out pair's group has a say in its prediction.
 part of holdout
 
-// The two shoots are the same, but for the answers of the pairs with this source color.
-pub spec fn differ_only_in_answers(samples: [Pair], changed: [Pair], source: Color) -> Bool {
-  changed.size == samples.size and every at, pair in samples {
+// The two shoots are the same, but for the answers in the group of the pair that's `held` out.
+pub spec fn differ_only_in_answers(samples: [Pair], changed: [Pair], held: Size) -> Bool {
+  numbers = groups_of(samples)
+  held < samples.size and changed.size == samples.size and every at, pair in samples {
     changed[at]
-      == if pair.from == source {
+      == if numbers[at] == numbers[held] {
         Pair { ..pair, to: changed[at].to, to_as_given: changed[at].to_as_given }
       } else {
         pair
@@ -14,7 +15,7 @@ pub spec fn differ_only_in_answers(samples: [Pair], changed: [Pair], source: Col
 }
 
 pub proof fn prediction_is_blind(samples: [Pair], changed: [Pair], at: Size) {
-  require at < samples.size, differ_only_in_answers(samples, changed, samples[at].from)
+  require differ_only_in_answers(samples, changed, at)
 
   claim if Folds(samples) returns first
       and Folds(changed) returns second

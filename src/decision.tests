@@ -59,10 +59,10 @@ test "the table and previews are the rest's, and the reports cover every pair" w
       stdout: """
         20 pairs, 6 of skin. Smoothing 0.3.
         Mean color difference (delta E) of held-out pairs, before and after:
-          all    7.38 -> 4.46
-          skin   7.04 -> 2.31
+          all    7.38 -> 5.32
+          skin   7.04 -> 3.19
         2 suspect pairs: see suspects.csv.
-        Fitted again without suspects: 18 pairs, 6 of skin. Smoothing 0.001.
+        Fitted again without suspects: 18 pairs, 6 of skin. Smoothing 0.003.
 
         """,
     }
@@ -102,10 +102,10 @@ test "with no suspects, the option changes nothing" with scenarios {
     result = run_command(dropping)
     expect result == CommandResult {
       stdout: """
-        14 pairs, 7 of skin. Smoothing 0.03.
+        14 pairs, 7 of skin. Smoothing 0.1.
         Mean color difference (delta E) of held-out pairs, before and after:
-          all    5.30 -> 2.79
-          skin   5.09 -> 2.32
+          all    5.30 -> 2.10
+          skin   5.09 -> 1.90
         No suspect pairs.
 
         """,
@@ -151,8 +151,8 @@ test "the rest aren't searched for new suspects" with scenarios {
       stdout: """
         22 pairs, 5 of skin. Smoothing 0.03.
         Mean color difference (delta E) of held-out pairs, before and after:
-          all    4.97 -> 3.58
-          skin   3.45 -> 1.57
+          all    4.97 -> 3.62
+          skin   3.45 -> 1.84
         1 suspect pair: see suspects.csv.
         Fitted again without suspects: 21 pairs, 5 of skin. Smoothing 1.
 
@@ -173,8 +173,8 @@ const chart_places = """
 const chart_summary = """
   19 pairs, 4 of skin. Smoothing 0.1.
   Mean color difference (delta E) of held-out pairs, before and after:
-    all    4.98 -> 2.44
-    skin   2.37 -> 0.78
+    all    4.98 -> 2.47
+    skin   2.37 -> 0.86
   1 suspect pair: see suspects.csv.
   Fitted again without suspects: 18 pairs, 4 of skin. Smoothing 0.03.
 
@@ -194,7 +194,7 @@ test "only a chart's suspect patch is dropped, and measured.csv still has it" wi
     measured = read_file("out/measured.csv") else ""
     expect measured.lines().size == 1 + 19
     expect (read_file("out/suspects.csv") else "").lines()[1..]
-      == ["2,card C3,14.05,164,158,148,128,122,110"]
+      == ["2,card C3,13.80,164,158,148,129,122,110"]
     expect run_command("pairs.csv plain --sample").exit_code == 0
     expect_same_files("out", "plain", ["measured.csv", "suspects.csv"])
     expect delete_and_run(measured, ["card C3"]).exit_code == 0
@@ -294,7 +294,7 @@ test "if the rest have too few colors, nothing is printed or written" with scena
   with_pairs(rest_has_one_color, () => {
     expect run_command(dropping) == CommandResult {
       exit_code: 2,
-      stderr: "colormatch: the pairs need two different colors, so that one can be held out\n",
+      stderr: "colormatch: the pairs need two different colors, so that one can be held out: some source color must be more than ten 8-bit steps from the darkest (of skin, if any is marked)\n",
     }
 
     expect not io.exists("out")

@@ -3,6 +3,7 @@ part blind
 
 import parallel
 import ./color { Color, Level, white }
+import ./groups { Groups }
 import ./lut { Table }
 import ./pairs { Pair }
 import ./warp { Digest, Draft, Precision, Smoothing, Warp }
@@ -30,9 +31,11 @@ fn cards_of(samples: [Pair]) -> List<Card> {
   samples.map(pair => Card { from: pair.from, is_skin: pair.is_skin })
 }
 
-// Deals the pairs into folds, skin first and in order of brightness, so that every fit sees a fair
-// share of each. Pairs with the same source color stay together, or one would give the other away.
-fn deal(cards: [Card]) -> List<Place> {
+// Returns each pair's group. They're numbered skin first and in order of brightness, so that every
+// fit sees a fair share of each.
+pub fn groups_of(samples: [Pair]) -> List<Size> { group_cards(cards_of(samples)) }
+
+fn group_cards(cards: [Card]) -> List<Size> {
   claim result.size == cards.size
   claim every at, card in cards {
     every other, twin in cards {
@@ -40,14 +43,32 @@ fn deal(cards: [Card]) -> List<Place> {
     }
   }
 
-  in_order = cards.sorted_by(card => (not card.is_skin, brightness_key(card.from)))
-  var places = Map<Color, Place>()
-  for card in in_order {
-    if not places.has(card.from) { places.put(card.from, places.size % max_folds) }
+  // No group is more than twenty steps across.
+  claim every at, card in cards {
+    every other, mate in cards {
+      if result[other] == result[at] { groups.are_within(20, card.from, mate.from) }
+    }
   }
 
-  cards.map(card => places.get(card.from) else panic("every color was dealt"))
+  // Colors that are all close to each other are one group.
+  claim if every card in cards {
+    every other in cards { groups.are_close(card.from, other.from) }
+  } {
+    every group in result { group == 0 }
+  }
+
+  in_order = cards.sorted_by(card => (not card.is_skin, brightness_key(card.from)))
+  found = Groups.of(in_order.map(card => card.from))
+  prove every first in found.firsts {
+    any card in cards { card.from == first }
+  }
+
+  prove if found.firsts.size > 1 { not groups.are_close(found.firsts[0], found.firsts[1]) }
+  cards.map(card => found.find(card.from) else panic("every color has a group"))
 }
+
+// Deals the groups into folds. A group stays together, or one pair would give the others away.
+fn deal(samples: [Pair]) -> List<Place> { groups_of(samples).map(group => group % max_folds) }
 
 // Breaks ties too, so that the folds don't depend on the order of the file's rows.
 fn brightness_key(source: Color) -> (Int, Int, Int) {
@@ -72,7 +93,7 @@ type Fold { pairs: List<Pair>, probes: Probes, digest: Digest? }
 type Probes { from: List<Color> = [], to: List<Color> = [], weights: List<Int> = [] }
 
 pub fn Folds.new(samples: [Pair], min_to_draft: Size = min_pairs_to_draft) -> Folds {
-  places = deal(cards_of(samples))
+  places = deal(samples)
   is_drafted = samples.size >= min_to_draft
   folds = parallel.filled_by(
     (places.max() else -1) + 1,

@@ -2,12 +2,26 @@ import arrays
 import random
 import /test/cameras
 
-fn places_of(samples: [Pair]) -> List<Place> { deal(cards_of(samples)) }
 fn best_smoothing(samples: [Pair]) -> Smoothing { Folds(samples).best_smoothing() }
 
+// Leaves out each pair that's close to an earlier one, so that every pair is a group by itself.
+fn far_apart(samples: [Pair]) -> List<Pair> {
+  var kept = List<Pair>()
+  for pair in samples {
+    if not kept.any(other => is_within_ten(other.from, pair.from)) { kept.push(pair) }
+  }
+
+  kept
+}
+
+fn is_within_ten(a: Color, b: Color) -> Bool {
+  [0, 1, 2].all(channel => (Int(a[channel]) - b[channel]).abs() <= 10 * 256)
+}
+
 test "skin is spread evenly over the folds, and so is the rest" {
-  samples = cameras.shoot(40, 0.0)
-  folds = places_of(samples)
+  apart = far_apart(cameras.shoot(100, 0.0))
+  samples = apart.filter(pair => pair.is_skin)[..10] + apart.filter(pair => not pair.is_skin)[..30]
+  folds = deal(samples)
   for fold in 0..5 {
     members = List.filled_by(40, at => at).filter(at => folds[at] == fold)
     expect members.size == 8 and members.count(at => samples[at].is_skin) == 2
@@ -15,7 +29,7 @@ test "skin is spread evenly over the folds, and so is the rest" {
 }
 
 test "the folds don't depend on the order of the rows" (samples: List<Pair>) {
-  expect places_of(samples.reversed()) == places_of(samples).reversed()
+  expect deal(samples.reversed()) == deal(samples).reversed()
 }
 
 test "a pair's prediction doesn't depend on its own answer, or on a copy's" {
@@ -46,10 +60,7 @@ fn plain_groups(samples: [Pair]) -> List<Int> {
   in_order = samples.sorted_by(pair => (not pair.is_skin, brightness_key(pair.from)))
   var firsts = List<Color>(), groups = Map<Color, Int>()
   for pair in in_order {
-    joined = firsts.find_where(first => {
-      [0, 1, 2].all(channel => (Int(first[channel]) - pair.from[channel]).abs() <= 10 * 256)
-    })
-
+    joined = firsts.find_where(first => is_within_ten(first, pair.from))
     groups.put(pair.from, joined else firsts.size)
     if joined is none { firsts.push(pair.from) }
   }
@@ -65,7 +76,7 @@ test "groups are dealt whole, in the order in which they began" (
   seed: Int,
 ) {
   samples = reread(cameras.odd_shoot(40, spread, :exact, seed), steps, seed)
-  expect places_of(samples) == plain_groups(samples).map(group => group % 5)
+  expect deal(samples) == plain_groups(samples).map(group => group % 5)
 }
 
 test "no answer in a group has a say in any of its predictions" (steps: Wander, seed: Int) {
@@ -105,7 +116,10 @@ fn true_error(samples: [Pair], smoothing: Smoothing) -> Int {
 test "the chosen smoothing is closer to the truth than either extreme" {
   samples = cameras.shoot(100, 2.0)
   chosen = true_error(samples, best_smoothing(samples))
-  expect chosen * 2 < true_error(samples, 1e-6) and chosen * 3 < true_error(samples, 10.0) * 2
+  expect chosen * 2 < true_error(samples, 1e-6) and chosen < true_error(samples, 10.0)
+
+  apart = far_apart(samples)
+  expect true_error(apart, best_smoothing(apart)) * 3 < true_error(apart, 10.0) * 2
 }
 
 test "noisy samples of only a dress and a suit don't drain the other colors" {
@@ -140,7 +154,7 @@ fn plain_error(folds: [List<Pair>], smoothing: Smoothing) -> Int {
 
 fn plain_folds(samples: [Pair]) -> List<List<Pair>> {
   var folds = List.filled(max_folds, List<Pair>())
-  for at, place in places_of(samples) { folds[place].push(samples[at]) }
+  for at, place in deal(samples) { folds[place].push(samples[at]) }
   folds
 }
 
@@ -163,7 +177,7 @@ test "a prediction comes from the whole table that the other folds would have ma
   })
 
   predictions = Folds(samples).table_predictions()
-  for at, place in places_of(samples) {
+  for at, place in deal(samples) {
     expect predictions[at] == tables[place].look_up(samples[at].from)
   }
 }
@@ -178,7 +192,7 @@ test "with a given smoothing, a prediction comes from the other folds' whole tab
   )
 
   predictions = Folds(samples).predictions_with(smoothing)
-  for at, place in places_of(samples) {
+  for at, place in deal(samples) {
     expect predictions[at] == tables[place].look_up(samples[at].from)
   }
 }
@@ -211,11 +225,11 @@ test "the smoothing is the plain version's, with drafts or without" {
   expect expected == best_smoothing(samples)
 }
 
-test "on an ordinary shoot, drafts alone decide" {
+test "on an ordinary shoot, drafts alone decide, unless two smoothings nearly tie" {
   set_time_limit(120s)
-  samples = cameras.shoot(min_pairs_to_draft, 1.0)
-  folds = Folds(samples)
-  expect folds.is_drafted and folds.shortlist().size == 1
+  (seed, left) = each((2, 1), (1, 2))  // The second shoot's best two are 0.14% apart.
+  folds = Folds(cameras.shoot(min_pairs_to_draft, 1.0, seed))
+  expect folds.is_drafted and folds.shortlist().size == left
 }
 
 test "a tie goes to the smoothest fit" {

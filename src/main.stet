@@ -74,6 +74,9 @@ fn unreadable(error: io.Error) -> Failure { :bad_input("{error}") }
 fn unwritable(error: io.Error) -> Failure { :write_failed("{error}") }
 fn bad_pairs(file: cli.File, message: Str) -> Failure { :bad_input("{file.text()}: {message}") }
 
+const too_few_colors = "the pairs need two different colors, so that one can be held out: some "
+  + "source color must be more than ten 8-bit steps from the darkest (of skin, if any is marked)"
+
 fn read_pairs(file: cli.File, full_scale: FullScale) -> List<Pair> {
   text = io.read_text(file.path()) catch e { fail unreadable(e) }
   pairs.parse(text, full_scale) catch problem { fail bad_pairs(file, problem.message()) }
@@ -240,7 +243,7 @@ fn run(options: Options) -> Verdict {
   }
 
   decided = decision.decide(samples, options.drop_suspects) catch matching.TooFewColors {} {
-    fail Failure.bad_input("the pairs need two different colors, so that one can be held out")
+    fail Failure.bad_input(too_few_colors)
   }
 
   {

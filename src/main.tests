@@ -137,6 +137,7 @@ test "a smoothing that worsens held-out skin is rejected, whatever the folds cho
 }
 
 const full_header = "name,from_r,from_g,from_b,to_r,to_g,to_b,skin,important\n"
+const worse_for_skin = "colormatch: rejected: the correction worsens the held-out skin samples, so no table was written\n"
 const worse_as_a_whole = "colormatch: rejected: the correction worsens the held-out samples as a whole, so no table was written\n"
 
 // The first two pairs have each other's answers.
@@ -262,18 +263,34 @@ const skinless = full_header + """
 test "the pairs as a whole are judged even if none is skin" with scenarios {
   with_pairs(skinless, () => {
     expect run_command("pairs.csv out") == CommandResult {
-      exit_code: 1,
-      stderr: worse_as_a_whole,
       stdout: """
         12 pairs, 0 of skin. Smoothing 100.
         Mean color difference (delta E) of held-out pairs, before and after:
-          all    8.26 -> 10.54
+          all    8.26 -> 6.61
+        Warning: no pair is marked as skin, so skin tones weren't checked.
+        1 suspect pair: see suspects.csv.
+
+        """,
+    }
+
+    write_file("pairs.csv", without_row(skinless, "p7"))
+    expect run_command("pairs.csv out") == CommandResult {
+      exit_code: 1,
+      stderr: worse_as_a_whole,
+      stdout: """
+        11 pairs, 0 of skin. Smoothing 100.
+        Mean color difference (delta E) of held-out pairs, before and after:
+          all    8.85 -> 10.87
         Warning: no pair is marked as skin, so skin tones weren't checked.
         1 suspect pair: see suspects.csv.
 
         """,
     }
   })
+}
+
+fn without_row(text: Str, name: Str) -> Text {
+  text.lines().filter(row => row.cut(',').0 != name).join("\n")
 }
 
 const all_worse = full_header + """
@@ -296,12 +313,12 @@ test "if skin gets worse too, that's the reason given" with scenarios {
   with_pairs(all_worse, () => {
     expect run_command("pairs.csv out") == CommandResult {
       exit_code: 1,
-      stderr: "colormatch: rejected: the correction worsens the held-out skin samples, so no table was written\n",
+      stderr: worse_for_skin,
       stdout: """
-        12 pairs, 4 of skin. Smoothing 100.
+        12 pairs, 4 of skin. Smoothing 0.1.
         Mean color difference (delta E) of held-out pairs, before and after:
-          all   22.45 -> 27.40
-          skin   4.46 -> 13.18
+          all   22.45 -> 29.96
+          skin   4.46 -> 14.07
         2 suspect pairs: see suspects.csv.
 
         """,
@@ -333,22 +350,43 @@ const sixteen_bit = full_header + """
 
   """
 
-test "a suspect's 16-bit reference color is the one in the file" with scenarios {
+fn expect_suspect_as_given(folder: Str) {
+  row = (read_file("{folder}/suspects.csv") else "").lines()[1].split(',').map(cell => copy cell)
+  expect row[..2] == ["3", "p1"]
+  expect row[3..6] == ["61037", "10589", "11627"]
+}
+
+test "a suspect's 16-bit reference color is the one in the file, whatever the verdict"
+    with scenarios {
   with_pairs(sixteen_bit, () => {
-    expect run_command("pairs.csv out --bits 16") == CommandResult {
+    expect run_command("pairs.csv rejected --bits 16") == CommandResult {
+      exit_code: 1,
+      stderr: worse_for_skin,
       stdout: """
-        20 pairs, 5 of skin. Smoothing 1.
+        20 pairs, 5 of skin. Smoothing 10.
         Mean color difference (delta E) of held-out pairs, before and after:
-          all   12.55 -> 9.47
-          skin  10.09 -> 3.38
+          all   12.55 -> 14.48
+          skin  10.09 -> 15.00
         1 suspect pair: see suspects.csv.
 
         """,
     }
 
-    row = (read_file("out/suspects.csv") else "").lines()[1].split(',').map(cell => copy cell)
-    expect row[..2] == ["3", "p1"]
-    expect row[3..6] == ["61037", "10589", "11627"]
+    expect_suspect_as_given("rejected")
+
+    write_file("pairs.csv", without_row(sixteen_bit, "p6"))
+    expect run_command("pairs.csv accepted --bits 16") == CommandResult {
+      stdout: """
+        19 pairs, 5 of skin. Smoothing 10.
+        Mean color difference (delta E) of held-out pairs, before and after:
+          all   13.00 -> 10.40
+          skin  10.09 -> 8.05
+        1 suspect pair: see suspects.csv.
+
+        """,
+    }
+
+    expect_suspect_as_given("accepted")
   })
 }
 
@@ -395,7 +433,7 @@ test "a mistyped cheek is rejected, though it's read three times" with scenarios
   with_pairs(read_thrice(example.replace("222,178,160,227", "222,178,160,127")), () => {
     expect run_command("pairs.csv out") == CommandResult {
       exit_code: 1,
-      stderr: "colormatch: rejected: the correction worsens the held-out skin samples, so no table was written\n",
+      stderr: worse_for_skin,
       stdout: """
         90 pairs, 24 of skin. Smoothing 1.
         Mean color difference (delta E) of held-out pairs, before and after:
@@ -408,12 +446,34 @@ test "a mistyped cheek is rejected, though it's read three times" with scenarios
   })
 }
 
+const bare_header = "from_r,from_g,from_b,to_r,to_g,to_b\n"
+
+test "colors within ten steps of the darkest are too few, and eleven is enough" with scenarios {
+  close = "110,110,110,114,111,107\n100,100,100,104,101,97\n110,95,100,114,96,97\n"
+  with_pairs(bare_header + close, () => {
+    expect run_command("pairs.csv out") == refusal(2, too_few_colors)
+    expect not io.exists("out")
+
+    apart = "111,110,110,116,111,107\n100,100,100,104,101,97\n110,110,110,114,111,106\n"
+    write_file("pairs.csv", bare_header + apart)
+    expect run_command("pairs.csv out") == CommandResult {
+      stdout: """
+        3 pairs, 0 of skin. Smoothing 0.3.
+        Mean color difference (delta E) of held-out pairs, before and after:
+          all    2.98 -> 2.80
+        Warning: no pair is marked as skin, so skin tones weren't checked.
+        No suspect pairs.
+
+        """,
+    }
+  })
+}
+
 test "bad input is refused, and nothing is written" with scenarios {
   with_pairs(header + "dress,1000,0,0,1,2,3,\n", () => {
     expect run_command("pairs.csv out")
       == refusal(2, "pairs.csv: line 2: from_r must be a whole number from 0 to 255")
-    expect run_command("pairs.csv out --bits 10")
-      == refusal(2, "the pairs need two different colors, so that one can be held out")
+    expect run_command("pairs.csv out --bits 10") == refusal(2, too_few_colors)
     expect run_command("x out") == refusal(2, "\"x\": no such file or folder")
     expect run_command("pairs.csv out --bits 17").exit_code == 2
     expect read_file("out/match.cube") is none

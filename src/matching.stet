@@ -1,5 +1,6 @@
 // Makes a table from the pairs, and decides whether it may be used.
 import ./color { Color }
+import ./groups
 import ./holdout { Folds }
 import ./lut { Table }
 import ./pairs { Pair }
@@ -26,7 +27,7 @@ pub data Outcome {
   verdict: Verdict,
 }
 
-// With only one source color, holding it out would leave nothing to fit.
+// With only one group of source colors, holding it out would leave nothing to fit.
 pub data TooFewColors {}
 
 spec fn skin_error_before(trials: [Trial]) -> Int {
@@ -73,7 +74,22 @@ pub spec fn hurts_skin(lookup: Table, samples: [Pair]) -> Bool {
 
 pub fn match_cameras(samples: [Pair]) -> Outcome {
   spec all_agree = every pair in samples { pair.from == pair.to }
-  claim fails == (not all_agree and every pair in samples { pair.from == samples[0].from })
+  claim fails == (not all_agree and every group in holdout.groups_of(samples) { group == 0 })
+
+  // So colors that are all close to each other are too few, and two that are over twenty steps
+  // apart are enough.
+  claim if not all_agree and every pair in samples {
+    every other in samples { groups.are_close(pair.from, other.from) }
+  } {
+    fails
+  }
+
+  claim if fails {
+    every pair in samples {
+      every other in samples { groups.are_within(20, pair.from, other.from) }
+    }
+  }
+
   claim if succeeds { (result.smoothing is none) == all_agree }
   claim if all_agree {
     succeeds and result.verdict is :accepted(lookup) and lut.is_identity(lookup)
@@ -141,7 +157,7 @@ pub fn match_cameras(samples: [Pair]) -> Outcome {
     return Outcome { smoothing: none, held_out, verdict: :accepted(identity) }
   }
 
-  if samples.all(pair => pair.from == samples[0].from) { fail TooFewColors {} }
+  if holdout.groups_of(samples).all(group => group == 0) { fail TooFewColors {} }
   folds = Folds(samples)
   smoothing = folds.best_smoothing()
   held_out = trials_of(samples, folds.table_predictions())
@@ -155,10 +171,10 @@ fn trials_of(samples: [Pair], predictions: [Color]) -> List<Trial> {
   List.filled_by(samples.size, at => Trial { pair: samples[at], corrected: predictions[at] })
 }
 
-// What a pair is judged by doesn't depend on its own answer, or on that of a pair with the same
-// source color. Where every pair agrees there's no fit, and no smoothing.
+// What a pair is judged by doesn't depend on its own answer, or on any other in its group.
+// Where every pair agrees there's no fit, and no smoothing.
 pub proof fn own_answer_has_no_say(samples: [Pair], changed: [Pair], at: Size) {
-  require at < samples.size, holdout.differ_only_in_answers(samples, changed, samples[at].from)
+  require holdout.differ_only_in_answers(samples, changed, at)
 
   claim if match_cameras(samples) returns honest and match_cameras(changed) returns misled {
     if honest.smoothing is not none and misled.smoothing is not none {

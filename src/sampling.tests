@@ -28,8 +28,8 @@ const shoot_places = """
 const shoot_summary = """
   13 pairs, 3 of skin. Smoothing 0.1.
   Mean color difference (delta E) of held-out pairs, before and after:
-    all    6.38 -> 1.27
-    skin   9.99 -> 1.26
+    all    6.38 -> 1.84
+    skin   9.99 -> 2.77
   No suspect pairs.
 
   """
@@ -184,7 +184,7 @@ test "what was left out is printed, a line each, even if too few pairs remain" w
   with_places(clipped, "P6 2 1 122\nzzzbbb", flat, () => {
     expect_refusal("places.csv: there are no pairs", left_out)
     write_file("places.csv", clipped + ",a.ppm,1 0,b.ppm,1 0,1\n")
-    expect_refusal("the pairs need two different colors, so that one can be held out", left_out)
+    expect_refusal(too_few_colors, left_out)
     write_file("places.csv", spot_header)
     expect_refusal("places.csv: there are no pairs")
   })

@@ -19,7 +19,7 @@ test "swapped rows and a typo are listed, worst first" {
 
 test "a good pair isn't blamed for a bad neighbor" {
   var samples = cameras.shoot(40, 0.5)
-  (bad, good) = (rgb(10, 240, 240), rgb(12, 238, 236))
+  (bad, good) = (rgb(10, 240, 240), rgb(21, 238, 236))  // They're just too far apart to be a group.
   samples.push(Pair { from: bad, to: rgb(150, 200, 200), line: 100 })
   samples.push(Pair { from: good, to: cameras.reference(good), line: 101 })
   outcome = matching.match_cameras(samples)
