@@ -446,6 +446,56 @@ test "a mistyped cheek is rejected, though it's read three times" with scenarios
   })
 }
 
+// Each patch of this chart has the answer of the one that's opposite.
+const upside_down = full_header + """
+  p0,115,82,68,43,47,45,yes,
+  p1,194,150,130,76,83,79,yes,
+  p2,98,122,157,115,126,119,,
+  p3,87,108,67,156,169,163,,
+  p4,133,128,177,198,212,205,,
+  p5,103,189,170,237,251,244,,
+  p6,214,126,44,40,141,161,,
+  p7,80,91,166,179,75,149,,
+  p8,193,90,99,221,211,62,,
+  p9,94,60,108,165,36,59,,
+  p10,157,188,64,68,158,72,,
+  p11,224,163,46,54,55,147,,
+  p12,56,61,150,214,170,63,,
+  p13,70,148,73,152,202,73,,
+  p14,175,54,60,84,53,103,,
+  p15,231,199,31,184,80,98,,
+  p16,187,86,149,77,89,165,,
+  p17,8,133,161,204,125,56,,
+  p18,243,243,242,106,204,174,,
+  p19,200,200,200,129,132,178,,
+  p20,160,160,160,78,110,64,,
+  p21,122,122,121,94,126,157,,
+  p22,85,85,85,187,156,133,,
+  p23,52,52,52,104,78,64,,
+
+  """
+
+test "a chart that's matched upside down is rejected, though its figures improve" with scenarios {
+  with_pairs(upside_down, () => {
+    write_file("out/match.cube", "last week's")
+    expect run_command("pairs.csv out") == CommandResult {
+      exit_code: 1,
+      stderr: "colormatch: rejected: the held-out samples are still far off, so no table was written. Check that the pairs, and any chart's corners, match up\n",
+      stdout: """
+        24 pairs, 2 of skin. Smoothing 1.
+        Mean color difference (delta E) of held-out pairs, before and after:
+          all   51.61 -> 44.82
+          skin  32.92 -> 28.68
+        No suspect pairs.
+
+        """,
+    }
+
+    expect io.list_names("out") == ["match.cube", "suspects.csv"]
+    expect read_file("out/match.cube") == "last week's"
+  })
+}
+
 const bare_header = "from_r,from_g,from_b,to_r,to_g,to_b\n"
 
 test "colors within ten steps of the darkest are too few, and eleven is enough" with scenarios {
