@@ -55,6 +55,12 @@ pub fn decide(samples: [Pair], drops_suspects: Bool) -> Decision {
       and not matching.raises_mean_error(result.outcome.held_out)
   }
 
+  // Nor are its held-out pairs still off by more than 15 on average, in either match.
+  claim if succeeds and result.verdict is :accepted(lookup) and not lut.is_identity(lookup) {
+    not matching.is_far_off(result.outcome.held_out)
+      and not (result.refit is some(refit) and matching.is_far_off(refit.held_out))
+  }
+
   outcome = matching.match_cameras(samples)
   if not drops_suspects { return Decision { verdict: outcome.verdict, outcome } }
   found = suspects.find(outcome)

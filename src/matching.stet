@@ -63,6 +63,9 @@ pub spec fn raises_mean_error(trials: [Trial]) -> Bool {
   total_error_after(trials) - total_error_before(trials) > 1000 * trials.size
 }
 
+// Once they're corrected, the trials' mean color difference is above 15 delta E.
+pub spec fn is_far_off(trials: [Trial]) -> Bool { total_error_after(trials) > 15_000 * trials.size }
+
 // The table leaves the skin samples further from their answers, in all, than they began.
 pub spec fn hurts_skin(lookup: Table, samples: [Pair]) -> Bool {
   samples.sum(pair => if pair.is_skin {
