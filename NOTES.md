@@ -17,6 +17,7 @@
 11. No two pairs are measured from the same pixel of a photo, whatever names it has.
 12. With no suspects, `--drop-suspects` changes nothing.
 13. A table that `--drop-suspects` writes is, byte for byte, the one that I'd get by deleting the suspects and running again.
+14. I never get a table, other than the identity, whose held-out pairs are still off by more than 15 on average.
 
 ## Other rules that a user would notice
 - Each entry of the table is a whole number from 0 to 65,280 (255 × 256), and is written as that fraction of 1. Every 8-bit value and every point of the grid is a whole number on that scale, which makes the identity exact.
@@ -32,7 +33,7 @@
 - With `--drop-suspects`, the rest are grouped afresh, as they would be if the suspects were deleted.
 - With a dozen groups or fewer, each fold's choice of smoothing is rough, so a correction that's hardly larger than the samples' noise is often rejected.
 - A correction is also rejected if the final table worsens the skin samples that it was fitted to, or if its smoothing worsens the held-out ones. The printed figures may then show a gain, and the message says which check failed.
-- The pairs as a whole are judged by the plain means on the `all` line, before they're rounded, whether or not any skin is marked. Unlike skin, they aren't judged again at the final table's smoothing. If a check on skin fails too, its message is the one that's given.
+- The pairs as a whole are judged by the plain means on the `all` line, before they're rounded, whether or not any skin is marked. Unlike skin, they aren't judged again at the final table's smoothing. If several checks fail, the message is for skin first, then for the mean's rise, and then for its being far off.
 - If the cameras already agree on skin and differ elsewhere, almost any correction worsens skin, and is rejected.
 - Smoothing is scored six 8-bit steps away from each held-out pair, so that noisy samples of only a dress and faces don't drain other colors. Colors far from every sample are still a guess.
 - Where the fit's gray ramp would dip, it's leveled out, and nearby tints move with it.

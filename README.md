@@ -53,7 +53,7 @@ Only the photo and `_at` columns are required. The photos are binary PPMs too, n
 
 The exit code is 0 if a table was written, 1 if the correction was rejected, 2 for bad input, and 3 if output couldn't be written. A rejected run writes only `suspects.csv`, and with `--sample`, `measured.csv`.
 
-A correction is rejected if it worsens skin at all, or if the figure on the `all` line rises by more than 1. That won't catch every table that a bad pair spoils, so look at the suspects and the swatches too.
+A correction is rejected if it worsens skin at all, or if the figure on the `all` line rises by more than 1, or is still above 15 ("far off"), as when a chart is matched upside down. That won't catch every table that a bad pair spoils, and a wrong chart among many good pairs may pass, so look at the suspects and the swatches too.
 
 Nothing in OUT is ever removed. If a run writes a table, and the folder has previews numbered past its last photo, the summary ends with a warning that counts them.
 
@@ -63,7 +63,7 @@ With `--drop-suspects`, the suspects are dropped, just once, and the table is fi
 1 suspect pair: see suspects.csv.
 Fitted again without suspects: 29 pairs, 8 of skin. Smoothing 0.03.
 ```
-If the rest are rejected, so is the run, and if they have too few colors, that's bad input. **It's also rejected if the correction worsens the held-out pairs "when the suspects are counted",** either in the summary's figures, or with the new table tried on the suspects. Otherwise a face that the correction hurts could be dropped for that very reason, and the table would pass. If you've looked at the suspects and they really are mistakes, delete their rows (for a chart, in a copy of `measured.csv`) and run again.
+If the rest are rejected, so is the run, and if they have too few colors, that's bad input. **It's also rejected if the correction worsens the held-out pairs, or leaves them far off, "when the suspects are counted",** either in the summary's figures, or with the new table tried on the suspects. Otherwise a face that the correction hurts could be dropped for that very reason, and the table would pass. If you've looked at the suspects and they really are mistakes, delete their rows (for a chart, in a copy of `measured.csv`) and run again.
 
 ## How it works
 Each pair is the center of a radial basis function that reaches across the whole color cube. Vector code solves the dense system of all the pairs, and evaluates the result across the cube. The smoothing is chosen by five-fold cross-validation, so every pair is held out once. Skin is judged by each fold's finished table, whose smoothing is chosen again without that fold, and again by tables with the smoothing that was chosen. The table that's written is fitted to all the pairs.
@@ -99,19 +99,19 @@ A *match* fits some pairs and gives a verdict on them. A run makes one, or two i
 **Accepting and rejecting a match**
 - Every pair is held out, and its reference color has no say in how it's then corrected, even through the choice of smoothing. Nor has that of any pair in its group. If every pair agrees, there's no fit to hold them out from.
 - A color's group is the earliest whose first color is within ten steps of it, and no two first colors are that close. Pairs with the same source color share a group, and pairs that are over twenty steps apart never do. The order in which groups begin and are dealt is only tested, against a plain version.
-- If the cameras differ, and there are at least two groups, a match is accepted unless it raises one of these:
+- If the cameras differ, and there are at least two groups, a match is accepted unless it's far off, as below, or raises one of these:
   - the total color difference of the held-out skin
   - the same, when every fold uses the final table's smoothing, which all the pairs helped to choose
   - the total for the skin samples, under the final table itself
   - the mean for all the held-out pairs, by more than 1.
-- If it does raise one, it's rejected. That the summary prints the figures that were judged is only tested.
+- If it does raise one, it's rejected. So is a match that leaves that mean above 15. That the summary prints the figures that were judged is only tested.
 - The formula for color difference is only tested, and so is the fit: that a table is any good, and that a fold's table is the one that the other folds should give.
 
 **Dropping the suspects**
 - Without the option, or with no suspects, there's no second match, and the verdict and table are those of all the pairs.
 - Otherwise just the suspects are dropped, and a table that's written is the one that's accepted for the rest.
 - If the rest are rejected, so is the run. If they all agree, the identity is accepted.
-- Any other table is accepted just when it passes two more checks: the held-out skin gets no worse, and the mean of all the held-out pairs rises by no more than 1. Both are made on the second match, with the suspects added as the new table corrects them, though it may have seen others of their groups. Both are made on the first match too, since every reference color had a say in what was dropped.
+- Any other table is accepted just when it passes three more checks: the held-out skin gets no worse, the mean of all the held-out pairs rises by no more than 1, and that mean ends at 15 or less. They're made on the second match, with the suspects added as the new table corrects them, though it may have seen others of their groups. They're made on the first match too, since every reference color had a say in what was dropped.
 - It's only tested that suspects.csv lists the pairs that were dropped, and that deleting those rows gives the same files, byte for byte (on up to 8,000 pairs).
 
 **Measuring**

@@ -372,6 +372,33 @@ test "deleting the suspects would pass these, but they worsen the held-out pairs
   })
 }
 
+// The last two pairs have answers that belong to something else.
+const mismatched = header + """
+  p0,128,137,40,151,139,16,,
+  p1,133,107,152,156,109,127,,
+  p2,159,65,102,181,65,79,,
+  p3,94,166,210,118,166,186,,
+  p4,55,216,48,79,217,24,,
+  p5,173,55,120,196,56,97,,
+  p6,193,82,171,216,83,148,,
+  p7,96,45,170,118,45,147,,
+  p8,132,211,201,156,211,178,,
+  p9,156,115,92,180,116,69,,
+  p10,46,78,175,229,46,41,,
+  p11,111,160,155,149,63,170,,
+
+  """
+
+test "deleting the suspects would pass this, but with them the pairs are far off" with scenarios {
+  with_pairs(mismatched, () => {
+    result = run_command(dropping)
+    expect result.exit_code == 1 and result.stdout.contains("all   29.70 -> 24.37")
+    expect result.stderr.contains("still far off when the suspects are counted")
+    expect io.list_names("out") == ["suspects.csv"]
+    expect delete_and_run(mismatched, ["p10", "p11"]).exit_code == 0
+  })
+}
+
 const glaring_face = header + """
   p0,219,162,141,247,205,167,yes,
   p1,189,134,113,185,145,105,yes,
@@ -443,7 +470,8 @@ test "any pairs give a decision, whose table is the one for the rest" (
 
   decided = decide(samples, true)
   expect decided.suspects() == doubted
-  if decided.verdict is not :worsens_skin_with_suspects | :worsens_whole_with_suspects {
+  if decided.verdict is not :worsens_skin_with_suspects | :worsens_whole_with_suspects
+      | :far_off_with_suspects {
     expect decided.verdict == matching.match_cameras(rest).verdict
   }
 }

@@ -18,8 +18,10 @@ pub type Verdict =
   | worsens_fitted_skin
   | smoothing_worsens_skin
   | worsens_whole
+  | far_off
   | worsens_skin_with_suspects
   | worsens_whole_with_suspects
+  | far_off_with_suspects
 
 pub data Outcome {
   smoothing: Smoothing?,  // This is none if the cameras already agree.
@@ -116,8 +118,8 @@ pub fn match_cameras(samples: [Pair]) -> Outcome {
   }
 
   // A correction that passes that check is rejected if it hurts the skin that it was fitted to, if
-  // its smoothing hurts held-out skin, or if it worsens the held-out pairs as a whole. Otherwise
-  // it's accepted.
+  // its smoothing hurts held-out skin, or if it worsens the held-out pairs as a whole or leaves
+  // them far off. Otherwise it's accepted.
   claim if succeeds
       and result.smoothing is some(smoothing)
       and not raises_skin_error(result.held_out) {
@@ -131,6 +133,8 @@ pub fn match_cameras(samples: [Pair]) -> Outcome {
           :smoothing_worsens_skin
         } else if raises_mean_error(result.held_out) {
           :worsens_whole
+        } else if is_far_off(result.held_out) {
+          :far_off
         } else {
           :accepted(fitted)
         }
@@ -149,6 +153,11 @@ pub fn match_cameras(samples: [Pair]) -> Outcome {
 
   // Nor does it leave the held-out pairs as a whole worse by more than 1 delta E.
   claim if succeeds and result.verdict is :accepted(_) { not raises_mean_error(result.held_out) }
+
+  // Nor does a table that's fitted leave them far off.
+  claim if succeeds and result.verdict is :accepted(_) and not all_agree {
+    not is_far_off(result.held_out)
+  }
 
   if samples.all(pair => pair.from == pair.to) {
     held_out = samples.map(pair => Trial { pair, corrected: pair.from })
@@ -201,6 +210,8 @@ fn judge(held_out: [Trial], as_smoothed: [Trial], take lookup: Table) -> Verdict
       :smoothing_worsens_skin
     } else if raises_mean_error(held_out) {
       :worsens_whole
+    } else if is_far_off(held_out) {
+      :far_off
     } else {
       :accepted(old lookup)
     }
@@ -209,6 +220,7 @@ fn judge(held_out: [Trial], as_smoothed: [Trial], take lookup: Table) -> Verdict
   if worsens_skin(retried(held_out, lookup)) { return :worsens_fitted_skin }
   if worsens_skin(as_smoothed) { return :smoothing_worsens_skin }
   if worsens_whole(held_out) { return :worsens_whole }
+  if leaves_far_off(held_out) { return :far_off }
   :accepted(lookup)
 }
 
@@ -229,6 +241,8 @@ pub fn judge_refit(refit: Outcome, first_held_out: [Trial], dropped: [Trial]) ->
         :worsens_skin_with_suspects
       } else if raises_mean_error(first_held_out) or raises_mean_error(held_out) {
         :worsens_whole_with_suspects
+      } else if is_far_off(first_held_out) or is_far_off(held_out) {
+        :far_off_with_suspects
       } else {
         refit.verdict
       }
@@ -244,6 +258,7 @@ pub fn judge_refit(refit: Outcome, first_held_out: [Trial], dropped: [Trial]) ->
     return :worsens_whole_with_suspects
   }
 
+  if leaves_far_off(first_held_out) or leaves_far_off(held_out) { return :far_off_with_suspects }
   refit.verdict
 }
 
@@ -276,4 +291,12 @@ fn worsens_whole(trials: [Trial]) -> Bool {
 
   rise = trials.sum(trial => trial.error_after()) - trials.sum(trial => trial.error_before())
   rise > chance_rise * trials.size
+}
+
+const max_mean_error: color.Difference = 15_000
+
+fn leaves_far_off(trials: [Trial]) -> Bool {
+  claim result == is_far_off(trials)
+
+  trials.sum(trial => trial.error_after()) > max_mean_error * trials.size
 }

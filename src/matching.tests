@@ -52,6 +52,26 @@ test "each check on skin comes before the one on the whole" {
   expect judge(wrecked, wrecked, Table.identity()) is :worsens_whole
 }
 
+test "a mean of exactly 15 is allowed, and the least bit more isn't" {
+  var trials =
+    List.filled(3, spoiled_black(rgb(255, 255, 255))) + List.filled(17, spoiled_black([0; 3]))
+  expect not leaves_far_off(trials)
+
+  trials[19] = spoiled_black([1; 3])
+  expect leaves_far_off(trials)
+}
+
+// White that should be black, and is now this gray.
+fn dimmed_white(gray: u8) -> Trial {
+  Trial { pair: Pair { from: rgb(255, 255, 255), to: [0; 3] }, corrected: rgb(gray, gray, gray) }
+}
+
+test "pairs that improve may still be far off, which is the last check" {
+  expect judge([dimmed_white(30)], [], Table.identity()) is :accepted(_)
+  expect judge([dimmed_white(60)], [], Table.identity()) is :far_off
+  expect judge([trial(90, false)], [], Table.identity()) is :worsens_whole
+}
+
 // Its table adds 25 steps to every channel.
 fn brightening(take held_out: List<Trial>) -> Outcome {
   brighter = Table.of(Table.identity().entries.map(entry => color.shifted(entry, [0.1; 3])))
@@ -72,6 +92,14 @@ test "a dropped pair is tried by the refit's own table, and the rest can make up
   expect judge_refit(few, [helped], [helped]) is :worsens_skin_with_suspects
   expect judge_refit(few, [helped], [trial(0, false)]) is :worsens_whole_with_suspects
   expect judge_refit(brightening(List.filled(3, helped)), [helped], [helped]) is :accepted(_)
+}
+
+test "a refit is far off if either match is, with the suspects counted, unless the mean rises" {
+  (near, far) = (dimmed_white(0), dimmed_white(60))
+  expect judge_refit(brightening([near]), [far], []) is :far_off_with_suspects
+  expect judge_refit(brightening([near]), [near], [near]) is :far_off_with_suspects
+  expect judge_refit(brightening(List.filled(6, near)), [near], [near]) is :accepted(_)
+  expect judge_refit(brightening([]), [far], [trial(0, false)]) is :worsens_whole_with_suspects
 }
 
 test "a refit's own rejection stands, and so does the identity" {
