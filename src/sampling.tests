@@ -169,6 +169,44 @@ test "each pair with a bad patch is left out, and has a line that says why" with
   })
 }
 
+const muted_card = "P6 6 4 127\n"
+  + "9)\"aKA1=N+6!B@X3^U"
+  + "k?\u{16}(-S`-1/\u{1e}6N^ pQ\u{17}"
+  + "\u{1c}\u{1e}K#J$W\u{1b}\u{1e}sc\u{f}]+J\u{4}BP"
+  + "yyydddPPP==<***\u{1a}\u{1a}\u{1a}"
+
+// A channel of four patches reaches 0.
+const saturated_card = "P6 6 4 127\n"
+  + ":(!bJ?0=P+6\u{1f}B?Z._T"
+  + "m>\u{0}'-Uc+00\u{1d}7M^\u{f}rQ\u{0}"
+  + "\u{1b}\u{1e}M\u{1e}J Z\u{17}\u{1b}tc\u{0}`)K\u{0}CR"
+  + "yyxdddPPP==<***\u{1a}\u{1a}\u{1a}"
+
+const card_places = """
+  name,from_photo,from_at,to_photo,to_at,size,chart,skin
+  card,a.ppm,0 0 5 0 5 3 0 3,b.ppm,0 0 5 0 5 3 0 3,1,6x4,A1 A2
+
+  """
+
+test "a chart passes without the patches that a saturated camera clips at 0" with scenarios {
+  with_places(card_places, muted_card, saturated_card, () => {
+    expect run_command("places.csv out --sample") == CommandResult {
+      stdout: """
+        Left out line 2 "card B1": clipped in b.ppm.
+        Left out line 2 "card B6": clipped in b.ppm.
+        Left out line 2 "card C4": clipped in b.ppm.
+        Left out line 2 "card C6": clipped in b.ppm.
+        20 pairs, 2 of skin. Smoothing 0.03.
+        Mean color difference (delta E) of held-out pairs, before and after:
+          all    2.83 -> 1.51
+          skin   2.34 -> 1.75
+        1 suspect pair: see suspects.csv.
+
+        """,
+    }
+  })
+}
+
 const spot_header = "from_photo,from_at,to_photo,to_at,size\n"
 const flat = "P6 6 5 255\n" + "a".repeat(90)
 
