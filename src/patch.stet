@@ -49,6 +49,13 @@ pub fn measure<E>(
   reading_of(red, green, blue, maximum, full_scale)
 }
 
+// The middle half of the values reaches an end of the photo's range, so the true color may lie
+// beyond it.
+spec fn reaches_an_end(values: [Int], maximum: Int) -> Bool {
+  dropped = values.size / 4
+  tally.has_rank(values, 0, dropped) or tally.has_rank(values, maximum, values.size - 1 - dropped)
+}
+
 fn reading_of(
   red: Tally,
   green: Tally,
@@ -56,6 +63,11 @@ fn reading_of(
   maximum: FullScale,
   full_scale: FullScale,
 ) -> Reading {
+  claim (result == :bad(:clipped))
+    == (reaches_an_end(red.values, maximum)
+      or reaches_an_end(green.values, maximum)
+      or reaches_an_end(blue.values, maximum))
+
   channels = [red.middle(), green.middle(), blue.middle()]
   if channels.any(kept => kept.highest == maximum) { return :bad(:clipped) }
   if channels.any(kept => 8 * (kept.highest - kept.lowest) > maximum) { return :bad(:uneven) }
