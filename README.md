@@ -39,7 +39,7 @@ Only the photo and `_at` columns are required. The photos are binary PPMs too, n
 - **A spot** is a square around `x y`, counting pixels from `0 0` at the top left. Its side is `size`, which is odd, or 11 if none is given.
 - **A chart** of `6x4` has six columns and four rows, each from 2 to 26. Give the centers of A1, the end of row A, the end of the last row, and its start, so it may be tilted or upside down. Its pairs are named `card A1`, `card A2` and so on. Its `skin` or `important` is a mark for every patch, or a list of patches.
 - **A patch's color** is the mean of each channel, without its lowest and highest quarter.
-- **A pair is left out,** with a line that says so, if a patch is `clipped` (a value that's kept is the photo's maximum) or `uneven` (a channel's kept values span more than an eighth of that).
+- **A pair is left out,** with a line that says so, if a patch is `clipped` (a value that's kept is 0 or the photo's maximum, in any channel) or `uneven` (a channel's kept values span more than an eighth of that maximum). Zeros that are typed stay in the fit.
 - **The run is refused** if a patch isn't wholly inside its photo, or if two pairs share a pixel, since a fit would then see the sample that judges it.
 
 ## Output
@@ -118,7 +118,7 @@ A *match* fits some pairs and gives a verdict on them. A run makes one, or two i
 - If a quarter of a channel's values or fewer are specks, the measured value is within the range of the others, scaled to `--bits`. The lowest and highest values that are kept are those that sorting would give. That the mean is exactly theirs is only tested.
 - To measure a patch, only its own rows and columns are asked for. That they're read from the right photo and bytes, and that each pixel is counted once, in the right channels, is only tested.
 - Nothing is measured until the places have been checked. They pass just when every patch is inside its photo, and no two pairs share a pixel of one file. Telling which names are one file is only tested.
-- A pair with a bad patch is left out, and the rest are what's judged. Which patches are bad is only tested.
+- A pair with a bad patch is left out, and the rest are what's judged. A patch is clipped just when the values that are kept reach 0 or the maximum in some channel. Which patches are uneven is only tested.
 - With `--sample`, a run that's accepted or rejected has saved `measured.csv`. Without it, nothing is saved under that name. The file's text is made from the pairs that were judged, and that it's right is only tested.
 
 **Previews**

@@ -69,7 +69,7 @@ fn reading_of(
       or reaches_an_end(blue.values, maximum))
 
   channels = [red.middle(), green.middle(), blue.middle()]
-  if channels.any(kept => kept.highest == maximum) { return :bad(:clipped) }
+  if channels.any(kept => kept.lowest == 0 or kept.highest == maximum) { return :bad(:clipped) }
   if channels.any(kept => 8 * (kept.highest - kept.lowest) > maximum) { return :bad(:uneven) }
   :good([
     channels[0].scaled_mean(maximum, full_scale),

@@ -25,10 +25,11 @@ fn reading_with(reds: [Int; 9], blues: [Int; 9] = [30; 9]) -> Reading {
   measure_file(picture.file(), Square { x: 1, y: 1, radius: 1 }, 120)
 }
 
-test "a patch is only clipped if a value that's kept is the maximum" {
+test "a patch is only clipped if a value that's kept is 0 or the maximum" {
   expect reading_with([120, 120, 119, 119, 119, 119, 119, 119, 119]) == :good([119, 60, 30])
   expect reading_with([120, 120, 120, 119, 119, 119, 119, 119, 119]) == :bad(:clipped)
-  expect reading_with([0; 9]) == :good([0, 60, 30])
+  expect reading_with([0, 0, 1, 1, 1, 1, 1, 1, 1]) == :good([1, 60, 30])
+  expect reading_with([0, 0, 0, 1, 1, 1, 1, 1, 1]) == :bad(:clipped)
 }
 
 test "a patch is uneven if its kept values span more than an eighth" {
@@ -37,7 +38,7 @@ test "a patch is uneven if its kept values span more than an eighth" {
 }
 
 test "a patch that's uneven in one channel and clipped in another is clipped" {
-  expect reading_with([0, 0, 0, 0, 0, 90, 90, 90, 90], [120; 9]) == :bad(:clipped)
+  expect reading_with([9, 9, 9, 9, 9, 90, 90, 90, 90], [each(0, 120); 9]) == :bad(:clipped)
 }
 
 test "a patch may touch each edge of its photo, and not cross it" {
@@ -92,7 +93,7 @@ fn plain_reading(pixels: [[Int; 3]], maximum: Int, full_scale: Int) -> Reading {
     copy sorted[dropped..pixels.size - dropped]
   })
 
-  if channels.any(kept => kept.has(maximum)) { return :bad(:clipped) }
+  if channels.any(kept => kept.has(0) or kept.has(maximum)) { return :bad(:clipped) }
   if channels.any(kept => F64(kept[kept.size - 1] - kept[0]) > F64(maximum) / 8.0) {
     return :bad(:uneven)
   }

@@ -30,7 +30,7 @@ def reading(pixels):
     """Returns the color as a list, or the word for what's wrong with the patch."""
     dropped = len(pixels) // 4
     channels = [sorted(values)[dropped:len(pixels) - dropped] for values in zip(*pixels)]
-    if any(MAXIMUM in kept for kept in channels):
+    if any(0 in kept or MAXIMUM in kept for kept in channels):
         return "clipped"
     if any(kept[-1] - kept[0] > MAXIMUM / 8 for kept in channels):
         return "uneven"
