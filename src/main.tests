@@ -519,6 +519,17 @@ test "colors within ten steps of the darkest are too few, and eleven is enough" 
   })
 }
 
+test "8-bit values with a greater --bits are refused, and the last table stays" with scenarios {
+  with_pairs(example, () => {
+    write_file("out/match.cube", "last week's")
+    bits = each(9..=16)
+    expect run_command("pairs.csv out --bits {bits}")
+      == refusal(2, "--bits is {bits}, but the pairs to fit have no value above 255")
+    expect io.list_names("out") == ["match.cube"]
+    expect read_file("out/match.cube") == "last week's"
+  })
+}
+
 test "bad input is refused, and nothing is written" with scenarios {
   with_pairs(header + "dress,1000,0,0,1,2,3,\n", () => {
     expect run_command("pairs.csv out")
