@@ -199,6 +199,15 @@ fn run(options: Options) -> Verdict {
     }
   }
 
+  // No verdict is given on 8-bit values that were read as deeper, before or after dropping any.
+  claim if succeeds and options.bits > 8 {
+    any decision.decide(samples, _) returned decided {
+      not pairs.differ_in_8_bits(samples)
+        and (decided.refit is none
+          or not pairs.differ_in_8_bits(suspects.drop(samples, decided.suspects())))
+    }
+  }
+
   // Suspects are dropped just when that's asked for.
   claim before decision.decide(_, drops_suspects) { drops_suspects == options.drop_suspects }
 

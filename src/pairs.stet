@@ -22,6 +22,15 @@ pub fn Pair.weight(self) -> Int {
   (if @is_skin { 4 } else { 1 }) * (if @is_important { 4 } else { 1 })
 }
 
+// The cameras differ, and yet every value would fit in 8 bits.
+pub spec fn differ_in_8_bits(samples: [Pair]) -> Bool {
+  (any pair in samples { pair.from != pair.to }) and every pair in samples {
+    every channel in 0..3 {
+      pair.from_as_given[channel] <= 255 and pair.to_as_given[channel] <= 255
+    }
+  }
+}
+
 pub type Problem =
   | bad_csv(csv.ParseError)
   | missing_column(Text)
