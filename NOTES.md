@@ -42,7 +42,8 @@
 - With a dozen pairs or fewer, a bad pair is often missed, and may be in an accepted table.
 - With `--drop-suspects`, the rest are judged first, and if they're rejected, theirs is the message that's given. If they pass, the checks on held-out skin and on the pairs as a whole are made twice more, counting the suspects: on the summary's figures, and on the second fit's, where each suspect is corrected by the table itself. If the rest already agree, the identity is always written, since it has no fit and worsens nothing.
 - If every skin pair is dropped, there's no warning that skin wasn't checked, since the table is still tried on them.
-- 16-bit values are rounded to the table's 65,281 levels, so the fit takes about one in 256 for its neighbor.
+- 16-bit values are rounded to the table's 65,281 levels, so the fit takes about one in 256 for its neighbor. A pair agrees if its colors round to the same levels.
+- If the depth is wrong and there are too few colors too, the message is about `--bits`. Either way, any lines for pairs that are left out are printed first.
 - JPEG, PNG and TIFF photos have to be converted to PPM first.
 - Previews are full size, 8-bit and uncompressed. Files from an earlier run stay until a run replaces them, so a rejected run leaves the last table and its previews, with no warning. A run that fails partway may leave new previews beside the old table.
 - An old preview is any entry of OUT, even a folder or a link, named `preview-N.png`, where N has no leading zero and is above the run's number of photos. If OUT can't be listed, the run ends with code 3 and keeps the last table.

@@ -21,7 +21,7 @@ PAIRS is a CSV file with a row for each patch that both cameras photographed. `f
 name,from_r,from_g,from_b,to_r,to_g,to_b,skin,important
 bride cheek,222,178,160,227,183,156,yes,yes
 ```
-Values are whole numbers from 0 to 255, or up to 16 bits with `--bits`. `name`, `skin` and `important` may be left out. Each mark makes a pair count four times as much. Each `--preview` is a photo from the camera to correct, as a binary PPM of up to 16 bits.
+Values are whole numbers from 0 to 255, or up to 16 bits with `--bits`. If that's above 8 and no value is above 255, it's bad input, unless every pair agrees. The same goes for measured pairs, and for the rest after dropping suspects. Other wrong depths aren't noticed, such as 10-bit values with `--bits 16`. `name`, `skin` and `important` may be left out. Each mark makes a pair count four times as much. Each `--preview` is a photo from the camera to correct, as a binary PPM of up to 16 bits.
 
 ### Repeated readings
 No file can say which rows are readings of one thing, so pairs with close source colors form a *group*, which is always held out whole. The colors are taken skin first, and then darkest first. Each joins the earliest group whose first color is within ten 8-bit steps of it in every channel, or else begins a new one. Every pair is still fitted, counted and listed by itself. Unless every pair agrees, a single group is bad input.
@@ -99,7 +99,8 @@ A *match* fits some pairs and gives a verdict on them. A run makes one, or two i
 **Accepting and rejecting a match**
 - Every pair is held out, and its reference color has no say in how it's then corrected, even through the choice of smoothing. Nor has that of any pair in its group. If every pair agrees, there's no fit to hold them out from.
 - A color's group is the earliest whose first color is within ten steps of it, and no two first colors are that close. Pairs with the same source color share a group, and pairs that are over twenty steps apart never do. The order in which groups begin and are dealt is only tested, against a plain version.
-- If the cameras differ, and there are at least two groups, a match is accepted unless it's far off, as below, or raises one of these:
+- If the cameras differ, a match is bad input just when there's a single group, or `--bits` is above 8 and no value is above 255.
+- Otherwise, if they differ, a match is accepted unless it's far off, as below, or raises one of these:
   - the total color difference of the held-out skin
   - the same, when every fold uses the final table's smoothing, which all the pairs helped to choose
   - the total for the skin samples, under the final table itself

@@ -1,4 +1,5 @@
 // Decides which table a run may write: that of all the pairs, or of those that aren't suspects.
+import ./color { FullScale }
 import ./lut
 import ./matching { Outcome, Trial, Verdict }
 import ./pairs { Pair }
@@ -12,24 +13,24 @@ pub type Decision {
 }
   claim if @found is some(doubted) { doubted == suspects.find(@outcome) }
 
-pub fn decide(samples: [Pair], drops_suspects: Bool) -> Decision {
+pub fn decide(samples: [Pair], full_scale: FullScale, drops_suspects: Bool) -> Decision {
   // The summary and the suspects are always those of all the pairs.
   claim if succeeds {
-    matching.match_cameras(samples) returns first and identical(result.outcome, first)
+    matching.match_cameras(samples, full_scale) returns first and identical(result.outcome, first)
   }
 
   // Without the option, or without suspects, so is the verdict.
-  claim if matching.match_cameras(samples) returns first
+  claim if matching.match_cameras(samples, full_scale) returns first
       and (not drops_suspects or suspects.find(first).is_empty()) {
     succeeds and result.refit is none and result.verdict == first.verdict
   }
 
   // Otherwise the rest are matched, once.
   claim if drops_suspects
-      and matching.match_cameras(samples) returns first
+      and matching.match_cameras(samples, full_scale) returns first
       and suspects.find(first) returns doubted
       and not doubted.is_empty() {
-    if matching.match_cameras(suspects.drop(samples, doubted)) returns refit {
+    if matching.match_cameras(suspects.drop(samples, doubted), full_scale) returns refit {
       succeeds
         and identical(result.refit, some(refit))
         and result.verdict == matching.judge_refit(refit, first.held_out, doubted)
@@ -42,9 +43,9 @@ pub fn decide(samples: [Pair], drops_suspects: Bool) -> Decision {
   claim if drops_suspects and succeeds and result.verdict is :accepted(_) {
     doubted = suspects.find(result.outcome)
     if doubted.is_empty() {
-      result.verdict == matching.match_cameras(samples).verdict
+      result.verdict == matching.match_cameras(samples, full_scale).verdict
     } else {
-      result.verdict == matching.match_cameras(suspects.drop(samples, doubted)).verdict
+      result.verdict == matching.match_cameras(suspects.drop(samples, doubted), full_scale).verdict
     }
   }
 
@@ -61,12 +62,12 @@ pub fn decide(samples: [Pair], drops_suspects: Bool) -> Decision {
       and not (result.refit is some(refit) and matching.is_far_off(refit.held_out))
   }
 
-  outcome = matching.match_cameras(samples)
+  outcome = matching.match_cameras(samples, full_scale)
   if not drops_suspects { return Decision { verdict: outcome.verdict, outcome } }
   found = suspects.find(outcome)
   if found.is_empty() { return Decision { verdict: outcome.verdict, outcome, found } }
 
-  refit = matching.match_cameras(suspects.drop(samples, found))
+  refit = matching.match_cameras(suspects.drop(samples, found), full_scale)
   Decision { verdict: matching.judge_refit(refit, outcome.held_out, found), outcome, refit, found }
 }
 

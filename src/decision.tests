@@ -74,7 +74,7 @@ test "the table and previews are the rest's, and the reports cover every pair" w
 
     samples = pairs.parse(two_glares, 255)
     rest = samples.filter(pair => pair.name != "p9" and pair.name != "p15")
-    :accepted(lookup) = matching.match_cameras(rest).verdict else panic("it was rejected")
+    :accepted(lookup) = matching.match_cameras(rest, 255).verdict else panic("it was rejected")
     expect read_file_bytes("out/swatches.png") == png.encode(swatches.draw(samples, lookup))
   })
 }
@@ -301,6 +301,18 @@ test "if the rest have too few colors, nothing is printed or written" with scena
   })
 }
 
+test "if only a suspect had a value above 255, the rest have the wrong depth" with scenarios {
+  with_pairs(clean + "typo,100,200,100,100,200,900,,\n", () => {
+    expect run_command("pairs.csv plain --bits 10").exit_code != 2
+    expect run_command("{dropping} --bits 10") == CommandResult {
+      exit_code: 2,
+      stderr: "colormatch: --bits is 10, but the pairs to fit have no value above 255\n",
+    }
+
+    expect not io.exists("out")
+  })
+}
+
 // The last two pairs have typos.
 const typos = header + """
   p0,201,156,126,210,146,125,yes,
@@ -464,14 +476,14 @@ test "any pairs give a decision, whose table is the one for the rest" (
 ) {
   set_time_limit(120s)
   samples = cameras.shoot(8, 1.0, seed) + extra.first_items(3)
-  doubted = suspects.find(matching.match_cameras(samples))
+  doubted = suspects.find(matching.match_cameras(samples, 255))
   var rest = samples.filter(pair => not doubted.any(suspect => suspect.pair == pair))
   for at, edit pair in rest { pair.line = at + 2 }
 
-  decided = decide(samples, true)
+  decided = decide(samples, 255, true)
   expect decided.suspects() == doubted
   if decided.verdict is not :worsens_skin_with_suspects | :worsens_whole_with_suspects
       | :far_off_with_suspects {
-    expect decided.verdict == matching.match_cameras(rest).verdict
+    expect decided.verdict == matching.match_cameras(rest, 255).verdict
   }
 }

@@ -27,7 +27,7 @@ import ./swatches
 
 // The table that's saved is one that was accepted.
 claim before save_table(_, lookup) {
-  any decision.decide(_, _) returned decided { decided.verdict == :accepted(lookup) }
+  any decision.decide(_, _, _) returned decided { decided.verdict == :accepted(lookup) }
 }
 
 // Files are only written in these ways, and only by `run`, whose claims cover them.
@@ -176,7 +176,7 @@ fn run(options: Options) -> Verdict {
 
   // A preview is corrected by the table that was accepted.
   claim before save_preview(_, _, _, edges) {
-    any decision.decide(_, _) returned decided { decided.verdict == :accepted(edges.table) }
+    any decision.decide(_, _, _) returned decided { decided.verdict == :accepted(edges.table) }
   }
 
   // No table is saved until the summary has ended with any warning of the folder's old previews.
@@ -191,7 +191,7 @@ fn run(options: Options) -> Verdict {
   }
 
   // The verdict is on all the file's pairs, or with --sample, on all that weren't left out.
-  claim before decision.decide(samples, _) {
+  claim before decision.decide(samples, _, _) {
     if options.sample {
       any measure_pairs(_) returned found { found.pairs == samples and samples.size > 0 }
     } else {
@@ -201,7 +201,7 @@ fn run(options: Options) -> Verdict {
 
   // No verdict is given on 8-bit values that were read as deeper, before or after dropping any.
   claim if succeeds and options.bits > 8 {
-    any decision.decide(samples, _) returned decided {
+    any decision.decide(samples, _, _) returned decided {
       not pairs.differ_in_8_bits(samples)
         and (decided.refit is none
           or not pairs.differ_in_8_bits(suspects.drop(samples, decided.suspects())))
@@ -209,10 +209,10 @@ fn run(options: Options) -> Verdict {
   }
 
   // Suspects are dropped just when that's asked for.
-  claim before decision.decide(_, drops_suspects) { drops_suspects == options.drop_suspects }
+  claim before decision.decide(_, _, drops_suspects) { drops_suspects == options.drop_suspects }
 
   claim if succeeds {
-    any decision.decide(_, _) returned decided { decided.verdict == result }
+    any decision.decide(_, _, _) returned decided { decided.verdict == result }
   }
 
   // With --sample, the pairs that were judged are saved, whatever the verdict. Otherwise none are.
@@ -251,8 +251,12 @@ fn run(options: Options) -> Verdict {
     fail bad_pairs(options.pairs, pairs.Problem.no_pairs.message())
   }
 
-  decided = decision.decide(samples, options.drop_suspects) catch matching.TooFewColors {} {
-    fail Failure.bad_input(too_few_colors)
+  decided = decision.decide(samples, full_scale, options.drop_suspects) catch problem {
+    fail Failure.bad_input(match problem {
+      matching.WrongDepth(_) =>
+        "--bits is {options.bits}, but the pairs to fit have no value above 255"
+      matching.TooFewColors(_) => too_few_colors
+    })
   }
 
   {

@@ -530,6 +530,20 @@ test "8-bit values with a greater --bits are refused, and the last table stays" 
   })
 }
 
+test "one value above 255 in any column, or pairs that agree, may have any depth" with scenarios {
+  column = each(0..6)
+  with_pairs(bare_header + "10,20,30,10,20,30\n", () => {
+    expect run_command("pairs.csv agreeing --bits 9").exit_code == 0
+    for (value, is_refused) in [("255", true), ("256", false)] {
+      row = List.filled_by(6, at => if at == column { value } else { "250" }).join(",")
+      write_file("pairs.csv", bare_header + "10,20,30,10,20,30\n{row}\n")
+      result = run_command("pairs.csv out --bits 9")
+      expect (result.exit_code == 2) == is_refused
+        and result.stderr.contains("--bits") == is_refused
+    }
+  })
+}
+
 test "bad input is refused, and nothing is written" with scenarios {
   with_pairs(header + "dress,1000,0,0,1,2,3,\n", () => {
     expect run_command("pairs.csv out")

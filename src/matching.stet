@@ -1,5 +1,5 @@
 // Makes a table from the pairs, and decides whether it may be used.
-import ./color { Color }
+import ./color { Color, FullScale }
 import ./groups
 import ./holdout { Folds }
 import ./lut { Table }
@@ -31,6 +31,9 @@ pub data Outcome {
 
 // With only one group of source colors, holding it out would leave nothing to fit.
 pub data TooFewColors {}
+
+// The values were read as deeper than 8 bits, and none of them is.
+pub data WrongDepth {}
 
 spec fn skin_error_before(trials: [Trial]) -> Int {
   trials.sum(trial => if trial.pair.is_skin {
@@ -77,9 +80,13 @@ pub spec fn hurts_skin(lookup: Table, samples: [Pair]) -> Bool {
   }) > samples.sum(pair => if pair.is_skin { color.difference(pair.from, pair.to) } else { 0 })
 }
 
-pub fn match_cameras(samples: [Pair]) -> Outcome {
+pub fn match_cameras(samples: [Pair], full_scale: FullScale) -> Outcome {
   spec all_agree = every pair in samples { pair.from == pair.to }
-  claim fails == (not all_agree and every group in holdout.groups_of(samples) { group == 0 })
+  spec is_too_shallow = full_scale > 255 and pairs.differ_in_8_bits(samples)
+  claim (fails WrongDepth {}) == is_too_shallow
+  claim fails
+    == (is_too_shallow
+      or (not all_agree and every group in holdout.groups_of(samples) { group == 0 }))
 
   // So colors that are all close to each other are too few, and two that are over twenty steps
   // apart are enough.
@@ -89,7 +96,7 @@ pub fn match_cameras(samples: [Pair]) -> Outcome {
     fails
   }
 
-  claim if fails {
+  claim if fails TooFewColors {} {
     every pair in samples {
       every other in samples { groups.are_within(20, pair.from, other.from) }
     }
@@ -169,6 +176,7 @@ pub fn match_cameras(samples: [Pair]) -> Outcome {
     return Outcome { smoothing: none, held_out, verdict: :accepted(identity) }
   }
 
+  if full_scale > 255 and samples.all(pair => pair.fits_in_8_bits()) { fail WrongDepth {} }
   if holdout.groups_of(samples).all(group => group == 0) { fail TooFewColors {} }
   folds = Folds(samples)
   smoothing = folds.best_smoothing()
@@ -185,10 +193,16 @@ fn trials_of(samples: [Pair], predictions: [Color]) -> List<Trial> {
 
 // What a pair is judged by doesn't depend on its own answer, or on any other in its group.
 // Where every pair agrees there's no fit, and no smoothing.
-pub proof fn own_answer_has_no_say(samples: [Pair], changed: [Pair], at: Size) {
+pub proof fn own_answer_has_no_say(
+  samples: [Pair],
+  changed: [Pair],
+  at: Size,
+  full_scale: FullScale,
+) {
   require holdout.differ_only_in_answers(samples, changed, at)
 
-  claim if match_cameras(samples) returns honest and match_cameras(changed) returns misled {
+  claim if match_cameras(samples, full_scale) returns honest
+      and match_cameras(changed, full_scale) returns misled {
     if honest.smoothing is not none and misled.smoothing is not none {
       honest.held_out[at].corrected == misled.held_out[at].corrected
     }

@@ -106,12 +106,12 @@ test "a refit's own rejection stands, and so does the identity" {
   wrecked = [trial(90, true)]
   rejected = Outcome { ..brightening([]), verdict: :worsens_whole }
   expect judge_refit(rejected, wrecked, wrecked) is :worsens_whole
-  agreeing = match_cameras([Pair { from: [0; 3], to: [0; 3] }])
+  agreeing = match_cameras([Pair { from: [0; 3], to: [0; 3] }], 255)
   expect judge_refit(agreeing, wrecked, wrecked) == :accepted(Table.identity())
 }
 
 test "an ordinary shoot is accepted, and its skin gets much closer" {
-  outcome = match_cameras(cameras.shoot(40, 0.5))
+  outcome = match_cameras(cameras.shoot(40, 0.5), 255)
   :accepted(lookup) = outcome.verdict else panic("it was rejected")
   var rng = random.new(5)
   for _ in 0..50 {
@@ -124,23 +124,23 @@ test "an ordinary shoot is accepted, and its skin gets much closer" {
 test "a correction that helps the rest at the cost of skin is rejected" {
   samples = cameras.shoot(40, 0.0)
     .map(pair => if pair.is_skin { Pair { ..pair, to: pair.from } } else { pair })
-  expect match_cameras(samples).verdict is :worsens_held_out_skin
+  expect match_cameras(samples, 255).verdict is :worsens_held_out_skin
 }
 
 test "pairs that agree give the identity, however few they are" (first: Pair, others: List<Pair>) {
   samples = ([first] + others).map(pair => Pair { ..pair, to: pair.from })
-  expect match_cameras(samples).verdict == :accepted(Table.identity())
+  expect match_cameras(samples, 255).verdict == :accepted(Table.identity())
 }
 
 test "one source color isn't enough, and two are" {
   dress = Pair { from: rgb(240, 240, 240), to: rgb(244, 240, 232) }
   suit = Pair { from: rgb(30, 30, 30), to: rgb(34, 30, 22) }
-  expect match_cameras([dress, dress]) fails TooFewColors {}
-  expect match_cameras([dress, suit]).verdict is :accepted(_)
+  expect match_cameras([dress, dress], 255) fails TooFewColors {}
+  expect match_cameras([dress, suit], 255).verdict is :accepted(_)
 }
 
 test "any pairs give a verdict, and an accepted table's grays rise" (samples: List<Pair>) {
-  outcome = match_cameras(samples.first_items(10)) catch TooFewColors {} { return }
+  outcome = match_cameras(samples.first_items(10), 255) catch TooFewColors {} { return }
   if outcome.verdict is :accepted(lookup) {
     ramp = List.filled_by(256, step => lookup.look_up(rgb(u8(step), u8(step), u8(step))))
     for channel in 0..3 { expect ramp.map(gray => gray[channel]).is_sorted() }
@@ -151,11 +151,11 @@ test "a pair's own answer has no say in its prediction, even through the smoothi
   var samples = cameras.shoot(12, 0.5)
   at = each(0, 5, 11)
   samples.push(Pair { ..samples[at], is_skin: not samples[at].is_skin })
-  honest = match_cameras(samples)
+  honest = match_cameras(samples, 255)
 
   samples[at].to = [0; 3]
   samples[12].to = [0; 3]
-  misled = match_cameras(samples)
+  misled = match_cameras(samples, 255)
   expect misled.smoothing != honest.smoothing
   for held in [at, 12] {
     expect misled.held_out[held].corrected == honest.held_out[held].corrected

@@ -22,6 +22,10 @@ pub fn Pair.weight(self) -> Int {
   (if @is_skin { 4 } else { 1 }) * (if @is_important { 4 } else { 1 })
 }
 
+pub fn Pair.fits_in_8_bits(self) -> Bool {
+  @from_as_given.all(value => value <= 255) and @to_as_given.all(value => value <= 255)
+}
+
 // The cameras differ, and yet every value would fit in 8 bits.
 pub spec fn differ_in_8_bits(samples: [Pair]) -> Bool {
   (any pair in samples { pair.from != pair.to }) and every pair in samples {

@@ -228,6 +228,15 @@ test "what was left out is printed, a line each, even if too few pairs remain" w
   })
 }
 
+test "measured values that all fit in 8 bits are refused at a greater depth" with scenarios {
+  spots = spot_header + "a.ppm,0 0,b.ppm,0 0,1\na.ppm,1 0,b.ppm,1 0,1\n"
+  with_places(spots, "P6 2 1 255\n000zzz", "P6 2 1 255\n123xyz", () => {
+    expect run_command("places.csv out --sample --bits 9")
+      == refusal(2, "--bits is 9, but the pairs to fit have no value above 255")
+    expect not io.exists("out")
+  })
+}
+
 test "a row that can't be measured is refused by its line, and nothing is written" with scenarios {
   (row, problem) = each(
     ("a.ppm,4 1,./b.ppm,3 3,3", "\"\" shares pixels with an earlier pair, \"\" (row 2)"),

@@ -1,7 +1,7 @@
 import /test/cameras { rgb }
 
 fn suspect_lines(samples: [Pair]) -> List<Int> {
-  find(matching.match_cameras(samples)).map(suspect => Int(suspect.pair.line))
+  find(matching.match_cameras(samples, 255)).map(suspect => Int(suspect.pair.line))
 }
 
 test "a clean shoot has no suspects" {
@@ -12,7 +12,7 @@ test "swapped rows and a typo are listed, worst first" {
   var samples = cameras.shoot(60, 1.0)
   (samples[9].to, samples[10].to) = (samples[10].to, samples[9].to)
   samples[20].to = color.shifted(samples[20].to, [0.0, 0.15, 0.0])
-  suspects = find(matching.match_cameras(samples))
+  suspects = find(matching.match_cameras(samples, 255))
   expect suspects.map(suspect => Int(suspect.pair.line)).sorted() == [11, 12, 22]
   expect suspects.map(suspect => -suspect.error_after()).is_sorted()
 }
@@ -22,7 +22,7 @@ test "a good pair isn't blamed for a bad neighbor" {
   (bad, good) = (rgb(10, 240, 240), rgb(21, 238, 236))  // They're just too far apart to be a group.
   samples.push(Pair { from: bad, to: rgb(150, 200, 200), line: 100 })
   samples.push(Pair { from: good, to: cameras.reference(good), line: 101 })
-  outcome = matching.match_cameras(samples)
+  outcome = matching.match_cameras(samples, 255)
   expect outcome.held_out[41].error_after()
     > miss_limit(outcome.held_out.map(trial => trial.error_after()))
   expect find(outcome).map(suspect => Int(suspect.pair.line)) == [100]
@@ -32,7 +32,7 @@ test "only a suspect is dropped, though others share its line, name or source co
   var samples = cameras.shoot(40, 0.5).map(pair => Pair { ..pair, line: 2, name: "card" })
   clean = copy samples
   samples.insert(7, Pair { ..samples[21], to: color.shifted(samples[21].to, [0.2; 3]) })
-  expect drop(samples, find(matching.match_cameras(samples))) == clean
+  expect drop(samples, find(matching.match_cameras(samples, 255))) == clean
   expect drop(samples, []) == samples
 }
 
