@@ -544,6 +544,13 @@ test "one value above 255 in any column, or pairs that agree, may have any depth
   })
 }
 
+test "more than 20,000 pairs are refused, even if they agree" with scenarios {
+  with_pairs(bare_header + "1,2,3,1,2,3\n".repeat(20_001), () => {
+    expect run_command("pairs.csv out") == refusal(2, "pairs.csv: there are more than 20,000 pairs")
+    expect not io.exists("out")
+  })
+}
+
 test "bad input is refused, and nothing is written" with scenarios {
   with_pairs(header + "dress,1000,0,0,1,2,3,\n", () => {
     expect run_command("pairs.csv out")

@@ -237,6 +237,14 @@ test "measured values that all fit in 8 bits are refused at a greater depth" wit
   })
 }
 
+test "thirty charts of 26x26 are too many pairs, before any photo is looked for" with scenarios {
+  corners = "0 0 25 0 25 25 0 25"
+  rows = List.filled_by(30, at => "a{at + 1}.ppm,{corners},b{at + 1}.ppm,{corners},1,26x26\n")
+  with_places("from_photo,from_at,to_photo,to_at,size,chart\n" + rows.join(""), "", "", () => {
+    expect_refusal("places.csv: there are more than 20,000 pairs")
+  })
+}
+
 test "a row that can't be measured is refused by its line, and nothing is written" with scenarios {
   (row, problem) = each(
     ("a.ppm,4 1,./b.ppm,3 3,3", "\"\" shares pixels with an earlier pair, \"\" (row 2)"),
