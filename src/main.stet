@@ -208,6 +208,10 @@ fn run(options: Options) -> Verdict {
     }
   }
 
+  // No more than 20,000 pairs are ever fitted, or have their photos looked for.
+  claim before decision.decide(samples, _, _) { samples.size <= 20_000 }
+  claim before Inputs.of(_, sites) { sites.size <= 20_000 }
+
   // Suspects are dropped just when that's asked for.
   claim before decision.decide(_, _, drops_suspects) { drops_suspects == options.drop_suspects }
 
