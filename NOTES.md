@@ -53,7 +53,8 @@
 - A sampled photo's name may lead anywhere: up with `..`, through a link, or from the root. The folder of PAIRS is the one in the command line, even if PAIRS is a link.
 - Two names are one photo if they lead to the same file, by any kind of link. A copy is another photo.
 - A pair's own two patches may share pixels, as when one photo is named for both cameras.
-- With `--sample`, every cell is checked first, then every photo, then that each patch is inside its photo, and then that no pairs share a pixel. The first line that fails a check is the one that's given.
+- With `--sample`, every cell is checked first, then the number of pairs, then every photo, then that each patch is inside its photo, and then that no pairs share a pixel. The first line that fails a check is the one that's given.
+- Without `--sample`, a `--preview` that doesn't exist is reported before any fault in PAIRS, even too many pairs.
 - A chart's rows are lettered and its columns numbered. A list of patches has spaces between them, and it and `6x4` may be in any case.
 - The lines for pairs that are left out go to standard output. A control character in a name, such as a line break, is shown there as U+FFFD. If no pair remains, that's bad input.
 - measured.csv keeps a name such as `=1+1` as it was written, where suspects.csv guards it from a spreadsheet.

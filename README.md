@@ -23,6 +23,8 @@ bride cheek,222,178,160,227,183,156,yes,yes
 ```
 Values are whole numbers from 0 to 255, or up to 16 bits with `--bits`. If that's above 8 and no value is above 255, it's bad input, unless every pair agrees. The same goes for measured pairs, and for the rest after dropping suspects. Other wrong depths aren't noticed, such as 10-bit values with `--bits 16`. `name`, `skin` and `important` may be left out. Each mark makes a pair count four times as much. Each `--preview` is a photo from the camera to correct, as a binary PPM of up to 16 bits.
 
+More than 20,000 pairs is bad input, even if they agree. Each patch of a chart counts, even one that would be left out.
+
 ### Repeated readings
 No file can say which rows are readings of one thing, so pairs with close source colors form a *group*, which is always held out whole. The colors are taken skin first, and then darkest first. Each joins the earliest group whose first color is within ten 8-bit steps of it in every channel, or else begins a new one. Every pair is still fitted, counted and listed by itself. Unless every pair agrees, a single group is bad input.
 
@@ -84,7 +86,7 @@ These are medians of 11 runs, on a Xeon with AVX-512. `slow/wedding.py FOLDER` m
 
 `--drop-suspects` fits twice if there are suspects, which took 8,000 pairs from 1.0 s to 1.6 s, in 45 MB.
 
-Measuring adds little to a usual shoot: a 6x4 chart in two 24-megapixel photos of 16 bits took 0.01 s and 14 MB in all. `test/sampled.py` has 8,000 patches in each and one of 9 megapixels, and took 1.3 s and 42 MB, where its measured.csv took 0.5 s. Every two pairs are compared for shared pixels, which takes 6 s for 67,600 pairs.
+Measuring adds little to a usual shoot: a 6x4 chart in two 24-megapixel photos of 16 bits took 0.01 s and 14 MB in all. `test/sampled.py` has 8,000 patches in each and one of 9 megapixels, and took 1.3 s and 42 MB, where its measured.csv took 0.5 s.
 
 ## What's proved
 These hold for every input, on runs that don't panic. They're about the pairs once they've been read or measured. That each pair gets the colors and marks that PAIRS calls for is only tested.
@@ -131,6 +133,9 @@ A *match* fits some pairs and gives a verdict on them. A run makes one, or two i
 - No file is written, on any thread, until the system has said that it isn't the pairs' file or any of the photos, previewed or sampled. Each save asks again, so an input that's moved into OUT during the run is kept too, unless it arrives in the moment between that question and the end of that save. A move from another disk makes a new file, which isn't recognized.
 - No table is saved until the old previews in OUT have been counted, and the line about them has been printed, if there is one. They're just the entries named `preview-N.png` whose N is above the number of photos. Turning that count into a warning is only tested. So is the rest of the summary, and that no other run adds a preview after the count.
 - These are about the calls that the program makes. That names lead to the right files, that a link in OUT isn't followed, and that a save is all or nothing, are only tested.
+
+**Size**
+- No more than 20,000 pairs are ever fitted, and no photo is looked for on behalf of more. That a shoot of just 20,000 is read is only tested.
 
 **The solver**
 - Its innermost product gives the same bits with AVX-512 and without.

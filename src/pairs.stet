@@ -43,6 +43,7 @@ pub type Problem =
   | bad_cell(line: Size, column: Text, expected: Text)
   | runaway_name(line: Size)
   | no_pairs
+  | too_many_pairs
 
 pub fn Problem.message(self) -> Text {
   match self {
@@ -54,6 +55,7 @@ pub fn Problem.message(self) -> Text {
     :bad_cell(line, column, expected) => "line {line}: {column} must be {expected}"
     :runaway_name(line) => "line {line}: the name runs on through other rows, so check its quotes"
     :no_pairs => "there are no pairs"
+    :too_many_pairs => "there are more than {max_pairs.with_commas()} pairs"
   }
 }
 
@@ -61,42 +63,56 @@ const required_columns: List<Text> = ["from_r", "from_g", "from_b", "to_r", "to_
 const optional_columns: List<Text> = ["name", "skin", "important"]
 
 pub fn parse(text: Str, full_scale: FullScale) -> List<Pair> {
-  var pairs = List<Pair>()
-  each_row(text, required_columns, optional_columns, (reader, separator) => {
+  pairs = read_rows(text, required_columns, optional_columns, (reader, separator) => {
     from = read_values(reader, required_columns[..3], full_scale)
     to = read_values(reader, required_columns[3..], full_scale)
-    pairs.push(Pair {
-      from: color_of(from, full_scale),
-      to: color_of(to, full_scale),
-      is_skin: read_mark(reader, "skin"),
-      is_important: read_mark(reader, "important"),
-      name: read_name(reader, "name", separator),
-      line: reader.line,
-      from_as_given: from,
-      to_as_given: to,
-    })
+    [
+      Pair {
+        from: color_of(from, full_scale),
+        to: color_of(to, full_scale),
+        is_skin: read_mark(reader, "skin"),
+        is_important: read_mark(reader, "important"),
+        name: read_name(reader, "name", separator),
+        line: reader.line,
+        from_as_given: from,
+        to_as_given: to,
+      },
+    ]
   })
 
   if pairs.is_empty() { fail Problem.no_pairs }
   pairs
 }
 
-// Checks the header, and then calls `handle` with the reader at each row.
-pub fn each_row(
+// A fit's memory can grow with the square of this.
+const max_pairs = 20_000
+
+// Checks the header, and returns the pairs that `read` finds in each row. If there are too many,
+// the other rows are still checked, but aren't kept, since each may be a whole chart.
+pub fn read_rows<T: Owned>(
   text: Str,
   required: [Text],
   optional: [Text],
-  handle: fn(csv.Reader, csv.Separator) fails Problem,
-) {
+  read: fn(csv.Reader, csv.Separator) -> List<T> fails Problem,
+) -> List<T> {
+  claim if succeeds { result.size <= max_pairs }
+
+  var found = List<T>()
   {
     separator = csv.guess_separator(text)
     var reader = csv.named_reader(text, separator)
     reader.rename_columns(name => name.trim().lower_ascii())
     check_header(reader.names, required, optional)
-    while reader.next() { handle(reader, separator) }
+    while reader.next() {
+      more = read(reader, separator)
+      if found.size <= max_pairs { found.append(more) }
+    }
   } catch csv.ParseError(error) {
     fail Problem.bad_csv(error)
   }
+
+  if found.size > max_pairs { fail Problem.too_many_pairs }
+  found
 }
 
 // An unknown column is refused, since a misspelled "skin" would turn off the check on skin.

@@ -59,6 +59,14 @@ test "other mistakes say what's wrong" {
   expect parse("{header}\n1,2,3\n", 255) fails :bad_csv(_)
 }
 
+test "20,000 pairs are read, and one more is refused once every cell has been checked" {
+  row = "1,2,3,4,5,6\n"
+  full = "{header}\n" + row.repeat(20_000)
+  expect parse(full, 255).size == 20_000
+  expect parse(full + row, 255) fails :too_many_pairs
+  expect refusal(full + row.repeat(3) + "1,2,3,4,5,x\n").starts_with("line 20005: to_b")
+}
+
 test "a damaged file is read or refused, without a panic" (position: u8, new_byte: u8?) {
   var bytes = copy "name,{header},skin\n\"a b\",1,2,3,4,5,255,yes\n".bytes
   at = Int(position) % bytes.size

@@ -22,16 +22,13 @@ const optional_columns: List<Text> = ["name", "size", "chart", "skin", "importan
 const default_size = 11
 
 pub fn parse(text: Str) -> List<Place> {
-  var places = List<Place>()
-  pairs.each_row(text, required_columns, optional_columns, (reader, separator) => {
+  pairs.read_rows(text, required_columns, optional_columns, (reader, separator) => {
     if read_chart(reader) is some(grid) {
-      places.append(read_patches(reader, separator, grid))
+      read_patches(reader, separator, grid)
     } else {
-      places.push(read_spot(reader, separator))
+      [read_spot(reader, separator)]
     }
   })
-
-  places
 }
 
 pub fn photo_names(places: [Place]) -> Set<Text> {

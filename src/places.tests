@@ -104,6 +104,14 @@ test "a chart has four centers, and a spot has one" {
   expect refusal(with_chart("card", "27x2", "")).starts_with("line 2: chart must be")
 }
 
+test "each patch of a chart counts toward the limit, which is checked after the cells" {
+  full = "{header},chart\n" + "a,1 1 7 1 7 4 1 4,b,1 1 7 1 7 4 1 4,25x25\n".repeat(32)
+  spot = "a,5 5,b,5 5,\n"
+  expect parse(full).size == 20_000
+  expect parse(full + spot) fails :too_many_pairs
+  expect refusal(full + spot.repeat(3) + "a,5,b,5 5,\n").starts_with("line 37: from_at")
+}
+
 test "a damaged file of places is read or refused, without a panic" (position: u8, new_byte: u8?) {
   var bytes = (with_chart("card", "3x2", "A1 B3") + "cheek,a,9 9,b,9 9,,,yes,\n").into_bytes()
   at = Int(position) % bytes.size

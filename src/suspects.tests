@@ -61,9 +61,11 @@ test "every value of every depth is listed as it was given, in each channel" {
     "{value},{full_scale - value},{(value + 100) % (full_scale + 1)}"
   })
 
-  file = "to_r,to_g,to_b,from_r,from_g,from_b\n" + given.map(cells => "{cells},1,2,3\n").join("")
-  trials = pairs.parse(file, full_scale).map(pair => Trial { pair, corrected: pair.from })
-  rows = csv.rows(csv_text(trials, full_scale), ',')[1..]
-  expect rows.size == given.size
-  for at, row in rows { expect row[3..6].join(",") == given[at] }
+  for shoot in given.chunks(20_000) {
+    file = "to_r,to_g,to_b,from_r,from_g,from_b\n" + shoot.map(cells => "{cells},1,2,3\n").join("")
+    trials = pairs.parse(file, full_scale).map(pair => Trial { pair, corrected: pair.from })
+    rows = csv.rows(csv_text(trials, full_scale), ',')[1..]
+    expect rows.size == shoot.size
+    for at, row in rows { expect row[3..6].join(",") == shoot[at] }
+  }
 }
