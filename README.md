@@ -82,7 +82,9 @@ Photos are read, corrected and written a band at a time, each on its own thread.
 | 8,000 pairs | 0.8 to 0.9 s | 41 MB |
 | 3,000 pairs and six 24-megapixel photos | 0.4 s | 34 MB |
 
-These are medians of 11 runs, on a Xeon with AVX-512. `slow/wedding.py FOLDER` makes up the last of them, which was timed with the photos in the system's cache. The previews come to 432 MB, so a disk that writes under 1 GB a second sets the pace. A system that has to be factored after all costs much more: 8,000 pairs that all have both marks took 3 to 4 s and 200 to 530 MB, and the worst such shoot so far has taken 12 s and 1 GB.
+These are medians of 11 runs, on a Xeon with AVX-512. `slow/wedding.py FOLDER` makes up the last of them, which was timed with the photos in the system's cache. The previews come to 432 MB, so a disk that writes under 1 GB a second sets the pace. A system that has to be factored after all costs much more: 8,000 pairs that all have both marks took 3 to 4 s and 200 to 530 MB, and the worst of that size so far has taken 12 s and 1 GB.
+
+**At the limit of 20,000 pairs,** a usual shoot took 1 to 6 s and about 60 MB, on four cores of an EPYC. The worst that have been found have both marks on every pair, and are in `slow/worst.py`: with `--drop-suspects`, one took 185 s and 4.5 GB, and the other 136 s and 5.5 GB. Each core may factor a system of its own, so more cores can take more memory.
 
 `--drop-suspects` fits twice if there are suspects, which took 8,000 pairs from 1.0 s to 1.6 s, in 45 MB.
 
