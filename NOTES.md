@@ -1,7 +1,7 @@
 # Notes
 
 ## Open questions about the spec
-- **May `--drop-suspects` turn a rejected run into an accepted one?** The ticket asks for the verdict that deleting the suspects would give, but that can break rules 4 and 5, which it doesn't name. Faces that a correction hurts become suspects, and without them it passes. And every answer has a say in what's dropped, so the second fit has seen the pairs that judge it. For now the rules win: the suspects still count in the checks, as described below. That also refuses some good tables, where a typo spoiled the first fit. Deleting the rows by hand, from PAIRS or from a copy of measured.csv, still gets those.
+None.
 
 ## Rules that must always hold
 1. If my two cameras already agree on every pair, the table changes nothing at all.
@@ -40,7 +40,7 @@
 - Black and white aren't pinned, so pure white takes on the reference camera's tint.
 - A pair is a suspect if it misses by more than 3 and by more than four times the median, both when it's held out and under a fit without any such pairs.
 - With a dozen pairs or fewer, a bad pair is often missed, and may be in an accepted table.
-- With `--drop-suspects`, the rest are judged first, and if they're rejected, theirs is the message that's given. If they pass, the checks on held-out skin and on the pairs as a whole are made twice more, counting the suspects: on the summary's figures, and on the second fit's, where each suspect is corrected by the table itself. If the rest already agree, the identity is always written, since it has no fit and worsens nothing.
+- With `--drop-suspects`, the rest are judged first, and if they're rejected, theirs is the message that's given. If they pass, the checks on held-out skin and on the pairs as a whole are made twice more, counting the suspects: on the summary's figures, and on the second fit's, where each suspect is corrected by the table itself. That table may have seen others of the suspect's group, so this can only reject it. These checks also refuse some good tables, where a typo spoiled the first fit. If the rest already agree, the identity is always written, since it has no fit and worsens nothing.
 - If every skin pair is dropped, there's no warning that skin wasn't checked, since the table is still tried on them.
 - 16-bit values are rounded to the table's 65,281 levels, so the fit takes about one in 256 for its neighbor. A pair agrees if its colors round to the same levels.
 - If the depth is wrong and there are too few colors too, the message is about `--bits`. Either way, any lines for pairs that are left out are printed first.

@@ -1,4 +1,5 @@
 # Reviews
+Each describes the program as it was then. Since the second, the first's bug and its gap 4 have been fixed, and so have the second's gaps 1, 3 and 4. The owner has decided that the first's gap 1 stays.
 
 ## 2027-01-09, at 754c205
 One bug was found, and five known gaps are listed for the owner. The program wasn't changed.
