@@ -102,7 +102,7 @@ A *match* fits some pairs and gives a verdict on them. A run makes one, or two i
 
 **Accepting and rejecting a match**
 - Every pair is held out, and its reference color has no say in how it's then corrected, even through the choice of smoothing. Nor has that of any pair in its group. If every pair agrees, there's no fit to hold them out from.
-- A color's group is the earliest whose first color is within ten steps of it, and no two first colors are that close. Pairs with the same source color share a group, and pairs that are over twenty steps apart never do. The order in which groups begin and are dealt is only tested, against a plain version.
+- Pairs with the same source color share a group, and pairs that are over twenty steps apart never do. The search for a color's group finds the earliest whose first color is within ten steps. That the pairs are grouped and dealt by just that rule, in the right order, is only tested, against a plain version.
 - If the cameras differ, a match is bad input just when there's a single group, or `--bits` is above 8 and no value is above 255.
 - Otherwise, if they differ, a match is accepted unless it's far off, as below, or raises one of these:
   - the total color difference of the held-out skin
@@ -137,7 +137,7 @@ A *match* fits some pairs and gives a verdict on them. A run makes one, or two i
 - These are about the calls that the program makes. That names lead to the right files, that a link in OUT isn't followed, and that a save is all or nothing, are only tested.
 
 **Size**
-- No more than 20,000 pairs are ever fitted, and no photo is looked for on behalf of more. That a shoot of just 20,000 is read is only tested.
+- No more than 20,000 pairs are ever fitted, and no more than that are looked for in photos. That a shoot of 20,000 is read whole, and that a larger one is refused, are only tested.
 
 **The solver**
 - Its innermost product gives the same bits with AVX-512 and without.

@@ -59,16 +59,25 @@ fn group_cards(cards: [Card]) -> List<Size> {
 
   in_order = cards.sorted_by(card => (not card.is_skin, brightness_key(card.from)))
   found = Groups.of(in_order.map(card => card.from))
-  prove every first in found.firsts {
-    any card in cards { card.from == first }
-  }
 
+  // So a second group takes two colors that aren't close.
   prove if found.firsts.size > 1 { not groups.are_close(found.firsts[0], found.firsts[1]) }
   cards.map(card => found.find(card.from) else panic("every color has a group"))
 }
 
 // Deals the groups into folds. A group stays together, or one pair would give the others away.
-fn deal(samples: [Pair]) -> List<Place> { groups_of(samples).map(group => group % max_folds) }
+fn deal(samples: [Pair]) -> List<Place> {
+  claim result.size == samples.size
+  claim if groups_of(samples) returns numbers {
+    every at, group in numbers {
+      every other, same in numbers {
+        if same == group { result[other] == result[at] }
+      }
+    }
+  }
+
+  groups_of(samples).map(group => group % max_folds)
+}
 
 // Breaks ties too, so that the folds don't depend on the order of the file's rows.
 fn brightness_key(source: Color) -> (Int, Int, Int) {

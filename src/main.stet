@@ -208,6 +208,9 @@ fn run(options: Options) -> Verdict {
     }
   }
 
+  // Only a greater --bits can be taken for the wrong depth.
+  claim before decision.decide(_, full_scale, _) { (full_scale > 255) == (options.bits > 8) }
+
   // No more than 20,000 pairs are ever fitted, or have their photos looked for.
   claim before decision.decide(samples, _, _) { samples.size <= 20_000 }
   claim before Inputs.of(_, sites) { sites.size <= 20_000 }
