@@ -1,4 +1,3 @@
-import arrays
 import random
 import /test/cameras
 
@@ -50,7 +49,8 @@ test "a pair's prediction doesn't depend on its own answer, or on a copy's" {
 fn reread(things: [Pair], steps: Int, seed: Int) -> List<Pair> {
   var rng = random.new(seed)
   things.flat_map(thing => List.filled_by(1 + rng.below(4), _ => {
-    shift = arrays.map([0; 3], _ => F64(rng.below(steps + 1)) / 255.0)
+    var shift = [0.0; 3]
+    for edit value in shift { value = F64(rng.below(steps + 1)) / 255.0 }
     Pair { ..thing, from: color.shifted(thing.from, shift), is_skin: rng.below(4) == 0 }
   }))
 }
