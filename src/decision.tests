@@ -2,18 +2,14 @@
 import io
 import server/scenarios { CommandResult, read_file, read_file_bytes, run_command, write_file }
 import ./lut { Table }
-import ./main
 import ./png
+import ./runs { full_header, refusal, rejection, with_pairs, without_rows }
 import ./swatches
 import /test/cameras
 
-const header = "name,from_r,from_g,from_b,to_r,to_g,to_b,skin,important\n"
 const dropping = "pairs.csv out --drop-suspects --preview a.ppm"
 
-fn with_pairs(text: Str, scene: fn()) {
-  photo = "P6 2 1 255\nxdP0Az"
-  scenarios.run(main.main, autostart: false, files: [("pairs.csv", text), ("a.ppm", photo)], scene)
-}
+const small_photo = "P6 2 1 255\nxdP0Az"
 
 fn expect_same_files(first: Str, second: Str, names: [Str]) {
   for name in names {
@@ -24,12 +20,11 @@ fn expect_same_files(first: Str, second: Str, names: [Str]) {
 
 // Deletes the rows with these names, runs without the option into by_hand, and returns the result.
 fn delete_and_run(text: Str, names: [Str]) -> CommandResult {
-  rows = text.lines().filter(row => not names.has(row.cut(',').0))
-  write_file("rest.csv", rows.join("\n"))
+  write_file("rest.csv", without_rows(text, names))
   run_command("rest.csv by_hand --preview a.ppm")
 }
 
-const two_glares = header + """
+const two_glares = full_header + """
   p0,219,157,127,212,157,134,yes,
   p1,131,87,75,129,96,86,yes,
   p2,171,132,96,163,132,109,yes,
@@ -54,7 +49,7 @@ const two_glares = header + """
   """
 
 test "the table and previews are the rest's, and the reports cover every pair" with scenarios {
-  with_pairs(two_glares, () => {
+  with_pairs(two_glares, [small_photo], () => {
     expect run_command(dropping) == CommandResult {
       stdout: """
         20 pairs, 6 of skin. Smoothing 0.3.
@@ -79,7 +74,7 @@ test "the table and previews are the rest's, and the reports cover every pair" w
   })
 }
 
-const clean = header + """
+const clean = full_header + """
   p0,149,115,85,138,115,83,yes,
   p1,142,96,82,134,92,81,yes,
   p2,210,162,130,201,165,135,yes,
@@ -98,7 +93,7 @@ const clean = header + """
   """
 
 test "with no suspects, the option changes nothing" with scenarios {
-  with_pairs(clean, () => {
+  with_pairs(clean, [small_photo], () => {
     result = run_command(dropping)
     expect result == CommandResult {
       stdout: """
@@ -119,7 +114,7 @@ test "with no suspects, the option changes nothing" with scenarios {
   })
 }
 
-const hidden_suspects = header + """
+const hidden_suspects = full_header + """
   p0,121,187,133,132,184,136,,yes
   p1,215,58,71,218,75,70,,
   p2,75,125,152,81,121,153,,
@@ -146,7 +141,7 @@ const hidden_suspects = header + """
   """
 
 test "the rest aren't searched for new suspects" with scenarios {
-  with_pairs(hidden_suspects, () => {
+  with_pairs(hidden_suspects, [small_photo], () => {
     expect run_command(dropping) == CommandResult {
       stdout: """
         22 pairs, 5 of skin. Smoothing 0.03.
@@ -181,7 +176,7 @@ const chart_summary = """
   """
 
 test "only a chart's suspect patch is dropped, and measured.csv still has it" with scenarios {
-  with_pairs(chart_places, () => {
+  with_pairs(chart_places, [small_photo], () => {
     write_file("a.ppm", "P6 5 4 126\neVJmaSlXRl]P&;&kCgQSSdec_`_VxxZwxZTT?:6ggf776xnnB=CT^bawrT\\R")
     write_file("b.ppm", "P6 5 4 126\ncWJkbRjXQj]O)>'hBePTQbfa]a\\V}uY|uXTRQNIehd8:7wolB?BS__`|o~]P")
     write_file("out/preview-2.png", "old")
@@ -206,7 +201,7 @@ test "only a chart's suspect patch is dropped, and measured.csv still has it" wi
   })
 }
 
-const one_disagrees = header + """
+const one_disagrees = full_header + """
   p0,217,159,181,217,159,181,,
   p1,109,84,104,109,84,104,,
   p2,80,0,60,80,0,60,,
@@ -221,7 +216,7 @@ const one_disagrees = header + """
   """
 
 test "if the rest agree, the table is the identity" with scenarios {
-  with_pairs(one_disagrees, () => {
+  with_pairs(one_disagrees, [small_photo], () => {
     expect run_command(dropping) == CommandResult {
       stdout: """
         10 pairs, 0 of skin. Smoothing 100.
@@ -238,11 +233,7 @@ test "if the rest agree, the table is the identity" with scenarios {
   })
 }
 
-fn rejection(samples: Str) -> Text {
-  "colormatch: rejected: the correction worsens {samples}, so no table was written\n"
-}
-
-const rest_worsens_skin = header + """
+const rest_worsens_skin = full_header + """
   p0,76,0,0,78,0,8,,
   p1,102,78,63,102,80,71,yes,
   p2,112,112,114,113,110,122,,
@@ -259,7 +250,7 @@ const rest_worsens_skin = header + """
   """
 
 test "if the rest are rejected, the last table stays, with no new previews" with scenarios {
-  with_pairs(rest_worsens_skin, () => {
+  with_pairs(rest_worsens_skin, [small_photo], () => {
     write_file("out/match.cube", "last week's")
     write_file("out/preview-2.png", "old")
     expect run_command(dropping) == CommandResult {
@@ -281,7 +272,7 @@ test "if the rest are rejected, the last table stays, with no new previews" with
   })
 }
 
-const rest_has_one_color = header + """
+const rest_has_one_color = full_header + """
   p0,120,120,120,121,120,119,,
   p1,120,120,120,122,120,119,,
   p2,120,120,120,121,120,119,,
@@ -291,30 +282,23 @@ const rest_has_one_color = header + """
   """
 
 test "if the rest have too few colors, nothing is printed or written" with scenarios {
-  with_pairs(rest_has_one_color, () => {
-    expect run_command(dropping) == CommandResult {
-      exit_code: 2,
-      stderr: "colormatch: the pairs need two different colors, so that one can be held out: some source color must be more than ten 8-bit steps from the darkest (of skin, if any is marked)\n",
-    }
-
+  with_pairs(rest_has_one_color, [small_photo], () => {
+    expect run_command(dropping) == refusal(runs.too_few_colors)
     expect not io.exists("out")
   })
 }
 
 test "if only a suspect had a value above 255, the rest have the wrong depth" with scenarios {
-  with_pairs(clean + "typo,100,200,100,100,200,900,,\n", () => {
+  with_pairs(clean + "typo,100,200,100,100,200,900,,\n", [small_photo], () => {
     expect run_command("pairs.csv plain --bits 10").exit_code != 2
-    expect run_command("{dropping} --bits 10") == CommandResult {
-      exit_code: 2,
-      stderr: "colormatch: --bits is 10, but the pairs to fit have no value above 255\n",
-    }
-
+    expect run_command("{dropping} --bits 10")
+      == refusal("--bits is 10, but the pairs to fit have no value above 255")
     expect not io.exists("out")
   })
 }
 
 // The last two pairs have typos.
-const typos = header + """
+const typos = full_header + """
   p0,201,156,126,210,146,125,yes,
   p1,175,138,98,181,130,97,yes,
   p2,165,85,165,171,77,164,,
@@ -331,7 +315,7 @@ const typos = header + """
   """
 
 // The cameras differ on this face in the opposite way from the rest.
-const odd_face = header + """
+const odd_face = full_header + """
   p0,142,106,86,128,114,80,yes,
   p1,87,86,176,85,72,190,,
   p2,125,119,192,122,106,205,,
@@ -348,7 +332,7 @@ const odd_face = header + """
   """
 
 // While they're both in the fit, these faces help each other. Without them, they go from 11 to 15.
-const odd_faces = header + """
+const odd_faces = full_header + """
   p0,155,116,93,136,112,103,yes,
   p1,136,106,93,117,102,103,yes,
   p2,225,65,136,239,61,135,,
@@ -373,7 +357,7 @@ test "deleting the suspects would pass these, but they worsen the held-out pairs
     (typos, "p10 p11", "all   10.25 -> 12.10", "samples as a whole"),
   )
 
-  with_pairs(text, () => {
+  with_pairs(text, [small_photo], () => {
     write_file("out/match.cube", "last week's")
     result = run_command(dropping)
     expect result.exit_code == 1 and result.stdout.contains(figures)
@@ -385,7 +369,7 @@ test "deleting the suspects would pass these, but they worsen the held-out pairs
 }
 
 // The last two pairs have answers that belong to something else.
-const mismatched = header + """
+const mismatched = full_header + """
   p0,128,137,40,151,139,16,,
   p1,133,107,152,156,109,127,,
   p2,159,65,102,181,65,79,,
@@ -402,7 +386,7 @@ const mismatched = header + """
   """
 
 test "deleting the suspects would pass this, but with them the pairs are far off" with scenarios {
-  with_pairs(mismatched, () => {
+  with_pairs(mismatched, [small_photo], () => {
     result = run_command(dropping)
     expect result.exit_code == 1 and result.stdout.contains("all   29.70 -> 24.37")
     expect result.stderr.contains("still far off when the suspects are counted")
@@ -411,7 +395,7 @@ test "deleting the suspects would pass this, but with them the pairs are far off
   })
 }
 
-const glaring_face = header + """
+const glaring_face = full_header + """
   p0,219,162,141,247,205,167,yes,
   p1,189,134,113,185,145,105,yes,
   p2,131,103,85,129,111,76,yes,
@@ -432,7 +416,7 @@ const glaring_face = header + """
   """
 
 // Its last pair spoils the table of all the pairs, though the held-out ones gain.
-const spoiled_table = header + """
+const spoiled_table = full_header + """
   p0,175,125,110,188,125,112,yes,
   p1,175,136,114,187,135,115,yes,
   p2,136,96,93,146,97,94,yes,
@@ -453,7 +437,7 @@ const spoiled_table = header + """
 test "a face with glare is dropped, and so is a pair that got the first table rejected"
     with scenarios {
   (text, name, plain_code) = each((glaring_face, "p0", 0), (spoiled_table, "p13", 1))
-  with_pairs(text, () => {
+  with_pairs(text, [small_photo], () => {
     expect run_command("pairs.csv plain").exit_code == plain_code
     expect run_command(dropping).exit_code == 0
     expect delete_and_run(text, [name]).exit_code == 0
@@ -463,7 +447,7 @@ test "a face with glare is dropped, and so is a pair that got the first table re
 
 test "if the rest agree, the identity is written though the first match worsened skin"
     with scenarios {
-  with_pairs(one_disagrees + "face,120,90,80,120,90,80,yes,\n", () => {
+  with_pairs(one_disagrees + "face,120,90,80,120,90,80,yes,\n", [small_photo], () => {
     expect run_command("pairs.csv plain").stderr == rejection("the held-out skin samples")
     expect run_command(dropping).exit_code == 0
     expect read_file("out/match.cube") == Table.identity().cube_text()

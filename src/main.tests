@@ -4,10 +4,12 @@ import system { FakeDisk }
 import server/scenarios {
   CommandResult, check_concurrent, read_file, read_file_bytes, run_command, write_file,
 }
+import ./runs {
+  agreeing, agreeing_summary, bare_header, full_header, refusal, rejection, skin_header, with_pairs,
+  without_rows,
+}
 
-const header = "name,from_r,from_g,from_b,to_r,to_g,to_b,skin\n"
-const agreeing = header + "dress,240,240,238,240,240,238,\n"
-const others = header + """
+const others = skin_header + """
   dress,240,240,238,246,240,230,
   suit,30,32,40,36,32,32,
   roses,180,30,50,186,30,42,
@@ -19,20 +21,9 @@ const others = header + """
 const warmer = others + "cheek,220,170,145,226,170,137,yes\nhand,140,95,70,146,95,62,yes\n"
 const skin_agrees = others + "cheek,220,170,145,220,170,145,yes\nhand,140,95,70,140,95,70,yes\n"
 
-fn with_pairs(text: Str, scene: fn()) {
-  scenarios.run(main, autostart: false, files: [("pairs.csv", text)], scene)
-}
-
-fn refusal(exit_code: Int, message: Str) -> CommandResult {
-  CommandResult { exit_code, stderr: "colormatch: {message}\n" }
-}
-
 test "cameras that agree get the identity table" with scenarios {
   with_pairs(agreeing, () => {
-    expect run_command("pairs.csv out") == CommandResult {
-      stdout: "1 pair, 0 of skin. The cameras already agree.\nNo suspect pairs.\n",
-    }
-
+    expect run_command("pairs.csv out") == CommandResult { stdout: agreeing_summary() }
     expect read_file("out/match.cube") == Table.identity().cube_text()
   })
 }
@@ -74,8 +65,7 @@ test "a rejected correction leaves the last table alone" with scenarios {
     write_file("out/match.cube", "last week's")
     result = run_command("pairs.csv out")
     expect result.exit_code == 1
-    expect result.stderr
-      == "colormatch: rejected: the correction worsens the held-out skin samples, so no table was written\n"
+    expect result.stderr == rejection("the held-out skin samples")
     expect read_file("out/match.cube") == "last week's"
     expect read_file("out/suspects.csv") is not none
     expect read_file_bytes("out/swatches.png") is none
@@ -83,7 +73,7 @@ test "a rejected correction leaves the last table alone" with scenarios {
 }
 
 // The folds' tables happen to help these two faces, and the table of all the pairs doesn't.
-const scattered = header + """
+const scattered = skin_header + """
   a,120,120,120,121,120,122,yes
   b,100,100,100,101,102,99,yes
   c,110,110,110,120,90,120,
@@ -101,15 +91,14 @@ test "a table that hurts the skin that it was fitted to is rejected too" with sc
     write_file("out/match.cube", "last week's")
     result = run_command("pairs.csv out")
     expect result.exit_code == 1
-    expect result.stderr
-      == "colormatch: rejected: the correction worsens the skin samples that it was fitted to, so no table was written\n"
+    expect result.stderr == rejection("the skin samples that it was fitted to")
     expect read_file("out/match.cube") == "last week's"
   })
 }
 
 // The wrong answer in row f pushes the smoothing up to 10. At that, the held-out faces go from 4.87
 // to 6.20, though the folds' own smoothings take them to 4.76.
-const oversmoothed = header + """
+const oversmoothed = skin_header + """
   a,160,117,106,167,116,100,yes
   b,222,155,207,225,164,200,
   c,172,32,233,170,40,218,
@@ -130,15 +119,10 @@ test "a smoothing that worsens held-out skin is rejected, whatever the folds cho
     write_file("out/match.cube", "last week's")
     result = run_command("pairs.csv out")
     expect result.exit_code == 1
-    expect result.stderr
-      == "colormatch: rejected: the correction worsens the held-out skin samples at the chosen smoothing, so no table was written\n"
+    expect result.stderr == rejection("the held-out skin samples at the chosen smoothing")
     expect read_file("out/match.cube") == "last week's"
   })
 }
-
-const full_header = "name,from_r,from_g,from_b,to_r,to_g,to_b,skin,important\n"
-const worse_for_skin = "colormatch: rejected: the correction worsens the held-out skin samples, so no table was written\n"
-const worse_as_a_whole = "colormatch: rejected: the correction worsens the held-out samples as a whole, so no table was written\n"
 
 // The first two pairs have each other's answers.
 const swapped = full_header + """
@@ -163,7 +147,7 @@ test "a table that helps skin and wrecks the rest is rejected" with scenarios {
     write_file("out/preview-1.png", "old")
     expect run_command("pairs.csv out") == CommandResult {
       exit_code: 1,
-      stderr: worse_as_a_whole,
+      stderr: rejection("the held-out samples as a whole"),
       stdout: """
         12 pairs, 5 of skin. Smoothing 0.1.
         Mean color difference (delta E) of held-out pairs, before and after:
@@ -200,7 +184,7 @@ test "a rise of just over 1 is rejected" with scenarios {
   with_pairs(just_over, () => {
     expect run_command("pairs.csv out") == CommandResult {
       exit_code: 1,
-      stderr: worse_as_a_whole,
+      stderr: rejection("the held-out samples as a whole"),
       stdout: """
         12 pairs, 3 of skin. Smoothing 10.
         Mean color difference (delta E) of held-out pairs, before and after:
@@ -273,10 +257,10 @@ test "the pairs as a whole are judged even if none is skin" with scenarios {
         """,
     }
 
-    write_file("pairs.csv", without_row(skinless, "p7"))
+    write_file("pairs.csv", without_rows(skinless, ["p7"]))
     expect run_command("pairs.csv out") == CommandResult {
       exit_code: 1,
-      stderr: worse_as_a_whole,
+      stderr: rejection("the held-out samples as a whole"),
       stdout: """
         11 pairs, 0 of skin. Smoothing 100.
         Mean color difference (delta E) of held-out pairs, before and after:
@@ -287,10 +271,6 @@ test "the pairs as a whole are judged even if none is skin" with scenarios {
         """,
     }
   })
-}
-
-fn without_row(text: Str, name: Str) -> Text {
-  text.lines().filter(row => row.cut(',').0 != name).join("\n")
 }
 
 const all_worse = full_header + """
@@ -313,7 +293,7 @@ test "if skin gets worse too, that's the reason given" with scenarios {
   with_pairs(all_worse, () => {
     expect run_command("pairs.csv out") == CommandResult {
       exit_code: 1,
-      stderr: worse_for_skin,
+      stderr: rejection("the held-out skin samples"),
       stdout: """
         12 pairs, 4 of skin. Smoothing 0.1.
         Mean color difference (delta E) of held-out pairs, before and after:
@@ -361,7 +341,7 @@ test "a suspect's 16-bit reference color is the one in the file, whatever the ve
   with_pairs(sixteen_bit, () => {
     expect run_command("pairs.csv rejected --bits 16") == CommandResult {
       exit_code: 1,
-      stderr: worse_for_skin,
+      stderr: rejection("the held-out skin samples"),
       stdout: """
         20 pairs, 5 of skin. Smoothing 10.
         Mean color difference (delta E) of held-out pairs, before and after:
@@ -374,7 +354,7 @@ test "a suspect's 16-bit reference color is the one in the file, whatever the ve
 
     expect_suspect_as_given("rejected")
 
-    write_file("pairs.csv", without_row(sixteen_bit, "p6"))
+    write_file("pairs.csv", without_rows(sixteen_bit, ["p6"]))
     expect run_command("pairs.csv accepted --bits 16") == CommandResult {
       stdout: """
         19 pairs, 5 of skin. Smoothing 10.
@@ -433,7 +413,7 @@ test "a mistyped cheek is rejected, though it's read three times" with scenarios
   with_pairs(read_thrice(example.replace("222,178,160,227", "222,178,160,127")), () => {
     expect run_command("pairs.csv out") == CommandResult {
       exit_code: 1,
-      stderr: worse_for_skin,
+      stderr: rejection("the held-out skin samples"),
       stdout: """
         90 pairs, 24 of skin. Smoothing 1.
         Mean color difference (delta E) of held-out pairs, before and after:
@@ -496,12 +476,10 @@ test "a chart that's matched upside down is rejected, though its figures improve
   })
 }
 
-const bare_header = "from_r,from_g,from_b,to_r,to_g,to_b\n"
-
 test "colors within ten steps of the darkest are too few, and eleven is enough" with scenarios {
   close = "110,110,110,114,111,107\n100,100,100,104,101,97\n110,95,100,114,96,97\n"
   with_pairs(bare_header + close, () => {
-    expect run_command("pairs.csv out") == refusal(2, too_few_colors)
+    expect run_command("pairs.csv out") == refusal(runs.too_few_colors)
     expect not io.exists("out")
 
     apart = "111,110,110,116,111,107\n100,100,100,104,101,97\n110,110,110,114,111,106\n"
@@ -524,7 +502,7 @@ test "8-bit values with a greater --bits are refused, and the last table stays" 
     write_file("out/match.cube", "last week's")
     bits = each(9..=16)
     expect run_command("pairs.csv out --bits {bits}")
-      == refusal(2, "--bits is {bits}, but the pairs to fit have no value above 255")
+      == refusal("--bits is {bits}, but the pairs to fit have no value above 255")
     expect io.list_names("out") == ["match.cube"]
     expect read_file("out/match.cube") == "last week's"
   })
@@ -546,17 +524,17 @@ test "one value above 255 in any column, or pairs that agree, may have any depth
 
 test "more than 20,000 pairs are refused, even if they agree" with scenarios {
   with_pairs(bare_header + "1,2,3,1,2,3\n".repeat(20_001), () => {
-    expect run_command("pairs.csv out") == refusal(2, "pairs.csv: there are more than 20,000 pairs")
+    expect run_command("pairs.csv out") == refusal("pairs.csv: there are more than 20,000 pairs")
     expect not io.exists("out")
   })
 }
 
 test "bad input is refused, and nothing is written" with scenarios {
-  with_pairs(header + "dress,1000,0,0,1,2,3,\n", () => {
+  with_pairs(skin_header + "dress,1000,0,0,1,2,3,\n", () => {
     expect run_command("pairs.csv out")
-      == refusal(2, "pairs.csv: line 2: from_r must be a whole number from 0 to 255")
-    expect run_command("pairs.csv out --bits 10") == refusal(2, too_few_colors)
-    expect run_command("x out") == refusal(2, "\"x\": no such file or folder")
+      == refusal("pairs.csv: line 2: from_r must be a whole number from 0 to 255")
+    expect run_command("pairs.csv out --bits 10") == refusal(runs.too_few_colors)
+    expect run_command("x out") == refusal("\"x\": no such file or folder")
     expect run_command("pairs.csv out --bits 17").exit_code == 2
     expect read_file("out/match.cube") is none
   })
@@ -566,7 +544,7 @@ test "an input is never overwritten" with scenarios {
   with_pairs(agreeing, () => {
     path = each("out/match.cube", "out/suspects.csv", "out/swatches.png")
     write_file(path, agreeing)
-    expect run_command("{path} out") == refusal(2, "{path} is an input, and would be overwritten")
+    expect run_command("{path} out") == refusal("{path} is an input, and would be overwritten")
     expect read_file(path) == agreeing
   })
 }
@@ -675,16 +653,6 @@ test "an old preview is reported with no photos, and when the cameras agree" wit
   })
 }
 
-// Returns what a run on `agreeing` should print, if it leaves this many previews that aren't its
-// own.
-fn agreeing_summary(old_count: Int) -> Text {
-  "1 pair, 0 of skin. The cameras already agree.\nNo suspect pairs.\n" + match old_count {
-    0 => ""
-    1 => "Warning: 1 preview in the folder wasn't made by this run.\n"
-    else => "Warning: {old_count} previews in the folder weren't made by this run.\n"
-  }
-}
-
 type PhotoCount = Int where 0 <= it <= 12
 type History = List<PhotoCount> where it.size <= 4
 
@@ -732,7 +700,7 @@ test "an entry counts as a preview by its name alone, however large its number" 
 test "a run counts the previews of one that took its turn first" with scenarios {
   set_time_limit(120s)
   with_pairs(agreeing, () => {
-    write_file("other.csv", header + "suit,30,32,40,30,32,40,\n")
+    write_file("other.csv", skin_header + "suit,30,32,40,30,32,40,\n")
     write_file("a.ppm", "P6 1 1 255\nddd")
     check_concurrent("pairs.csv out", "other.csv out --preview a.ppm")
   })
@@ -767,9 +735,9 @@ test "a large photo is checked to its end before anything is written" with scena
     write_file("bright.ppm", concat([large_photo("", 40)[..6000], List.filled(15, u8(201))]))
     write_file("short.ppm", large_photo("", 40)[..6000])
     expect run_command("pairs.csv out --preview bright.ppm")
-      == refusal(2, "bright.ppm: it has a value above its header's maximum")
+      == refusal("bright.ppm: it has a value above its header's maximum")
     expect run_command("pairs.csv out --preview short.ppm")
-      == refusal(2, "short.ppm: its size doesn't match its header")
+      == refusal("short.ppm: its size doesn't match its header")
     expect read_file("out/suspects.csv") is none
   })
 }
@@ -777,10 +745,10 @@ test "a large photo is checked to its end before anything is written" with scena
 test "a bad photo, or one in a preview's place, stops the run before it writes" with scenarios {
   with_pairs(agreeing, () => {
     expect run_command("pairs.csv out --preview pairs.csv")
-      == refusal(2, "pairs.csv: it isn't a binary PPM (P6) picture")
+      == refusal("pairs.csv: it isn't a binary PPM (P6) picture")
     write_file("out/preview-1.png", "P6 1 1 255\nddd")
     expect run_command("pairs.csv out --preview out/preview-1.png")
-      == refusal(2, "out/preview-1.png is an input, and would be overwritten")
+      == refusal("out/preview-1.png is an input, and would be overwritten")
     expect read_file("out/suspects.csv") is none
   })
 }
@@ -788,7 +756,7 @@ test "a bad photo, or one in a preview's place, stops the run before it writes" 
 test "two runs that share a folder don't mix their files" with scenarios {
   set_time_limit(120s)
   with_pairs(agreeing, () => {
-    write_file("other.csv", header + "suit,30,32,40,30,32,40,\n")
+    write_file("other.csv", skin_header + "suit,30,32,40,30,32,40,\n")
     write_file("a.ppm", "P6 1 1 255\nddd")
     write_file("b.ppm", "P6 1 1 255\nxdP")
     check_concurrent("pairs.csv out --preview a.ppm", "other.csv out --preview b.ppm")
@@ -869,7 +837,7 @@ test "no output takes the place of a photo, whichever photo it is" with scenario
     write_file(path, "P6 1 1 255\nxdP")
     photos = each("--preview a.ppm --preview {path}", "--preview {path} --preview a.ppm")
     expect run_command("pairs.csv out {photos}")
-      == refusal(2, "{path} is an input, and would be overwritten")
+      == refusal("{path} is an input, and would be overwritten")
     expect read_file(path) == "P6 1 1 255\nxdP"
   })
 }

@@ -1,6 +1,7 @@
 // These tests run the real main with --sample, on a simulated machine.
 import sim
 import server/scenarios { CommandResult, check_concurrent, read_file, run_command, write_file }
+import ./runs { agreeing_summary, full_header, refusal, with_files, with_pairs }
 
 const card_a = "P6 12 9 126\n"
   + "WB5YB5~~~fSAgSEhOFWL?ZMAWKCGeZFe[HfZVD6~~~VA9hSDePBiQCXL?WMBVJ@Hf^Gf[Hg]TA7YA3WA5gRDgP@gRE"
@@ -34,23 +35,16 @@ const shoot_summary = """
 
   """
 
-fn with_shoot(scene: fn()) {
-  scenarios.run(
-    main,
-    autostart: false,
-    files: [
-      ("shoot/places.csv", shoot_places),
-      ("shoot/a1.ppm", card_a),
-      ("shoot/b1.ppm", card_b),
-      ("shoot/a2.ppm", faces_a),
-      ("shoot/b2.ppm", faces_b),
-    ],
-    scene,
-  )
-}
+const shoot_files: [(Str, [u8]); 5] = [
+  ("shoot/places.csv", shoot_places),
+  ("shoot/a1.ppm", card_a),
+  ("shoot/b1.ppm", card_b),
+  ("shoot/a2.ppm", faces_a),
+  ("shoot/b2.ppm", faces_b),
+]
 
 test "a chart and two spots are measured in the photos beside PAIRS" with scenarios {
-  with_shoot(() => {
+  with_files(shoot_files, () => {
     expect run_command("shoot/places.csv out --sample")
       == CommandResult { stdout: "Left out line 3 \"dress\": clipped in b2.ppm.\n" + shoot_summary }
     expect measured_rows().size == 13
@@ -60,27 +54,18 @@ test "a chart and two spots are measured in the photos beside PAIRS" with scenar
 
 fn measured_rows() -> List<Text> {
   text = read_file("out/measured.csv") else panic("nothing was measured")
-  expect text.starts_with("name,from_r,from_g,from_b,to_r,to_g,to_b,skin,important\n")
+  expect text.starts_with(full_header)
   text.lines()[1..].map(row => copy row)
 }
 
 test "a run on measured.csv gives the same table, and leaves that file alone" with scenarios {
-  with_shoot(() => {
+  with_files(shoot_files, () => {
     expect run_command("shoot/places.csv out --sample").exit_code == 0
     (lookup, measured) = (read_file("out/match.cube"), read_file("out/measured.csv"))
     io.remove("out/match.cube")
     expect run_command("out/measured.csv out") == CommandResult { stdout: shoot_summary }
     expect read_file("out/match.cube") == lookup and read_file("out/measured.csv") == measured
   })
-}
-
-fn with_places(text: Str, a: Str, b: Str, scene: fn()) {
-  scenarios.run(
-    main,
-    autostart: false,
-    files: [("places.csv", text), ("a.ppm", a), ("b.ppm", b)],
-    scene,
-  )
 }
 
 const tilted_a = "P6 8 6 126\n"
@@ -96,8 +81,8 @@ const tilted_places = """
   """
 
 test "a tilted chart is measured to 16 bits, and its suspect has the chart's line" with scenarios {
-  with_places(tilted_places, tilted_a, tilted_b, () => {
-    result = run_command("places.csv out --sample --bits 16")
+  with_pairs(tilted_places, [tilted_a, tilted_b], () => {
+    result = run_command("pairs.csv out --sample --bits 16")
     expect result.exit_code == 1 and result.stderr.contains("rejected")
     expect result.stdout == """
       12 pairs, 2 of skin. Smoothing 100.
@@ -124,13 +109,12 @@ const grain =
     + "dfaaaefhgfgbbfhbedhfecdeddfbebhbfdgeafcfedfbbddadgbebbaaefhhcbfbccccfebecdcafdcegcadebhgeh"
     + "hag"
 
-const agreement = "1 pair, 0 of skin. The cameras already agree.\nNo suspect pairs.\n"
-
 test "one picture measures the same at 8 bits and at 16" with scenarios {
   deep = "P6 11 11 65535\n" + grain.chars.map(digit => "{digit}{digit}").join("")
   text = "from_photo,from_at,to_photo,to_at\na.ppm,5 5,b.ppm,5 5\n"
-  with_places(text, "P6 11 11 255\n" + grain, deep, () => {
-    expect run_command("places.csv out --sample --bits 16") == CommandResult { stdout: agreement }
+  with_pairs(text, ["P6 11 11 255\n" + grain, deep], () => {
+    expect run_command("pairs.csv out --sample --bits 16")
+      == CommandResult { stdout: agreeing_summary() }
   })
 }
 
@@ -153,8 +137,8 @@ const flawed_places = """
   """
 
 test "each pair with a bad patch is left out, and has a line that says why" with scenarios {
-  with_places(flawed_places, flawed_a, flawed_b, () => {
-    expect run_command("places.csv out --sample") == CommandResult {
+  with_pairs(flawed_places, [flawed_a, flawed_b], () => {
+    expect run_command("pairs.csv out --sample") == CommandResult {
       stdout: """
         Left out line 3 "lace": uneven in a.ppm.
         Left out line 4 "veil": clipped in a.ppm.
@@ -162,7 +146,7 @@ test "each pair with a bad patch is left out, and has a line that says why" with
         Left out line 6 "": uneven in a.ppm.
 
         """
-        + agreement,
+        + agreeing_summary(),
     }
 
     expect measured_rows() == ["wall,149,145,149,149,145,149,,"]
@@ -189,8 +173,8 @@ const card_places = """
   """
 
 test "a chart passes without the patches that a saturated camera clips at 0" with scenarios {
-  with_places(card_places, muted_card, saturated_card, () => {
-    expect run_command("places.csv out --sample") == CommandResult {
+  with_pairs(card_places, [muted_card, saturated_card], () => {
+    expect run_command("pairs.csv out --sample") == CommandResult {
       stdout: """
         Left out line 2 "card B1": clipped in b.ppm.
         Left out line 2 "card B6": clipped in b.ppm.
@@ -210,29 +194,25 @@ test "a chart passes without the patches that a saturated camera clips at 0" wit
 const spot_header = "from_photo,from_at,to_photo,to_at,size\n"
 const flat = "P6 6 5 255\n" + "a".repeat(90)
 
-fn expect_refusal(message: Str, stdout: Str = "") {
-  expect run_command("places.csv out --sample")
-    == CommandResult { exit_code: 2, stdout, stderr: "colormatch: {message}\n" }
-  expect not io.exists("out")
-}
-
 test "what was left out is printed, a line each, even if too few pairs remain" with scenarios {
   clipped = "name," + spot_header + "\"two\nlines\",./a.ppm,0 0,b.ppm,0 0,1\n"
   left_out = "Left out line 2 \"two\u{fffd}lines\": clipped in ./a.ppm.\n"
-  with_places(clipped, "P6 2 1 122\nzzzbbb", flat, () => {
-    expect_refusal("places.csv: there are no pairs", left_out)
-    write_file("places.csv", clipped + ",a.ppm,1 0,b.ppm,1 0,1\n")
-    expect_refusal(too_few_colors, left_out)
-    write_file("places.csv", spot_header)
-    expect_refusal("places.csv: there are no pairs")
+  with_pairs(clipped, ["P6 2 1 122\nzzzbbb", flat], () => {
+    expect run_command("pairs.csv out --sample")
+      == refusal("pairs.csv: there are no pairs", left_out)
+    write_file("pairs.csv", clipped + ",a.ppm,1 0,b.ppm,1 0,1\n")
+    expect run_command("pairs.csv out --sample") == refusal(runs.too_few_colors, left_out)
+    write_file("pairs.csv", spot_header)
+    expect run_command("pairs.csv out --sample") == refusal("pairs.csv: there are no pairs")
+    expect not io.exists("out")
   })
 }
 
 test "measured values that all fit in 8 bits are refused at a greater depth" with scenarios {
   spots = spot_header + "a.ppm,0 0,b.ppm,0 0,1\na.ppm,1 0,b.ppm,1 0,1\n"
-  with_places(spots, "P6 2 1 255\n000zzz", "P6 2 1 255\n123xyz", () => {
-    expect run_command("places.csv out --sample --bits 9")
-      == refusal(2, "--bits is 9, but the pairs to fit have no value above 255")
+  with_pairs(spots, ["P6 2 1 255\n000zzz", "P6 2 1 255\n123xyz"], () => {
+    expect run_command("pairs.csv out --sample --bits 9")
+      == refusal("--bits is 9, but the pairs to fit have no value above 255")
     expect not io.exists("out")
   })
 }
@@ -240,8 +220,10 @@ test "measured values that all fit in 8 bits are refused at a greater depth" wit
 test "thirty charts of 26x26 are too many pairs, before any photo is looked for" with scenarios {
   corners = "0 0 25 0 25 25 0 25"
   rows = List.filled_by(30, at => "a{at + 1}.ppm,{corners},b{at + 1}.ppm,{corners},1,26x26\n")
-  with_places("from_photo,from_at,to_photo,to_at,size,chart\n" + rows.join(""), "", "", () => {
-    expect_refusal("places.csv: there are more than 20,000 pairs")
+  with_pairs("from_photo,from_at,to_photo,to_at,size,chart\n" + rows.join(""), ["", ""], () => {
+    expect run_command("pairs.csv out --sample")
+      == refusal("pairs.csv: there are more than 20,000 pairs")
+    expect not io.exists("out")
   })
 }
 
@@ -255,53 +237,54 @@ test "a row that can't be measured is refused by its line, and nothing is writte
     ("a.ppm,4 3,b.ppm,4 3,2", "size must be an odd number of pixels that fits in the photos"),
   )
 
-  with_places(spot_header + "a.ppm,1 1,b.ppm,1 1,3\n{row}\n", flat, flat, () => {
-    expect_refusal("places.csv: line 3: {problem}")
+  with_pairs(spot_header + "a.ppm,1 1,b.ppm,1 1,3\n{row}\n", [flat, flat], () => {
+    expect run_command("pairs.csv out --sample") == refusal("pairs.csv: line 3: {problem}")
+    expect not io.exists("out")
   })
 }
 
 test "a pair that would be left out can't share pixels either" with scenarios {
   white = "P6 6 5 97\n" + "a".repeat(90)
-  with_places(spot_header + "a.ppm,1 1,b.ppm,1 1,3\na.ppm,3 3,a.ppm,3 3,3\n", white, flat, () => {
-    expect_refusal("places.csv: line 3: \"\" shares pixels with an earlier pair, \"\" (row 2)")
+  with_pairs(spot_header + "a.ppm,1 1,b.ppm,1 1,3\na.ppm,3 3,a.ppm,3 3,3\n", [white, flat], () => {
+    expect run_command("pairs.csv out --sample")
+      == refusal("pairs.csv: line 3: \"\" shares pixels with an earlier pair, \"\" (row 2)")
+    expect not io.exists("out")
   })
 }
 
 test "a sampled photo is refused as a preview's is, even for a fault outside its patch"
     with scenarios {
-  with_places(spot_header + "a.ppm,0 0,c.ppm,0 0,1\n", flat, flat, () => {
-    expect_refusal("\"./c.ppm\": no such file or folder")
+  with_pairs(spot_header + "a.ppm,0 0,c.ppm,0 0,1\n", [flat, flat], () => {
+    expect run_command("pairs.csv out --sample") == refusal("\"./c.ppm\": no such file or folder")
     write_file("c.ppm", "P6 50 40 98\n" + "a".repeat(5999) + "c")
-    expect_refusal("c.ppm: it has a value above its header's maximum")
+    expect run_command("pairs.csv out --sample")
+      == refusal("c.ppm: it has a value above its header's maximum")
     write_file("c.ppm", flat + "a")
-    expect_refusal("c.ppm: its size doesn't match its header")
+    expect run_command("pairs.csv out --sample")
+      == refusal("c.ppm: its size doesn't match its header")
+    expect not io.exists("out")
   })
 }
 
 test "no output takes the place of a sampled photo" with scenarios {
   path =
     "out/" + each("measured.csv", "match.cube", "suspects.csv", "swatches.png", "preview-1.png")
-  with_places(spot_header + "a.ppm,0 0,{path},0 0,1\n", flat, flat, () => {
+  with_pairs(spot_header + "a.ppm,0 0,{path},0 0,1\n", [flat, flat], () => {
     write_file(path, flat)
-    expect run_command("places.csv out --sample --preview b.ppm") == CommandResult {
-      exit_code: 2,
-      stderr: "colormatch: {path} is an input, and would be overwritten\n",
-    }
-
+    expect run_command("pairs.csv out --sample --preview b.ppm")
+      == refusal("{path} is an input, and would be overwritten")
     expect read_file(path) == flat
   })
 }
 
 test "PAIRS itself isn't replaced by what's measured" with scenarios {
   text = spot_header + "../a.ppm,0 0,../b.ppm,0 0,1\n"
-  with_places(text, flat, flat, () => {
+  with_pairs(text, [flat, flat], () => {
     write_file("out/measured.csv", text)
-    expect run_command("out/measured.csv out --sample") == CommandResult {
-      exit_code: 2,
-      stderr: "colormatch: out/measured.csv is an input, and would be overwritten\n",
-    }
-
-    expect run_command("out/measured.csv elsewhere --sample") == CommandResult { stdout: agreement }
+    expect run_command("out/measured.csv out --sample")
+      == refusal("out/measured.csv is an input, and would be overwritten")
+    expect run_command("out/measured.csv elsewhere --sample")
+      == CommandResult { stdout: agreeing_summary() }
   })
 }
 
@@ -312,19 +295,19 @@ fn large_flat(value: Str) -> Text { "P6 50 40 120\n" + value.repeat(6000) }
 
 test "two sampling runs that share a folder don't mix their files" with scenarios {
   set_time_limit(120s)
-  with_places(one_spot, flat, flat, () => {
+  with_pairs(one_spot, [flat, flat], () => {
     write_file("other.csv", spot_header + "c.ppm,1 1,c.ppm,4 1,3\n")
     write_file("c.ppm", large_flat("d"))
-    check_concurrent("places.csv out --sample", "other.csv out --sample")
+    check_concurrent("pairs.csv out --sample", "other.csv out --sample")
   })
 }
 
 test "whatever fails, a new table comes with its measured.csv, and no photo changes"
     with scenarios {
   set_time_limit(120s)
-  with_places(one_spot, large_flat("0"), large_flat("0"), () => {
+  with_pairs(one_spot, [large_flat("0"), large_flat("0")], () => {
     write_file("out/match.cube", "last week's")
-    result = simulate(() => run_command("places.csv out --sample"))
+    result = simulate(() => run_command("pairs.csv out --sample"))
     if result.exit_code == 0 or read_file("out/match.cube") != "last week's" {
       expect measured_rows() == [",102,102,102,102,102,102,,"]
     }
@@ -337,7 +320,7 @@ const more_operations_than_a_run = 100
 
 test "a photo that changes at any moment is measured whole, or nothing is written" with scenarios {
   set_time_limit(120s)
-  with_places(one_spot, large_flat("0"), large_flat("0"), () => {
+  with_pairs(one_spot, [large_flat("0"), large_flat("0")], () => {
     operation = each(1..=more_operations_than_a_run)
 
     // One of these is clipped, and the other is above the photo's maximum.
@@ -345,7 +328,7 @@ test "a photo that changes at any moment is measured whole, or nothing is writte
     (result, change) = sim.pause_at_file_operation(
       operation,
       1m,
-      () => run_command("places.csv out --sample"),
+      () => run_command("pairs.csv out --sample"),
       _ => write_file("b.ppm", edited),
     )
 
