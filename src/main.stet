@@ -1,7 +1,7 @@
 // colormatch PAIRS OUT
 //
 // This is the only module that uses files. It checks every input before it writes.
-part inputs, previews, sampling
+part inputs, photo_files, previews, sampling, syncing
 
 import cli
 import cores

@@ -1,75 +1,5 @@
-// Checks the photos' files, and writes their previews.
+// Writes the photos' previews, and counts those that earlier runs left.
 part of main
-
-fn bad_photo(file: Input, problem: photo.Problem) -> Failure {
-  :bad_input("{file.name}: {problem.message}")
-}
-
-// A photo that has been checked.
-type Photo { file: Input, header: Header, source: Source }
-
-// A pipe can only be read once, so its bytes are held. A large file is read again for its preview,
-// and has to be as it was.
-type Source = held(List<u8>) | on_disk(io.Stat)
-
-fn Source.size(self) -> Int {
-  match self {
-    :held(bytes) => bytes.size
-    :on_disk(stat) => stat.size
-  }
-}
-
-// This much of a file is enough for any ordinary header.
-const head_size = 4096
-
-fn check_photo(file: Input) -> Photo {
-  // A file that's been seen not to be a photo isn't read whole, since it could be any size.
-  claim before io.read(_, _) { photo.parse_header never failed :not_ppm }
-
-  {
-    found = (find_on_disk(file) else hold(file)) catch io.Error(e) { fail unreadable(e) }
-    with_reader(found, read => photo.check(found.header, found.source.size(), read))
-    found
-  } catch photo.Problem(problem) {
-    fail bad_photo(file, problem)
-  }
-}
-
-// Returns none unless it's a regular file that begins with a whole header, and goes on past its
-// head. Fails if the head shows that it's no PPM.
-fn find_on_disk(file: Input) -> Photo? {
-  stat = try io.stat(file.path)
-  if stat.kind is not :file or stat.size <= head_size { return none }
-  head = try io.open(file.path).read_exact(0, head_size)
-  header = photo.parse_header(head) catch :bad_header { return none }
-  Photo { file, header, source: :on_disk(stat) }
-}
-
-fn hold(file: Input) -> Photo {
-  bytes = io.read(file.path)
-  Photo { file, header: photo.parse_header(bytes), source: :held(bytes) }
-}
-
-// Gives `use` a function that reads the photo's bytes from an offset on.
-fn with_reader<T: Owned, E>(
-  original: Photo,
-  use: fn(fn(Int, edit [u8]) fails Failure) -> T fails E | Failure,
-) -> T {
-  match original.source {
-    :held(bytes) => use((at, edit band) => band.copy_from(bytes[at..][..band.size]))
-    :on_disk(stat) => {
-      opened = io.open(original.file.path) catch e { fail unreadable(e) }
-      changed = unreadable(opened.error(:changed))
-      made = use((at, edit band) => {
-        count = opened.read_at(at, edit band) catch e { fail unreadable(e) }
-        if count < band.size { fail changed }
-      })
-
-      if (opened.stat() catch e { fail unreadable(e) }) != stat { fail changed }
-      made
-    }
-  }
-}
 
 fn count_old_previews(names: [Text], photo_count: Size) -> Size {
   claim result == names.count(name => is_numbered_past(name, photo_count))
@@ -119,6 +49,10 @@ fn save_previews(out: Destination, photos: [Photo], lookup: Table) {
   })
 }
 
+// This is a compromise. A preview of 24 megapixels gets eight syncs as it's written, which is too
+// few for their own cost to matter, and leaves the disk little to do once it's whole.
+const preview_sync_size = 8 << 20
+
 fn save_preview(out: Destination, index: Size, original: Photo, edges: Edges) {
   claim never uses files except [
     files.read,
@@ -137,7 +71,8 @@ fn save_preview(out: Destination, index: Size, original: Photo, edges: Edges) {
     check_output(output: path_in(out.folder, preview_name(index))) returned _
   }
 
-  save_while_syncing(io.Folder.open_to_edit(out.folder), preview_name(index), 8 << 20, write => {
+  folder = io.Folder.open_to_edit(out.folder)
+  save_while_syncing(folder, preview_name(index), preview_sync_size, write => {
     with_reader(
       original,
       read => photo.write_preview(original.header, edges, read, write),
@@ -147,46 +82,5 @@ fn save_preview(out: Destination, index: Size, original: Photo, edges: Edges) {
 
     // A preview takes a while, so this comes just before it takes its name.
     check_output(out.inputs, path_in(out.folder, preview_name(index)))
-  })
-}
-
-// Saves a file as `io.save_with` does. The disk only starts on a file when it's synced, so a second
-// task keeps syncing this one while it's being filled.
-fn save_while_syncing(
-  folder: io.Folder,
-  name: Str,
-  bytes_between_syncs: Size,
-  fill: fn(fn([u8]) fails Failure) fails Failure,
-) {
-  options = file_changes.SaveOptions { mode: 0o666 }
-  file_changes.with_uncommitted_file_in(folder, name, options, pending => {
-    var size = 0, next_sync = bytes_between_syncs
-    queue.Queue<Int>.new(1).with_handle(
-      syncs => tasks.all(
-        () => {
-          fill(piece => {
-            if Disk.write_at(pending.file, size, piece) is :failed(reason) {
-              fail unwritable(folder.error(name, reason))
-            }
-
-            size += piece.size
-            if size < next_sync { return }
-            next_sync += bytes_between_syncs
-            _ = queue.try_put(syncs, size)  // If it's full, the sync that's waiting will do.
-            if tasks.sleep(0s) is not :woke { fail unwritable(folder.error(name, :canceled)) }
-          })
-
-          queue.close(syncs)
-        },
-        () => while queue.pop(syncs) is :ok(_) {
-          match Disk.sync_yielding(pending.file, false) {
-            :done => {}
-            :failed(reason) => fail unwritable(folder.error(name, reason))
-            else => fail unwritable(folder.error(name, :canceled))
-          }
-        },
-      )
-    )
-    pending.commit()
   })
 }
