@@ -1,4 +1,4 @@
-// These tests run the real main with --drop-suspects, on a simulated machine.
+// Whole runs with --drop-suspects.
 import io
 import server/scenarios { CommandResult, read_file, read_file_bytes, run_command, write_file }
 import ./lut { Table }

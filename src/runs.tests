@@ -45,3 +45,18 @@ pub fn agreeing_summary(old_count: Int = 0) -> Text {
     else => "Warning: {old_count} previews in the folder weren't made by this run.\n"
   }
 }
+
+// The reference camera is warmer, by the same amount everywhere.
+pub const warmer_without_skin = skin_header + """
+  dress,240,240,238,246,240,230,
+  suit,30,32,40,36,32,32,
+  roses,180,30,50,186,30,42,
+  leaves,60,120,50,66,120,42,
+  sky,110,160,220,116,160,212,
+
+  """
+
+pub const warmer =
+  warmer_without_skin + "cheek,220,170,145,226,170,137,yes\nhand,140,95,70,146,95,62,yes\n"
+
+pub const example: Str = embed "../example/wedding.csv"

@@ -1,4 +1,4 @@
-// These tests run the real main with --sample, on a simulated machine.
+// Whole runs with --sample.
 import sim
 import server/scenarios { CommandResult, check_concurrent, read_file, run_command, write_file }
 import ./runs { agreeing_summary, full_header, refusal, with_files, with_pairs }
