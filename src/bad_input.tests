@@ -66,3 +66,10 @@ test "more than 20,000 pairs are refused, even if they agree" with scenarios {
     expect not io.exists("out")
   })
 }
+
+test "a file with no pairs is refused before a bad photo is" with scenarios {
+  with_pairs(bare_header, ["not a photo\n"], () => {
+    expect run_command("pairs.csv out --preview a.ppm") == refusal("pairs.csv: there are no pairs")
+    expect not io.exists("out")
+  })
+}

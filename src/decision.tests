@@ -3,7 +3,7 @@ import io
 import server/scenarios { CommandResult, read_file, read_file_bytes, run_command, write_file }
 import ./lut { Table }
 import ./png
-import ./runs { full_header, refusal, rejection, with_pairs, without_rows }
+import ./runs { far_off, full_header, refusal, rejection, with_pairs, without_rows }
 import ./swatches
 import /test/cameras
 
@@ -272,6 +272,42 @@ test "if the rest are rejected, the last table stays, with no new previews" with
   })
 }
 
+const rest_oversmoothed = full_header + """
+  p0,125,146,156,123,141,151,,
+  p1,157,255,255,163,244,248,,
+  p2,179,181,177,178,180,178,,
+  p3,164,128,101,160,124,91,yes,
+  p4,105,186,87,107,177,87,,yes
+  p5,188,150,116,6,234,40,yes,
+  p6,109,177,160,108,171,160,,
+  p7,35,23,36,24,19,26,,
+  p8,30,31,31,24,26,23,,
+  p9,111,88,72,102,80,63,yes,
+  p10,157,104,87,198,128,78,yes,
+  p11,237,231,232,234,232,229,,
+
+  """
+
+test "if the rest's smoothing worsens their skin, that's the reason given" with scenarios {
+  with_pairs(rest_oversmoothed, () => {
+    expect run_command("pairs.csv out --drop-suspects") == CommandResult {
+      exit_code: 1,
+      stderr: rejection("the held-out skin samples at the chosen smoothing"),
+      stdout: """
+        12 pairs, 4 of skin. Smoothing 100.
+        Mean color difference (delta E) of held-out pairs, before and after:
+          all   13.74 -> 20.78
+          skin  33.22 -> 38.98
+        1 suspect pair: see suspects.csv.
+        Fitted again without suspects: 11 pairs, 3 of skin. Smoothing 100.
+
+        """,
+    }
+
+    expect io.list_names("out") == ["suspects.csv"]
+  })
+}
+
 const rest_has_one_color = full_header + """
   p0,120,120,120,121,120,119,,
   p1,120,120,120,122,120,119,,
@@ -392,6 +428,111 @@ test "deleting the suspects would pass this, but with them the pairs are far off
     expect result.stderr.contains("still far off when the suspects are counted")
     expect io.list_names("out") == ["suspects.csv"]
     expect delete_and_run(mismatched, ["p10", "p11"]).exit_code == 0
+  })
+}
+
+const suspects_worsen_skin = full_header + """
+  p0,75,72,4,80,71,7,,
+  p1,200,196,194,201,196,192,,
+  p2,238,235,235,240,236,237,,
+  p3,81,85,119,81,85,120,,
+  p4,57,137,98,73,149,114,,yes
+  p5,201,255,255,200,255,255,,
+  p6,168,194,179,169,193,180,,
+  p7,155,123,168,158,125,171,,
+  p8,171,119,2,173,122,5,,
+  p9,171,8,34,175,18,31,,
+  p10,133,91,82,136,94,83,yes,
+  p11,163,178,141,164,179,140,,
+  p12,51,44,68,58,8,38,,yes
+
+  """
+
+test "the rest pass, but skin gets worse with the suspects" with scenarios {
+  with_pairs(suspects_worsen_skin, () => {
+    expect run_command("pairs.csv out --drop-suspects") == CommandResult {
+      exit_code: 1,
+      stderr: rejection("the held-out skin samples when the suspects are counted"),
+      stdout: """
+        13 pairs, 1 of skin. Smoothing 100.
+        Mean color difference (delta E) of held-out pairs, before and after:
+          all    3.34 -> 3.78
+          skin   1.60 -> 3.64
+        1 suspect pair: see suspects.csv.
+        Fitted again without suspects: 12 pairs, 1 of skin. Smoothing 100.
+
+        """,
+    }
+
+    expect io.list_names("out") == ["suspects.csv"]
+  })
+}
+
+const suspects_raise_mean = full_header + """
+  p0,223,180,142,198,47,220,yes,
+  p1,173,136,106,169,128,110,yes,
+  p2,188,145,134,183,136,131,,yes
+  p3,120,6,112,120,0,112,,
+  p4,8,1,24,10,6,29,,yes
+  p5,248,255,157,251,243,156,,
+  p6,15,7,76,4,23,81,,
+  p7,110,99,91,107,84,172,,
+  p8,75,29,103,83,42,103,,
+  p9,123,124,127,124,124,123,,
+
+  """
+
+test "the rest pass, but the mean rises with the suspects" with scenarios {
+  with_pairs(suspects_raise_mean, () => {
+    expect run_command("pairs.csv out --drop-suspects") == CommandResult {
+      exit_code: 1,
+      stderr: rejection("the held-out samples as a whole when the suspects are counted"),
+      stdout: """
+        10 pairs, 2 of skin. Smoothing 100.
+        Mean color difference (delta E) of held-out pairs, before and after:
+          all   21.11 -> 26.14
+          skin  57.91 -> 57.11
+        1 suspect pair: see suspects.csv.
+        Fitted again without suspects: 9 pairs, 1 of skin. Smoothing 100.
+
+        """,
+    }
+
+    expect io.list_names("out") == ["suspects.csv"]
+  })
+}
+
+const suspects_far_off = full_header + """
+  p0,159,185,208,153,179,202,,
+  p1,178,194,159,172,189,150,,
+  p2,173,175,42,172,177,0,,
+  p3,65,63,69,71,70,75,,
+  p4,138,131,139,25,70,192,,
+  p5,163,167,167,155,163,159,,
+  p6,93,65,59,97,73,66,yes,
+  p7,88,84,83,203,201,130,,
+  p8,255,116,199,251,103,191,,
+  p9,123,93,79,123,100,82,yes,yes
+
+  """
+
+test "the rest pass, but the pairs are far off with the suspects" with scenarios {
+  with_pairs(suspects_far_off, () => {
+    expect run_command("pairs.csv out --drop-suspects") == CommandResult {
+      exit_code: 1,
+      stderr: far_off(" when the suspects are counted"),
+      stdout: """
+        10 pairs, 2 of skin. Smoothing 10.
+        Mean color difference (delta E) of held-out pairs, before and after:
+          all   16.31 -> 16.60
+          skin   3.99 -> 2.82
+        2 suspect pairs: see suspects.csv.
+        Fitted again without suspects: 8 pairs, 2 of skin. Smoothing 1.
+
+        """,
+    }
+
+    expect io.list_names("out") == ["suspects.csv"]
   })
 }
 

@@ -44,6 +44,42 @@ test "without skin samples, the table comes with a warning" with scenarios {
   })
 }
 
+const spreadsheet = """
+  Skin;Name;To_R;To_G;To_B;From_R;From_G;From_B;Important
+  No;p0;545;540;583;534;556;556;FALSE
+  ;p1;476;457;481;473;470;479;FALSE
+  y;p2;699;542;447;663;561;434;FALSE
+  ;p3;632;719;669;599;714;639;1
+  ;p4;92;128;114;93;158;126;FALSE
+  0;p5;100;531;469;0;524;453;FALSE
+  0;p6;418;417;437;413;425;431;FALSE
+  ;p7;622;559;316;595;573;312;FALSE
+  0;p8;498;459;355;482;473;359;FALSE
+  y;p9;604;369;318;592;395;327;1
+  X;p10;938;692;570;909;692;537;FALSE
+  0;p11;536;653;689;519;645;653;FALSE
+  ;p12;415;378;170;406;394;181;FALSE
+  No;p13;308;268;293;319;298;297;FALSE
+
+  """
+
+test "a spreadsheet's export of 10-bit values gets a table" with scenarios {
+  with_pairs("\u{feff}" + spreadsheet.replace("\n", "\r\n"), () => {
+    expect run_command("pairs.csv out --bits 10") == CommandResult {
+      stdout: """
+        14 pairs, 3 of skin. Smoothing 0.3.
+        Mean color difference (delta E) of held-out pairs, before and after:
+          all    4.50 -> 2.33
+          skin   5.63 -> 1.95
+        No suspect pairs.
+
+        """,
+    }
+
+    expect io.list_names("out") == ["match.cube", "suspects.csv", "swatches.png"]
+  })
+}
+
 const sixteen_bit = full_header + """
   p0,41798,32075,23404,40973,33620,20408,yes,
   p1,12138,9415,11579,61037,10589,11627,,

@@ -35,6 +35,12 @@ pub fn rejection(samples: Str) -> Text {
   "colormatch: rejected: the correction worsens {samples}, so no table was written\n"
 }
 
+// The error that a run prints if its held-out pairs are far off.
+pub fn far_off(when: Str = "") -> Text {
+  "colormatch: rejected: the held-out samples are still far off{when}, so no table was written. "
+    + "Check that the pairs, and any chart's corners, match up\n"
+}
+
 pub const agreeing = skin_header + "dress,240,240,238,240,240,238,\n"
 
 // What a run prints for one pair that agrees, if it leaves this many previews that aren't its own.

@@ -3,12 +3,14 @@ import sim
 import server/scenarios { check_concurrent, read_file, read_file_bytes, run_command, write_file }
 import ./lut { Table }
 import ./png
-import ./runs { agreeing, skin_header, with_pairs }
+import ./runs { agreeing, bare_header, skin_header, with_pairs }
 
 test "a folder that can't be written is reported" with scenarios {
-  with_pairs(agreeing, () => {
-    write_file("out", "a file")
-    expect run_command("pairs.csv out").exit_code == 3
+  with_pairs(each(agreeing, bare_header + "10,20,30,10,20,30\n"), () => {
+    write_file("out", "a file\n")
+    result = run_command("pairs.csv out")
+    expect result.exit_code == 3 and result.stdout == ""
+    expect read_file("out") == "a file\n"
   })
 }
 

@@ -2,7 +2,8 @@
 import io
 import server/scenarios { CommandResult, read_file, read_file_bytes, run_command, write_file }
 import ./runs {
-  example, full_header, rejection, skin_header, warmer_without_skin, with_pairs, without_rows,
+  example, far_off, full_header, rejection, skin_header, warmer_without_skin, with_pairs,
+  without_rows,
 }
 
 const skin_agrees =
@@ -41,6 +42,38 @@ test "a table that hurts the skin that it was fitted to is rejected too" with sc
     expect result.exit_code == 1
     expect result.stderr == rejection("the skin samples that it was fitted to")
     expect read_file("out/match.cube") == "last week's"
+  })
+}
+
+const one_face = full_header + """
+  p0,188,177,227,183,167,218,,
+  p1,19,53,25,27,63,32,,
+  p2,186,192,188,180,178,175,,
+  p3,235,225,223,240,214,212,,
+  p4,192,199,199,166,72,0,,
+  p5,117,82,67,125,87,71,yes,
+  p6,177,156,160,176,148,153,,
+  p7,234,238,232,233,230,220,,
+  p8,156,118,147,157,119,142,,
+
+  """
+
+test "the summary may show a gain for skin that the table itself hurts" with scenarios {
+  with_pairs(one_face, () => {
+    expect run_command("pairs.csv out") == CommandResult {
+      exit_code: 1,
+      stderr: rejection("the skin samples that it was fitted to"),
+      stdout: """
+        9 pairs, 1 of skin. Smoothing 100.
+        Mean color difference (delta E) of held-out pairs, before and after:
+          all   12.20 -> 10.68
+          skin   2.76 -> 1.85
+        1 suspect pair: see suspects.csv.
+
+        """,
+    }
+
+    expect io.list_names("out") == ["suspects.csv"]
   })
 }
 
@@ -288,7 +321,7 @@ test "a chart that's matched upside down is rejected, though its figures improve
     write_file("out/match.cube", "last week's")
     expect run_command("pairs.csv out") == CommandResult {
       exit_code: 1,
-      stderr: "colormatch: rejected: the held-out samples are still far off, so no table was written. Check that the pairs, and any chart's corners, match up\n",
+      stderr: far_off(),
       stdout: """
         24 pairs, 2 of skin. Smoothing 1.
         Mean color difference (delta E) of held-out pairs, before and after:
