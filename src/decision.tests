@@ -607,8 +607,7 @@ test "any pairs give a decision, whose table is the one for the rest" (
 
   decided = decide(samples, 255, true)
   expect decided.suspects() == doubted
-  if decided.verdict is not :worsens_skin_with_suspects | :worsens_whole_with_suspects
-      | :far_off_with_suspects {
+  if decided.verdict is not :rejected_with_suspects(_) {
     expect decided.verdict == matching.match_cameras(rest, 255).verdict
   }
 }

@@ -296,18 +296,6 @@ fn report_error(exit_code: u8, message: Str) -> u8 {
   io.report(exit_code, "colormatch: {system.unquoted_line(message)}")
 }
 
-fn report_rejection(samples: Str) -> u8 {
-  report_error(1, "rejected: the correction worsens {samples}, so no table was written")
-}
-
-fn report_far_off(when: Str) -> u8 {
-  report_error(
-    1,
-    "rejected: the held-out samples are still far off{when}, so no table was written. Check that "
-      + "the pairs, and any chart's corners, match up",
-  )
-}
-
 fn main() -> u8 {
   // Once the command line is understood, the exit code is 0 just when a table was written.
   claim if cli.read<Options> returned _ {
@@ -324,15 +312,7 @@ fn main() -> u8 {
 
   match verdict {
     :accepted(_) => 0
-    :worsens_held_out_skin => report_rejection("the held-out skin samples")
-    :worsens_fitted_skin => report_rejection("the skin samples that it was fitted to")
-    :smoothing_worsens_skin => report_rejection("the held-out skin samples at the chosen smoothing")
-    :worsens_whole => report_rejection("the held-out samples as a whole")
-    :far_off => report_far_off("")
-    :worsens_skin_with_suspects =>
-      report_rejection("the held-out skin samples when the suspects are counted")
-    :worsens_whole_with_suspects =>
-      report_rejection("the held-out samples as a whole when the suspects are counted")
-    :far_off_with_suspects => report_far_off(" when the suspects are counted")
+    :rejected(fault) => report_error(1, report.rejection(fault))
+    :rejected_with_suspects(fault) => report_error(1, report.rejection_with_suspects(fault))
   }
 }

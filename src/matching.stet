@@ -12,16 +12,16 @@ pub data Trial { pair: Pair, corrected: Color }
 pub fn Trial.error_before(self) -> color.Difference { color.difference(@pair.from, @pair.to) }
 pub fn Trial.error_after(self) -> color.Difference { color.difference(@corrected, @pair.to) }
 
-pub type Verdict =
-  | accepted(Table)
+// Why a correction is rejected.
+pub type Fault =
   | worsens_held_out_skin
   | worsens_fitted_skin
   | smoothing_worsens_skin
   | worsens_whole
   | far_off
-  | worsens_skin_with_suspects
-  | worsens_whole_with_suspects
-  | far_off_with_suspects
+
+// The last is for a table that passes by itself, and fails once the dropped suspects are counted.
+pub type Verdict = accepted(Table) | rejected(Fault) | rejected_with_suspects(Fault)
 
 pub data Outcome {
   smoothing: Smoothing?,  // This is none if the cameras already agree.
@@ -80,6 +80,29 @@ pub spec fn hurts_skin(lookup: Table, samples: [Pair]) -> Bool {
   }) > samples.sum(pair => if pair.is_skin { color.difference(pair.from, pair.to) } else { 0 })
 }
 
+// The verdict that a table is due. `held_out` has the pairs as their folds' tables correct them,
+// and `as_smoothed` the same when every fold uses this table's smoothing.
+spec fn due_verdict(
+  lookup: Table,
+  samples: [Pair],
+  held_out: [Trial],
+  as_smoothed: [Trial],
+) -> Verdict {
+  if raises_skin_error(held_out) {
+    :rejected(:worsens_held_out_skin)
+  } else if hurts_skin(lookup, samples) {
+    :rejected(:worsens_fitted_skin)
+  } else if raises_skin_error(as_smoothed) {
+    :rejected(:smoothing_worsens_skin)
+  } else if raises_mean_error(held_out) {
+    :rejected(:worsens_whole)
+  } else if is_far_off(held_out) {
+    :rejected(:far_off)
+  } else {
+    :accepted(lookup)
+  }
+}
+
 pub fn match_cameras(samples: [Pair], full_scale: FullScale) -> Outcome {
   spec all_agree = every pair in samples { pair.from == pair.to }
   spec is_too_shallow = full_scale > 255 and pairs.differ_in_8_bits(samples)
@@ -103,18 +126,21 @@ pub fn match_cameras(samples: [Pair], full_scale: FullScale) -> Outcome {
   }
 
   claim if succeeds { (result.smoothing is none) == all_agree }
+
+  // If the pairs all agree, the identity is accepted, and it makes nothing worse.
   claim if all_agree {
-    succeeds and result.verdict is :accepted(lookup) and lut.is_identity(lookup)
+    succeeds
+      and result.verdict is :accepted(lookup)
+      and lut.is_identity(lookup)
+      and not hurts_skin(lookup, samples)
+      and not raises_skin_error(result.held_out)
+      and not raises_mean_error(result.held_out)
   }
 
   // No pair is left out of the check on skin.
   claim if succeeds {
     result.held_out.size == samples.size
       and every at, trial in result.held_out { trial.pair == samples[at] }
-  }
-
-  claim if succeeds {
-    (result.verdict is :worsens_held_out_skin) == raises_skin_error(result.held_out)
   }
 
   // Each pair is judged by its own fold's table.
@@ -124,46 +150,12 @@ pub fn match_cameras(samples: [Pair], full_scale: FullScale) -> Outcome {
     }
   }
 
-  // A correction that passes that check is rejected if it hurts the skin that it was fitted to, if
-  // its smoothing hurts held-out skin, or if it worsens the held-out pairs as a whole or leaves
-  // them far off. Otherwise it's accepted.
-  claim if succeeds
-      and result.smoothing is some(smoothing)
-      and not raises_skin_error(result.held_out) {
-    if Folds(samples) returns folds
-        and folds.whole_table(smoothing) returns fitted
-        and folds.predictions_with(smoothing) returns predictions {
-      result.verdict
-        == if hurts_skin(fitted, samples) {
-          :worsens_fitted_skin
-        } else if raises_skin_error(trials_of(samples, predictions)) {
-          :smoothing_worsens_skin
-        } else if raises_mean_error(result.held_out) {
-          :worsens_whole
-        } else if is_far_off(result.held_out) {
-          :far_off
-        } else {
-          :accepted(fitted)
-        }
-    }
-  }
-
-  // However it was made, a table that's accepted doesn't hurt the skin samples.
-  claim if succeeds and result.verdict is :accepted(lookup) { not hurts_skin(lookup, samples) }
-
-  // Nor does its smoothing hurt them when they're held out.
-  claim if succeeds and result.verdict is :accepted(_) and result.smoothing is some(smoothing) {
-    if Folds(samples) returns folds and folds.predictions_with(smoothing) returns predictions {
-      not raises_skin_error(trials_of(samples, predictions))
-    }
-  }
-
-  // Nor does it leave the held-out pairs as a whole worse by more than 1 delta E.
-  claim if succeeds and result.verdict is :accepted(_) { not raises_mean_error(result.held_out) }
-
-  // Nor does a table that's fitted leave them far off.
-  claim if succeeds and result.verdict is :accepted(_) and not all_agree {
-    not is_far_off(result.held_out)
+  // The table of all the pairs gets the verdict that it's due.
+  claim if succeeds and result.smoothing is some(smoothing) {
+    folds = Folds(samples)
+    as_smoothed = trials_of(samples, folds.predictions_with(smoothing))
+    result.verdict
+      == due_verdict(folds.whole_table(smoothing), samples, result.held_out, as_smoothed)
   }
 
   if samples.all(pair => pair.from == pair.to) {
@@ -211,34 +203,29 @@ pub proof fn own_answer_has_no_say(
   holdout.prediction_is_blind(samples, changed, at)
 }
 
+// Makes the checks, in the order that decides which fault is reported. Each list of held-out pairs
+// has to pass by itself, and an empty list passes every check.
+fn first_fault(held_out: [[Trial]], fitted: [Trial] = [], as_smoothed: [Trial] = []) -> Fault? {
+  if held_out.any(trials => worsens_skin(trials)) { return :worsens_held_out_skin }
+  if worsens_skin(fitted) { return :worsens_fitted_skin }
+  if worsens_skin(as_smoothed) { return :smoothing_worsens_skin }
+  if held_out.any(trials => worsens_whole(trials)) { return :worsens_whole }
+  if held_out.any(trials => leaves_far_off(trials)) { return :far_off }
+  none
+}
+
 // The held-out pairs were corrected by their folds' tables. The one that's written is fitted to
 // every pair, so it's tried on the skin too. It also has its own smoothing, with which the pairs in
 // `as_smoothed` were held out again.
 fn judge(held_out: [Trial], as_smoothed: [Trial], take lookup: Table) -> Verdict {
-  claim result
-    == if raises_skin_error(held_out) {
-      :worsens_held_out_skin
-    } else if hurts_skin(old lookup, held_out.map(trial => trial.pair)) {
-      :worsens_fitted_skin
-    } else if raises_skin_error(as_smoothed) {
-      :smoothing_worsens_skin
-    } else if raises_mean_error(held_out) {
-      :worsens_whole
-    } else if is_far_off(held_out) {
-      :far_off
-    } else {
-      :accepted(old lookup)
-    }
+  claim result == due_verdict(old lookup, held_out.map(trial => trial.pair), held_out, as_smoothed)
 
-  if worsens_skin(held_out) { return :worsens_held_out_skin }
-  if worsens_skin(retried(held_out, lookup)) { return :worsens_fitted_skin }
-  if worsens_skin(as_smoothed) { return :smoothing_worsens_skin }
-  if worsens_whole(held_out) { return :worsens_whole }
-  if leaves_far_off(held_out) { return :far_off }
-  :accepted(lookup)
+  found = first_fault([held_out], retried(held_out, lookup), as_smoothed)
+  if found is some(fault) { :rejected(fault) } else { :accepted(lookup) }
 }
 
-// The table never saw the pairs that were dropped, so they're held out too.
+// Adds the dropped pairs, as the table corrects them. It wasn't fitted to them, but may have been
+// to others of their groups. So they aren't truly held out, and are only ever used to reject it.
 pub spec fn with_dropped(held_out: [Trial], dropped: [Trial], lookup: Table) -> [Trial] {
   held_out
     + dropped.map(trial => Trial { pair: trial.pair, corrected: lookup.look_up(trial.pair.from) })
@@ -250,13 +237,13 @@ pub spec fn with_dropped(held_out: [Trial], dropped: [Trial], lookup: Table) -> 
 pub fn judge_refit(refit: Outcome, first_held_out: [Trial], dropped: [Trial]) -> Verdict {
   claim result
     == if refit.verdict is :accepted(lookup) and refit.smoothing is not none {
-      held_out = with_dropped(refit.held_out, dropped, lookup)
-      if raises_skin_error(first_held_out) or raises_skin_error(held_out) {
-        :worsens_skin_with_suspects
-      } else if raises_mean_error(first_held_out) or raises_mean_error(held_out) {
-        :worsens_whole_with_suspects
-      } else if is_far_off(first_held_out) or is_far_off(held_out) {
-        :far_off_with_suspects
+      counted = with_dropped(refit.held_out, dropped, lookup)
+      if raises_skin_error(first_held_out) or raises_skin_error(counted) {
+        :rejected_with_suspects(:worsens_held_out_skin)
+      } else if raises_mean_error(first_held_out) or raises_mean_error(counted) {
+        :rejected_with_suspects(:worsens_whole)
+      } else if is_far_off(first_held_out) or is_far_off(counted) {
+        :rejected_with_suspects(:far_off)
       } else {
         refit.verdict
       }
@@ -266,14 +253,9 @@ pub fn judge_refit(refit: Outcome, first_held_out: [Trial], dropped: [Trial]) ->
 
   :accepted(lookup) = refit.verdict else return refit.verdict
   if refit.smoothing is none { return refit.verdict }  // The identity worsens nothing.
-  held_out = refit.held_out + retried(dropped, lookup)
-  if worsens_skin(first_held_out) or worsens_skin(held_out) { return :worsens_skin_with_suspects }
-  if worsens_whole(first_held_out) or worsens_whole(held_out) {
-    return :worsens_whole_with_suspects
-  }
-
-  if leaves_far_off(first_held_out) or leaves_far_off(held_out) { return :far_off_with_suspects }
-  refit.verdict
+  counted = refit.held_out + retried(dropped, lookup)
+  found = first_fault([first_held_out, counted])
+  if found is some(fault) { :rejected_with_suspects(fault) } else { refit.verdict }
 }
 
 // Returns the same pairs, as this table corrects them.

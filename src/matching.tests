@@ -20,7 +20,7 @@ test "skin is judged overall, a tie isn't worse, and other pairs can't make up f
 
 test "a finished table that hurts skin is refused, even if its folds' tables helped" {
   brighter = Table.of(Table.identity().entries.map(entry => color.shifted(entry, [0.1; 3])))
-  expect judge([trial(0, true)], [trial(0, true)], brighter) is :worsens_fitted_skin
+  expect judge([trial(0, true)], [trial(0, true)], brighter) is :rejected(:worsens_fitted_skin)
 }
 
 // A pair that agreed on black, and is now this color.
@@ -47,9 +47,9 @@ test "every pair counts once in the whole, whatever its marks" {
 test "each check on skin comes before the one on the whole" {
   brighter = Table.of(Table.identity().entries.map(entry => color.shifted(entry, [0.1; 3])))
   wrecked = [trial(0, true), trial(90, false)]
-  expect judge(wrecked, wrecked, brighter) is :worsens_fitted_skin
-  expect judge(wrecked, [trial(11, true)], Table.identity()) is :smoothing_worsens_skin
-  expect judge(wrecked, wrecked, Table.identity()) is :worsens_whole
+  expect judge(wrecked, wrecked, brighter) is :rejected(:worsens_fitted_skin)
+  expect judge(wrecked, [trial(11, true)], Table.identity()) is :rejected(:smoothing_worsens_skin)
+  expect judge(wrecked, wrecked, Table.identity()) is :rejected(:worsens_whole)
 }
 
 test "a mean of exactly 15 is allowed, and the least bit more isn't" {
@@ -68,8 +68,8 @@ fn dimmed_white(gray: u8) -> Trial {
 
 test "pairs that improve may still be far off, which is the last check" {
   expect judge([dimmed_white(30)], [], Table.identity()) is :accepted(_)
-  expect judge([dimmed_white(60)], [], Table.identity()) is :far_off
-  expect judge([trial(90, false)], [], Table.identity()) is :worsens_whole
+  expect judge([dimmed_white(60)], [], Table.identity()) is :rejected(:far_off)
+  expect judge([trial(90, false)], [], Table.identity()) is :rejected(:worsens_whole)
 }
 
 // Its table adds 25 steps to every channel.
@@ -81,31 +81,34 @@ fn brightening(take held_out: List<Trial>) -> Outcome {
 test "a refit is rejected if the first match worsened the held-out pairs, skin first" {
   refit = brightening([trial(0, true)])
   expect judge_refit(refit, [trial(10, true)], []) == refit.verdict
-  expect judge_refit(refit, [trial(11, true)], []) is :worsens_skin_with_suspects
-  expect judge_refit(refit, [trial(90, false)], []) is :worsens_whole_with_suspects
-  expect judge_refit(refit, [trial(90, true)], []) is :worsens_skin_with_suspects
+  expect judge_refit(refit, [trial(11, true)], [])
+    is :rejected_with_suspects(:worsens_held_out_skin)
+  expect judge_refit(refit, [trial(90, false)], []) is :rejected_with_suspects(:worsens_whole)
+  expect judge_refit(refit, [trial(90, true)], [])
+    is :rejected_with_suspects(:worsens_held_out_skin)
 }
 
 test "a dropped pair is tried by the refit's own table, and the rest can make up for it" {
   helped = trial(0, true)
   few = brightening([helped])
-  expect judge_refit(few, [helped], [helped]) is :worsens_skin_with_suspects
-  expect judge_refit(few, [helped], [trial(0, false)]) is :worsens_whole_with_suspects
+  expect judge_refit(few, [helped], [helped]) is :rejected_with_suspects(:worsens_held_out_skin)
+  expect judge_refit(few, [helped], [trial(0, false)]) is :rejected_with_suspects(:worsens_whole)
   expect judge_refit(brightening(List.filled(3, helped)), [helped], [helped]) is :accepted(_)
 }
 
 test "a refit is far off if either match is, with the suspects counted, unless the mean rises" {
   (near, far) = (dimmed_white(0), dimmed_white(60))
-  expect judge_refit(brightening([near]), [far], []) is :far_off_with_suspects
-  expect judge_refit(brightening([near]), [near], [near]) is :far_off_with_suspects
+  expect judge_refit(brightening([near]), [far], []) is :rejected_with_suspects(:far_off)
+  expect judge_refit(brightening([near]), [near], [near]) is :rejected_with_suspects(:far_off)
   expect judge_refit(brightening(List.filled(6, near)), [near], [near]) is :accepted(_)
-  expect judge_refit(brightening([]), [far], [trial(0, false)]) is :worsens_whole_with_suspects
+  expect judge_refit(brightening([]), [far], [trial(0, false)])
+    is :rejected_with_suspects(:worsens_whole)
 }
 
 test "a refit's own rejection stands, and so does the identity" {
   wrecked = [trial(90, true)]
-  rejected = Outcome { ..brightening([]), verdict: :worsens_whole }
-  expect judge_refit(rejected, wrecked, wrecked) is :worsens_whole
+  rejected = Outcome { ..brightening([]), verdict: :rejected(:worsens_whole) }
+  expect judge_refit(rejected, wrecked, wrecked) is :rejected(:worsens_whole)
   agreeing = match_cameras([Pair { from: [0; 3], to: [0; 3] }], 255)
   expect judge_refit(agreeing, wrecked, wrecked) == :accepted(Table.identity())
 }
@@ -124,7 +127,7 @@ test "an ordinary shoot is accepted, and its skin gets much closer" {
 test "a correction that helps the rest at the cost of skin is rejected" {
   samples = cameras.shoot(40, 0.0)
     .map(pair => if pair.is_skin { Pair { ..pair, to: pair.from } } else { pair })
-  expect match_cameras(samples, 255).verdict is :worsens_held_out_skin
+  expect match_cameras(samples, 255).verdict is :rejected(:worsens_held_out_skin)
 }
 
 test "pairs that agree give the identity, however few they are" (first: Pair, others: List<Pair>) {

@@ -1,6 +1,6 @@
 // What the photographer is told about a match.
 import printf
-import ./matching { Outcome, Trial }
+import ./matching { Fault, Outcome, Trial }
 import ./survey { LeftOut }
 
 pub fn left_out_line(pair: LeftOut) -> Text {
@@ -52,4 +52,26 @@ pub fn old_previews_line(count: Size) -> Text {
   if count == 0 { return "" }
   verb = if count == 1 { "wasn't" } else { "weren't" }
   "Warning: {count.with_noun("preview")} in the folder {verb} made by this run.\n"
+}
+
+pub fn rejection(fault: Fault, when: Str = "") -> Text {
+  advice = if fault is :far_off {
+    ". Check that the pairs, and any chart's corners, match up"
+  } else {
+    ""
+  }
+
+  "rejected: {describe(fault)}{when}, so no table was written{advice}"
+}
+
+pub fn rejection_with_suspects(fault: Fault) -> Text {
+  rejection(fault, " when the suspects are counted")
+}
+
+table describe(fault: Fault) -> Str {
+  :worsens_held_out_skin  => "the correction worsens the held-out skin samples"
+  :worsens_fitted_skin    => "the correction worsens the skin samples that it was fitted to"
+  :smoothing_worsens_skin => "the correction worsens the held-out skin samples at the chosen smoothing"
+  :worsens_whole          => "the correction worsens the held-out samples as a whole"
+  :far_off                => "the held-out samples are still far off"
 }
