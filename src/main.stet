@@ -21,6 +21,7 @@ import ./photo { Header }
 import ./places { Place }
 import ./png
 import ./report
+import ./rows
 import ./survey { Survey }
 import ./suspects
 import ./swatches
@@ -255,7 +256,7 @@ fn run(options: Options) -> Verdict {
   }
 
   if samples.is_empty() {
-    fail bad_pairs(options.pairs, pairs.Problem.no_pairs.message())
+    fail bad_pairs(options.pairs, rows.Problem.no_pairs.message())
   }
 
   decided = decision.decide(samples, full_scale, options.drop_suspects) catch problem {

@@ -1,8 +1,8 @@
 // Where in the photos each pair is to be measured, and the CSV file that says so.
 import csv
 import ./chart { Chart, Point }
-import ./pairs { Problem }
 import ./patch { Pixels, Square }
+import ./rows { Problem }
 
 // The photo's name is as the photographer wrote it.
 pub data Patch { photo: Text, square: Square }
@@ -18,11 +18,11 @@ pub data Place {
 }
 
 const required_columns: List<Text> = ["from_photo", "from_at", "to_photo", "to_at"]
-const optional_columns: List<Text> = ["name", "size", "chart", "skin", "important"]
+const columns = required_columns + ["name", "size", "chart", "skin", "important"]
 const default_size = 11
 
 pub fn parse(text: Str) -> List<Place> {
-  pairs.read_rows(text, required_columns, optional_columns, (reader, separator) => {
+  rows.read(text, required_columns, columns, (reader, separator) => {
     if read_chart(reader) is some(grid) {
       read_patches(reader, separator, grid)
     } else {
@@ -50,9 +50,9 @@ fn read_spot(reader: csv.Reader, separator: csv.Separator) -> Place {
   Place {
     from: patch_at(read_photo(reader, "from_photo", separator), from, radius),
     to: patch_at(read_photo(reader, "to_photo", separator), to, radius),
-    is_skin: pairs.read_mark(reader, "skin"),
-    is_important: pairs.read_mark(reader, "important"),
-    name: pairs.read_name(reader, "name", separator),
+    is_skin: rows.read_mark(reader, "skin"),
+    is_important: rows.read_mark(reader, "important"),
+    name: rows.read_name(reader, "name", separator),
     line: reader.line,
   }
 }
@@ -66,7 +66,7 @@ fn read_patches(reader: csv.Reader, separator: csv.Separator, grid: Chart) -> Li
   labels = grid.labels()
   skin = read_marks(reader, "skin", labels)
   important = read_marks(reader, "important", labels)
-  name = pairs.read_name(reader, "name", separator)
+  name = rows.read_name(reader, "name", separator)
   List.filled_by(labels.size, at => Place {
     from: patch_at(from_photo, from[at], radius),
     to: patch_at(to_photo, to[at], radius),
@@ -85,7 +85,7 @@ fn patch_at(photo: Str, center: Point, radius: Pixels) -> Patch {
 fn read_cell(reader: csv.Reader, column: Str) -> Str { reader.get(column)?.trim() else "" }
 
 fn read_photo(reader: csv.Reader, column: Str, separator: csv.Separator) -> Str {
-  name = pairs.read_name(reader, column, separator)
+  name = rows.read_name(reader, column, separator)
   if name.is_empty() or name.has(0) { fail Problem.bad_cell(reader.line, column, "a file's name") }
   name
 }
@@ -120,7 +120,7 @@ fn read_chart(reader: csv.Reader) -> Chart? {
 // The cell is either a mark for every patch, or a list of the patches that are marked.
 fn read_marks(reader: csv.Reader, column: Str, labels: [Text]) -> List<Bool> {
   cell = read_cell(reader, column)
-  if pairs.mark_of(cell) is some(mark) { return List.filled(labels.size, mark) }
+  if rows.mark_of(cell) is some(mark) { return List.filled(labels.size, mark) }
   var marks = List.filled(labels.size, false)
   for word in cell.words() {
     at = labels.find(word.upper_ascii()) else {
