@@ -4,7 +4,7 @@
 // round has a shoot of every shape. test/drafts.sh runs one round. After a change to drafts,
 // build this with `stet build`, and run it with `25 800` and `3 3000`, for three minutes each.
 import random
-import /src/color
+import /src/color { Color, Values }
 import /src/holdout { Folds, candidates, first_doubt, least_doubt, min_pairs_to_draft }
 import /src/pairs { Pair }
 import /test/cameras { Relation, Spread }
@@ -14,9 +14,14 @@ type Flaw = flawless | eight_bits | spoiled | all_heavy
 fn with_flaw(pair: Pair, flaw: Flaw, edit rng: random.Rng) -> Pair {
   match flaw {
     :flawless => pair
-    :eight_bits => Pair { ..pair, from: to_eight_bits(pair.from), to: to_eight_bits(pair.to) }
+    :eight_bits => Pair {
+      ..pair,
+      from_values: to_eight_bits(pair.from()),
+      to_values: to_eight_bits(pair.to()),
+      full_scale: 255,
+    }
     :spoiled => if rng.below(50) == 0 {
-      Pair { ..pair, to: cameras.any_color(edit rng) }
+      cameras.with_answer(pair, cameras.any_color(edit rng))
     } else {
       pair
     }
@@ -24,9 +29,9 @@ fn with_flaw(pair: Pair, flaw: Flaw, edit rng: random.Rng) -> Pair {
   }
 }
 
-fn to_eight_bits(input: color.Color) -> color.Color {
-  values = input.map(level => u8(color.value_of(level, 255)))
-  cameras.rgb(values[0], values[1], values[2])
+fn to_eight_bits(input: Color) -> Values {
+  values = input.map(level => u16(color.value_of(level, 255)))
+  [values[0], values[1], values[2]]
 }
 
 // Returns the largest share of its margin that any draft is off by, and whether the choice is

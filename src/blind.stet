@@ -5,14 +5,15 @@ part of holdout
 pub spec fn differ_only_in_answers(samples: [Pair], changed: [Pair], held: Size) -> Bool {
   numbers = groups_of(samples)
   held < samples.size and changed.size == samples.size and every at, pair in samples {
-    changed[at]
-      == if numbers[at] == numbers[held] {
-        Pair { ..pair, to: changed[at].to, to_as_given: changed[at].to_as_given }
-      } else {
-        pair
-      }
+    if numbers[at] == numbers[held] {
+      without_answer(changed[at]) == without_answer(pair)
+    } else {
+      changed[at] == pair
+    }
   }
 }
+
+spec fn without_answer(pair: Pair) -> Pair { Pair { ..pair, to_values: [0; 3] } }
 
 pub proof fn prediction_is_blind(samples: [Pair], changed: [Pair], at: Size) {
   require differ_only_in_answers(samples, changed, at)
@@ -45,8 +46,8 @@ pub proof fn prediction_is_blind(samples: [Pair], changed: [Pair], at: Size) {
 
     // So the pair's table is made from the same folds, and is asked about the same colors.
     prove identical(without(first.folds, own), without(second.folds, own))
-    prove first.folds[own].pairs.map(pair => pair.from)
-      == second.folds[own].pairs.map(pair => pair.from)
+    prove first.folds[own].pairs.map(pair => pair.from())
+      == second.folds[own].pairs.map(pair => pair.from())
   }
 }
 
@@ -67,8 +68,8 @@ proof fn same_members(place: Int, samples: [Pair], changed: [Pair], places: [Pla
 
 proof fn same_sources(place: Int, samples: [Pair], changed: [Pair], places: [Place]) {
   require changed.size == samples.size <= places.size
-  require every at, pair in samples { changed[at].from == pair.from }
+  require every at, pair in samples { changed[at].from() == pair.from() }
 
-  claim members_of(place, samples, places).map(pair => pair.from)
-    == members_of(place, changed, places).map(pair => pair.from)
+  claim members_of(place, samples, places).map(pair => pair.from())
+    == members_of(place, changed, places).map(pair => pair.from())
 }

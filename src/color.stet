@@ -12,6 +12,9 @@ pub type Color = [Level; 3]
 // The value that a file uses for white, such as 255.
 pub type FullScale = Int where 1 <= it <= 65_535
 
+// Red, green and blue as a file has them. A Color has too few levels to tell 16-bit values apart.
+pub type Values = [u16; 3]
+
 // A CIE 1976 color difference (delta E), in thousandths. About 2,300 is just noticeable.
 pub type Difference = Int where 0 <= it <= 1_000_000
 
@@ -20,6 +23,20 @@ pub fn level_of(value: Int, full_scale: FullScale) -> Level {
   require 0 <= value <= full_scale
 
   Level((value * white + full_scale / 2) / full_scale)
+}
+
+pub fn are_in_range(values: Values, full_scale: FullScale) -> Bool {
+  values[0] <= full_scale and values[1] <= full_scale and values[2] <= full_scale
+}
+
+pub fn of_values(values: Values, full_scale: FullScale) -> Color {
+  require are_in_range(values, full_scale)
+
+  [
+    level_of(values[0], full_scale),
+    level_of(values[1], full_scale),
+    level_of(values[2], full_scale),
+  ]
 }
 
 // Returns the nearest value that a file can hold.

@@ -1,5 +1,4 @@
 // Decides which table a run may write: that of all the pairs, or of those that aren't suspects.
-import ./color { FullScale }
 import ./lut
 import ./matching { Outcome, Trial, Verdict }
 import ./pairs { Pair }
@@ -13,24 +12,24 @@ pub type Decision {
 }
   claim if @found is some(doubted) { doubted == suspects.find(@outcome) }
 
-pub fn decide(samples: [Pair], full_scale: FullScale, drops_suspects: Bool) -> Decision {
+pub fn decide(samples: [Pair], drops_suspects: Bool) -> Decision {
   // The summary and the suspects are always those of all the pairs.
   claim if succeeds {
-    matching.match_cameras(samples, full_scale) returns first and identical(result.outcome, first)
+    matching.match_cameras(samples) returns first and identical(result.outcome, first)
   }
 
   // Without the option, or without suspects, so is the verdict.
-  claim if matching.match_cameras(samples, full_scale) returns first
+  claim if matching.match_cameras(samples) returns first
       and (not drops_suspects or suspects.find(first).is_empty()) {
     succeeds and result.refit is none and result.verdict == first.verdict
   }
 
   // Otherwise the rest are matched, once.
   claim if drops_suspects
-      and matching.match_cameras(samples, full_scale) returns first
+      and matching.match_cameras(samples) returns first
       and suspects.find(first) returns doubted
       and not doubted.is_empty() {
-    if matching.match_cameras(suspects.drop(samples, doubted), full_scale) returns refit {
+    if matching.match_cameras(suspects.drop(samples, doubted)) returns refit {
       succeeds
         and identical(result.refit, some(refit))
         and result.verdict == matching.judge_refit(refit, first.held_out, doubted)
@@ -43,9 +42,9 @@ pub fn decide(samples: [Pair], full_scale: FullScale, drops_suspects: Bool) -> D
   claim if drops_suspects and succeeds and result.verdict is :accepted(_) {
     doubted = suspects.find(result.outcome)
     if doubted.is_empty() {
-      result.verdict == matching.match_cameras(samples, full_scale).verdict
+      result.verdict == matching.match_cameras(samples).verdict
     } else {
-      result.verdict == matching.match_cameras(suspects.drop(samples, doubted), full_scale).verdict
+      result.verdict == matching.match_cameras(suspects.drop(samples, doubted)).verdict
     }
   }
 
@@ -62,12 +61,21 @@ pub fn decide(samples: [Pair], full_scale: FullScale, drops_suspects: Bool) -> D
       and not (result.refit is some(refit) and matching.is_far_off(refit.held_out))
   }
 
-  outcome = matching.match_cameras(samples, full_scale)
+  // No verdict is given on 8-bit values that were read as deeper, before or after dropping any.
+  claim if succeeds and pairs.are_read_deep(samples) {
+    not pairs.differ_in_8_bits(samples)
+      and (result.refit is none
+        or not pairs.differ_in_8_bits(suspects.drop(samples, result.suspects())))
+  }
+
+  outcome = matching.match_cameras(samples)
   if not drops_suspects { return Decision { verdict: outcome.verdict, outcome } }
   found = suspects.find(outcome)
   if found.is_empty() { return Decision { verdict: outcome.verdict, outcome, found } }
 
-  refit = matching.match_cameras(suspects.drop(samples, found), full_scale)
+  rest = suspects.drop(samples, found)
+  prove if pairs.are_read_deep(samples) { pairs.are_read_deep(rest) }
+  refit = matching.match_cameras(rest)
   Decision { verdict: matching.judge_refit(refit, outcome.held_out, found), outcome, refit, found }
 }
 

@@ -69,7 +69,7 @@ test "the table and previews are the rest's, and the reports cover every pair" w
 
     samples = pairs.parse(two_glares, 255)
     rest = samples.filter(pair => pair.name != "p9" and pair.name != "p15")
-    :accepted(lookup) = matching.match_cameras(rest, 255).verdict else panic("it was rejected")
+    :accepted(lookup) = matching.match_cameras(rest).verdict else panic("it was rejected")
     expect read_file_bytes("out/swatches.png") == png.encode(swatches.draw(samples, lookup))
   })
 }
@@ -596,18 +596,18 @@ test "if the rest agree, the identity is written though the first match worsened
 }
 
 test "any pairs give a decision, whose table is the one for the rest" (
-  extra: List<Pair>,
+  extra: List<cameras.Drawn>,
   seed: u8,
 ) {
   set_time_limit(120s)
-  samples = cameras.shoot(8, 1.0, seed) + extra.first_items(3)
-  doubted = suspects.find(matching.match_cameras(samples, 255))
+  samples = cameras.shoot(8, 1.0, seed) + cameras.pairs_of(extra.first_items(3))
+  doubted = suspects.find(matching.match_cameras(samples))
   var rest = samples.filter(pair => not doubted.any(suspect => suspect.pair == pair))
   for at, edit pair in rest { pair.line = at + 2 }
 
-  decided = decide(samples, 255, true)
+  decided = decide(samples, true)
   expect decided.suspects() == doubted
   if decided.verdict is not :rejected_with_suspects(_) {
-    expect decided.verdict == matching.match_cameras(rest, 255).verdict
+    expect decided.verdict == matching.match_cameras(rest).verdict
   }
 }

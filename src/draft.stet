@@ -21,7 +21,7 @@ type Sums {
 const pairs_per_pass = 128
 
 pub fn Digest.of(samples: [Pair]) -> Digest {
-  centers = samples.map(pair => point_of(pair.from))
+  centers = samples.map(pair => point_of(pair.from()))
   weights = samples.map(pair => F64(pair.weight()))
   var products = List.filled_by(set_count, set => List.filled((set + 1) * lanes, [0.0; lanes]))
   for start in 0..samples.size by pairs_per_pass {

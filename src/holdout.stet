@@ -28,7 +28,7 @@ type Place = Int where 0 <= it < max_folds
 data Card { from: Color, is_skin: Bool }
 
 fn cards_of(samples: [Pair]) -> List<Card> {
-  samples.map(pair => Card { from: pair.from, is_skin: pair.is_skin })
+  samples.map(pair => Card { from: pair.from(), is_skin: pair.is_skin })
 }
 
 // Returns each pair's group. They're numbered skin first and in order of brightness, so that every
@@ -152,9 +152,9 @@ fn probes_of(samples: [Pair]) -> Probes {
 
 // Moves both of a pair's colors by the same amount, as far as both can go.
 fn nudged(pair: Pair, direction: [Int; 3]) -> (Color, Color) {
-  var moved = (pair.from, pair.to)
+  var moved = (pair.from(), pair.to())
   for channel in 0..3 {
-    (from, to) = (Int(pair.from[channel]), Int(pair.to[channel]))
+    (from, to) = (Int(moved.0[channel]), Int(moved.1[channel]))
     step = (direction[channel] * probe_distance).clamp(-min(from, to), white - max(from, to))
     moved.0[channel] = Level(from + step)
     moved.1[channel] = Level(to + step)
@@ -249,7 +249,7 @@ pub fn Folds.estimate(self, wanted: [(Smoothing, F64)]) -> List<Estimate> {
 fn caution_for(samples: [Pair]) -> F64 {
   var blocks = [0; 64]  // The cube is cut in four along each edge.
   for pair in samples {
-    [red, green, blue] = pair.from
+    [red, green, blue] = pair.from()
     blocks[red / 16_384 + green / 16_384 * 4 + blue / 16_384 * 16] += pair.weight()
   }
 
@@ -262,7 +262,7 @@ fn caution_for(samples: [Pair]) -> F64 {
 // thousandth or two. Different colors do so independently, and this is several standard deviations.
 fn rounding_allowance(samples: [Pair]) -> F64 {
   var weights = Map<Color, Int>(), squares = 0.0
-  for pair in samples { weights.get_or_insert(pair.from, 0) += pair.weight() }
+  for pair in samples { weights.get_or_insert(pair.from(), 0) += pair.weight() }
   for _, weight in weights { squares += F64(weight).powi(2) }
   10.0 * squares.sqrt()
 }
@@ -292,7 +292,7 @@ fn Fold.error(self, fitted: Warp) -> Int {
 // Returns each pair's source color as it's corrected by a finished table that was made without it.
 pub fn Folds.table_predictions(self) -> List<Color> {
   tables = parallel.filled_by(@folds.size, place => {
-    table_for(@folds[place].pairs.map(pair => pair.from), without(@folds, place))
+    table_for(@folds[place].pairs.map(pair => pair.from()), without(@folds, place))
   })
 
   @look_up_in(tables)
@@ -301,7 +301,7 @@ pub fn Folds.table_predictions(self) -> List<Color> {
 // Like `table_predictions`, but every fold's table has this smoothing.
 pub fn Folds.predictions_with(self, smoothing: Smoothing) -> List<Color> {
   tables = parallel.filled_by(@folds.size, place => {
-    fit(without(@folds, place), smoothing).bake_for(@folds[place].pairs.map(pair => pair.from))
+    fit(without(@folds, place), smoothing).bake_for(@folds[place].pairs.map(pair => pair.from()))
   })
 
   @look_up_in(tables)
@@ -309,7 +309,7 @@ pub fn Folds.predictions_with(self, smoothing: Smoothing) -> List<Color> {
 
 // Looks up each pair's source color in its own fold's table.
 fn Folds.look_up_in(self, tables: [Table]) -> List<Color> {
-  List.filled_by(@samples.size, at => tables[@places[at]].look_up(@samples[at].from))
+  List.filled_by(@samples.size, at => tables[@places[at]].look_up(@samples[at].from()))
 }
 
 // This chooses its own smoothing, since the held-out pairs had a say in `best_smoothing`.

@@ -1,5 +1,5 @@
 import random
-import /test/cameras
+import /test/cameras { Drawn, pair_of }
 
 fn best_smoothing(samples: [Pair]) -> Smoothing { Folds(samples).best_smoothing() }
 
@@ -7,7 +7,7 @@ fn best_smoothing(samples: [Pair]) -> Smoothing { Folds(samples).best_smoothing(
 fn far_apart(samples: [Pair]) -> List<Pair> {
   var kept = List<Pair>()
   for pair in samples {
-    if not kept.any(other => is_within_ten(other.from, pair.from)) { kept.push(pair) }
+    if not kept.any(other => is_within_ten(other.from(), pair.from())) { kept.push(pair) }
   }
 
   kept
@@ -27,7 +27,8 @@ test "skin is spread evenly over the folds, and so is the rest" {
   }
 }
 
-test "the folds don't depend on the order of the rows" (samples: List<Pair>) {
+test "the folds don't depend on the order of the rows" (drawn: List<Drawn>) {
+  samples = cameras.pairs_of(drawn)
   expect deal(samples.reversed()) == deal(samples).reversed()
 }
 
@@ -38,8 +39,8 @@ test "a pair's prediction doesn't depend on its own answer, or on a copy's" {
   samples.push(Pair { ..samples[at], is_skin: not samples[at].is_skin })
   honest = Folds(samples, min_to_draft).table_predictions()
 
-  samples[at].to = [0; 3]
-  samples[12].to = [0; 3]
+  samples[at].to_values = [0; 3]
+  samples[12].to_values = [0; 3]
   misled = Folds(samples, min_to_draft).table_predictions()
   expect misled[at] == honest[at] and misled[12] == honest[12]
   expect misled != honest
@@ -51,21 +52,21 @@ fn reread(things: [Pair], steps: Int, seed: Int) -> List<Pair> {
   things.flat_map(thing => List.filled_by(1 + rng.below(4), _ => {
     var shift = [0.0; 3]
     for edit value in shift { value = F64(rng.below(steps + 1)) / 255.0 }
-    Pair { ..thing, from: color.shifted(thing.from, shift), is_skin: rng.below(4) == 0 }
+    pair_of(color.shifted(thing.from(), shift), thing.to(), rng.below(4) == 0, thing.is_important)
   }))
 }
 
 // The plain version of the rule. Returns each pair's group, numbered in the order that they began.
 fn plain_groups(samples: [Pair]) -> List<Int> {
-  in_order = samples.sorted_by(pair => (not pair.is_skin, brightness_key(pair.from)))
+  in_order = samples.sorted_by(pair => (not pair.is_skin, brightness_key(pair.from())))
   var firsts = List<Color>(), groups = Map<Color, Int>()
   for pair in in_order {
-    joined = firsts.find_where(first => is_within_ten(first, pair.from))
-    groups.put(pair.from, joined else firsts.size)
-    if joined is none { firsts.push(pair.from) }
+    joined = firsts.find_where(first => is_within_ten(first, pair.from()))
+    groups.put(pair.from(), joined else firsts.size)
+    if joined is none { firsts.push(pair.from()) }
   }
 
-  samples.map(pair => groups.get(pair.from) else panic("every color has a group"))
+  samples.map(pair => groups.get(pair.from()) else panic("every color has a group"))
 }
 
 type Wander = Int where 0 <= it <= 25
@@ -87,7 +88,7 @@ test "no answer in a group has a say in any of its predictions" (steps: Wander, 
 
   groups = plain_groups(samples)
   members = List.filled_by(samples.size, at => at).filter(at => groups[at] == groups[0])
-  for at in members { samples[at].to = [0; 3] }
+  for at in members { samples[at].to_values = [0; 3] }
   misled = Folds(samples)
   (predicted_again, smoothed_again) = (misled.table_predictions(), misled.predictions_with(0.01))
   for at in members {
@@ -126,10 +127,10 @@ test "noisy samples of only a dress and a suit don't drain the other colors" {
   var rng = random.new(each(1, 2, 3))
   samples = List.filled_by(100, _ => {
     gray = color.shifted([0; 3], [rng.float(); 3])
-    Pair {
-      from: cameras.with_noise(gray, 1.0, edit rng),
-      to: cameras.with_noise(cameras.reference(gray), 1.0, edit rng),
-    }
+    pair_of(
+      cameras.with_noise(gray, 1.0, edit rng),
+      cameras.with_noise(cameras.reference(gray), 1.0, edit rng),
+    )
   })
 
   // With no pairs, the fit leaves every color alone.
@@ -178,7 +179,7 @@ test "a prediction comes from the whole table that the other folds would have ma
 
   predictions = Folds(samples).table_predictions()
   for at, place in deal(samples) {
-    expect predictions[at] == tables[place].look_up(samples[at].from)
+    expect predictions[at] == tables[place].look_up(samples[at].from())
   }
 }
 
@@ -193,7 +194,7 @@ test "with a given smoothing, a prediction comes from the other folds' whole tab
 
   predictions = Folds(samples).predictions_with(smoothing)
   for at, place in deal(samples) {
-    expect predictions[at] == tables[place].look_up(samples[at].from)
+    expect predictions[at] == tables[place].look_up(samples[at].from())
   }
 }
 
@@ -234,7 +235,7 @@ test "on an ordinary shoot, drafts alone decide, unless two smoothings nearly ti
 
 test "a tie goes to the smoothest fit" {
   set_time_limit(120s)
-  agreeing = cameras.shoot(10, 0.0).map(pair => Pair { ..pair, to: pair.from })
+  agreeing = cameras.shoot(10, 0.0).map(pair => Pair { ..pair, to_values: pair.from_values })
   expect Folds(agreeing, each(0, min_pairs_to_draft)).best_smoothing() == 100.0
 }
 
@@ -242,7 +243,7 @@ test "refined fits predict what direct ones do" {
   set_time_limit(120s)
   samples = cameras.shoot(min_pairs_to_draft, 1.0)
   training = without(Folds(samples).folds, each(0..max_folds))
-  inputs = samples.map(pair => pair.from)
+  inputs = samples.map(pair => pair.from())
   expect fit(training, 10.0).apply(inputs)
     == warp.fit(training.flat_map(fold => copy fold.pairs), 10.0).apply(inputs)
 }
@@ -251,7 +252,7 @@ test "in a shoot that's large enough to draft, no fit sees the pair that it pred
   set_time_limit(120s)
   var samples = cameras.shoot(min_pairs_to_draft, 1.0)
   honest = Folds(samples).table_predictions()
-  samples[7].to = [0; 3]
+  samples[7].to_values = [0; 3]
   misled = Folds(samples).table_predictions()
   expect misled[7] == honest[7] and misled != honest
 }

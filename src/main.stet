@@ -28,7 +28,7 @@ import ./swatches
 
 // The table that's saved is one that was accepted.
 claim before save_table(_, lookup) {
-  any decision.decide(_, _, _) returned decided { decided.verdict == :accepted(lookup) }
+  any decision.decide(_, _) returned decided { decided.verdict == :accepted(lookup) }
 }
 
 // Files are only written in these ways, and only by `run`, whose claims cover them.
@@ -107,13 +107,7 @@ fn save_measured(out: Destination, samples: [Pair]) {
 
 // Saves the reports on the match, and returns the number of suspects. The previews spend much of
 // their time waiting for the disk, so the suspects are found meanwhile.
-fn save_reports(
-  out: Destination,
-  samples: [Pair],
-  decided: Decision,
-  photos: [Photo],
-  full_scale: FullScale,
-) -> Size {
+fn save_reports(out: Destination, samples: [Pair], decided: Decision, photos: [Photo]) -> Size {
   claim before save(_, name, _) { name != table_name }
   claim before io.save(path, _, _) {
     path == path_in(out.folder, suspects_name) or path == path_in(out.folder, swatches_name)
@@ -126,12 +120,12 @@ fn save_reports(
   claim before check_output(inputs, _) { inputs == out.inputs }
 
   // The list is written even for a rejected correction, since a bad pair is often the cause.
-  :accepted(lookup) = decided.verdict else return save_suspects(out, decided, full_scale)
+  :accepted(lookup) = decided.verdict else return save_suspects(out, decided)
   (_, suspect_count) = tasks.all(
     () => save_previews(out, photos, lookup),
     () => {
       _ = tasks.sleep(0s)  // This task starts first, so it lets the other start its threads.
-      count = save_suspects(out, decided, full_scale)
+      count = save_suspects(out, decided)
       save(out, swatches_name, png.encode(swatches.draw(samples, lookup)))
       count
     },
@@ -140,9 +134,9 @@ fn save_reports(
   suspect_count
 }
 
-fn save_suspects(out: Destination, decided: Decision, full_scale: FullScale) -> Size {
+fn save_suspects(out: Destination, decided: Decision) -> Size {
   doubted = decided.suspects()
-  save(out, suspects_name, suspects.csv_text(doubted, full_scale))
+  save(out, suspects_name, suspects.csv_text(doubted))
   doubted.size
 }
 
@@ -177,7 +171,7 @@ fn run(options: Options) -> Verdict {
 
   // A preview is corrected by the table that was accepted.
   claim before save_preview(_, _, _, edges) {
-    any decision.decide(_, _, _) returned decided { decided.verdict == :accepted(edges.table) }
+    any decision.decide(_, _) returned decided { decided.verdict == :accepted(edges.table) }
   }
 
   // No table is saved until the summary has ended with any warning of the folder's old previews.
@@ -192,7 +186,7 @@ fn run(options: Options) -> Verdict {
   }
 
   // The verdict is on all the file's pairs, or with --sample, on all that weren't left out.
-  claim before decision.decide(samples, _, _) {
+  claim before decision.decide(samples, _) {
     if options.sample {
       any measure_pairs(_) returned found { found.pairs == samples and samples.size > 0 }
     } else {
@@ -202,7 +196,7 @@ fn run(options: Options) -> Verdict {
 
   // No verdict is given on 8-bit values that were read as deeper, before or after dropping any.
   claim if succeeds and options.bits > 8 {
-    any decision.decide(samples, _, _) returned decided {
+    any decision.decide(samples, _) returned decided {
       not pairs.differ_in_8_bits(samples)
         and (decided.refit is none
           or not pairs.differ_in_8_bits(suspects.drop(samples, decided.suspects())))
@@ -210,17 +204,19 @@ fn run(options: Options) -> Verdict {
   }
 
   // Only a greater --bits can be taken for the wrong depth.
-  claim before decision.decide(_, full_scale, _) { (full_scale > 255) == (options.bits > 8) }
+  claim before decision.decide(samples, _) {
+    every pair in samples { (pair.full_scale > 255) == (options.bits > 8) }
+  }
 
   // No more than 20,000 pairs are ever fitted, or have their photos looked for.
-  claim before decision.decide(samples, _, _) { samples.size <= 20_000 }
+  claim before decision.decide(samples, _) { samples.size <= 20_000 }
   claim before Inputs.of(_, sites) { sites.size <= 20_000 }
 
   // Suspects are dropped just when that's asked for.
-  claim before decision.decide(_, _, drops_suspects) { drops_suspects == options.drop_suspects }
+  claim before decision.decide(_, drops_suspects) { drops_suspects == options.drop_suspects }
 
   claim if succeeds {
-    any decision.decide(_, _, _) returned decided { decided.verdict == result }
+    any decision.decide(_, _) returned decided { decided.verdict == result }
   }
 
   // With --sample, the pairs that were judged are saved, whatever the verdict. Otherwise none are.
@@ -259,7 +255,8 @@ fn run(options: Options) -> Verdict {
     fail bad_pairs(options.pairs, rows.Problem.no_pairs.message())
   }
 
-  decided = decision.decide(samples, full_scale, options.drop_suspects) catch problem {
+  prove if options.bits > 8 { pairs.are_read_deep(samples) }
+  decided = decision.decide(samples, options.drop_suspects) catch problem {
     fail Failure.bad_input(match problem {
       matching.WrongDepth(_) =>
         "--bits is {options.bits}, but the pairs to fit have no value above 255"
@@ -273,7 +270,7 @@ fn run(options: Options) -> Verdict {
     _lock = io.lock("{folder}/")
     out = Destination { folder, inputs }
     if options.sample { save_measured(out, samples) }
-    suspect_count = save_reports(out, samples, decided, photos, full_scale)
+    suspect_count = save_reports(out, samples, decided, photos)
     var summary = report.summary(decided.outcome)
     summary.add(report.suspects_line(suspect_count, suspects_name))
     if decided.refit is some(refit) { summary.add(report.refit_line(refit)) }

@@ -1,5 +1,5 @@
 // Makes a table from the pairs, and decides whether it may be used.
-import ./color { Color, FullScale }
+import ./color { Color }
 import ./groups
 import ./holdout { Folds }
 import ./lut { Table }
@@ -9,8 +9,8 @@ import ./warp { Smoothing }
 // A pair, and what a table made of its source color.
 pub data Trial { pair: Pair, corrected: Color }
 
-pub fn Trial.error_before(self) -> color.Difference { color.difference(@pair.from, @pair.to) }
-pub fn Trial.error_after(self) -> color.Difference { color.difference(@corrected, @pair.to) }
+pub fn Trial.error_before(self) -> color.Difference { color.difference(@pair.from(), @pair.to()) }
+pub fn Trial.error_after(self) -> color.Difference { color.difference(@corrected, @pair.to()) }
 
 // Why a correction is rejected.
 pub type Fault =
@@ -37,7 +37,7 @@ pub data WrongDepth {}
 
 spec fn skin_error_before(trials: [Trial]) -> Int {
   trials.sum(trial => if trial.pair.is_skin {
-    color.difference(trial.pair.from, trial.pair.to)
+    color.difference(trial.pair.from(), trial.pair.to())
   } else {
     0
   })
@@ -45,7 +45,7 @@ spec fn skin_error_before(trials: [Trial]) -> Int {
 
 spec fn skin_error_after(trials: [Trial]) -> Int {
   trials.sum(trial => if trial.pair.is_skin {
-    color.difference(trial.corrected, trial.pair.to)
+    color.difference(trial.corrected, trial.pair.to())
   } else {
     0
   })
@@ -56,11 +56,11 @@ pub spec fn raises_skin_error(trials: [Trial]) -> Bool {
 }
 
 spec fn total_error_before(trials: [Trial]) -> Int {
-  trials.sum(trial => color.difference(trial.pair.from, trial.pair.to))
+  trials.sum(trial => color.difference(trial.pair.from(), trial.pair.to()))
 }
 
 spec fn total_error_after(trials: [Trial]) -> Int {
-  trials.sum(trial => color.difference(trial.corrected, trial.pair.to))
+  trials.sum(trial => color.difference(trial.corrected, trial.pair.to()))
 }
 
 // The mean color difference of all the trials rises by more than 1 delta E.
@@ -74,10 +74,10 @@ pub spec fn is_far_off(trials: [Trial]) -> Bool { total_error_after(trials) > 15
 // The table leaves the skin samples further from their answers, in all, than they began.
 pub spec fn hurts_skin(lookup: Table, samples: [Pair]) -> Bool {
   samples.sum(pair => if pair.is_skin {
-    color.difference(lookup.look_up(pair.from), pair.to)
+    color.difference(lookup.look_up(pair.from()), pair.to())
   } else {
     0
-  }) > samples.sum(pair => if pair.is_skin { color.difference(pair.from, pair.to) } else { 0 })
+  }) > samples.sum(pair => if pair.is_skin { color.difference(pair.from(), pair.to()) } else { 0 })
 }
 
 // The verdict that a table is due. `held_out` has the pairs as their folds' tables correct them,
@@ -103,9 +103,9 @@ spec fn due_verdict(
   }
 }
 
-pub fn match_cameras(samples: [Pair], full_scale: FullScale) -> Outcome {
-  spec all_agree = every pair in samples { pair.from == pair.to }
-  spec is_too_shallow = full_scale > 255 and pairs.differ_in_8_bits(samples)
+pub fn match_cameras(samples: [Pair]) -> Outcome {
+  spec all_agree = every pair in samples { pair.from() == pair.to() }
+  spec is_too_shallow = pairs.are_read_deep(samples) and pairs.differ_in_8_bits(samples)
   claim (fails WrongDepth {}) == is_too_shallow
   claim fails
     == (is_too_shallow
@@ -114,14 +114,14 @@ pub fn match_cameras(samples: [Pair], full_scale: FullScale) -> Outcome {
   // So colors that are all close to each other are too few, and two that are over twenty steps
   // apart are enough.
   claim if not all_agree and every pair in samples {
-    every other in samples { groups.are_close(pair.from, other.from) }
+    every other in samples { groups.are_close(pair.from(), other.from()) }
   } {
     fails
   }
 
   claim if fails TooFewColors {} {
     every pair in samples {
-      every other in samples { groups.are_within(20, pair.from, other.from) }
+      every other in samples { groups.are_within(20, pair.from(), other.from()) }
     }
   }
 
@@ -158,17 +158,17 @@ pub fn match_cameras(samples: [Pair], full_scale: FullScale) -> Outcome {
       == due_verdict(folds.whole_table(smoothing), samples, result.held_out, as_smoothed)
   }
 
-  if samples.all(pair => pair.from == pair.to) {
-    held_out = samples.map(pair => Trial { pair, corrected: pair.from })
+  if samples.all(pair => pair.from() == pair.to()) {
+    held_out = samples.map(pair => Trial { pair, corrected: pair.from() })
     identity = Table.identity()
-    prove every pair in samples { identity.look_up(pair.from) == pair.from } by {
-      lut.identity_changes_nothing(identity, pair.from)
+    prove every pair in samples { identity.look_up(pair.from()) == pair.from() } by {
+      lut.identity_changes_nothing(identity, pair.from())
     }
 
     return Outcome { smoothing: none, held_out, verdict: :accepted(identity) }
   }
 
-  if full_scale > 255 and samples.all(pair => pair.fits_in_8_bits()) { fail WrongDepth {} }
+  if samples.all(pair => pair.is_shallow()) { fail WrongDepth {} }
   if holdout.groups_of(samples).all(group => group == 0) { fail TooFewColors {} }
   folds = Folds(samples)
   smoothing = folds.best_smoothing()
@@ -185,16 +185,10 @@ fn trials_of(samples: [Pair], predictions: [Color]) -> List<Trial> {
 
 // What a pair is judged by doesn't depend on its own answer, or on any other in its group.
 // Where every pair agrees there's no fit, and no smoothing.
-pub proof fn own_answer_has_no_say(
-  samples: [Pair],
-  changed: [Pair],
-  at: Size,
-  full_scale: FullScale,
-) {
+pub proof fn own_answer_has_no_say(samples: [Pair], changed: [Pair], at: Size) {
   require holdout.differ_only_in_answers(samples, changed, at)
 
-  claim if match_cameras(samples, full_scale) returns honest
-      and match_cameras(changed, full_scale) returns misled {
+  claim if match_cameras(samples) returns honest and match_cameras(changed) returns misled {
     if honest.smoothing is not none and misled.smoothing is not none {
       honest.held_out[at].corrected == misled.held_out[at].corrected
     }
@@ -228,7 +222,7 @@ fn judge(held_out: [Trial], as_smoothed: [Trial], take lookup: Table) -> Verdict
 // to others of their groups. So they aren't truly held out, and are only ever used to reject it.
 pub spec fn with_dropped(held_out: [Trial], dropped: [Trial], lookup: Table) -> [Trial] {
   held_out
-    + dropped.map(trial => Trial { pair: trial.pair, corrected: lookup.look_up(trial.pair.from) })
+    + dropped.map(trial => Trial { pair: trial.pair, corrected: lookup.look_up(trial.pair.from()) })
 }
 
 // Judges `refit`, which was made without the pairs that were dropped after the first match. Its own
@@ -260,7 +254,7 @@ pub fn judge_refit(refit: Outcome, first_held_out: [Trial], dropped: [Trial]) ->
 
 // Returns the same pairs, as this table corrects them.
 fn retried(trials: [Trial], lookup: Table) -> List<Trial> {
-  trials.map(trial => Trial { ..trial, corrected: lookup.look_up(trial.pair.from) })
+  trials.map(trial => Trial { ..trial, corrected: lookup.look_up(trial.pair.from()) })
 }
 
 fn worsens_skin(trials: [Trial]) -> Bool {

@@ -1,10 +1,10 @@
 import random
-import /test/cameras { rgb }
+import /test/cameras { Drawn, pair_of, rgb }
 
 // A gray patch that was 10 steps too bright, and is now off by `miss`.
 fn trial(miss: u8, is_skin: Bool, is_important: Bool = false) -> Trial {
   Trial {
-    pair: Pair { from: rgb(110, 110, 110), to: rgb(100, 100, 100), is_skin, is_important },
+    pair: pair_of(rgb(110, 110, 110), rgb(100, 100, 100), is_skin, is_important),
     corrected: rgb(100 + miss, 100 + miss, 100 + miss),
   }
 }
@@ -24,9 +24,7 @@ test "a finished table that hurts skin is refused, even if its folds' tables hel
 }
 
 // A pair that agreed on black, and is now this color.
-fn spoiled_black(corrected: Color) -> Trial {
-  Trial { pair: Pair { from: [0; 3], to: [0; 3] }, corrected }
-}
+fn spoiled_black(corrected: Color) -> Trial { Trial { pair: pair_of([0; 3], [0; 3]), corrected } }
 
 test "a mean rise of exactly 1 is allowed, and the least bit more isn't" {
   var trials = List.filled(100, spoiled_black([0; 3]))
@@ -63,7 +61,7 @@ test "a mean of exactly 15 is allowed, and the least bit more isn't" {
 
 // White that should be black, and is now this gray.
 fn dimmed_white(gray: u8) -> Trial {
-  Trial { pair: Pair { from: rgb(255, 255, 255), to: [0; 3] }, corrected: rgb(gray, gray, gray) }
+  Trial { pair: pair_of(rgb(255, 255, 255), [0; 3]), corrected: rgb(gray, gray, gray) }
 }
 
 test "pairs that improve may still be far off, which is the last check" {
@@ -109,12 +107,12 @@ test "a refit's own rejection stands, and so does the identity" {
   wrecked = [trial(90, true)]
   rejected = Outcome { ..brightening([]), verdict: :rejected(:worsens_whole) }
   expect judge_refit(rejected, wrecked, wrecked) is :rejected(:worsens_whole)
-  agreeing = match_cameras([Pair { from: [0; 3], to: [0; 3] }], 255)
+  agreeing = match_cameras([pair_of([0; 3], [0; 3])])
   expect judge_refit(agreeing, wrecked, wrecked) == :accepted(Table.identity())
 }
 
 test "an ordinary shoot is accepted, and its skin gets much closer" {
-  outcome = match_cameras(cameras.shoot(40, 0.5), 255)
+  outcome = match_cameras(cameras.shoot(40, 0.5))
   :accepted(lookup) = outcome.verdict else panic("it was rejected")
   var rng = random.new(5)
   for _ in 0..50 {
@@ -126,24 +124,33 @@ test "an ordinary shoot is accepted, and its skin gets much closer" {
 
 test "a correction that helps the rest at the cost of skin is rejected" {
   samples = cameras.shoot(40, 0.0)
-    .map(pair => if pair.is_skin { Pair { ..pair, to: pair.from } } else { pair })
-  expect match_cameras(samples, 255).verdict is :rejected(:worsens_held_out_skin)
+    .map(pair => if pair.is_skin { Pair { ..pair, to_values: pair.from_values } } else { pair })
+  expect match_cameras(samples).verdict is :rejected(:worsens_held_out_skin)
 }
 
-test "pairs that agree give the identity, however few they are" (first: Pair, others: List<Pair>) {
-  samples = ([first] + others).map(pair => Pair { ..pair, to: pair.from })
-  expect match_cameras(samples, 255).verdict == :accepted(Table.identity())
+test "pairs that agree give the identity, however few they are" (
+  first: Drawn,
+  others: List<Drawn>,
+) {
+  samples =
+    cameras.pairs_of([first] + others).map(pair => Pair { ..pair, to_values: pair.from_values })
+  expect match_cameras(samples).verdict == :accepted(Table.identity())
 }
 
 test "one source color isn't enough, and two are" {
-  dress = Pair { from: rgb(240, 240, 240), to: rgb(244, 240, 232) }
-  suit = Pair { from: rgb(30, 30, 30), to: rgb(34, 30, 22) }
-  expect match_cameras([dress, dress], 255) fails TooFewColors {}
-  expect match_cameras([dress, suit], 255).verdict is :accepted(_)
+  dress = pair_of(rgb(240, 240, 240), rgb(244, 240, 232))
+  suit = pair_of(rgb(30, 30, 30), rgb(34, 30, 22))
+  expect match_cameras([dress, dress]) fails TooFewColors {}
+  expect match_cameras([dress, suit]).verdict is :accepted(_)
 }
 
-test "any pairs give a verdict, and an accepted table's grays rise" (samples: List<Pair>) {
-  outcome = match_cameras(samples.first_items(10), 255) catch TooFewColors {} { return }
+test "any pairs give a verdict, and an accepted table's grays rise" (drawn: List<Drawn>) {
+  samples = cameras.pairs_of(drawn.first_items(10))
+  outcome = match_cameras(samples) catch _ {
+    expect holdout.groups_of(samples).all(group => group == 0)
+    return
+  }
+
   if outcome.verdict is :accepted(lookup) {
     ramp = List.filled_by(256, step => lookup.look_up(rgb(u8(step), u8(step), u8(step))))
     for channel in 0..3 { expect ramp.map(gray => gray[channel]).is_sorted() }
@@ -154,11 +161,11 @@ test "a pair's own answer has no say in its prediction, even through the smoothi
   var samples = cameras.shoot(12, 0.5)
   at = each(0, 5, 11)
   samples.push(Pair { ..samples[at], is_skin: not samples[at].is_skin })
-  honest = match_cameras(samples, 255)
+  honest = match_cameras(samples)
 
-  samples[at].to = [0; 3]
-  samples[12].to = [0; 3]
-  misled = match_cameras(samples, 255)
+  samples[at].to_values = [0; 3]
+  samples[12].to_values = [0; 3]
+  misled = match_cameras(samples)
   expect misled.smoothing != honest.smoothing
   for held in [at, 12] {
     expect misled.held_out[held].corrected == honest.held_out[held].corrected

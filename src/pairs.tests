@@ -8,37 +8,42 @@ fn refusal(text: Str) -> Text {
 test "columns are found by name, and each pair knows its line" {
   text = "important,to_r,to_g,to_b,name,from_r,from_g,from_b,skin\n"
     + "yes,4,5,6,dress,1,2,3,\n\n,0,0,255,\"cheek, left\",255,0,0,yes\n"
-  expect parse(text, 255) == [
+  read = parse(text, 255)
+  expect read == [
     Pair {
-      from: [256, 512, 768],
-      to: [1024, 1280, 1536],
+      from_values: [1, 2, 3],
+      to_values: [4, 5, 6],
+      full_scale: 255,
       is_important: true,
       name: "dress",
       line: 2,
-      from_as_given: [1, 2, 3],
-      to_as_given: [4, 5, 6],
     },
     Pair {
-      from: [65_280, 0, 0],
-      to: [0, 0, 65_280],
+      from_values: [255, 0, 0],
+      to_values: [0, 0, 255],
+      full_scale: 255,
       is_skin: true,
       name: "cheek, left",
       line: 4,
-      from_as_given: [255, 0, 0],
-      to_as_given: [0, 0, 255],
     },
   ]
+
+  expect read.map(pair => pair.from()) == [[256, 512, 768], [65_280, 0, 0]]
+  expect read.map(pair => pair.to()) == [[1024, 1280, 1536], [0, 0, 65_280]]
 }
 
 test "a spreadsheet's export is read" {
   text = "\u{feff}From_R; From_G;From_B;To_R;To_G;To_B;Skin\r\n0; 1023;0;0;0;0; TRUE\r\n"
-  expect parse(text, 1023) == [
-    Pair { from: [0, 65_280, 0], to: [0; 3], is_skin: true, line: 2, from_as_given: [0, 1023, 0] },
+  read = parse(text, 1023)
+  expect read == [
+    Pair { from_values: [0, 1023, 0], to_values: [0; 3], full_scale: 1023, is_skin: true, line: 2 },
   ]
+
+  expect read[0].from() == [0, 65_280, 0] and read[0].to() == [0; 3]
 }
 
 test "skin and importance each count four times" {
-  plain = Pair { from: [0; 3], to: [0; 3] }
+  plain = Pair { from_values: [0; 3], to_values: [0; 3], full_scale: 255 }
   expect plain.weight() == 1
   expect Pair { ..plain, is_skin: true }.weight() == 4
   expect Pair { ..plain, is_important: true }.weight() == 4
@@ -131,13 +136,12 @@ data Entry { name: List<Piece>, from: Values, to: Values, is_skin: Bool, is_impo
 
 test "written pairs are read back, whatever their names" (first: Entry, rest: List<Entry>) {
   samples = ([first] + rest).map(entry => Pair {
-    from: color_of(entry.from, 65_535),
-    to: color_of(entry.to, 65_535),
+    from_values: entry.from,
+    to_values: entry.to,
+    full_scale: 65_535,
     is_skin: entry.is_skin,
     is_important: entry.is_important,
     name: entry.name.map(piece => piece.text).join("").trim(),
-    from_as_given: entry.from,
-    to_as_given: entry.to,
   })
 
   read = parse(csv_text(samples), 65_535)

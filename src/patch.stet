@@ -1,6 +1,5 @@
 // Measures the color of a square of a photo's pixels.
-import ./color { FullScale }
-import ./pairs { Values }
+import ./color { FullScale, Values }
 import ./photo { Header }
 import ./tally { Tally }
 

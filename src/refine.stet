@@ -33,7 +33,7 @@ pub fn fit_with(
 fn refine(samples: [Pair], smoothing: Smoothing, digest: Digest, precision: Precision) -> Warp? {
   sets = sets_for(digest, smoothing, refining_doubt)
   factored = factor_draft(digest, smoothing, sets)
-  centers = samples.map(pair => point_of(pair.from))
+  centers = samples.map(pair => point_of(pair.from()))
   weights = samples.map(pair => F64(pair.weight()))
   movements = samples.map(pair => movement(pair))
   var pulls = List.filled(samples.size, [0.0; 4]), misses = copy movements

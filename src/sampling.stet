@@ -47,6 +47,9 @@ fn measure_pairs(
   // Nothing is measured until all the places have been checked, and none of them is lost.
   claim before measure(_, _, _) { layout.check(pairs: sites) returned _ }
   claim if succeeds { result.pairs.size + result.left_out.size == sites.size }
+  claim if succeeds {
+    every pair in result.pairs { pair.full_scale == full_scale }
+  }
 
   var files = Map<Text, layout.File>()
   for name, identity in album.identities {

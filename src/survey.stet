@@ -14,8 +14,9 @@ pub fn Survey.add(edit self, place: Place, from: Reading, to: Reading, full_scal
     @left_out == old @left_out
       and @pairs.size == (old @pairs).size + 1
       and @pairs[..@pairs.size - 1] == old @pairs
-      and @pairs[@pairs.size - 1].from_as_given == source
-      and @pairs[@pairs.size - 1].to_as_given == reference
+      and @pairs[@pairs.size - 1].from_values == source
+      and @pairs[@pairs.size - 1].to_values == reference
+      and @pairs[@pairs.size - 1].full_scale == full_scale
   } else {
     @pairs == old @pairs and @left_out.size == (old @left_out).size + 1
   }
@@ -24,14 +25,13 @@ pub fn Survey.add(edit self, place: Place, from: Reading, to: Reading, full_scal
     (:bad(flaw), _) => @leave_out(place, flaw, place.from.photo)
     (:good(_), :bad(flaw)) => @leave_out(place, flaw, place.to.photo)
     (:good(source), :good(reference)) => @pairs.push(Pair {
-      from: pairs.color_of(source, full_scale),
-      to: pairs.color_of(reference, full_scale),
+      from_values: source,
+      to_values: reference,
+      full_scale,
       is_skin: place.is_skin,
       is_important: place.is_important,
       name: place.name,
       line: place.line,
-      from_as_given: source,
-      to_as_given: reference,
     })
   }
 }

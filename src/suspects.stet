@@ -1,6 +1,6 @@
 // Finds the pairs that the others disagree with, such as swapped rows, typos and glare.
 import csv
-import ./color { Difference, FullScale }
+import ./color { Difference }
 import ./holdout
 import ./matching { Outcome, Trial }
 import ./pairs { Pair }
@@ -24,7 +24,7 @@ pub fn find(outcome: Outcome) -> List<Trial> {
   // It needs its own smoothing, since bad pairs push that up.
   folds = holdout.Folds(trusted)
   expected =
-    folds.fit_all(folds.best_smoothing(), :for_scores).apply(doubted.map(pair => pair.from))
+    folds.fit_all(folds.best_smoothing(), :for_scores).apply(doubted.map(pair => pair.from()))
   List
     .filled_by(doubted.size, at => Trial { pair: doubted[at], corrected: expected[at] })
     .filter(trial => trial.error_after() > limit)
@@ -47,7 +47,7 @@ fn miss_limit(misses: [Difference]) -> Int {
 }
 
 // Colors are written at the depth of the photographer's own file.
-pub fn csv_text(suspects: [Trial], full_scale: FullScale) -> Text {
+pub fn csv_text(suspects: [Trial]) -> Text {
   var writer = csv.Writer.for_people(',', line_ending: :lf)
   writer.write_row([
     "line", "name", "delta_e", "to_r", "to_g", "to_b", "expected_r", "expected_g", "expected_b",
@@ -56,8 +56,11 @@ pub fn csv_text(suspects: [Trial], full_scale: FullScale) -> Text {
     writer.write_cell("{suspect.pair.line}")
     writer.write_cell(suspect.pair.name)
     writer.write_cell(report.delta_e(suspect.error_after()))
-    for value in suspect.pair.to_as_given { writer.write_cell("{value}") }
-    for level in suspect.corrected { writer.write_cell("{color.value_of(level, full_scale)}") }
+    for value in suspect.pair.to_values { writer.write_cell("{value}") }
+    for level in suspect.corrected {
+      writer.write_cell("{color.value_of(level, suspect.pair.full_scale)}")
+    }
+
     writer.end_row()
   }
 

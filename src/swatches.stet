@@ -25,7 +25,7 @@ pub fn draw(samples: [Pair], lookup: Table) -> Picture {
   for at, pair in samples {
     left = (13 * (at % columns) + 1) * unit
     top = (9 * (at / columns) + 1) * unit
-    for bar, shade in [pair.from, lookup.look_up(pair.from), pair.to] {
+    for bar, shade in [pair.from(), lookup.look_up(pair.from()), pair.to()] {
       fill(edit chart, left + 4 * bar * unit, top, 4 * unit, 8 * unit, shade)
     }
   }

@@ -1,4 +1,4 @@
-import /test/cameras { rgb }
+import /test/cameras { pair_of, rgb }
 
 fn pixel_at(chart: Picture, x: Int, y: Int) -> List<u8> {
   at = 3 * (y * chart.width + x)
@@ -7,7 +7,7 @@ fn pixel_at(chart: Picture, x: Int, y: Int) -> List<u8> {
 
 test "a swatch shows the source, the correction and the reference, above the two ramps" {
   redder = Table.of(Table.identity().entries.map(entry => color.shifted(entry, [0.2, 0.0, 0.0])))
-  chart = draw([Pair { from: rgb(10, 20, 30), to: rgb(70, 80, 90) }], redder)
+  chart = draw([pair_of(rgb(10, 20, 30), rgb(70, 80, 90))], redder)
   expect (chart.width, chart.height) == (224, 272)
   expect [0, 16, 80, 207].map(x => pixel_at(chart, x, 16))
     == [[48, 48, 48], [10, 20, 30], [61, 20, 30], [70, 80, 90]]
@@ -17,7 +17,7 @@ test "a swatch shows the source, the correction and the reference, above the two
 
 test "every pair has a swatch, however many there are" {
   count = each(2, 4, 5, 9000)
-  chart = draw(List.filled(count, Pair { from: rgb(9, 0, 0), to: rgb(0, 0, 7) }), Table.identity())
+  chart = draw(List.filled(count, pair_of(rgb(9, 0, 0), rgb(0, 0, 7))), Table.identity())
   var corners = 0
   for at in 3 * chart.width..chart.bytes.size by 3 {
     is_top_left =

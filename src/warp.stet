@@ -63,7 +63,7 @@ fn Warp.of(centers: [Point], pulls: [Row]) -> Warp {
 // Solves (K + smoothing / weight) pulls = movements, where K has the influence between every two
 // pairs.
 pub fn fit(samples: [Pair], smoothing: Smoothing) -> Warp {
-  centers = samples.map(pair => point_of(pair.from))
+  centers = samples.map(pair => point_of(pair.from()))
   slack = samples.map(pair => smoothing / F64(pair.weight()))
   strips =
     parallel.filled_by(samples.size.ceil_div(lanes), at => system_strip(centers, slack, at * lanes))
@@ -127,8 +127,8 @@ fn point_of(input: Color) -> Point {
 }
 
 fn movement(pair: Pair) -> Row {
-  from = color.position(pair.from)
-  to = color.position(pair.to)
+  from = color.position(pair.from())
+  to = color.position(pair.to())
   [to[0] - from[0], to[1] - from[1], to[2] - from[2], 0.0]
 }
 

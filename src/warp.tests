@@ -1,5 +1,5 @@
 import random
-import /test/cameras { rgb }
+import /test/cameras { Drawn, pair_of, rgb }
 
 fn plain_influence(a: Color, b: Color) -> F64 {
   var squared = 0.0, product = 0.0
@@ -14,10 +14,10 @@ fn plain_influence(a: Color, b: Color) -> F64 {
 
 // The same fit for one channel, by Gauss-Jordan elimination, with no vectors, strips or padding.
 fn plain_pulls(samples: [Pair], smoothing: F64, channel: Int) -> List<F64> {
-  var rows = samples.map(a => samples.map(b => plain_influence(a.from, b.from)))
+  var rows = samples.map(a => samples.map(b => plain_influence(a.from(), b.from())))
   for at, pair in samples {
     rows[at][at] += smoothing / F64(pair.weight())
-    rows[at].push(F64(pair.to[channel]) - F64(pair.from[channel]))
+    rows[at].push(F64(pair.to()[channel]) - F64(pair.from()[channel]))
   }
 
   for at in 0..rows.size {
@@ -39,18 +39,18 @@ fn matches_plain_fit(samples: [Pair], smoothing: Smoothing, inputs: [Color]) {
     pulls = plain_pulls(samples, smoothing, channel)
     for at, input in inputs {
       var expected = F64(input[channel])
-      for k, pair in samples { expected += pulls[k] * plain_influence(input, pair.from) }
+      for k, pair in samples { expected += pulls[k] * plain_influence(input, pair.from()) }
       expect (F64(outputs[at][channel]) - expected.clamp(0.0, 65_280.0)).abs() < 0.51
     }
   }
 }
 
-test "the vector fit matches a plain one, on any pairs" (samples: List<Pair>, inputs: List<Color>) {
-  matches_plain_fit(samples, 0.001, inputs)
+test "the vector fit matches a plain one, on any pairs" (drawn: List<Drawn>, inputs: List<Color>) {
+  matches_plain_fit(cameras.pairs_of(drawn), 0.001, inputs)
 }
 
 test "the vector fit matches a plain one, on each side of a strip's and a block's end" {
-  inputs = cameras.shoot(259, 0.0, seed: 2).map(pair => pair.from)
+  inputs = cameras.shoot(259, 0.0, seed: 2).map(pair => pair.from())
   matches_plain_fit(cameras.shoot(each(1, 7, 8, 9, 64, 65, 83), 1.0), each(1e-5, 1.0), inputs)
 }
 
@@ -67,7 +67,7 @@ test "the table predicts colors that weren't sampled" {
 }
 
 test "pairs that agree give exactly the identity" {
-  agreeing = cameras.shoot(21, 0.0).map(pair => Pair { ..pair, to: pair.from })
+  agreeing = cameras.shoot(21, 0.0).map(pair => Pair { ..pair, to_values: pair.from_values })
   expect fit(agreeing, each(1e-7, 1e3)).bake().entries == Table.identity().entries
 }
 
@@ -77,7 +77,7 @@ test "every pair has a say in a color at the far side of the cube" {
   usual = fit(samples, 0.001)
   for at in 0..samples.size {
     var changed = copy samples
-    changed[at].to = samples[at].from
+    changed[at].to_values = samples[at].from_values
     other = fit(changed, 0.001)
     expect other.shifts(corner) != usual.shifts(corner)
   }
@@ -86,24 +86,22 @@ test "every pair has a say in a color at the far side of the cube" {
 test "an important pair counts four times against one that contradicts it" {
   gray = rgb(100, 100, 100)
   samples = [
-    Pair { from: gray, to: rgb(110, 100, 100), is_important: true },
-    Pair { from: gray, to: rgb(90, 100, 100) },
+    pair_of(gray, rgb(110, 100, 100), is_important: true),
+    pair_of(gray, rgb(90, 100, 100)),
   ]
   expect fit(samples, 1e-5).apply([gray]) == [rgb(106, 100, 100)]
 }
 
 test "many copies of a heavy pair can be solved with the least smoothing" {
-  pair = Pair { from: rgb(255, 0, 0), to: rgb(250, 3, 1), is_skin: true, is_important: true }
-  expect fit(List.filled(300, pair), 1e-7).apply([pair.from]) == [pair.to]
+  pair = pair_of(rgb(255, 0, 0), rgb(250, 3, 1), is_skin: true, is_important: true)
+  expect fit(List.filled(300, pair), 1e-7).apply([pair.from()]) == [pair.to()]
 }
 
 test "colors are looked up as in the whole table, even where its grays are mended" (seed: Int) {
   // Random targets make a wild fit, whose gray ramp has dips.
   var rng = random.new(seed)
-  samples = List.filled_by(30, _ => Pair {
-    from: cameras.any_color(edit rng),
-    to: cameras.any_color(edit rng),
-  })
+  samples =
+    List.filled_by(30, _ => pair_of(cameras.any_color(edit rng), cameras.any_color(edit rng)))
 
   fitted = fit(samples, 0.001)
   lookup = fitted.bake()
@@ -111,7 +109,7 @@ test "colors are looked up as in the whole table, even where its grays are mende
     50,
     _ => cameras.with_noise(color.shifted([0; 3], [rng.float(); 3]), 8.0, edit rng),
   )
-  inputs = near_gray + samples.map(pair => pair.from)
+  inputs = near_gray + samples.map(pair => pair.from())
   partial = fitted.bake_for(inputs)
   expect inputs.map(input => partial.look_up(input)) == inputs.map(input => lookup.look_up(input))
 }
@@ -160,7 +158,7 @@ test "a draft with every landmark is within a level of the true fit" {
   samples = cameras.shoot(pairs_per_pass + 40, 1.0)
   digest =
     Digest.join([Digest.of(samples[..9]), Digest.of(samples[9..])]) else panic("there are two")
-  inputs = cameras.shoot(100, 0.0, seed: 2).map(pair => pair.from)
+  inputs = cameras.shoot(100, 0.0, seed: 2).map(pair => pair.from())
   smoothing = each(Smoothing(0.003), 10.0)
   expected = fit(samples, smoothing).apply(inputs)
   for at, output in draft(digest, smoothing, 0.0).warp.apply(inputs) {

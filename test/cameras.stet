@@ -1,10 +1,46 @@
 // A made-up pair of cameras, whose true relation the tests know.
 import random
-import /src/color { Color }
+import /src/color { Color, Values }
 import /src/pairs { Pair }
 
 pub fn rgb(red: u8, green: u8, blue: u8) -> Color {
   [color.level_of(red, 255), color.level_of(green, 255), color.level_of(blue, 255)]
+}
+
+// Any two colors make a pair, at the depth where each value is a level.
+pub fn pair_of(
+  from: Color,
+  to: Color,
+  is_skin: Bool = false,
+  is_important: Bool = false,
+  line: Size = 0,
+) -> Pair {
+  Pair {
+    from_values: values_of(from),
+    to_values: values_of(to),
+    full_scale: color.white,
+    is_skin,
+    is_important,
+    line,
+  }
+}
+
+fn values_of(levels: Color) -> Values { [levels[0], levels[1], levels[2]] }
+
+pub fn with_answer(pair: Pair, to: Color) -> Pair {
+  require pair.full_scale == color.white
+
+  Pair { ..pair, to_values: values_of(to) }
+}
+
+// What a test's parameter draws for a pair, so that its colors come from the whole cube.
+pub data Drawn { from: Color, to: Color, is_skin: Bool, is_important: Bool, name: Text, line: Size }
+
+pub fn pairs_of(drawn: [Drawn]) -> List<Pair> {
+  drawn.map(one => Pair {
+    ..pair_of(one.from, one.to, one.is_skin, one.is_important, one.line),
+    name: one.name,
+  })
 }
 
 // The reference camera is warmer, mixes its channels a little, and has more contrast.
@@ -40,7 +76,7 @@ pub fn shoot(count: Size, noise: F64, seed: Int = 1) -> List<Pair> {
   List.filled_by(count, at => {
     is_skin = at % 4 == 0
     from = if is_skin { skin_color(edit rng) } else { any_color(edit rng) }
-    Pair { from, to: with_noise(reference(from), noise, edit rng), is_skin, line: at + 2 }
+    pair_of(from, with_noise(reference(from), noise, edit rng), is_skin, line: at + 2)
   })
 }
 
@@ -64,7 +100,7 @@ pub fn odd_shoot(count: Size, spread: Spread, relation: Relation, seed: Int) -> 
   List.filled_by(count, at => {
     from = source_color(spread, edit rng)
     to = target_color(relation, from, edit rng)
-    Pair { from, to, is_skin: at % 4 == 0, is_important: rng.below(10) == 0, line: at + 2 }
+    pair_of(from, to, is_skin: at % 4 == 0, is_important: rng.below(10) == 0, line: at + 2)
   })
 }
 
