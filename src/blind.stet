@@ -3,9 +3,9 @@ part of holdout
 
 // The two shoots are the same, but for the answers in the group of the pair that's `held` out.
 pub spec fn differ_only_in_answers(samples: [Pair], changed: [Pair], held: Size) -> Bool {
-  numbers = groups_of(samples)
+  grouped = groups_of(samples)
   held < samples.size and changed.size == samples.size and every at, pair in samples {
-    if numbers[at] == numbers[held] {
+    if grouped[at] == grouped[held] {
       without_answer(changed[at]) == without_answer(pair)
     } else {
       changed[at] == pair
@@ -28,20 +28,20 @@ pub proof fn prediction_is_blind(samples: [Pair], changed: [Pair], at: Size) {
   prove cards_of(samples) == cards_of(changed)  // So both shoots are dealt alike.
 
   if Folds(samples) returns first and Folds(changed) returns second {
-    places = first.places
-    own = places[at]
-    prove every place in 0..max_folds {
-      if place != own {
-        members_of(place, samples, places) == members_of(place, changed, places)
+    dealt = first.dealt
+    own = dealt[at]
+    prove every number in 0..max_folds {
+      if number != own {
+        members_of(number, samples, dealt) == members_of(number, changed, dealt)
       }
     } by {
-      if place != own { same_members(place, samples, changed, places) }
+      if number != own { same_members(number, samples, changed, dealt) }
     }
 
-    same_sources(own, samples, changed, places)
+    same_sources(own, samples, changed, dealt)
     prove first.folds.size == second.folds.size
-    prove every place in 0..first.folds.size {
-      if place != own { identical(first.folds[place], second.folds[place]) }
+    prove every number in 0..first.folds.size {
+      if number != own { identical(first.folds[number], second.folds[number]) }
     }
 
     // So the pair's table is made from the same folds, and is asked about the same colors.
@@ -51,25 +51,25 @@ pub proof fn prediction_is_blind(samples: [Pair], changed: [Pair], at: Size) {
   }
 }
 
-spec fn members_of(place: Int, samples: [Pair], places: [Place]) -> [Pair] {
+spec fn members_of(number: Int, samples: [Pair], dealt: [FoldNumber]) -> [Pair] {
   last = samples.last() else return []
-  earlier = members_of(place, samples[..samples.size - 1], places)
-  if places.get(samples.size - 1) == place { earlier + [last] } else { earlier }
+  earlier = members_of(number, samples[..samples.size - 1], dealt)
+  if dealt.get(samples.size - 1) == number { earlier + [last] } else { earlier }
 }
 
-proof fn same_members(place: Int, samples: [Pair], changed: [Pair], places: [Place]) {
-  require changed.size == samples.size <= places.size
+proof fn same_members(number: Int, samples: [Pair], changed: [Pair], dealt: [FoldNumber]) {
+  require changed.size == samples.size <= dealt.size
   require every at, pair in samples {
-    if places[at] == place { changed[at] == pair }
+    if dealt[at] == number { changed[at] == pair }
   }
 
-  claim members_of(place, samples, places) == members_of(place, changed, places)
+  claim members_of(number, samples, dealt) == members_of(number, changed, dealt)
 }
 
-proof fn same_sources(place: Int, samples: [Pair], changed: [Pair], places: [Place]) {
-  require changed.size == samples.size <= places.size
+proof fn same_sources(number: Int, samples: [Pair], changed: [Pair], dealt: [FoldNumber]) {
+  require changed.size == samples.size <= dealt.size
   require every at, pair in samples { changed[at].from() == pair.from() }
 
-  claim members_of(place, samples, places).map(pair => pair.from())
-    == members_of(place, changed, places).map(pair => pair.from())
+  claim members_of(number, samples, dealt).map(pair => pair.from())
+    == members_of(number, changed, dealt).map(pair => pair.from())
 }

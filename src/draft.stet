@@ -4,9 +4,9 @@
 // for each feature and not each pair, and the same sums serve every smoothing.
 part of warp
 
-// What a draft needs to know of some pairs. Each group of them keeps its own sums, which are only
-// ever added, so a digest has no trace of a group that was left out.
-pub type Digest { groups: List<Frozen<Sums>> } where groups.size > 0
+// What a draft needs to know of some pairs. Joined digests each keep their own sums, which are only
+// ever added, so a digest has no trace of a fold that was left out.
+pub type Digest { parts: List<Frozen<Sums>> } where parts.size > 0
 
 // Each sum counts a pair by its weight.
 type Sums {
@@ -44,13 +44,13 @@ pub fn Digest.of(samples: [Pair]) -> Digest {
 
   pulls = List.filled_by(samples.size, at => scaled(movement(samples[at]), weights[at]))
   sums = Sums { products, movements: feature_sums(centers, pulls, set_count), unexplained }
-  Digest { groups: [Frozen.of(sums)] }
+  Digest { parts: [Frozen.of(sums)] }
 }
 
 // Returns none if there are no digests.
 pub fn Digest.join(digests: [Digest]) -> Digest? {
   if digests.is_empty() { return none }
-  Digest { groups: digests.flat_map(digest => copy digest.groups) }
+  Digest { parts: digests.flat_map(digest => copy digest.parts) }
 }
 
 simd fn add_rows<n>(edit rows: [[F64; n]], others: [[F64; n]]) {
@@ -70,7 +70,7 @@ pub data Draft { warp: Warp, doubt: F64 }
 pub fn draft(digest: Digest, smoothing: Smoothing, wanted: F64) -> Draft {
   sets = sets_for(digest, smoothing, wanted)
   var amounts = List.filled(sets * lanes, [0.0; 4])
-  for group in digest.groups { add_rows(edit amounts, group.movements[..sets * lanes]) }
+  for sums in digest.parts { add_rows(edit amounts, sums.movements[..sets * lanes]) }
   cholesky.substitute(factor_draft(digest, smoothing, sets), edit amounts)
   Draft { warp: Warp.of_features(amounts), doubt: doubt(digest, smoothing, sets) }
 }
@@ -87,14 +87,14 @@ fn sets_for(digest: Digest, smoothing: Smoothing, wanted: F64) -> Size {
 // it. Bunched pairs need more, which `holdout.caution_for` adds.
 fn doubt(digest: Digest, smoothing: Smoothing, sets: Size) -> F64 {
   var unexplained = 0.0
-  for group in digest.groups { unexplained += group.unexplained[sets - 1] }
+  for sums in digest.parts { unexplained += sums.unexplained[sets - 1] }
   unexplained / smoothing * (-F64(sets) / 14.0).exp2()
 }
 
 fn factor_draft(digest: Digest, smoothing: Smoothing, sets: Size) -> List<Strip> {
   var strips = List.filled_by(sets, set => {
-    var strip = copy digest.groups[0].products[set]
-    for group in digest.groups[1..] { add_rows(edit strip, group.products[set]) }
+    var strip = copy digest.parts[0].products[set]
+    for sums in digest.parts[1..] { add_rows(edit strip, sums.products[set]) }
     for k in 0..lanes { strip[set * lanes + k][k] += smoothing }
     strip
   })

@@ -21,8 +21,7 @@ pub const candidates: List<Smoothing> = [
 const probe_distance = 6 * 256
 const probe_directions: List<[Int; 3]> = [[1, 1, 1], [1, -1, -1], [-1, 1, -1], [-1, -1, 1]]
 
-// The number of a fold.
-type Place = Int where 0 <= it < max_folds
+type FoldNumber = Int where 0 <= it < max_folds
 
 // All that the deal knows of a pair, which leaves out its answer.
 data Card { from: Color, is_skin: Bool }
@@ -66,11 +65,11 @@ fn group_cards(cards: [Card]) -> List<Size> {
 }
 
 // Deals the groups into folds. A group stays together, or one pair would give the others away.
-fn deal(samples: [Pair]) -> List<Place> {
+fn deal(samples: [Pair]) -> List<FoldNumber> {
   claim result.size == samples.size
-  claim if groups_of(samples) returns numbers {
-    every at, group in numbers {
-      every other, same in numbers {
+  claim if groups_of(samples) returns grouped {
+    every at, group in grouped {
+      every other, same in grouped {
         if same == group { result[other] == result[at] }
       }
     }
@@ -90,7 +89,7 @@ pub const min_pairs_to_draft = 450
 // The pairs, dealt into folds. None of the folds is empty.
 pub type Folds {
   samples: [Pair],
-  places: List<Place>,
+  dealt: List<FoldNumber>,  // Each pair's fold.
   folds: List<Frozen<Fold>>,
   is_drafted: Bool,
   rounding: F64,
@@ -102,15 +101,15 @@ type Fold { pairs: List<Pair>, probes: Probes, digest: Digest? }
 type Probes { from: List<Color> = [], to: List<Color> = [], weights: List<Int> = [] }
 
 pub fn Folds.new(samples: [Pair], min_to_draft: Size = min_pairs_to_draft) -> Folds {
-  places = deal(samples)
+  dealt = deal(samples)
   is_drafted = samples.size >= min_to_draft
   folds = parallel.filled_by(
-    (places.max() else -1) + 1,
-    place => Frozen.of(Fold.of(pairs_in(place, samples, places), is_drafted)),
+    (dealt.max() else -1) + 1,
+    number => Frozen.of(Fold.of(pairs_in(number, samples, dealt), is_drafted)),
   )
   Folds {
     samples,
-    places,
+    dealt,
     folds,
     is_drafted,
     rounding: rounding_allowance(samples),
@@ -118,14 +117,14 @@ pub fn Folds.new(samples: [Pair], min_to_draft: Size = min_pairs_to_draft) -> Fo
   }
 }
 
-fn pairs_in(place: Int, samples: [Pair], places: [Place]) -> List<Pair> {
-  require places.size == samples.size
+fn pairs_in(number: Int, samples: [Pair], dealt: [FoldNumber]) -> List<Pair> {
+  require dealt.size == samples.size
 
-  claim result == members_of(place, samples, places)
+  claim result == members_of(number, samples, dealt)
 
   var members = List<Pair>()
   for at, pair in samples {
-    if places[at] == place { members.push(pair) }
+    if dealt[at] == number { members.push(pair) }
   }
 
   members
@@ -178,8 +177,8 @@ pub fn Folds.best_smoothing(self) -> Smoothing {
 
 // Returns each smoothing's weighted error on the held-out pairs.
 pub fn Folds.true_errors(self, smoothings: [Smoothing]) -> List<Int> {
-  errors = each_fold(@folds.size, smoothings, (place, smoothing) => {
-    @folds[place].error(fit(without(@folds, place), smoothing))
+  errors = each_fold(@folds.size, smoothings, (number, smoothing) => {
+    @folds[number].error(fit(without(@folds, number), smoothing))
   })
 
   errors.map(by_fold => by_fold.sum())
@@ -231,9 +230,9 @@ fn closer_drafts(estimates: [Estimate]) -> List<(Smoothing, F64)> {
 
 // Drafts each smoothing with the doubt that's beside it.
 pub fn Folds.estimate(self, wanted: [(Smoothing, F64)]) -> List<Estimate> {
-  drafted = each_fold(@folds.size, wanted, (place, (smoothing, doubt)) => {
-    found = draft(without(@folds, place), smoothing, doubt / @caution)
-    (F64(@folds[place].error(found.warp)), found.doubt * @caution)
+  drafted = each_fold(@folds.size, wanted, (number, (smoothing, doubt)) => {
+    found = draft(without(@folds, number), smoothing, doubt / @caution)
+    (F64(@folds[number].error(found.warp)), found.doubt * @caution)
   })
 
   List.filled_by(wanted.size, at => Estimate {
@@ -271,11 +270,11 @@ fn rounding_allowance(samples: [Pair]) -> F64 {
 fn each_fold<T: Any, R: Copy + Owned>(
   count: Size,
   items: [T],
-  judge: pure fn(Int, T) -> R,
+  score: pure fn(Int, T) -> R,
 ) -> List<List<R>> {
   last = items.size - 1
   results =
-    parallel.filled_by(items.size * count, job => judge(job % count, items[last - job / count]))
+    parallel.filled_by(items.size * count, job => score(job % count, items[last - job / count]))
   List.filled_by(items.size, at => copy results.chunk(last - at, count))
 }
 
@@ -291,8 +290,8 @@ fn Fold.error(self, fitted: Warp) -> Int {
 
 // Returns each pair's source color as it's corrected by a finished table that was made without it.
 pub fn Folds.table_predictions(self) -> List<Color> {
-  tables = parallel.filled_by(@folds.size, place => {
-    table_for(@folds[place].pairs.map(pair => pair.from()), without(@folds, place))
+  tables = parallel.filled_by(@folds.size, number => {
+    table_for(@folds[number].pairs.map(pair => pair.from()), without(@folds, number))
   })
 
   @look_up_in(tables)
@@ -300,8 +299,8 @@ pub fn Folds.table_predictions(self) -> List<Color> {
 
 // Like `table_predictions`, but every fold's table has this smoothing.
 pub fn Folds.predictions_with(self, smoothing: Smoothing) -> List<Color> {
-  tables = parallel.filled_by(@folds.size, place => {
-    fit(without(@folds, place), smoothing).bake_for(@folds[place].pairs.map(pair => pair.from()))
+  tables = parallel.filled_by(@folds.size, number => {
+    fit(without(@folds, number), smoothing).bake_for(@folds[number].pairs.map(pair => pair.from()))
   })
 
   @look_up_in(tables)
@@ -309,7 +308,7 @@ pub fn Folds.predictions_with(self, smoothing: Smoothing) -> List<Color> {
 
 // Looks up each pair's source color in its own fold's table.
 fn Folds.look_up_in(self, tables: [Table]) -> List<Color> {
-  List.filled_by(@samples.size, at => tables[@places[at]].look_up(@samples[at].from()))
+  List.filled_by(@samples.size, at => tables[@dealt[at]].look_up(@samples[at].from()))
 }
 
 // This chooses its own smoothing, since the held-out pairs had a say in `best_smoothing`.
@@ -330,8 +329,8 @@ fn quick_smoothing(folds: [Frozen<Fold>]) -> Smoothing {
     count += 1
   }
 
-  errors = each_fold(count, candidates, (place, smoothing) => {
-    folds[place].error(draft(without(folds, place), smoothing, quick_doubt).warp)
+  errors = each_fold(count, candidates, (number, smoothing) => {
+    folds[number].error(draft(without(folds, number), smoothing, quick_doubt).warp)
   })
 
   candidates[errors.find_min_by(by_fold => by_fold.sum()) else panic("there are candidates")]
@@ -346,8 +345,8 @@ pub fn Folds.fit_all(self, smoothing: Smoothing, precision: Precision) -> Warp {
   warp.fit_with(@samples, smoothing, digest, precision)
 }
 
-fn without(folds: [Frozen<Fold>], place: Int) -> List<Frozen<Fold>> {
-  folds[..place] + folds[place + 1..]
+fn without(folds: [Frozen<Fold>], number: Int) -> List<Frozen<Fold>> {
+  folds[..number] + folds[number + 1..]
 }
 
 fn fit(folds: [Frozen<Fold>], smoothing: Smoothing) -> Warp {

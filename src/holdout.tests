@@ -140,8 +140,8 @@ test "noisy samples of only a dress and a suit don't drain the other colors" {
 // The plain version, which solves the whole system for every fold.
 fn plain_error(folds: [List<Pair>], smoothing: Smoothing) -> Int {
   var total = 0
-  for place, held_out in folds {
-    fitted = warp.fit(plain_without(folds, place).join([]), smoothing)
+  for number, held_out in folds {
+    fitted = warp.fit(plain_without(folds, number).join([]), smoothing)
     for pair in held_out {
       probes = probe_directions.map(direction => nudged(pair, direction))
       for k, output in fitted.apply(probes.map(probe => probe.0)) {
@@ -155,13 +155,13 @@ fn plain_error(folds: [List<Pair>], smoothing: Smoothing) -> Int {
 
 fn plain_folds(samples: [Pair]) -> List<List<Pair>> {
   var folds = List.filled(max_folds, List<Pair>())
-  for at, place in deal(samples) { folds[place].push(samples[at]) }
+  for at, number in deal(samples) { folds[number].push(samples[at]) }
   folds
 }
 
-fn plain_without(folds: [List<Pair>], place: Int) -> List<List<Pair>> {
+fn plain_without(folds: [List<Pair>], number: Int) -> List<List<Pair>> {
   var others = copy folds
-  _ = others.remove(place)
+  _ = others.remove(number)
   others
 }
 
@@ -172,14 +172,14 @@ fn plain_smoothing(folds: [List<Pair>]) -> Smoothing {
 test "a prediction comes from the whole table that the other folds would have made" {
   samples = cameras.shoot(15, 1.0)
   folds = plain_folds(samples)
-  tables = List.filled_by(max_folds, place => {
-    others = plain_without(folds, place)
+  tables = List.filled_by(max_folds, number => {
+    others = plain_without(folds, number)
     warp.fit(others.join([]), plain_smoothing(others)).bake()
   })
 
   predictions = Folds(samples).table_predictions()
-  for at, place in deal(samples) {
-    expect predictions[at] == tables[place].look_up(samples[at].from())
+  for at, number in deal(samples) {
+    expect predictions[at] == tables[number].look_up(samples[at].from())
   }
 }
 
@@ -189,12 +189,12 @@ test "with a given smoothing, a prediction comes from the other folds' whole tab
   folds = plain_folds(samples)
   tables = List.filled_by(
     max_folds,
-    place => warp.fit(plain_without(folds, place).join([]), smoothing).bake(),
+    number => warp.fit(plain_without(folds, number).join([]), smoothing).bake(),
   )
 
   predictions = Folds(samples).predictions_with(smoothing)
-  for at, place in deal(samples) {
-    expect predictions[at] == tables[place].look_up(samples[at].from())
+  for at, number in deal(samples) {
+    expect predictions[at] == tables[number].look_up(samples[at].from())
   }
 }
 

@@ -16,14 +16,14 @@ type Inputs {
 
 fn identity_of(stat: io.Stat) -> Identity { (stat.device, stat.inode) }
 
-fn Inputs.of(options: Options, sites: [Place]) -> Inputs {
+fn Inputs.of(options: Options, places: [Place]) -> Inputs {
   claim if succeeds {
     is_listed(result.files, options.pairs.path())
       and every file in options.previews { is_listed(result.files, file.path()) }
   }
 
   claim if succeeds {
-    every place in sites {
+    every place in places {
       is_sampled(result.files, place.from.photo) and is_sampled(result.files, place.to.photo)
     }
   }
@@ -33,7 +33,7 @@ fn Inputs.of(options: Options, sites: [Place]) -> Inputs {
   for file in options.previews { files.put(identify(file.path()), Input.of(file)) }
 
   var sampled = Map<Text, Identity>()
-  names = places.photo_names(sites).keys()
+  names = photo_names(places).keys()
   for at, name in names {
     invariant every done in names[..at] { is_sampled(files, done) }
 

@@ -46,24 +46,24 @@ spec fn pairs_overlap(a: Place, b: Place, files: Map<Text, File>) -> Bool {
 }
 
 // `files` has every photo that's named.
-pub fn check(pairs: [Place], files: Map<Text, File>) {
+pub fn check(places: [Place], files: Map<Text, File>) {
   claim succeeds
-    == (every place in pairs {
+    == (every place in places {
       is_in_photo(place.from, files) and is_in_photo(place.to, files)
     }
-      and every later in 0..pairs.size {
-        every earlier in 0..later { not pairs_overlap(pairs[earlier], pairs[later], files) }
+      and every later in 0..places.size {
+        every earlier in 0..later { not pairs_overlap(places[earlier], places[later], files) }
       })
 
   claim if fails Problem.overlap(earlier, later) { pairs_overlap(earlier, later, files) }
 
-  for place in pairs {
+  for place in places {
     check_inside(place, place.from, files)
     check_inside(place, place.to, files)
   }
 
-  if find_overlap(pairs, files) is some((earlier, later)) {
-    fail Problem.overlap(pairs[earlier], pairs[later])
+  if find_overlap(places, files) is some((earlier, later)) {
+    fail Problem.overlap(places[earlier], places[later])
   }
 }
 
@@ -91,18 +91,18 @@ fn Footprint.overlaps(self, other: Footprint) -> Bool {
 }
 
 // Returns the positions of two pairs that share a pixel, with the later one as early as it can be.
-fn find_overlap(pairs: [Place], files: Map<Text, File>) -> (Size, Size)? {
+fn find_overlap(places: [Place], files: Map<Text, File>) -> (Size, Size)? {
   claim if result is some((earlier, later)) {
-    earlier < later < pairs.size and pairs_overlap(pairs[earlier], pairs[later], files)
+    earlier < later < places.size and pairs_overlap(places[earlier], places[later], files)
   }
 
-  claim every later in 0..(result?.1 else pairs.size) {
-    every earlier in 0..later { not pairs_overlap(pairs[earlier], pairs[later], files) }
+  claim every later in 0..(result?.1 else places.size) {
+    every earlier in 0..later { not pairs_overlap(places[earlier], places[later], files) }
   }
 
-  sources = pairs.map(place => footprint_of(place.from, files))
-  references = pairs.map(place => footprint_of(place.to, files))
-  for later in 0..pairs.size {
+  sources = places.map(place => footprint_of(place.from, files))
+  references = places.map(place => footprint_of(place.to, files))
+  for later in 0..places.size {
     (from, to) = (sources[later], references[later])
     for earlier in 0..later {
       if from.overlaps(sources[earlier])

@@ -10,8 +10,8 @@ fn two_photos() -> Map<Text, File> {
 
 fn refusal(rows: [Text]) -> Text? {
   text = "name,from_photo,from_at,to_photo,to_at,size,chart\n" + rows.join("\n")
-  (pairs, files) = (places.parse(text), two_photos())
-  check(pairs, files) catch problem { return problem.message() }
+  (listed, files) = (places.parse(text), two_photos())
+  check(listed, files) catch problem { return problem.message() }
   none
 }
 

@@ -18,7 +18,7 @@ import ./matching { Verdict }
 import ./pairs { Pair }
 import ./patch { Reading, Square }
 import ./photo { Header }
-import ./places { Place }
+import ./places { Place, photo_names }
 import ./png
 import ./report
 import ./rows
@@ -165,8 +165,8 @@ fn run(options: Options) -> Verdict {
 
   claim before check_output(inputs, _) { Inputs.of(options: options) returned inputs }
 
-  claim before Inputs.of(_, sites) {
-    if options.sample { read_places(options.pairs) returned sites } else { sites.is_empty() }
+  claim before Inputs.of(_, places) {
+    if options.sample { read_places(options.pairs) returned places } else { places.is_empty() }
   }
 
   // A preview is corrected by the table that was accepted.
@@ -210,7 +210,7 @@ fn run(options: Options) -> Verdict {
 
   // No more than 20,000 pairs are ever fitted, or have their photos looked for.
   claim before decision.decide(samples, _) { samples.size <= 20_000 }
-  claim before Inputs.of(_, sites) { sites.size <= 20_000 }
+  claim before Inputs.of(_, places) { places.size <= 20_000 }
 
   // Suspects are dropped just when that's asked for.
   claim before decision.decide(_, drops_suspects) { drops_suspects == options.drop_suspects }
@@ -235,11 +235,11 @@ fn run(options: Options) -> Verdict {
 
   folder = options.out.path()
   full_scale = FullScale((1 << options.bits) - 1)
-  sites: List<Place> = if options.sample { read_places(options.pairs) } else { [] }
-  inputs = Inputs.of(options, sites)
+  places: List<Place> = if options.sample { read_places(options.pairs) } else { [] }
+  inputs = Inputs.of(options, places)
   album = Album.check(options.pairs, inputs.sampled)
   Survey { pairs: samples, left_out } = if options.sample {
-    measure_pairs(options.pairs, sites, album, full_scale)
+    measure_pairs(options.pairs, places, album, full_scale)
   } else {
     Survey { pairs: read_pairs(options.pairs, full_scale) }
   }

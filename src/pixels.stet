@@ -78,14 +78,14 @@ type EdgeFromPlane = i16 where 0 <= it < 6 * blue_stride
 simd fn find_paths(input: Batch, edit paths: Paths) {
   claim every pixel in 0..batch_size { has_path(paths, pixel, color_at(input, pixel)) }
 
-  for group in 0..batch_size / 32 {
-    lanes = lanes_of(input, group)
+  for chunk in 0..batch_size / 32 {
+    lanes = lanes_of(input, chunk)
     for half in 0..2 {
-      invariant every pixel in 0..32 * group + 16 * half {
+      invariant every pixel in 0..32 * chunk + 16 * half {
         has_path(paths, pixel, color_at(input, pixel))
       }
 
-      store_paths(lanes, half, 32 * group + 16 * half, edit paths)
+      store_paths(lanes, half, 32 * chunk + 16 * half, edit paths)
     }
   }
 }
@@ -98,19 +98,19 @@ type Lanes {
   lasts: [EdgeFromPlane; 32],
 }
 
-inline fn lanes_of(input: Batch, group: Size) -> Lanes {
-  require group < batch_size / 32
+inline fn lanes_of(input: Batch, chunk: Size) -> Lanes {
+  require chunk < batch_size / 32
 
   claim every lane in 0..32 {
-    lane_has_path(result, lane, color_at(input, 32 * group + pixel_in(lane)))
+    lane_has_path(result, lane, color_at(input, 32 * chunk + pixel_in(lane)))
   }
 
   var rows: [[Level; 32]; 3] = [[0; 32]; 3]
   for row in 0..3 {
-    for k in 0..32 { rows[row][k] = input[96 * group + 32 * row + k] }
+    for k in 0..32 { rows[row][k] = input[96 * chunk + 32 * row + k] }
   }
 
-  prove every at in 0..96 { rows[at / 32][at % 32] == input[96 * group + at] }
+  prove every at in 0..96 { rows[at / 32][at % 32] == input[96 * chunk + at] }
   paths_to(channel_of(rows, 0), channel_of(rows, 1), channel_of(rows, 2))
 }
 
@@ -241,32 +241,32 @@ simd fn blend_paths(edges: Edges, paths: Paths, edit output: [u8]) {
 
   claim every at in 0..3 * batch_size { output[at] == blended(edges, paths, at / 3, at % 3) }
 
-  for group in 0..batch_size / 16 {
-    invariant every at in 0..48 * group { output[at] == blended(edges, paths, at / 3, at % 3) }
+  for chunk in 0..batch_size / 16 {
+    invariant every at in 0..48 * chunk { output[at] == blended(edges, paths, at / 3, at % 3) }
 
-    bytes = to_bytes(sums_of(edges, paths, group))
+    bytes = to_bytes(sums_of(edges, paths, chunk))
 
     // This puts the pixels back in order, and drops each one's fourth lane.
     for k in 0..48 {
-      output[48 * group + k] = bytes[k / 3 % 4 * 16 + k / 12 * 4 + k % 3]
-      prove output[48 * group + k] == blended(edges, paths, 16 * group + k / 3, k % 3)
+      output[48 * chunk + k] = bytes[k / 3 % 4 * 16 + k / 12 * 4 + k % 3]
+      prove output[48 * chunk + k] == blended(edges, paths, 16 * chunk + k / 3, k % 3)
     }
   }
 }
 
 // Returns four lanes for each of 16 pixels, with 255 times as many steps as a byte has.
-inline fn sums_of(edges: Edges, paths: Paths, group: Size) -> [[i32; 16]; 4] {
-  require group < batch_size / 16
+inline fn sums_of(edges: Edges, paths: Paths, chunk: Size) -> [[i32; 16]; 4] {
+  require chunk < batch_size / 16
 
   claim every row in 0..4 {
     every k in 0..16 {
-      result[row][k] == blend_sum(edges, paths, 16 * group + 4 * row + k / 4, k % 4)
+      result[row][k] == blend_sum(edges, paths, 16 * chunk + 4 * row + k / 4, k % 4)
     }
   }
 
   var sums = [[i32(0); 16]; 4]
   for quarter in 0..4 {
-    at = 16 * group + 4 * quarter
+    at = 16 * chunk + 4 * quarter
     first = weigh(edges, paths.first_edges, paths.first_weights, at)
     last = weigh(edges, paths.last_edges, paths.last_weights, at)
     for k in 0..16 { sums[quarter][k] = (rounding + first[k] + last[k]) >> 11 }

@@ -40,13 +40,13 @@ fn Album.find(self, file: Input) -> Photo? {
 
 fn measure_pairs(
   pairs_file: cli.File,
-  sites: [Place],
+  places: [Place],
   album: Album,
   full_scale: FullScale,
 ) -> Survey {
   // Nothing is measured until all the places have been checked, and none of them is lost.
-  claim before measure(_, _, _) { layout.check(pairs: sites) returned _ }
-  claim if succeeds { result.pairs.size + result.left_out.size == sites.size }
+  claim before measure(_, _, _) { layout.check(places: places) returned _ }
+  claim if succeeds { result.pairs.size + result.left_out.size == places.size }
   claim if succeeds {
     every pair in result.pairs { pair.full_scale == full_scale }
   }
@@ -56,10 +56,10 @@ fn measure_pairs(
     files.put(name, layout.File { identity, header: album.named(name).header })
   }
 
-  layout.check(sites, files) catch problem { fail bad_pairs(pairs_file, problem.message()) }
+  layout.check(places, files) catch problem { fail bad_pairs(pairs_file, problem.message()) }
 
   var found = Survey {}
-  for place in sites {
+  for place in places {
     from = measure(place.from.square, album.named(place.from.photo), full_scale)
     to = measure(place.to.square, album.named(place.to.photo), full_scale)
     found.add(place, from, to, full_scale)

@@ -191,11 +191,11 @@ simd fn Warp.shifts_at(self, points: [Wide; 3]) -> [Wide; 3] {
     squares[k] = reds[k] * reds[k] + greens[k] * greens[k] + blues[k] * blues[k]
   }
 
-  for group in @bends {
+  for bends in @bends {
     var divisors = [[0.0; points_at_once]; bends_per_division]
     for at in 0..bends_per_division {
-      [red, green, blue] = group[at].slope
-      level = group[at].level
+      [red, green, blue] = bends[at].slope
+      level = bends[at].level
       for k in 0..points_at_once {
         divisors[at][k] =
           reds[k].mul_add(red, greens[k].mul_add(green, blues[k].mul_add(blue, squares[k] + level)))
@@ -205,7 +205,7 @@ simd fn Warp.shifts_at(self, points: [Wide; 3]) -> [Wide; 3] {
     values = reciprocals(divisors)
     for at in 0..bends_per_division {
       for channel in 0..3 {
-        pull = group[at].pull[channel]
+        pull = bends[at].pull[channel]
         for k in 0..points_at_once {
           sums[channel][k] = values[at][k].mul_add(pull, sums[channel][k])
         }

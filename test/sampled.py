@@ -23,7 +23,7 @@ def rounded(fraction):
 def center(corners, column, row):
     across, down = Fraction(column, SIDE - 1), Fraction(row, SIDE - 1)
     weights = [(1 - across) * (1 - down), across * (1 - down), across * down, (1 - across) * down]
-    return [rounded(sum(w * place for w, place in zip(weights, axis))) for axis in zip(*corners)]
+    return [rounded(sum(w * value for w, value in zip(weights, axis))) for axis in zip(*corners)]
 
 
 def reading(pixels):
@@ -37,7 +37,7 @@ def reading(pixels):
     return [rounded(Fraction(sum(kept) * FULL_SCALE, len(kept) * MAXIMUM)) for kept in channels]
 
 
-def paint(photo, place, color):
+def paint(photo, middle, color):
     """Paints a grainy patch, with a speck in it, and returns its reading."""
     grain = 20000 if rng.random() < 0.01 else 200
     pixels = [
@@ -46,7 +46,7 @@ def paint(photo, place, color):
     ]
     pixels[rng.randrange(len(pixels))] = [rng.choice([0, MAXIMUM])] * 3
     for at, pixel in enumerate(pixels):
-        x, y = place[0] + at % SIZE - SIZE // 2, place[1] + at // SIZE - SIZE // 2
+        x, y = middle[0] + at % SIZE - SIZE // 2, middle[1] + at // SIZE - SIZE // 2
         struct.pack_into(">3H", photo, 6 * (y * WIDTH + x), *pixel)
     return reading(pixels)
 

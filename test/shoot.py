@@ -58,13 +58,13 @@ def read_png(path):
 
 
 def trilinear(table, color):
-    places = [value / 255 * 32 for value in color]
-    cells = [min(int(place), 31) for place in places]
+    positions = [value / 255 * 32 for value in color]
+    cells = [min(int(position), 31) for position in positions]
     total = [0, 0, 0]
     for corner in range(8):
         weight, node = 255, 0
         for axis in range(3):
-            step, offset = corner >> axis & 1, places[axis] - cells[axis]
+            step, offset = corner >> axis & 1, positions[axis] - cells[axis]
             weight *= offset if step else 1 - offset
             node += (cells[axis] + step) * 33**axis
         total = [part + weight * value for part, value in zip(total, table[node])]
