@@ -3,7 +3,7 @@ part of holdout
 
 // The two shoots are the same, but for the answers in the group of the pair that's `held` out.
 pub spec fn differ_only_in_answers(samples: [Pair], changed: [Pair], held: Size) -> Bool {
-  grouped = groups_of(samples)
+  grouped = groups.of_pairs(samples)
   held < samples.size and changed.size == samples.size and every at, pair in samples {
     if grouped[at] == grouped[held] {
       without_answer(changed[at]) == without_answer(pair)
@@ -25,7 +25,8 @@ pub proof fn prediction_is_blind(samples: [Pair], changed: [Pair], at: Size) {
     honest[at] == misled[at]
   }
 
-  prove cards_of(samples) == cards_of(changed)  // So both shoots are dealt alike.
+  // So both shoots are dealt alike.
+  prove groups.subjects_of(samples) == groups.subjects_of(changed)
 
   if Folds(samples) returns first and Folds(changed) returns second {
     dealt = first.dealt

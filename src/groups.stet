@@ -1,5 +1,6 @@
-// Gathers source colors that are close enough to be readings of one thing.
+// Gathers pairs whose source colors are close enough to be readings of one thing.
 import ./color { Color, Level, white }
+import ./pairs { Pair }
 
 // The colors are at most this many 8-bit steps apart in every channel.
 pub spec fn are_within(steps: Int, a: Color, b: Color) -> Bool {
@@ -8,6 +9,52 @@ pub spec fn are_within(steps: Int, a: Color, b: Color) -> Bool {
 }
 
 pub spec fn are_close(a: Color, b: Color) -> Bool { are_within(10, a, b) }
+
+// All that grouping knows of a pair, which leaves out its answer.
+pub data Subject { from: Color, is_skin: Bool }
+
+pub fn subjects_of(samples: [Pair]) -> List<Subject> {
+  samples.map(pair => Subject { from: pair.from(), is_skin: pair.is_skin })
+}
+
+// Returns each pair's group. They're numbered skin first and in order of brightness, so that when
+// they're dealt in turn, every fit sees a fair share of each.
+pub fn of_pairs(samples: [Pair]) -> List<Size> { of_subjects(subjects_of(samples)) }
+
+fn of_subjects(subjects: [Subject]) -> List<Size> {
+  claim result.size == subjects.size
+  claim every at, subject in subjects {
+    every other, twin in subjects {
+      if twin.from == subject.from { result[other] == result[at] }
+    }
+  }
+
+  // No group is more than twenty steps across.
+  claim every at, subject in subjects {
+    every other, mate in subjects {
+      if result[other] == result[at] { are_within(20, subject.from, mate.from) }
+    }
+  }
+
+  // Colors that are all close to each other are one group.
+  claim if every subject in subjects {
+    every other in subjects { are_close(subject.from, other.from) }
+  } {
+    every group in result { group == 0 }
+  }
+
+  in_order = subjects.sorted_by(subject => (not subject.is_skin, brightness_key(subject.from)))
+  found = Groups.of(in_order.map(subject => subject.from))
+
+  // So a second group takes two colors that aren't close.
+  prove if found.firsts.size > 1 { not are_close(found.firsts[0], found.firsts[1]) }
+  subjects.map(subject => found.find(subject.from) else panic("every color has a group"))
+}
+
+// Breaks ties too, so that the groups don't depend on the order of the file's rows.
+fn brightness_key(source: Color) -> (Int, Int, Int) {
+  (source.sum(level => Int(level)), Int(source[0]), Int(source[1]))
+}
 
 const reach = 10 * 256
 
@@ -36,8 +83,8 @@ proof fn close_is_nearby(a: Color, b: Color) {
   claim if are_close(a, b) { nearby.has(block_of(a) - block_of(b)) }
 }
 
-pub type Groups {
-  pub readonly firsts: List<Color>,  // Each group's first color, in the order in which they began.
+type Groups {
+  firsts: List<Color>,  // Each group's first color, in the order in which they began.
   by_block: List<Size?>,
 }
   claim every group, first in @firsts {
@@ -50,7 +97,7 @@ pub type Groups {
   }
 
 // Each color in turn begins a group, unless it's close to the first color of an earlier one.
-pub fn Groups.of(colors: [Color]) -> Groups {
+fn Groups.of(colors: [Color]) -> Groups {
   claim every first in result.firsts { colors.has(first) }
   claim every source in colors {
     any first in result.firsts { are_close(first, source) }
@@ -75,7 +122,7 @@ fn Groups.add(edit self, source: Color) {
 }
 
 // Returns the earliest group whose first color is close to this one.
-pub fn Groups.find(self, source: Color) -> Size? {
+fn Groups.find(self, source: Color) -> Size? {
   claim if result is some(group) { group < @firsts.size and are_close(@firsts[group], source) }
   claim every first in @firsts[..result else @firsts.size] { not are_close(first, source) }
 

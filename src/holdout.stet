@@ -3,7 +3,7 @@ part blind
 
 import parallel
 import ./color { Color, Level, white }
-import ./groups { Groups }
+import ./groups
 import ./lut { Table }
 import ./pairs { Pair }
 import ./warp { Digest, Draft, Precision, Smoothing, Warp }
@@ -23,51 +23,10 @@ const probe_directions: List<[Int; 3]> = [[1, 1, 1], [1, -1, -1], [-1, 1, -1], [
 
 type FoldNumber = Int where 0 <= it < max_folds
 
-// All that the deal knows of a pair, which leaves out its answer.
-data Card { from: Color, is_skin: Bool }
-
-fn cards_of(samples: [Pair]) -> List<Card> {
-  samples.map(pair => Card { from: pair.from(), is_skin: pair.is_skin })
-}
-
-// Returns each pair's group. They're numbered skin first and in order of brightness, so that every
-// fit sees a fair share of each.
-pub fn groups_of(samples: [Pair]) -> List<Size> { group_cards(cards_of(samples)) }
-
-fn group_cards(cards: [Card]) -> List<Size> {
-  claim result.size == cards.size
-  claim every at, card in cards {
-    every other, twin in cards {
-      if twin.from == card.from { result[other] == result[at] }
-    }
-  }
-
-  // No group is more than twenty steps across.
-  claim every at, card in cards {
-    every other, mate in cards {
-      if result[other] == result[at] { groups.are_within(20, card.from, mate.from) }
-    }
-  }
-
-  // Colors that are all close to each other are one group.
-  claim if every card in cards {
-    every other in cards { groups.are_close(card.from, other.from) }
-  } {
-    every group in result { group == 0 }
-  }
-
-  in_order = cards.sorted_by(card => (not card.is_skin, brightness_key(card.from)))
-  found = Groups.of(in_order.map(card => card.from))
-
-  // So a second group takes two colors that aren't close.
-  prove if found.firsts.size > 1 { not groups.are_close(found.firsts[0], found.firsts[1]) }
-  cards.map(card => found.find(card.from) else panic("every color has a group"))
-}
-
 // Deals the groups into folds. A group stays together, or one pair would give the others away.
 fn deal(samples: [Pair]) -> List<FoldNumber> {
   claim result.size == samples.size
-  claim if groups_of(samples) returns grouped {
+  claim if groups.of_pairs(samples) returns grouped {
     every at, group in grouped {
       every other, same in grouped {
         if same == group { result[other] == result[at] }
@@ -75,12 +34,7 @@ fn deal(samples: [Pair]) -> List<FoldNumber> {
     }
   }
 
-  groups_of(samples).map(group => group % max_folds)
-}
-
-// Breaks ties too, so that the folds don't depend on the order of the file's rows.
-fn brightness_key(source: Color) -> (Int, Int, Int) {
-  (source.sum(level => Int(level)), Int(source[0]), Int(source[1]))
+  groups.of_pairs(samples).map(group => group % max_folds)
 }
 
 // With fewer pairs than this, the true fits are as quick as their drafts.

@@ -58,7 +58,11 @@ fn reread(things: [Pair], steps: Int, seed: Int) -> List<Pair> {
 
 // The plain version of the rule. Returns each pair's group, numbered in the order that they began.
 fn plain_groups(samples: [Pair]) -> List<Int> {
-  in_order = samples.sorted_by(pair => (not pair.is_skin, brightness_key(pair.from())))
+  in_order = samples.sorted_by(pair => {
+    [red, green, blue] = pair.from()
+    (not pair.is_skin, Int(red) + green + blue, Int(red), Int(green))
+  })
+
   var firsts = List<Color>(), groups = Map<Color, Int>()
   for pair in in_order {
     joined = firsts.find_where(first => is_within_ten(first, pair.from()))

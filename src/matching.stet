@@ -109,7 +109,7 @@ pub fn match_cameras(samples: [Pair]) -> Outcome {
   claim (fails WrongDepth {}) == is_too_shallow
   claim fails
     == (is_too_shallow
-      or (not all_agree and every group in holdout.groups_of(samples) { group == 0 }))
+      or (not all_agree and every group in groups.of_pairs(samples) { group == 0 }))
 
   // So colors that are all close to each other are too few, and two that are over twenty steps
   // apart are enough.
@@ -169,7 +169,7 @@ pub fn match_cameras(samples: [Pair]) -> Outcome {
   }
 
   if samples.all(pair => pair.is_shallow()) { fail WrongDepth {} }
-  if holdout.groups_of(samples).all(group => group == 0) { fail TooFewColors {} }
+  if groups.of_pairs(samples).all(group => group == 0) { fail TooFewColors {} }
   folds = Folds(samples)
   smoothing = folds.best_smoothing()
   held_out = trials_of(samples, folds.table_predictions())

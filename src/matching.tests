@@ -147,7 +147,7 @@ test "one source color isn't enough, and two are" {
 test "any pairs give a verdict, and an accepted table's grays rise" (drawn: List<Drawn>) {
   samples = cameras.pairs_of(drawn.first_items(10))
   outcome = match_cameras(samples) catch _ {
-    expect holdout.groups_of(samples).all(group => group == 0)
+    expect groups.of_pairs(samples).all(group => group == 0)
     return
   }
 
