@@ -5,7 +5,7 @@
 // build this with `stet build`, and run it with `25 800` and `3 3000`, for three minutes each.
 import random
 import /src/color { Color, Values }
-import /src/holdout { Folds, candidates, first_doubt, least_doubt, min_pairs_to_draft }
+import /src/holdout { Allowance, Folds, candidates, first_doubt, least_doubt, min_pairs_to_draft }
 import /src/pairs { Pair }
 import /test/cameras { Relation, Spread }
 
@@ -40,9 +40,10 @@ fn compare(samples: [Pair]) -> (F64, Bool) {
   errors = Folds(samples, min_to_draft: samples.size + 1).true_errors(candidates)
   best = errors.find_min_by(error => error) else panic("there are candidates")
   drafted = Folds(samples)
+  allowance = Allowance.of(samples)
   var worst = 0.0
   for doubt in [first_doubt, 0.001, least_doubt] {
-    for at, found in drafted.estimate(candidates.map(smoothing => (smoothing, doubt))) {
+    for at, found in drafted.estimate(candidates.map(smoothing => (smoothing, doubt)), allowance) {
       worst = max(worst, (F64(errors[at]) - found.error).abs() / found.margin)
     }
   }
