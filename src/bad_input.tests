@@ -1,13 +1,13 @@
 // Whole runs: the pairs and options that are refused.
 import io
 import server/scenarios { CommandResult, read_file, run_command, write_file }
-import ./runs { bare_header, example, refusal, skin_header, with_pairs }
+import ./runs { bare_header, example, refusal, skin_header, too_few_colors, with_pairs }
 
 test "bad input is refused, and nothing is written" with scenarios {
   with_pairs(skin_header + "dress,1000,0,0,1,2,3,\n", () => {
     expect run_command("pairs.csv out")
       == refusal("pairs.csv: line 2: from_r must be a whole number from 0 to 255")
-    expect run_command("pairs.csv out --bits 10") == refusal(runs.too_few_colors)
+    expect run_command("pairs.csv out --bits 10") == refusal(too_few_colors)
     expect run_command("x out") == refusal("\"x\": no such file or folder")
     expect run_command("pairs.csv out --bits 17").exit_code == 2
     expect read_file("out/match.cube") is none
@@ -17,7 +17,7 @@ test "bad input is refused, and nothing is written" with scenarios {
 test "colors within ten steps of the darkest are too few, and eleven is enough" with scenarios {
   close = "110,110,110,114,111,107\n100,100,100,104,101,97\n110,95,100,114,96,97\n"
   with_pairs(bare_header + close, () => {
-    expect run_command("pairs.csv out") == refusal(runs.too_few_colors)
+    expect run_command("pairs.csv out") == refusal(too_few_colors)
     expect not io.exists("out")
 
     apart = "111,110,110,116,111,107\n100,100,100,104,101,97\n110,110,110,114,111,106\n"

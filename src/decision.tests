@@ -3,7 +3,7 @@ import io
 import server/scenarios { CommandResult, read_file, read_file_bytes, run_command, write_file }
 import ./lut { Table }
 import ./png
-import ./runs { far_off, full_header, refusal, rejection, with_pairs, without_rows }
+import ./runs { far_off, full_header, refusal, rejection, too_few_colors, with_pairs, without_rows }
 import ./swatches
 import /test/cameras
 
@@ -319,7 +319,7 @@ const rest_has_one_color = full_header + """
 
 test "if the rest have too few colors, nothing is printed or written" with scenarios {
   with_pairs(rest_has_one_color, [small_photo], () => {
-    expect run_command(dropping) == refusal(runs.too_few_colors)
+    expect run_command(dropping) == refusal(too_few_colors)
     expect not io.exists("out")
   })
 }

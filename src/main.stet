@@ -75,9 +75,6 @@ fn unreadable(error: io.Error) -> Failure { :bad_input("{error}") }
 fn unwritable(error: io.Error) -> Failure { :write_failed("{error}") }
 fn bad_pairs(file: cli.File, message: Str) -> Failure { :bad_input("{file.text()}: {message}") }
 
-const too_few_colors = "the pairs need two different colors, so that one can be held out: some "
-  + "source color must be more than ten 8-bit steps from the darkest (of skin, if any is marked)"
-
 fn read_pairs(file: cli.File, full_scale: FullScale) -> List<Pair> {
   text = io.read_text(file.path()) catch e { fail unreadable(e) }
   pairs.parse(text, full_scale) catch problem { fail bad_pairs(file, problem.message()) }
@@ -257,11 +254,7 @@ fn run(options: Options) -> Verdict {
 
   prove if options.bits > 8 { pairs.are_read_deep(samples) }
   decided = decision.decide(samples, options.drop_suspects) catch problem {
-    fail Failure.bad_input(match problem {
-      matching.WrongDepth(_) =>
-        "--bits is {options.bits}, but the pairs to fit have no value above 255"
-      matching.TooFewColors(_) => too_few_colors
-    })
+    fail Failure.bad_input(report.refusal(problem, options.bits))
   }
 
   {
@@ -271,14 +264,15 @@ fn run(options: Options) -> Verdict {
     out = Destination { folder, inputs }
     if options.sample { save_measured(out, samples) }
     suspect_count = save_reports(out, samples, decided, photos)
-    var summary = report.summary(decided.outcome)
-    summary.add(report.suspects_line(suspect_count, suspects_name))
-    if decided.refit is some(refit) { summary.add(report.refit_line(refit)) }
-    if decided.verdict is :accepted(_) {
-      summary.add(report.old_previews_line(count_old_previews(io.list_names(folder), photos.size)))
+    old_count = if decided.verdict is :accepted(_) {
+      count_old_previews(io.list_names(folder), photos.size)
+    } else {
+      0
     }
 
-    io.write_stdout(summary)
+    io.write_stdout(
+      report.summary(decided.outcome, decided.refit, suspect_count, suspects_name, old_count)
+    )
 
     // This is last, so that a run that fails keeps the old table.
     if decided.verdict is :accepted(lookup) { save_table(out, lookup) }

@@ -29,11 +29,10 @@ pub data Outcome {
   verdict: Verdict,
 }
 
-// With only one group of source colors, holding it out would leave nothing to fit.
-pub data TooFewColors {}
-
-// The values were read as deeper than 8 bits, and none of them is.
-pub data WrongDepth {}
+// Why some pairs can't be matched at all.
+pub type Problem =
+  | wrong_depth     // The values were read as deeper than 8 bits, and none of them is.
+  | too_few_colors  // There's only one group, so holding it out would leave nothing to fit.
 
 spec fn skin_error_before(trials: [Trial]) -> Int {
   trials.sum(trial => if trial.pair.is_skin {
@@ -106,7 +105,7 @@ spec fn due_verdict(
 pub fn match_cameras(samples: [Pair]) -> Outcome {
   spec all_agree = every pair in samples { pair.from() == pair.to() }
   spec is_too_shallow = pairs.are_read_deep(samples) and pairs.differ_in_8_bits(samples)
-  claim (fails WrongDepth {}) == is_too_shallow
+  claim (fails Problem.wrong_depth) == is_too_shallow
   claim fails
     == (is_too_shallow
       or (not all_agree and every group in groups.of_pairs(samples) { group == 0 }))
@@ -119,7 +118,7 @@ pub fn match_cameras(samples: [Pair]) -> Outcome {
     fails
   }
 
-  claim if fails TooFewColors {} {
+  claim if fails Problem.too_few_colors {
     every pair in samples {
       every other in samples { groups.are_within(20, pair.from(), other.from()) }
     }
@@ -168,8 +167,8 @@ pub fn match_cameras(samples: [Pair]) -> Outcome {
     return Outcome { smoothing: none, held_out, verdict: :accepted(identity) }
   }
 
-  if samples.all(pair => pair.is_shallow()) { fail WrongDepth {} }
-  if groups.of_pairs(samples).all(group => group == 0) { fail TooFewColors {} }
+  if samples.all(pair => pair.is_shallow()) { fail Problem.wrong_depth }
+  if groups.of_pairs(samples).all(group => group == 0) { fail Problem.too_few_colors }
   folds = Folds(samples)
   smoothing = folds.best_smoothing()
   held_out = trials_of(samples, folds.table_predictions())

@@ -140,7 +140,7 @@ test "pairs that agree give the identity, however few they are" (
 test "one source color isn't enough, and two are" {
   dress = pair_of(rgb(240, 240, 240), rgb(244, 240, 232))
   suit = pair_of(rgb(30, 30, 30), rgb(34, 30, 22))
-  expect match_cameras([dress, dress]) fails TooFewColors {}
+  expect match_cameras([dress, dress]) fails :too_few_colors
   expect match_cameras([dress, suit]).verdict is :accepted(_)
 }
 

@@ -8,7 +8,35 @@ pub fn left_out_line(pair: LeftOut) -> Text {
   printf.replace_control_chars(line) + "\n"
 }
 
-pub fn summary(outcome: Outcome) -> Text {
+pub fn refusal(problem: matching.Problem, bits: Int) -> Text {
+  match problem {
+    :wrong_depth => "--bits is {bits}, but the pairs to fit have no value above 255"
+    :too_few_colors => "the pairs need two different colors, so that one can be held out: some "
+      + "source color must be more than ten 8-bit steps from the darkest (of skin, if any is marked)"
+  }
+}
+
+// `outcome` is the match of all the pairs, and `refit` that of the rest, if any were dropped.
+pub fn summary(
+  outcome: Outcome,
+  refit: read Outcome?,
+  suspect_count: Size,
+  suspects_name: Str,
+  old_preview_count: Size,
+) -> Text {
+  claim result.ends_with(old_previews_line(old_preview_count))
+
+  var text = figures(outcome)
+  text.add(suspects_line(suspect_count, suspects_name))
+  if refit is some(rest) {
+    text.add("Fitted again without suspects: {first_line(rest)}")
+  }
+
+  text.add(old_previews_line(old_preview_count))
+  text
+}
+
+fn figures(outcome: Outcome) -> Text {
   skin = outcome.held_out.filter(trial => trial.pair.is_skin)
   var text = first_line(outcome)
   if outcome.smoothing is none { return text }
@@ -41,12 +69,10 @@ fn error_line(label: Str, trials: [Trial]) -> Text {
 
 pub fn delta_e(thousandths: Int) -> Text { (F64(thousandths) / 1000.0).to_fixed(2) }
 
-pub fn suspects_line(count: Size, file_name: Str) -> Text {
+fn suspects_line(count: Size, file_name: Str) -> Text {
   if count == 0 { return "No suspect pairs.\n" }
   "{count.with_noun("suspect pair", "suspect pairs")}: see {file_name}.\n"
 }
-
-pub fn refit_line(refit: Outcome) -> Text { "Fitted again without suspects: {first_line(refit)}" }
 
 pub fn old_previews_line(count: Size) -> Text {
   if count == 0 { return "" }

@@ -1,7 +1,7 @@
 // Whole runs with --sample.
 import sim
 import server/scenarios { CommandResult, check_concurrent, read_file, run_command, write_file }
-import ./runs { agreeing_summary, full_header, refusal, with_files, with_pairs }
+import ./runs { agreeing_summary, full_header, refusal, too_few_colors, with_files, with_pairs }
 
 const card_a = "P6 12 9 126\n"
   + "WB5YB5~~~fSAgSEhOFWL?ZMAWKCGeZFe[HfZVD6~~~VA9hSDePBiQCXL?WMBVJ@Hf^Gf[Hg]TA7YA3WA5gRDgP@gRE"
@@ -201,7 +201,7 @@ test "what was left out is printed, a line each, even if too few pairs remain" w
     expect run_command("pairs.csv out --sample")
       == refusal("pairs.csv: there are no pairs", left_out)
     write_file("pairs.csv", clipped + ",a.ppm,1 0,b.ppm,1 0,1\n")
-    expect run_command("pairs.csv out --sample") == refusal(runs.too_few_colors, left_out)
+    expect run_command("pairs.csv out --sample") == refusal(too_few_colors, left_out)
     write_file("pairs.csv", spot_header)
     expect run_command("pairs.csv out --sample") == refusal("pairs.csv: there are no pairs")
     expect not io.exists("out")
