@@ -68,13 +68,18 @@ spec fn is_no_input(inputs: Inputs, path: Path) -> Bool {
   }
 }
 
+// The same, of the files that were listed for these options.
+spec fn spares_inputs(options: Options, path: Path) -> Bool {
+  any Inputs.of(given, _) returned inputs { given == options and is_no_input(inputs, path) }
+}
+
 // Fails if any file that this run may write is one of its inputs.
-fn check_outputs(inputs: Inputs, folder: Path, photo_count: Size, is_sampling: Bool) {
+fn check_outputs(inputs: Inputs, folder: Path, photo_count: Size, is_measured: Bool) {
   claim if succeeds {
     is_no_input(inputs, path_in(folder, table_name))
       and is_no_input(inputs, path_in(folder, suspects_name))
       and is_no_input(inputs, path_in(folder, swatches_name))
-      and (not is_sampling or is_no_input(inputs, path_in(folder, measured_name)))
+      and (not is_measured or is_no_input(inputs, path_in(folder, measured_name)))
       and every index in 0..photo_count {
         is_no_input(inputs, path_in(folder, preview_name(index)))
       }
@@ -83,7 +88,7 @@ fn check_outputs(inputs: Inputs, folder: Path, photo_count: Size, is_sampling: B
   check_output(inputs, path_in(folder, table_name))
   check_output(inputs, path_in(folder, suspects_name))
   check_output(inputs, path_in(folder, swatches_name))
-  if is_sampling { check_output(inputs, path_in(folder, measured_name)) }
+  if is_measured { check_output(inputs, path_in(folder, measured_name)) }
   for index in 0..photo_count { check_output(inputs, path_in(folder, preview_name(index))) }
 }
 

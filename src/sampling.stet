@@ -1,9 +1,14 @@
 // With --sample, finds the photos that PAIRS names, and measures the pairs in them.
 part of main
 
-fn read_places(file: cli.File) -> List<Place> {
-  text = io.read_text(file.path()) catch e { fail unreadable(e) }
-  places.parse(text) catch problem { fail bad_pairs(file, problem.message()) }
+fn measured_shoot(options: Options) -> Shoot {
+  places = parse_file(options.pairs, text => places.parse(text))
+  inputs = Inputs.of(options, places)
+  album = Album.check(options.pairs, inputs.sampled)
+  Survey { pairs: samples, left_out } =
+    measure_pairs(options.pairs, places, album, options.full_scale())
+  photos = options.previews.map(file => album.find(Input.of(file)) else check_photo(Input.of(file)))
+  Shoot { inputs, pairs: samples, photos, is_measured: true, left_out }
 }
 
 // PAIRS is the photographer's own file, so it may name a photo anywhere, as --preview may.

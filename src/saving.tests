@@ -1,8 +1,6 @@
 // Whole runs: what's left in the folder after a failure, or beside another run.
 import sim
 import server/scenarios { check_concurrent, read_file, read_file_bytes, run_command, write_file }
-import ./lut { Table }
-import ./png
 import ./runs { agreeing, bare_header, skin_header, with_pairs }
 
 test "a folder that can't be written is reported" with scenarios {
