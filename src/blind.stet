@@ -25,11 +25,13 @@ pub proof fn prediction_is_blind(samples: [Pair], changed: [Pair], at: Size) {
     honest[at] == misled[at]
   }
 
-  // So both shoots are dealt alike.
+  // Both shoots have the same source colors and marks, so they're dealt alike.
+  prove every other, pair in samples { changed[other].from() == pair.from() }
   prove groups.subjects_of(samples) == groups.subjects_of(changed)
 
   if Folds(samples) returns first and Folds(changed) returns second {
     dealt = first.dealt
+    prove second.dealt == dealt
     own = dealt[at]
     prove every number in 0..max_folds {
       if number != own {
@@ -49,6 +51,7 @@ pub proof fn prediction_is_blind(samples: [Pair], changed: [Pair], at: Size) {
     prove identical(without(first.folds, own), without(second.folds, own))
     prove first.folds[own].pairs.map(pair => pair.from())
       == second.folds[own].pairs.map(pair => pair.from())
+    prove first.samples[at].from() == second.samples[at].from()
   }
 }
 
