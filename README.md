@@ -25,7 +25,7 @@ The table is now in `tmp/match/match.cube`. The whole command line is:
 |-|-|
 | `match.cube` | This is the table, with 33 points along each edge. |
 | `swatches.png` | It shows each pair as three bars (source, corrected, reference), and a gray ramp before and after. |
-| `suspects.csv` | It lists the suspects, worst first, with the reference color that was given and the one that was expected. |
+| `suspects.csv` | It lists the suspects, worst first, with the reference color that was given or measured, and the one that was expected. |
 | `preview-1.png`, … | Each is a `--preview` photo, corrected, in the order given. |
 | `measured.csv` | With `--sample`, it has the pairs that were kept, as you'd type them. |
 
@@ -104,7 +104,7 @@ These hold for every input, on runs that don't panic. They're about the pairs on
 
 **The verdict**
 - If the cameras differ, every pair is held out, and no reference color in its group has a say in how it's then corrected, even through the choice of smoothing.
-- Pairs with the same source color share a group, and pairs that are over twenty steps apart never do. The search for a color's group finds the earliest that's within ten steps. The order of grouping and dealing is only tested.
+- Pairs with the same source color share a group, and pairs that are over twenty steps apart never do. The search for a color's group finds the earliest whose first color is within ten steps. That the pairs are grouped and dealt by just that rule, in the right order, is only tested.
 - If the cameras differ, a match is bad input just when there's a single group, or `--bits` is above 8 and no value is above 255.
 - Otherwise it's rejected just when the mean difference of the held-out pairs rises by more than 1 or ends above 15, or the total for skin rises. Skin is tried held out, held out again at the final table's smoothing, and under the final table itself.
 - No more than 20,000 pairs are ever fitted, or looked for in photos.
@@ -138,7 +138,7 @@ These hold for every input, on runs that don't panic. They're about the pairs on
 - **The fit** is compared with a plain version and tried on made-up cameras, as are the folds' tables. The formula for color difference is only tested too. No real camera's samples have been tried.
 - **Drafts** never ruled out the best smoothing, but their margin of error is measured and isn't derived. The gate tries 62 made-up shoots of 450 to 600 pairs, and `slow/drafts.stet` has tried 1,680 of up to 3,000, in which no draft used more than three quarters of its margin. A wrong choice would break nothing that's proved.
 - **Reading** is tested for pairs, places and photos: that each pair gets the colors and marks that PAIRS calls for, that 20,000 are read whole, and that more are refused.
-- **Measuring** is compared with a plain version, on small photos and on 8,000 pairs. That covers a chart's centers, reading the right bytes of the right photo, counting each pixel once, the exact mean, and which patches are uneven. Other tests check which names are one file, and that `measured.csv` gives the same table and verdict.
+- **Measuring** is compared with a plain version, on small photos and on 8,000 pairs. That covers a chart's centers, reading the right bytes of the right photo, counting each pixel once, the exact mean, and which patches are uneven. Other tests check which names are one file, and that `measured.csv` has the right text and gives the same table and verdict.
 - **Suspects** are tested for how they're found, for being listed as they were given, and for being the pairs that are dropped. Deleting their rows gave the same files, byte for byte, on up to 8,000 pairs.
 - **The output** is tested for the summary's figures and warnings, the swatches, cutting a photo into bands and making a PNG of them, and the layout of the `.cube` file. No photo editor has been tried on it.
 - **Saving** is tested under a kill, a power loss or a failing disk, with a photo that changes, and beside a second run, which mustn't add a preview after the count. Tests also show that names lead to the right files, that a link in OUT isn't followed, that a save is all or nothing, and that the work grows no faster than the number of photos, up to 5,000.
