@@ -92,7 +92,7 @@ So readings of one thing can be split if they're more than ten steps apart, and 
 | 20,000 pairs | 1 to 6 s | 60 MB |
 | The two worst found, of 20,000 with both marks and `--drop-suspects` (`slow/worst.py`) | 185 s and 136 s | 4.5 GB and 5.5 GB |
 
-More cores can take more memory. The six previews come to 432 MB, so a disk that writes under 1 GB a second sets the pace. Dropping suspects fits twice, which took 8,000 pairs from 1.0 s to 1.6 s. Measuring takes 0.01 s for a 6x4 chart, and added 0.8 s for 8,000 pairs and a 9-megapixel patch.
+On a slower processor, the worst of those ran for more than nine minutes. More cores can take more memory. The six previews come to 432 MB, so a disk that writes under 1 GB a second sets the pace. Dropping suspects fits twice, which took 8,000 pairs from 1.0 s to 1.6 s. Measuring takes 0.01 s for a 6x4 chart, and added 0.8 s for 8,000 pairs and a 9-megapixel patch.
 
 ## What's proved
 These hold for every input, on runs that don't panic. They're about the pairs once they've been read or measured. A *match* fits some pairs and gives a verdict, and a run makes a second one if it drops suspects. To judge a match, the groups are dealt into up to five *folds*, and each is held out in turn.
